@@ -1,0 +1,91 @@
+// Finds the uneasy triangles: three characters, all tied, with one or three feuds among them.
+import ./web { Bond, Id, Pair, Ties }
+
+pub data Triangle { a: Id, b: Id, c: Id } where a < b < c
+
+pub fn Triangle.corners(self) -> List<Id> { [@a, @b, @c] }
+
+pub fn Triangle.sides(self) -> List<Pair> {
+  [Pair { low: @a, high: @b }, Pair { low: @b, high: @c }, Pair { low: @a, high: @c }]
+}
+
+// The rule as the brief words it.
+pub spec fn is_uneasy(ties: Ties, triangle: Triangle) -> Bool {
+  first = ties.get(Pair { low: triangle.a, high: triangle.b }) else return false
+  second = ties.get(Pair { low: triangle.b, high: triangle.c }) else return false
+  third = ties.get(Pair { low: triangle.a, high: triangle.c }) else return false
+  hostile = hostility(first) + hostility(second) + hostility(third)
+  hostile == 1 or hostile == 3
+}
+
+spec fn hostility(bond: Bond) -> Int {
+  if bond == :enemies { 1 } else { 0 }
+}
+
+// A friend's friend and an enemy's enemy ought to be friends, and anyone else an enemy.
+fn easy_bond(first: Bond, second: Bond) -> Bond {
+  if first == second { :allies } else { :enemies }
+}
+
+pub fn uneasy(ties: Ties) -> Set<Triangle> {
+  claim every triangle: Triangle { result.has(triangle) == is_uneasy(ties, triangle) }
+
+  var found = Set<Triangle>()
+  for first, _ in ties {
+    invariant every triangle: Triangle {
+      is_done = not _rest.has(Pair { low: triangle.a, high: triangle.b })
+      found.has(triangle) == (is_done and is_uneasy(ties, triangle))
+    }
+
+    found.add_all(starting_with(ties, first))
+  }
+
+  found
+}
+
+// The uneasy triangles whose first two corners are this pair.
+fn starting_with(ties: Ties, first: Pair) -> Set<Triangle> {
+  require ties.has(first)
+  claim every triangle: Triangle {
+    starts_here = triangle.a == first.low and triangle.b == first.high
+    result.has(triangle) == (starts_here and is_uneasy(ties, triangle))
+  }
+
+  var found = Set<Triangle>()
+  for second, second_bond in ties {
+    invariant every triangle: Triangle {
+      starts_here = triangle.a == first.low and triangle.b == first.high
+      is_done = not _rest.has(Pair { low: triangle.b, high: triangle.c })
+      found.has(triangle) == (starts_here and is_done and is_uneasy(ties, triangle))
+    }
+
+    if second.low != first.high { continue }
+    third_bond = ties.get(Pair { low: first.low, high: second.high }) else continue
+    if third_bond != easy_bond(ties[first], second_bond) {
+      found.add(Triangle { a: first.low, b: first.high, c: second.high })
+    }
+  }
+
+  found
+}
+
+// Who is caught between the other two: an ally of both, while they feud. Nobody is when all three
+// are enemies.
+pub fn Triangle.caught_between(self, ties: Ties) -> Id? {
+  claim if result is some(id) {
+    @corners().has(id) and every side in @sides() {
+      ties.get(side) == if side.has(id) { Bond.allies } else { Bond.enemies }
+    }
+  }
+
+  claim if is_uneasy(ties, self) and result is none {
+    every side in @sides() { ties.get(side) == Bond.enemies }
+  }
+
+  match (ties.get(Pair.of(@a, @b)), ties.get(Pair.of(@b, @c)), ties.get(Pair.of(@a, @c))) {
+    (some(:allies), some(:enemies), some(:allies)) => @a
+    (some(:allies), some(:allies), some(:enemies)) => @b
+    (some(:enemies), some(:allies), some(:allies)) => @c
+    else => none
+  }
+}

@@ -1,0 +1,46 @@
+// Who is on stage in one chapter, and how they stand with each other.
+import json { Json }
+
+// A character's number, which stays the same when the character is renamed.
+pub type Id = Int
+
+pub type Bond = allies | enemies
+pub Bond is Json
+
+pub fn Bond.opposite(self) -> Bond {
+  claim result != self
+
+  if self == :allies { :enemies } else { :allies }
+}
+
+// Two different characters. The order is fixed, so a tie is always mutual and has one spelling.
+pub data Pair { low: Id, high: Id } where low < high
+pub Pair is Json
+
+pub fn Pair.of(one: Id, other: Id) -> Pair {
+  require one != other
+
+  Pair { low: min(one, other), high: max(one, other) }
+}
+
+pub fn Pair.has(self, id: Id) -> Bool { @low == id or @high == id }
+
+pub fn Pair.other_than(self, id: Id) -> Id {
+  if @low == id { @high } else { @low }
+}
+
+pub type Ties = Map<Pair, Bond>
+
+pub data Web { people: Set<Id>, ties: Ties }
+
+pub fn Web.bond(self, one: Id, other: Id) -> Bond? {
+  if one == other { none } else { @ties.get(Pair.of(one, other)) }
+}
+
+// The characters who have this bond with someone, in the order that they were created.
+pub fn Web.partners(self, id: Id, bond: Bond) -> List<Id> {
+  @roll().filter(other => @bond(id, other) == bond)
+}
+
+// Everyone on stage, in the order that they were created.
+pub fn Web.roll(self) -> List<Id> { @people.keys().sorted() }
