@@ -1,0 +1,123 @@
+// A chapter notes only what changes in it. The web at any point is what the chapters up to there
+// add up to, so it's worked out without sight of the later ones.
+import json { Json }
+import ./web { Bond, Id, Pair, Web }
+
+// What a note can say about two characters.
+pub table Stance | bond: Bond? {
+  allies         | :allies
+  enemies        | :enemies
+  untied         | none
+}
+
+pub Stance is Json
+
+pub fn Stance.of(bond: Bond?) -> Stance {
+  claim result.bond == bond
+
+  match bond {
+    some(:allies) => :allies
+    some(:enemies) => :enemies
+    none => :untied
+  }
+}
+
+// `stage` has true for a character who enters, and false for one who leaves.
+pub data Chapter { title: Text = "", ties: Map<Pair, Stance> = Map(), stage: Map<Id, Bool> = Map() }
+pub Chapter is Json
+
+// The latest note about a pair is the one that holds.
+pub spec fn latest_stance(chapters: [Chapter], pair: Pair) -> Stance {
+  last = chapters.last() else return :untied
+  last.ties.get(pair) else latest_stance(chapters[..chapters.size - 1], pair)
+}
+
+pub spec fn is_on_stage(chapters: [Chapter], id: Id) -> Bool {
+  last = chapters.last() else return false
+  last.stage.get(id) else is_on_stage(chapters[..chapters.size - 1], id)
+}
+
+// The web at the end of these chapters. A tie sleeps while either character is off stage.
+pub fn web_after(chapters: [Chapter]) -> Web {
+  claim every id: Id { result.people.has(id) == is_on_stage(chapters, id) }
+  claim every pair: Pair {
+    is_awake = is_on_stage(chapters, pair.low) and is_on_stage(chapters, pair.high)
+    result.ties.get(pair) == if is_awake { latest_stance(chapters, pair).bond } else { none }
+  }
+
+  people = people_after(chapters)
+  ties = ties_after(chapters).filter((pair, _) => people.has(pair.low) and people.has(pair.high))
+  Web { people, ties }
+}
+
+pub fn people_after(chapters: [Chapter]) -> Set<Id> {
+  claim every id: Id { result.has(id) == is_on_stage(chapters, id) }
+
+  var people = Set<Id>()
+  for at, chapter in chapters {
+    invariant every id: Id { people.has(id) == is_on_stage(chapters[..at], id) }
+
+    chapter.move_people(edit people)
+  }
+
+  people
+}
+
+// Every tie that stands after these chapters, including those that are asleep.
+pub fn ties_after(chapters: [Chapter]) -> Map<Pair, Bond> {
+  claim every pair: Pair { result.get(pair) == latest_stance(chapters, pair).bond }
+
+  var ties = Map<Pair, Bond>()
+  for at, chapter in chapters {
+    invariant every pair: Pair { ties.get(pair) == latest_stance(chapters[..at], pair).bond }
+
+    chapter.turn_ties(edit ties)
+  }
+
+  ties
+}
+
+fn Chapter.move_people(self, edit people: Set<Id>) {
+  claim every id: Id { people.has(id) == (@stage.get(id) else (old people).has(id)) }
+
+  for id, enters in @stage {
+    invariant every other: Id {
+      is_done = @stage.has(other) and not _rest.has(other)
+      people.has(other) == if is_done { @stage[other] } else { (old people).has(other) }
+    }
+
+    if enters { people.add(id) } else { people.swap_remove(id) }
+  }
+}
+
+fn Chapter.turn_ties(self, edit ties: Map<Pair, Bond>) {
+  claim every pair: Pair {
+    ties.get(pair) == if @ties.has(pair) { @ties[pair].bond } else { (old ties).get(pair) }
+  }
+
+  for pair, stance in @ties {
+    invariant every other: Pair {
+      is_done = @ties.has(other) and not _rest.has(other)
+      ties.get(other) == if is_done { @ties[other].bond } else { (old ties).get(other) }
+    }
+
+    if stance.bond is some(bond) { ties[pair] = bond } else { ties.swap_remove(pair) }
+  }
+}
+
+// One chapter that does what this one and the next did between them.
+pub fn Chapter.merged_into(self, next: Chapter) -> Chapter {
+  claim every id, enters in result.stage {
+    next.stage.get(id) == enters or @stage.get(id) == enters
+  }
+
+  Chapter { ..next, ties: overlaid(@ties, next.ties), stage: overlaid(@stage, next.stage) }
+}
+
+fn overlaid<K: Key + Copy, V: Copy + Equal>(under: Map<K, V>, over: Map<K, V>) -> Map<K, V> {
+  claim every subject, note in result { over.get(subject) == note or under.get(subject) == note }
+
+  var notes = under
+  for subject, note in over { notes[subject] = note }
+  notes
+}

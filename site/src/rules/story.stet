@@ -1,0 +1,174 @@
+// A cast and its chapters. Other files can change a story only through the methods here, and each
+// of those is proved to leave the earlier chapters alone. Chapters are counted from 0.
+import json { Json }
+import unicode
+import ./chapter {
+  Chapter, Stance, is_on_stage, latest_stance, people_after, ties_after, web_after,
+}
+import ./web { Id, Pair, Web }
+
+pub type Story {
+  pub readonly names: Map<Id, Text> = Map(),
+  pub readonly chapters: List<Chapter> = [Chapter {}],
+  pub readonly next_id: Id = 0,
+}
+  claim @chapters.size >= 1
+  // Everyone who comes on stage has a name, and no number is given out twice.
+  claim every chapter in @chapters {
+    every id, enters in chapter.stage { not enters or @names.has(id) }
+  }
+  claim every id, _ in @names { id < @next_id }
+
+pub Story is Json
+
+pub type NameProblem = blank | taken
+
+pub fn Story.new(length: Size) -> Story {
+  require length >= 1
+
+  Story { chapters: List.filled(length, Chapter {}) }
+}
+
+pub fn Story.web_at(self, at: Size) -> Web {
+  require at < @chapters.size
+
+  web_after(@chapters[..at + 1])
+}
+
+// The web that a chapter opens with, which is empty for the first.
+pub fn Story.web_before(self, at: Size) -> Web {
+  require at < @chapters.size
+
+  web_after(@chapters[..at])
+}
+
+// A change never affects earlier chapters: they keep their notes, and so they keep their webs.
+spec fn keeps_the_past(before: Story, after: Story, at: Size) -> Bool {
+  at <= before.chapters.size
+    and at <= after.chapters.size
+    and identical(after.chapters[..at], before.chapters[..at])
+}
+
+pub proof fn earlier_webs_stand(before: Story, after: Story, at: Size, earlier: Size) {
+  require keeps_the_past(before, after, at) and earlier < at
+  claim after.web_at(earlier) == before.web_at(earlier)
+}
+
+// The stance holds from this chapter until the next note about the same pair.
+pub fn Story.set_tie(edit self, at: Size, pair: Pair, stance: Stance) {
+  require at < @chapters.size
+  claim keeps_the_past(old self, self, at)
+  claim @chapters.size == old @chapters.size and latest_stance(@chapters[..at + 1], pair) == stance
+  claim identical(@chapters[at + 1..], (old @chapters)[at + 1..])
+  claim every other: Pair {
+    other == pair or @chapters[at].ties.get(other) == (old @chapters)[at].ties.get(other)
+  }
+
+  if ties_after(@chapters[..at]).get(pair) == stance.bond {
+    @chapters[at].ties.swap_remove(pair)
+  } else {
+    @chapters[at].ties[pair] = stance
+  }
+}
+
+pub fn Story.set_on_stage(edit self, at: Size, id: Id, is_present: Bool) {
+  require at < @chapters.size and @names.has(id)
+  claim keeps_the_past(old self, self, at)
+  claim @chapters.size == old @chapters.size and is_on_stage(@chapters[..at + 1], id) == is_present
+
+  if people_after(@chapters[..at]).has(id) == is_present {
+    @chapters[at].stage.swap_remove(id)
+  } else {
+    @chapters[at].stage[id] = is_present
+  }
+}
+
+// Adds a character, who enters in this chapter.
+pub fn Story.introduce(edit self, at: Size, name: Str) -> Id {
+  require at < @chapters.size
+  claim keeps_the_past(old self, self, at)
+  claim if succeeds {
+    not (old @names).has(result) and is_on_stage(@chapters[..at + 1], result)
+  }
+
+  id = @next_id
+  tidy = @free_name(name, id)
+  @next_id += 1
+  @names[id] = tidy
+  @chapters[at].stage[id] = true
+  id
+}
+
+// A name is a label, and not an event in the story, so it's the same in every chapter.
+pub fn Story.rename(edit self, id: Id, name: Str) {
+  require @names.has(id)
+  claim identical(@chapters, old @chapters)
+
+  @names[id] = @free_name(name, id)
+}
+
+fn Story.free_name(self, name: Str, owner: Id) -> Text {
+  tidy = unicode.trim(name)
+  if tidy.is_empty() { fail NameProblem.blank }
+  wanted = unicode.name_key(tidy)
+  if @names.any((id, other) => id != owner and unicode.name_key(other) == wanted) {
+    fail NameProblem.taken
+  }
+
+  tidy
+}
+
+pub fn Story.appears_before(self, at: Size, id: Id) -> Bool {
+  require at < @chapters.size
+
+  @chapters[..at].any(chapter => chapter.stage.get(id) == true)
+}
+
+// Deleting someone who has already appeared would change an earlier chapter, so that's refused.
+pub fn Story.delete(edit self, at: Size, id: Id) -> ignorable Bool {
+  require at < @chapters.size
+  claim keeps_the_past(old self, self, at)
+  claim result == not (old self).appears_before(at, id)
+  claim if result { not @names.has(id) } else { identical(self, old self) }
+
+  if @appears_before(at, id) { return false }
+  for later in at..@chapters.size {
+    invariant @chapters.size == old @chapters.size
+    invariant identical(@chapters[..at], (old @chapters)[..at])
+    invariant every index, chapter in @chapters {
+      every other, enters in chapter.stage {
+        not enters or (@names.has(other) and (other != id or index >= later))
+      }
+    }
+
+    @chapters[later].stage.swap_remove(id)
+    @chapters[later].ties.retain((pair, _) => not pair.has(id))
+  }
+
+  @names.swap_remove(id)
+  true
+}
+
+pub fn Story.retitle(edit self, at: Size, title: Str) {
+  require at < @chapters.size
+  claim keeps_the_past(old self, self, at)
+
+  @chapters[at].title = unicode.trim(title)
+}
+
+// The new chapter takes this place, and nothing changes in it.
+pub fn Story.insert_chapter(edit self, at: Size) {
+  require at <= @chapters.size
+  claim keeps_the_past(old self, self, at)
+
+  @chapters.insert(at, Chapter {})
+}
+
+// What happened in the chapter now happens in the next one, so the later webs stay as they were.
+pub fn Story.remove_chapter(edit self, at: Size) {
+  require at < @chapters.size and @chapters.size > 1
+  claim keeps_the_past(old self, self, at)
+
+  removed = @chapters.remove(at)
+  if at < @chapters.size { @chapters[at] = removed.merged_into(@chapters[at]) }
+}

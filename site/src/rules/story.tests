@@ -1,0 +1,97 @@
+import json
+import ./web { Bond }
+
+const couple = Pair { low: 0, high: 1 }
+
+fn two_hander(length: Size) -> Story {
+  var story = Story(length)
+  _ = story.introduce(0, "Ada")
+  _ = story.introduce(0, "Bram")
+  story
+}
+
+fn bonds(story: Story) -> List<Bond?> {
+  List.filled_by(story.chapters.size, at => story.web_at(at).ties.get(couple))
+}
+
+test "a tie begins, flips and ends where it's noted, in whatever order that's done" {
+  var story = two_hander(5)
+  story.set_tie(1, couple, :allies)
+  story.set_tie(4, couple, :untied)
+  story.set_tie(3, couple, :enemies)
+  expect bonds(story) == [none, :allies, :allies, :enemies, none]
+}
+
+test "a later note outlives an earlier change that makes it needless for a while" {
+  var story = two_hander(4)
+  story.set_tie(0, couple, :allies)
+  story.set_tie(3, couple, :enemies)
+  story.set_tie(1, couple, :enemies)
+  story.set_tie(1, couple, :allies)
+  expect bonds(story) == [:allies, :allies, :allies, :enemies]
+  expect story.chapters[1].ties.is_empty()
+}
+
+test "a tie sleeps while one of the two is away" {
+  var story = two_hander(4)
+  story.set_tie(0, couple, :enemies)
+  story.set_on_stage(1, 1, false)
+  story.set_on_stage(3, 1, true)
+  expect bonds(story) == [:enemies, none, none, :enemies]
+}
+
+test "a name can't be blank or someone else's" {
+  var story = two_hander(1)
+  expect story.introduce(0, " \u{a0}") fails NameProblem.blank
+  expect story.introduce(0, " ADA ") fails NameProblem.taken
+  expect story.rename(1, "ada") fails NameProblem.taken
+  story.rename(0, " ADA ")
+  expect story.names.values() == ["ADA", "Bram"]
+}
+
+test "a character can be deleted only from a chapter with no appearance before it" {
+  var story = two_hander(3)
+  story.set_tie(1, couple, :allies)
+  expect not story.delete(1, 0)
+  expect story.delete(0, 0)
+  expect story.web_at(2).roll() == [1] and story.chapters[1].ties.is_empty()
+}
+
+test "a saved story reads back, unless someone on stage has no name" {
+  var story = two_hander(2)
+  story.set_tie(1, couple, :enemies)
+  saved = json.encode(story)
+  expect json.try_decode<Story>(saved) == story
+  expect json.try_decode<Story>(saved.replace(`[0,"Ada"],`, "")) is none
+}
+
+type Few = Size where it <= 3
+type Step = tie(Few, Few, Stance) | move(Few, Bool) | introduce | delete(Few) | insert | remove
+
+fn take_step(edit story: Story, at: Size, step: Step) {
+  match step {
+    :tie(one, other, stance) => if one != other { story.set_tie(at, Pair.of(one, other), stance) }
+    :move(id, is_present) => if story.names.has(id) { story.set_on_stage(at, id, is_present) }
+    :introduce => _ = story.introduce(at, "Extra {story.next_id}")
+    :delete(id) => story.delete(at, id)
+    :insert => story.insert_chapter(at)
+    :remove => if story.chapters.size > 1 { story.remove_chapter(at) }
+  }
+}
+
+fn webs(story: Story) -> List<Web> { List.filled_by(story.chapters.size, at => story.web_at(at)) }
+
+test "no step changes an earlier web, and removing a chapter changes no other" (
+  steps: List<(Few, Step)>,
+) {
+  var story = two_hander(4)
+  for (place, step) in steps {
+    at = place % story.chapters.size
+    before = webs(story)
+    take_step(edit story, at, step)
+    after = webs(story)
+    expect after[..at] == before[..at]
+    if after.size < before.size { expect after[at..] == before[at + 1..] }
+    if after.size > before.size { expect after[at + 1..] == before[at..] }
+  }
+}
