@@ -1,0 +1,34 @@
+import ./sample
+
+fn sample_readings() -> List<Reading> { read_story(sample.salt_ledger().story) }
+
+test "the sample's tension is as counted by hand" {
+  readings = sample_readings()
+  expect readings.map(reading => reading.tension()) == [0, 2, 3, 6, 2, 0, 0, 0, 0, 3, 5, 0]
+  expect readings.map(reading => reading.three_way_feuds()) == [0, 0, 0, 1, 0, 0, 0, 0, 0, 0, 0, 0]
+  expect readings[3].times_caught(0) == 2 and readings[3].times_caught(1) == 0
+}
+
+test "a chapter's turns are the ties that begin, end or flip in it" {
+  expect sample_readings()[4].turns == [
+    Turn { pair: Pair.of(1, 2), before: :enemies, after: :allies },
+    Turn { pair: Pair.of(2, 4), before: :allies, after: none },
+    Turn { pair: Pair.of(5, 7), before: :enemies, after: :allies },
+  ]
+}
+
+test "three quiet chapters are slack, but not two, nor ones that are empty or tangled" {
+  var story = sample.salt_ledger().story
+  expect slack_stretches(read_story(story)) == [Stretch { first: 6, last: 8 }]
+  story.remove_chapter(7)
+  for _ in 0..3 { story.insert_chapter(4) }
+  expect slack_stretches(read_story(story)).is_empty()
+  expect slack_stretches(read_story(Story(5))).is_empty()
+}
+
+test "a triangle's age starts over after a break" {
+  readings = sample_readings()
+  old_friends = Triangle { a: 0, b: 1, c: 2 }
+  expect uneasy_since(readings, 3, old_friends) == 2
+  expect uneasy_since(readings, 10, old_friends) == 10
+}
