@@ -1,0 +1,69 @@
+.board {
+  --face: 3.1rem;
+  --glide: 0.6s ease;
+  position: relative;
+  flex: 1;
+  min-height: 20rem;
+  overflow: hidden;
+  user-select: none;
+  background: radial-gradient(var(--border) 1px, transparent 1.2px) center / 22px 22px;
+}
+
+.portrait {
+  position: absolute;
+  width: var(--face);
+  height: var(--face);
+  padding: 0;
+  border-radius: 50%;
+  translate: -50% -50%;
+  transition: left var(--glide), top var(--glide), opacity 0.2s;
+}
+
+.face {
+  width: 100%;
+  height: 100%;
+  font: 600 calc(var(--face) * 0.38) / 1 var(--font-heading);
+  box-shadow: 0 0 0 3px var(--card), 0 2px 9px 2px rgb(40 25 10 / 0.3);
+}
+
+.name {
+  position: absolute;
+  top: calc(100% + 5px);
+  left: 50%;
+  translate: -50%;
+  max-width: 9rem;
+  padding: 0 0.4rem;
+  overflow: hidden;
+  border-radius: 0.4rem;
+  background: color-mix(in srgb, var(--card) 88%, transparent);
+  font: 600 0.95rem/1.35 var(--font-heading);
+  text-overflow: ellipsis;
+  white-space: nowrap;
+}
+
+.caught {
+  min-width: 1.2rem;
+  padding: 0 0.25rem;
+  border-radius: 1rem;
+  background: var(--uneasy);
+  color: #2b1a00;
+  font: 700 0.72rem/1.2rem var(--font-sans);
+  text-align: center;
+}
+
+.portrait .caught { position: absolute; top: -0.3rem; right: -0.4rem; box-shadow: 0 0 0 2px var(--card) }
+
+.legend { display: flex; flex-wrap: wrap; gap: 0.2rem 1.1rem; margin: 0; padding: 0.5rem 1rem; color: var(--muted-foreground); font-size: 0.8rem; list-style: none }
+.legend li { display: flex; align-items: center; gap: 0.4rem; margin: 0 }
+.swatch { width: 1.5rem; border-top: 3px solid var(--allies) }
+.swatch.enemies { border-top: 3px dashed var(--enemies) }
+.wedge { width: 1rem; height: 0.9rem; background: var(--uneasy); opacity: 0.5; clip-path: polygon(50% 0, 100% 100%, 0 100%) }
+
+@media (max-width: 40rem) {
+  .board { --face: 2.5rem; min-height: 25rem }
+  .name { max-width: 5.5rem; padding: 0 0.2rem; font-size: 0.8rem }
+}
+
+@media (prefers-reduced-motion: reduce) {
+  .board { --glide: 0s }
+}

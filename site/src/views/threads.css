@@ -1,0 +1,21 @@
+svg { position: absolute; inset: 0; width: 100%; height: 100%; overflow: visible }
+
+path {
+  fill: none;
+  stroke-linecap: round;
+  stroke-linejoin: round;
+  vector-effect: non-scaling-stroke;
+  pointer-events: none;
+  transition: d var(--glide), stroke 0.3s, opacity 0.2s, fill-opacity 0.2s;
+}
+
+.ground { opacity: 0.14 }
+.ground path { stroke-width: calc(var(--face) * 2.3) }
+.ground.first { stroke: var(--first-camp) }
+.ground.second { stroke: var(--second-camp) }
+
+.triangle { fill: var(--uneasy); fill-opacity: 0.17 }
+
+.thread { stroke-width: 2.5px }
+.allies .thread { stroke: var(--allies) }
+.enemies .thread { stroke: var(--enemies); stroke-dasharray: 7 7 }

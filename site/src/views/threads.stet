@@ -1,0 +1,44 @@
+// What's drawn behind the portraits: the camps' ground, the uneasy triangles and the ties.
+import ../desk
+import ../rules/novel { Spots }
+import ../rules/web { Bond, Id, Pair }
+
+// The drawing stretches with the board, and its style sheet keeps the strokes from stretching.
+pub view Threads(spots: Spots) {
+  <svg viewBox="0 0 100 100" preserveAspectRatio="none" role="group" aria-label="Ties">
+    if desk.here.verdict is :divided(camps) {
+      <Ground members={camps.first} spots={spots} class="first"/>
+      <Ground members={camps.second} spots={spots} class="second"/>
+    }
+    for triangle in desk.here.uneasy key triangle {
+      <path class="triangle" d="{through(spots, triangle.corners())} Z"/>
+    }
+    for pair, bond in desk.here.web.ties key pair { <Tie pair={pair} bond={bond} spots={spots}/> }
+  </svg>
+}
+
+// A camp's ground is a very wide stroke under each of its members and alliances.
+view Ground(members: Set<Id>, spots: Spots, ...g) {
+  <g class="ground" ...>
+    for id in members key id { <path d={through(spots, [id, id])}/> }
+    for pair, bond in desk.here.web.ties key pair {
+      if bond == :allies and members.has(pair.low) {
+        <path d={through(spots, [pair.low, pair.high])}/>
+      }
+    }
+  </g>
+}
+
+view Tie(pair: Pair, bond: Bond, spots: Spots) {
+  live line = through(spots, [pair.low, pair.high])
+
+  <g class="tie {bond.name}" role="img" aria-label="{desk.names(pair)}: {bond.name}">
+    <path class="thread" d={@line}/>
+  </g>
+}
+
+fn through(spots: Spots, ids: [Id]) -> Text {
+  points =
+    ids.filter_map(id => spots.get(id)).map(spot => "{spot.x.to_fixed(1)} {spot.y.to_fixed(1)}")
+  "M {points.join(" L ")}"
+}
