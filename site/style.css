@@ -32,6 +32,7 @@ h1, h2, h3, p { margin: 0 }
 
 .desk > section { min-width: 0; border: 1px solid var(--border); border-radius: 0.8rem; background: var(--card) }
 .page { display: flex; flex-direction: column; grid-area: page }
+.chart { grid-area: chart }
 
 .eyebrow { color: var(--muted-foreground); font: 600 0.72rem/1.4 var(--font-sans); letter-spacing: 0.08em; text-transform: uppercase }
 

@@ -1,5 +1,7 @@
 // A chapter-by-chapter web of a novel's friendships and feuds.
+import widgets/tooltips
 import ./desk
+import ./views/chart { Chart }
 import ./views/board { Board }
 import ./views/chapter_bar { ChapterBar }
 
@@ -15,6 +17,8 @@ view Page() {
         <ChapterBar/>
         <Board/>
       </section>
+      <section class="chart" aria-label="Tension"><Chart/></section>
     </main>
+    <tooltips.Tooltips/>
   </div>
 }

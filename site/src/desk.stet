@@ -17,3 +17,8 @@ pub fn name(id: Id) -> Text { @story.names[id] }
 pub fn names(pair: Pair) -> Text { "{name(pair.low)} and {name(pair.high)}" }
 
 pub fn go_to(chapter: Int) { @wanted_chapter = chapter.clamp(0, @length - 1) }
+
+pub fn chapter_name(chapter: Size) -> Text {
+  title = @story.chapters.get(chapter)?.title else ""
+  if title.is_empty() { "Chapter {chapter + 1}" } else { "Chapter {chapter + 1}: {title}" }
+}
