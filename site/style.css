@@ -33,6 +33,11 @@ h1, h2, h3, p { margin: 0 }
 .desk > section { min-width: 0; border: 1px solid var(--border); border-radius: 0.8rem; background: var(--card) }
 .page { display: flex; flex-direction: column; grid-area: page }
 .chart { grid-area: chart }
+.margin { display: flex; flex-direction: column; grid-area: margin; min-height: 0 }
+
+.notes { position: relative; padding: 0 1.1rem; overflow-y: auto; overflow-wrap: anywhere }
+.notes > section { display: grid; grid-template-columns: minmax(0, 1fr); gap: 0.55rem; padding: 1rem 0 }
+.notes > section + section { border-top: 1px solid var(--border) }
 
 .eyebrow { color: var(--muted-foreground); font: 600 0.72rem/1.4 var(--font-sans); letter-spacing: 0.08em; text-transform: uppercase }
 

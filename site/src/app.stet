@@ -1,6 +1,7 @@
 // A chapter-by-chapter web of a novel's friendships and feuds.
 import widgets/tooltips
 import ./desk
+import ./views/findings { Findings }
 import ./views/chart { Chart }
 import ./views/board { Board }
 import ./views/chapter_bar { ChapterBar }
@@ -18,6 +19,7 @@ view Page() {
         <Board/>
       </section>
       <section class="chart" aria-label="Tension"><Chart/></section>
+      <section class="margin" aria-label="Findings"><div class="notes"><Findings/></div></section>
     </main>
     <tooltips.Tooltips/>
   </div>

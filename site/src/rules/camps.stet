@@ -119,12 +119,5 @@ fn join(edit seats: Seating, anchors: Pair, swaps_sides: Bool) {
   }
 }
 
-// The groups that chains of these ties join, whatever their kind. The earliest members come first.
-pub fn circles(ties: Ties) -> List<List<Id>> {
-  all_allied = Map.of(ties.keys(), pair => (pair, Bond.allies))
-  seats = seating(all_allied) else panic("alliances alone can't contradict each other")
-  seats.keys().sorted().group_by(id => seats[id].anchor).values()
-}
-
-// A faction is a group that alliances hold together. It may still have a feud inside it.
-pub fn factions(ties: Ties) -> List<List<Id>> { circles(ties.filter((_, bond) => bond == :allies)) }
+// How many pieces the web is in. No tie joins two pieces, so each could swap its sides.
+pub fn count_pieces(seats: Seating) -> Size { Set.of(seats.values().map(seat => seat.anchor)).size }

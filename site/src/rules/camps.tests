@@ -20,10 +20,8 @@ test "one tangled corner spoils the camps for everyone" {
   expect verdict(ties_of("1-2 3+4 4+5 3-5")) == :tangled
 }
 
-test "factions follow alliances, and circles follow any tie" {
-  ties = ties_of("4+5 1+2 2+3 1-3 3-4 6-7")
-  expect factions(ties) == [[1, 2, 3], [4, 5]]
-  expect circles(ties) == [[1, 2, 3, 4, 5], [6, 7]]
+test "any tie joins two pieces of the web" {
+  expect seating(ties_of("4+5 1+2 2+3 3-4 6-7")).map(seats => count_pieces(seats)) == 2
 }
 
 test "the verdict agrees with trying every split" (picks: List<(Person, Person, Bond)>) {

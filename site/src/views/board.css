@@ -19,6 +19,8 @@
   transition: left var(--glide), top var(--glide), opacity 0.2s;
 }
 
+.portrait.dimmed { opacity: 0.3 }
+
 .face {
   width: 100%;
   height: 100%;

@@ -20,6 +20,7 @@ view Portrait(id: Id, spot: Spot) {
 
   <button
     class="plain portrait"
+    class.dimmed={desk.is_dimmed([id])}
     aria-label={desk.name(id)}
     style.left="{spot.x}%"
     style.top="{spot.y}%"

@@ -27,7 +27,6 @@ h2 { font-size: 1.05rem }
 .column[aria-current="true"] .foot { color: var(--foreground); font-weight: 700 }
 
 .slack {
-  container-type: inline-size;
   display: flex;
   flex-direction: column;
   justify-content: center;
@@ -41,7 +40,3 @@ h2 { font-size: 1.05rem }
 }
 
 .slack strong { font: italic 600 1rem var(--font-heading) }
-
-@container (max-width: 8rem) {
-  .slack span { display: none }
-}

@@ -8,7 +8,6 @@ const least_scale = 4
 const columns_that_always_fit = 12
 
 live scale = max(least_scale, desk.readings.map(it => it.tension()).max() else 0)
-live slack = reading.slack_stretches(desk.readings)
 
 pub view Chart() {
   // A long novel's chart scrolls sideways, and follows the open chapter.
@@ -34,7 +33,7 @@ pub view Chart() {
   </header>
   <div class="scroller" id="chart-scroller">
     <div class="plot">
-      for stretch in @slack key stretch.first { <SlackBand stretch={stretch}/> }
+      for stretch in desk.slack key stretch.first { <SlackBand stretch={stretch}/> }
       for at, chapter in desk.readings key at { <Column at={at} chapter={chapter}/> }
     </div>
   </div>
@@ -47,7 +46,7 @@ view SlackBand(stretch: Stretch) {
     style.grid-column-end={stretch.last + 2}
   >
     <strong>"Slack"</strong>
-    <span>"Nothing turns in chapters {stretch.first + 1}–{stretch.last + 1}"</span>
+    <span>"chapters {stretch.first + 1}–{stretch.last + 1}"</span>
   </div>
 }
 

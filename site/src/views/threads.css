@@ -15,7 +15,9 @@ path {
 .ground.second { stroke: var(--second-camp) }
 
 .triangle { fill: var(--uneasy); fill-opacity: 0.17 }
+.triangle.dimmed { fill-opacity: 0 }
 
 .thread { stroke-width: 2.5px }
+.dimmed .thread { opacity: 0.15 }
 .allies .thread { stroke: var(--allies) }
 .enemies .thread { stroke: var(--enemies); stroke-dasharray: 7 7 }

@@ -11,7 +11,11 @@ pub view Threads(spots: Spots) {
       <Ground members={camps.second} spots={spots} class="second"/>
     }
     for triangle in desk.here.uneasy key triangle {
-      <path class="triangle" d="{through(spots, triangle.corners())} Z"/>
+      <path
+        class="triangle"
+        class.dimmed={desk.is_dimmed(triangle.corners())}
+        d="{through(spots, triangle.corners())} Z"
+      />
     }
     for pair, bond in desk.here.web.ties key pair { <Tie pair={pair} bond={bond} spots={spots}/> }
   </svg>
@@ -32,7 +36,12 @@ view Ground(members: Set<Id>, spots: Spots, ...g) {
 view Tie(pair: Pair, bond: Bond, spots: Spots) {
   live line = through(spots, [pair.low, pair.high])
 
-  <g class="tie {bond.name}" role="img" aria-label="{desk.names(pair)}: {bond.name}">
+  <g
+    class="tie {bond.name}"
+    class.dimmed={desk.is_dimmed([pair.low, pair.high])}
+    role="img"
+    aria-label="{desk.names(pair)}: {bond.name}"
+  >
     <path class="thread" d={@line}/>
   </g>
 }

@@ -1,0 +1,71 @@
+// Puts the findings into sentences, for the page and for the notes that can be downloaded.
+import ./camps { Verdict }
+import ./linchpin { Reversal }
+import ./reading { Turn }
+import ./web { Id, Pair, Web }
+
+pub type Names = Map<Id, Text>
+
+// As in "Ada, Bram and Cleo".
+pub fn listed(names: Names, ids: [Id]) -> Text {
+  last = ids.last() else return "nobody"
+  others = ids[..ids.size - 1].map(id => names[id])
+  if others.is_empty() { names[last] } else { "{others.join(", ")} and {names[last]}" }
+}
+
+pub fn couple(names: Names, pair: Pair) -> Text { listed(names, [pair.low, pair.high]) }
+
+pub fn headline(web: Web, verdict: Verdict) -> Str {
+  match verdict {
+    :at_peace if web.ties.is_empty() => "No ties yet"
+    :at_peace => "No feuds, so no camps"
+    :divided(_) => "The cast divides into two camps"
+    :tangled => "The cast won’t divide into two camps"
+  }
+}
+
+// A camp or a faction goes by the name of its member who has the most ties.
+pub fn figurehead(names: Names, web: Web, members: [Id]) -> Text {
+  leader = members.max_by(id => (web.ties.count((pair, _) => pair.has(id)), -id))
+  names[leader else panic("a group has members")]
+}
+
+pub fn turn(names: Names, what: Turn) -> Text {
+  verb = match (what.before, what.after) {
+    (none, some(:allies)) => "become allies"
+    (none, some(:enemies)) => "become enemies"
+    (some(_), some(:allies)) => "make peace and join forces"
+    (some(_), some(:enemies)) => "turn on each other"
+    (some(:allies), none) => "are no longer allies"
+    (_, none) => "are no longer enemies"
+  }
+
+  "{couple(names, what.pair)} {verb}."
+}
+
+pub fn what_if(names: Names, reversal: Reversal) -> Text {
+  verb = if reversal.bond == :allies { "turned on each other" } else { "joined forces" }
+  "What if {couple(names, reversal.pair)} {verb}?"
+}
+
+pub fn consequences(names: Names, reversal: Reversal) -> Text {
+  var sentences = List<Text>()
+  match reversal.effect {
+    :untangles => sentences.push("The whole web would come untangled.")
+    :tangles => sentences.push("There would be no clean way to take sides.")
+    :moves(movers) => sentences.push("{listed(names, movers)} would change sides.")
+    :stays_tangled => {}
+  }
+
+  if reversal.calmed > 0 {
+    sentences.push(
+      "{reversal.calmed.with_noun("uneasy triangle", "uneasy triangles")} would settle."
+    )
+  }
+
+  if reversal.stirred > 0 {
+    sentences.push("{reversal.stirred.with_noun("triangle", "triangles")} would turn uneasy.")
+  }
+
+  sentences.join(" ")
+}

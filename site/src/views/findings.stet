@@ -1,0 +1,52 @@
+// What the page makes of the open chapter.
+import ../desk
+import ../rules/linchpin { Linchpin }
+import ../rules/wording
+import ./sides { Sides }
+import ./spotlit { Spotlit }
+
+pub view Findings() {
+  if desk.slack.first_where(stretch => stretch.has(desk.at)) is some(stretch) {
+    <section aria-label="Slack">
+      <p class="alert warning" id="slack-note">
+        "Chapters {stretch.first + 1} to {stretch.last + 1} go slack: nobody is torn, and no tie turns. Try reversing the linchpin."
+      </p>
+    </section>
+  }
+  <Sides/>
+  if not desk.here.web.ties.is_empty() {
+    <section aria-label="Linchpin">
+      <h2 class="eyebrow">"The linchpin"</h2>
+      if desk.pivot is some(found) {
+        <LinchpinCard found={found}/>
+      } else {
+        <p class="muted">"No single reversal would rearrange this cast."</p>
+      }
+    </section>
+  }
+  <Turns/>
+}
+
+view LinchpinCard(found: Linchpin) {
+  live pair = found.reversal.pair
+
+  <Spotlit ids={[@pair.low, @pair.high]} class="linchpin">
+    <h3>{wording.what_if(desk.story.names, found.reversal)}</h3>
+    <p>{wording.consequences(desk.story.names, found.reversal)}</p>
+    if found.equals > 0 {
+      <p class="muted">"{found.equals.with_noun("other tie", "other ties")} would do as much."</p>
+    }
+  </Spotlit>
+}
+
+view Turns() {
+  <section aria-label="Turns">
+    <h2 class="eyebrow">"What turns in this chapter"</h2>
+    if desk.here.turns.is_empty() { <p class="muted">"No tie begins, ends or flips here."</p> }
+    <ul class="turns">
+      for turn in desk.here.turns key turn.pair {
+        <li data-bond={turn.after}>{wording.turn(desk.story.names, turn)}</li>
+      }
+    </ul>
+  </section>
+}

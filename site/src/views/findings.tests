@@ -1,0 +1,59 @@
+import test_tabs { css, open_tab }
+
+with test_tabs
+
+test "a tangled chapter has factions, and no camps are declared or drawn" {
+  tab = open_tab("/")
+  tab.click(css("#chapter-5"))
+  expect tab.texts(css("#verdict")) == ["The cast won’t divide into two camps"]
+  expect tab.texts(css(".group h3")) == ["Mara’s faction", "Lord Voss’s faction"]
+  expect tab.texts(css(".group p"))[0] == "Mara, Tobias, Ines and Wren"
+  expect tab.is_visible("Allied across the lines: Mara and Corin.")
+  expect tab.count(css(".ground")) == 0
+}
+
+test "a divided chapter names both camps" {
+  tab = open_tab("/")
+  tab.click(css("#chapter-6"))
+  expect tab.texts(css("#verdict")) == ["The cast divides into two camps"]
+  expect tab.texts(css(".group h3")) == ["Mara’s camp", "Lord Voss’s camp"]
+  expect tab.texts(css(".group p"))
+    == ["Mara, Tobias, Ines and Wren", "Lord Voss, Corin, Sable and Abbot Hale"]
+}
+
+test "the linchpin is named, with what its reversal would do" {
+  tab = open_tab("/")
+  tab.click(css("#chapter-5"))
+  expect tab.texts(css(".linchpin h3")) == ["What if Mara and Corin turned on each other?"]
+  expect tab.texts(css(".linchpin p"))
+    == ["The whole web would come untangled. 2 uneasy triangles would settle."]
+}
+
+test "a chapter lists the ties that turn in it" {
+  tab = open_tab("/")
+  expect tab.texts(css(".turns li"))
+    == ["Ines and Corin become allies.", "Sable and Abbot Hale become enemies."]
+  tab.click("Next chapter")
+  expect tab.texts(css(".turns li")) == [
+    "Tobias and Ines make peace and join forces.",
+    "Ines and Corin are no longer allies.",
+    "Sable and Abbot Hale make peace and join forces.",
+  ]
+}
+
+test "pointing at a finding picks out its characters on the board" {
+  tab = open_tab("/")
+  tab.click(css("#chapter-5"))
+  tab.hover(css(".linchpin"))
+  expect tab.texts(css(".portrait:not(.dimmed) .name")) == ["Mara", "Corin"]
+  tab.hover(css("#verdict"))
+  expect tab.count(css(".dimmed")) == 0
+}
+
+test "only a slack chapter says that it's slack" {
+  tab = open_tab("/")
+  tab.click(css("#chapter-6"))
+  expect tab.count(css("#slack-note")) == 0
+  tab.click("Next chapter")
+  expect tab.has_text(css("#slack-note"), "Chapters 7 to 9 go slack")
+}
