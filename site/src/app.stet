@@ -1,4 +1,5 @@
 // A chapter-by-chapter web of a novel's friendships and feuds.
+import widgets/toasts
 import widgets/tooltips
 import ./desk
 import ./views/findings { Findings }
@@ -22,5 +23,6 @@ view Page() {
       <section class="margin" aria-label="Findings"><div class="notes"><Findings/></div></section>
     </main>
     <tooltips.Tooltips/>
+    <toasts.ToastList/>
   </div>
 }

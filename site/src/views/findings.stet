@@ -2,6 +2,7 @@
 import ../desk
 import ../rules/linchpin { Linchpin }
 import ../rules/wording
+import ./scenes { Scenes }
 import ./sides { Sides }
 import ./spotlit { Spotlit }
 
@@ -23,6 +24,7 @@ pub view Findings() {
         <p class="muted">"No single reversal would rearrange this cast."</p>
       }
     </section>
+    <Scenes key={desk.at}/>
   }
   <Turns/>
 }

@@ -1,0 +1,76 @@
+// A card for each uneasy triangle, with a prompt for a scene.
+import icons { Icon }
+import widgets/toasts
+import ../desk
+import ../rules/prompts { Scene }
+import ../rules/reading
+import ./spotlit { Spotlit }
+
+// A large cast can have hundreds of triangles, so they're dealt out a handful at a time.
+const handful = 8
+
+pub view Scenes() {
+  var shown = handful
+  live scenes = prompts.scenes(desk.story.names, desk.readings, desk.at)
+  live hidden = @scenes.size - @shown
+
+  <section aria-label="Scenes">
+    <h2 class="eyebrow" id="scenes-heading">
+      "Scenes to write · {desk.here.tension().with_noun("uneasy triangle", "uneasy triangles")}"
+    </h2>
+    if @scenes.is_empty() {
+      <p class="muted">"Nobody is caught between. Give someone two allies who hate each other."</p>
+    }
+    for scene in @scenes.first_items(@shown) key scene.people { <SceneCard scene={scene}/> }
+    if @hidden > 0 {
+      <button on.click={@shown += handful}>"Show more ({@hidden} left)"</button>
+    }
+  </section>
+}
+
+view SceneCard(scene: Scene) {
+  var times_passed: Size = 0
+  live prompt = scene.prompt(desk.at, @times_passed)
+
+  <Spotlit ids={scene.people} class="scene">
+    <h3>{scene.heading}</h3>
+    <p class="prompt">{@prompt}</p>
+    <footer>
+      <small class="muted age">{age(scene)}</small>
+      <button
+        class="ghost small"
+        aria-label="Another prompt: {scene.heading}"
+        on.click={@times_passed += 1}
+      >
+        <Icon name={icons.shuffle}/>"Another"
+      </button>
+      <button
+        class="ghost small"
+        aria-label="Copy the prompt: {scene.heading}"
+        on.click={copy_prompt(@prompt)}
+      >
+        <Icon name={icons.clipboard}/>"Copy"
+      </button>
+    </footer>
+  </Spotlit>
+}
+
+fn age(scene: Scene) -> Text {
+  match scene.cause {
+    :torn(triangle) | :three_way(triangle) => {
+      since = reading.uneasy_since(desk.readings, desk.at, triangle)
+      if since == desk.at { "New in this chapter" } else { "Simmering since chapter {since + 1}" }
+    }
+    :knot => "This loop has an odd number of feuds"
+  }
+}
+
+action copy_prompt(prompt: Text) {
+  skip if running
+
+  if await Clipboard.write(prompt) {
+    toasts.show("The prompt is copied.")
+  } else {
+    toasts.show("This browser wouldn’t copy it.", kind: :error)
+  }
+}
