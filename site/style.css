@@ -1,6 +1,6 @@
 @import "stet/look";
 
-@palette { color: #7a3b52; gray: warm; buttons: ink }
+@palette { color: #7a3b52; gray: warm }
 
 :root {
   --font-heading: "Iowan Old Style", "Palatino Linotype", Palatino, Georgia, "Liberation Serif", serif;
@@ -14,6 +14,7 @@
 
 body { background: var(--paper) }
 h1, h2, h3, p { margin: 0 }
+h2, h3 { font-family: var(--font-heading) }
 
 /* On a wide screen the desk fills the window, and only its margin scrolls. */
 .app { display: flex; flex-direction: column; height: 100dvh; min-height: 42rem }

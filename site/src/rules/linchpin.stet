@@ -30,10 +30,13 @@ fn Reversal.weight(self) -> (Bool, Int, Int) {
 
 fn Reversal.does_anything(self) -> Bool { @effect != :stays_tangled or @calmed + @stirred > 0 }
 
-// Among equals, it's the tie between the earliest characters.
+// Among equals, it's the tie between the best-connected characters, and then the earliest.
 pub fn linchpin(web: Web) -> Linchpin? {
   seats = seating(web.ties)
-  pairs = web.ties.keys().sorted_by(pair => (pair.low, pair.high))
+  pairs = web.ties.keys().sorted_by(pair => {
+    (-web.count_ties(pair.low) - web.count_ties(pair.high), pair.low, pair.high)
+  })
+
   reversals = pairs.map(pair => reversal(web, seats, pair)).filter(it => it.does_anything())
   best = try reversals.max_by(it => it.weight())
   Linchpin { reversal: best, equals: reversals.count(it => it.weight() == best.weight()) - 1 }

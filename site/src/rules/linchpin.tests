@@ -34,7 +34,8 @@ test "the only link between two groups carries the smaller one across" {
   expect found("1+2 2-3 3+4 3+5 3+6").reversal.effect == :moves([1, 2])
 }
 
-test "among equals the earliest pair is named, and the others are counted" {
+test "among equals the best-connected pair is named, then the earliest, and the rest are counted" {
+  expect found("2+3 1+3 1+2 3-4").reversal.pair == Pair.of(1, 3)
   best = found("2+3 1+3 1+2")
   expect best.reversal.pair == Pair.of(1, 2) and best.reversal.effect == :tangles
   expect best.equals == 2

@@ -42,5 +42,7 @@ pub fn Web.partners(self, id: Id, bond: Bond) -> List<Id> {
   @roll().filter(other => @bond(id, other) == bond)
 }
 
+pub fn Web.count_ties(self, id: Id) -> Int { @ties.count((pair, _) => pair.has(id)) }
+
 // Everyone on stage, in the order that they were created.
 pub fn Web.roll(self) -> List<Id> { @people.keys().sorted() }

@@ -26,7 +26,7 @@ pub fn headline(web: Web, verdict: Verdict) -> Str {
 
 // A camp or a faction goes by the name of its member who has the most ties.
 pub fn figurehead(names: Names, web: Web, members: [Id]) -> Text {
-  leader = members.max_by(id => (web.ties.count((pair, _) => pair.has(id)), -id))
+  leader = members.max_by(id => (web.count_ties(id), -id))
   names[leader else panic("a group has members")]
 }
 

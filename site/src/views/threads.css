@@ -10,9 +10,9 @@ path {
 }
 
 .ground { opacity: 0.14 }
-.ground path { stroke-width: calc(var(--face) * 2.3) }
-.ground.first { stroke: var(--first-camp) }
-.ground.second { stroke: var(--second-camp) }
+.ground path { fill: currentColor; stroke: currentColor; stroke-width: calc(var(--face) * 2.3) }
+.ground.first { color: var(--first-camp) }
+.ground.second { color: var(--second-camp) }
 
 .triangle { fill: var(--uneasy); fill-opacity: 0.17 }
 .triangle.dimmed { fill-opacity: 0 }

@@ -21,13 +21,17 @@ pub view Threads(spots: Spots) {
   </svg>
 }
 
-// A camp's ground is a very wide stroke under each of its members and alliances.
+// A camp's ground is a very wide stroke under its members and their alliances. Where three are all
+// allies, the space between them is filled too.
 view Ground(members: Set<Id>, spots: Spots, ...g) {
   <g class="ground" ...>
-    for id in members key id { <path d={through(spots, [id, id])}/> }
-    for pair, bond in desk.here.web.ties key pair {
-      if bond == :allies and members.has(pair.low) {
-        <path d={through(spots, [pair.low, pair.high])}/>
+    for id in members key id {
+      allies = desk.here.web.partners(id, :allies).filter(ally => ally > id)
+      <path d={through(spots, [id, id])}/>
+      for ally in allies key ally {
+        shared =
+          allies.first_where(third => third > ally and desk.here.web.bond(ally, third) == :allies)
+        <path d="{through(spots, [id, ally, shared else ally])} Z"/>
       }
     }
   </g>
