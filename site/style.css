@@ -19,9 +19,6 @@ h2, h3 { font-family: var(--font-heading) }
 /* On a wide screen the desk fills the window, and only its margin scrolls. */
 .app { display: flex; flex-direction: column; height: 100dvh; min-height: 42rem }
 
-.masthead { display: flex; align-items: center; gap: 0.6rem; padding: 0.6rem 1rem }
-.masthead h1 { font-size: 1.2rem; white-space: nowrap }
-
 .desk {
   display: grid;
   flex: 1;

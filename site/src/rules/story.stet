@@ -172,3 +172,13 @@ pub fn Story.remove_chapter(edit self, at: Size) {
   removed = @chapters.remove(at)
   if at < @chapters.size { @chapters[at] = removed.merged_into(@chapters[at]) }
 }
+
+// The chapters that have a note about this pair, and what each says.
+pub fn Story.notes_on(self, pair: Pair) -> List<(Size, Stance)> {
+  var notes = List<(Size, Stance)>()
+  for at, chapter in @chapters {
+    if chapter.ties.get(pair) is some(stance) { notes.push((at, stance)) }
+  }
+
+  notes
+}

@@ -3,9 +3,10 @@ import avatar { Avatar }
 import ../desk
 import ../rules/novel { Spot }
 import ../rules/web { Id }
+import ../shelf
 import ./threads { Threads }
 
-live spots = Map.of(desk.here.web.roll(), id => (id, desk.novel.spot_of(id)))
+live spots = Map.of(desk.here.web.roll(), id => (id, shelf.current.spot_of(id)))
 
 pub view Board() {
   <div id="board" class="board">

@@ -17,6 +17,10 @@ path {
 .triangle { fill: var(--uneasy); fill-opacity: 0.17 }
 .triangle.dimmed { fill-opacity: 0 }
 
+.tie { outline: none }
+.grip { stroke: transparent; stroke-width: 16px; pointer-events: stroke; cursor: pointer }
+.tie:hover .grip, .selected .grip { stroke: color-mix(in srgb, var(--foreground) 13%, transparent) }
+
 .thread { stroke-width: 2.5px }
 .dimmed .thread { opacity: 0.15 }
 .allies .thread { stroke: var(--allies) }

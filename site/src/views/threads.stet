@@ -43,9 +43,14 @@ view Tie(pair: Pair, bond: Bond, spots: Spots) {
   <g
     class="tie {bond.name}"
     class.dimmed={desk.is_dimmed([pair.low, pair.high])}
-    role="img"
+    class.selected={desk.selection == :tie(pair)}
+    role="button"
+    tabindex="-1"
+    on.click={desk.select(:tie(pair))}
+    on.keydown.enter={desk.select(:tie(pair))}
     aria-label="{desk.names(pair)}: {bond.name}"
   >
+    <path class="grip" d={@line}/>
     <path class="thread" d={@line}/>
   </g>
 }

@@ -1,0 +1,58 @@
+import test_tabs { BrowserTab, css, open_tab }
+
+with test_tabs
+
+fn tension(tab: BrowserTab) -> List<Text> { tab.texts(css(".count")).filter(count => count != "") }
+
+// Mara and Tobias are allies all through the sample.
+fn open_old_friends(chapter: Int) -> BrowserTab {
+  tab = open_tab("/")
+  tab.click(css("#chapter-{chapter}"))
+  tab.click(css(`.tie[aria-label="Mara and Tobias: allies"]`))
+  tab
+}
+
+test "a flip changes its chapter and the later ones, and leaves the earlier ones alone" {
+  tab = open_old_friends(9)
+  expect tab.texts(css("#reach")) == ["A change here holds from chapter 9 to the end."]
+  tab.click("Mara and Tobias: Enemies")
+  expect tension(tab) == ["2", "3", "6", "2", "2", "4", "4", "2"]
+  expect tab.texts(css(".note strong")) == ["Allies", "Enemies"]
+  expect tab.count(css(`.course [data-bond="allies"]`)) == 8
+  expect tab.count(css(".slack")) == 0
+}
+
+test "a change stops at the next note, which can be removed in its own chapter" {
+  tab = open_old_friends(9)
+  tab.click("Mara and Tobias: No tie")
+  tab.click(css("#chapter-7"))
+  expect tab.has_text(css("#reach"), "from chapter 7 until the next note, in chapter 9.")
+  tab.click("Mara and Tobias: Enemies")
+  expect tab.count(css(`.course [data-bond="enemies"]`)) == 2
+  tab.click("from chapter 9")
+  tab.click("Remove this note")
+  expect tab.count(css(`.course [data-bond="enemies"]`)) == 6
+}
+
+test "undo and redo turn to the chapter that they change" {
+  tab = open_old_friends(9)
+  expect tab.is_disabled("Undo")
+  tab.click("Mara and Tobias: Enemies")
+  tab.click("Mara and Tobias: Enemies")
+  tab.click(css("#chapter-2"))
+  tab.click("Undo")
+  expect tab.texts(css("#chapter-number")) == ["Chapter 9 of 12"] and tab.is_disabled("Undo")
+  expect tension(tab) == ["2", "3", "6", "2", "3", "5"]
+  tab.click("Redo")
+  expect tab.texts(css(".note strong")) == ["Allies", "Enemies"]
+}
+
+test "a change outlasts a reload, and another tab's can't be undone over" {
+  tab = open_old_friends(9)
+  tab.click("Mara and Tobias: Enemies")
+  other = open_old_friends(1)
+  other.click("Mara and Tobias: No tie")
+  expect tab.is_disabled("Undo")
+  tab.reload()
+  expect tension(tab) == ["1", "1", "4", "1", "2", "4", "4", "2"]
+}
