@@ -7,7 +7,7 @@ import ./rules/story { Story }
 import ./shelf
 import ./rules/web { Id, Pair }
 
-pub type Selection = tie(Pair)
+pub type Selection = person(Id) | tie(Pair)
 
 var picked: Selection? = none
 var wanted_chapter: Size = sample.opening_chapter
@@ -23,6 +23,7 @@ pub live pivot = linchpin(@here.web)
 
 // An undo or another tab may have deleted a character who was selected.
 pub live selection: Selection? = match @picked {
+  some(:person(id)) if @story.names.has(id) => @picked
   some(:tie(pair)) if @story.names.has(pair.low) and @story.names.has(pair.high) => @picked
   else => none
 }
@@ -57,6 +58,7 @@ pub fn select(chosen: Selection?) {
 
 // Turns to the first chapter that's no longer as it was, so that an undo is never made unseen.
 pub fn show_change_from(before: Story) {
+  if @selection is none { @picked = none }
   unchanged = before.chapters.common_prefix(@story.chapters).size
   go_to(if before.chapters == @story.chapters { @at } else { unchanged })
 }

@@ -1,8 +1,9 @@
 // The changes that a writer can make. Each is made in the open chapter.
 import ./desk
 import ./rules/chapter { Stance }
+import ./rules/layout
 import ./rules/novel { Novel }
-import ./rules/web { Pair }
+import ./rules/web { Id, Pair }
 import ./shelf
 
 fn change<E>(make_change: fn(edit Novel) fails E) fails E {
@@ -24,4 +25,21 @@ pub fn redo() {
   before = copy desk.story
   shelf.redo()
   desk.show_change_from(before)
+}
+
+pub fn introduce(name: Str) {
+  change(it => {
+    id = it.story.introduce(desk.at, name)
+    it.spots[id] = layout.free_spot(it.spots.values())
+  })
+}
+
+pub fn rename(id: Id, name: Str) { change(it => it.story.rename(id, name)) }
+
+pub fn set_on_stage(id: Id, is_present: Bool) {
+  change(it => it.story.set_on_stage(desk.at, id, is_present))
+}
+
+pub fn delete(id: Id) {
+  change(it => if it.story.delete(desk.at, id) { it.spots.swap_remove(id) })
 }

@@ -182,3 +182,7 @@ pub fn Story.notes_on(self, pair: Pair) -> List<(Size, Stance)> {
 
   notes
 }
+
+pub fn Story.first_entrance(self, id: Id) -> Size? {
+  @chapters.find_where(chapter => chapter.stage.get(id) == true)
+}

@@ -2,6 +2,7 @@
 import ./camps { Verdict }
 import ./linchpin { Reversal }
 import ./reading { Turn }
+import ./story { NameProblem }
 import ./web { Id, Pair, Web }
 
 pub type Names = Map<Id, Text>
@@ -68,4 +69,9 @@ pub fn consequences(names: Names, reversal: Reversal) -> Text {
   }
 
   sentences.join(" ")
+}
+
+pub table name_problem(problem: NameProblem) -> Str {
+  :blank => "Give the character a name."
+  :taken => "Someone in this novel already has that name."
 }

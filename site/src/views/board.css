@@ -28,6 +28,8 @@
   box-shadow: 0 0 0 3px var(--card), 0 2px 9px 2px rgb(40 25 10 / 0.3);
 }
 
+.portrait[aria-pressed="true"] .face { box-shadow: 0 0 0 3px var(--card), 0 0 0 6px var(--primary) }
+
 .name {
   position: absolute;
   top: calc(100% + 5px);

@@ -23,6 +23,8 @@ view Portrait(id: Id, spot: Spot) {
     class="plain portrait"
     class.dimmed={desk.is_dimmed([id])}
     aria-label={desk.name(id)}
+    aria-pressed={desk.selection == :person(id)}
+    on.click={desk.select(:person(id))}
     style.left="{spot.x}%"
     style.top="{spot.y}%"
   >

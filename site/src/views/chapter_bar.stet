@@ -1,6 +1,7 @@
 // The heading of the open chapter, and the ways to turn the page.
 import icons { Icon }
 import ../desk
+import ./add_character { AddCharacter }
 
 pub view ChapterBar() {
   <div class="bar">
@@ -28,5 +29,6 @@ pub view ChapterBar() {
       </h2>
       <p class="title">{desk.story.chapters[desk.at].title}</p>
     </div>
+    <AddCharacter/>
   </div>
 }

@@ -2,6 +2,7 @@
 import icons { Icon }
 import ../desk
 import ./findings { Findings }
+import ./person_sheet { PersonSheet }
 import ./tie_sheet { TieSheet }
 
 pub view Margin() {
@@ -13,6 +14,7 @@ pub view Margin() {
     </div>
     <div class="notes" key={selection}>
       match selection {
+        :person(id) => <PersonSheet id={id}/>
         :tie(pair) => <TieSheet pair={pair}/>
       }
     </div>

@@ -1,14 +1,13 @@
 import test_tabs { BrowserTab, css, open_tab }
+import ./helpers { tension, tie, turn_to }
 
 with test_tabs
-
-fn tension(tab: BrowserTab) -> List<Text> { tab.texts(css(".count")).filter(count => count != "") }
 
 // Mara and Tobias are allies all through the sample.
 fn open_old_friends(chapter: Int) -> BrowserTab {
   tab = open_tab("/")
-  tab.click(css("#chapter-{chapter}"))
-  tab.click(css(`.tie[aria-label="Mara and Tobias: allies"]`))
+  turn_to(tab, chapter)
+  tab.click(tie("Mara and Tobias: allies"))
   tab
 }
 
@@ -25,7 +24,7 @@ test "a flip changes its chapter and the later ones, and leaves the earlier ones
 test "a change stops at the next note, which can be removed in its own chapter" {
   tab = open_old_friends(9)
   tab.click("Mara and Tobias: No tie")
-  tab.click(css("#chapter-7"))
+  turn_to(tab, 7)
   expect tab.has_text(css("#reach"), "from chapter 7 until the next note, in chapter 9.")
   tab.click("Mara and Tobias: Enemies")
   expect tab.count(css(`.course [data-bond="enemies"]`)) == 2
@@ -39,7 +38,7 @@ test "undo and redo turn to the chapter that they change" {
   expect tab.is_disabled("Undo")
   tab.click("Mara and Tobias: Enemies")
   tab.click("Mara and Tobias: Enemies")
-  tab.click(css("#chapter-2"))
+  turn_to(tab, 2)
   tab.click("Undo")
   expect tab.texts(css("#chapter-number")) == ["Chapter 9 of 12"] and tab.is_disabled("Undo")
   expect tension(tab) == ["2", "3", "6", "2", "3", "5"]

@@ -1,0 +1,25 @@
+import test_tabs { BrowserTab, css }
+
+// The chart's figures, for the chapters that have any tension.
+pub fn tension(tab: BrowserTab) -> List<Text> {
+  tab.texts(css(".count")).filter(count => count != "")
+}
+
+pub fn on_stage(tab: BrowserTab) -> List<Text> { tab.texts(css(".portrait .name")) }
+
+pub fn turn_to(tab: BrowserTab, chapter: Int) { tab.click(css("#chapter-{chapter}")) }
+
+pub fn portrait(name: Str) -> Text { css(".portrait[aria-label=\"{name}\"]") }
+
+// The label is as in "Mara and Tobias: allies".
+pub fn tie(label: Str) -> Text { css(".tie[aria-label=\"{label}\"]") }
+
+pub fn add_characters(tab: BrowserTab, names: [Str]) {
+  tab.click("Add character")
+  for name in names {
+    tab.type(css("form input"), name)
+    tab.click("Add to the cast")
+  }
+
+  tab.press("escape")
+}

@@ -1,0 +1,85 @@
+// One character: how they stand with everyone else, and whether they're on stage.
+import icons { Icon }
+import widgets/toasts
+import ../desk
+import ../edits
+import ../rules/web { Id, Pair }
+import ../rules/wording
+import ./spotlit { Spotlit }
+import ./stance_picker { StancePicker }
+
+pub view PersonSheet(id: Id) {
+  live is_present = desk.here.web.people.has(id)
+
+  <section aria-label="Character"><NameField id={id} key={desk.name(id)}/></section>
+  if @is_present { <Relations id={id}/> }
+  <section aria-label="On stage">
+    if @is_present {
+      <button on.click={edits.set_on_stage(id, false)}>
+        <Icon name={icons.log_out}/>"Write out from chapter {desk.at + 1}"
+      </button>
+    } else {
+      <p>"{desk.name(id)} is off stage in this chapter, so their ties sleep."</p>
+      <button on.click={edits.set_on_stage(id, true)}>
+        <Icon name={icons.log_in}/>"Bring in from chapter {desk.at + 1}"
+      </button>
+    }
+    <Deletion id={id}/>
+  </section>
+}
+
+view NameField(id: Id) {
+  var typed: Text = desk.name(id)
+  var problem: Text? = none
+
+  fn rename() {
+    @problem = none
+    edits.rename(id, @typed) catch refusal { @problem = wording.name_problem(refusal) }
+  }
+
+  <label>
+    "Name" <input class="name-field" autocomplete="off" value={edit @typed} on.change={rename()}/>
+  </label>
+  if @problem is some(message) { <p class="danger" role="alert">{message}</p> }
+}
+
+view Relations(id: Id) {
+  live others = desk.here.web.roll().filter(other => other != id)
+
+  <section aria-label="Ties">
+    <h2 class="eyebrow">"Ties from chapter {desk.at + 1} on"</h2>
+    if @others.is_empty() { <p class="muted">"Nobody else is on stage yet."</p> }
+    for other in @others key other {
+      pair = Pair.of(id, other)
+      <Spotlit ids={[id, other]} class="relation">
+        <button
+          class="link"
+          aria-label="The story of {desk.names(pair)}"
+          on.click={desk.select(:tie(pair))}
+        >
+          {desk.name(other)}
+        </button>
+        <StancePicker pair={pair}/>
+      </Spotlit>
+    }
+  </section>
+}
+
+view Deletion(id: Id) {
+  fn delete() {
+    toasts.show("{desk.name(id)} is deleted. Undo brings them back.")
+    edits.delete(id)
+  }
+
+  if desk.story.first_entrance(id) is some(first) and first < desk.at {
+    <p class="muted">
+      "A change never reaches back. To delete {desk.name(id)} altogether, "
+      <button class="link" on.click={desk.go_to(first)}>"turn to chapter {first + 1}"</button>
+      "."
+    </p>
+  } else {
+    <button class="ghost danger" on.click={delete()}>
+      <Icon name={icons.trash_2}/>"Delete from the novel"
+    </button>
+  }
+}

@@ -1,0 +1,75 @@
+import test_tabs { css, open_tab, role }
+import ./helpers { add_characters, on_stage, portrait, tension, tie, turn_to }
+
+with test_tabs
+
+test "a new character enters in the open chapter, and can be tied from their sheet" {
+  tab = open_tab("/")
+  turn_to(tab, 8)
+  add_characters(tab, [" Pike "])
+  tab.click(portrait("Pike"))
+  tab.click("Mara and Pike: Allies")
+  tab.click("Lord Voss and Pike: Allies")
+  expect tab.count(tie("Mara and Pike: allies")) == 1
+  expect tension(tab) == ["2", "3", "6", "2", "1", "1", "4", "6"]
+  tab.click("Previous chapter")
+  expect not on_stage(tab).has("Pike")
+  expect tab.is_visible("Pike is off stage in this chapter, so their ties sleep.")
+  tab.click("Bring in from chapter 7")
+  expect on_stage(tab).has("Pike")
+}
+
+test "a blank or repeated name is refused, with the reason" {
+  tab = open_tab("/")
+  tab.click("Add character")
+  tab.click("Add to the cast")
+  expect tab.is_visible("Give the character a name.")
+  tab.type("Who enters in chapter 4?", "mara")
+  tab.click("Add to the cast")
+  expect tab.is_visible("Someone in this novel already has that name.")
+  expect on_stage(tab).size == 8 and tab.is_disabled("Undo")
+}
+
+test "a new name shows everywhere, and one that's taken changes nothing" {
+  tab = open_tab("/")
+  tab.click(portrait("Corin"))
+  tab.type("Name", "Ines")
+  tab.press("enter")
+  expect tab.is_visible("Someone in this novel already has that name.")
+    and on_stage(tab).has("Corin")
+  tab.type("Name", "Pike")
+  tab.click(portrait("Mara"))
+  expect tab.value("Name") == "Mara"
+  tab.click("Back")
+  expect tab.texts(css(".scene h3"))[0] == "Pike is caught between Ines and Lord Voss"
+}
+
+test "writing someone out leaves their earlier chapters as they were" {
+  tab = open_tab("/")
+  tab.click(portrait("Corin"))
+  expect not tab.is_visible("Delete from the novel")
+  tab.click("Write out from chapter 4")
+  expect not on_stage(tab).has("Corin")
+  expect tension(tab) == ["2", "3", "3", "2", "3"]
+}
+
+test "someone can be deleted from where they first enter, and undo brings back their ties" {
+  tab = open_tab("/")
+  tab.click(portrait("Wren"))
+  tab.click("turn to chapter 3")
+  tab.click("Delete from the novel")
+  expect not on_stage(tab).has("Wren") and tab.count(css("#verdict")) == 1
+  expect tension(tab) == ["2", "3", "5", "2", "3", "5"]
+  tab.click("Undo")
+  expect tension(tab) == ["2", "3", "6", "2", "3", "5"]
+}
+
+test "undoing an entrance closes that character's sheet" {
+  tab = open_tab("/")
+  add_characters(tab, ["Pike"])
+  tab.click(portrait("Pike"))
+  tab.click("Undo")
+  expect tab.count(css("#verdict")) == 1
+  add_characters(tab, ["Quill"])
+  expect tab.count(css("#verdict")) == 1
+}
