@@ -43,3 +43,12 @@ pub fn set_on_stage(id: Id, is_present: Bool) {
 pub fn delete(id: Id) {
   change(it => if it.story.delete(desk.at, id) { it.spots.swap_remove(id) })
 }
+
+pub fn retitle_chapter(at: Size, title: Str) { change(it => it.story.retitle(at, title)) }
+
+pub fn insert_chapter(at: Size) {
+  change(it => it.story.insert_chapter(at))
+  desk.go_to(at)
+}
+
+pub fn remove_chapter() { change(it => it.story.remove_chapter(desk.at)) }

@@ -14,6 +14,7 @@ h2 { font-size: 1.05rem }
 
 .scroller { display: flex; gap: 0.25rem; padding: 0.2rem 0.75rem 0.6rem; overflow-x: auto }
 .plot { display: grid; flex: 1; grid-auto-columns: minmax(1.55rem, 1fr) }
+.more { flex: none; align-self: end }
 
 .column { position: relative; display: flex; flex-direction: column; align-items: stretch; grid-row: 1; gap: 0; min-width: 0; padding: 1.3rem 0 0.35rem; border-radius: 0.5rem }
 .column:hover { background: color-mix(in srgb, var(--primary) 6%, transparent) }

@@ -1,6 +1,8 @@
 // Tension by chapter. Each column is also the way to its chapter.
+import icons { Icon }
 import page
 import ../desk
+import ../edits
 import ../rules/reading { Reading, Stretch }
 
 // A story with little tension keeps short bars, so that one triangle doesn't look like a climax.
@@ -36,6 +38,14 @@ pub view Chart() {
       for stretch in desk.slack key stretch.first { <SlackBand stretch={stretch}/> }
       for at, chapter in desk.readings key at { <Column at={at} chapter={chapter}/> }
     </div>
+    <button
+      class="icon ghost more"
+      aria-label="Add a chapter at the end"
+      data-tip="Add a chapter at the end"
+      on.click={edits.insert_chapter(desk.length)}
+    >
+      <Icon name={icons.plus}/>
+    </button>
   </div>
 }
 

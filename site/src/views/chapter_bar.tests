@@ -1,0 +1,49 @@
+import test_tabs { BrowserTab, css, open_tab }
+import ./helpers { on_stage, tension, turn_to }
+
+with test_tabs
+
+fn choose(tab: BrowserTab, item: Str) {
+  tab.click("Add or remove chapters")
+  tab.click(item)
+}
+
+test "a title that's left half typed stays with its own chapter" {
+  tab = open_tab("/")
+  tab.type("Chapter title", "Masks")
+  tab.click("Next chapter")
+  expect tab.value("Chapter title") == "Terms"
+  tab.click("Undo")
+  expect tab.value("Chapter title") == "The Lantern Feast"
+  tab.click("Redo")
+  expect tab.value("Chapter title") == "Masks"
+}
+
+test "a new chapter carries on from the one before it" {
+  tab = open_tab("/")
+  choose(tab, "Insert a chapter after")
+  expect tab.texts(css("#chapter-number")) == ["Chapter 5 of 13"]
+    and tab.value("Chapter title") == ""
+  expect tension(tab) == ["2", "3", "6", "6", "2", "3", "5"]
+  turn_to(tab, 1)
+  choose(tab, "Insert a chapter before")
+  expect on_stage(tab).is_empty()
+  tab.click("Add a chapter at the end")
+  expect tab.texts(css("#chapter-number")) == ["Chapter 15 of 15"] and on_stage(tab).size == 7
+}
+
+test "a removed chapter hands its notes to the next" {
+  tab = open_tab("/")
+  turn_to(tab, 3)
+  choose(tab, "Remove this chapter")
+  expect tab.value("Chapter title") == "The Lantern Feast"
+  expect tension(tab) == ["2", "6", "2", "3", "5"]
+}
+
+test "the only chapter can't be removed" {
+  tab = open_tab("/")
+  for _ in 0..11 { choose(tab, "Remove this chapter") }
+  expect tab.texts(css("#chapter-number")) == ["Chapter 1 of 1"]
+  tab.click("Add or remove chapters")
+  expect tab.is_disabled("Remove this chapter")
+}
