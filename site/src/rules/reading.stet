@@ -59,9 +59,18 @@ pub data Stretch { first: Size, last: Size }
 pub fn Stretch.has(self, at: Size) -> Bool { @first <= at <= @last }
 
 pub fn slack_stretches(readings: [Reading]) -> List<Stretch> {
+  quiet = stretches_where(readings, reading => reading.is_quiet())
+  quiet.filter(stretch => stretch.last - stretch.first + 1 >= slack_length)
+}
+
+pub fn appearances(readings: [Reading], id: Id) -> List<Stretch> {
+  stretches_where(readings, reading => reading.web.people.has(id))
+}
+
+fn stretches_where(readings: [Reading], belongs: fn(Reading) -> Bool) -> List<Stretch> {
   var stretches = List<Stretch>()
   for at, reading in readings {
-    if not reading.is_quiet() { continue }
+    if not belongs(reading) { continue }
     if edit stretches.last() is some(latest) and latest.last + 1 == at {
       latest.last = at
     } else {
@@ -69,7 +78,7 @@ pub fn slack_stretches(readings: [Reading]) -> List<Stretch> {
     }
   }
 
-  stretches.filter(stretch => stretch.last - stretch.first + 1 >= slack_length)
+  stretches
 }
 
 // The chapter since which a triangle has been uneasy without a break.

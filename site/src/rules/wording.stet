@@ -1,7 +1,7 @@
 // Puts the findings into sentences, for the page and for the notes that can be downloaded.
 import ./camps { Verdict }
 import ./linchpin { Reversal }
-import ./reading { Turn }
+import ./reading { Stretch, Turn }
 import ./story { NameProblem }
 import ./web { Id, Pair, Web }
 
@@ -15,6 +15,21 @@ pub fn listed(names: Names, ids: [Id]) -> Text {
 }
 
 pub fn couple(names: Names, pair: Pair) -> Text { listed(names, [pair.low, pair.high]) }
+
+// As in "chapter 3", or "chapters 1, 4–6".
+pub fn chapters(stretches: [Stretch]) -> Text {
+  spans = stretches.map(it => if it.first == it.last {
+    "{it.first + 1}"
+  } else {
+    "{it.first + 1}–{it.last + 1}"
+  })
+
+  match stretches {
+    [] => "no chapter"
+    [only] if only.first == only.last => "chapter {spans[0]}"
+    else => "chapters {spans.join(", ")}"
+  }
+}
 
 pub fn headline(web: Web, verdict: Verdict) -> Str {
   match verdict {

@@ -4,6 +4,7 @@ import page
 import ../desk
 import ../edits
 import ../rules/reading { Reading, Stretch }
+import ../rules/wording
 
 // A story with little tension keeps short bars, so that one triangle doesn't look like a climax.
 const least_scale = 4
@@ -56,7 +57,7 @@ view SlackBand(stretch: Stretch) {
     style.grid-column-end={stretch.last + 2}
   >
     <strong>"Slack"</strong>
-    <span>"chapters {stretch.first + 1}–{stretch.last + 1}"</span>
+    <span>{wording.chapters([stretch])}</span>
   </div>
 }
 

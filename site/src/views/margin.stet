@@ -1,11 +1,20 @@
 // The column beside the web, which has the findings or else whatever is selected.
 import icons { Icon }
+import widgets/tabs
 import ../desk
+import ./cast { Cast }
 import ./findings { Findings }
 import ./person_sheet { PersonSheet }
 import ./tie_sheet { TieSheet }
 
+table Leaf | label: Str {
+  findings | "Findings"
+  cast     | "Cast"
+}
+
 pub view Margin() {
+  var leaf = Leaf.findings
+
   if desk.selection is some(selection) {
     <div class="back">
       <button class="ghost" on.click={desk.select(none)}>
@@ -19,6 +28,21 @@ pub view Margin() {
       }
     </div>
   } else {
-    <div class="notes"><Findings/></div>
+    <tabs.Tabs
+      id="margin"
+      class="tabs"
+      aria-label="Notes"
+      items={Leaf.all}
+      selected={@leaf}
+      on.select={@leaf = value}
+    >
+      view label(choice) { {choice.label} }
+    </tabs.Tabs>
+    <tabs.Panel id="margin" class="notes">
+      match @leaf {
+        :findings => <Findings/>
+        :cast => <Cast/>
+      }
+    </tabs.Panel>
   }
 }

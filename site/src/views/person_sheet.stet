@@ -3,6 +3,7 @@ import icons { Icon }
 import widgets/toasts
 import ../desk
 import ../edits
+import ../rules/reading
 import ../rules/web { Id, Pair }
 import ../rules/wording
 import ./spotlit { Spotlit }
@@ -11,7 +12,12 @@ import ./stance_picker { StancePicker }
 pub view PersonSheet(id: Id) {
   live is_present = desk.here.web.people.has(id)
 
-  <section aria-label="Character"><NameField id={id} key={desk.name(id)}/></section>
+  <section aria-label="Character">
+    <NameField id={id} key={desk.name(id)}/>
+    <p class="muted" id="appearances">
+      "On stage in {wording.chapters(reading.appearances(desk.readings, id))}."
+    </p>
+  </section>
   if @is_present { <Relations id={id}/> }
   <section aria-label="On stage">
     if @is_present {
