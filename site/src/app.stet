@@ -1,6 +1,7 @@
 // A chapter-by-chapter web of a novel's friendships and feuds.
 import widgets/toasts
 import widgets/tooltips
+import ./hand
 import ./views/board { Board }
 import ./views/chapter_bar { ChapterBar }
 import ./views/chart { Chart }
@@ -8,7 +9,7 @@ import ./views/margin { Margin }
 import ./views/masthead { Masthead }
 
 view Page() {
-  <div class="app">
+  <div class="app" on.keydown.escape={hand.let_go()}>
     <Masthead/>
     <main class="desk">
       <section class="page" aria-label="The web">

@@ -2,7 +2,7 @@
 import ./desk
 import ./rules/chapter { Stance }
 import ./rules/layout
-import ./rules/novel { Novel }
+import ./rules/novel { Novel, Spot }
 import ./rules/web { Id, Pair }
 import ./shelf
 
@@ -52,3 +52,5 @@ pub fn insert_chapter(at: Size) {
 }
 
 pub fn remove_chapter() { change(it => it.story.remove_chapter(desk.at)) }
+
+pub fn move(id: Id, spot: Spot) { change(it => it.spots[id] = spot) }

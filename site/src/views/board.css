@@ -17,7 +17,17 @@
   border-radius: 50%;
   translate: -50% -50%;
   transition: left var(--glide), top var(--glide), opacity 0.2s;
+  touch-action: none;
+  cursor: crosshair;
 }
+
+[data-tool="move"] .portrait { cursor: grab }
+.board.gripped { --glide: 0s; cursor: grabbing }
+
+/* With the pointer passing through it, letting go of a portrait isn't also a click on it. */
+.portrait.held { z-index: 1; pointer-events: none }
+
+.vacant { position: absolute; inset: 0; display: grid; place-content: center; justify-items: center; gap: 0.6rem; padding: 1rem; text-align: center }
 
 .portrait.dimmed { opacity: 0.3 }
 

@@ -1,32 +1,43 @@
 // The web itself: portraits on a board, with the ties drawn behind them.
 import avatar { Avatar }
+import widgets/menus
 import ../desk
+import ../hand
 import ../rules/novel { Spot }
 import ../rules/web { Id }
-import ../shelf
 import ./threads { Threads }
-
-live spots = Map.of(desk.here.web.roll(), id => (id, shelf.current.spot_of(id)))
+import ./tools { Hint }
 
 pub view Board() {
-  <div id="board" class="board">
-    <Threads spots={@spots}/>
-    for id, spot in @spots key id { <Portrait id={id} spot={spot}/> }
+  <Hint/>
+  <div id="board" class="board" class.gripped={hand.grip is not none} data-tool={hand.tool}>
+    <Threads spots={hand.spots}/>
+    for id, spot in hand.spots key id { <Portrait id={id} spot={spot}/> }
+    if hand.spots.is_empty() {
+      <div class="vacant">
+        <h2>"The stage is empty"</h2>
+        <p class="muted">"Start with your hero, a friend, and someone who stands in the way."</p>
+        <button on.click={menus.open_menu("add-character")}>"Bring someone on"</button>
+      </div>
+    }
   </div>
   <Legend/>
 }
 
 view Portrait(id: Id, spot: Spot) {
   live times_caught = desk.here.times_caught(id)
+  live is_chosen = desk.selection == :person(id) or hand.first_end == id or hand.grip?.target == id
 
   <button
     class="plain portrait"
     class.dimmed={desk.is_dimmed([id])}
+    class.held={hand.grip?.id == id}
     aria-label={desk.name(id)}
-    aria-pressed={desk.selection == :person(id)}
-    on.click={desk.select(:person(id))}
-    style.left="{spot.x}%"
-    style.top="{spot.y}%"
+    aria-pressed={@is_chosen}
+    style.left="{spot.x.round_to(1)}%"
+    style.top="{spot.y.round_to(1)}%"
+    on.pointerdown={hand.press(id, event.handle)}
+    on.click={hand.click(id)}
   >
     <Avatar name={desk.name(id)} class="face"/>
     if @times_caught > 0 { <span class="caught">{@times_caught}</span> }

@@ -1,4 +1,5 @@
 .bar { display: flex; flex-wrap: wrap; align-items: center; gap: 0.4rem 0.5rem; padding: 0.5rem 0.75rem 0.5rem 0.5rem; border-bottom: 1px solid var(--border) }
+.actions { display: flex; align-items: center; gap: 0.5rem; margin-left: auto }
 .turners { display: flex }
 .heading { flex: 1 1 9rem; min-width: 0 }
 .eyebrow { padding-inline: 0.35rem }

@@ -5,6 +5,7 @@ import widgets/toasts
 import ../desk
 import ../edits
 import ./add_character { AddCharacter }
+import ./tools { Tools }
 
 pub view ChapterBar() {
   <div class="bar">
@@ -16,7 +17,7 @@ pub view ChapterBar() {
       <TitleField at={desk.at} key={desk.at}/>
     </div>
     <ChapterMenu/>
-    <AddCharacter/>
+    <div class="actions"><Tools/><AddCharacter/></div>
   </div>
 }
 

@@ -1,5 +1,6 @@
 // What's drawn behind the portraits: the camps' ground, the uneasy triangles and the ties.
 import ../desk
+import ../hand
 import ../rules/novel { Spots }
 import ../rules/web { Bond, Id, Pair }
 
@@ -18,6 +19,13 @@ pub view Threads(spots: Spots) {
       />
     }
     for pair, bond in desk.here.web.ties key pair { <Tie pair={pair} bond={bond} spots={spots}/> }
+    if hand.tool.draws is some(stance)
+        and hand.grip is some(held)
+        and spots.get(held.id) is some(start) {
+      <g class="sketch {stance.name}">
+        <path class="thread" d="M {start.x} {start.y} L {held.spot.x} {held.spot.y}"/>
+      </g>
+    }
   </svg>
 }
 

@@ -1,0 +1,117 @@
+// What the writer's hand is doing on the board: moving a portrait, or drawing a tie with a pen.
+import page
+import extra/sortable/dragging
+import ./desk
+import ./edits
+import ./rules/chapter { Stance }
+import ./rules/novel { Spot, Spots }
+import ./rules/web { Id, Pair }
+import ./shelf
+
+pub table Tool | label: Str | draws: Stance? {
+  move         | "Move"     | none
+  ally         | "Ally"     | :allies
+  feud         | "Feud"     | :enemies
+}
+
+// A tie that's let go within this many pixels of a portrait's middle lands on it.
+const reach = 42.0
+
+// `spot` is where the pointer is, and `target` is who a tie would land on there.
+pub data Grip { id: Id, spot: Spot, target: Id? = none }
+
+pub var tool = Tool.move
+pub var grip: Grip? = none
+
+// Who was clicked first with a pen, and is waiting for the other end of the tie.
+pub var first_end: Id? = none
+
+live drag =
+  dragging.drag<Id>(on.lift: lift(value), on.follow: follow(), on.drop: drop(), on.cancel: let_go())
+
+live resting_spots = Map.of(desk.here.web.roll(), id => (id, shelf.current.spot_of(id)))
+
+// Where everyone on stage is drawn.
+pub live spots: Spots = {
+  var all = @resting_spots
+  if @tool == :move and @grip is some(held) and all.has(held.id) { all[held.id] = held.spot }
+  all
+}
+
+// A gesture doesn't carry over to another chapter, or outlast a change to the one that it began in.
+task drop_stale_gesture {
+  restart on shelf.number, desk.at, desk.here.web
+
+  let_go()
+}
+
+pub fn pick_up(chosen: Tool) {
+  let_go()
+  @tool = chosen
+}
+
+pub fn let_go() {
+  @drag.stop()
+  (@grip, @first_end) = (none, none)
+}
+
+pub fn press(id: Id, handle: EventHandle) { @drag.begin(id, handle, on_handle: true) }
+
+pub fn click(id: Id) {
+  if @tool == :move { return desk.select(:person(id)) }
+  first = copy @first_end else {
+    @first_end = id
+    return
+  }
+
+  @first_end = none
+  join(first, id)
+}
+
+fn lift(id: Id) {
+  (@grip, @first_end) = (Grip { id, spot: @resting_spots[id] }, none)
+  follow()
+}
+
+fn follow() {
+  id = @grip?.id else return
+  board = page.rect("#board") else return
+  x = (@drag.pointer.x - board.x) * 100.0 / board.width
+  y = (@drag.pointer.y - board.y) * 100.0 / board.height
+  @grip = if @tool == :move {
+    Grip { id, spot: Spot.near(x, y) }
+  } else {
+    Grip {
+      id,
+      spot: Spot { x: x.clamp(0.0, 100.0), y: y.clamp(0.0, 100.0) },
+      target: nearest(board, x, y),
+    }
+  }
+}
+
+fn nearest(board: page.Rect, x: F64, y: F64) -> Id? {
+  var found: Id? = none, least = reach
+  for id, spot in @resting_spots {
+    pixels = ((spot.x - x) * board.width).hypot((spot.y - y) * board.height) / 100.0
+    if pixels < least { (found, least) = (id, pixels) }
+  }
+
+  found
+}
+
+fn drop() {
+  follow()
+  held = replace(edit @grip, none) else return
+  if @tool == :move {
+    edits.move(held.id, held.spot)
+  } else {
+    join(held.id, held.target else return)
+  }
+}
+
+// Drawing a tie that's already there leaves it alone, so that it keeps any note that it has.
+fn join(one: Id, other: Id) {
+  stance = @tool.draws else return
+  if one == other or desk.here.web.bond(one, other) == stance.bond { return }
+  edits.set_tie(Pair.of(one, other), stance)
+}

@@ -1,0 +1,98 @@
+import test_tabs { BrowserTab, css, open_blank_tab, open_tab }
+import ./views/helpers { portrait, tension, tie, turn_to }
+
+with test_tabs
+
+fn open_wide() -> BrowserTab {
+  tab = open_tab("/")
+  tab.set_reduced_motion(true)
+  tab.resize(1400, 900)
+  tab
+}
+
+fn point_at_share(tab: BrowserTab, x: F64, y: F64) {
+  board = tab.bounding_box(css("#board"))
+  tab.point_at(css("#board"), board.width * x, board.height * y)
+}
+
+// Picks Mara up from her place in the sample, and holds her over the middle of the top.
+fn hold_mara(tab: BrowserTab) {
+  point_at_share(tab, 0.34, 0.14)
+  tab.pointer_down()
+  point_at_share(tab, 0.4, 0.2)
+  point_at_share(tab, 0.5, 0.25)
+}
+
+fn line_from_mara_to_voss(tab: BrowserTab) -> Text? {
+  tab.attribute(css(`.tie[aria-label="Mara and Lord Voss: enemies"] .thread`), "d")
+}
+
+test "two clicks with a pen draw a tie, from the open chapter on" {
+  tab = open_tab("/")
+  turn_to(tab, 8)
+  tab.click("Ally")
+  tab.click(portrait("Mara"))
+  expect tab.is_visible("Now choose who Mara becomes allies with.")
+  tab.click(portrait("Sable"))
+  expect tab.count(tie("Mara and Sable: allies")) == 1
+  expect tension(tab) == ["2", "3", "6", "2", "2", "2", "5", "6"]
+}
+
+test "a half-drawn tie is dropped by a second click, another tool or another chapter" {
+  tab = open_tab("/")
+  tab.click("Feud")
+  tab.click(portrait("Mara"))
+  tab.click(each(portrait("Mara"), "Ally", "Next chapter"))
+  tab.click(portrait("Sable"))
+  expect tab.is_disabled("Undo") and tab.has_text(css("#hint"), "Now choose who Sable")
+}
+
+test "a drag with a pen draws a tie, unless it lands on nobody" {
+  tab = open_wide()
+  tab.click("Feud")
+  hold_mara(tab)
+  expect tab.count(css(".sketch")) == 1
+  tab.pointer_up()
+  expect tab.is_disabled("Undo") and tab.count(css(".sketch")) == 0
+  tab.drag(portrait("Mara"), portrait("Tobias"))
+  expect tab.count(tie("Mara and Tobias: enemies")) == 1
+  expect tab.has_text(css("#hint"), "Drag between two characters")
+}
+
+test "a portrait is moved as one step, and its ties follow" {
+  tab = open_wide()
+  hold_mara(tab)
+  expect line_from_mara_to_voss(tab) == "M 50.0 25.0 L 68.0 14.0"
+  tab.pointer_up()
+  expect line_from_mara_to_voss(tab) == "M 50.0 25.0 L 68.0 14.0"
+    and tab.count(css("#verdict")) == 1
+  tab.click("Undo")
+  expect line_from_mara_to_voss(tab) == "M 34.0 14.0 L 68.0 14.0" and tab.is_disabled("Undo")
+}
+
+test "Escape puts back a portrait that's being moved" {
+  tab = open_wide()
+  hold_mara(tab)
+  tab.press("escape")
+  tab.pointer_up()
+  expect line_from_mara_to_voss(tab) == "M 34.0 14.0 L 68.0 14.0" and tab.is_disabled("Undo")
+}
+
+test "a finger can tap and draw, and a touch that's interrupted draws nothing" {
+  tab = open_blank_tab()
+  tab.add_touch_screen()
+  tab.visit("/")
+  tab.resize(390, 800)
+  tab.tap("Feud")
+  tab.tap(portrait("Mara"))
+  tab.tap(portrait("Sable"))
+  expect tab.count(tie("Mara and Sable: enemies")) == 1
+
+  is_interrupted = each(false, true)
+  tab.finger_down(portrait("Mara"), 20.0, 20.0)
+  tab.finger_move(portrait("Corin"), 20.0, 20.0)
+  tab.finger_move(portrait("Wren"), 20.0, 20.0)
+  if is_interrupted { tab.cancel_touch() } else { tab.finger_up() }
+  expect tab.count(tie("Mara and Wren: enemies")) == if is_interrupted { 0 } else { 1 }
+  expect tab.count(css(".sketch")) == 0
+}
