@@ -4,6 +4,7 @@ import extra/sortable/dragging
 import ./desk
 import ./edits
 import ./rules/chapter { Stance }
+import ./rules/layout
 import ./rules/novel { Spot, Spots }
 import ./rules/web { Id, Pair }
 import ./shelf
@@ -21,6 +22,7 @@ const reach = 42.0
 pub data Grip { id: Id, spot: Spot, target: Id? = none }
 
 pub var tool = Tool.move
+pub var is_grouped = false
 pub var grip: Grip? = none
 
 // Who was clicked first with a pen, and is waiting for the other end of the tie.
@@ -29,7 +31,11 @@ pub var first_end: Id? = none
 live drag =
   dragging.drag<Id>(on.lift: lift(value), on.follow: follow(), on.drop: drop(), on.cancel: let_go())
 
-live resting_spots = Map.of(desk.here.web.roll(), id => (id, shelf.current.spot_of(id)))
+live seats = if @is_grouped { layout.by_loyalty(desk.here.web, desk.here.verdict) } else { Map() }
+
+// These are always in the same order, so that portraits glide and Tab goes through them alike.
+live resting_spots =
+  Map.of(desk.here.web.roll(), id => (id, @seats.get(id) else shelf.current.spot_of(id)))
 
 // Where everyone on stage is drawn.
 pub live spots: Spots = {
@@ -55,7 +61,15 @@ pub fn let_go() {
   (@grip, @first_end) = (none, none)
 }
 
-pub fn press(id: Id, handle: EventHandle) { @drag.begin(id, handle, on_handle: true) }
+pub fn group_by_loyalty(is_wanted: Bool) {
+  let_go()
+  @is_grouped = is_wanted
+}
+
+// While the page is placing the portraits, they can't be moved by hand.
+pub fn press(id: Id, handle: EventHandle) {
+  if @tool != :move or not @is_grouped { @drag.begin(id, handle, on_handle: true) }
+}
 
 pub fn click(id: Id) {
   if @tool == :move { return desk.select(:person(id)) }

@@ -96,3 +96,13 @@ test "a finger can tap and draw, and a touch that's interrupted draws nothing" {
   expect tab.count(tie("Mara and Wren: enemies")) == if is_interrupted { 0 } else { 1 }
   expect tab.count(css(".sketch")) == 0
 }
+
+test "grouping by loyalty rearranges the board, and leaves the writer's own layout as it was" {
+  tab = open_wide()
+  turn_to(tab, 8)
+  tab.click("Group by loyalty")
+  expect tab.bounding_box(portrait("Wren")).x < tab.bounding_box(portrait("Corin")).x
+  tab.drag(portrait("Mara"), portrait("Sable"))
+  tab.click("Group by loyalty")
+  expect line_from_mara_to_voss(tab) == "M 34.0 14.0 L 68.0 14.0" and tab.is_disabled("Undo")
+}

@@ -1,8 +1,12 @@
 // Tests whether a cast divides into two camps.
-import ./web { Bond, Id, Pair, Ties }
+import ./web { Bond, Id, Pair, Ties, Web }
 
 // Everyone who has a tie is in one of these, and nobody else is.
 pub data Camps { first: Set<Id>, second: Set<Id> }
+
+pub fn Camps.unaligned(self, web: Web) -> List<Id> {
+  web.roll().filter(id => not @first.has(id) and not @second.has(id))
+}
 
 pub type Verdict =
   | at_peace  // There's no feud, so there's nothing to take sides over.

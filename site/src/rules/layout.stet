@@ -1,5 +1,8 @@
 // Decides where portraits go on the board.
-import ./novel { Spot }
+import ./camps { Verdict }
+import ./factions { factions }
+import ./novel { Spot, Spots }
+import ./web { Id, Web }
 
 // The spot on a spiral from the middle that has the most room, up to as much as anyone needs.
 pub fn free_spot(taken: [Spot]) -> Spot {
@@ -21,3 +24,33 @@ pub fn free_spot(taken: [Spot]) -> Spot {
 
 // Turning by this much at each step never lines three points up with the middle.
 const golden_angle = 2.399963
+
+// Seats the cast round a ring, with each camp or faction together and a gap between them. On a
+// ring, no tie can run through someone else's portrait.
+pub fn by_loyalty(web: Web, verdict: Verdict) -> Spots {
+  groups = loyal_groups(web, verdict)
+  first = groups.first() else return Map()
+  gap = if groups.size > 1 { 0.9 } else { 0.0 }
+  step = 360.0 / (F64(web.people.size) + gap * F64(groups.size))
+
+  // The first group is centered on the left, and the rest follow clockwise.
+  var degrees = 180.0 - step * F64(first.size - 1) / 2.0, spots = Map<Id, Spot>()
+  for members in groups {
+    for id in members {
+      angle = degrees.to_radians()
+      spots[id] = Spot.near(50.0 + 38.0 * angle.cos(), 48.5 + 38.0 * angle.sin())
+      degrees += step
+    }
+
+    degrees += step * gap
+  }
+
+  spots
+}
+
+fn loyal_groups(web: Web, verdict: Verdict) -> List<List<Id>> {
+  :divided(found) = verdict else return factions(web)
+  unaligned = found.unaligned(web)
+  groups = [found.first.keys().sorted(), found.second.keys().sorted(), unaligned]
+  groups.filter(members => not members.is_empty())
+}

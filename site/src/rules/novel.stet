@@ -15,8 +15,7 @@ pub fn Spot.near(x: F64, y: F64) -> Spot { Spot { x: x.clamp(8.0, 92.0), y: y.cl
 
 pub fn Spot.distance_to(self, other: Spot) -> F64 { (@x - other.x).hypot(@y - other.y) }
 
-// With `is_grouped`, the board arranges each chapter by loyalty, in place of the writer's `spots`.
-pub data Novel { title: Text, story: Story, spots: Spots = Map(), is_grouped: Bool = false }
+pub data Novel { title: Text, story: Story, spots: Spots = Map() }
 pub Novel is Json
 
 pub fn Novel.spot_of(self, id: Id) -> Spot { @spots.get(id) else Spot { x: 50.0, y: 50.0 } }

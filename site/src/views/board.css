@@ -22,6 +22,7 @@
 }
 
 [data-tool="move"] .portrait { cursor: grab }
+[data-tool="move"].grouped .portrait { cursor: pointer; touch-action: auto }
 .board.gripped { --glide: 0s; cursor: grabbing }
 
 /* With the pointer passing through it, letting go of a portrait isn't also a click on it. */
@@ -67,7 +68,10 @@
 
 .portrait .caught { position: absolute; top: -0.3rem; right: -0.4rem; box-shadow: 0 0 0 2px var(--card) }
 
-.legend { display: flex; flex-wrap: wrap; gap: 0.2rem 1.1rem; margin: 0; padding: 0.5rem 1rem; color: var(--muted-foreground); font-size: 0.8rem; list-style: none }
+footer { display: flex; flex-wrap: wrap; align-items: center; justify-content: space-between; gap: 0.4rem 1rem; padding: 0.5rem 1rem }
+footer label { font-size: 0.85rem }
+
+.legend { display: flex; flex-wrap: wrap; gap: 0.2rem 1.1rem; margin: 0; padding: 0; color: var(--muted-foreground); font-size: 0.8rem; list-style: none }
 .legend li { display: flex; align-items: center; gap: 0.4rem; margin: 0 }
 .swatch { width: 1.5rem; border-top: 3px solid var(--allies) }
 .swatch.enemies { border-top: 3px dashed var(--enemies) }

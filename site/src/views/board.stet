@@ -10,7 +10,13 @@ import ./tools { Hint }
 
 pub view Board() {
   <Hint/>
-  <div id="board" class="board" class.gripped={hand.grip is not none} data-tool={hand.tool}>
+  <div
+    id="board"
+    class="board"
+    class.grouped={hand.is_grouped}
+    class.gripped={hand.grip is not none}
+    data-tool={hand.tool}
+  >
     <Threads spots={hand.spots}/>
     for id, spot in hand.spots key id { <Portrait id={id} spot={spot}/> }
     if hand.spots.is_empty() {
@@ -21,7 +27,18 @@ pub view Board() {
       </div>
     }
   </div>
-  <Legend/>
+  <footer>
+    <Legend/>
+    <label>
+      <input
+        type="checkbox"
+        role="switch"
+        checked={hand.is_grouped}
+        on.change={hand.group_by_loyalty(checked)}
+      />
+      "Group by loyalty"
+    </label>
+  </footer>
 }
 
 view Portrait(id: Id, spot: Spot) {

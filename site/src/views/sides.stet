@@ -24,7 +24,7 @@ pub view Sides() {
 }
 
 view TwoCamps(found: Camps) {
-  live unaligned = @web.roll().filter(id => not found.first.has(id) and not found.second.has(id))
+  live unaligned = found.unaligned(@web)
   live pieces = camps.seating(@web.ties).map(seats => camps.count_pieces(seats)) else 0
 
   <div class="groups">
