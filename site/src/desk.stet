@@ -1,48 +1,80 @@
-// What the writer has in front of her: a novel, open at a chapter.
-import ./rules/linchpin { linchpin }
+// What the writer has in front of her: a novel, open at a chapter, and what it comes to.
+import ./rules/chapter { Stance }
+import ./rules/linchpin { Reversal, linchpin }
 import ./rules/reading
-import ./rules/wording
 import ./rules/sample
 import ./rules/story { Story }
-import ./shelf
 import ./rules/web { Id, Pair }
+import ./rules/wording
+import ./shelf
 
 pub type Selection = person(Id) | tie(Pair)
 
-var picked: Selection? = none
 var wanted_chapter: Size = sample.opening_chapter
+var picked: Selection? = none
 var spotlight = List<Id>()
+var is_imagining = false
 
-pub live story = shelf.current.story
-pub live length = @story.chapters.size
+// The story as it's saved.
+pub live written = shelf.current.story
+pub live written_readings = reading.read_story(@written)
+pub live length = @written.chapters.size
 pub live at: Size = min(@wanted_chapter, @length - 1)
-pub live readings = reading.read_story(@story)
+pub live pivot = linchpin(@written_readings[@at].web)
+
+// The reversal that's being tried out, which shows everywhere but isn't saved.
+pub live imagined: Reversal? = if @is_imagining { @pivot?.reversal } else { none }
+
+// The story as it's shown.
+pub live story = if @imagined is some(reversal) {
+  with_reversal(@written, @at, reversal)
+} else {
+  @written
+}
+
+pub live readings = if @imagined is none { @written_readings } else { reading.read_story(@story) }
 pub live here = @readings[@at]
 pub live slack = reading.slack_stretches(@readings)
-pub live pivot = linchpin(@here.web)
 
 // An undo or another tab may have deleted a character who was selected.
 pub live selection: Selection? = match @picked {
-  some(:person(id)) if @story.names.has(id) => @picked
-  some(:tie(pair)) if @story.names.has(pair.low) and @story.names.has(pair.high) => @picked
+  some(:person(id)) if @written.names.has(id) => @picked
+  some(:tie(pair)) if @written.names.has(pair.low) and @written.names.has(pair.high) => @picked
   else => none
 }
 
-pub fn name(id: Id) -> Text { @story.names[id] }
-
-pub fn names(pair: Pair) -> Text { wording.couple(@story.names, pair) }
-
-pub fn go_to(chapter: Int) {
-  @wanted_chapter = chapter.clamp(0, @length - 1)
-  @spotlight = []
+fn with_reversal(take changed: Story, chapter: Size, reversal: Reversal) -> Story {
+  changed.set_tie(chapter, reversal.pair, Stance.of(reversal.bond.opposite()))
+  changed
 }
 
+pub fn name(id: Id) -> Text { @written.names[id] }
+
+pub fn names(pair: Pair) -> Text { wording.couple(@written.names, pair) }
+
+pub fn listed(ids: [Id]) -> Text { wording.listed(@written.names, ids) }
+
 pub fn chapter_name(chapter: Size) -> Text {
-  title = @story.chapters.get(chapter)?.title else ""
+  title = @written.chapters.get(chapter)?.title else ""
   if title.is_empty() { "Chapter {chapter + 1}" } else { "Chapter {chapter + 1}: {title}" }
 }
 
-pub fn listed(ids: [Id]) -> Text { wording.listed(@story.names, ids) }
+pub fn go_to(chapter: Int) {
+  @wanted_chapter = chapter.clamp(0, @length - 1)
+  settle()
+}
+
+// Turns to the first chapter that's no longer as it was, so that an undo is never made unseen.
+pub fn show_change_from(before: Story) {
+  if @selection is none { @picked = none }
+  unchanged = before.chapters.common_prefix(@written.chapters).size
+  go_to(if before.chapters == @written.chapters { @at } else { unchanged })
+}
+
+pub fn select(chosen: Selection?) {
+  @picked = chosen
+  settle()
+}
 
 // Picks out some characters on the board, or nobody if the list is empty.
 pub fn light(ids: [Id]) { @spotlight = ids.list() }
@@ -51,14 +83,7 @@ pub fn is_dimmed(ids: [Id]) -> Bool {
   not @spotlight.is_empty() and not ids.all(id => @spotlight.has(id))
 }
 
-pub fn select(chosen: Selection?) {
-  @picked = chosen
-  @spotlight = []
-}
+pub fn imagine() { (@is_imagining, @spotlight) = (true, []) }
 
-// Turns to the first chapter that's no longer as it was, so that an undo is never made unseen.
-pub fn show_change_from(before: Story) {
-  if @selection is none { @picked = none }
-  unchanged = before.chapters.common_prefix(@story.chapters).size
-  go_to(if before.chapters == @story.chapters { @at } else { unchanged })
-}
+// Goes back to the story as it's written, with nobody picked out.
+pub fn settle() { (@is_imagining, @spotlight) = (false, []) }

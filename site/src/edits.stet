@@ -10,19 +10,19 @@ fn change<E>(make_change: fn(edit Novel) fails E) fails E {
   var changed = copy shelf.current
   make_change(edit changed)
   shelf.save(changed)
-  desk.light([])
+  desk.settle()
 }
 
 pub fn set_tie(pair: Pair, stance: Stance) { change(it => it.story.set_tie(desk.at, pair, stance)) }
 
 pub fn undo() {
-  before = copy desk.story
+  before = copy desk.written
   shelf.undo()
   desk.show_change_from(before)
 }
 
 pub fn redo() {
-  before = copy desk.story
+  before = copy desk.written
   shelf.redo()
   desk.show_change_from(before)
 }
@@ -54,3 +54,7 @@ pub fn insert_chapter(at: Size) {
 pub fn remove_chapter() { change(it => it.story.remove_chapter(desk.at)) }
 
 pub fn move(id: Id, spot: Spot) { change(it => it.spots[id] = spot) }
+
+pub fn keep_what_is_imagined() {
+  if desk.imagined is not none { change(it => it.story = desk.story) }
+}

@@ -46,13 +46,14 @@ pub live spots: Spots = {
 
 // A gesture doesn't carry over to another chapter, or outlast a change to the one that it began in.
 task drop_stale_gesture {
-  restart on shelf.number, desk.at, desk.here.web
+  restart on shelf.number, desk.at, desk.written
 
   let_go()
 }
 
 pub fn pick_up(chosen: Tool) {
   let_go()
+  desk.settle()
   @tool = chosen
 }
 
@@ -73,6 +74,7 @@ pub fn press(id: Id, handle: EventHandle) {
 
 pub fn click(id: Id) {
   if @tool == :move { return desk.select(:person(id)) }
+  desk.settle()
   first = copy @first_end else {
     @first_end = id
     return
@@ -83,6 +85,7 @@ pub fn click(id: Id) {
 }
 
 fn lift(id: Id) {
+  desk.settle()
   (@grip, @first_end) = (Grip { id, spot: @resting_spots[id] }, none)
   follow()
 }

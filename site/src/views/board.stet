@@ -7,9 +7,10 @@ import ../rules/novel { Spot }
 import ../rules/web { Id }
 import ./threads { Threads }
 import ./tools { Hint }
+import ./what_if { WhatIf }
 
 pub view Board() {
-  <Hint/>
+  if desk.imagined is some(reversal) { <WhatIf reversal={reversal}/> } else { <Hint/> }
   <div
     id="board"
     class="board"

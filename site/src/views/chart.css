@@ -22,6 +22,8 @@ h2 { font-size: 1.05rem }
 
 .well { position: relative; display: flex; flex-direction: column; align-items: center; justify-content: end; height: clamp(3.5rem, 10vh, 6rem); border-bottom: 1px solid var(--border) }
 .bar { flex: none; width: min(62%, 2.4rem); transition: height 0.35s }
+.as-written, .dash { width: 1rem; border-top: 2px dotted var(--foreground) }
+.as-written { position: absolute; width: min(90%, 3.4rem) }
 .count { flex: none; font-size: 0.78rem; font-weight: 700 }
 
 .foot { display: flex; flex-direction: column; align-items: center; gap: 0.15rem; padding-top: 0.2rem; color: var(--muted-foreground); font-size: 0.78rem }

@@ -10,7 +10,9 @@ import ../rules/wording
 const least_scale = 4
 const columns_that_always_fit = 12
 
-live scale = max(least_scale, desk.readings.map(it => it.tension()).max() else 0)
+live scale = max(least_scale, max(peak(desk.readings), peak(desk.written_readings)))
+
+fn peak(readings: [Reading]) -> Int { readings.map(it => it.tension()).max() else 0 }
 
 pub view Chart() {
   // A long novel's chart scrolls sideways, and follows the open chapter.
@@ -28,6 +30,7 @@ pub view Chart() {
   <header>
     <h2>"Tension by chapter"</h2>
     <ul class="key" aria-label="Key to the chart">
+      if desk.imagined is not none { <li><span class="dash"></span>"As written"</li> }
       <li><span class="chip torn"></span>"Torn loyalty"</li>
       <li><span class="chip three-way"></span>"Three-way feud"</li>
       <li><span class="mark divided"></span>"Two camps"</li>
@@ -63,6 +66,7 @@ view SlackBand(stretch: Stretch) {
 
 view Column(at: Size, chapter: Reading) {
   live three_way = chapter.three_way_feuds()
+  live as_written = desk.written_readings.get(at)?.tension() else 0
 
   <button
     class="plain column"
@@ -79,6 +83,9 @@ view Column(at: Size, chapter: Reading) {
       </span>
       <span class="bar three-way" style.height="{height(@three_way)}%"></span>
       <span class="bar torn" style.height="{height(chapter.tension() - @three_way)}%"></span>
+      if @as_written != chapter.tension() {
+        <span class="as-written" style.bottom="{height(@as_written)}%"></span>
+      }
     </span>
     <span class="foot">
       "{at + 1}"

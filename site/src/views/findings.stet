@@ -1,4 +1,5 @@
 // What the page makes of the open chapter.
+import icons { Icon }
 import ../desk
 import ../rules/linchpin { Linchpin }
 import ../rules/wording
@@ -32,12 +33,20 @@ pub view Findings() {
 view LinchpinCard(found: Linchpin) {
   live pair = found.reversal.pair
 
+  fn try_it() {
+    desk.imagine()
+    Window.scroll_into_view("board")
+  }
+
   <Spotlit ids={[@pair.low, @pair.high]} class="linchpin">
     <h3>{wording.what_if(desk.story.names, found.reversal)}</h3>
     <p>{wording.consequences(desk.story.names, found.reversal)}</p>
     if found.equals > 0 {
       <p class="muted">"{found.equals.with_noun("other tie", "other ties")} would do as much."</p>
     }
+    <button class="small" disabled={desk.imagined is not none} on.click={try_it()}>
+      <Icon name={icons.arrow_left_right}/>"Try it"
+    </button>
   </Spotlit>
 }
 

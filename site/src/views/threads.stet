@@ -51,7 +51,7 @@ view Tie(pair: Pair, bond: Bond, spots: Spots) {
   <g
     class="tie {bond.name}"
     class.dimmed={desk.is_dimmed([pair.low, pair.high])}
-    class.selected={desk.selection == :tie(pair)}
+    class.selected={desk.selection == :tie(pair) or desk.imagined?.pair == pair}
     role="button"
     tabindex="-1"
     on.click={desk.select(:tie(pair))}
