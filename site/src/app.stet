@@ -1,4 +1,5 @@
 // A chapter-by-chapter web of a novel's friendships and feuds.
+import widgets/dialog
 import widgets/toasts
 import widgets/tooltips
 import ./hand
@@ -21,5 +22,6 @@ view Page() {
     </main>
     <tooltips.Tooltips/>
     <toasts.ToastList/>
+    <dialog.ConfirmDialog/>
   </div>
 }

@@ -2,7 +2,6 @@
 import ./rules/chapter { Stance }
 import ./rules/linchpin { Reversal, linchpin }
 import ./rules/reading
-import ./rules/sample
 import ./rules/story { Story }
 import ./rules/web { Id, Pair }
 import ./rules/wording
@@ -10,7 +9,7 @@ import ./shelf
 
 pub type Selection = person(Id) | tie(Pair)
 
-var wanted_chapter: Size = sample.opening_chapter
+var wanted_chapter: Size = shelf.bookmark.chapter
 var picked: Selection? = none
 var spotlight = List<Id>()
 var is_imagining = false
@@ -43,6 +42,12 @@ pub live selection: Selection? = match @picked {
   else => none
 }
 
+task keep_bookmark {
+  restart on shelf.number, @at
+
+  shelf.mark(@at)
+}
+
 fn with_reversal(take changed: Story, chapter: Size, reversal: Reversal) -> Story {
   changed.set_tie(chapter, reversal.pair, Stance.of(reversal.bond.opposite()))
   changed
@@ -57,6 +62,12 @@ pub fn listed(ids: [Id]) -> Text { wording.listed(@written.names, ids) }
 pub fn chapter_name(chapter: Size) -> Text {
   title = @written.chapters.get(chapter)?.title else ""
   if title.is_empty() { "Chapter {chapter + 1}" } else { "Chapter {chapter + 1}: {title}" }
+}
+
+pub fn open(novel_number: Int) {
+  shelf.open(novel_number)
+  select(none)
+  go_to(0)
 }
 
 pub fn go_to(chapter: Int) {

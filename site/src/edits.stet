@@ -1,4 +1,5 @@
 // The changes that a writer can make. Each is made in the open chapter.
+import unicode
 import ./desk
 import ./rules/chapter { Stance }
 import ./rules/layout
@@ -57,4 +58,13 @@ pub fn move(id: Id, spot: Spot) { change(it => it.spots[id] = spot) }
 
 pub fn keep_what_is_imagined() {
   if desk.imagined is not none { change(it => it.story = desk.story) }
+}
+
+pub fn retitle_novel(title: Str) { change(it => it.title = unicode.trim(title)) }
+
+pub fn start_novel(added: Novel) { desk.open(shelf.add(added)) }
+
+pub fn delete_novel(number: Int) {
+  shelf.remove(number)
+  desk.open(shelf.number)
 }

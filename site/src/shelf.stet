@@ -2,29 +2,51 @@
 import json { Json }
 import storage
 import extra/undo
+import ./rules/library { Library }
 import ./rules/novel { Novel }
 import ./rules/sample
 
-type Shelf { novels: Map<Int, Novel>, next_number: Int }
-  claim @novels.size >= 1
-
-Shelf is Json
+// Where the next visit starts. Each open tab keeps its own place.
+pub data Bookmark { novel: Int, chapter: Size }
+Bookmark is Json
 
 // A writer's notes shouldn't be lost if the browser is killed, which is what `:unsent` is for.
 // Undo is cleared when another tab saves, since it would erase that tab's work.
-live store =
-  storage.slot("novels", first_shelf(), area: :unsent, on.outside_change: @history.clear())
+live store = storage.slot(
+  "novels",
+  Library(sample.salt_ledger()),
+  area: :unsent,
+  on.outside_change: @history.clear(),
+)
 
+live saved_bookmark = storage.slot(
+  "bookmark",
+  Bookmark { novel: 0, chapter: sample.opening_chapter },
+  shows_notice: false,
+)
+
+pub live bookmark = @saved_bookmark.value
+
+var wanted_number = @bookmark.novel
 var history = undo.History<Novel>.new(max_steps: 200)
 
-pub live number = @store.value.novels.key_at(0)
-pub live current = @store.value.novels[@number]
+pub live novels = @store.value.novels
+pub live number = if @novels.has(@wanted_number) { @wanted_number } else { @novels.key_at(0) }
+pub live current = @novels[@number]
+pub live is_unreadable = @store.is_unreadable
 pub live can_undo = @history.can_undo()
 pub live can_redo = @history.can_redo()
 
-fn first_shelf() -> Shelf {
-  Shelf { novels: Map.of_pairs([(0, sample.salt_ledger())]), next_number: 1 }
+pub fn mark(chapter: Size) { @saved_bookmark.set(Bookmark { novel: @number, chapter }) }
+
+pub fn open(wanted: Int) {
+  @wanted_number = wanted
+  @history.clear()
 }
+
+pub fn add(added: Novel) -> Int { @store.change(it => it.add(added)) }
+
+pub fn remove(unwanted: Int) { @store.change(it => it.remove(unwanted)) }
 
 // Saves a changed copy of the open novel, as one step that can be undone.
 pub fn save(changed: Novel) {
@@ -45,5 +67,5 @@ pub fn redo() {
 
 fn write(changed: Novel) {
   place = @number
-  @store.change(shelf => shelf.novels[place] = changed)
+  @store.change(it => it.update(place, changed))
 }

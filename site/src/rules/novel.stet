@@ -1,5 +1,6 @@
 // A novel is what gets saved: a story, with its title and the way that its web is laid out.
 import json { Json }
+import unicode
 import ./story { Story }
 import ./web { Id }
 
@@ -19,3 +20,13 @@ pub data Novel { title: Text, story: Story, spots: Spots = Map() }
 pub Novel is Json
 
 pub fn Novel.spot_of(self, id: Id) -> Spot { @spots.get(id) else Spot { x: 50.0, y: 50.0 } }
+
+pub fn Novel.blank(title: Str, length: Size) -> Novel {
+  require length >= 1
+
+  Novel { title: unicode.trim(title), story: Story(length) }
+}
+
+pub fn Novel.label(self) -> Text {
+  if @title.is_blank() { "Untitled novel" } else { @title }
+}

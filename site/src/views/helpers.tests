@@ -23,3 +23,21 @@ pub fn add_characters(tab: BrowserTab, names: [Str]) {
 
   tab.press("escape")
 }
+
+pub fn draw(tab: BrowserTab, pen: Str, one: Str, other: Str) {
+  tab.click(pen)
+  tab.click(portrait(one))
+  tab.click(portrait(other))
+}
+
+pub fn start_novel(tab: BrowserTab, title: Str, chapters: Int) {
+  tab.click("New novel")
+  tab.type("Title", title)
+  tab.type("Chapters", "{chapters}")
+  tab.click("Start")
+}
+
+pub fn choose_for_novel(tab: BrowserTab, item: Str) {
+  tab.click(css("#novel-menu"))
+  tab.click(item)
+}

@@ -1,12 +1,13 @@
 import icons { Icon }
 import ../edits
 import ../shelf
+import ./novel_menu { NovelMenu }
 
 pub view Masthead() {
   <header>
     <img src="/mark.svg" alt="" width="30" height="30"/>
     <h1>"Character Loyalty Web"</h1>
-    <span>{shelf.current.title}</span>
+    <NovelMenu/>
     <div class="tools">
       <button
         class="icon ghost"
@@ -28,4 +29,9 @@ pub view Masthead() {
       </button>
     </div>
   </header>
+  if shelf.is_unreadable {
+    <p class="alert danger" id="unreadable" role="alert">
+      "The novels that were saved in this browser couldn’t be read, so this is the sample."
+    </p>
+  }
 }
