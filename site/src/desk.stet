@@ -59,11 +59,6 @@ pub fn names(pair: Pair) -> Text { wording.couple(@written.names, pair) }
 
 pub fn listed(ids: [Id]) -> Text { wording.listed(@written.names, ids) }
 
-pub fn chapter_name(chapter: Size) -> Text {
-  title = @written.chapters.get(chapter)?.title else ""
-  if title.is_empty() { "Chapter {chapter + 1}" } else { "Chapter {chapter + 1}: {title}" }
-}
-
 pub fn open(novel_number: Int) {
   shelf.open(novel_number)
   select(none)

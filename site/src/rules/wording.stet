@@ -2,7 +2,7 @@
 import ./camps { Verdict }
 import ./linchpin { Reversal }
 import ./reading { Stretch, Turn }
-import ./story { NameProblem }
+import ./story { NameProblem, Story }
 import ./web { Id, Pair, Web }
 
 pub type Names = Map<Id, Text>
@@ -15,6 +15,11 @@ pub fn listed(names: Names, ids: [Id]) -> Text {
 }
 
 pub fn couple(names: Names, pair: Pair) -> Text { listed(names, [pair.low, pair.high]) }
+
+pub fn chapter_name(story: Story, at: Size) -> Text {
+  title = story.chapters.get(at)?.title else ""
+  if title.is_empty() { "Chapter {at + 1}" } else { "Chapter {at + 1}: {title}" }
+}
 
 // As in "chapter 3", or "chapters 1, 4–6".
 pub fn chapters(stretches: [Stretch]) -> Text {

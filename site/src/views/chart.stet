@@ -73,7 +73,7 @@ view Column(at: Size, chapter: Reading) {
     id="chapter-{at + 1}"
     aria-label="Chapter {at + 1}: {chapter.tension().with_noun("uneasy triangle", "uneasy triangles")}"
     aria-current={at == desk.at}
-    data-tip={desk.chapter_name(at)}
+    data-tip={wording.chapter_name(desk.written, at)}
     style.grid-column-start={at + 1}
     on.click={desk.go_to(at)}
   >

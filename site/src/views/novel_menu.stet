@@ -7,8 +7,9 @@ import ../edits
 import ../rules/novel { Novel }
 import ../rules/sample
 import ../shelf
+import ./files { OpenFile }
 
-type Form = starting | renaming
+type Form = starting | renaming | opening
 
 // This only guards against a slip of the finger, and more chapters can be added afterward.
 type StartingLength = Size where 1 <= it <= 200
@@ -29,6 +30,10 @@ pub view NovelMenu() {
       </menus.RadioItem>
     }
     <hr/>
+    <menus.MenuItem on.click={files.download_handout()}>"Download the notes"</menus.MenuItem>
+    <menus.MenuItem on.click={files.download_novel()}>"Save to a file"</menus.MenuItem>
+    <menus.MenuItem on.click={@form = :opening}>"Open a file…"</menus.MenuItem>
+    <hr/>
     <menus.MenuItem on.click={@form = :renaming}>"Rename…"</menus.MenuItem>
     <menus.MenuItem on.click={edits.start_novel(sample.salt_ledger())}>
       "Add a fresh sample"
@@ -41,6 +46,7 @@ pub view NovelMenu() {
   match @form {
     some(:starting) => <NewNovel on.close={@form = none}/>
     some(:renaming) => <Rename key={shelf.number} on.close={@form = none}/>
+    some(:opening) => <OpenFile on.close={@form = none}/>
     none => {}
   }
 }

@@ -1,0 +1,45 @@
+// The findings for a whole novel as plain text, to print or to bring to the group.
+import ./linchpin { linchpin }
+import ./novel { Novel }
+import ./prompts
+import ./reading { Reading }
+import ./story { Story }
+import ./wording { Names, listed }
+
+pub fn handout(of: Novel) -> Text {
+  readings = reading.read_story(of.story)
+  slack = reading.slack_stretches(readings)
+  var parts: List<Text> = [of.label()]
+  if not slack.is_empty() {
+    parts.push("The story goes slack in {wording.chapters(slack)}.")
+  }
+
+  for at in 0..readings.size { parts.push(chapter_lines(of.story, readings, at).join("\n")) }
+  "{parts.join("\n\n")}\n"
+}
+
+fn chapter_lines(story: Story, readings: [Reading], at: Size) -> List<Text> {
+  (here, names) = (readings[at], story.names)
+  heading = wording.chapter_name(story, at)
+  var lines: List<Text> = [heading, "-".repeat(heading.char_count())]
+  for turn in here.turns { lines.push(wording.turn(names, turn)) }
+  lines.push(verdict_line(names, here))
+  if linchpin(here.web) is some(found) {
+    lines.push(
+      "{wording.what_if(names, found.reversal)} {wording.consequences(names, found.reversal)}"
+    )
+  }
+
+  for scene in prompts.scenes(names, readings, at) {
+    lines.push("* {scene.heading}. {scene.prompt(at, 0)}")
+  }
+
+  lines
+}
+
+fn verdict_line(names: Names, here: Reading) -> Text {
+  headline = wording.headline(here.web, here.verdict)
+  :divided(camps) = here.verdict else return "{headline}."
+  (first, second) = (camps.first.keys().sorted(), camps.second.keys().sorted())
+  "{headline}: {listed(names, first)} against {listed(names, second)}."
+}
