@@ -2,15 +2,16 @@
 import widgets/dialog
 import widgets/toasts
 import widgets/tooltips
-import ./hand
+import ./commands
 import ./views/board { Board }
 import ./views/chapter_bar { ChapterBar }
 import ./views/chart { Chart }
+import ./views/help { Help }
 import ./views/margin { Margin }
 import ./views/masthead { Masthead }
 
 view Page() {
-  <div class="app" on.keydown.escape={hand.let_go()}>
+  <div class="app" on.keydown={commands.press(event)}>
     <Masthead/>
     <main class="desk">
       <section class="page" aria-label="The web">
@@ -20,6 +21,7 @@ view Page() {
       <section class="chart" aria-label="Tension"><Chart/></section>
       <section class="margin" aria-label="Notes" tabindex="-1"><Margin/></section>
     </main>
+    if commands.shows_help { <Help on.close={commands.show_help(false)}/> }
     <tooltips.Tooltips/>
     <toasts.ToastList/>
     <dialog.ConfirmDialog/>

@@ -31,6 +31,8 @@ pub var first_end: Id? = none
 live drag =
   dragging.drag<Id>(on.lift: lift(value), on.follow: follow(), on.drop: drop(), on.cancel: let_go())
 
+pub live is_busy = @drag.is_pressed or @grip is not none or @first_end is not none
+
 live seats = if @is_grouped { layout.by_loyalty(desk.here.web, desk.here.verdict) } else { Map() }
 
 // These are always in the same order, so that portraits glide and Tab goes through them alike.

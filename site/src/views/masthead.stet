@@ -1,4 +1,5 @@
 import icons { Icon }
+import ../commands
 import ../edits
 import ../shelf
 import ./novel_menu { NovelMenu }
@@ -26,6 +27,14 @@ pub view Masthead() {
         on.click={edits.redo()}
       >
         <Icon name={icons.redo_2}/>
+      </button>
+      <button
+        class="icon ghost"
+        aria-label="How it works"
+        data-tip="How it works"
+        on.click={commands.show_help(true)}
+      >
+        <Icon name={icons.circle_question_mark}/>
       </button>
     </div>
   </header>
