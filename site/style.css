@@ -29,13 +29,17 @@ h2, h3 { font-family: var(--font-heading) }
 }
 
 .desk > section { min-width: 0; border: 1px solid var(--border); border-radius: 0.8rem; background: var(--card) }
-.page { display: flex; flex-direction: column; grid-area: page }
+.page { display: flex; flex-direction: column; grid-area: page; overflow: clip }
 .chart { grid-area: chart }
 .margin { display: flex; flex-direction: column; grid-area: margin; min-height: 0 }
 
 .notes { position: relative; padding: 0 1.1rem; overflow-y: auto; overflow-wrap: anywhere }
 .notes > section { display: grid; grid-template-columns: minmax(0, 1fr); gap: 0.55rem; padding: 1rem 0 }
 .notes > section + section { border-top: 1px solid var(--border) }
+
+/* For a button on a tinted ground, where the usual gray one would be lost. */
+.outlined { flex: none; border: 1px solid var(--border); background: var(--card) }
+.outlined:enabled:hover { border-color: var(--primary) }
 
 .eyebrow { color: var(--muted-foreground); font: 600 0.72rem/1.4 var(--font-sans); letter-spacing: 0.08em; text-transform: uppercase }
 

@@ -85,8 +85,11 @@ pub fn select(chosen: Selection?) {
 // Picks out some characters on the board, or nobody if the list is empty.
 pub fn light(ids: [Id]) { @spotlight = ids.list() }
 
+// Whether the portrait, tie or triangle of these characters fades back. Selecting someone fades
+// the lines that aren't theirs, so that they can be followed through a crowd.
 pub fn is_dimmed(ids: [Id]) -> Bool {
-  not @spotlight.is_empty() and not ids.all(id => @spotlight.has(id))
+  if not @spotlight.is_empty() { return not ids.all(id => @spotlight.has(id)) }
+  @selection is some(:person(id)) and ids.size > 1 and not ids.has(id)
 }
 
 pub fn imagine() { (@is_imagining, @spotlight) = (true, []) }

@@ -25,8 +25,11 @@ pub fn free_spot(taken: [Spot]) -> Spot {
 // Turning by this much at each step never lines three points up with the middle.
 const golden_angle = 2.399963
 
-// Seats the cast round a ring, with each camp or faction together and a gap between them. On a
-// ring, no tie can run through someone else's portrait.
+// If seats would be closer than this, every second one steps in from the ring.
+const least_degrees_apart = 18.0
+
+// Seats the cast round a ring, with each camp or faction together and a gap between them. A ring
+// keeps the ties clear of other people's portraits.
 pub fn by_loyalty(web: Web, verdict: Verdict) -> Spots {
   groups = loyal_groups(web, verdict)
   first = groups.first() else return Map()
@@ -35,10 +38,12 @@ pub fn by_loyalty(web: Web, verdict: Verdict) -> Spots {
 
   // The first group is centered on the left, and the rest follow clockwise.
   var degrees = 180.0 - step * F64(first.size - 1) / 2.0, spots = Map<Id, Spot>()
-  for members in groups {
-    for id in members {
+  for place, members in groups {
+    // That runs up the left side and down the right, so this puts both camps' earliest at the top.
+    for id in if place == 0 { members.reversed() } else { members } {
       angle = degrees.to_radians()
-      spots[id] = Spot.near(50.0 + 38.0 * angle.cos(), 48.5 + 38.0 * angle.sin())
+      radius = if step < least_degrees_apart and spots.size % 2 == 1 { 26.0 } else { 39.0 }
+      spots[id] = Spot.near(50.0 + radius * angle.cos(), 48.5 + radius * angle.sin())
       degrees += step
     }
 

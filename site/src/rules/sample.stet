@@ -12,7 +12,7 @@ table Role | label: Str   | enters: Size | x: F64 | y: F64 {
   tobias   | "Tobias"     | 0            | 11.0   | 40.0
   ines     | "Ines"       | 0            | 22.0   | 78.0
   voss     | "Lord Voss"  | 0            | 68.0   | 14.0
-  corin    | "Corin"      | 0            | 48.0   | 52.0
+  corin    | "Corin"      | 0            | 50.0   | 60.0
   sable    | "Sable"      | 1            | 69.0   | 56.0
   wren     | "Wren"       | 2            | 72.0   | 86.0
   hale     | "Abbot Hale" | 2            | 90.0   | 46.0

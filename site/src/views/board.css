@@ -1,13 +1,16 @@
 .board {
   --face: 3.1rem;
+  --thread: 2.5px;
   --glide: 0.6s ease;
   position: relative;
   flex: 1;
-  min-height: 20rem;
-  overflow: hidden;
+  min-height: 17rem;
+  margin: 0 0.75rem 0.7rem;
   user-select: none;
   background: radial-gradient(var(--border) 1px, transparent 1.2px) center / 22px 22px;
 }
+
+.board.crowded { --face: 2.1rem; --thread: 1.5px }
 
 .portrait {
   position: absolute;
@@ -30,6 +33,7 @@
 
 .vacant { position: absolute; inset: 0; display: grid; place-content: center; justify-items: center; gap: 0.6rem; padding: 1rem; text-align: center }
 
+.portrait:is(:hover, :focus-visible, [aria-pressed="true"]) { z-index: 1 }
 .portrait.dimmed { opacity: 0.3 }
 
 .face {
@@ -56,6 +60,8 @@
   white-space: nowrap;
 }
 
+.crowded .name { top: calc(100% + 2px); font-size: 0.78rem }
+
 .caught {
   min-width: 1.2rem;
   padding: 0 0.25rem;
@@ -77,8 +83,13 @@ footer label { font-size: 0.85rem }
 .swatch.enemies { border-top: 3px dashed var(--enemies) }
 .wedge { width: 1rem; height: 0.9rem; background: var(--uneasy); opacity: 0.5; clip-path: polygon(50% 0, 100% 100%, 0 100%) }
 
+@media (max-width: 56rem) {
+  .board { min-height: 25rem }
+  .board.crowded { min-height: 34rem }
+}
+
 @media (max-width: 40rem) {
-  .board { --face: 2.5rem; min-height: 25rem }
+  .board { --face: 2.5rem }
   .name { max-width: 5.5rem; padding: 0 0.2rem; font-size: 0.8rem }
 }
 

@@ -9,11 +9,15 @@ import ./threads { Threads }
 import ./tools { Hint }
 import ./what_if { WhatIf }
 
+// A larger cast than this gets smaller portraits and finer lines.
+const roomy_cast = 14
+
 pub view Board() {
   if desk.imagined is some(reversal) { <WhatIf reversal={reversal}/> } else { <Hint/> }
   <div
     id="board"
     class="board"
+    class.crowded={hand.spots.size > roomy_cast}
     class.grouped={hand.is_grouped}
     class.gripped={hand.grip is not none}
     data-tool={hand.tool}

@@ -26,10 +26,10 @@ fn member(id: Id) -> Member {
 pub view Cast() {
   live members = desk.story.names.keys().sorted().map(id => member(id))
   live columns = [
-    data_table.column("name", "Name", cell_class: "wrap"),
-    data_table.column("allies", "Allies"),
-    data_table.column("enemies", "Enemies"),
-    data_table.column("caught", "Caught"),
+    data_table.column("name", "Name", width: 108, cell_class: "wrap"),
+    data_table.column("allies", "Allies", width: 60),
+    data_table.column("enemies", "Feuds", width: 66),
+    data_table.column("caught", "Caught", width: 68),
   ]
   live table = data_table.table(@members, it => "{it.id}", @columns, is_paged: false)
 
@@ -46,7 +46,7 @@ pub view Cast() {
           <button class="link" aria-label="Open {row.name}" on.click={desk.select(:person(row.id))}>
             {row.name}
           </button>
-          if row.allies is none { <small class="muted">" off stage"</small> }
+          if row.allies is none { <small class="muted away">"off stage"</small> }
         } else {
           "{@table.cell_text(row, field)}"
         }

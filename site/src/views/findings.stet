@@ -44,7 +44,7 @@ view LinchpinCard(found: Linchpin) {
     if found.equals > 0 {
       <p class="muted">"{found.equals.with_noun("other tie", "other ties")} would do as much."</p>
     }
-    <button class="small" disabled={desk.imagined is not none} on.click={try_it()}>
+    <button class="small outlined" disabled={desk.imagined is not none} on.click={try_it()}>
       <Icon name={icons.arrow_left_right}/>"Try it"
     </button>
   </Spotlit>

@@ -1,7 +1,7 @@
 // The column beside the web, which has the findings or else whatever is selected.
 import icons { Icon }
 import widgets/tabs
-import ../desk
+import ../desk { Selection }
 import ./cast { Cast }
 import ./findings { Findings }
 import ./person_sheet { PersonSheet }
@@ -16,17 +16,7 @@ pub view Margin() {
   var leaf = Leaf.findings
 
   if desk.selection is some(selection) {
-    <div class="back">
-      <button class="ghost" on.click={desk.select(none)}>
-        <Icon name={icons.arrow_left}/>"Back"
-      </button>
-    </div>
-    <div class="notes" key={selection}>
-      match selection {
-        :person(id) => <PersonSheet id={id}/>
-        :tie(pair) => <TieSheet pair={pair}/>
-      }
-    </div>
+    <Sheet key={selection} selection={selection}/>
   } else {
     <tabs.Tabs
       id="margin"
@@ -45,4 +35,26 @@ pub view Margin() {
       }
     </tabs.Panel>
   }
+}
+
+view Sheet(selection: Selection) {
+  // On a phone the sheet opens below the chart, where it would go unnoticed.
+  task come_into_view {
+    await next_draw()
+    Window.scroll_into_view("sheet")
+  }
+
+  <div class="sheet" id="sheet">
+    <div class="back">
+      <button class="ghost" autofocus on.click={desk.select(none)}>
+        <Icon name={icons.arrow_left}/>"Back"
+      </button>
+    </div>
+    <div class="notes">
+      match selection {
+        :person(id) => <PersonSheet id={id}/>
+        :tie(pair) => <TieSheet pair={pair}/>
+      }
+    </div>
+  </div>
 }

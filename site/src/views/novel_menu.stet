@@ -40,7 +40,7 @@ pub view NovelMenu() {
     </menus.MenuItem>
     <menus.MenuItem class="danger" on.click={delete_novel()}>"Delete this novel…"</menus.MenuItem>
   </menus.Menu>
-  <button aria-label="New novel" on.click={@form = :starting}>
+  <button class="outlined" aria-label="New novel" on.click={@form = :starting}>
     <Icon name={icons.feather}/><span class="wide-only">"New novel"</span>
   </button>
   match @form {

@@ -6,6 +6,9 @@ import ../rules/web { Id }
 import ../rules/wording
 import ./spotlit { Spotlit }
 
+// A longer list of alliances than this is only counted.
+const most_named = 6
+
 live web = desk.here.web
 
 pub view Sides() {
@@ -54,7 +57,9 @@ view Factions() {
   if not @loners.is_empty() {
     <p class="muted">"In no faction: {desk.listed(@loners)}."</p>
   }
-  if not @crossings.is_empty() {
+  if @crossings.size > most_named {
+    <p class="muted">"{@crossings.size} alliances run across the lines."</p>
+  } else if not @crossings.is_empty() {
     <p class="muted">"Allied across the lines: {@crossings.join("; ")}."</p>
   }
 }

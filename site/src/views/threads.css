@@ -14,14 +14,16 @@ path {
 .ground.first { color: var(--first-camp) }
 .ground.second { color: var(--second-camp) }
 
-.triangle { fill: var(--uneasy); fill-opacity: 0.17 }
+/* Triangles deepen where they overlap, but only so far, or they would hide the ties. */
+.strain { opacity: 0.42 }
+.triangle { fill: var(--uneasy); fill-opacity: 0.42 }
 .triangle.dimmed { fill-opacity: 0 }
 
 .tie { outline: none }
 .grip { stroke: transparent; stroke-width: 16px; pointer-events: stroke; cursor: pointer }
 .tie:hover .grip, .selected .grip { stroke: color-mix(in srgb, var(--foreground) 13%, transparent) }
 
-.thread { stroke-width: 2.5px }
-.dimmed .thread { opacity: 0.15 }
+.thread { stroke-width: var(--thread) }
+.dimmed .thread { opacity: 0.2 }
 .allies .thread { stroke: var(--allies) }
 .enemies .thread { stroke: var(--enemies); stroke-dasharray: 7 7 }

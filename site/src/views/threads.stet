@@ -11,13 +11,15 @@ pub view Threads(spots: Spots) {
       <Ground members={camps.first} spots={spots} class="first"/>
       <Ground members={camps.second} spots={spots} class="second"/>
     }
-    for triangle in desk.here.uneasy key triangle {
-      <path
-        class="triangle"
-        class.dimmed={desk.is_dimmed(triangle.corners())}
-        d="{through(spots, triangle.corners())} Z"
-      />
-    }
+    <g class="strain">
+      for triangle in desk.here.uneasy key triangle {
+        <path
+          class="triangle"
+          class.dimmed={desk.is_dimmed(triangle.corners())}
+          d="{through(spots, triangle.corners())} Z"
+        />
+      }
+    </g>
     for pair, bond in desk.here.web.ties key pair { <Tie pair={pair} bond={bond} spots={spots}/> }
     if hand.tool.draws is some(stance)
         and hand.grip is some(held)

@@ -10,6 +10,6 @@ pub view WhatIf(reversal: Reversal) {
     <button class="primary small" autofocus on.click={edits.keep_what_is_imagined()}>
       "Keep it from chapter {desk.at + 1}"
     </button>
-    <button class="small" on.click={desk.settle()}>"Never mind"</button>
+    <button class="small outlined" on.click={desk.settle()}>"Never mind"</button>
   </div>
 }
