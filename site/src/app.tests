@@ -1,5 +1,10 @@
+import json
 import test_tabs { becomes_true, css, open_tab }
-import ./views/helpers { portrait }
+import ./rules/layout
+import ./rules/library { Library }
+import ./rules/novel { Novel }
+import ./rules/web { Pair }
+import ./views/helpers { portrait, tension, turn_to }
 
 with test_tabs
 
@@ -38,4 +43,44 @@ test "the page fits a phone, and a sheet that's opened comes into view" {
   tab.click("Cast")
   last_column = tab.bounding_box(css("thead th:last-child"))
   expect last_column.x + last_column.width <= 360.0
+}
+
+// Thirty characters gain five ties a chapter, and end with every pair tied. Those of unlike parity
+// feud, so they divide cleanly until 0 and 2 fall out in the last chapter.
+fn saga() -> Novel {
+  var long = Novel.blank("Saga", 87), count = 0
+  for high in 0..30 {
+    id = long.story.introduce(0, "Person {high}")
+    long.spots[id] = layout.free_spot(long.spots.values())
+    for low in 0..high {
+      long.story.set_tie(
+        count / 5,
+        Pair.of(low, high),
+        if (high - low) % 2 == 0 { :allies } else { :enemies },
+      )
+      count += 1
+    }
+  }
+
+  long.story.set_tie(86, Pair.of(0, 2), :enemies)
+  long
+}
+
+test "a long novel with a large cast is read correctly, and its scenes come a handful at a time" {
+  set_time_limit(120s)
+  tab = open_tab("/")
+  tab.store(:unsent, "novels", json.encode(Library(saga())))
+  turn_to(tab, 87)
+  expect tension(tab) == ["28"] and tab.count(css(".tie")) == 435
+  expect tab.texts(css(".linchpin h3")) == ["What if Person 0 and Person 2 joined forces?"]
+  expect tab.count(css(".scene")) == 8
+  tab.click("Show more (20 left)")
+  expect tab.count(css(".scene")) == 16
+  tab.click("Try it")
+  expect tension(tab).is_empty() and tab.count(css(".ground")) == 2
+}
+
+test "clicking and typing at random never breaks the page" {
+  set_time_limit(120s)
+  open_tab("/").run_random_steps(200)
 }
