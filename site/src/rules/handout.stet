@@ -22,7 +22,7 @@ fn chapter_lines(story: Story, readings: [Reading], at: Size) -> List<Text> {
   (here, names) = (readings[at], story.names)
   heading = wording.chapter_name(story, at)
   var lines: List<Text> = [heading, "-".repeat(heading.char_count())]
-  for turn in here.turns { lines.push(wording.turn(names, turn)) }
+  for turn in here.turns { lines.push(wording.turn(names, here.web, turn)) }
   lines.push(verdict_line(names, here))
   if linchpin(here.web) is some(found) {
     lines.push(

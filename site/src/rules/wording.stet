@@ -51,7 +51,12 @@ pub fn figurehead(names: Names, web: Web, members: [Id]) -> Text {
   names[leader else panic("a group has members")]
 }
 
-pub fn turn(names: Names, what: Turn) -> Text {
+// `web` is that of the chapter in which the tie turns.
+pub fn turn(names: Names, web: Web, what: Turn) -> Text {
+  if not web.people.has(what.pair.low) or not web.people.has(what.pair.high) {
+    return "{couple(names, what.pair)} are no longer on stage together."
+  }
+
   verb = match (what.before, what.after) {
     (none, some(:allies)) => "become allies"
     (none, some(:enemies)) => "become enemies"

@@ -56,7 +56,7 @@ view Turns() {
     if desk.here.turns.is_empty() { <p class="muted">"No tie begins, ends or flips here."</p> }
     <ul class="turns">
       for turn in desk.here.turns key turn.pair {
-        <li data-bond={turn.after}>{wording.turn(desk.story.names, turn)}</li>
+        <li data-bond={turn.after}>{wording.turn(desk.story.names, desk.here.web, turn)}</li>
       }
     </ul>
   </section>

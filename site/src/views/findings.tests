@@ -57,3 +57,9 @@ test "only a slack chapter says that it's slack" {
   tab.click("Next chapter")
   expect tab.has_text(css("#slack-note"), "Chapters 7 to 9 go slack")
 }
+
+test "a feud isn't said to be over just because someone has left" {
+  tab = open_tab("/")
+  tab.click(css("#chapter-12"))
+  expect tab.texts(css(".turns li"))[0] == "Mara and Lord Voss are no longer on stage together."
+}
