@@ -26,6 +26,20 @@ test "each chapter draws its own web, and a tie runs between its two portraits" 
   expect tab.attribute(feud, "d") == "M 34.0 14.0 L 68.0 14.0"
 }
 
+test "a triangle is shaded between its own three corners, and a camp's ground is under its own members" {
+  tab = open_tab("/")
+  turn_to(tab, 5)
+  (mara, tobias, voss, corin) = ("34.0 14.0", "11.0 40.0", "68.0 14.0", "50.0 60.0")
+  expect tab.count(css(".triangle")) == 2
+  expect tab.count(css(".triangle[d='M {mara} L {tobias} L {corin} Z']")) == 1
+  expect tab.count(css(".triangle[d='M {mara} L {voss} L {corin} Z']")) == 1
+  turn_to(tab, 6)
+  expect tab.count(css(".ground.first path[d='M {tobias} L {tobias}']")) == 1
+  expect tab.count(css(".ground.first path[d*='{corin}']")) == 0
+  expect tab.count(css(".ground.second path[d='M {corin} L {corin}']")) == 1
+  expect tab.count(css(".ground.second path[d*='{mara}']")) == 0
+}
+
 test "selecting someone fades the ties and triangles that aren't theirs" {
   tab = open_tab("/")
   tab.click(portrait("Wren"))

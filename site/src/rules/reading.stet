@@ -36,6 +36,10 @@ pub fn read_chapter(story: Story, at: Size) -> Reading {
   }
 
   claim if result.verdict is :divided(found) { found.fit(result.web.ties) }
+  claim result.web == story.web_at(at)
+
+  // A writer is never told that someone is torn and also that the sides are settled.
+  claim every _triangle in result.uneasy { result.verdict == :tangled }
 
   web = story.web_at(at)
   turns = turns_between(story.web_before(at), web)

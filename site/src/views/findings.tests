@@ -12,6 +12,12 @@ test "a tangled chapter has factions, and no camps are declared or drawn" {
   expect tab.count(css(".ground")) == 0
 }
 
+test "someone whose every ally is with an enemy is in no faction" {
+  tab = open_tab("/")
+  expect tab.texts(css(".group p")) == ["Mara, Ines, Corin and Sable", "Lord Voss and Abbot Hale"]
+  expect tab.is_visible("In no faction: Tobias and Wren.")
+}
+
 test "a divided chapter names both camps" {
   tab = open_tab("/")
   tab.click(css("#chapter-6"))

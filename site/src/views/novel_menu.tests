@@ -20,6 +20,7 @@ test "a writer starts a novel, and finds that two friends of the hero hate each 
   draw(tab, "Feud", "Ada", "Cleo")
   expect tab.texts(css(".group p")) == ["Ada and Bram", "Cleo"]
   expect tab.is_visible("In neither camp: Dov.") and tension(tab) == ["1"]
+  expect tab.is_visible("2 other ties would do as much.")
   tab.reload()
   expect tab.texts(css("#chapter-number")) == ["Chapter 3 of 3"] and on_stage(tab).size == 4
 }
@@ -30,6 +31,7 @@ test "camps that could line up another way say so" {
   add_characters(tab, ["Ada", "Bram", "Cleo", "Dov"])
   draw(tab, "Feud", "Ada", "Bram")
   expect not tab.has_text(css(".margin"), "pieces")
+  expect tab.texts(css(".linchpin p")) == ["Bram would change sides."]
   draw(tab, "Feud", "Cleo", "Dov")
   expect tab.has_text(css(".margin"), "The web is in 2 pieces")
 }
