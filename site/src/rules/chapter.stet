@@ -54,11 +54,7 @@ pub fn people_after(chapters: [Chapter]) -> Set<Id> {
   claim every id: Id { result.has(id) == is_on_stage(chapters, id) }
 
   var people = Set<Id>()
-  for at, chapter in chapters {
-    invariant every id: Id { people.has(id) == is_on_stage(chapters[..at], id) }
-
-    chapter.move_people(edit people)
-  }
+  for chapter in chapters { chapter.move_people(edit people) }
 
   people
 }
@@ -68,11 +64,7 @@ pub fn ties_after(chapters: [Chapter]) -> Map<Pair, Bond> {
   claim every pair: Pair { result.get(pair) == latest_stance(chapters, pair).bond }
 
   var ties = Map<Pair, Bond>()
-  for at, chapter in chapters {
-    invariant every pair: Pair { ties.get(pair) == latest_stance(chapters[..at], pair).bond }
-
-    chapter.turn_ties(edit ties)
-  }
+  for chapter in chapters { chapter.turn_ties(edit ties) }
 
   ties
 }

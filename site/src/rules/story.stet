@@ -133,8 +133,6 @@ pub fn Story.delete(edit self, at: Size, id: Id) -> ignorable Bool {
 
   if @appears_before(at, id) { return false }
   for later in at..@chapters.size {
-    invariant @chapters.size == old @chapters.size
-    invariant identical(@chapters[..at], (old @chapters)[..at])
     invariant every index, chapter in @chapters {
       every other, enters in chapter.stage {
         not enters or (@names.has(other) and (other != id or index >= later))
