@@ -21,6 +21,11 @@ test "a chapter in two camps has no scene, and a knot has one" {
   expect scenes_of(11).map(scene => scene.people.sorted()) == [[0, 2, 4, 5, 6]]
 }
 
+test "it's the friend of both who has to choose" {
+  expect scenes_of(3)[0].takes
+    .has("Ines and Lord Voss agree on one thing at last: Corin has until morning to pick a side.")
+}
+
 test "every prompt names everyone in its scene, and nobody else" {
   names = sample.salt_ledger().story.names
   for scene in scenes_of(each(3, 10, 11)) {

@@ -32,6 +32,9 @@ pub fn Story.new(length: Size) -> Story {
 pub fn Story.web_at(self, at: Size) -> Web {
   require at < @chapters.size
 
+  // A chapter's own notes already count in it.
+  claim every id, enters in @chapters[at].stage { result.people.has(id) == enters }
+
   web_after(@chapters[..at + 1])
 }
 

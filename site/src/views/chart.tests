@@ -15,6 +15,7 @@ test "the chart marks the camps, the tangles and the slack middle" {
   expect tab.texts(css(".foot:has(.divided)")) == ["1", "6", "7", "8", "9"]
   expect tab.texts(css(".foot:has(.tangled)")) == ["2", "3", "4", "5", "10", "11", "12"]
   expect tab.texts(css(".slack span")) == ["chapters 7–9"]
+  expect tab.attribute(css(".slack"), "style") == "grid-column: 7 / 10;"
 }
 
 test "a column opens its chapter" {

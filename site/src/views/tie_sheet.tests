@@ -14,7 +14,9 @@ fn open_old_friends(chapter: Int) -> BrowserTab {
 test "a flip changes its chapter and the later ones, and leaves the earlier ones alone" {
   tab = open_old_friends(9)
   expect tab.texts(css("#reach")) == ["A change here holds from chapter 9 to the end."]
+  expect tab.texts(css("#sheet [aria-pressed=true]")) == ["Allies"]
   tab.click("Mara and Tobias: Enemies")
+  expect tab.texts(css("#sheet [aria-pressed=true]")) == ["Enemies"]
   expect tension(tab) == ["2", "3", "6", "2", "2", "4", "4", "2"]
   expect tab.texts(css(".note strong")) == ["Allies", "Enemies"]
   expect tab.count(css(`.course [data-bond="allies"]`)) == 8
