@@ -4,26 +4,35 @@ import ./factions { factions }
 import ./novel { Spot, Spots }
 import ./web { Id, Web }
 
-// The spot on a spiral from the middle that has the most room, up to as much as anyone needs.
+// Where a new character goes. The first ten stand round a ring, spread out as they come, so that no
+// three are in a line.
 pub fn free_spot(taken: [Spot]) -> Spot {
-  enough_room = 30.0
-  spiral = List.filled_by(240, step => {
-    (radius, angle) = (18.0 + F64(step) * 0.15, F64(step) * golden_angle - 2.2)
-    Spot.near(50.0 + radius * angle.cos(), 48.0 + radius * angle.sin())
-  })
+  ring = [0, 3, 7, 5, 9, 2, 6, 1, 8, 4].map(seat => on_ring(F64(seat) * 36.0 - 108.0, 37.0))
+  ring.first_where(spot => room_at(spot, taken) >= 20.0) else roomiest_spot(taken)
+}
 
-  var best = spiral[0], most_room = -1.0
+fn roomiest_spot(taken: [Spot]) -> Spot {
+  // Turning by the golden angle at each step covers the board evenly.
+  spiral = List.filled_by(240, step => on_ring(F64(step) * 137.508, 3.6 * F64(step).sqrt()))
+  var best = spiral[0]
   for spot in spiral {
-    var room = enough_room
-    for other in taken { room = min(room, spot.distance_to(other)) }
-    if room > most_room { (best, most_room) = (spot, room) }
+    if room_at(spot, taken) > room_at(best, taken) { best = spot }
   }
 
   best
 }
 
-// Turning by this much at each step never lines three points up with the middle.
-const golden_angle = 2.399963
+fn room_at(spot: Spot, taken: [Spot]) -> F64 {
+  var room = F64.infinity()
+  for other in taken { room = min(room, spot.distance_to(other)) }
+  room
+}
+
+// Degrees run clockwise from the right.
+fn on_ring(degrees: F64, radius: F64) -> Spot {
+  angle = degrees.to_radians()
+  Spot.near(50.0 + radius * angle.cos(), 48.5 + radius * angle.sin())
+}
 
 // If seats would be closer than this, every second one steps in from the ring.
 const least_degrees_apart = 18.0
@@ -41,9 +50,8 @@ pub fn by_loyalty(web: Web, verdict: Verdict) -> Spots {
   for place, members in groups {
     // That runs up the left side and down the right, so this puts both camps' earliest at the top.
     for id in if place == 0 { members.reversed() } else { members } {
-      angle = degrees.to_radians()
       radius = if step < least_degrees_apart and spots.size % 2 == 1 { 26.0 } else { 39.0 }
-      spots[id] = Spot.near(50.0 + radius * angle.cos(), 48.5 + radius * angle.sin())
+      spots[id] = on_ring(degrees, radius)
       degrees += step
     }
 

@@ -32,6 +32,7 @@
 .portrait.held { z-index: 1; pointer-events: none }
 
 .vacant { position: absolute; inset: 0; display: grid; place-content: center; justify-items: center; gap: 0.6rem; padding: 1rem; text-align: center }
+.vacant h2 { font-size: 1.5rem }
 
 .portrait:is(:hover, :focus-visible, [aria-pressed="true"]) { z-index: 1 }
 .portrait.dimmed { opacity: 0.3 }
