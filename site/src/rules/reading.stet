@@ -2,7 +2,7 @@
 import ./camps { Verdict, verdict }
 import ./story { Story }
 import ./triangles { Triangle, uneasy }
-import ./web { Bond, Id, Pair, Web }
+import ./web { Bond, Id, Pair, Ties, Web }
 
 // It takes this many quiet chapters in a row to be called slack.
 pub const slack_length = 3
@@ -43,7 +43,18 @@ pub fn read_chapter(story: Story, at: Size) -> Reading {
 
   web = story.web_at(at)
   turns = turns_between(story.web_before(at), web)
-  Reading { uneasy: uneasy(web.ties), verdict: verdict(web.ties), turns, web }
+  reading = Reading { uneasy: uneasy(web.ties), verdict: verdict(web.ties), turns, web }
+  prove every triangle in reading.uneasy { reading.verdict == :tangled } by {
+    one_uneasy_triangle_tangles(reading.web.ties, triangle)
+  }
+
+  reading
+}
+
+// Going round a triangle crosses between two camps twice or not at all.
+proof fn one_uneasy_triangle_tangles(ties: Ties, triangle: Triangle) {
+  require triangles.is_uneasy(ties, triangle)
+  claim verdict(ties) == :tangled
 }
 
 pub fn read_story(story: Story) -> List<Reading> {
