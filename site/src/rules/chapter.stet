@@ -37,6 +37,11 @@ pub spec fn is_on_stage(chapters: [Chapter], id: Id) -> Bool {
   last.stage.get(id) else is_on_stage(chapters[..chapters.size - 1], id)
 }
 
+pub spec fn add_up_alike(one: [Chapter], other: [Chapter]) -> Bool {
+  (every pair: Pair { latest_stance(one, pair) == latest_stance(other, pair) })
+    and every id: Id { is_on_stage(one, id) == is_on_stage(other, id) }
+}
+
 // The web at the end of these chapters. A tie sleeps while either character is off stage.
 pub fn web_after(chapters: [Chapter]) -> Web {
   claim every id: Id { result.people.has(id) == is_on_stage(chapters, id) }
@@ -97,17 +102,59 @@ fn Chapter.turn_ties(self, edit ties: Map<Pair, Bond>) {
   }
 }
 
+pub spec fn Chapter.is_same_but_for_tie(self, before: Chapter, pair: Pair) -> Bool {
+  identical(self, Chapter { ..before, ties: @ties })
+    and every other: Pair { other == pair or @ties.get(other) == before.ties.get(other) }
+}
+
+pub spec fn Chapter.is_same_but_for_entrance(self, before: Chapter, id: Id) -> Bool {
+  identical(self, Chapter { ..before, stage: @stage })
+    and every other: Id { other == id or @stage.get(other) == before.stage.get(other) }
+}
+
+// The notes about this character are gone, and everyone else's are still there.
+pub spec fn Chapter.is_same_without(self, before: Chapter, id: Id) -> Bool {
+  @title == before.title
+    and (every other: Id {
+      @stage.get(other) == if other == id { none } else { before.stage.get(other) }
+    })
+    and every pair: Pair {
+      @ties.get(pair)
+        == if pair.low == id or pair.high == id { none } else { before.ties.get(pair) }
+    }
+}
+
+pub fn Chapter.forget(edit self, id: Id) {
+  claim @is_same_without(old self, id)
+
+  @stage.swap_remove(id)
+  @ties.retain((pair, _) => not pair.has(id))
+}
+
+// It has the second's title and all its notes, and the first's on any other subject.
+pub spec fn Chapter.does_both(self, first: Chapter, second: Chapter) -> Bool {
+  @title == second.title
+    and (every pair: Pair {
+      @ties.get(pair)
+        == if second.ties.has(pair) { second.ties.get(pair) } else { first.ties.get(pair) }
+    })
+    and every id: Id {
+      @stage.get(id)
+        == if second.stage.has(id) { second.stage.get(id) } else { first.stage.get(id) }
+    }
+}
+
 // One chapter that does what this one and the next did between them.
 pub fn Chapter.merged_into(self, next: Chapter) -> Chapter {
-  claim every id, enters in result.stage {
-    next.stage.get(id) == enters or @stage.get(id) == enters
-  }
+  claim result.does_both(self, next)
 
   Chapter { ..next, ties: overlaid(@ties, next.ties), stage: overlaid(@stage, next.stage) }
 }
 
 fn overlaid<K: Key + Copy, V: Copy + Equal>(under: Map<K, V>, over: Map<K, V>) -> Map<K, V> {
-  claim every subject, note in result { over.get(subject) == note or under.get(subject) == note }
+  claim every subject: K {
+    result.get(subject) == if over.has(subject) { over.get(subject) } else { under.get(subject) }
+  }
 
   var notes = under
   for subject, note in over { notes[subject] = note }

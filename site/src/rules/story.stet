@@ -3,7 +3,7 @@
 import json { Json }
 import unicode
 import ./chapter {
-  Chapter, Stance, is_on_stage, latest_stance, people_after, ties_after, web_after,
+  Chapter, Stance, add_up_alike, is_on_stage, latest_stance, people_after, ties_after, web_after,
 }
 import ./web { Id, Pair, Web }
 
@@ -57,15 +57,30 @@ pub proof fn earlier_webs_stand(before: Story, after: Story, at: Size, earlier: 
   claim after.web_at(earlier) == before.web_at(earlier)
 }
 
+// A change to one chapter leaves all the others as they were, the later ones too.
+spec fn keeps_other_chapters(before: Story, after: Story, at: Size) -> Bool {
+  after.chapters.size == before.chapters.size and every other in 0..before.chapters.size {
+    other == at or identical(after.chapters[other], before.chapters[other])
+  }
+}
+
+spec fn keeps_the_cast(before: Story, after: Story) -> Bool {
+  identical(after.names, before.names) and after.next_id == before.next_id
+}
+
+spec fn keeps_other_names(before: Story, after: Story, id: Id) -> Bool {
+  every other: Id {
+    other == id or after.names.get(other) == before.names.get(other)
+  }
+}
+
 // The stance holds from this chapter until the next note about the same pair.
 pub fn Story.set_tie(edit self, at: Size, pair: Pair, stance: Stance) {
   require at < @chapters.size
   claim keeps_the_past(old self, self, at)
-  claim @chapters.size == old @chapters.size and latest_stance(@chapters[..at + 1], pair) == stance
-  claim identical(@chapters[at + 1..], (old @chapters)[at + 1..])
-  claim every other: Pair {
-    other == pair or @chapters[at].ties.get(other) == (old @chapters)[at].ties.get(other)
-  }
+  claim keeps_other_chapters(old self, self, at) and keeps_the_cast(old self, self)
+  claim latest_stance(@chapters[..at + 1], pair) == stance
+  claim @chapters[at].is_same_but_for_tie((old @chapters)[at], pair)
 
   if ties_after(@chapters[..at]).get(pair) == stance.bond {
     @chapters[at].ties.swap_remove(pair)
@@ -77,7 +92,9 @@ pub fn Story.set_tie(edit self, at: Size, pair: Pair, stance: Stance) {
 pub fn Story.set_on_stage(edit self, at: Size, id: Id, is_present: Bool) {
   require at < @chapters.size and @names.has(id)
   claim keeps_the_past(old self, self, at)
-  claim @chapters.size == old @chapters.size and is_on_stage(@chapters[..at + 1], id) == is_present
+  claim keeps_other_chapters(old self, self, at) and keeps_the_cast(old self, self)
+  claim is_on_stage(@chapters[..at + 1], id) == is_present
+  claim @chapters[at].is_same_but_for_entrance((old @chapters)[at], id)
 
   if people_after(@chapters[..at]).has(id) == is_present {
     @chapters[at].stage.swap_remove(id)
@@ -90,8 +107,14 @@ pub fn Story.set_on_stage(edit self, at: Size, id: Id, is_present: Bool) {
 pub fn Story.introduce(edit self, at: Size, name: Str) -> Id {
   require at < @chapters.size
   claim keeps_the_past(old self, self, at)
+  claim keeps_other_chapters(old self, self, at)
+  claim if fails { identical(self, old self) }
   claim if succeeds {
-    not (old @names).has(result) and is_on_stage(@chapters[..at + 1], result)
+    not (old @names).has(result)
+      and @names.get(result) == unicode.trim(name)
+      and keeps_other_names(old self, self, result)
+      and is_on_stage(@chapters[..at + 1], result)
+      and @chapters[at].is_same_but_for_entrance((old @chapters)[at], result)
   }
 
   id = @next_id
@@ -105,7 +128,8 @@ pub fn Story.introduce(edit self, at: Size, name: Str) -> Id {
 // A name is a label, and not an event in the story, so it's the same in every chapter.
 pub fn Story.rename(edit self, id: Id, name: Str) {
   require @names.has(id)
-  claim identical(@chapters, old @chapters)
+  claim identical(@chapters, old @chapters) and keeps_other_names(old self, self, id)
+  claim if fails { identical(self, old self) } else { @names.get(id) == unicode.trim(name) }
 
   @names[id] = @free_name(name, id)
 }
@@ -131,8 +155,14 @@ pub fn Story.appears_before(self, at: Size, id: Id) -> Bool {
 pub fn Story.delete(edit self, at: Size, id: Id) -> ignorable Bool {
   require at < @chapters.size
   claim keeps_the_past(old self, self, at)
-  claim result == not (old self).appears_before(at, id)
+  claim result == every earlier in 0..at { (old @chapters)[earlier].stage.get(id) != true }
   claim if result { not @names.has(id) } else { identical(self, old self) }
+  claim keeps_other_names(old self, self, id) and @chapters.size == old @chapters.size
+  claim if result {
+    every later in at..@chapters.size {
+      @chapters[later].is_same_without((old @chapters)[later], id)
+    }
+  }
 
   if @appears_before(at, id) { return false }
   for later in at..@chapters.size {
@@ -142,8 +172,10 @@ pub fn Story.delete(edit self, at: Size, id: Id) -> ignorable Bool {
       }
     }
 
-    @chapters[later].stage.swap_remove(id)
-    @chapters[later].ties.retain((pair, _) => not pair.has(id))
+    invariant every done in at..later { @chapters[done].is_same_without((old @chapters)[done], id) }
+    invariant identical(@chapters[later..], (old @chapters)[later..])
+
+    @chapters[later].forget(id)
   }
 
   @names.swap_remove(id)
@@ -153,6 +185,8 @@ pub fn Story.delete(edit self, at: Size, id: Id) -> ignorable Bool {
 pub fn Story.retitle(edit self, at: Size, title: Str) {
   require at < @chapters.size
   claim keeps_the_past(old self, self, at)
+  claim keeps_other_chapters(old self, self, at) and keeps_the_cast(old self, self)
+  claim identical(@chapters[at], Chapter { ..(old @chapters)[at], title: @chapters[at].title })
 
   @chapters[at].title = unicode.trim(title)
 }
@@ -160,18 +194,54 @@ pub fn Story.retitle(edit self, at: Size, title: Str) {
 // The new chapter takes this place, and nothing changes in it.
 pub fn Story.insert_chapter(edit self, at: Size) {
   require at <= @chapters.size
-  claim keeps_the_past(old self, self, at)
+  claim keeps_the_past(old self, self, at) and keeps_the_cast(old self, self)
+  claim @chapters.size == old @chapters.size + 1 and @chapters[at] == Chapter {}
+  claim identical(@chapters[at + 1..], (old @chapters)[at..])
+  claim every later in at..old @chapters.size { @web_at(later + 1) == (old self).web_at(later) }
 
   @chapters.insert(at, Chapter {})
+  prove every later in at..old @chapters.size {
+    @web_at(later + 1) == (old self).web_at(later)
+  } by {
+    later_webs_stand(old self, at, self, at + 1, later + 1 - at)
+  }
 }
 
 // What happened in the chapter now happens in the next one, so the later webs stay as they were.
 pub fn Story.remove_chapter(edit self, at: Size) {
   require at < @chapters.size and @chapters.size > 1
-  claim keeps_the_past(old self, self, at)
+  claim keeps_the_past(old self, self, at) and keeps_the_cast(old self, self)
+  claim @chapters.size == old @chapters.size - 1
+  claim if at < @chapters.size {
+    @chapters[at].does_both((old @chapters)[at], (old @chapters)[at + 1])
+      and identical(@chapters[at + 1..], (old @chapters)[at + 2..])
+  }
+
+  claim every later in at..@chapters.size { @web_at(later) == (old self).web_at(later + 1) }
 
   removed = @chapters.remove(at)
   if at < @chapters.size { @chapters[at] = removed.merged_into(@chapters[at]) }
+  prove every later in at..@chapters.size { @web_at(later) == (old self).web_at(later + 1) } by {
+    later_webs_stand(old self, at + 2, self, at + 1, later - at)
+  }
+}
+
+// If two stories open in ways that add up alike, and go on alike, they go on adding up alike.
+proof fn later_webs_stand(
+  one: Story,
+  one_opening: Size,
+  other: Story,
+  other_opening: Size,
+  more: Size,
+) {
+  require one_opening + more <= one.chapters.size and other_opening <= other.chapters.size
+  require add_up_alike(one.chapters[..one_opening], other.chapters[..other_opening])
+  require identical(one.chapters[one_opening..], other.chapters[other_opening..])
+  claim add_up_alike(one.chapters[..one_opening + more], other.chapters[..other_opening + more])
+
+  if more > 0 {
+    later_webs_stand(one, one_opening, other, other_opening, more - 1)
+  }
 }
 
 // The chapters that have a note about this pair, and what each says.
