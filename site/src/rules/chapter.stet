@@ -26,6 +26,10 @@ pub fn Stance.of(bond: Bond?) -> Stance {
 pub data Chapter { title: Text = "", ties: Map<Pair, Stance> = Map(), stage: Map<Id, Bool> = Map() }
 pub Chapter is Json
 
+pub fn Chapter.is_only_about_ids_below(self, limit: Id) -> Bool {
+  @stage.all((id, _) => id < limit) and @ties.all((pair, _) => pair.high < limit)
+}
+
 // The latest note about a pair is the one that holds.
 pub spec fn latest_stance(chapters: [Chapter], pair: Pair) -> Stance {
   last = chapters.last() else return :untied

@@ -6,7 +6,7 @@ pub type Library { pub readonly novels: Map<Int, Novel>, pub readonly next_numbe
   claim @novels.size >= 1
   claim every number, _ in @novels { number < @next_number }
 
-pub Library is Json
+pub Library is Json { is_saved = true }
 
 pub fn Library.new(take first: Novel) -> Library {
   var novels = Map<Int, Novel>()

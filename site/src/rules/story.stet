@@ -5,6 +5,7 @@ import unicode
 import ./chapter {
   Chapter, Stance, add_up_alike, is_on_stage, latest_stance, people_after, ties_after, web_after,
 }
+import ./story_v1 { StoryV1 }
 import ./web { Id, Pair, Web }
 
 pub type Story {
@@ -18,10 +19,27 @@ pub type Story {
     every id, enters in chapter.stage { not enters or @names.has(id) }
   }
   claim every id, _ in @names { id < @next_id }
+  // No note lies in wait for a character who hasn't been created yet. A note from before someone
+  // was deleted may outlive them, since it belongs to an earlier chapter.
+  claim every chapter in @chapters { chapter.is_only_about_ids_below(@next_id) }
+  // No name is blank, and no two are the same but for their case or the spaces round them.
+  claim every _, name in @names { not unicode.name_key(name).is_empty() }
+  // allow(slow-guard): a cast has tens of names, and at most some hundreds.
+  claim every id, name in @names {
+    every other, its in @names {
+      other <= id or unicode.name_key(its) != unicode.name_key(name)
+    }
+  }
 
-pub Story is Json
+// Reading a story tests those claims, so a file can't bring in what the page would refuse.
+pub Story is Json {
+  version = 2
+  fn upgrade(take old: StoryV1) -> Story {
+    Story { names: old.mended_names(), chapters: old.mended_chapters(), next_id: old.next_id }
+  }
+}
 
-pub type NameProblem = blank | taken
+pub type NameProblem = blank | taken | no_room
 
 pub fn Story.new(length: Size) -> Story {
   require length >= 1
@@ -76,7 +94,7 @@ spec fn keeps_other_names(before: Story, after: Story, id: Id) -> Bool {
 
 // The stance holds from this chapter until the next note about the same pair.
 pub fn Story.set_tie(edit self, at: Size, pair: Pair, stance: Stance) {
-  require at < @chapters.size
+  require at < @chapters.size and @names.has(pair.low) and @names.has(pair.high)
   claim keeps_the_past(old self, self, at)
   claim keeps_other_chapters(old self, self, at) and keeps_the_cast(old self, self)
   claim latest_stance(@chapters[..at + 1], pair) == stance
@@ -117,9 +135,19 @@ pub fn Story.introduce(edit self, at: Size, name: Str) -> Id {
       and @chapters[at].is_same_but_for_entrance((old @chapters)[at], result)
   }
 
+  // Nobody is born with a tie, or with an exit already noted.
+  claim if succeeds {
+    every chapter in old @chapters {
+      not chapter.stage.has(result) and every pair, _ in chapter.ties { not pair.has(result) }
+    }
+  }
+
+  claim succeeds == ((old self).is_free(name, old @next_id) and old @next_id < Int.max_value())
+  claim never panics
+
   id = @next_id
   tidy = @free_name(name, id)
-  @next_id += 1
+  @next_id = id.checked_add(1) else fail NameProblem.no_room
   @names[id] = tidy
   @chapters[at].stage[id] = true
   id
@@ -130,14 +158,20 @@ pub fn Story.rename(edit self, id: Id, name: Str) {
   require @names.has(id)
   claim identical(@chapters, old @chapters) and keeps_other_names(old self, self, id)
   claim if fails { identical(self, old self) } else { @names.get(id) == unicode.trim(name) }
+  claim succeeds == (old self).is_free(name, id)
 
   @names[id] = @free_name(name, id)
 }
 
+spec fn Story.is_free(self, name: Str, owner: Id) -> Bool {
+  key = unicode.name_key(unicode.trim(name))
+  not key.is_empty() and every id, other in @names { id == owner or unicode.name_key(other) != key }
+}
+
 fn Story.free_name(self, name: Str, owner: Id) -> Text {
   tidy = unicode.trim(name)
-  if tidy.is_empty() { fail NameProblem.blank }
   wanted = unicode.name_key(tidy)
+  if wanted.is_empty() { fail NameProblem.blank }
   if @names.any((id, other) => id != owner and unicode.name_key(other) == wanted) {
     fail NameProblem.taken
   }
@@ -222,8 +256,16 @@ pub fn Story.remove_chapter(edit self, at: Size) {
   removed = @chapters.remove(at)
   if at < @chapters.size { @chapters[at] = removed.merged_into(@chapters[at]) }
   prove every later in at..@chapters.size { @web_at(later) == (old self).web_at(later + 1) } by {
+    merged_chapters_add_up_alike(old self, self, at)
     later_webs_stand(old self, at + 2, self, at + 1, later - at)
   }
+}
+
+proof fn merged_chapters_add_up_alike(before: Story, after: Story, at: Size) {
+  require at + 1 < before.chapters.size and at < after.chapters.size
+  require keeps_the_past(before, after, at)
+  require after.chapters[at].does_both(before.chapters[at], before.chapters[at + 1])
+  claim add_up_alike(before.chapters[..at + 2], after.chapters[..at + 1])
 }
 
 // If two stories open in ways that add up alike, and go on alike, they go on adding up alike.

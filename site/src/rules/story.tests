@@ -65,12 +65,47 @@ test "a saved story reads back, unless someone on stage has no name" {
   expect json.try_decode<Story>(saved.replace(`[0,"Ada"],`, "")) is none
 }
 
+fn is_refused(fields: Str) -> Bool { json.try_decode<Story>("\{{fields}}") is none }
+
+test "a story isn't read if a name is blank, or if two people share one" {
+  expect not is_refused(`"names":[[0,"Ada"],[1,"Adá"]],"next_id":2`)
+  name = each("", "  ", "\u{a0}", "Ada", " aDA ")
+  expect is_refused("\"names\":[[0,\"Ada\"],[1,\"{name}\"]],\"next_id\":2")
+}
+
+test "a story isn't read if a note lies in wait for the next character" {
+  notes = each(`"ties":[[{"low":0,"high":1},"enemies"]]`, `"stage":[[1,false]]`)
+  story = `"names":[[0,"Ada"]],"chapters":[{},{` + notes + `}]`
+  expect is_refused(story + `,"next_id":1`) and not is_refused(story + `,"next_id":2`)
+}
+
+test "a note that outlives a deleted character is read back, and goes to nobody else" {
+  var story = two_hander(2)
+  story.set_tie(0, couple, :enemies)
+  story.set_on_stage(0, 1, false)
+  expect story.delete(1, 1) and story.chapters[0].ties.has(couple)
+  expect json.try_decode<Story>(json.encode(story)) == story
+  _ = story.introduce(0, "Bram")
+  expect story.web_at(1).roll() == [0, 2] and story.web_at(1).ties.is_empty()
+}
+
+test "the last number is given out, and then a new character is refused" {
+  var story = json.decode<Story>(`{"next_id":9223372036854775806}`)
+  expect story.introduce(0, "Ada") == Int.max_value() - 1
+  expect story.introduce(0, "Bram") fails NameProblem.no_room
+  expect json.try_decode<Story>(json.encode(story)) == story
+}
+
 type Few = Size where it <= 3
 type Step = tie(Few, Few, Stance) | move(Few, Bool) | introduce | delete(Few) | insert | remove
 
 fn take_step(edit story: Story, at: Size, step: Step) {
   match step {
-    :tie(one, other, stance) => if one != other { story.set_tie(at, Pair.of(one, other), stance) }
+    :tie(one, other, stance) => if one != other
+        and story.names.has(one)
+        and story.names.has(other) {
+      story.set_tie(at, Pair.of(one, other), stance)
+    }
     :move(id, is_present) => if story.names.has(id) { story.set_on_stage(at, id, is_present) }
     :introduce => _ = story.introduce(at, "Extra {story.next_id}")
     :delete(id) => story.delete(at, id)

@@ -47,7 +47,7 @@ pub fn headline(web: Web, verdict: Verdict) -> Str {
 
 // A camp or a faction goes by the name of its member who has the most ties.
 pub fn figurehead(names: Names, web: Web, members: [Id]) -> Text {
-  leader = members.max_by(id => (web.count_ties(id), -id))
+  leader = members.min_by(id => (-web.count_ties(id), id))
   names[leader else panic("a group has members")]
 }
 
@@ -97,6 +97,7 @@ pub fn consequences(names: Names, reversal: Reversal) -> Text {
 }
 
 pub table name_problem(problem: NameProblem) -> Str {
-  :blank => "Give the character a name."
-  :taken => "Someone in this novel already has that name."
+  :blank   => "Give the character a name."
+  :taken   => "Someone in this novel already has that name."
+  :no_room => "This novel has run out of numbers for new characters."
 }

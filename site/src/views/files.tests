@@ -1,5 +1,5 @@
 import test_tabs { BrowserTab, css, open_tab }
-import ./helpers { add_characters, choose_for_novel, on_stage, tension, turn_to }
+import ./helpers { add_characters, choose_for_novel, on_stage, tension, tie, turn_to }
 
 with test_tabs
 
@@ -24,6 +24,7 @@ test "a novel that's saved to a file opens in another browser, beside what's the
 }
 
 test "a file that isn't a whole novel is refused" {
+  set_time_limit(120s)
   tab = open_tab("/")
   open_file(
     tab,
@@ -33,10 +34,51 @@ test "a file that isn't a whole novel is refused" {
       `{"title":"No chapters","story":{"chapters":[]}}`,
       `{"title":"No name","story":{"chapters":[{"stage":[[0,true]]}]}}`,
       `{"title":"Own enemy","story":{"chapters":[{"ties":[[{"low":0,"high":0},"enemies"]]}]}}`,
+      `{"title":"Blank name","story":{"names":[[0," "]],"next_id":1}}`,
+      `{"title":"Twins","story":{"names":[[0,"Ada"],[1,"ADA"]],"next_id":2}}`,
+      `{"title":"Born feuding","story":{"chapters":[{"ties":[[{"low":0,"high":1},"enemies"]]}]}}`,
+      `{"title":"Born to leave","story":{"chapters":[{},{"stage":[[0,false]]}]}}`,
     ),
   )
   expect tab.is_visible("That file isn’t a novel from this page, or it’s damaged.")
   expect tab.texts(css("#novel-menu")) == ["The Salt Ledger"]
+}
+
+test "a file with the least and the greatest numbers is read, and a newcomer is refused politely" {
+  tab = open_tab("/")
+  open_file(
+    tab,
+    `{"title":"Edges","story":{"names":[[-9223372036854775808,"Ada"],[0,"Bram"]],`
+      + `"chapters":[{"stage":[[-9223372036854775808,true],[0,true]],`
+      + `"ties":[[{"low":-9223372036854775808,"high":0},"enemies"]]}],`
+      + `"next_id":9223372036854775807}}`,
+  )
+  expect tab.texts(css(".group h3")) == ["Ada’s camp", "Bram’s camp"]
+  tab.click("Add character")
+  tab.type(css("form input"), "Cleo")
+  tab.click("Add to the cast")
+  expect tab.is_visible("This novel has run out of numbers for new characters.")
+  expect on_stage(tab) == ["Ada", "Bram"]
+}
+
+test "a damaged novel that the first release let in is mended, and the shelf isn't lost" {
+  tab = open_tab("/")
+  tab.store(
+    :unsent,
+    "novels",
+    `{"next_number":2,"novels":[[0,{"title":"Damaged","story":{`
+      + `"names":[[0,"Ada"],[1,"ada"],[2,""]],"next_id":3,"chapters":[{`
+      + `"stage":[[0,true],[1,true],[2,true]],`
+      + `"ties":[[{"low":0,"high":1},"allies"],[{"low":0,"high":3},"enemies"]]}]}}],`
+      + `[1,{"title":"Sound","story":{"names":[[0,"Eve"]],"next_id":1,`
+      + `"chapters":[{"stage":[[0,true]]}]}}]]}`,
+  )
+  add_characters(tab, ["Dov"])
+  tab.reload()
+  expect on_stage(tab) == ["Ada", "ada?", "?", "Dov"]
+  expect tab.count(css(".tie")) == 1 and tab.count(tie("Ada and ada?: allies")) == 1
+  choose_for_novel(tab, "Sound")
+  expect on_stage(tab) == ["Eve"]
 }
 
 test "the notes have each chapter's findings, with the prompts that the page shows" {
