@@ -25,7 +25,7 @@ pub spec fn Camps.fit(self, ties: Ties) -> Bool {
 }
 
 // Whether a line drawn round these characters cuts every feud and no alliance.
-spec fn is_clean_line(ties: Ties, inside: Set<Id>) -> Bool {
+pub spec fn is_clean_line(ties: Ties, inside: Set<Id>) -> Bool {
   every pair, bond in ties {
     (inside.has(pair.low) == inside.has(pair.high)) == (bond == :allies)
   }
@@ -43,8 +43,10 @@ pub fn verdict(ties: Ties) -> Verdict {
     every inside: Set<Id> { not is_clean_line(ties, inside) }
   }
 
+  claim if seating(ties) returns seats { (result is :tangled) == (seats is none) }
   claim (result is :at_peace) == every _, bond in ties { bond == :allies }
 
+  prove if (every _, bond in ties { bond == :allies }) { is_clean_line(ties, Set<Id>()) }
   if ties.all((_, bond) => bond == :allies) { return :at_peace }
   seats = seating(ties) else return :tangled
   :divided(Camps { first: side(seats, false), second: side(seats, true) })
@@ -63,7 +65,7 @@ fn side(seats: Seating, is_opposed: Bool) -> Set<Id> {
 pub data Seat { anchor: Id, is_opposed: Bool }
 pub type Seating = Map<Id, Seat>
 
-spec fn honors(seats: Seating, pair: Pair, bond: Bond) -> Bool {
+pub spec fn honors(seats: Seating, pair: Pair, bond: Bond) -> Bool {
   one = seats.get(pair.low) else return false
   other = seats.get(pair.high) else return false
   one.anchor == other.anchor and (one.is_opposed == other.is_opposed) == (bond == :allies)
@@ -80,10 +82,26 @@ spec fn is_forced(seats: Seating, ties: Ties) -> Bool {
   }
 }
 
+// Only those who are joined by ties share an anchor. So if two lines cut just the same ties, then
+// within each piece of the web they're the same line.
+pub spec fn anchors_are_linked(seats: Seating, ties: Ties) -> Bool {
+  every one: List<Id> {
+    every other: List<Id> {
+      if every pair, _ in ties { cuts(one, pair) == cuts(other, pair) } {
+        every id, seat in seats {
+          (one.has(id) == other.has(id)) == (one.has(seat.anchor) == other.has(seat.anchor))
+        }
+      }
+    }
+  }
+}
+
+pub spec fn cuts(inside: [Id], pair: Pair) -> Bool { inside.has(pair.low) != inside.has(pair.high) }
+
 // Seats everyone who has a tie, or gives none if the ties contradict each other.
 pub fn seating(ties: Ties) -> Seating? {
   claim if result is some(seats) {
-    every pair, bond in ties { honors(seats, pair, bond) }
+    anchors_are_linked(seats, ties) and every pair, bond in ties { honors(seats, pair, bond) }
   }
 
   claim if result is none {
@@ -93,6 +111,7 @@ pub fn seating(ties: Ties) -> Seating? {
   var seats = Map<Id, Seat>()
   for pair, bond in ties {
     invariant is_forced(seats, ties)
+    invariant anchors_are_linked(seats, ties)
     invariant every done, its_bond in ties { _rest.has(done) or honors(seats, done, its_bond) }
 
     one = copy seats.get_or_insert(pair.low, Seat { anchor: pair.low, is_opposed: false })

@@ -54,9 +54,7 @@ pub fn web_after(chapters: [Chapter]) -> Web {
     result.ties.get(pair) == if is_awake { latest_stance(chapters, pair).bond } else { none }
   }
 
-  people = people_after(chapters)
-  ties = ties_after(chapters).filter((pair, _) => people.has(pair.low) and people.has(pair.high))
-  Web { people, ties }
+  Web(people_after(chapters), ties_after(chapters))
 }
 
 pub fn people_after(chapters: [Chapter]) -> Set<Id> {

@@ -17,7 +17,7 @@ test "two camps face each other across the board" {
 }
 
 test "everyone on stage has a seat of their own" (picks: List<(Person, Person, Bond)>) {
-  web = Web { people: Set.of([0, 1, 2, 3, 4, 5]), ties: generated(picks) }
+  web = Web(Set.of([0, 1, 2, 3, 4, 5]), generated(picks))
   spots = by_loyalty(web, camps.verdict(web.ties))
   expect spots.keys().sorted() == web.roll()
   expect spots.all(

@@ -13,7 +13,7 @@ pub fn ties_of(sketch: Str) -> Ties {
 }
 
 pub fn web_of(ties: Ties) -> Web {
-  Web { people: Set.of(ties.keys().flat_map(pair => [pair.low, pair.high])), ties }
+  Web(Set.of(ties.keys().flat_map(pair => [pair.low, pair.high])), ties)
 }
 
 // Generated ties use six characters, so that they often form triangles and loops.

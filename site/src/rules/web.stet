@@ -31,9 +31,22 @@ pub fn Pair.other_than(self, id: Id) -> Id {
 
 pub type Ties = Map<Pair, Bond>
 
-pub data Web { people: Set<Id>, ties: Ties }
+pub type Web { pub readonly people: Set<Id>, pub readonly ties: Ties }
+  claim every pair, _ in @ties { @people.has(pair.low) and @people.has(pair.high) }
+
+// A tie sleeps while either character is off stage.
+pub fn Web.new(take people: Set<Id>, ties: Ties) -> Web {
+  awake = ties.filter((pair, _) => people.has(pair.low) and people.has(pair.high))
+  Web { people, ties: awake }
+}
 
 pub fn Web.bond(self, one: Id, other: Id) -> Bond? {
+  claim every pair: Pair {
+    if (pair.low, pair.high) == (one, other) or (pair.low, pair.high) == (other, one) {
+      result == @ties.get(pair)
+    }
+  }
+
   if one == other { none } else { @ties.get(Pair.of(one, other)) }
 }
 

@@ -1,0 +1,143 @@
+// The lemmas behind the linchpin's claims.
+part of linchpin
+
+// This is none if the three aren't a triangle.
+spec fn is_uneasy_with(ties: Ties, pair: Pair, third: Id) -> Bool? {
+  if pair.has(third) { return none }
+  triangle = triangle_on(pair, third)
+  if ties.has(Pair.of(third, pair.low)) and ties.has(Pair.of(third, pair.high)) {
+    is_uneasy(ties, triangle)
+  } else {
+    none
+  }
+}
+
+spec fn triangle_on(pair: Pair, third: Id) -> Triangle {
+  if third < pair.low { return Triangle { a: third, b: pair.low, c: pair.high } }
+  if pair.low < third < pair.high { return Triangle { a: pair.low, b: third, c: pair.high } }
+  if pair.high < third { return Triangle { a: pair.low, b: pair.high, c: third } }
+  Triangle { a: 0, b: 1, c: 2 }
+}
+
+spec fn third_corner(triangle: Triangle, pair: Pair) -> Id {
+  if not pair.has(triangle.a) {
+    triangle.a
+  } else if not pair.has(triangle.b) {
+    triangle.b
+  } else {
+    triangle.c
+  }
+}
+
+spec fn differ_only_at(these: Ties, those: Ties, pair: Pair) -> Bool {
+  these.has(pair)
+    and those.has(pair)
+    and these.get(pair) != those.get(pair)
+    and every other: Pair { other == pair or these.get(other) == those.get(other) }
+}
+
+proof fn one_triangle_for_each_third(these: Ties, those: Ties, pair: Pair, people: [Id]) {
+  require people.all_distinct(id => id) and differ_only_at(these, those, pair)
+  require every other, _ in these { people.has(other.low) and people.has(other.high) }
+  claim count_uneasy_only_in(these, those)
+    == people.filter(third => is_uneasy_with(these, pair, third) == true).size
+  claim count_uneasy_only_in(these, those)
+    == people.filter(third => is_uneasy_with(those, pair, third) == false).size
+
+  thirds = people.filter(third => is_uneasy_with(these, pair, third) == true)
+  turned = uneasy(these).keys().filter(triangle => not is_uneasy(those, triangle))
+  prove every triangle in turned {
+    third = third_corner(triangle, pair)
+    not pair.has(third)
+      and triangle_on(pair, third) == triangle
+      and is_uneasy_with(these, pair, third) == true
+      and people.has(third)
+  }
+
+  prove every triangle in turned { thirds.has(third_corner(triangle, pair)) }
+  prove turned.all_distinct(it => it)
+  pigeonhole(turned, triangle => third_corner(triangle, pair), thirds)
+  prove every third in thirds {
+    triangle = triangle_on(pair, third)
+    third_corner(triangle, pair) == third
+      and is_uneasy(these, triangle)
+      and not is_uneasy(those, triangle)
+  }
+
+  prove every third in thirds { turned.has(triangle_on(pair, third)) }
+  prove thirds.all_distinct(it => it)
+  pigeonhole(thirds, third => triangle_on(pair, third), turned)
+  prove every third in people {
+    (is_uneasy_with(these, pair, third) == true) == (is_uneasy_with(those, pair, third) == false)
+  }
+}
+
+spec fn is_seating_of(ties: Ties, seats: Seating?) -> Bool {
+  (seating(ties) returns _) and identical(seating(ties), seats)
+}
+
+spec fn is_honored(seats: Seating, ties: Ties) -> Bool {
+  every pair, bond in ties { camps.honors(seats, pair, bond) }
+}
+
+spec fn is_one_end(
+  before: Seating,
+  after: Seating,
+  pair: Pair,
+  people: [Id],
+  crosses: Bool,
+) -> Bool {
+  every id: Id {
+    people.has(id)
+      == (before.has(id)
+        and before.get(id)?.anchor == before.get(pair.low)?.anchor
+        and (before.get(id)?.is_opposed != after.get(id)?.is_opposed) == crosses)
+  }
+}
+
+proof fn either_end_suits(
+  ties: Ties,
+  turned: Ties,
+  before: Seating,
+  after: Seating,
+  link: Pair,
+  people: [Id],
+  crosses: Bool,
+) {
+  require differ_only_at(ties, turned, link)
+    and is_honored(before, ties)
+    and is_honored(after, turned)
+  require is_one_end(before, after, link, people, crosses)
+  claim is_only_link(ties, link, people)
+
+  prove every pair, _ in ties { turned.has(pair) and camps.honors(after, pair, turned[pair]) }
+}
+
+// Any group whose only link is this tie has the whole of one of its ends in it.
+proof fn one_end_has_to_move(
+  ties: Ties,
+  before: Seating,
+  after: Seating,
+  link: Pair,
+  crossing: List<Id>,
+  staying: List<Id>,
+  others: List<Id>,
+) {
+  require camps.anchors_are_linked(before, ties) and before.has(link.low)
+  require is_one_end(before, after, link, crossing, true) and crossing.all_distinct(id => id)
+  require is_one_end(before, after, link, staying, false) and staying.all_distinct(id => id)
+  require is_only_link(ties, link, crossing) and is_only_link(ties, link, others)
+  claim min(crossing.size, staying.size) <= others.size
+
+  anchor = before[link.low].anchor
+  prove every pair, _ in ties { camps.cuts(crossing, pair) == camps.cuts(others, pair) }
+  prove every id, seat in before {
+    (crossing.has(id) == others.has(id)) == (crossing.has(seat.anchor) == others.has(seat.anchor))
+  }
+
+  if crossing.has(anchor) == others.has(anchor) {
+    pigeonhole(crossing, id => id, others)
+  } else {
+    pigeonhole(staying, id => id, others)
+  }
+}
