@@ -33,18 +33,141 @@ fn Reversal.weight(self) -> (Bool, Int, Int) {
 
 fn Reversal.does_anything(self) -> Bool { @effect != :stays_tangled or @calmed + @stirred > 0 }
 
+// The ranking as the README words it. It's kept apart from `weight`, which it checks.
+spec fn Reversal.outranks(self, other: Reversal) -> Bool {
+  if (@effect is :untangles) != (other.effect is :untangles) { return @effect is :untangles }
+  if @people_touched() != other.people_touched() {
+    return @people_touched() > other.people_touched()
+  }
+
+  (@calmed - @stirred).abs() > (other.calmed - other.stirred).abs()
+}
+
+// Each triangle that turns over has the tie's own two people, and one more.
+spec fn Reversal.people_touched(self) -> Int {
+  if @effect is :moves(people) { return people.size }
+  if @calmed + @stirred > 0 { 2 + @calmed + @stirred } else { 0 }
+}
+
+spec fn Reversal.is_idle(self) -> Bool {
+  @effect is :stays_tangled and @calmed == 0 and @stirred == 0
+}
+
+spec fn Reversal.is_level_with(self, other: Reversal) -> Bool {
+  not @is_idle() and not @outranks(other) and not other.outranks(self)
+}
+
+spec fn comes_first(web: Web, one: Pair, other: Pair) -> Bool {
+  ones = web.count_ties(one.low) + web.count_ties(one.high)
+  others = web.count_ties(other.low) + web.count_ties(other.high)
+  ones > others
+    or (ones == others
+      and (one.low < other.low or (one.low == other.low and one.high <= other.high)))
+}
+
 // Among equals, it's the tie between the best-connected characters, and then the earliest.
 pub fn linchpin(web: Web) -> Linchpin? {
-  claim if result is some(found) { found.reversal.is_true_of(web.ties) }
+  claim (result is none) == every it in reversals(web) { it.is_idle() }
+  claim if result is some(found) {
+    found.reversal.is_true_of(web.ties) and not found.reversal.is_idle()
+  }
+
+  claim if result is some(found) {
+    every other in reversals(web) {
+      not other.outranks(found.reversal)
+        and if other.is_level_with(found.reversal) {
+          comes_first(web, found.reversal.pair, other.pair)
+        }
+    }
+  }
+
+  claim if result is some(found) {
+    found.equals + 1 == reversals(web).count(it => it.is_level_with(found.reversal))
+  }
+
+  // A writer is never sent to another tie when there's one that would untangle her cast.
+  claim every pair, _ in web.ties {
+    if verdict(web.ties) is :tangled and verdict(reversed(web.ties, pair)) is not :tangled {
+      result is some(found) and found.reversal.effect is :untangles
+    }
+  }
+
+  all = reversals(web)
+  prove every it in all {
+    if verdict(web.ties) is :tangled and verdict(reversed(web.ties, it.pair)) is not :tangled {
+      it.effect is :untangles
+    }
+  }
+
+  place = try weightiest(all)
+  best = all[place]
+  prove best.is_true_of(web.ties)
+  prove not best.is_idle()
+  prove every other in all { not other.outranks(best) }
+  prove every other in all {
+    if other.effect is :untangles { best.effect is :untangles }
+  }
+
+  prove every at, other in all {
+    if other.is_level_with(best) { at >= place and comes_first(web, best.pair, other.pair) }
+  }
+
+  Linchpin { reversal: best, equals: count_level_with(all, best) - 1 }
+}
+
+fn count_level_with(all: [Reversal], best: Reversal) -> Int {
+  proved require every it in all { it.calmed >= 0 and it.stirred >= 0 }
+  proved require best.calmed >= 0 and best.stirred >= 0
+  claim result == all.count(it => it.is_level_with(best))
+
+  all.count(it => it.does_anything() and it.weight() == best.weight())
+}
+
+// The place of the first that does most, if any does anything.
+fn weightiest(all: [Reversal]) -> Size? {
+  proved require every it in all { it.calmed >= 0 and it.stirred >= 0 }
+  claim (result is none) == every it in all { it.is_idle() }
+  claim if result is some(best) { is_first_of_the_best(all, best) }
+
+  var best: Size? = none
+  for at, it in all {
+    invariant (best is none) == every done in 0..at { all[done].is_idle() }
+    invariant if best is some(place) { is_first_of_the_best(all[..at], place) }
+
+    if not it.does_anything() { continue }
+    if best is some(place) and it.weight() <= all[place].weight() { continue }
+    best = at
+  }
+
+  best
+}
+
+spec fn is_first_of_the_best(all: [Reversal], best: Size) -> Bool {
+  best < all.size and not all[best].is_idle() and every at, other in all {
+    not other.outranks(all[best]) and (at >= best or not other.is_level_with(all[best]))
+  }
+}
+
+// One for each tie, with the best-connected pairs first.
+fn reversals(web: Web) -> List<Reversal> {
+  claim result.size == web.ties.size and every pair, _ in web.ties {
+    any it in result { it.pair == pair }
+  }
+
+  claim every it in result {
+    it.is_true_of(web.ties) and it.calmed >= 0 and it.stirred >= 0
+  }
+
+  claim every later in 0..result.size {
+    every earlier in 0..later { comes_first(web, result[earlier].pair, result[later].pair) }
+  }
 
   seats = seating(web.ties)
   pairs = web.ties.keys().sorted_by(pair => {
     (-web.count_ties(pair.low) - web.count_ties(pair.high), pair.low, pair.high)
   })
 
-  reversals = pairs.map(pair => reversal(web, seats, pair)).filter(it => it.does_anything())
-  best = try reversals.max_by(it => it.weight())
-  Linchpin { reversal: best, equals: reversals.count(it => it.weight() == best.weight()) - 1 }
+  pairs.map(pair => reversal(web, seats, pair))
 }
 
 // What's said of a reversal is what the page would find in the web once it had been made.
@@ -86,6 +209,7 @@ spec fn are_the_fewest_to_move(ties: Ties, link: Pair, people: [Id]) -> Bool {
 fn reversal(web: Web, seats: Seating?, pair: Pair) -> Reversal {
   proved require web.ties.has(pair) and is_seating_of(web.ties, seats)
   claim result.pair == pair and result.is_true_of(web.ties)
+  claim result.calmed >= 0 and result.stirred >= 0
 
   after = reversed(web.ties, pair)
   (calmed, stirred) = count_turned(web, pair)

@@ -58,3 +58,61 @@ test "what's said of each reversal is what happens when it's made" (
     }
   }
 }
+
+// A slow model, written from the README. It tries every line and looks at every three people, and
+// uses none of the rules' code.
+fn has_person(bits: Int, id: Id) -> Bool { (bits >> id) & 1 == 1 }
+
+fn clean_lines(ties: Ties) -> List<Int> {
+  List.filled_by(64, line => line).filter(line => ties.all((pair, bond) => {
+    (has_person(line, pair.low) == has_person(line, pair.high)) == (bond == :allies)
+  }))
+}
+
+fn uneasy_trios(ties: Ties) -> List<Int> {
+  List.filled_by(64, trio => trio).filter(trio => {
+    sides = ties.filter((pair, _) => has_person(trio, pair.low) and has_person(trio, pair.high))
+    headcount(trio) == 3 and sides.size == 3 and sides.count((_, bond) => bond == :enemies) % 2 == 1
+  })
+}
+
+fn headcount(bits: Int) -> Int { [0, 1, 2, 3, 4, 5].count(id => has_person(bits, id)) }
+
+// Whether it untangles, how many people it touches, and how far the tension moves.
+fn modeled_rank(ties: Ties, pair: Pair) -> (Bool, Int, Int)? {
+  var after = copy ties
+  after[pair] = if ties[pair] == :allies { :enemies } else { :allies }
+  (lines, new_lines) = (clean_lines(ties), clean_lines(after))
+  (trios, new_trios) = (uneasy_trios(ties), uneasy_trios(after))
+  var touched = 0
+  for trio in trios + new_trios {
+    if trios.has(trio) != new_trios.has(trio) { touched |= trio }
+  }
+
+  if lines.is_empty() and new_lines.is_empty() and touched == 0 { return none }
+  movers = lines.flat_map(line => new_lines.map(it => headcount(line ^ it))).min() else 0
+  is_untangled = lines.is_empty() and not new_lines.is_empty()
+  (is_untangled, headcount(touched) + movers, (trios.size - new_trios.size).abs())
+}
+
+test "the linchpin is the one that a slow model picks" (bonds: [Bond?; 15]) {
+  var ties = Map<Pair, Bond>(), next = 0
+  for low in 0..6 {
+    for high in low + 1..6 {
+      if bonds[next] is some(bond) { ties[Pair { low, high }] = bond }
+      next += 1
+    }
+  }
+
+  ranks = Map.of(ties.keys(), pair => (pair, modeled_rank(ties, pair)))
+  told = linchpin(web_of(ties))
+  top = ranks.values().filter_map(rank => rank).max() else {
+    expect told is none
+    return
+  }
+
+  level = ties.keys().filter(pair => ranks[pair] == top)
+  ends = ties.keys().flat_map(pair => [pair.low, pair.high])
+  best_connected = level.max_by(pair => ends.count(id => id == pair.low or id == pair.high))
+  expect told?.reversal.pair == best_connected and told?.equals == level.size - 1
+}
