@@ -31,12 +31,23 @@ pub spec fn is_clean_line(ties: Ties, inside: Set<Id>) -> Bool {
   }
 }
 
+spec fn has_a_tie(ties: Ties, id: Id) -> Bool {
+  any pair, _ in ties { pair.low == id or pair.high == id }
+}
+
 pub fn verdict(ties: Ties) -> Verdict {
   claim if result is :divided(camps) { camps.fit(ties) }
 
   // Nobody is put in both camps, and a cast is never called tangled when it could be divided.
   claim if result is :divided(camps) {
     every id in camps.first { not camps.second.has(id) }
+  }
+
+  // Someone with no tie is in neither.
+  claim if result is :divided(camps) {
+    every id: Id {
+      if camps.first.has(id) or camps.second.has(id) { has_a_tie(ties, id) }
+    }
   }
 
   claim if result is :tangled {
@@ -104,6 +115,10 @@ pub fn seating(ties: Ties) -> Seating? {
     anchors_are_linked(seats, ties) and every pair, bond in ties { honors(seats, pair, bond) }
   }
 
+  claim if result is some(seats) {
+    every id, _ in seats { has_a_tie(ties, id) }
+  }
+
   claim if result is none {
     every inside: Set<Id> { not is_clean_line(ties, inside) }
   }
@@ -112,6 +127,7 @@ pub fn seating(ties: Ties) -> Seating? {
   for pair, bond in ties {
     invariant is_forced(seats, ties)
     invariant anchors_are_linked(seats, ties)
+    invariant every id, _ in seats { has_a_tie(ties, id) }
     invariant every done, its_bond in ties { _rest.has(done) or honors(seats, done, its_bond) }
 
     one = copy seats.get_or_insert(pair.low, Seat { anchor: pair.low, is_opposed: false })
