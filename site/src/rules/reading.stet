@@ -37,6 +37,10 @@ pub fn read_chapter(story: Story, at: Size) -> Reading {
 
   claim if result.verdict is :divided(found) { found.fit(result.web.ties) }
   claim result.web == story.web_at(at)
+  claim result.verdict == verdict(result.web.ties)
+  claim every turn: Turn {
+    result.turns.has(turn) == turn.is_between(story.web_before(at), result.web)
+  }
 
   // A writer is never told that someone is torn and also that the sides are settled.
   claim every _triangle in result.uneasy { result.verdict == :tangled }
@@ -58,14 +62,32 @@ proof fn one_uneasy_triangle_tangles(ties: Ties, triangle: Triangle) {
 }
 
 pub fn read_story(story: Story) -> List<Reading> {
+  // The page draws these, and each is the reading of its own chapter.
+  claim result.size == story.chapters.size
+  claim every at, reading in result { identical(reading, read_chapter(story, at)) }
+
   List.filled_by(story.chapters.size, at => read_chapter(story, at))
 }
 
+spec fn Turn.is_between(self, before: Web, after: Web) -> Bool {
+  @before == before.ties.get(@pair) and @after == after.ties.get(@pair) and @before != @after
+}
+
 fn turns_between(before: Web, after: Web) -> List<Turn> {
+  claim every turn: Turn { result.has(turn) == turn.is_between(before, after) }
+
   pairs = Set.of(before.ties.keys() + after.ties.keys()).keys()
-  turns =
-    pairs.map(pair => Turn { pair, before: before.ties.get(pair), after: after.ties.get(pair) })
-  turns.filter(turn => turn.before != turn.after).sorted_by(turn => (turn.pair.low, turn.pair.high))
+  var turns = List<Turn>()
+  for at, pair in pairs {
+    invariant every turn: Turn {
+      turns.has(turn) == (pairs[..at].has(turn.pair) and turn.is_between(before, after))
+    }
+
+    turn = Turn { pair, before: before.ties.get(pair), after: after.ties.get(pair) }
+    if turn.before != turn.after { turns.push(turn) }
+  }
+
+  turns.sorted_by(turn => (turn.pair.low, turn.pair.high))
 }
 
 // A run of chapters, with both ends included.
@@ -73,19 +95,45 @@ pub data Stretch { first: Size, last: Size }
 
 pub fn Stretch.has(self, at: Size) -> Bool { @first <= at <= @last }
 
+// Every chapter of the stretch is marked, and the ones on either side of it aren't.
+spec fn is_whole_run(marks: [Bool], stretch: Stretch) -> Bool {
+  stretch.first <= stretch.last < marks.size
+    and (every at in stretch.first..stretch.last + 1 { marks[at] })
+    and (stretch.first == 0 or not marks[stretch.first - 1])
+    and (stretch.last + 1 == marks.size or not marks[stretch.last + 1])
+}
+
+// Slack is the one finding that a later chapter has a say in, since it's about a run of them.
 pub fn slack_stretches(readings: [Reading]) -> List<Stretch> {
-  quiet = stretches_where(readings, reading => reading.is_quiet())
+  claim every stretch: Stretch {
+    is_quiet =
+      readings.map(it => it.web.ties.size > 0 and it.turns.size == 0 and it.verdict is not :tangled)
+    result.has(stretch) == (is_whole_run(is_quiet, stretch) and stretch.last >= stretch.first + 2)
+  }
+
+  quiet = runs(readings.map(reading => reading.is_quiet()))
   quiet.filter(stretch => stretch.last - stretch.first + 1 >= slack_length)
 }
 
 pub fn appearances(readings: [Reading], id: Id) -> List<Stretch> {
-  stretches_where(readings, reading => reading.web.people.has(id))
+  runs(readings.map(reading => reading.web.people.has(id)))
 }
 
-fn stretches_where(readings: [Reading], belongs: fn(Reading) -> Bool) -> List<Stretch> {
+fn runs(marks: [Bool]) -> List<Stretch> {
+  claim every stretch: Stretch { result.has(stretch) == is_whole_run(marks, stretch) }
+
   var stretches = List<Stretch>()
-  for at, reading in readings {
-    if not belongs(reading) { continue }
+  for at, is_marked in marks {
+    invariant every stretch in stretches { is_whole_run(marks[..at], stretch) }
+    invariant every done in 0..at {
+      not marks[done] or any stretch in stretches { stretch.has(done) }
+    }
+
+    invariant every place in 0..stretches.size - 1 {
+      stretches[place].last < stretches[stretches.size - 1].first
+    }
+
+    if not is_marked { continue }
     if edit stretches.last() is some(latest) and latest.last + 1 == at {
       latest.last = at
     } else {
@@ -98,6 +146,9 @@ fn stretches_where(readings: [Reading], belongs: fn(Reading) -> Bool) -> List<St
 
 // The chapter since which a triangle has been uneasy without a break.
 pub fn uneasy_since(readings: [Reading], at: Size, triangle: Triangle) -> Size {
+  claim result <= at and every since in result..at { readings[since].uneasy.has(triangle) }
+  claim result == 0 or not readings[result - 1].uneasy.has(triangle)
+
   last_easy =
     readings[..at].find_last_where(reading => not reading.uneasy.has(triangle)) else return 0
   last_easy + 1

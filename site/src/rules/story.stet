@@ -59,6 +59,7 @@ pub fn Story.web_at(self, at: Size) -> Web {
 // The web that a chapter opens with, which is empty for the first.
 pub fn Story.web_before(self, at: Size) -> Web {
   require at < @chapters.size
+  claim if at == 0 { result.ties.is_empty() } else { result == @web_at(at - 1) }
 
   web_after(@chapters[..at])
 }
