@@ -35,6 +35,7 @@ Where the brief is silent, these were decided:
 - **Names and places on the board** aren't events in the story, so they're the same in every chapter.
 - **Removing a chapter** hands its notes to the next one. The last chapter's go with it.
 - **Tension** is the number of uneasy triangles. **Slack** is three or more chapters in a row that have ties, in which none turns and the cast isn't tangled.
+- **Slack is an exception to "never affects earlier chapters",** since it describes a run of them. In the sample, keeping the linchpin's reversal in chapter 9 leaves only two quiet chapters, so chapter 7 loses its notice. The same goes for whatever else speaks of the whole book: the chart's scale, the list of the cast, and the course of a person or a tie on their sheet.
 - **A cast with no feud** isn't called two camps, and someone with no tie is in neither. If the web is in separate pieces, the page shows one way to line them up, and says that there are others.
 - **A tangled cast** is one with no such camps. If it has no uneasy triangle either, the page shows the shortest loop of ties that's to blame.
 - **A faction** is held together by alliances, and has no feud inside. Where there's a choice, the alliances that agree most about other people go first.

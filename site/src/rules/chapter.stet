@@ -37,6 +37,10 @@ pub spec fn latest_stance(chapters: [Chapter], pair: Pair) -> Stance {
 }
 
 pub spec fn is_on_stage(chapters: [Chapter], id: Id) -> Bool {
+  claim if result {
+    any chapter in chapters { chapter.stage.get(id) == true }
+  }
+
   last = chapters.last() else return false
   last.stage.get(id) else is_on_stage(chapters[..chapters.size - 1], id)
 }

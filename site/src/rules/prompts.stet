@@ -2,7 +2,7 @@
 import ./knot { shortest_knot }
 import ./reading { Reading }
 import ./triangles { Triangle }
-import ./web { Id, Ties }
+import ./web { Id, Ties, Web }
 import ./wording { Names, listed }
 
 pub type Cause = torn(Triangle) | three_way(Triangle) | knot
@@ -13,6 +13,44 @@ pub data Scene { cause: Cause, people: List<Id>, heading: Text, takes: List<Text
 // One scene for each uneasy triangle, with the newest first. A chapter that's tangled without any
 // has one for its shortest knot.
 pub fn scenes(names: Names, readings: [Reading], at: Size) -> List<Scene> {
+  scenes_at_end(cast_of(names, readings[at].web), readings[..at + 1])
+}
+
+fn cast_of(names: Names, web: Web) -> List<(Id, Text)> {
+  require web.people.all(id => names.has(id))
+  claim result.size == web.roll().size
+  claim every at, entry in result { entry.0 == web.roll()[at] and names.get(entry.0) == entry.1 }
+
+  web.roll().map(id => (id, names[id]))
+}
+
+pub proof fn scenes_stand(
+  old_names: Names,
+  names: Names,
+  was: [Reading],
+  now: [Reading],
+  at: Size,
+) {
+  require at < was.size and at < now.size and identical(now[..at + 1], was[..at + 1])
+  require every id in was[at].web.people { names.has(id) and names.get(id) == old_names.get(id) }
+  claim if scenes(old_names, was, at) returns before { identical(scenes(names, now, at), before) }
+
+  prove identical(now[at].web, was[at].web)
+
+  (cast, old_cast) = (cast_of(names, now[at].web), cast_of(old_names, was[at].web))
+  prove cast.size == old_cast.size
+  prove every place in 0..cast.size {
+    cast[place].0 == old_cast[place].0 and was[at].web.people.has(cast[place].0)
+  }
+
+  prove every place in 0..cast.size { identical(cast[place], old_cast[place]) }
+  prove identical(cast, old_cast)
+}
+
+// This is shown no later chapter, and no name but of those on stage, so neither can affect it.
+fn scenes_at_end(cast: [(Id, Text)], readings: [Reading]) -> List<Scene> {
+  names = Map.of(cast, entry => entry)
+  at = readings.size - 1
   here = readings[at]
   if here.uneasy.is_empty() and here.verdict == :tangled {
     loop_of_ties = shortest_knot(here.web) else panic("a tangled web has a knot")

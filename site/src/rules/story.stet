@@ -8,6 +8,8 @@ import ./chapter {
 import ./story_v1 { StoryV1 }
 import ./web { Id, Pair, Web }
 
+part proofs/story
+
 pub type Story {
   pub readonly names: Map<Id, Text> = Map(),
   pub readonly chapters: List<Chapter> = [Chapter {}],
@@ -64,11 +66,17 @@ pub fn Story.web_before(self, at: Size) -> Web {
   web_after(@chapters[..at])
 }
 
-// A change never affects earlier chapters: they keep their notes, and so they keep their webs.
-spec fn keeps_the_past(before: Story, after: Story, at: Size) -> Bool {
+// A change never affects earlier chapters: they keep their notes, and their people keep their
+// names. past.stet proves that they then keep their findings.
+pub spec fn keeps_the_past(before: Story, after: Story, at: Size) -> Bool {
   at <= before.chapters.size
     and at <= after.chapters.size
     and identical(after.chapters[..at], before.chapters[..at])
+    and every earlier in 0..at {
+      every id, enters in before.chapters[earlier].stage {
+        not enters or after.names.get(id) == before.names.get(id)
+      }
+    }
 }
 
 pub proof fn earlier_webs_stand(before: Story, after: Story, at: Size, earlier: Size) {
@@ -239,6 +247,7 @@ pub fn Story.insert_chapter(edit self, at: Size) {
     @web_at(later + 1) == (old self).web_at(later)
   } by {
     later_webs_stand(old self, at, self, at + 1, later + 1 - at)
+    webs_agree(self, later + 1, old self, later)
   }
 }
 
@@ -259,31 +268,7 @@ pub fn Story.remove_chapter(edit self, at: Size) {
   prove every later in at..@chapters.size { @web_at(later) == (old self).web_at(later + 1) } by {
     merged_chapters_add_up_alike(old self, self, at)
     later_webs_stand(old self, at + 2, self, at + 1, later - at)
-  }
-}
-
-proof fn merged_chapters_add_up_alike(before: Story, after: Story, at: Size) {
-  require at + 1 < before.chapters.size and at < after.chapters.size
-  require keeps_the_past(before, after, at)
-  require after.chapters[at].does_both(before.chapters[at], before.chapters[at + 1])
-  claim add_up_alike(before.chapters[..at + 2], after.chapters[..at + 1])
-}
-
-// If two stories open in ways that add up alike, and go on alike, they go on adding up alike.
-proof fn later_webs_stand(
-  one: Story,
-  one_opening: Size,
-  other: Story,
-  other_opening: Size,
-  more: Size,
-) {
-  require one_opening + more <= one.chapters.size and other_opening <= other.chapters.size
-  require add_up_alike(one.chapters[..one_opening], other.chapters[..other_opening])
-  require identical(one.chapters[one_opening..], other.chapters[other_opening..])
-  claim add_up_alike(one.chapters[..one_opening + more], other.chapters[..other_opening + more])
-
-  if more > 0 {
-    later_webs_stand(one, one_opening, other, other_opening, more - 1)
+    webs_agree(self, later, old self, later + 1)
   }
 }
 

@@ -7,6 +7,13 @@ pub fn tension(tab: BrowserTab) -> List<Text> {
 
 pub fn on_stage(tab: BrowserTab) -> List<Text> { tab.texts(css(".portrait .name")) }
 
+// What the margin says of the open chapter's camps, linchpin, scenes and turns.
+pub fn findings(tab: BrowserTab) -> List<Text> {
+  ["Camps", "Linchpin", "Scenes", "Turns"].flat_map(
+    part => tab.texts(css("section[aria-label={part}]"))
+  )
+}
+
 pub fn turn_to(tab: BrowserTab, chapter: Int) { tab.click(css("#chapter-{chapter}")) }
 
 pub fn portrait(name: Str) -> Text { css(".portrait[aria-label=\"{name}\"]") }

@@ -1,5 +1,5 @@
 import test_tabs { BrowserTab, css, open_tab }
-import ./helpers { portrait, tension, tie, turn_to }
+import ./helpers { findings, portrait, tension, tie, turn_to }
 
 with test_tabs
 
@@ -40,4 +40,16 @@ test "doing anything else ends the trial, and doesn't keep it" {
     each("Never mind", "Next chapter", portrait("Wren"), "Feud", "Add a chapter at the end")
   )
   expect tension(tab) == as_written and tab.count(css(".what-if")) == 0
+}
+
+test "slack is about a run of chapters, so a later change can end it, but nothing else earlier" {
+  tab = open_tab("/")
+  turn_to(tab, 7)
+  before = findings(tab)
+  expect before.size == 4 and tab.count(css("#slack-note")) == 1
+  turn_to(tab, 9)
+  tab.click("Try it")
+  tab.click("Keep it from chapter 9")
+  turn_to(tab, 7)
+  expect findings(tab) == before and tab.count(css("#slack-note")) == 0
 }

@@ -1,0 +1,64 @@
+import test_tabs { BrowserTab, css, open_tab }
+import ./views/helpers { add_characters, draw, findings, on_stage, portrait, turn_to }
+
+with test_tabs
+
+type Edit =
+  | draw
+  | end_tie
+  | add
+  | write_out
+  | retitle
+  | insert_before
+  | insert_after
+  | remove
+  | keep
+
+fn make(tab: BrowserTab, change: Edit) {
+  match change {
+    :draw => draw(tab, "Feud", "Mara", "Tobias")
+    :end_tie => on_sheet(tab, "Mara and Tobias: No tie")
+    :add => add_characters(tab, ["Pike"])
+    :write_out => on_sheet(tab, "Write out from chapter 4")
+    :retitle => {
+      tab.type("Chapter title", "Embers")
+      tab.press("enter")
+    }
+    :insert_before => on_menu(tab, "Insert a chapter before")
+    :insert_after => on_menu(tab, "Insert a chapter after")
+    :remove => on_menu(tab, "Remove this chapter")
+    :keep => {
+      tab.click("Try it")
+      tab.click("Keep it from chapter 4")
+    }
+  }
+}
+
+fn on_sheet(tab: BrowserTab, button: Str) {
+  tab.click(portrait("Mara"))
+  tab.click(button)
+  tab.click("Back")
+}
+
+fn on_menu(tab: BrowserTab, item: Str) {
+  tab.click("Add or remove chapters")
+  tab.click(item)
+}
+
+fn as_read(tab: BrowserTab, chapter: Int) -> List<Text> {
+  turn_to(tab, chapter)
+  findings(tab) + on_stage(tab) + [tab.value("Chapter title")]
+}
+
+test "each kind of change shows where it's made, and the chapters before it read as they did" {
+  set_time_limit(120s)
+  tab = open_tab("/")
+  change = each(Edit.all)
+  before = [1, 2, 3, 4, 5].map(chapter => as_read(tab, chapter))
+  turn_to(tab, 4)
+  make(tab, change)
+  first_changed = if change == :insert_after { 5 } else { 4 }
+  for chapter in 1..=first_changed {
+    expect (as_read(tab, chapter) == before[chapter - 1]) == (chapter < first_changed)
+  }
+}

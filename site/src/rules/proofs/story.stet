@@ -1,0 +1,33 @@
+// The lemmas behind the claims about inserting and removing chapters.
+part of story
+
+proof fn merged_chapters_add_up_alike(before: Story, after: Story, at: Size) {
+  require at + 1 < before.chapters.size and at < after.chapters.size
+  require keeps_the_past(before, after, at)
+  require after.chapters[at].does_both(before.chapters[at], before.chapters[at + 1])
+  claim add_up_alike(before.chapters[..at + 2], after.chapters[..at + 1])
+}
+
+// If two stories open in ways that add up alike, and go on alike, they go on adding up alike.
+proof fn later_webs_stand(
+  one: Story,
+  one_opening: Size,
+  other: Story,
+  other_opening: Size,
+  more: Size,
+) {
+  require one_opening + more <= one.chapters.size and other_opening <= other.chapters.size
+  require add_up_alike(one.chapters[..one_opening], other.chapters[..other_opening])
+  require identical(one.chapters[one_opening..], other.chapters[other_opening..])
+  claim add_up_alike(one.chapters[..one_opening + more], other.chapters[..other_opening + more])
+
+  if more > 0 {
+    later_webs_stand(one, one_opening, other, other_opening, more - 1)
+  }
+}
+
+proof fn webs_agree(one: Story, one_at: Size, other: Story, other_at: Size) {
+  require one_at < one.chapters.size and other_at < other.chapters.size
+  require add_up_alike(other.chapters[..other_at + 1], one.chapters[..one_at + 1])
+  claim one.web_at(one_at) == other.web_at(other_at)
+}
