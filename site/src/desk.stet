@@ -1,6 +1,5 @@
 // What the writer has in front of her: a novel, open at a chapter, and what it comes to.
-import ./rules/chapter { Stance }
-import ./rules/linchpin { Reversal, linchpin }
+import ./rules/linchpin { Reversal, linchpin, with_reversal }
 import ./rules/reading
 import ./rules/story { Story }
 import ./rules/web { Id, Pair }
@@ -26,7 +25,7 @@ pub live imagined: Reversal? = if @is_imagining { @pivot?.reversal } else { none
 
 // The story as it's shown.
 pub live story = if @imagined is some(reversal) {
-  with_reversal(@written, @at, reversal)
+  with_reversal(@written, @at, reversal.pair)
 } else {
   @written
 }
@@ -46,11 +45,6 @@ task keep_bookmark {
   restart on shelf.number, @at
 
   shelf.mark(@at)
-}
-
-fn with_reversal(take changed: Story, chapter: Size, reversal: Reversal) -> Story {
-  changed.set_tie(chapter, reversal.pair, Stance.of(reversal.bond.opposite()))
-  changed
 }
 
 pub fn name(id: Id) -> Text { @written.names[id] }

@@ -29,13 +29,6 @@ spec fn third_corner(triangle: Triangle, pair: Pair) -> Id {
   }
 }
 
-spec fn differ_only_at(these: Ties, those: Ties, pair: Pair) -> Bool {
-  these.has(pair)
-    and those.has(pair)
-    and these.get(pair) != those.get(pair)
-    and every other: Pair { other == pair or these.get(other) == those.get(other) }
-}
-
 proof fn one_triangle_for_each_third(these: Ties, those: Ties, pair: Pair, people: [Id]) {
   require people.all_distinct(id => id) and differ_only_at(these, those, pair)
   require every other, _ in these { people.has(other.low) and people.has(other.high) }
@@ -139,5 +132,15 @@ proof fn one_end_has_to_move(
     pigeonhole(crossing, id => id, others)
   } else {
     pigeonhole(staying, id => id, others)
+  }
+}
+
+proof fn only_that_tie_differs(before: [Chapter], after: [Chapter], pair: Pair) {
+  require before.size == after.size and before.size > 0
+  require identical(after[..after.size - 1], before[..before.size - 1])
+  require after[after.size - 1].is_same_but_for_tie(before[before.size - 1], pair)
+  claim every id: Id { is_on_stage(after, id) == is_on_stage(before, id) }
+  claim every other: Pair {
+    other == pair or latest_stance(after, other) == latest_stance(before, other)
   }
 }
