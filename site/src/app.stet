@@ -3,12 +3,16 @@ import widgets/dialog
 import widgets/toasts
 import widgets/tooltips
 import ./commands
+import ./shelf
 import ./views/board { Board }
 import ./views/chapter_bar { ChapterBar }
 import ./views/chart { Chart }
 import ./views/help { Help }
 import ./views/margin { Margin }
 import ./views/masthead { Masthead }
+
+// Undo can't bring a novel back, so none is taken off the shelf unless the writer has said yes.
+claim before shelf.remove(_) { dialog.confirm returned true }
 
 view Page() {
   <div class="app" on.keydown={commands.press(event)}>

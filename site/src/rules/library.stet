@@ -16,7 +16,7 @@ pub fn Library.new(take first: Novel) -> Library {
 
 // Adding a novel never replaces another.
 pub fn Library.add(edit self, added: Novel) -> Int {
-  claim @novels.has(result) and not (old @novels).has(result)
+  claim identical(@novels.get(result), some(added)) and not (old @novels).has(result)
   claim every number, _ in old @novels { identical(@novels.get(number), (old @novels).get(number)) }
 
   @next_number += 1
@@ -26,11 +26,21 @@ pub fn Library.add(edit self, added: Novel) -> Int {
 
 // A novel that has been deleted meanwhile stays deleted.
 pub fn Library.update(edit self, number: Int, changed: Novel) {
+  claim identical(@novels.get(number), if (old @novels).has(number) { some(changed) } else { none })
+  claim every other: Int {
+    other == number or identical(@novels.get(other), (old @novels).get(other))
+  }
+
   if @novels.has(number) { @novels[number] = changed }
 }
 
 // A blank novel takes the place of the last one.
 pub fn Library.remove(edit self, number: Int) {
+  claim not @novels.has(number)
+  claim every other, _ in old @novels {
+    other == number or identical(@novels.get(other), (old @novels).get(other))
+  }
+
   if not @novels.has(number) { return }
   if @novels.size == 1 { _ = @add(Novel.blank("", 1)) }
   @novels.swap_remove(number)
