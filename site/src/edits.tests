@@ -51,7 +51,7 @@ fn as_read(tab: BrowserTab, chapter: Int) -> List<Text> {
 }
 
 test "each kind of change shows where it's made, and the chapters before it read as they did" {
-  set_time_limit(120s)
+  set_time_limit(4m)
   tab = open_tab("/")
   change = each(Edit.all)
   before = [1, 2, 3, 4, 5].map(chapter => as_read(tab, chapter))

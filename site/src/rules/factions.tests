@@ -11,6 +11,12 @@ test "someone who is torn goes with the firmer alliance" {
   expect crossings(web, factions(web)) == [Pair.of(1, 2)]
 }
 
+test "a shared enemy makes an alliance firmer, and a disagreement makes it weaker" {
+  expect factions(web_of(ties_of("1+2 2+3 1-3"))) == [[1, 2], [3]]
+  expect factions(web_of(ties_of("1+2 2+3 1-3 2-4 3-4"))) == [[1], [2, 3], [4]]
+  expect factions(web_of(ties_of("1+2 2+3 1-3 1+4 2-4"))) == [[1, 4], [2, 3]]
+}
+
 test "no faction has a feud in it, and only a feud keeps two allied ones apart" (
   picks: List<(Person, Person, Bond)>,
 ) {

@@ -1,5 +1,5 @@
 import ./camps { verdict }
-import ./sketches { Person, generated, ties_of, web_of }
+import ./sketches { EveryPair, Person, crowded, generated, ties_of, web_of }
 import ./web { Bond }
 
 test "the shortest of two knots is found, without the tail that leads to it" {
@@ -16,4 +16,15 @@ test "a knot is found just when the cast is tangled, and is a true one" (
   bonds = List.filled_by(knot.size, at => web.bond(knot[at], knot[(at + 1) % knot.size]))
   expect Set.of(knot).size == knot.size and not bonds.has(none)
   expect bonds.count(bond => bond == :enemies) % 2 == 1
+}
+
+test "no fewer people than a knot's are tangled among themselves" (bonds: EveryPair) {
+  ties = crowded(bonds)
+  tangled_sizes = List
+    .filled_by(64, bits => [0, 1, 2, 3, 4, 5].filter(id => (bits >> id) & 1 == 1))
+    .filter(
+      few => verdict(ties.filter((pair, _) => few.has(pair.low) and few.has(pair.high))) == :tangled
+    )
+    .map(few => few.size)
+  expect shortest_knot(web_of(ties)).map(knot => knot.size) == tangled_sizes.min()
 }

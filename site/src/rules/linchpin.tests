@@ -1,5 +1,5 @@
 import ./camps { verdict }
-import ./sketches { Person, generated, ties_of, web_of }
+import ./sketches { EveryPair, Person, crowded, generated, ties_of, web_of }
 import ./triangles { uneasy }
 
 fn found(sketch: Str) -> Linchpin {
@@ -95,15 +95,8 @@ fn modeled_rank(ties: Ties, pair: Pair) -> (Bool, Int, Int)? {
   (is_untangled, headcount(touched) + movers, (trios.size - new_trios.size).abs())
 }
 
-test "the linchpin is the one that a slow model picks" (bonds: [Bond?; 15]) {
-  var ties = Map<Pair, Bond>(), next = 0
-  for low in 0..6 {
-    for high in low + 1..6 {
-      if bonds[next] is some(bond) { ties[Pair { low, high }] = bond }
-      next += 1
-    }
-  }
-
+test "the linchpin is the one that a slow model picks" (bonds: EveryPair) {
+  ties = crowded(bonds)
   ranks = Map.of(ties.keys(), pair => (pair, modeled_rank(ties, pair)))
   told = linchpin(web_of(ties))
   top = ranks.values().filter_map(rank => rank).max() else {

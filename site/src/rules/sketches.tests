@@ -27,3 +27,18 @@ pub fn generated(picks: [(Person, Person, Bond)]) -> Ties {
 
   ties
 }
+
+// A choice for each pair of the six, which gives closer webs than a list of picks does.
+pub type EveryPair = [Bond?; 15]
+
+pub fn crowded(bonds: EveryPair) -> Ties {
+  var ties = Map<Pair, Bond>(), next = 0
+  for low in 0..6 {
+    for high in low + 1..6 {
+      if bonds[next] is some(bond) { ties[Pair { low, high }] = bond }
+      next += 1
+    }
+  }
+
+  ties
+}

@@ -25,10 +25,6 @@ pub fn Pair.of(one: Id, other: Id) -> Pair {
 
 pub fn Pair.has(self, id: Id) -> Bool { @low == id or @high == id }
 
-pub fn Pair.other_than(self, id: Id) -> Id {
-  if @low == id { @high } else { @low }
-}
-
 pub type Ties = Map<Pair, Bond>
 
 pub type Web { pub readonly people: Set<Id>, pub readonly ties: Ties }
