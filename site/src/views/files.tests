@@ -97,3 +97,19 @@ test "the notes have each chapter's findings, with the prompts that the page sho
     What if Mara and Lord Voss joined forces? There would be no clean way to take sides. 2 triangles would turn uneasy.
     """)
 }
+
+test "in every chapter, the page and the notes give the same turns, verdict, linchpin and scenes" {
+  set_time_limit(120s)
+  tab = open_tab("/")
+  choose_for_novel(tab, "Download the notes")
+  notes = tab.downloads()[0].text()
+  chapters = notes.split_text("\n\nChapter ").list()
+  for chapter in 1..=12 {
+    turn_to(tab, chapter)
+    shown = tab.texts(
+      css(".turns li, #verdict, .linchpin h3, .linchpin p:not(.muted), .scene h3, .prompt")
+    )
+    expect tab.count(css(".linchpin h3")) == 1
+    expect shown.filter(line => not chapters[chapter].contains(line)) == []
+  }
+}

@@ -1,4 +1,8 @@
+import json
 import test_tabs { css, open_tab }
+import ../rules/library { Library }
+import ../rules/novel { Novel }
+import ../rules/web { Pair }
 
 with test_tabs
 
@@ -16,6 +20,19 @@ test "someone whose every ally is with an enemy is in no faction" {
   tab = open_tab("/")
   expect tab.texts(css(".group p")) == ["Mara, Ines, Corin and Sable", "Lord Voss and Abbot Hale"]
   expect tab.is_visible("In no faction: Tobias and Wren.")
+}
+
+test "a long list of alliances across the lines is only counted" {
+  var courted = Novel.blank("Courted", 1)
+  for id in 0..9 { _ = courted.story.introduce(0, "Person {id}") }
+  courted.story.set_tie(0, Pair.of(0, 1), :enemies)
+  for id in 2..9 {
+    for rival in 0..2 { courted.story.set_tie(0, Pair.of(rival, id), :allies) }
+  }
+
+  tab = open_tab("/")
+  tab.store(:unsent, "novels", json.encode(Library(courted)))
+  expect tab.is_visible("7 alliances run across the lines.")
 }
 
 test "a divided chapter names both camps" {
