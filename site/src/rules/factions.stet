@@ -94,8 +94,6 @@ fn each_sorted(groups: [List<Id>], web: Web) -> List<List<Id>> {
   }
 
   in_order = groups.map(members => members.sorted())
-  prove have_the_same_members(groups, in_order)
-  prove every members in in_order { members.size > 0 and members.all_distinct(id => id) }
   proof order_keeps_factions(groups, in_order, web)
   prove every pair, _ in web.ties {
     if is_settled(pair, groups, web) { is_settled(pair, in_order, web) }

@@ -134,6 +134,8 @@ fn weightiest(all: [Reversal]) -> Size? {
   var best: Size? = none
   for at, it in all {
     invariant (best is none) == every done in 0..at { all[done].is_idle() }
+
+    // A later tie takes the lead only by doing more, so the first of equals keeps it.
     invariant if best is some(place) { is_first_of_the_best(all[..at], place) }
 
     if not it.does_anything() { continue }
@@ -281,6 +283,8 @@ fn movers(before: Seating, after: Seating, pair: Pair, ties: Ties, turned: Ties)
 
   (crossing, staying) = (end_of(before, after, pair, true), end_of(before, after, pair, false))
   proof either_end_suits(ties, turned, before, after, pair, crossing, true)
+
+  // Moving the other end instead would do as well.
   proof either_end_suits(ties, turned, before, after, pair, staying, false)
   prove every others: List<Id> {
     if is_only_link(ties, pair, others) { min(crossing.size, staying.size) <= others.size }

@@ -38,13 +38,9 @@ pub proof fn scenes_stand(
   prove identical(now[at].web, was[at].web)
 
   (cast, old_cast) = (cast_of(names, now[at].web), cast_of(old_names, was[at].web))
-  prove cast.size == old_cast.size
   prove every place in 0..cast.size {
     cast[place].0 == old_cast[place].0 and was[at].web.people.has(cast[place].0)
   }
-
-  prove every place in 0..cast.size { identical(cast[place], old_cast[place]) }
-  prove identical(cast, old_cast)
 }
 
 // This is shown no later chapter, and no name but of those on stage, so neither can affect it.

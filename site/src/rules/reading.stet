@@ -116,7 +116,9 @@ pub fn slack_stretches(readings: [Reading]) -> List<Stretch> {
 }
 
 pub fn appearances(readings: [Reading], id: Id) -> List<Stretch> {
-  claim every stretch: Stretch { result.has(stretch) == is_whole_run(readings.map(it => it.web.people.has(id)), stretch) }
+  claim every stretch: Stretch {
+    result.has(stretch) == is_whole_run(readings.map(it => it.web.people.has(id)), stretch)
+  }
 
   runs(readings.map(reading => reading.web.people.has(id)))
 }

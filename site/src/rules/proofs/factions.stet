@@ -18,6 +18,7 @@ proof fn order_keeps_factions(groups: [List<Id>], in_order: [List<Id>], web: Web
   claim are_factions(in_order, web)
 
   prove every at in 0..groups.size { is_held_together(in_order[at], web) } by {
+    // Being held together depends only on who the members are.
     order_holds_together(groups[at], in_order[at], web)
   }
 }

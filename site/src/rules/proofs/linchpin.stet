@@ -102,8 +102,6 @@ proof fn either_end_suits(
     and is_honored(after, turned)
   require is_one_end(before, after, link, people, crosses)
   claim is_only_link(ties, link, people)
-
-  prove every pair, _ in ties { turned.has(pair) and camps.honors(after, pair, turned[pair]) }
 }
 
 // Any group whose only link is this tie has the whole of one of its ends in it.
@@ -123,7 +121,6 @@ proof fn one_end_has_to_move(
   claim min(crossing.size, staying.size) <= others.size
 
   anchor = before[link.low].anchor
-  prove every pair, _ in ties { camps.cuts(crossing, pair) == camps.cuts(others, pair) }
   prove every id, seat in before {
     (crossing.has(id) == others.has(id)) == (crossing.has(seat.anchor) == others.has(seat.anchor))
   }
