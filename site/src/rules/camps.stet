@@ -98,12 +98,18 @@ spec fn is_forced(seats: Seating, ties: Ties) -> Bool {
 pub spec fn anchors_are_linked(seats: Seating, ties: Ties) -> Bool {
   every one: List<Id> {
     every other: List<Id> {
-      if every pair, _ in ties { cuts(one, pair) == cuts(other, pair) } {
-        every id, seat in seats {
-          (one.has(id) == other.has(id)) == (one.has(seat.anchor) == other.has(seat.anchor))
-        }
-      }
+      if cut_alike(one, other, ties) { agree_by_piece(one, other, seats) }
     }
+  }
+}
+
+pub spec fn cut_alike(one: [Id], other: [Id], ties: Ties) -> Bool {
+  every pair, _ in ties { cuts(one, pair) == cuts(other, pair) }
+}
+
+pub spec fn agree_by_piece(one: [Id], other: [Id], seats: Seating) -> Bool {
+  every id, seat in seats {
+    (one.has(id) == other.has(id)) == (one.has(seat.anchor) == other.has(seat.anchor))
   }
 }
 

@@ -30,12 +30,12 @@ spec fn is_peaceful(members: [Id], web: Web) -> Bool {
 // No line can part these people without cutting an alliance between two of them.
 spec fn is_held_together(members: [Id], web: Web) -> Bool {
   every inside: Set<Id> {
-    if cuts_no_alliance(inside, members, web) {
-      every one in members {
-        every other in members { inside.has(one) == inside.has(other) }
-      }
-    }
+    if cuts_no_alliance(inside, members, web) { are_on_one_side(inside, members) }
   }
+}
+
+spec fn are_on_one_side(inside: Set<Id>, members: [Id]) -> Bool {
+  (every id in members { inside.has(id) }) or every id in members { not inside.has(id) }
 }
 
 spec fn cuts_no_alliance(inside: Set<Id>, members: [Id], web: Web) -> Bool {

@@ -289,7 +289,8 @@ fn movers(before: Seating, after: Seating, pair: Pair, ties: Ties, turned: Ties)
   prove every others: List<Id> {
     if is_only_link(ties, pair, others) { min(crossing.size, staying.size) <= others.size }
   } by {
-    one_end_has_to_move(ties, before, after, pair, crossing, staying, others)
+    prove camps.cut_alike(crossing, others, ties)
+    one_end_has_to_move(before, after, pair, crossing, staying, others)
   }
 
   if crossing.size <= staying.size { crossing } else { staying }

@@ -19,6 +19,7 @@ pub Pair is Json
 
 pub fn Pair.of(one: Id, other: Id) -> Pair {
   require one != other
+  claim (result.low, result.high) == (one, other) or (result.low, result.high) == (other, one)
 
   Pair { low: min(one, other), high: max(one, other) }
 }
@@ -54,4 +55,8 @@ pub fn Web.partners(self, id: Id, bond: Bond) -> List<Id> {
 pub fn Web.count_ties(self, id: Id) -> Int { @ties.count((pair, _) => pair.has(id)) }
 
 // Everyone on stage, in the order that they were created.
-pub fn Web.roll(self) -> List<Id> { @people.keys().sorted() }
+pub fn Web.roll(self) -> List<Id> {
+  claim result.size == @people.size and every id: Id { result.has(id) == @people.has(id) }
+
+  @people.keys().sorted()
+}

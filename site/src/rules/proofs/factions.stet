@@ -6,10 +6,13 @@ spec fn are_factions(groups: [List<Id>], web: Web) -> Bool {
     and every members in groups { is_peaceful(members, web) and is_held_together(members, web) }
 }
 
+spec fn are_the_same_people(these: [Id], those: [Id]) -> Bool {
+  (every id in these { those.has(id) }) and every id in those { these.has(id) }
+}
+
 spec fn have_the_same_members(groups: [List<Id>], in_order: [List<Id>]) -> Bool {
-  in_order.size == groups.size and every at in 0..groups.size {
-    every id: Id { in_order[at].has(id) == groups[at].has(id) }
-  }
+  in_order.size == groups.size
+    and every at in 0..groups.size { are_the_same_people(groups[at], in_order[at]) }
 }
 
 proof fn order_keeps_factions(groups: [List<Id>], in_order: [List<Id>], web: Web) {
@@ -24,11 +27,15 @@ proof fn order_keeps_factions(groups: [List<Id>], in_order: [List<Id>], web: Web
 }
 
 proof fn order_holds_together(members: [Id], in_order: [Id], web: Web) {
-  require is_held_together(members, web) and every id: Id { in_order.has(id) == members.has(id) }
+  require is_held_together(members, web) and are_the_same_people(members, in_order)
   claim is_held_together(in_order, web)
 
   prove every inside: Set<Id> {
     if cuts_no_alliance(inside, in_order, web) { cuts_no_alliance(inside, members, web) }
+  }
+
+  prove every inside: Set<Id> {
+    if are_on_one_side(inside, members) { are_on_one_side(inside, in_order) }
   }
 }
 

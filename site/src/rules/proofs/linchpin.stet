@@ -106,7 +106,6 @@ proof fn either_end_suits(
 
 // Any group whose only link is this tie has the whole of one of its ends in it.
 proof fn one_end_has_to_move(
-  ties: Ties,
   before: Seating,
   after: Seating,
   link: Pair,
@@ -114,16 +113,13 @@ proof fn one_end_has_to_move(
   staying: List<Id>,
   others: List<Id>,
 ) {
-  require camps.anchors_are_linked(before, ties) and before.has(link.low)
+  require camps.agree_by_piece(crossing, others, before) and before.has(link.low)
   require is_one_end(before, after, link, crossing, true) and crossing.all_distinct(id => id)
   require is_one_end(before, after, link, staying, false) and staying.all_distinct(id => id)
-  require is_only_link(ties, link, crossing) and is_only_link(ties, link, others)
+  require (every id in crossing { before.has(id) }) and every id in staying { before.has(id) }
   claim min(crossing.size, staying.size) <= others.size
 
   anchor = before[link.low].anchor
-  prove every id, seat in before {
-    (crossing.has(id) == others.has(id)) == (crossing.has(seat.anchor) == others.has(seat.anchor))
-  }
 
   if crossing.has(anchor) == others.has(anchor) {
     pigeonhole(crossing, id => id, others)
