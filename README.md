@@ -33,6 +33,7 @@ Where the brief is silent, these were decided:
 - **A tie** is mutual, and holds from the chapter where it's noted until the next note about the same two people. A triangle needs all three of its ties.
 - **Characters** enter and leave by chapter too, and their ties sleep while they're off stage. Someone can be deleted altogether only from the chapter where they first enter, or an earlier one.
 - **Names and places on the board** aren't events in the story, so they're the same in every chapter.
+- **A name** can't be blank or someone else's, whatever its case. A file is refused if it breaks that, or has a note about a character who hasn't been created. If the first release let such a file in, the novel is mended: a blank or repeated name gains a question mark, and those notes are dropped.
 - **Removing a chapter** hands its notes to the next one. The last chapter's go with it.
 - **Tension** is the number of uneasy triangles. **Slack** is three or more chapters in a row that have ties, in which none turns and the cast isn't tangled.
 - **Slack is an exception to "never affects earlier chapters",** since it describes a run of them. In the sample, keeping the linchpin's reversal in chapter 9 leaves only two quiet chapters, so chapter 7 loses its notice. The same goes for whatever else speaks of the whole book: the chart's scale, the list of the cast, and the course of a person or a tie on their sheet.
@@ -43,27 +44,53 @@ Where the brief is silent, these were decided:
 
 ## What's proved
 
-These hold for every story, whenever the code returns an answer. The claims are in site/src/rules.
+These hold for every story, whenever the code returns an answer. They don't rule out a panic, except in `Story.introduce`, which adds a character. The claims are in site/src/rules, but for the last.
+
+**Triangles, camps and factions**
 
 - The triangles found in a chapter are all the uneasy ones, and no others. Whoever is found to be caught between is an ally of the other two, who are enemies.
-- Declared camps share nobody, contain every alliance, and have every feud between them. A cast that has a feud and could be divided so always is. No chapter has both camps and an uneasy triangle.
-- Each change to a story's ties, cast or chapters leaves the notes and the webs of the chapters before it as they were.
+- Declared camps share nobody, contain every alliance, have every feud between them, and leave out anyone with no tie. A cast that has a feud and could be divided so always is. No chapter has both camps and an uneasy triangle.
+- Everyone on stage is in just one faction, perhaps alone. A faction has no feud inside, and is held together by alliances. Two allies are in different factions only if there's a feud between those factions. Which alliances go first is only tested.
+
+**The linchpin**
+
+- Its counts of triangles that would settle or turn uneasy, and whether the cast would tangle or untangle, are what the web with that tie reversed comes to. Those said to change sides are the fewest whose move would suit the reversal and upset no other tie.
+- No other tie outranks it, and the count of its equals is right. If any reversal would untangle the cast, the linchpin's does. There's none only if no reversal would do anything. The ranking takes a reversal that turns triangles over to touch the tie's two people and one more for each triangle. That this is the real headcount, and the count of ties that settles who is best connected, are only tested.
+- The story that's tried out has that tie reversed in that chapter, and no other.
+
+**Chapters and changes**
+
 - A chapter's web has just the people on stage there, with the latest note about each pair of them.
-- Adding a novel never replaces another.
+- Each of a story's readings is that of its own chapter, and its turns are just the ties that differ from the chapter before. The slack stretches, and the chapters given for someone's time on stage, are just those that the rules above describe.
+- Each change to a story's ties, cast or chapters leaves the chapters before it with the same notes, web, names, triangles, camps, turns, factions, linchpin and scenes. Slack and renaming are the exceptions. Each kind of change has this claim for itself, so a new kind needs it too.
+- Changing a tie, and adding, writing out, bringing in or deleting someone, loses no note about any other tie or person. Inserting or removing a chapter keeps the later notes and webs, and a removed chapter's notes go to the next, unless that has its own on the same subject.
+
+**Names and novels**
+
+- No story has a blank name, two people of one name, or a note about someone who is yet to be created. So a new character starts with no ties. Adding one is refused only for a blank or taken name, or when the numbers have run out.
+- A story from the first release is mended to meet those rules. It loses only the notes about people yet to be created, and if its names were all sound it keeps them.
+- Adding, changing or deleting a novel leaves the others on the shelf as they were.
+- The page deletes a novel only after the writer has said yes. That claim is in site/src/app.stet, and rests on Stet's experimental model of a page.
+
+## What's checked as it runs
+
+- An opened file, and what's read from the browser's storage, are tested against the rules on names and notes above, and refused if they break one. What the first release saved in the browser is mended first.
+- A change has to name a chapter and people that exist, and a reversal a tie that stands. Otherwise it panics, and nothing is saved.
 
 ## What's only tested
 
-- That the page makes a change in the chapter that's open, and draws what the rules found. Page tests read back the board, the chart, the findings and the downloaded notes, against answers worked out by hand.
-- The linchpin, the factions and the loop behind a tangle, on examples and on generated webs.
-- That inserting or removing a chapter leaves the later webs alone, on generated edits.
-- Slack, turns, the wording, the prompts and the layouts.
+- That the page makes a change in the chapter that's open, and draws what the rules found. Page tests read back the board, the chart, the findings and the downloaded notes, against answers worked out by hand. Another makes each kind of change, and reads the earlier chapters back.
+- The linchpin's whole ranking, against a slow model that tries every split of six people.
+- That the loop behind a tangle is found, is a true one and is the shortest, on examples and on generated webs.
+- The wording, which people a prompt names, the count of a web's pieces, and the layouts.
+- That mending an old story comes to an end, and that a hand-written story's findings can be worked out without a panic, on generated stories with extreme numbers.
 - Dragging, touch, keys, undo, saving, files and two tabs at once. If two tabs save within a few milliseconds of each other, the browser can lose one of the changes.
 
 The largest novel tested has 30 characters, 435 ties and 87 chapters. Past about 25 characters on stage, names on the board start to overlap.
 
 ## The code
 
-- site/src/rules has the rules, with no vars or views.
+- site/src/rules has the rules, with no vars or views. The longer lemmas are in its proofs folder, and `past` proves that earlier findings stand.
 - site/src has the state: `shelf` (what's saved), `desk` (what's shown), `edits`, `hand` (gestures) and `commands` (keys).
 - site/src/views has the markup, each file with its styles and page tests.
 
