@@ -3,6 +3,7 @@ import test_tabs { css, open_tab }
 import ../rules/library { Library }
 import ../rules/novel { Novel }
 import ../rules/web { Pair }
+import ./helpers { portrait, turn_to }
 
 with test_tabs
 
@@ -85,4 +86,22 @@ test "a feud isn't said to be over just because someone has left" {
   tab = open_tab("/")
   tab.click(css("#chapter-12"))
   expect tab.texts(css(".turns li"))[0] == "Mara and Lord Voss are no longer on stage together."
+}
+
+test "an old feud isn't said to begin just because someone has come back" {
+  tab = open_tab("/")
+  turn_to(tab, 7)
+  tab.click(portrait("Lord Voss"))
+  tab.click("Write out from chapter 7")
+  turn_to(tab, 9)
+  tab.click("Bring in from chapter 9")
+  tab.click("Lord Voss and Corin: Enemies")
+  tab.click("Back")
+  expect tab.texts(css(".turns li")) == [
+    "Mara and Lord Voss are on stage together, and are already enemies.",
+    "Ines and Lord Voss are on stage together, and are already enemies.",
+    "Lord Voss and Corin become enemies.",
+    "Lord Voss and Sable are on stage together, and are already allies.",
+    "Lord Voss and Abbot Hale are on stage together, and are already allies.",
+  ]
 }
