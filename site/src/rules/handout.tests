@@ -55,3 +55,56 @@ test "whatever the first release saved still reads, and a sound story isn't alte
   expect json.try_decode<Novel>(json.encode(mended)) == mended
   expect (json.try_decode<Novel>(text) else mended) == mended
 }
+
+// How two characters stand in one chapter, whether or not both are on stage.
+data Beat { stance: Stance, has_ada: Bool, has_bram: Bool }
+
+fn Beat.is_shared(self) -> Bool { @has_ada and @has_bram }
+
+fn two_hander(beats: [Beat]) -> Novel {
+  var made = Novel.blank("", beats.size)
+  (ada, bram) = (made.story.introduce(0, "Ada"), made.story.introduce(0, "Bram"))
+  for at, beat in beats {
+    made.story.set_tie(at, Pair.of(ada, bram), beat.stance)
+    made.story.set_on_stage(at, ada, beat.has_ada)
+    made.story.set_on_stage(at, bram, beat.has_bram)
+  }
+
+  made
+}
+
+fn Beat.bears_out(self, before: Beat, said: Str) -> Bool {
+  change = (before.stance, @stance)
+  match said {
+    "become allies." => before.stance != :allies and @stance == :allies
+    "become enemies." => before.stance != :enemies and @stance == :enemies
+    "make peace and join forces." => change == (:enemies, :allies)
+    "turn on each other." => change == (:allies, :enemies)
+    "are no longer allies." => change == (:allies, :untied)
+    "are no longer enemies." => change == (:enemies, :untied)
+    "are no longer on stage together." => before.is_shared() and not @is_shared()
+    "are on stage together, and are already allies." =>
+      @is_shared() and change == (:allies, :allies)
+    "are on stage together, and are already enemies." =>
+      @is_shared() and change == (:enemies, :enemies)
+    else => false
+  }
+}
+
+test "whatever a chapter says of a tie is what the writer noted, however people come and go" (
+  first: Beat,
+  rest: List<Beat>,
+) {
+  beats = [first] + rest
+  chapters = handout(two_hander(beats)).split_text("\n\nChapter ").list()
+  var before = Beat { stance: :untied, has_ada: false, has_bram: false }
+  for at, beat in beats {
+    turns = chapters[at + 1].lines().filter_map(line => line.strip_prefix("Ada and Bram "))
+    expect turns.filter(said => not beat.bears_out(before, said)) == []
+    if before.is_shared() and beat.is_shared() {
+      expect turns.size == if before.stance == beat.stance { 0 } else { 1 }
+    }
+
+    before = beat
+  }
+}
