@@ -31,7 +31,7 @@ From the brief:
 Where the brief is silent, these were decided:
 
 - **A tie** is mutual, and holds from the chapter where it's noted until the next note about the same two people. A triangle needs all three of its ties.
-- **Characters** enter and leave by chapter too, and their ties sleep while they're off stage. Someone can be deleted altogether only from the chapter where they first enter, or an earlier one.
+- **Characters** enter and leave by chapter too, and their ties sleep while they're off stage. A tie that sleeps or wakes is listed among the chapter's turns, but isn't said to end or begin. Someone can be deleted altogether only from the chapter where they first enter, or an earlier one.
 - **Names and places on the board** aren't events in the story, so they're the same in every chapter.
 - **A name** can't be blank or someone else's, whatever its case. A file is refused if it breaks that, or has a note about a character who hasn't been created. If the first release let such a file in, the novel is mended: a blank or repeated name gains a question mark, and those notes are dropped.
 - **Removing a chapter** hands its notes to the next one. The last chapter's go with it.
@@ -61,7 +61,7 @@ These hold for every story, whenever the code returns an answer. They don't rule
 **Chapters and changes**
 
 - A chapter's web has just the people on stage there, with the latest note about each pair of them.
-- Each of a story's readings is that of its own chapter, and its turns are just the ties that differ from the chapter before. The slack stretches, and the chapters given for someone's time on stage, are just those that the rules above describe.
+- Each of a story's readings is that of its own chapter, and its turns are just the ties that differ from the chapter before. A turn is marked as only waking just when the earlier notes already had that tie. The slack stretches, and the chapters given for someone's time on stage, are just those that the rules above describe.
 - Each change to a story's ties, cast or chapters leaves the chapters before it with the same notes, web, names, triangles, camps, turns, factions, linchpin and scenes. Slack and renaming are the exceptions. Each kind of change has this claim for itself, so a new kind needs it too.
 - Changing a tie, and adding, writing out, bringing in or deleting someone, loses no note about any other tie or person. Inserting or removing a chapter keeps the later notes and webs, and a removed chapter's notes go to the next, unless that has its own on the same subject.
 

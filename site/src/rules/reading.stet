@@ -1,5 +1,6 @@
 // What each chapter comes to: its tension, its camps, and the ties that turn in it.
 import ./camps { Verdict, verdict }
+import ./chapter { latest_stance, ties_after }
 import ./story { Story }
 import ./triangles { Triangle, uneasy }
 import ./web { Bond, Id, Pair, Ties, Web }
@@ -7,8 +8,9 @@ import ./web { Bond, Id, Pair, Ties, Web }
 // It takes this many quiet chapters in a row to be called slack.
 pub const slack_length = 3
 
-// A tie that begins, ends or flips.
-pub data Turn { pair: Pair, before: Bond?, after: Bond? }
+// A tie that begins, ends or flips. One that `wakes` stood already, and only shows now because
+// both of its people are on stage.
+pub data Turn { pair: Pair, before: Bond?, after: Bond?, wakes: Bool = false }
 
 pub data Reading { web: Web, uneasy: Set<Triangle>, verdict: Verdict, turns: List<Turn> }
 
@@ -39,14 +41,15 @@ pub fn read_chapter(story: Story, at: Size) -> Reading {
   claim result.web == story.web_at(at)
   claim result.verdict == verdict(result.web.ties)
   claim every turn: Turn {
-    result.turns.has(turn) == turn.is_between(story.web_before(at), result.web)
+    stood = latest_stance(story.chapters[..at], turn.pair).bond
+    result.turns.has(turn) == turn.is_between(story.web_before(at), result.web, stood)
   }
 
   // A writer is never told that someone is torn and also that the sides are settled.
   claim every _triangle in result.uneasy { result.verdict == :tangled }
 
   web = story.web_at(at)
-  turns = turns_between(story.web_before(at), web)
+  turns = turns_between(story.web_before(at), web, ties_after(story.chapters[..at]))
   reading = Reading { uneasy: uneasy(web.ties), verdict: verdict(web.ties), turns, web }
   prove every triangle in reading.uneasy { reading.verdict == :tangled } by {
     one_uneasy_triangle_tangles(reading.web.ties, triangle)
@@ -69,22 +72,30 @@ pub fn read_story(story: Story) -> List<Reading> {
   List.filled_by(story.chapters.size, at => read_chapter(story, at))
 }
 
-spec fn Turn.is_between(self, before: Web, after: Web) -> Bool {
-  @before == before.ties.get(@pair) and @after == after.ties.get(@pair) and @before != @after
+// `stood` is what the earlier chapters made of the tie, whether or not it was asleep.
+spec fn Turn.is_between(self, before: Web, after: Web, stood: Bond?) -> Bool {
+  @before == before.ties.get(@pair)
+    and @after == after.ties.get(@pair)
+    and @before != @after
+    and @wakes == (@after is not none and @after == stood)
 }
 
-fn turns_between(before: Web, after: Web) -> List<Turn> {
-  claim every turn: Turn { result.has(turn) == turn.is_between(before, after) }
+fn turns_between(before: Web, after: Web, standing: Ties) -> List<Turn> {
+  claim every turn: Turn {
+    result.has(turn) == turn.is_between(before, after, standing.get(turn.pair))
+  }
 
   pairs = Set.of(before.ties.keys() + after.ties.keys()).keys()
   var turns = List<Turn>()
   for at, pair in pairs {
     invariant every turn: Turn {
-      turns.has(turn) == (pairs[..at].has(turn.pair) and turn.is_between(before, after))
+      turns.has(turn)
+        == (pairs[..at].has(turn.pair) and turn.is_between(before, after, standing.get(turn.pair)))
     }
 
-    turn = Turn { pair, before: before.ties.get(pair), after: after.ties.get(pair) }
-    if turn.before != turn.after { turns.push(turn) }
+    (was, now) = (before.ties.get(pair), after.ties.get(pair))
+    wakes = now is not none and now == standing.get(pair)
+    if was != now { turns.push(Turn { pair, before: was, after: now, wakes }) }
   }
 
   turns.sorted_by(turn => (turn.pair.low, turn.pair.high))

@@ -58,6 +58,8 @@ pub fn turn(names: Names, web: Web, what: Turn) -> Text {
   }
 
   verb = match (what.before, what.after) {
+    (_, some(:allies)) if what.wakes => "are on stage together, and are already allies"
+    (_, some(:enemies)) if what.wakes => "are on stage together, and are already enemies"
     (none, some(:allies)) => "become allies"
     (none, some(:enemies)) => "become enemies"
     (some(_), some(:allies)) => "make peace and join forces"
