@@ -47,3 +47,10 @@ test "the only chapter can't be removed" {
   tab.click("Add or remove chapters")
   expect tab.is_disabled("Remove this chapter")
 }
+
+test "a title that's still being typed outlasts a reload" {
+  tab = open_tab("/")
+  tab.type("Chapter title", "Masks")
+  tab.reload()
+  expect tab.value("Chapter title") == "Masks"
+}
