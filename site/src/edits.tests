@@ -62,3 +62,35 @@ test "each kind of change shows where it's made, and the chapters before it read
     expect (as_read(tab, chapter) == before[chapter - 1]) == (chapter < first_changed)
   }
 }
+
+// The fields that have no button to save them.
+table Field | label: Str {
+  title     | "Chapter title"
+  name      | "Name"
+}
+
+type Leaving = enter | tab_key | click | reload | hide | close
+
+fn open_with_sheet() -> BrowserTab {
+  tab = open_tab("/")
+  tab.click(portrait("Mara"))
+  tab
+}
+
+test "what's typed in a field is saved, however the writer leaves it" {
+  set_time_limit(3m)
+  (field, leaving) = (each(Field.all), each(Leaving.all))
+  tab = open_with_sheet()
+  expect tab.count(css("input:not([type=checkbox])")) == Field.all.size
+  tab.type(field.label, "Pike the Elder ")
+  match leaving {
+    :enter => tab.press("enter")
+    :tab_key => tab.press("tab")
+    :click => tab.click("Back")
+    :reload => tab.reload()
+    :hide => tab.hide()
+    :close => tab.close()
+  }
+
+  expect open_with_sheet().value(field.label) == "Pike the Elder"
+}
