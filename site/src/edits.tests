@@ -73,7 +73,7 @@ type Leaving = enter | tab_key | click | reload | hide | close
 
 fn open_with_sheet() -> BrowserTab {
   tab = open_tab("/")
-  tab.click(portrait("Mara"))
+  tab.click(css(".portrait:first-of-type"))
   tab
 }
 

@@ -5,6 +5,7 @@ import widgets/toasts
 import ../desk
 import ../edits
 import ./add_character { AddCharacter }
+import ./saved_field { SavedField }
 import ./tools { Tools }
 
 pub view ChapterBar() {
@@ -43,13 +44,12 @@ view Turners() {
 }
 
 view TitleField(at: Size) {
-  <input
+  <SavedField
     class="title"
     aria-label="Chapter title"
     placeholder="Untitled chapter"
-    autocomplete="off"
-    value={desk.story.chapters.get(at)?.title else ""}
-    on.change={edits.retitle_chapter(at, value)}
+    saved={desk.story.chapters.get(at)?.title else ""}
+    on.save={edits.retitle_chapter(at, value)}
   />
 }
 

@@ -6,6 +6,7 @@ import ../edits
 import ../rules/reading
 import ../rules/web { Id, Pair }
 import ../rules/wording
+import ./saved_field { SavedField }
 import ./spotlit { Spotlit }
 import ./stance_picker { StancePicker }
 
@@ -13,7 +14,7 @@ pub view PersonSheet(id: Id) {
   live is_present = desk.here.web.people.has(id)
 
   <section aria-label="Character">
-    <NameField id={id} key={desk.name(id)}/>
+    <NameField id={id}/>
     <p class="muted" id="appearances">
       "On stage in {wording.chapters(reading.appearances(desk.readings, id))}."
     </p>
@@ -35,16 +36,22 @@ pub view PersonSheet(id: Id) {
 }
 
 view NameField(id: Id) {
-  var typed: Text = desk.name(id)
   var problem: Text? = none
 
-  fn rename() {
+  // An undo or another tab may replace the name that was refused.
+  task drop_stale_problem {
+    restart on desk.name(id)
+
     @problem = none
-    edits.rename(id, @typed) catch refusal { @problem = wording.name_problem(refusal) }
+  }
+
+  fn rename(typed: Str) {
+    @problem = none
+    edits.rename(id, typed) catch refusal { @problem = wording.name_problem(refusal) }
   }
 
   <label>
-    "Name" <input class="name-field" autocomplete="off" value={edit @typed} on.change={rename()}/>
+    "Name" <SavedField class="name-field" saved={desk.name(id)} on.save={rename(value)}/>
   </label>
   if @problem is some(message) { <p class="danger" role="alert">{message}</p> }
 }

@@ -73,3 +73,16 @@ test "undoing an entrance closes that character's sheet" {
   add_characters(tab, ["Quill"])
   expect tab.count(css("#verdict")) == 1
 }
+
+test "Enter leaves the cursor in the name, and an undo replaces one that was refused" {
+  tab = open_tab("/")
+  tab.click(portrait("Corin"))
+  tab.type("Name", "Pike")
+  tab.press("enter")
+  expect tab.is_focused("Name")
+  tab.type("Name", "Ines")
+  tab.press("enter")
+  expect tab.count(css("#sheet [role=alert]")) == 1
+  tab.click("Undo")
+  expect tab.value("Name") == "Corin" and tab.count(css("#sheet [role=alert]")) == 0
+}
