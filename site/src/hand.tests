@@ -106,3 +106,11 @@ test "grouping by loyalty rearranges the board, and leaves the writer's own layo
   tab.click("Group by loyalty")
   expect line_from_mara_to_voss(tab) == "M 34.0 14.0 L 68.0 14.0" and tab.is_disabled("Undo")
 }
+
+test "a tie can be dragged straight after a title has been typed" {
+  tab = open_wide()
+  tab.click("Feud")
+  tab.type("Chapter title", "Masks")
+  tab.drag(portrait("Mara"), portrait("Tobias"))
+  expect tab.count(tie("Mara and Tobias: enemies")) == 1
+}
