@@ -114,3 +114,45 @@ test "a tie can be dragged straight after a title has been typed" {
   tab.drag(portrait("Mara"), portrait("Tobias"))
   expect tab.count(tie("Mara and Tobias: enemies")) == 1
 }
+
+type Gesture = move | drag_tie | click_tie
+
+test "every gesture does its work when it's also what leaves a field" {
+  set_time_limit(3m)
+  (field, gesture) = (each("Chapter title", "Name"), each(Gesture.all))
+  tab = open_wide()
+  tab.click(portrait("Wren"))
+  if gesture != :move { tab.click("Feud") }
+  if gesture == :click_tie { tab.click(portrait("Mara")) }
+  tab.type(field, "Pike")
+  match gesture {
+    :move => {
+      hold_mara(tab)
+      tab.pointer_up()
+    }
+    :drag_tie => tab.drag(portrait("Mara"), portrait("Tobias"))
+    :click_tie => tab.click(portrait("Tobias"))
+  }
+
+  expect (line_from_mara_to_voss(tab) == "M 50.0 25.0 L 68.0 14.0") == (gesture == :move)
+  expect (tab.count(tie("Mara and Tobias: enemies")) == 1) == (gesture != :move)
+  tab.click("Undo")
+  expect tab.value(field) == "Pike" and tab.is_enabled("Undo")
+}
+
+test "a half-drawn tie is dropped when its chapter's web changes, or another takes its place" {
+  tab = open_tab("/")
+  turn_to(tab, 8)
+  tab.click(portrait("Mara"))
+  tab.click("Feud")
+  tab.click(portrait("Mara"))
+  expect tab.has_text(css("#hint"), "Now choose who Mara")
+  if each(true, false) {
+    tab.click("Mara and Wren: Allies")
+  } else {
+    tab.click("Add or remove chapters")
+    tab.click("Insert a chapter before")
+  }
+
+  expect tab.has_text(css("#hint"), "Drag between")
+}
