@@ -46,9 +46,10 @@ pub live spots: Spots = {
   all
 }
 
-// A gesture doesn't carry over to another chapter, or outlast a change to the one that it began in.
+// A gesture doesn't carry over to another chapter, or outlast a change to the web that it began on.
+// It does outlast a new title or name, which is saved by the very press that begins it.
 task drop_stale_gesture {
-  restart on shelf.number, desk.at, desk.written
+  restart on shelf.number, desk.at, desk.length, desk.written_readings[desk.at].web
 
   let_go()
 }
