@@ -17,3 +17,41 @@ test "a character's sheet closes when another tab deletes their novel" {
   delete_open_novel(open_tab("/"))
   expect first.texts(css("#novel-menu")) == ["The Salt Ledger"] and first.count(css("#sheet")) == 0
 }
+
+type Unfinished = person | tie | trial | pen | title | name | renaming | undo
+
+fn begin(tab: BrowserTab, work: Unfinished) {
+  match work {
+    :person => tab.click(portrait("Mara"))
+    :tie => tab.click(helpers.tie("Mara and Tobias: allies"))
+    :trial => tab.click("Try it")
+    :pen => {
+      tab.click("Feud")
+      tab.click(portrait("Mara"))
+    }
+    :title => tab.type("Chapter title", "Masks")
+    :name => {
+      tab.click(portrait("Mara"))
+      tab.type("Name", "Pike")
+    }
+    :renaming => {
+      choose_for_novel(tab, "Rename…")
+      tab.type("Title", "Brine")
+    }
+    :undo => add_characters(tab, ["Pike"])
+  }
+}
+
+// The two novels are alike, so nothing is dropped just because it has no match in the other.
+test "nothing that was begun in a deleted novel carries over to the one that takes its place" {
+  set_time_limit(3m)
+  work = each(Unfinished.all)
+  first = open_tab("/")
+  choose_for_novel(first, "Add a fresh sample")
+  begin(first, work)
+  second = open_tab("/")
+  delete_open_novel(second)
+  if work == :pen { second.click("Feud") }
+  if work == :renaming { choose_for_novel(second, "Rename…") }
+  expect first.screen() == second.screen()
+}
