@@ -47,6 +47,13 @@ task keep_bookmark {
   shelf.mark(@at)
 }
 
+// Another tab may delete the open novel, and then a different one takes its place.
+task drop_stale_selection {
+  restart on shelf.number
+
+  select(none)
+}
+
 pub fn name(id: Id) -> Text { @written.names[id] }
 
 pub fn names(pair: Pair) -> Text { wording.couple(@written.names, pair) }

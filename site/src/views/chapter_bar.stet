@@ -4,6 +4,7 @@ import widgets/menus
 import widgets/toasts
 import ../desk
 import ../edits
+import ../shelf
 import ./add_character { AddCharacter }
 import ./saved_field { SavedField }
 import ./tools { Tools }
@@ -15,7 +16,7 @@ pub view ChapterBar() {
       <h2 class="eyebrow" id="chapter-number" aria-live="polite">
         "Chapter {desk.at + 1} of {desk.length}"
       </h2>
-      <TitleField at={desk.at} key={desk.at}/>
+      <TitleField at={desk.at} key={(shelf.number, desk.at)}/>
     </div>
     <ChapterMenu/>
     <div class="actions"><Tools/><AddCharacter/></div>
