@@ -1,5 +1,7 @@
 import test_tabs { BrowserTab, css, open_tab }
-import ./views/helpers { add_characters, choose_for_novel, portrait, start_novel }
+import ./views/helpers {
+  add_characters, choose_for_novel, on_stage, portrait, start_novel, turn_to,
+}
 
 with test_tabs
 
@@ -54,4 +56,16 @@ test "nothing that was begun in a deleted novel carries over to the one that tak
   if work == :pen { second.click("Feud") }
   if work == :renaming { choose_for_novel(second, "Rename…") }
   expect first.screen() == second.screen()
+}
+
+test "a deleted character can be brought back after another tab has worked on another novel" {
+  (first, second) = (open_tab("/"), open_tab("/"))
+  start_novel(second, "Thaw", 3)
+  turn_to(first, 1)
+  first.click(portrait("Mara"))
+  first.click("Delete from the novel")
+  add_characters(second, ["Ada"])
+  expect first.is_enabled("Undo")
+  first.click("Undo")
+  expect on_stage(first).has("Mara") and on_stage(second) == ["Ada"]
 }
