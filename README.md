@@ -18,7 +18,7 @@ It opens on a sample. **New novel** starts your own, and **?** explains the term
 3. Read the findings beside the web. Point at one to pick out its people.
 4. **Try** the linchpin to see the web, the chart and the scenes as they would be, and then keep it or not.
 
-Novels are saved in the browser as you go, and a title or a name once you press Enter or leave its field or the page. The menu on the title switches between them, saves one to a file, opens such a file, and downloads every chapter's findings as notes for the group.
+Novels are saved in the browser as you go, and a title or a name once you press Enter or leave its field or the page. The menu on the title switches between them, saves one to a file, opens such a file, and downloads every chapter's findings as notes for the group. Undo lasts until you reload or switch novels, or another tab changes the open one.
 
 ## The rules
 

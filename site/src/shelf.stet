@@ -11,12 +11,11 @@ pub data Bookmark { novel: Int, chapter: Size }
 Bookmark is Json
 
 // A writer's notes shouldn't be lost if the browser is killed, which is what `:unsent` is for.
-// Undo is cleared when another tab saves, since it would erase that tab's work.
 live store = storage.slot(
   "novels",
   Library(sample.salt_ledger()),
   area: :unsent,
-  on.outside_change: @history.clear(),
+  on.outside_change: drop_stale_history(),
 )
 
 live saved_bookmark = storage.slot(
@@ -29,6 +28,9 @@ pub live bookmark = @saved_bookmark.value
 
 var wanted_number = @bookmark.novel
 var history = undo.History<Novel>.new(max_steps: 200)
+
+// The novel that the history leads up to, with its number.
+var last_written: (Int, Novel)? = none
 
 pub live novels = @store.value.novels
 pub live number = if @novels.has(@wanted_number) { @wanted_number } else { @novels.key_at(0) }
@@ -67,5 +69,11 @@ pub fn redo() {
 
 fn write(changed: Novel) {
   place = @number
+  @last_written = (place, changed)
   @store.change(it => it.update(place, changed))
+}
+
+// Once another tab has changed the open novel, an undo would erase that tab's work.
+fn drop_stale_history() {
+  if @last_written != (@number, @current) { @history.clear() }
 }
