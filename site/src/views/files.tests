@@ -113,3 +113,14 @@ test "in every chapter, the page and the notes give the same turns, verdict, lin
     expect shown.filter(line => not chapters[chapter].contains(line)) == []
   }
 }
+
+test "the notes name a tangled chapter's factions" {
+  tab = open_tab("/")
+  choose_for_novel(tab, "Download the notes")
+  expect tab.downloads()[0].text().contains("""
+    The cast won’t divide into two camps.
+    Mara’s faction: Mara, Tobias, Ines and Wren.
+    Lord Voss’s faction: Lord Voss, Corin, Sable and Abbot Hale.
+    Allied across the lines: Mara and Corin.
+    """)
+}
