@@ -1,4 +1,10 @@
+import json
 import test_tabs { BrowserTab, css, open_tab }
+import ../rules/chapter { Stance }
+import ../rules/library { Library }
+import ../rules/novel { Novel }
+import ../rules/sketches { Person }
+import ../rules/web { Bond }
 import ./helpers { add_characters, choose_for_novel, on_stage, tension, tie, turn_to }
 
 with test_tabs
@@ -123,4 +129,22 @@ test "the notes name a tangled chapter's factions" {
     Lord Voss’s faction: Lord Voss, Corin, Sable and Abbot Hale.
     Allied across the lines: Mara and Corin.
     """)
+}
+
+test "whatever the page says of a web's sides and linchpin is in the notes too" (
+  picks: List<(Person, Person, Bond)>,
+) {
+  set_time_limit(3m)
+  var drawn = Novel.blank("Drawn", 1)
+  for name in ["Ada", "Bram", "Cleo", "Dov", "Eve", "Finn"] { _ = drawn.story.introduce(0, name) }
+  for pair, bond in sketches.generated([(0, 1, Bond.allies)] + picks) {
+    drawn.story.set_tie(0, pair, Stance.of(bond))
+  }
+
+  tab = open_tab("/")
+  tab.store(:unsent, "novels", json.encode(Library(drawn)))
+  choose_for_novel(tab, "Download the notes")
+  notes = tab.downloads()[0].text()
+  shown = tab.texts(css("[aria-label=Camps] :is(h2, h3, p), [aria-label=Linchpin] :is(h3, p)"))
+  expect shown.size >= 2 and shown.filter(line => not notes.contains(line)) == []
 }
