@@ -1,5 +1,6 @@
 // The findings for a whole novel as plain text, to print or to bring to the group.
 import ./linchpin { linchpin }
+import ./line_up { line_up }
 import ./novel { Novel }
 import ./prompts
 import ./reading { Reading }
@@ -23,13 +24,7 @@ fn chapter_lines(story: Story, readings: [Reading], at: Size) -> List<Text> {
   heading = wording.chapter_name(story, at)
   var lines: List<Text> = [heading, "-".repeat(heading.char_count())]
   for turn in here.turns { lines.push(wording.turn(names, here.web, turn)) }
-  lines.push(verdict_line(names, here))
-  if linchpin(here.web) is some(found) {
-    lines.push(
-      "{wording.what_if(names, found.reversal)} {wording.consequences(names, found.reversal)}"
-    )
-  }
-
+  lines.append(verdict_lines(names, here) + linchpin_lines(names, here))
   for scene in prompts.scenes(names, readings, at) {
     lines.push("* {scene.heading}. {scene.prompt(at, 0)}")
   }
@@ -37,9 +32,15 @@ fn chapter_lines(story: Story, readings: [Reading], at: Size) -> List<Text> {
   lines
 }
 
-fn verdict_line(names: Names, here: Reading) -> Text {
-  headline = wording.headline(here.web, here.verdict)
-  :divided(camps) = here.verdict else return "{headline}."
-  (first, second) = (camps.first.keys().sorted(), camps.second.keys().sorted())
-  "{headline}: {listed(names, first)} against {listed(names, second)}."
+fn verdict_lines(names: Names, here: Reading) -> List<Text> {
+  found = line_up(names, here.web, here.verdict)
+  groups = found.groups.map(group => "{group.heading}: {listed(names, group.members)}.")
+  ["{wording.headline(here.web, here.verdict)}."] + groups + found.remarks
+}
+
+fn linchpin_lines(names: Names, here: Reading) -> List<Text> {
+  if here.web.ties.is_empty() { return [] }
+  found = linchpin(here.web) else return [wording.no_linchpin]
+  line = "{wording.what_if(names, found.reversal)} {wording.consequences(names, found.reversal)}"
+  if found.equals > 0 { ["{line} {wording.equals(found)}"] } else { [line] }
 }

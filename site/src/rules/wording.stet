@@ -1,6 +1,6 @@
 // Puts the findings into sentences, for the page and for the notes that can be downloaded.
 import ./camps { Verdict }
-import ./linchpin { Reversal }
+import ./linchpin { Linchpin, Reversal }
 import ./reading { Stretch, Turn }
 import ./story { NameProblem, Story }
 import ./web { Id, Pair, Web }
@@ -97,6 +97,12 @@ pub fn consequences(names: Names, reversal: Reversal) -> Text {
 
   sentences.join(" ")
 }
+
+pub fn equals(found: Linchpin) -> Text {
+  "{found.equals.with_noun("other tie", "other ties")} would do as much."
+}
+
+pub const no_linchpin = "No single reversal would rearrange this cast."
 
 pub table name_problem(problem: NameProblem) -> Str {
   :blank   => "Give the character a name."

@@ -1,10 +1,10 @@
 import json
+import random
 import test_tabs { BrowserTab, css, open_tab }
 import ../rules/chapter { Stance }
 import ../rules/library { Library }
 import ../rules/novel { Novel }
-import ../rules/sketches { Person }
-import ../rules/web { Bond }
+import ../rules/web { Pair }
 import ./helpers { add_characters, choose_for_novel, on_stage, tension, tie, turn_to }
 
 with test_tabs
@@ -99,7 +99,9 @@ test "the notes have each chapter's findings, with the prompts that the page sho
     Chapter 6: Corin Chooses
     ------------------------
     Mara and Corin turn on each other.
-    The cast divides into two camps: Mara, Tobias, Ines and Wren against Lord Voss, Corin, Sable and Abbot Hale.
+    The cast divides into two camps.
+    Mara’s camp: Mara, Tobias, Ines and Wren.
+    Lord Voss’s camp: Lord Voss, Corin, Sable and Abbot Hale.
     What if Mara and Lord Voss joined forces? There would be no clean way to take sides. 2 triangles would turn uneasy.
     """)
 }
@@ -131,20 +133,36 @@ test "the notes name a tangled chapter's factions" {
     """)
 }
 
-test "whatever the page says of a web's sides and linchpin is in the notes too" (
-  picks: List<(Person, Person, Bond)>,
-) {
-  set_time_limit(3m)
-  var drawn = Novel.blank("Drawn", 1)
+// Each chapter has a web of its own, from sparse to crowded.
+fn drawn_novel(length: Size) -> Novel {
+  var drawn = Novel.blank("Drawn", length), dice = random.new(1)
   for name in ["Ada", "Bram", "Cleo", "Dov", "Eve", "Finn"] { _ = drawn.story.introduce(0, name) }
-  for pair, bond in sketches.generated([(0, 1, Bond.allies)] + picks) {
-    drawn.story.set_tie(0, pair, Stance.of(bond))
+  for at in 0..length {
+    for high in 0..6 {
+      for low in 0..high {
+        is_tied = (low, high) == (0, 1) or dice.below(8) < at % 8
+        stance = if is_tied { [Stance.allies, Stance.enemies][dice.below(2)] } else { :untied }
+        drawn.story.set_tie(at, Pair.of(low, high), stance)
+      }
+    }
   }
 
+  drawn
+}
+
+test "whatever the page says of a web's sides and linchpin is in the notes too" {
+  set_time_limit(3m)
   tab = open_tab("/")
-  tab.store(:unsent, "novels", json.encode(Library(drawn)))
+  tab.store(:unsent, "novels", json.encode(Library(drawn_novel(48))))
   choose_for_novel(tab, "Download the notes")
   notes = tab.downloads()[0].text()
-  shown = tab.texts(css("[aria-label=Camps] :is(h2, h3, p), [aria-label=Linchpin] :is(h3, p)"))
-  expect shown.size >= 2 and shown.filter(line => not notes.contains(line)) == []
+  chapters = notes.split_text("\n\nChapter ").list()
+  for chapter in 1..=48 {
+    turn_to(tab, chapter)
+    shown = tab.texts(css("[aria-label=Camps] :is(h2, h3, p), [aria-label=Linchpin] :is(h3, p)"))
+    expect shown.size >= 2 and shown.filter(line => not chapters[chapter].contains(line)) == []
+  }
+
+  kinds = ["neither camp", "pieces", "no faction", "across the lines", "as much", "No feuds"]
+  expect kinds.filter(kind => not notes.contains(kind)) == []
 }

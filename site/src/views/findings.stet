@@ -22,7 +22,7 @@ pub view Findings() {
       if desk.pivot is some(found) {
         <LinchpinCard found={found}/>
       } else {
-        <p class="muted">"No single reversal would rearrange this cast."</p>
+        <p class="muted">{wording.no_linchpin}</p>
       }
     </section>
     <Scenes key={desk.at}/>
@@ -42,7 +42,7 @@ view LinchpinCard(found: Linchpin) {
     <h3>{wording.what_if(desk.story.names, found.reversal)}</h3>
     <p>{wording.consequences(desk.story.names, found.reversal)}</p>
     if found.equals > 0 {
-      <p class="muted">"{found.equals.with_noun("other tie", "other ties")} would do as much."</p>
+      <p class="muted">{wording.equals(found)}</p>
     }
     <button class="small outlined" disabled={desk.imagined is not none} on.click={try_it()}>
       <Icon name={icons.arrow_left_right}/>"Try it"

@@ -43,6 +43,8 @@ test "a divided chapter names both camps" {
   expect tab.texts(css(".group h3")) == ["Mara’s camp", "Lord Voss’s camp"]
   expect tab.texts(css(".group p"))
     == ["Mara, Tobias, Ines and Wren", "Lord Voss, Corin, Sable and Abbot Hale"]
+  expect tab.texts(css(".group.first h3")) == ["Mara’s camp"]
+  expect tab.texts(css(".group.second h3")) == ["Lord Voss’s camp"]
 }
 
 test "the linchpin is named, with what its reversal would do" {
