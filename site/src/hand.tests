@@ -156,3 +156,9 @@ test "a half-drawn tie is dropped when its chapter's web changes, or another tak
 
   expect tab.has_text(css("#hint"), "Drag between")
 }
+
+test "a portrait can be moved with the keys alone" {
+  tab = open_tab("/")
+  tab.press_in(portrait("Mara"), "shift+down")
+  expect line_from_mara_to_voss(tab) == "M 34.0 18.0 L 68.0 14.0"
+}

@@ -107,3 +107,10 @@ test "an old feud isn't said to begin just because someone has come back" {
     "Lord Voss and Abbot Hale are on stage together, and are already allies.",
   ]
 }
+
+test "a faction can be picked out on the board with the keys alone" {
+  tab = open_tab("/")
+  tab.focus("Findings")
+  for _ in 0..2 { tab.press("tab") }
+  expect tab.texts(css(".portrait:not(.dimmed) .name")) == ["Mara", "Ines", "Corin", "Sable"]
+}
