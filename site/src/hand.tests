@@ -103,6 +103,7 @@ test "grouping by loyalty rearranges the board, and leaves the writer's own layo
   tab.click("Group by loyalty")
   expect tab.bounding_box(portrait("Wren")).x < tab.bounding_box(portrait("Corin")).x
   tab.drag(portrait("Mara"), portrait("Sable"))
+  tab.press_in(portrait("Mara"), "shift+down")
   tab.click("Group by loyalty")
   expect line_from_mara_to_voss(tab) == "M 34.0 14.0 L 68.0 14.0" and tab.is_disabled("Undo")
 }
@@ -161,4 +162,35 @@ test "a portrait can be moved with the keys alone" {
   tab = open_tab("/")
   tab.press_in(portrait("Mara"), "shift+down")
   expect line_from_mara_to_voss(tab) == "M 34.0 18.0 L 68.0 14.0"
+}
+
+// Where each portrait is, in percent of the board.
+fn places(tab: BrowserTab) -> List<(F64, F64)> {
+  board = tab.bounding_box(css("#board"))
+  tab.bounding_boxes(css(".portrait")).map(
+    box => (
+      ((box.x + box.width / 2.0 - board.x) * 100.0 / board.width).round(),
+      ((box.y + box.height / 2.0 - board.y) * 100.0 / board.height).round(),
+    )
+  )
+}
+
+test "the keys take a portrait to any corner that a drag can, and move nothing else" {
+  set_time_limit(3m)
+  (across, x) = each(("left", 0.01), ("right", 0.99))
+  (along, y) = each(("up", 0.01), ("down", 0.99))
+  tab = open_wide()
+  hold_mara(tab)
+  point_at_share(tab, x, y)
+  tab.pointer_up()
+  dragged = places(tab)
+  tab.click("Undo")
+  expect places(tab) != dragged
+  tab.focus(portrait("Mara"))
+  for _ in 0..20 {
+    tab.press("shift+{across}")
+    tab.press("shift+{along}")
+  }
+
+  expect places(tab) == dragged and tab.texts(css("#chapter-number")) == ["Chapter 4 of 12"]
 }

@@ -114,3 +114,23 @@ test "a faction can be picked out on the board with the keys alone" {
   for _ in 0..2 { tab.press("tab") }
   expect tab.texts(css(".portrait:not(.dimmed) .name")) == ["Mara", "Ines", "Corin", "Sable"]
 }
+
+test "Tab picks out all that pointing at a finding does" {
+  set_time_limit(2m)
+  tab = open_tab("/")
+  turn_to(tab, each(4, 6, 12))
+  picked_out = css(".portrait:not(.dimmed) .name")
+  var reached = List<List<Text>>()
+  tab.focus("Findings")
+  for _ in 0..20 {
+    tab.press("tab")
+    reached.push(tab.texts(picked_out))
+  }
+
+  headings = tab.texts(css(".margin h3"))
+  expect headings.size >= 3
+  for heading in headings {
+    tab.hover(css(".margin h3", text: heading))
+    expect reached.has(tab.texts(picked_out))
+  }
+}
