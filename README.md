@@ -14,8 +14,8 @@ It's written in Stet, and runs in the browser with no server. Stet's pages are e
 It opens on a sample. **New novel** starts your own, and **?** explains the terms and lists the keys.
 
 1. Turn to a chapter with the arrows or the chart, and **add** whoever enters there.
-2. Take up the **Ally** or **Feud** pen and drag between two people, or choose one and then the other. With **Move**, choose a person or a tie to change it or end it.
-3. Read the findings beside the web. Point at one to pick out its people.
+2. Take up the **Ally** or **Feud** pen and drag between two people, or choose one and then the other. With **Move**, choose a person or a tie to change it or end it. To move a portrait, drag it, or press Shift and an arrow on it.
+3. Read the findings beside the web. Point at one, or Tab to it, to pick out its people.
 4. **Try** the linchpin to see the web, the chart and the scenes as they would be, and then keep it or not.
 
 Novels are saved in the browser as you go, and a title or a name once you press Enter or leave its field or the page. The menu on the title switches between them, saves one to a file, opens such a file, and downloads every chapter's findings as notes for the group. Undo lasts until you reload or switch novels, or another tab changes the open one.

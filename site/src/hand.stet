@@ -1,6 +1,7 @@
 // What the writer's hand is doing on the board: moving a portrait, or drawing a tie with a pen.
 import page
 import extra/sortable/dragging
+import widgets/shortcuts
 import ./desk
 import ./edits
 import ./rules/chapter { Stance }
@@ -17,6 +18,9 @@ pub table Tool | label: Str | draws: Stance? {
 
 // A tie that's let go within this many pixels of a portrait's middle lands on it.
 const reach = 42.0
+
+// A key moves a portrait by this much of the board, in percent.
+const stride = 4.0
 
 // `spot` is where the pointer is, and `target` is who a tie would land on there.
 pub data Grip { id: Id, spot: Spot, target: Id? = none }
@@ -73,6 +77,22 @@ pub fn group_by_loyalty(is_wanted: Bool) {
 // While the page is placing the portraits, they can't be moved by hand.
 pub fn press(id: Id, handle: EventHandle) {
   if @tool != :move or not @is_grouped { @drag.begin(id, handle, on_handle: true) }
+}
+
+// Shift and an arrow move a portrait, since the arrows alone turn the page.
+pub fn nudge(id: Id, key: KeyEvent) {
+  (across, down) = match (shortcuts.keys_of(key) else return) {
+    "shift+left" => (-stride, 0.0)
+    "shift+right" => (stride, 0.0)
+    "shift+up" => (0.0, -stride)
+    "shift+down" => (0.0, stride)
+    else => return
+  }
+
+  key.prevent_default()
+  if @is_grouped { return }
+  from = shelf.current.spot_of(id)
+  edits.move(id, Spot.near(from.x + across, from.y + down))
 }
 
 pub fn click(id: Id) {

@@ -60,6 +60,7 @@ view Portrait(id: Id, spot: Spot) {
     style.top="{spot.y.round_to(1)}%"
     on.pointerdown={hand.press(id, event.handle)}
     on.click={hand.click(id)}
+    on.keydown={hand.nudge(id, event)}
   >
     <Avatar name={desk.name(id)} class="face"/>
     if @times_caught > 0 { <span class="caught">{@times_caught}</span> }

@@ -17,6 +17,9 @@ pub view Sides() {
       for place, group in @found.groups key group.members[0] {
         <Spotlit
           ids={group.members}
+          tabindex="0"
+          role="group"
+          aria-label={group.heading}
           class="group"
           class.first={@are_camps and place == 0}
           class.second={@are_camps and place == 1}
