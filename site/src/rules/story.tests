@@ -130,3 +130,10 @@ test "no step changes an earlier web, and removing a chapter changes no other" (
     if after.size > before.size { expect after[at + 1..] == before[at..] }
   }
 }
+
+test "a stray space doesn't make a new name, and nor is an invisible character a name" {
+  var story = two_hander(1)
+  _ = story.introduce(0, "Lord Voss")
+  expect story.introduce(0, "Lord  Voss") fails NameProblem.taken
+  expect story.introduce(0, "\u{200b}") fails NameProblem.blank
+}
