@@ -33,7 +33,7 @@ Where the brief is silent, these were decided:
 - **A tie** is mutual, and holds from the chapter where it's noted until the next note about the same two people. A triangle needs all three of its ties.
 - **Characters** enter and leave by chapter too, and their ties sleep while they're off stage. A tie that sleeps or wakes is listed among the chapter's turns, but isn't said to end or begin. Someone can be deleted altogether only from the chapter where they first enter, or an earlier one.
 - **Names and places on the board** aren't events in the story, so they're the same in every chapter.
-- **A name** can't be blank or someone else's, whatever its case. A file is refused if it breaks that, or has a note about a character who hasn't been created. If the first release let such a file in, the novel is mended: a blank or repeated name gains a question mark, and those notes are dropped.
+- **A name** can't be blank or someone else's, whatever its case. A file is refused if it breaks that, or has a note about a character who hasn't been created. If the first release let such a file in, the novel is mended: a blank or repeated name gains a question mark, and those notes are dropped. A name that's typed is also refused if it would only look blank or taken, through its spacing or invisible characters.
 - **Removing a chapter** hands its notes to the next one. The last chapter's go with it.
 - **Tension** is the number of uneasy triangles. **Slack** is three or more chapters in a row that have ties, in which none turns and the cast isn't tangled.
 - **Slack is an exception to "never affects earlier chapters",** since it describes a run of them. In the sample, keeping the linchpin's reversal in chapter 9 leaves only two quiet chapters, so chapter 7 loses its notice. The same goes for whatever else speaks of the whole book: the chart's scale, the list of the cast, and the course of a person or a tie on their sheet.
@@ -67,7 +67,7 @@ These hold for every story, whenever the code returns an answer. They don't rule
 
 **Names and novels**
 
-- No story has a blank name, two people of one name, or a note about someone who is yet to be created. So a new character starts with no ties. Adding one is refused only for a blank or taken name, or when the numbers have run out.
+- No story has a blank name, two people of one name, or a note about someone who is yet to be created. So a new character starts with no ties. Adding one is refused only for a name that looks blank or taken, or when the numbers have run out. Which names look alike is only tested.
 - A story from the first release is mended to meet those rules. It loses only the notes about people yet to be created, and if its names were all sound it keeps them.
 - Adding, changing or deleting a novel leaves the others on the shelf as they were.
 - The page deletes a novel only after the writer has said yes. That claim is in site/src/app.stet, and rests on Stet's experimental model of a page.

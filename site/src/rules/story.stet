@@ -173,17 +173,31 @@ pub fn Story.rename(edit self, id: Id, name: Str) {
 }
 
 spec fn Story.is_free(self, name: Str, owner: Id) -> Bool {
-  key = unicode.name_key(unicode.trim(name))
-  not key.is_empty() and every id, other in @names { id == owner or unicode.name_key(other) != key }
+  wanted = look_of(unicode.trim(name))
+  not wanted.is_empty() and every id, other in @names { id == owner or look_of(other) != wanted }
+}
+
+// Names that a page would draw alike have the same look. Only a name that's typed is held to this,
+// since a stricter claim on Story would shut out novels that are already saved.
+fn look_of(name: Str) -> Text { as_drawn(unicode.name_key(name)) }
+
+fn as_drawn(text: Str) -> Text {
+  claim if text.is_empty() { result.is_empty() }
+
+  if text.is_empty() { return "" }
+  var visible = ""
+  for char in text.chars {
+    if not unicode.is_default_ignorable(char) { visible.push_char(char) }
+  }
+
+  unicode.words(visible).join(" ")
 }
 
 fn Story.free_name(self, name: Str, owner: Id) -> Text {
   tidy = unicode.trim(name)
-  wanted = unicode.name_key(tidy)
+  wanted = look_of(tidy)
   if wanted.is_empty() { fail NameProblem.blank }
-  if @names.any((id, other) => id != owner and unicode.name_key(other) == wanted) {
-    fail NameProblem.taken
-  }
+  if @names.any((id, other) => id != owner and look_of(other) == wanted) { fail NameProblem.taken }
 
   tidy
 }
