@@ -11,10 +11,11 @@ pub view SavedField(saved: Str, on.save: Text, ...input) {
 
   // A field gets no `change` when its tab is reloaded or closed.
   task save_on_leaving_the_page {
-    loop {
-      await Window.wait_for(["pagehide", "visibilitychange"])
-      if @typed != saved { await on.save(@typed) }
-    }
+    run while @typed != saved
+    restart on @typed
+
+    await Window.wait_for(["pagehide", "visibilitychange"])
+    await on.save(@typed)
   }
 
   <input autocomplete="off" value={edit @typed} on.change={on.save(@typed)} .../>
