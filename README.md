@@ -56,7 +56,7 @@ These hold for every story, whenever the code returns an answer. They don't rule
 
 - Its counts of triangles that would settle or turn uneasy, and whether the cast would tangle or untangle, are what the web with that tie reversed comes to. Those said to change sides are the fewest whose move would suit the reversal and upset no other tie.
 - No other tie outranks it, and the count of its equals is right. If any reversal would untangle the cast, the linchpin's does. There's none only if no reversal would do anything. The ranking takes a reversal that turns triangles over to touch the tie's two people and one more for each triangle. That this is the real headcount, and the count of ties that settles who is best connected, are only tested.
-- The story that's tried out has that tie reversed in that chapter, and no other.
+- The story that's tried out has that tie reversed in that chapter, and every other note, title and name as it was.
 
 **Chapters and changes**
 

@@ -3,7 +3,7 @@ import widgets/dialog
 import widgets/toasts
 import widgets/tooltips
 import ./commands
-import ./shelf
+import ./rules/library
 import ./views/board { Board }
 import ./views/chapter_bar { ChapterBar }
 import ./views/chart { Chart }
@@ -12,7 +12,7 @@ import ./views/margin { Margin }
 import ./views/masthead { Masthead }
 
 // Undo can't bring a novel back, so none is taken off the shelf unless the writer has said yes.
-claim before shelf.remove(_) { dialog.confirm returned true }
+claim before library.Library.remove(_, _) { dialog.confirm returned true }
 
 view Page() {
   <div class="app" on.keydown={commands.press(event)}>

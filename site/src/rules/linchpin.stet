@@ -310,6 +310,8 @@ pub fn with_reversal(written: Story, at: Size, pair: Pair) -> Story {
   require at < written.chapters.size and written.web_at(at).ties.has(pair)
   claim keeps_the_past(written, result, at) and result.chapters.size == written.chapters.size
   claim identical(result.chapters[at + 1..], written.chapters[at + 1..])
+  claim result.chapters[at].is_same_but_for_tie(written.chapters[at], pair)
+  claim identical(result.names, written.names)
   claim if result.web_at(at) returns tried {
     tried.people == written.web_at(at).people
       and differ_only_at(written.web_at(at).ties, tried.ties, pair)
