@@ -62,7 +62,7 @@ These hold for every story, whenever the code returns an answer. They don't rule
 
 - A chapter's web has just the people on stage there, with the latest note about each pair of them.
 - Each of a story's readings is that of its own chapter, and its turns are just the ties that differ from the chapter before. A turn is marked as only waking just when the earlier notes already had that tie. The slack stretches, and the chapters given for someone's time on stage, are just those that the rules above describe.
-- Each change to a story's ties, cast or chapters leaves the chapters before it with the same notes, web, names, triangles, camps, turns, factions, linchpin and scenes. Slack and renaming are the exceptions. Each kind of change has this claim for itself, so a new kind needs it too.
+- Each change to a story's ties, cast or chapters leaves the chapters before it with the same notes, web, names, triangles, camps, turns, factions, linchpin and scenes. Slack and renaming are the exceptions. Each kind of change has this claim for itself, and a new kind that has none is only checked as it runs.
 - Changing a tie, and adding, writing out, bringing in or deleting someone, loses no note about any other tie or person. Inserting or removing a chapter keeps the later notes and webs, and a removed chapter's notes go to the next, unless that has its own on the same subject.
 
 **Names and novels**
@@ -75,7 +75,7 @@ These hold for every story, whenever the code returns an answer. They don't rule
 ## What's checked as it runs
 
 - An opened file, and what's read from the browser's storage, are tested against the rules on names and notes above, and refused if they break one. What the first release saved in the browser is mended first.
-- A change has to name a chapter and people that exist, and a reversal a tie that stands. Otherwise it panics, and nothing is saved.
+- A change has to name a chapter and people that exist, and a reversal a tie that stands. It has to leave the notes and titles before the open chapter as they were. Otherwise it panics, and nothing is saved.
 
 ## What's only tested
 

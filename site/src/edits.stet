@@ -10,7 +10,7 @@ import ./shelf
 fn change<E>(make_change: fn(edit Novel) fails E) fails E {
   var changed = copy shelf.current
   make_change(edit changed)
-  shelf.save(changed)
+  shelf.save(changed, desk.at)
   desk.settle()
 }
 

@@ -50,8 +50,13 @@ pub fn add(added: Novel) -> Int { @store.change(it => it.add(added)) }
 
 pub fn remove(unwanted: Int) { @store.change(it => it.remove(unwanted)) }
 
-// Saves a changed copy of the open novel, as one step that can be undone.
-pub fn save(changed: Novel) {
+// Saves a changed copy of the open novel, as one step that can be undone. Every change comes
+// through here, so one that has no claim of its own still can't reach back before chapter `at`.
+pub fn save(changed: Novel, at: Size) {
+  if changed.story.chapters[..at] != @current.story.chapters[..at] {
+    panic("a change never affects earlier chapters")
+  }
+
   if changed == @current { return }
   @history.record(@current)
   write(changed)
