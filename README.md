@@ -9,6 +9,16 @@ It's written in Stet, and runs in the browser with no server. Stet's pages are e
     stet prove          # proves the claims
     stet release        # writes the site to site/dist
 
+## Questions for the owner
+
+The brief doesn't settle these, so each is left as it was built.
+
+- **Should a shelf that can't be read be recoverable from the page?** That can follow a rollback to an earlier release, or damage to any one novel in the browser's storage. The page says so and shows the sample. At the next change the notice goes, and the old text is kept under the key "novels.unread", where only a developer can reach it. It could instead open the novels that are sound, and offer the rest as a download.
+- **Should moving an entrance earlier drop the later one?** If Pike enters in chapter 8, is then brought in from 2 and written out from 5, Pike comes back in 8, since no change loses a later note. Dropping it would suit a death in chapter 5, but lose a planned return.
+- **Is a new name a change that affects earlier chapters?** It shows in all of them, as a new place on the board does. Names could instead hold from a chapter on, but then a typo could be mended only where the character enters.
+- **Should two tabs be safe against saving in the same few milliseconds?** One of the changes can be lost. Saving each novel as its own record would narrow that to two tabs on one novel, and needs the saved shelves moved.
+- **Should there be a limit on size?** There's none. Past about 25 characters on stage, names on the board start to overlap. A hand-made file of 10,000 chapters takes about three seconds to open, each time, and the work grows with the square of its length.
+
 ## Using it
 
 It opens on a sample. **New novel** starts your own, and **?** explains the terms and lists the keys.
@@ -82,15 +92,15 @@ These hold for every story, whenever the code returns an answer. They don't rule
 - That the page makes a change in the chapter that's open, and draws what the rules found. Page tests read back the board, the chart, the findings and the downloaded notes, against answers worked out by hand. Another makes each kind of change, and reads the earlier chapters back.
 - The linchpin's whole ranking, against a slow model that tries every split of six people.
 - That the loop behind a tangle is found, is a true one and is the shortest, on examples and on generated webs.
-- The wording, which people a prompt names, the count of a web's pieces, and the layouts.
+- The wording, which people a prompt names, the count of a web's pieces, and the layouts. What's said of a tie is held against generated stories, and the notes against the page.
 - That mending an old story comes to an end, and that a hand-written story's findings can be worked out without a panic, on generated stories with extreme numbers.
-- Dragging, touch, keys, undo, saving, files and two tabs at once. If two tabs save within a few milliseconds of each other, the browser can lose one of the changes.
+- Dragging, touch, keys, undo, saving, files and two tabs at once.
 
-The largest novel tested has 30 characters, 435 ties and 87 chapters. Past about 25 characters on stage, names on the board start to overlap.
+The largest novel tested has 30 characters, 435 ties and 87 chapters.
 
 ## The code
 
-- site/src/rules has the rules, with no vars or views. The longer lemmas are in its proofs folder, and `past` proves that earlier findings stand.
+- site/src/rules has the rules and the wording, with no vars or views. The longer lemmas are in its proofs folder, and `past` proves that earlier findings stand.
 - site/src has the state: `shelf` (what's saved), `desk` (what's shown), `edits`, `hand` (gestures) and `commands` (keys).
 - site/src/views has the markup, each file with its styles and page tests.
 
