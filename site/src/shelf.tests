@@ -1,14 +1,10 @@
 import test_tabs { BrowserTab, css, open_tab }
 import ./views/helpers {
-  add_characters, choose_for_novel, on_stage, portrait, start_novel, turn_to,
+  add_characters, choose_for_novel, damage_cinder, delete_open_novel, notices, on_stage, portrait,
+  start_novel, titles, turn_to, write_brine_and_cinder,
 }
 
 with test_tabs
-
-fn delete_open_novel(tab: BrowserTab) {
-  choose_for_novel(tab, "Delete this novel…")
-  tab.click("Delete")
-}
 
 test "a character's sheet closes when another tab deletes their novel" {
   first = open_tab("/")
@@ -92,4 +88,14 @@ test "Undo and Redo are lost just when they would erase what another tab did" {
 
   is_touched = is_same_novel and work != :add_novel
   expect first.is_disabled("Undo") == is_touched and first.is_disabled("Redo") == is_touched
+}
+
+test "one damaged novel doesn't take the others with it" {
+  tab = open_tab("/")
+  write_brine_and_cinder(tab)
+  damage_cinder(tab)
+  expect titles(tab) == ["The Salt Ledger", "Brine"]
+  expect notices(tab) == ["1 novel couldn’t be read from this browser’s storage."]
+  choose_for_novel(tab, "Brine")
+  expect tab.count(helpers.tie("Ada and Bram: allies")) == 1
 }

@@ -48,3 +48,38 @@ pub fn choose_for_novel(tab: BrowserTab, item: Str) {
   tab.click(css("#novel-menu"))
   tab.click(item)
 }
+
+pub fn delete_open_novel(tab: BrowserTab) {
+  choose_for_novel(tab, "Delete this novel…")
+  tab.click("Delete")
+}
+
+// The novels in the menu.
+pub fn titles(tab: BrowserTab) -> List<Text> {
+  tab.click(css("#novel-menu"))
+  listed = tab.texts(css("[role=menuitemradio]"))
+  tab.press("escape")
+  listed
+}
+
+pub fn notices(tab: BrowserTab) -> List<Text> { tab.texts(css("#unreadable p")) }
+
+pub fn saved_text(tab: BrowserTab) -> Text {
+  tab.stored(:unsent, "novels") else panic("nothing has been saved")
+}
+
+pub fn write_brine_and_cinder(tab: BrowserTab) {
+  start_novel(tab, "Brine", 3)
+  add_characters(tab, ["Ada", "Bram"])
+  draw(tab, "Ally", "Ada", "Bram")
+  start_novel(tab, "Cinder", 3)
+  add_characters(tab, ["Cleo", "Dov"])
+}
+
+// Spoils one name in Cinder, reloads, and gives the text that's then saved.
+pub fn damage_cinder(tab: BrowserTab) -> ignorable Text {
+  damaged = saved_text(tab).replace(`"Dov"`, "7")
+  tab.store(:unsent, "novels", damaged)
+  tab.reload()
+  damaged
+}
