@@ -1,4 +1,6 @@
+import json
 import test_tabs { BrowserTab, css, open_tab }
+import ./rules/novel { Novel }
 import ./views/helpers {
   add_characters, choose_for_novel, damage_cinder, delete_open_novel, notices, on_stage, portrait,
   start_novel, titles, turn_to, write_brine_and_cinder,
@@ -98,4 +100,34 @@ test "one damaged novel doesn't take the others with it" {
   expect notices(tab) == ["1 novel couldn’t be read from this browser’s storage."]
   choose_for_novel(tab, "Brine")
   expect tab.count(helpers.tie("Ada and Bram: allies")) == 1
+}
+
+// What may befall one novel's entry in the saved text.
+table Fate  | was: Str      | now: Str      | is_sound: Bool {
+  untouched | `"Eve"`       | `"Eve"`       | true
+  mistyped  | `"Eve"`       | "7"           | false
+  unlawful  | `"next_id":1` | `"next_id":0` | false
+}
+
+fn saved_entry(number: Int, fate: Fate) -> Text {
+  var written = Novel.blank("Book {number}", 1)
+  _ = written.story.introduce(0, "Eve")
+  json.encode((number, written)).replace(fate.was, fate.now)
+}
+
+test "whichever novels are damaged, just the others open, and they outlast the next save" {
+  set_time_limit(4m)
+  fates = [each(Fate.all), each(Fate.all), each(Fate.all)]
+  entries = [0, 1, 2].map(number => saved_entry(number, fates[number]))
+  sound = [0, 1, 2].filter(number => fates[number].is_sound).map(number => "Book {number}")
+  expected: List<Text> = if sound.is_empty() { ["The Salt Ledger"] } else { sound }
+  tab = open_tab("/")
+  tab.store(:unsent, "novels", `{"novels":[` + entries.join(",") + `],"next_number":3}`)
+  tab.reload()
+  expect titles(tab) == expected
+  counts = notices(tab).map(notice => notice.cut(' ').0.to_int())
+  expect if sound.size == 3 { counts.is_empty() } else { counts == [3 - sound.size] }
+  start_novel(tab, "Thaw", 1)
+  tab.reload()
+  expect titles(tab) == expected + ["Thaw"]
 }
