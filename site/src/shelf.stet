@@ -4,6 +4,7 @@ import storage
 import extra/undo
 import ./rules/library { Library }
 import ./rules/novel { Novel }
+import ./rules/salvage { Salvage }
 import ./rules/sample
 
 // Where the next visit starts. Each open tab keeps its own place.
@@ -32,10 +33,19 @@ var history = undo.History<Novel>.new(max_steps: 200)
 // The novel that the history leads up to, with its number.
 var last_written: (Int, Novel)? = none
 
-pub live novels = @store.value.novels
+// The saved text, if the store can't read it.
+pub var damaged_text: Text? = none
+
+// The sound novels in that text, which stand in for the store's own until the next change.
+var salvaged: Library? = none
+
+live other_tabs = storage.watch("novels", on.outside_change: look_for_damage())
+
+task look_on_opening { look_for_damage() }
+
+pub live novels = @salvaged?.novels else @store.value.novels
 pub live number = if @novels.has(@wanted_number) { @wanted_number } else { @novels.key_at(0) }
 pub live current = @novels[@number]
-pub live is_unreadable = @store.is_unreadable
 pub live can_undo = @history.can_undo()
 pub live can_redo = @history.can_redo()
 
@@ -46,9 +56,15 @@ pub fn open(wanted: Int) {
   @history.clear()
 }
 
-pub fn add(added: Novel) -> Int { @store.change(it => it.add(added)) }
+pub fn add(added: Novel) -> Int {
+  prepare_to_change()
+  @store.change(it => it.add(added))
+}
 
-pub fn remove(unwanted: Int) { @store.change(it => it.remove(unwanted)) }
+pub fn remove(unwanted: Int) {
+  prepare_to_change()
+  @store.change(it => it.remove(unwanted))
+}
 
 // Saves a changed copy of the open novel, as one step that can be undone. Every change comes
 // through here, so one that has no claim of its own still can't reach back before chapter `at`.
@@ -75,7 +91,23 @@ pub fn redo() {
 fn write(changed: Novel) {
   place = @number
   @last_written = (place, changed)
+  prepare_to_change()
   @store.change(it => it.update(place, changed))
+}
+
+// A change has to start from the sound novels, even in a tab that hasn't yet heard of the damage.
+fn prepare_to_change() {
+  look_for_damage()
+  if @salvaged.take() is some(sound) { @store.set(sound) }
+}
+
+fn look_for_damage() {
+  @store.read_again()
+  found = if @store.is_unreadable { Storage.get(:unsent, "novels") } else { none }
+  if found == @damaged_text { return }
+  held = if @salvaged is none { @store.found } else { @salvaged }
+  @salvaged = if found is some(text) { Salvage.of(text).filled_from(held).library() } else { none }
+  @damaged_text = found
 }
 
 // Once another tab has changed the open novel, an undo would erase that tab's work.

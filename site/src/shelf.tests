@@ -1,9 +1,8 @@
-import json
 import test_tabs { BrowserTab, css, open_tab }
-import ./rules/novel { Novel }
+import ./rules/sketches { as_saved, book, shelf_of }
 import ./views/helpers {
   add_characters, choose_for_novel, damage_cinder, delete_open_novel, notices, on_stage, portrait,
-  start_novel, titles, turn_to, write_brine_and_cinder,
+  saved_text, start_novel, titles, turn_to, write_brine_and_cinder,
 }
 
 with test_tabs
@@ -110,9 +109,8 @@ table Fate  | was: Str      | now: Str      | is_sound: Bool {
 }
 
 fn saved_entry(number: Int, fate: Fate) -> Text {
-  var written = Novel.blank("Book {number}", 1)
-  _ = written.story.introduce(0, "Eve")
-  json.encode((number, written)).replace(fate.was, fate.now)
+  written = as_saved(book("Book {number}"))
+  "[{number},{written.replace(fate.was, fate.now)}]"
 }
 
 test "whichever novels are damaged, just the others open, and they outlast the next save" {
@@ -122,7 +120,7 @@ test "whichever novels are damaged, just the others open, and they outlast the n
   sound = [0, 1, 2].filter(number => fates[number].is_sound).map(number => "Book {number}")
   expected: List<Text> = if sound.is_empty() { ["The Salt Ledger"] } else { sound }
   tab = open_tab("/")
-  tab.store(:unsent, "novels", `{"novels":[` + entries.join(",") + `],"next_number":3}`)
+  tab.store(:unsent, "novels", shelf_of(entries, "3"))
   tab.reload()
   expect titles(tab) == expected
   counts = notices(tab).map(notice => notice.cut(' ').0.to_int())
@@ -130,4 +128,29 @@ test "whichever novels are damaged, just the others open, and they outlast the n
   start_novel(tab, "Thaw", 1)
   tab.reload()
   expect titles(tab) == expected + ["Thaw"]
+}
+
+test "a tab that slept through a new novel and the damage doesn't save over the sound ones" {
+  tab = open_tab("/")
+  add_characters(tab, ["Pike"])
+  newer = ",{saved_entry(1, :untouched)},{saved_entry(2, :mistyped)}],\"next_number\":3"
+  tab.store(
+    :unsent,
+    "novels",
+    saved_text(tab).replace(`],"next_number":1`, newer),
+    is_heard: each(true, false),
+  )
+  add_characters(tab, ["Quill"])
+  tab.reload()
+  expect titles(tab) == ["The Salt Ledger", "Book 1"] and on_stage(tab)[8..] == ["Pike", "Quill"]
+}
+
+test "a tab that's open when a novel is damaged still has it whole, and saves it again" {
+  tab = open_tab("/")
+  start_novel(tab, "Cinder", 3)
+  add_characters(tab, ["Cleo", "Dov"])
+  tab.store(:unsent, "novels", saved_text(tab).replace(`"Dov"`, "7"), is_heard: each(true, false))
+  add_characters(tab, ["Pike"])
+  tab.reload()
+  expect titles(tab) == ["The Salt Ledger", "Cinder"] and on_stage(tab) == ["Cleo", "Dov", "Pike"]
 }

@@ -14,6 +14,57 @@ pub fn Library.new(take first: Novel) -> Library {
   Library { novels, next_number: 1 }
 }
 
+// A novel from a damaged shelf, with the number that it had there if that could be read.
+pub data Numbered { number: Size?, novel: Novel }
+
+// Bookmarks and other tabs go by number, so a novel keeps its own unless another has it too. New
+// numbers start no lower than `least_new`.
+pub fn Library.restore(found: [Numbered], least_new: Size) -> Library {
+  require not found.is_empty()
+  claim identical(result.novels.values(), found.map(it => it.novel))
+
+  var novels = Map<Int, Novel>(), next_number: Int = least_new
+  for at, one in found {
+    invariant every done in found[..at] {
+      if done.number is some(number) { number < next_number }
+    }
+
+    if one.number is some(number) { next_number = max(next_number, number + 1) }
+  }
+
+  for at, one in found {
+    invariant identical(novels.values(), found[..at].map(it => it.novel))
+    invariant every other in found {
+      if other.number is some(number) { number < next_number }
+    }
+
+    invariant every number, _ in novels { number < next_number }
+    invariant every later in at..found.size {
+      if own_number(found, later) is some(number) { not novels.has(number) }
+    }
+
+    if own_number(found, at) is some(number) {
+      novels[number] = one.novel
+    } else {
+      novels[next_number] = one.novel
+      next_number += 1
+    }
+  }
+
+  Library { novels, next_number }
+}
+
+fn own_number(found: [Numbered], at: Size) -> Size? {
+  require at < found.size
+  claim result is none
+    or every other in 0..found.size { (found[other].number == result) == (other == at) }
+
+  number = found[at].number
+  is_shared =
+    found[..at].any(it => it.number == number) or found[at + 1..].any(it => it.number == number)
+  if is_shared { none } else { number }
+}
+
 // Adding a novel never replaces another.
 pub fn Library.add(edit self, added: Novel) -> Int {
   claim identical(@novels.get(result), some(added)) and not (old @novels).has(result)

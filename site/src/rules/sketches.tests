@@ -1,4 +1,7 @@
-// Short ways for tests to write a web.
+// Short ways for tests to write a web or a saved shelf.
+import json
+import ./library { Library }
+import ./novel { Novel }
 import ./web { Bond, Pair, Ties, Web }
 
 // In "1+2 2-3", 1 and 2 are allies, and 2 and 3 are enemies.
@@ -41,4 +44,20 @@ pub fn crowded(bonds: EveryPair) -> Ties {
   }
 
   ties
+}
+
+pub fn book(title: Str) -> Novel {
+  var written = Novel.blank(title, 1)
+  _ = written.story.introduce(0, "Eve")
+  written
+}
+
+// A novel's part of the saved text. Unlike its file, that has the story's version.
+pub fn as_saved(written: Novel) -> Text {
+  text = json.encode(Library(written))
+  text[`{"novels":[[0,`.size..text.size - `]],"next_number":1}`.size]
+}
+
+pub fn shelf_of(entries: [Text], next_number: Str) -> Text {
+  `{"novels":[` + entries.join(",") + `],"next_number":` + next_number + `}`
 }

@@ -1,6 +1,8 @@
 import icons { Icon }
 import ../commands
 import ../edits
+import ../rules/salvage { Salvage }
+import ../rules/wording
 import ../shelf
 import ./novel_menu { NovelMenu }
 
@@ -38,9 +40,9 @@ pub view Masthead() {
       </button>
     </div>
   </header>
-  if shelf.is_unreadable {
-    <p class="alert danger" id="unreadable" role="alert">
-      "The novels that were saved in this browser couldn’t be read, so this is the sample."
-    </p>
+  if shelf.damaged_text is some(text) {
+    <div class="alert danger" id="unreadable" role="alert">
+      <p>{wording.unread_notice(Salvage.of(text).unread())}</p>
+    </div>
   }
 }
