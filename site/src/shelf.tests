@@ -1,8 +1,8 @@
 import test_tabs { BrowserTab, css, open_tab }
 import ./rules/sketches { as_saved, book, shelf_of }
 import ./views/helpers {
-  add_characters, choose_for_novel, damage_cinder, delete_open_novel, notices, on_stage, portrait,
-  saved_text, start_novel, titles, turn_to, write_brine_and_cinder,
+  add_characters, choose_for_novel, damage_cinder, delete_open_novel, go_on_with_brine, notices,
+  offered, on_stage, portrait, saved_text, start_novel, titles, turn_to, write_brine_and_cinder,
 }
 
 with test_tabs
@@ -153,4 +153,23 @@ test "a tab that's open when a novel is damaged still has it whole, and saves it
   add_characters(tab, ["Pike"])
   tab.reload()
   expect titles(tab) == ["The Salt Ledger", "Cinder"] and on_stage(tab) == ["Cleo", "Dov", "Pike"]
+}
+
+test "the notice and the damaged text outlast changes and a reload, and then more damage" {
+  set_time_limit(2m)
+  tab = open_tab("/")
+  write_brine_and_cinder(tab)
+  damaged = damage_cinder(tab)
+  go_on_with_brine(tab)
+  expect titles(tab) == ["Brine"] and on_stage(tab) == ["Ada", "Bram", "Pike"]
+  expect notices(tab) == ["1 novel couldn’t be read from this browser’s storage."]
+  expect offered(tab) == [damaged]
+
+  tab.store(:unsent, "novels", "oops")
+  tab.reload()
+  add_characters(tab, ["Quill"])
+  tab.reload()
+  expect titles(tab) == ["The Salt Ledger"] and on_stage(tab).has("Quill")
+  expect notices(tab)[1] == "The saved novels couldn’t be read from this browser’s storage."
+  expect offered(tab) == [damaged, "oops"]
 }

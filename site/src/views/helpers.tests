@@ -1,4 +1,4 @@
-import test_tabs { BrowserTab, css }
+import test_tabs { BrowserTab, css, wait }
 
 // The chart's figures, for the chapters that have any tension.
 pub fn tension(tab: BrowserTab) -> List<Text> {
@@ -82,4 +82,29 @@ pub fn damage_cinder(tab: BrowserTab) -> ignorable Text {
   tab.store(:unsent, "novels", damaged)
   tab.reload()
   damaged
+}
+
+// Notices are counted from 0.
+pub fn click_in_notice(tab: BrowserTab, place: Int, button: Str) {
+  tab.click(css("#unreadable > :nth-child({place + 1}) button", text: button))
+}
+
+// What each notice's download holds.
+pub fn offered(tab: BrowserTab) -> List<Text> {
+  earlier = tab.downloads().size
+  for place in 0..tab.count(css("#unreadable button", text: "Download the saved text")) {
+    click_in_notice(tab, place, "Download the saved text")
+  }
+
+  wait(2s)  // A browser takes only so many downloads at once.
+  tab.downloads()[earlier..].map(file => file.text())
+}
+
+// Adds Pike to Brine, deletes the sample, and reloads.
+pub fn go_on_with_brine(tab: BrowserTab) {
+  choose_for_novel(tab, "Brine")
+  add_characters(tab, ["Pike"])
+  choose_for_novel(tab, "The Salt Ledger")
+  delete_open_novel(tab)
+  tab.reload()
 }
