@@ -1,8 +1,10 @@
+import random
 import test_tabs { BrowserTab, css, open_tab }
 import ./rules/sketches { as_saved, book, shelf_of }
 import ./views/helpers {
-  add_characters, choose_for_novel, damage_cinder, delete_open_novel, go_on_with_brine, notices,
-  offered, on_stage, portrait, saved_text, start_novel, titles, turn_to, write_brine_and_cinder,
+  add_characters, choose_for_novel, click_in_notice, damage_cinder, delete_open_novel,
+  go_on_with_brine, notices, offered, on_stage, portrait, saved_text, start_novel, titles, turn_to,
+  write_brine_and_cinder,
 }
 
 with test_tabs
@@ -172,4 +174,36 @@ test "the notice and the damaged text outlast changes and a reload, and then mor
   expect titles(tab) == ["The Salt Ledger"] and on_stage(tab).has("Quill")
   expect notices(tab)[1] == "The saved novels couldn’t be read from this browser’s storage."
   expect offered(tab) == [damaged, "oops"]
+}
+
+type Happening = spoil_a_novel | cut_short | change | reload | keep_text | discard_text
+
+test "in any tab, just the damaged texts that haven't been discarded are offered" {
+  set_time_limit(4m)
+  tabs = [open_tab("/"), open_tab("/")]
+  var dice = random.new(each(1, 2, 3)), owed = List<Text>()
+  for step in 0..20 {
+    tab = tabs[dice.below(2)]
+    happening = if step == 0 { Happening.spoil_a_novel } else { Happening.all[dice.below(6)] }
+    match happening {
+      :spoil_a_novel | :cut_short => {
+        whole = shelf_of([saved_entry(step, :untouched), saved_entry(20, :mistyped)], "21")
+        damaged: Text = if happening == :cut_short { whole[..60] } else { whole }
+        tab.store(:unsent, "novels", damaged)
+        owed.push(damaged)
+      }
+      :change => add_characters(tab, ["Extra {step}"])
+      :reload => tab.reload()
+      :keep_text | :discard_text => if not owed.is_empty() {
+        (place, shown) = (dice.below(owed.size), titles(tab) + on_stage(tab))
+        chosen = offered(tab)[place]
+        click_in_notice(tab, place, "Discard…")
+        tab.click(if happening == :keep_text { "Cancel" } else { "Discard" })
+        if happening == :discard_text { owed.retain(text => text != chosen) }
+        expect titles(tab) + on_stage(tab) == shown
+      }
+    }
+
+    for either in tabs { expect offered(either).sorted() == owed.sorted() }
+  }
 }
