@@ -2,8 +2,10 @@
 import widgets/dialog
 import widgets/toasts
 import widgets/tooltips
+import ./aside
 import ./commands
 import ./rules/library
+import ./shelf
 import ./views/board { Board }
 import ./views/chapter_bar { ChapterBar }
 import ./views/chart { Chart }
@@ -13,6 +15,10 @@ import ./views/masthead { Masthead }
 
 // Undo can't bring a novel back, so none is taken off the shelf unless the writer has said yes.
 claim before library.Library.remove(_, _) { dialog.confirm returned true }
+
+// Nor is a text that couldn't be read discarded without a yes.
+claim before shelf.discard(_) { dialog.confirm returned true }
+claim before aside.discard(_) { dialog.confirm returned true }
 
 view Page() {
   <div class="app" on.keydown={commands.press(event)}>

@@ -2,10 +2,13 @@
 import json { Json }
 import storage
 import extra/undo
+import ./aside
 import ./rules/library { Library }
 import ./rules/novel { Novel }
 import ./rules/salvage { Salvage }
 import ./rules/sample
+
+const key = "novels"
 
 // Where the next visit starts. Each open tab keeps its own place.
 pub data Bookmark { novel: Int, chapter: Size }
@@ -13,7 +16,7 @@ Bookmark is Json
 
 // A writer's notes shouldn't be lost if the browser is killed, which is what `:unsent` is for.
 live store = storage.slot(
-  "novels",
+  key,
   Library(sample.salt_ledger()),
   area: :unsent,
   on.outside_change: drop_stale_history(),
@@ -34,20 +37,28 @@ var history = undo.History<Novel>.new(max_steps: 200)
 var last_written: (Int, Novel)? = none
 
 // The saved text, if the store can't read it.
-pub var damaged_text: Text? = none
+var damaged_text: Text? = none
 
 // The sound novels in that text, which stand in for the store's own until the next change.
 var salvaged: Library? = none
 
-live other_tabs = storage.watch("novels", on.outside_change: look_for_damage())
+live other_tabs = storage.watch(key, on.outside_change: hear_other_tab())
 
 task look_on_opening { look_for_damage() }
 
-pub live novels = @salvaged?.novels else @store.value.novels
+live held = @salvaged else @store.value
+pub live novels = @held.novels
 pub live number = if @novels.has(@wanted_number) { @wanted_number } else { @novels.key_at(0) }
 pub live current = @novels[@number]
 pub live can_undo = @history.can_undo()
 pub live can_redo = @history.can_redo()
+
+// A damaged text is offered even if there was no room to set it aside.
+pub live unread_texts = if @damaged_text is some(text) and not aside.texts.has(text) {
+  aside.texts.keys() + [text]
+} else {
+  aside.texts.keys()
+}
 
 pub fn mark(chapter: Size) { @saved_bookmark.set(Bookmark { novel: @number, chapter }) }
 
@@ -64,6 +75,16 @@ pub fn add(added: Novel) -> Int {
 pub fn remove(unwanted: Int) {
   prepare_to_change()
   @store.change(it => it.remove(unwanted))
+}
+
+// If the text is still the saved one, the novels on the shelf take its place first. Gives false,
+// and discards nothing, if there's no room for that.
+pub fn discard(text: Str) -> Bool {
+  look_for_damage()
+  if @damaged_text == text and not Storage.set(:unsent, key, json.encode(@held)) { return false }
+  aside.discard(text)
+  look_for_damage()
+  true
 }
 
 // Saves a changed copy of the open novel, as one step that can be undone. Every change comes
@@ -101,12 +122,18 @@ fn prepare_to_change() {
   if @salvaged.take() is some(sound) { @store.set(sound) }
 }
 
+fn hear_other_tab() {
+  look_for_damage()
+  drop_stale_history()
+}
+
 fn look_for_damage() {
   @store.read_again()
-  found = if @store.is_unreadable { Storage.get(:unsent, "novels") } else { none }
+  found = if @store.is_unreadable { Storage.get(:unsent, key) } else { none }
+  if found is some(text) { aside.keep(text) }
   if found == @damaged_text { return }
-  held = if @salvaged is none { @store.found } else { @salvaged }
-  @salvaged = if found is some(text) { Salvage.of(text).filled_from(held).library() } else { none }
+  known = if @salvaged is none { @store.found } else { @salvaged }
+  @salvaged = if found is some(text) { Salvage.of(text).filled_from(known).library() } else { none }
   @damaged_text = found
 }
 

@@ -2,7 +2,6 @@ header { display: flex; align-items: center; gap: 0.6rem; padding: 0.5rem 1rem }
 h1 { font-size: 1.2rem; white-space: nowrap }
 img { flex: none }
 .tools { flex: none; display: flex; margin-left: auto }
-.alert { margin: 0 1rem 0.75rem }
 
 /* A phone has room for the novel's title or the page's, and only a screen reader gets both. */
 @media (max-width: 46rem) {

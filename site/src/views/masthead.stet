@@ -1,10 +1,9 @@
 import icons { Icon }
 import ../commands
 import ../edits
-import ../rules/salvage { Salvage }
-import ../rules/wording
 import ../shelf
 import ./novel_menu { NovelMenu }
+import ./unread { UnreadNotices }
 
 pub view Masthead() {
   <header>
@@ -40,9 +39,5 @@ pub view Masthead() {
       </button>
     </div>
   </header>
-  if shelf.damaged_text is some(text) {
-    <div class="alert danger" id="unreadable" role="alert">
-      <p>{wording.unread_notice(Salvage.of(text).unread())}</p>
-    </div>
-  }
+  <UnreadNotices/>
 }
