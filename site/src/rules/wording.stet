@@ -110,12 +110,14 @@ pub table name_problem(problem: NameProblem) -> Str {
   :no_room => "This novel has run out of numbers for new characters."
 }
 
+pub fn novels(count: Size) -> Text { count.with_noun("novel", "novels") }
+
 // `count` is none for a saved text that can't be told apart into novels.
 pub fn unread_notice(count: Size?) -> Text {
   trouble = "couldn’t be read from this browser’s storage"
   match count {
     none => "The saved novels {trouble}."
     some(0) => "Part of the saved text {trouble}, though every novel in it opens."
-    some(lost) => "{lost.with_noun("novel", "novels")} {trouble}."
+    some(lost) => "{novels(lost)} {trouble}."
   }
 }

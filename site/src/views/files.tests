@@ -5,7 +5,10 @@ import ../rules/chapter { Stance }
 import ../rules/library { Library }
 import ../rules/novel { Novel }
 import ../rules/web { Pair }
-import ./helpers { add_characters, choose_for_novel, on_stage, tension, tie, turn_to }
+import ./helpers {
+  add_characters, choose_for_novel, damage_cinder, go_on_with_brine, offered, on_stage, tension,
+  tie, titles, turn_to, write_brine_and_cinder,
+}
 
 with test_tabs
 
@@ -29,6 +32,28 @@ test "a novel that's saved to a file opens in another browser, beside what's the
   expect home.count(css("[role=menuitemradio]")) == 2
 }
 
+test "a downloaded text adds its sound novels beside the others, and says how many weren't" {
+  set_time_limit(2m)
+  tab = open_tab("/")
+  write_brine_and_cinder(tab)
+  damage_cinder(tab)
+  go_on_with_brine(tab)
+  download = offered(tab)[0]
+  is_mended = each(false, true)
+  if is_mended {
+    open_file(tab, download.replace("[1,7]", `[1,"Dov"]`))
+    expect tab.is_visible("Added 3 novels.") and on_stage(tab) == ["Cleo", "Dov"]
+    expect titles(tab) == ["Brine", "The Salt Ledger", "Brine", "Cinder"]
+  } else {
+    open_file(tab, download)
+    expect tab.is_visible("Added 2 novels. 1 novel couldn’t be read.")
+    expect titles(tab) == ["Brine", "The Salt Ledger", "Brine"] and on_stage(tab) == ["Ada", "Bram"]
+  }
+
+  choose_for_novel(tab, css("[role=menuitemradio]:first-of-type"))
+  expect on_stage(tab) == ["Ada", "Bram", "Pike"] and offered(tab) == [download]
+}
+
 test "a file that isn't a whole novel is refused" {
   set_time_limit(120s)
   tab = open_tab("/")
@@ -37,6 +62,9 @@ test "a file that isn't a whole novel is refused" {
     each(
       "Dear diary",
       `{}`,
+      "oops",
+      `{"novels":[[0,7]],"next_number":1}`,
+      `{"novels":[[0,{"title":"Cut short","story":{}}],[1,{"ti`,
       `{"title":"No chapters","story":{"chapters":[]}}`,
       `{"title":"No name","story":{"chapters":[{"stage":[[0,true]]}]}}`,
       `{"title":"Own enemy","story":{"chapters":[{"ties":[[{"low":0,"high":0},"enemies"]]}]}}`,
