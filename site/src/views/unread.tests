@@ -86,3 +86,13 @@ test "with no room for a copy, the text is still offered, and isn't saved over u
   tab.reload()
   expect on_stage(tab) == ["Eve", "Pike", "Quill"] and offered(tab) == [damaged_shelf()]
 }
+
+test "a novel whose chapters are under a damaged label isn't emptied without a word" {
+  damaged = shelf_of(["[0,{as_saved(book("Brine"))}]"], "1").replace("chapters", "chaptXrs")
+  tab = open_with([("novels", damaged)])
+  add_characters(tab, ["Pike"])
+  expect offered(tab) == [damaged] and titles(tab) == ["Brine"]
+  expect notices(tab) == [
+    "Part of the saved text couldn’t be read from this browser’s storage, though every novel in it opens.",
+  ]
+}
