@@ -1,4 +1,7 @@
+import json
 import test_tabs { BrowserTab, css, open_tab }
+import ../rules/library { Library }
+import ../rules/sample
 import ../rules/sketches { as_saved, book, shelf_of }
 import ./helpers {
   add_characters, click_in_notice, damage_cinder, go_on_with_brine, notices, offered, on_stage,
@@ -95,4 +98,13 @@ test "a novel whose chapters are under a damaged label isn't emptied without a w
   expect notices(tab) == [
     "Part of the saved text couldn’t be read from this browser’s storage, though every novel in it opens.",
   ]
+}
+
+test "whichever label in the saved text is damaged, that text is offered" {
+  set_time_limit(2m)
+  whole = json.encode(Library(sample.salt_ledger()))
+  labels = Set.of(whole.split_text(`":`).list().filter_map(piece => piece.cut_last('"').1))
+  expect labels.size == 15
+  damaged = whole.replace("\"{each(labels.keys())}\":", `"?":`)
+  expect offered(open_with([("novels", damaged)])) == [damaged]
 }
