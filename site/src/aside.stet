@@ -1,8 +1,13 @@
 // Copies of the saved texts that couldn't be read. Each has a key of its own, so more damage
 // can't reach it. They're the keys that the shelf's slot uses before it saves over such a text.
 import storage
+import ./rules/salvage
 
 const prefix = "novels.unread"
+
+// Here the last release put a text whose unknown fields it had skipped. One that has only been
+// mended goes here too, and that isn't offered.
+const replaced = "novels.replaced"
 
 pub var texts = read_all()
 
@@ -11,7 +16,13 @@ live other_tabs = storage.watch(prefix, on.outside_change: read_again())
 fn read_again() { @texts = read_all() }
 
 fn keys() -> List<Text> {
-  Storage.keys(:unsent).filter(key => key.starts_with(prefix)).sorted_by(key => key.size)
+  var found =
+    Storage.keys(:unsent).filter(key => key.starts_with(prefix)).sorted_by(key => key.size)
+  if Storage.get(:unsent, replaced) is some(text) and salvage.read_whole(text) is none {
+    found.push(replaced)
+  }
+
+  found
 }
 
 fn read_all() -> Set<Text> { Set.of(keys().filter_map(key => Storage.get(:unsent, key))) }

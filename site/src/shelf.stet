@@ -18,6 +18,7 @@ Bookmark is Json
 live store = storage.slot(
   key,
   Library(sample.salt_ledger()),
+  from_text: salvage.read_whole,
   area: :unsent,
   on.outside_change: drop_stale_history(),
 )

@@ -13,6 +13,11 @@ pub data Salvage { entries: List<Entry> = [], next_number: Size? = none }
 data Outline { novels: List<RawJson>, next_number: RawJson? }
 Outline is Json
 
+// A field that this release doesn't know counts as unread, since saving again would lose it.
+pub fn read_whole(text: Str) -> Library? {
+  json.decode_strict<Library>(text) catch _ { return none }
+}
+
 pub fn Salvage.of(text: Str) -> Salvage {
   // What's read of a novel depends on its own part of the text alone.
   claim if json.try_decode<Outline>(text) is some(parts) {

@@ -67,3 +67,9 @@ test "a novel from the first release is mended, even beside a damaged one" {
   found = Salvage.of(shelf_of([twins, "[1,7]"], "2"))
   expect found.sound().flat_map(it => it.novel.story.names.values()) == ["Ada", "ada?"]
 }
+
+test "what the page saves is read whole" (title: Text) {
+  var shelf = Library(sample.salt_ledger())
+  _ = shelf.add(book(title))
+  expect read_whole(json.encode(shelf)) == shelf
+}

@@ -6,8 +6,8 @@ import ../rules/library { Library }
 import ../rules/novel { Novel }
 import ../rules/web { Pair }
 import ./helpers {
-  add_characters, choose_for_novel, damage_cinder, go_on_with_brine, offered, on_stage, tension,
-  tie, titles, turn_to, write_brine_and_cinder,
+  add_characters, choose_for_novel, damage_cinder, go_on_with_brine, notices, offered, on_stage,
+  tension, tie, titles, turn_to, write_brine_and_cinder,
 }
 
 with test_tabs
@@ -109,7 +109,7 @@ test "a damaged novel that the first release let in is mended, and the shelf isn
   )
   add_characters(tab, ["Dov"])
   tab.reload()
-  expect on_stage(tab) == ["Ada", "ada?", "?", "Dov"]
+  expect on_stage(tab) == ["Ada", "ada?", "?", "Dov"] and notices(tab) == []
   expect tab.count(css(".tie")) == 1 and tab.count(tie("Ada and ada?: allies")) == 1
   choose_for_novel(tab, "Sound")
   expect on_stage(tab) == ["Eve"]

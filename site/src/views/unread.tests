@@ -108,3 +108,11 @@ test "whichever label in the saved text is damaged, that text is offered" {
   damaged = whole.replace("\"{each(labels.keys())}\":", `"?":`)
   expect offered(open_with([("novels", damaged)])) == [damaged]
 }
+
+test "a text that the last release read only in part is offered too, and can be discarded" {
+  damaged = json.encode(Library(book("Brine"))).replace("chapters", "chaptXrs")
+  tab = open_with([("novels.replaced", damaged)])
+  expect offered(tab) == [damaged]
+  answer_to_discard(tab, "Discard")
+  expect notices(tab) == [] and tab.stored_keys(:unsent) == []
+}
