@@ -1,5 +1,5 @@
-import test_tabs { css, open_tab, role }
-import ./helpers { add_characters, on_stage, portrait, tension, tie, turn_to }
+import test_tabs { BrowserTab, css, open_tab, role }
+import ./helpers { add_characters, on_stage, portrait, start_novel, tension, tie, turn_to }
 
 with test_tabs
 
@@ -85,4 +85,31 @@ test "Enter leaves the cursor in the name, and an undo replaces one that was ref
   expect tab.count(css("#sheet [role=alert]")) == 1
   tab.click("Undo")
   expect tab.value("Name") == "Corin" and tab.count(css("#sheet [role=alert]")) == 0
+}
+
+fn stage_notes(tab: BrowserTab) -> List<Text> {
+  (kinds, links) = (tab.texts(css(".note strong")), tab.texts(css(".note .link")))
+  List.filled_by(kinds.size, place => "{kinds[place]} {links[place]}")
+}
+
+// Pike is added in chapter 8 of ten, and then brought in from 2. His sheet is left open in 5.
+fn bring_pike_in_early() -> BrowserTab {
+  tab = open_tab("/")
+  start_novel(tab, "Thaw", 10)
+  turn_to(tab, 8)
+  add_characters(tab, ["Pike"])
+  tab.click(portrait("Pike"))
+  turn_to(tab, 2)
+  tab.click("Bring in from chapter 2")
+  turn_to(tab, 5)
+  tab
+}
+
+test "a sheet warns of a later entrance, even one that changes nothing at present" {
+  tab = bring_pike_in_early()
+  expect stage_notes(tab) == ["Enters in chapter 2", "Enters in chapter 8"]
+  expect tab.is_visible("A change here holds from chapter 5 until the next note, in chapter 8.")
+  tab.click("Write out from chapter 5")
+  expect tab.is_visible("On stage in chapters 2–4, 8–10.")
+  expect stage_notes(tab) == ["Enters in chapter 2", "Exits in chapter 5", "Enters in chapter 8"]
 }
