@@ -1,4 +1,6 @@
+import json
 import test_tabs { BrowserTab, css, open_tab, role }
+import ../rules/chapter { Chapter }
 import ./helpers { add_characters, on_stage, portrait, start_novel, tension, tie, turn_to }
 
 with test_tabs
@@ -112,4 +114,44 @@ test "a sheet warns of a later entrance, even one that changes nothing at presen
   tab.click("Write out from chapter 5")
   expect tab.is_visible("On stage in chapters 2–4, 8–10.")
   expect stage_notes(tab) == ["Enters in chapter 2", "Exits in chapter 5", "Enters in chapter 8"]
+}
+
+// One novel has a character for each way to note three chapters, whose name spells that out.
+const marks: List<Text> = ["+", "-", "."]
+
+fn every_course() -> List<Text> {
+  marks.flat_map(one => marks.flat_map(two => marks.map(three => one + two + three)))
+}
+
+fn shelf_with_every_course() -> Text {
+  courses = every_course()
+  ids = List.filled_by(courses.size, id => Int(id))
+  chapters = [0, 1, 2].map(at => Chapter {
+    stage: Map.of(ids.filter(id => courses[id][at] != '.'), id => (id, courses[id][at] == '+')),
+  })
+
+  json.fill(
+    `{"novels":[[0,{"title":"All","story":{"names":?,"chapters":?,"next_id":27}}]],"next_number":1}`,
+    Map.of(ids, id => (id, courses[id])),
+    chapters,
+  )
+}
+
+test "whatever is noted of someone, their sheet lists it all, and says where a change would stop" {
+  set_time_limit(4m)
+  (tab, open) = (open_tab("/"), each(1, 2, 3))
+  tab.store(:unsent, "novels", shelf_with_every_course())
+  turn_to(tab, open)
+  tab.click("Cast")
+  for course in every_course() {
+    tab.click("Open {course}")
+    noted = [1, 2, 3].filter(at => course[at - 1] != '.')
+    expect stage_notes(tab)
+      == noted.map(at => "{if course[at - 1] == '+' { "Enters" } else { "Exits" }} in chapter {at}")
+    stop = noted.first_where(at => at > open).map(at => "until the next note, in chapter {at}")
+    expect tab.texts(css("#reach"))
+      == ["A change here holds from chapter {open} {stop else "to the end"}."]
+    expect tab.count("Remove this note") == noted.count(at => at == open)
+    tab.click("Back")
+  }
 }
