@@ -41,6 +41,8 @@ pub fn set_on_stage(id: Id, is_present: Bool) {
   change(it => it.story.set_on_stage(desk.at, id, is_present))
 }
 
+pub fn remove_stage_note(id: Id) { change(it => it.story.remove_stage_note(desk.at, id)) }
+
 pub fn delete(id: Id) {
   change(it => if it.story.delete(desk.at, id) { it.spots.swap_remove(id) })
 }

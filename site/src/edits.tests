@@ -8,6 +8,7 @@ type Edit =
   | end_tie
   | add
   | write_out
+  | remove_entrance
   | retitle
   | insert_before
   | insert_after
@@ -20,6 +21,7 @@ fn make(tab: BrowserTab, change: Edit) {
     :end_tie => on_sheet(tab, "Mara and Tobias: No tie")
     :add => add_characters(tab, ["Pike"])
     :write_out => on_sheet(tab, "Write out from chapter 4")
+    :remove_entrance => on_sheet(tab, "Remove this note", name: "Pike")
     :retitle => {
       tab.type("Chapter title", "Embers")
       tab.press("enter")
@@ -34,8 +36,8 @@ fn make(tab: BrowserTab, change: Edit) {
   }
 }
 
-fn on_sheet(tab: BrowserTab, button: Str) {
-  tab.click(portrait("Mara"))
+fn on_sheet(tab: BrowserTab, button: Str, name: Str = "Mara") {
+  tab.click(portrait(name))
   tab.click(button)
   tab.click("Back")
 }
@@ -54,6 +56,7 @@ test "each kind of change shows where it's made, and the chapters before it read
   set_time_limit(4m)
   tab = open_tab("/")
   change = each(Edit.all)
+  if change == :remove_entrance { make(tab, :add) }
   before = [1, 2, 3, 4, 5].map(chapter => as_read(tab, chapter))
   turn_to(tab, 4)
   make(tab, change)

@@ -130,6 +130,16 @@ pub fn Story.set_on_stage(edit self, at: Size, id: Id, is_present: Bool) {
   }
 }
 
+pub fn Story.remove_stage_note(edit self, at: Size, id: Id) {
+  require at < @chapters.size
+  claim keeps_the_past(old self, self, at)
+  claim keeps_other_chapters(old self, self, at) and keeps_the_cast(old self, self)
+  claim not @chapters[at].stage.has(id)
+  claim @chapters[at].is_same_but_for_entrance((old @chapters)[at], id)
+
+  @chapters[at].stage.swap_remove(id)
+}
+
 // Adds a character, who enters in this chapter.
 pub fn Story.introduce(edit self, at: Size, name: Str) -> Id {
   require at < @chapters.size
@@ -294,6 +304,29 @@ pub fn Story.notes_on(self, pair: Pair) -> List<(Size, Stance)> {
   }
 
   notes
+}
+
+// Each entrance and exit that's noted for someone, in order, whether or not it changes anything.
+pub fn Story.stage_notes_on(self, id: Id) -> List<(Size, Bool)> {
+  claim every note in result { @chapters.get(note.0)?.stage.get(id) == note.1 }
+  claim every at, chapter in @chapters {
+    if chapter.stage.get(id) is some(enters) { result.has((at, enters)) }
+  }
+
+  claim every place in 1..result.size { result[place - 1].0 < result[place].0 }
+
+  var notes = List<(Size, Bool)>()
+  for at, chapter in @chapters {
+    if chapter.stage.get(id) is some(enters) { notes.push((at, enters)) }
+  }
+
+  notes
+}
+
+pub fn Story.next_stage_note(self, at: Size, id: Id) -> Size? {
+  require at < @chapters.size
+
+  at + 1 + try @chapters[at + 1..].find_where(chapter => chapter.stage.has(id))
 }
 
 pub fn Story.first_entrance(self, id: Id) -> Size? {

@@ -97,7 +97,15 @@ test "the last number is given out, and then a new character is refused" {
 }
 
 type Few = Size where it <= 3
-type Step = tie(Few, Few, Stance) | move(Few, Bool) | introduce | delete(Few) | insert | remove
+
+type Step =
+  | tie(Few, Few, Stance)
+  | move(Few, Bool)
+  | unnote(Few)
+  | introduce
+  | delete(Few)
+  | insert
+  | remove
 
 fn take_step(edit story: Story, at: Size, step: Step) {
   match step {
@@ -107,6 +115,7 @@ fn take_step(edit story: Story, at: Size, step: Step) {
       story.set_tie(at, Pair.of(one, other), stance)
     }
     :move(id, is_present) => if story.names.has(id) { story.set_on_stage(at, id, is_present) }
+    :unnote(id) => story.remove_stage_note(at, id)
     :introduce => _ = story.introduce(at, "Extra {story.next_id}")
     :delete(id) => story.delete(at, id)
     :insert => story.insert_chapter(at)

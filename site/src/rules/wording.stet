@@ -36,6 +36,13 @@ pub fn chapters(stretches: [Stretch]) -> Text {
   }
 }
 
+// Says which chapters a choice that's made in chapter `at` would cover.
+pub fn reach(at: Size, next_note: Size?) -> Text {
+  start = "A change here holds from chapter {at + 1}"
+  next = next_note else return "{start} to the end."
+  "{start} until the next note, in chapter {next + 1}."
+}
+
 pub fn headline(web: Web, verdict: Verdict) -> Str {
   match verdict {
     :at_peace if web.ties.is_empty() => "No ties yet"

@@ -6,6 +6,7 @@ import ../edits
 import ../rules/reading
 import ../rules/web { Id, Pair }
 import ../rules/wording
+import ./note { Note }
 import ./saved_field { SavedField }
 import ./spotlit { Spotlit }
 import ./stance_picker { StancePicker }
@@ -31,8 +32,12 @@ pub view PersonSheet(id: Id) {
         <Icon name={icons.log_in}/>"Bring in from chapter {desk.at + 1}"
       </button>
     }
-    <Deletion id={id}/>
+    <p class="muted" id="reach">
+      {wording.reach(desk.at, desk.story.next_stage_note(desk.at, id))}
+    </p>
   </section>
+  <StageNotes id={id}/>
+  <section aria-label="Deletion"><Deletion id={id}/></section>
 }
 
 view NameField(id: Id) {
@@ -74,6 +79,20 @@ view Relations(id: Id) {
         </button>
         <StancePicker pair={pair}/>
       </Spotlit>
+    }
+  </section>
+}
+
+view StageNotes(id: Id) {
+  live notes = desk.story.stage_notes_on(id)
+
+  <section aria-label="Entrances and exits">
+    <h2 class="eyebrow">"Entrances and exits"</h2>
+    if @notes.is_empty() { <p class="muted">"No entrance or exit is noted."</p> }
+    for (at, enters) in @notes key at {
+      <Note at={at} link="in chapter {at + 1}" on.remove={edits.remove_stage_note(id)}>
+        if enters { "Enters" } else { "Exits" }
+      </Note>
     }
   </section>
 }

@@ -155,3 +155,38 @@ test "whatever is noted of someone, their sheet lists it all, and says where a c
     tab.click("Back")
   }
 }
+
+test "a note turns to its chapter, and is removed there as one step of Undo" {
+  tab = bring_pike_in_early()
+  tab.click("Write out from chapter 5")
+  tab.click("in chapter 8")
+  expect tab.texts(css("#chapter-number")) == ["Chapter 8 of 10"]
+  tab.click("Remove this note")
+  expect tab.is_visible("On stage in chapters 2–4.")
+  expect stage_notes(tab) == ["Enters in chapter 2", "Exits in chapter 5"]
+  tab.press("ctrl+z")
+  expect tab.is_visible("On stage in chapters 2–4, 8–10.")
+}
+
+test "once a needless entrance is removed, an exit holds to the end" {
+  tab = bring_pike_in_early()
+  tab.click("in chapter 8")
+  tab.click("Remove this note")
+  expect tab.is_visible("On stage in chapters 2–10.")
+  turn_to(tab, 5)
+  expect tab.is_visible("A change here holds from chapter 5 to the end.")
+  tab.click("Write out from chapter 5")
+  expect tab.is_visible("On stage in chapters 2–4.")
+}
+
+test "someone whose only entrance is removed stays in the novel, with their ties" {
+  tab = open_tab("/")
+  tab.click(portrait("Wren"))
+  tab.click("in chapter 3")
+  tab.click("Remove this note")
+  expect tab.is_visible("On stage in no chapter.")
+    and tab.is_visible("No entrance or exit is noted.")
+  expect tension(tab) == ["2", "3", "5", "2", "3", "5"]
+  tab.click("Bring in from chapter 3")
+  expect tension(tab) == ["2", "3", "6", "2", "3", "5"]
+}

@@ -7,6 +7,4 @@ h2 { font-size: 1.3rem }
 .course span { flex: 1; height: 0.7rem; border-radius: 2px; background: var(--tone, var(--border)) }
 .course .open { height: 1.5rem }
 
-.note { display: flex; align-items: center; gap: 0.5rem; min-height: 1.9rem }
-.note strong { min-width: 4.2rem; color: var(--tone, var(--muted-foreground)) }
-.end { margin-left: auto }
+.noted { color: var(--tone, var(--muted-foreground)) }
