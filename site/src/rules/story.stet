@@ -116,11 +116,29 @@ pub fn Story.set_tie(edit self, at: Size, pair: Pair, stance: Stance) {
   }
 }
 
+// A change to someone's presence reaches just as far as their sheet says: up to their next note.
+spec fn holds_until_next_note(
+  before: Story,
+  after: Story,
+  at: Size,
+  id: Id,
+  is_present: Bool,
+) -> Bool {
+  at < before.chapters.size
+    and after.chapters.size == before.chapters.size
+    and every later in at..before.chapters.size {
+      is_reached = later < (before.next_stage_note(at, id) else before.chapters.size)
+      is_on_stage(after.chapters[..later + 1], id)
+        == if is_reached { is_present } else { is_on_stage(before.chapters[..later + 1], id) }
+    }
+}
+
 pub fn Story.set_on_stage(edit self, at: Size, id: Id, is_present: Bool) {
   require at < @chapters.size and @names.has(id)
   claim keeps_the_past(old self, self, at)
   claim keeps_other_chapters(old self, self, at) and keeps_the_cast(old self, self)
   claim is_on_stage(@chapters[..at + 1], id) == is_present
+  claim holds_until_next_note(old self, self, at, id, is_present)
   claim @chapters[at].is_same_but_for_entrance((old @chapters)[at], id)
 
   if people_after(@chapters[..at]).has(id) == is_present {
@@ -128,6 +146,8 @@ pub fn Story.set_on_stage(edit self, at: Size, id: Id, is_present: Bool) {
   } else {
     @chapters[at].stage[id] = is_present
   }
+
+  proof presence_carries_on(old self, self, at, id)
 }
 
 pub fn Story.remove_stage_note(edit self, at: Size, id: Id) {
@@ -136,8 +156,16 @@ pub fn Story.remove_stage_note(edit self, at: Size, id: Id) {
   claim keeps_other_chapters(old self, self, at) and keeps_the_cast(old self, self)
   claim not @chapters[at].stage.has(id)
   claim @chapters[at].is_same_but_for_entrance((old @chapters)[at], id)
+  claim holds_until_next_note(
+    old self,
+    self,
+    at,
+    id,
+    at > 0 and (old self).web_at(at - 1).people.has(id),
+  )
 
   @chapters[at].stage.swap_remove(id)
+  proof presence_carries_on(old self, self, at, id)
 }
 
 // Adds a character, who enters in this chapter.
@@ -325,6 +353,10 @@ pub fn Story.stage_notes_on(self, id: Id) -> List<(Size, Bool)> {
 
 pub fn Story.next_stage_note(self, at: Size, id: Id) -> Size? {
   require at < @chapters.size
+  claim if result is some(next) { at < next < @chapters.size and @chapters[next].stage.has(id) }
+  claim every between in at + 1..(result else @chapters.size) {
+    not @chapters[between].stage.has(id)
+  }
 
   at + 1 + try @chapters[at + 1..].find_where(chapter => chapter.stage.has(id))
 }
