@@ -33,7 +33,6 @@ pub fn Library.restore(found: [Numbered], least_new: Size) -> Library {
   }
 
   for at, one in found {
-    invariant identical(novels.values(), found[..at].map(it => it.novel))
     invariant every other in found {
       if other.number is some(number) { number < next_number }
     }

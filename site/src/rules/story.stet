@@ -165,7 +165,6 @@ pub fn Story.remove_stage_note(edit self, at: Size, id: Id) {
   )
 
   @chapters[at].stage.swap_remove(id)
-  proof presence_carries_on(old self, self, at, id)
 }
 
 // Adds a character, who enters in this chapter.

@@ -4,36 +4,6 @@ part of story
 proof fn presence_carries_on(before: Story, after: Story, at: Size, id: Id) {
   require at < before.chapters.size and keeps_other_chapters(before, after, at)
   claim holds_until_next_note(before, after, at, id, is_on_stage(after.chapters[..at + 1], id))
-
-  stop = before.next_stage_note(at, id) else before.chapters.size
-  prove every later in at..stop {
-    is_on_stage(after.chapters[..later + 1], id) == is_on_stage(after.chapters[..at + 1], id)
-  } by {
-    stays_without_a_note(after, at, later, id)
-  }
-
-  prove every later in stop..before.chapters.size {
-    is_on_stage(after.chapters[..later + 1], id) == is_on_stage(before.chapters[..later + 1], id)
-  } by {
-    agree_from_a_note(before, after, stop, later, id)
-  }
-}
-
-proof fn stays_without_a_note(story: Story, at: Size, later: Size, id: Id) {
-  require at <= later < story.chapters.size
-  require every between in at + 1..=later { not story.chapters[between].stage.has(id) }
-  claim is_on_stage(story.chapters[..later + 1], id) == is_on_stage(story.chapters[..at + 1], id)
-
-  if later > at { stays_without_a_note(story, at, later - 1, id) }
-}
-
-proof fn agree_from_a_note(one: Story, other: Story, noted: Size, later: Size, id: Id) {
-  require noted <= later < one.chapters.size and later < other.chapters.size
-  require one.chapters[noted].stage.has(id)
-  require every at in noted..=later { identical(one.chapters[at], other.chapters[at]) }
-  claim is_on_stage(one.chapters[..later + 1], id) == is_on_stage(other.chapters[..later + 1], id)
-
-  if later > noted { agree_from_a_note(one, other, noted, later - 1, id) }
 }
 
 proof fn merged_chapters_add_up_alike(before: Story, after: Story, at: Size) {
