@@ -207,3 +207,14 @@ test "in any tab, just the damaged texts that haven't been discarded are offered
     for either in tabs { expect offered(either).sorted() == owed.sorted() }
   }
 }
+
+test "a damaged shelf opens where the writer left off, if that novel is sound" {
+  tab = open_tab("/")
+  start_novel(tab, "Brine", 20)
+  turn_to(tab, 15)
+  tab.store(:unsent, "novels", saved_text(tab).replace(`"Mara"`, "7"), is_heard: false)
+  for _ in 0..2 {
+    tab.reload()
+    expect titles(tab) == ["Brine"] and tab.texts(css("#chapter-number")) == ["Chapter 15 of 20"]
+  }
+}
