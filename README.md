@@ -9,16 +9,6 @@ It's written in Stet, and runs in the browser with no server. Stet's pages are e
     stet prove          # proves the claims
     stet release        # writes the site to site/dist
 
-## Questions for the owner
-
-The brief doesn't settle these, so each is left as it was built.
-
-- **Should a shelf that can't be read be recoverable from the page?** That can follow a rollback to an earlier release, or damage to any one novel in the browser's storage. The page says so and shows the sample. At the next change the notice goes, and the old text is kept under the key "novels.unread", where only a developer can reach it. It could instead open the novels that are sound, and offer the rest as a download.
-- **Should moving an entrance earlier drop the later one?** If Pike enters in chapter 8, is then brought in from 2 and written out from 5, Pike comes back in 8, since no change loses a later note. Dropping it would suit a death in chapter 5, but lose a planned return.
-- **Is a new name a change that affects earlier chapters?** It shows in all of them, as a new place on the board does. Names could instead hold from a chapter on, but then a typo could be mended only where the character enters.
-- **Should two tabs be safe against saving in the same few milliseconds?** One of the changes can be lost. Saving each novel as its own record would narrow that to two tabs on one novel, and needs the saved shelves moved.
-- **Should there be a limit on size?** There's none. Past about 25 characters on stage, names on the board start to overlap. A hand-made file of 10,000 chapters takes about three seconds to open, each time, and the work grows with the square of its length.
-
 ## Using it
 
 It opens on a sample. **New novel** starts your own, and **?** explains the terms and lists the keys.
@@ -30,6 +20,8 @@ It opens on a sample. **New novel** starts your own, and **?** explains the term
 
 Novels are saved in the browser as you go, and a title or a name once you press Enter or leave its field or the page. The menu on the title switches between them, saves one to a file, opens such a file, and downloads every chapter's findings as notes for the group. Undo lasts until you reload or switch novels, or another tab changes the open one.
 
+If some of what's saved can't be read, the sound novels open, and a notice offers the whole saved text as a download. **Open a file…** takes that download too, as it is or after you've mended it by hand.
+
 ## The rules
 
 From the brief:
@@ -38,11 +30,19 @@ From the brief:
 - Camps are declared only if every alliance lies within one and every feud runs between them.
 - A change never affects earlier chapters.
 
+From the owner:
+
+- Damage to one novel never costs a sound one that can be told apart from it.
+- What couldn't be read stays within reach, unchanged, until the writer has said yes to discarding it.
+- Removing an entrance or an exit never affects earlier chapters, and loses no other note.
+
 Where the brief is silent, these were decided:
 
 - **A tie** is mutual, and holds from the chapter where it's noted until the next note about the same two people. A triangle needs all three of its ties.
 - **Characters** enter and leave by chapter too, and their ties sleep while they're off stage. A tie that sleeps or wakes is listed among the chapter's turns, but isn't said to end or begin. Someone can be deleted altogether only from the chapter where they first enter, or an earlier one.
-- **Names and places on the board** aren't events in the story, so they're the same in every chapter.
+- **A later entrance stays** when someone is brought in earlier, since no change loses a later note. So if Pike enters in chapter 8, is brought in from 2 and is written out from 5, he comes back in 8. His sheet lists every entrance and exit, even one that changes nothing at present, and says how far a change would reach.
+- **Removing an entrance or an exit** is done in its own chapter. The character is then on or off stage as in the chapter before (off, in chapter 1), until their next note. Someone with no entrance left stays in the cast.
+- **Names and places on the board** aren't events in the story, so they're the same in every chapter. A new name or place shows in the earlier ones too.
 - **A name** can't be blank or someone else's, whatever its case. A file is refused if it breaks that, or has a note about a character who hasn't been created. If the first release let such a file in, the novel is mended: a blank or repeated name gains a question mark, and those notes are dropped. A name that's typed is also refused if it would only look blank or taken, through its spacing or invisible characters.
 - **Removing a chapter** hands its notes to the next one. The last chapter's go with it.
 - **Tension** is the number of uneasy triangles. **Slack** is three or more chapters in a row that have ties, in which none turns and the cast isn't tangled.
@@ -52,9 +52,23 @@ Where the brief is silent, these were decided:
 - **A faction** is held together by alliances, and has no feud inside. Where there's a choice, the alliances that agree most about other people go first.
 - **The linchpin** is a tie whose reversal would untangle the cast, if there is one. Next counts how many people would change sides or have a triangle turn over, and then how far the tension would move. Among equals it's the best-connected pair, and the page says how many others would do as much.
 
+When the saved text is damaged:
+
+- **Every sound novel opens,** and the notice counts the rest. The sample stands in only if none is sound. Nothing is repaired, but for the mending of the first release's novels. A tab that was already open goes on with its own copy of a damaged novel, and saves that at its next change.
+- **Each damaged text has its own notice** and download, in every tab, until it's discarded. That includes any that an earlier release set aside. The same text is offered only once, and discarding it touches no novel on the shelf.
+- **Damage that leaves every novel readable** gets a notice too, with no count. That's damage to the shelf's numbering, or a field that this release doesn't know. The novel opens without that field, so with a spoiled label it may lack its chapters or ties, which are still in the download.
+- **Opening such a download** adds its sound novels beside the others, turns to the last, and says how many couldn't be read. It's refused if none is sound.
+
+## Limits
+
+- **A saved text that isn't whole JSON can't be told apart into novels,** as when it's cut short or has lost a quotation mark. Nor can one with no list of novels. All of it counts as unread, and the notice gives no count.
+- **A damaged text takes up room** in the browser's 5 MB or so until it's discarded. If there's no room for a copy, it stays where it is and is still offered, but changes can't be saved until there's room or it's discarded.
+- **Two tabs that save within a few milliseconds** may lose one of the changes.
+- **There's no limit on size.** Past about 25 characters on stage, names on the board start to overlap. A hand-made file of 10,000 chapters takes about three seconds to open, each time, and the work grows with the square of its length.
+
 ## What's proved
 
-These hold for every story, whenever the code returns an answer. They don't rule out a panic, except in `Story.introduce`, which adds a character. The claims are in site/src/rules, but for the last.
+These hold for every story, whenever the code returns an answer. They don't rule out a panic, except in `Story.introduce`, which adds a character. The claims are in site/src/rules, but for those on what the page does.
 
 **Triangles, camps and factions**
 
@@ -73,18 +87,26 @@ These hold for every story, whenever the code returns an answer. They don't rule
 - A chapter's web has just the people on stage there, with the latest note about each pair of them.
 - Each of a story's readings is that of its own chapter, and its turns are just the ties that differ from the chapter before. A turn is marked as only waking just when the earlier notes already had that tie. The slack stretches, and the chapters given for someone's time on stage, are just those that the rules above describe.
 - Each change to a story's ties, cast or chapters leaves the chapters before it with the same notes, web, names, triangles, camps, turns, factions, linchpin and scenes. Slack and renaming are the exceptions. Each kind of change has this claim for itself, and a new kind that has none is only checked as it runs.
-- Changing a tie, and adding, writing out, bringing in or deleting someone, loses no note about any other tie or person. Inserting or removing a chapter keeps the later notes and webs, and a removed chapter's notes go to the next, unless that has its own on the same subject.
+- Changing a tie, and adding, writing out, bringing in or deleting someone, loses no note about any other tie or person. Removing an entrance or an exit loses only that note. Inserting or removing a chapter keeps the later notes and webs, and a removed chapter's notes go to the next, unless that has its own on the same subject.
+- The entrances and exits found for someone are just those that are noted, in order. Writing them out, bringing them in or removing a note holds up to their next note, or to the end if there's none, and from that note on they're on stage as they were.
 
 **Names and novels**
 
 - No story has a blank name, two people of one name, or a note about someone who is yet to be created. So a new character starts with no ties. Adding one is refused only for a name that looks blank or taken, or when the numbers have run out. Which names look alike is only tested.
 - A story from the first release is mended to meet those rules. It loses only the notes about people yet to be created, and if its names were all sound it keeps them.
 - Adding, changing or deleting a novel leaves the others on the shelf as they were.
-- The page deletes a novel only after the writer has said yes. That claim is in site/src/app.stet, and rests on Stet's experimental model of a page.
+- Once a damaged text has been told apart into novels, each is read from its own part alone. Every one that's read goes on the shelf as it is, and the others are counted. Telling them apart, and that just the sound ones are read, are only tested.
+
+**What the page does**
+
+These are in site/src/app.stet and aside.stet, and rest on Stet's experimental model of a page.
+
+- It deletes a novel, or runs the code that discards an unread text, only after the writer has said yes.
+- Setting a text aside writes nothing but that text, and only under a key that was just found empty. Discarding removes only keys that hold that text. That the text does get set aside, and that no other save reaches it, are only tested.
 
 ## What's checked as it runs
 
-- An opened file, and what's read from the browser's storage, are tested against the rules on names and notes above, and refused if they break one. What the first release saved in the browser is mended first.
+- An opened file, and what's read from the browser's storage, are tested against the rules on names and notes above, and a novel that breaks one isn't opened. What the first release saved in the browser is mended first.
 - A change has to name a chapter and people that exist, and a reversal a tie that stands. It has to leave the notes and titles before the open chapter as they were. Otherwise it panics, and nothing is saved.
 
 ## What's only tested
@@ -94,6 +116,7 @@ These hold for every story, whenever the code returns an answer. They don't rule
 - That the loop behind a tangle is found, is a true one and is the shortest, on examples and on generated webs.
 - The wording, which people a prompt names, the count of a web's pieces, and the layouts. What's said of a tie is held against generated stories, and the notes against the page.
 - That mending an old story comes to an end, and that a hand-written story's findings can be worked out without a panic, on generated stories with extreme numbers.
+- Damaged storage: generated shelves with damaged novels and numbers, a text cut short at every place, storage that's full, and two tabs that take drawn turns at damage, changes, reloads and discarding.
 - Dragging, touch, keys, undo, saving, files and two tabs at once.
 
 The largest novel tested has 30 characters, 435 ties and 87 chapters.
@@ -101,7 +124,7 @@ The largest novel tested has 30 characters, 435 ties and 87 chapters.
 ## The code
 
 - site/src/rules has the rules and the wording, with no vars or views. The longer lemmas are in its proofs folder, and `past` proves that earlier findings stand.
-- site/src has the state: `shelf` (what's saved), `desk` (what's shown), `edits`, `hand` (gestures) and `commands` (keys).
+- site/src has the state: `shelf` (what's saved), `aside` (what couldn't be read), `desk` (what's shown), `edits`, `hand` (gestures) and `commands` (keys).
 - site/src/views has the markup, each file with its styles and page tests.
 
 It uses Stet's look, icons, avatar, dialog, menus, tabs, toasts, tooltips, shortcuts, uploads, data_table, undo and sortable's dragging. These parts were left:
