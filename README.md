@@ -35,6 +35,10 @@ From the owner:
 - Damage to one novel never costs a sound one that can be told apart from it.
 - What couldn't be read stays within reach, unchanged, until the writer has said yes to discarding it.
 - Removing an entrance or an exit never affects earlier chapters, and loses no other note.
+- Every twist does just what it says, and no single change to a tie would raise that chapter's tension more than the first. None is offered only when none exists.
+- No step is saved until the trial is kept, and then the writer gets exactly the story that she was shown.
+- A trial never affects chapters before its earliest step, and loses no note but those that its steps override.
+- Nobody on the board appears to stand in a camp that isn't theirs.
 
 Where the brief is silent, these were decided:
 
@@ -46,11 +50,27 @@ Where the brief is silent, these were decided:
 - **A name** can't be blank or someone else's, whatever its case. A file is refused if it breaks that, or has a note about a character who hasn't been created. If the first release let such a file in, the novel is mended: a blank or repeated name gains a question mark, and those notes are dropped. A name that's typed is also refused if it would only look blank or taken, through its spacing or invisible characters.
 - **Removing a chapter** hands its notes to the next one. The last chapter's go with it.
 - **Tension** is the number of uneasy triangles. **Slack** is three or more chapters in a row that have ties, in which none turns and the cast isn't tangled.
-- **Slack is an exception to "never affects earlier chapters",** since it describes a run of them. In the sample, keeping the linchpin's reversal in chapter 9 leaves only two quiet chapters, so chapter 7 loses its notice. The same goes for whatever else speaks of the whole book: the chart's scale, the list of the cast, and the course of a person or a tie on their sheet.
+- **Slack is an exception to "never affects earlier chapters",** since it describes a run of them. In the sample, keeping the linchpin's reversal in chapter 9 leaves only two quiet chapters, so chapter 7 loses its notice. The same goes for whatever else speaks of the whole book: the chart's scale, the list of the cast, stalled stretches, how far a twist would hold, and the course of a person or a tie on their sheet.
 - **A cast with no feud** isn't called two camps, and someone with no tie is in neither. If the web is in separate pieces, the page shows one way to line them up, and says that there are others.
 - **A tangled cast** is one with no such camps. If it has no uneasy triangle either, the page shows the shortest loop of ties that's to blame.
 - **A faction** is held together by alliances, and has no feud inside. Where there's a choice, the alliances that agree most about other people go first.
 - **The linchpin** is a tie whose reversal would untangle the cast, if there is one. Next counts how many people would change sides or have a triangle turn over, and then how far the tension would move. Among equals it's the best-connected pair, and the page says how many others would do as much.
+
+Stalled stretches, twists and trials, as the owner asked:
+
+- **Stalled** is five or more chapters in a row, each tangled and with no turn.
+- **A twist** is one change between two people on stage that would raise the open chapter's tension: a reversal or, where they have no tie, a new alliance or feud. The greatest rise goes first, then the greatest sum of the two people's ties beforehand, then the order in which they were added, and last an alliance before a feud. The notes give the best three under the first chapter of each slack or stalled stretch.
+- **A step** of a trial holds from its chapter until that pair's next note or step. It overrides their note in that chapter, and replaces their step there. Dropping one leaves the others as they are.
+- **During a trial** the whole page shows the story as tried, and a tie that's changed by hand is a step. Other changes, Undo and Redo are unavailable. Reloading, switching novels or another tab's change to the novel drops the trial. Files and notes hold the novel as written.
+
+And as was decided about them:
+
+- **Every step is a note,** on the tie's sheet and once it's kept, even one that only repeats what came before. So an earlier twist or step stops there, whatever order they were made in.
+- **Removing a tie's note during a trial** makes a step that carries on the tie as it was in the chapter before.
+- **A portrait that's moved during a trial** is saved at once, as its own step of Undo, and stays put after "Never mind".
+- **Renaming or deleting the novel** waits for the trial to end. Starting another or opening a file switches novels, and so drops it. Escape doesn't.
+- **A twist's people,** whom pointing at it picks out, are those that it names: the two, whoever is caught between, and the third in its prompt.
+- **A camp shows in its members' portraits,** by color and shape. There's no ground under them, even when they're grouped by loyalty, since a large camp's could reach an outsider there too.
 
 When the saved text is damaged:
 
