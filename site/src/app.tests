@@ -4,7 +4,7 @@ import ./rules/layout
 import ./rules/library { Library }
 import ./rules/novel { Novel }
 import ./rules/web { Pair }
-import ./views/helpers { portrait, tension, turn_to }
+import ./views/helpers { add_characters, camps_on_board, draw, portrait, tension, turn_to }
 
 with test_tabs
 
@@ -21,23 +21,36 @@ test "each chapter draws its own web, and a tie runs between its two portraits" 
   for _ in 0..3 { tab.click("Previous chapter") }
   expect tab.is_disabled("Previous chapter")
   expect tab.texts(css(".portrait .name")) == ["Mara", "Tobias", "Ines", "Lord Voss", "Corin"]
-  expect tab.count(css(".triangle")) == 0 and tab.count(css(".ground")) == 2
+  expect tab.count(css(".triangle")) == 0
+  expect camps_on_board(tab) == [["Mara", "Tobias", "Ines"], ["Lord Voss", "Corin"]]
   feud = css(`.tie[aria-label="Mara and Lord Voss: enemies"] .thread`)
   expect tab.attribute(feud, "d") == "M 34.0 14.0 L 68.0 14.0"
 }
 
-test "a triangle is shaded between its own three corners, and a camp's ground is under its own members" {
+test "a triangle is shaded between its own three corners" {
   tab = open_tab("/")
   turn_to(tab, 5)
   (mara, tobias, voss, corin) = ("34.0 14.0", "11.0 40.0", "68.0 14.0", "50.0 60.0")
   expect tab.count(css(".triangle")) == 2
   expect tab.count(css(".triangle[d='M {mara} L {tobias} L {corin} Z']")) == 1
   expect tab.count(css(".triangle[d='M {mara} L {voss} L {corin} Z']")) == 1
+}
+
+test "a camp shows in its own members' portraits and nowhere else, grouped or not" {
+  tab = open_tab("/")
   turn_to(tab, 6)
-  expect tab.count(css(".ground.first path[d='M {tobias} L {tobias}']")) == 1
-  expect tab.count(css(".ground.first path[d*='{corin}']")) == 0
-  expect tab.count(css(".ground.second path[d='M {corin} L {corin}']")) == 1
-  expect tab.count(css(".ground.second path[d*='{mara}']")) == 0
+  add_characters(tab, ["Pike"])
+  if each(false, true) { tab.click("Group by loyalty") }
+  maras: List<Text> = ["Mara", "Tobias", "Ines", "Wren"]
+  vosses: List<Text> = ["Lord Voss", "Corin", "Sable", "Abbot Hale"]
+  expect camps_on_board(tab) == [maras, vosses]
+  expect tab.count(css("#board path")) == tab.count(css(".tie path"))
+  expect tab.texts(css(".legend .first, .legend .second")) == ["Mara’s camp", "Lord Voss’s camp"]
+  label = tab.attribute(portrait("Corin"), "aria-describedby") else panic("Corin has a camp")
+  expect tab.texts(css("#{label}")) == ["Lord Voss’s camp"]
+  expect tab.attribute(portrait("Pike"), "aria-describedby") is none
+  draw(tab, "Feud", "Pike", "Mara")
+  expect camps_on_board(tab) == [maras, vosses + ["Pike"]]
 }
 
 test "selecting someone fades the ties and triangles that aren't theirs" {
@@ -91,7 +104,7 @@ test "a long novel with a large cast is read correctly, and its scenes come a ha
   tab.click("Show more (20 left)")
   expect tab.count(css(".scene")) == 16
   tab.click("Try it")
-  expect tension(tab).is_empty() and tab.count(css(".ground")) == 2
+  expect tension(tab).is_empty() and camps_on_board(tab).map(camp => camp.size) == [15, 15]
 }
 
 test "clicking and typing at random never breaks the page" {

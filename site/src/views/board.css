@@ -44,6 +44,14 @@
   box-shadow: 0 0 0 3px var(--card), 0 2px 9px 2px rgb(40 25 10 / 0.3);
 }
 
+/* A camp's color stays inside its members' portraits, so it can't spread under anyone else. The
+   shapes differ too, for those who can't tell the colors apart. */
+.first { --camp: var(--first-camp); --corner: 50% }
+.second { --camp: var(--second-camp); --corner: 22% }
+.divided .face { border-radius: var(--corner, 50%); background: var(--camp, var(--muted)); color: var(--muted-foreground) }
+:is(.first, .second).portrait .face { color: var(--card) }
+.token { flex: none; width: 0.9rem; height: 0.9rem; border-radius: var(--corner); background: var(--camp) }
+
 .portrait[aria-pressed="true"] .face { box-shadow: 0 0 0 3px var(--card), 0 0 0 6px var(--primary) }
 
 .name {
@@ -79,7 +87,7 @@ footer { display: flex; flex-wrap: wrap; align-items: center; justify-content: s
 footer label { font-size: 0.85rem }
 
 .legend { display: flex; flex-wrap: wrap; gap: 0.2rem 1.1rem; margin: 0; padding: 0; color: var(--muted-foreground); font-size: 0.8rem; list-style: none }
-.legend li { display: flex; align-items: center; gap: 0.4rem; margin: 0 }
+.legend li { display: flex; align-items: center; gap: 0.4rem; margin: 0; overflow-wrap: anywhere }
 .swatch { width: 1.5rem; border-top: 3px solid var(--allies) }
 .swatch.enemies { border-top: 3px dashed var(--enemies) }
 .wedge { width: 1rem; height: 0.9rem; background: var(--uneasy); opacity: 0.5; clip-path: polygon(50% 0, 100% 100%, 0 100%) }

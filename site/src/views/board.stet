@@ -3,6 +3,7 @@ import avatar { Avatar }
 import widgets/menus
 import ../desk
 import ../hand
+import ../rules/line_up { Group, line_up }
 import ../rules/novel { Spot }
 import ../rules/web { Id }
 import ./threads { Threads }
@@ -12,12 +13,19 @@ import ./what_if { WhatIf }
 // A larger cast than this gets smaller portraits and finer lines.
 const roomy_cast = 14
 
+live camps: List<Group> = if desk.here.verdict is :divided(_) {
+  line_up(desk.story.names, desk.here.web, desk.here.verdict).groups
+} else {
+  []
+}
+
 pub view Board() {
   if desk.imagined is some(reversal) { <WhatIf reversal={reversal}/> } else { <Hint/> }
   <div
     id="board"
     class="board"
     class.crowded={hand.spots.size > roomy_cast}
+    class.divided={not @camps.is_empty()}
     class.grouped={hand.is_grouped}
     class.gripped={hand.grip is not none}
     data-tool={hand.tool}
@@ -48,13 +56,17 @@ pub view Board() {
 
 view Portrait(id: Id, spot: Spot) {
   live times_caught = desk.here.times_caught(id)
+  live camp = @camps.find_where(group => group.members.has(id))
   live is_chosen = desk.selection == :person(id) or hand.first_end == id or hand.grip?.target == id
 
   <button
     class="plain portrait"
+    class.first={@camp == 0}
+    class.second={@camp == 1}
     class.dimmed={desk.is_dimmed([id])}
     class.held={hand.grip?.id == id}
     aria-label={desk.name(id)}
+    aria-describedby={@camp.map(place => key_to_camp(place))}
     aria-pressed={@is_chosen}
     style.left="{spot.x.round_to(1)}%"
     style.top="{spot.y.round_to(1)}%"
@@ -68,11 +80,18 @@ view Portrait(id: Id, spot: Spot) {
   </button>
 }
 
+fn key_to_camp(place: Int) -> HtmlName { "camp-{place}" }
+
 view Legend() {
   <ul class="legend" aria-label="Key">
     <li><span class="swatch allies"></span>"Allies"</li>
     <li><span class="swatch enemies"></span>"Enemies"</li>
     <li><span class="wedge"></span>"Uneasy triangle"</li>
     <li><span class="caught" aria-hidden="true">"1"</span>"Times caught between"</li>
+    for place, camp in @camps key place {
+      <li id={key_to_camp(place)} class.first={place == 0} class.second={place == 1}>
+        <span class="token"></span>{camp.heading}
+      </li>
+    }
   </ul>
 }

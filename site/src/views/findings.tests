@@ -3,7 +3,7 @@ import test_tabs { css, open_tab }
 import ../rules/library { Library }
 import ../rules/novel { Novel }
 import ../rules/web { Pair }
-import ./helpers { portrait, turn_to }
+import ./helpers { camps_on_board, portrait, turn_to }
 
 with test_tabs
 
@@ -14,7 +14,7 @@ test "a tangled chapter has factions, and no camps are declared or drawn" {
   expect tab.texts(css(".group h3")) == ["Mara’s faction", "Lord Voss’s faction"]
   expect tab.texts(css(".group p"))[0] == "Mara, Tobias, Ines and Wren"
   expect tab.is_visible("Allied across the lines: Mara and Corin.")
-  expect tab.count(css(".ground")) == 0
+  expect camps_on_board(tab) == [[], []]
 }
 
 test "someone whose every ally is with an enemy is in no faction" {

@@ -108,3 +108,8 @@ pub fn go_on_with_brine(tab: BrowserTab) {
   delete_open_novel(tab)
   tab.reload()
 }
+
+// Those whose portraits show the first camp, and the second.
+pub fn camps_on_board(tab: BrowserTab) -> List<List<Text>> {
+  ["first", "second"].map(camp => tab.texts(css(".portrait.{camp} .name")))
+}

@@ -9,11 +9,6 @@ path {
   transition: d var(--glide), stroke 0.3s, opacity 0.2s, fill-opacity 0.2s;
 }
 
-.ground { opacity: 0.14 }
-.ground path { fill: currentColor; stroke: currentColor; stroke-width: calc(var(--face) * 2.3) }
-.ground.first { color: var(--first-camp) }
-.ground.second { color: var(--second-camp) }
-
 /* Triangles deepen where they overlap, but only so far, or they would hide the ties. */
 .strain { opacity: 0.42 }
 .triangle { fill: var(--uneasy); fill-opacity: 0.42 }

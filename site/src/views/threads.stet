@@ -1,4 +1,4 @@
-// What's drawn behind the portraits: the camps' ground, the uneasy triangles and the ties.
+// What's drawn behind the portraits: the uneasy triangles and the ties.
 import ../desk
 import ../hand
 import ../rules/novel { Spots }
@@ -7,10 +7,6 @@ import ../rules/web { Bond, Id, Pair }
 // The drawing stretches with the board, and its style sheet keeps the strokes from stretching.
 pub view Threads(spots: Spots) {
   <svg viewBox="0 0 100 100" preserveAspectRatio="none" role="group" aria-label="Ties">
-    if desk.here.verdict is :divided(camps) {
-      <Ground members={camps.first} spots={spots} class="first"/>
-      <Ground members={camps.second} spots={spots} class="second"/>
-    }
     <g class="strain">
       for triangle in desk.here.uneasy key triangle {
         <path
@@ -29,22 +25,6 @@ pub view Threads(spots: Spots) {
       </g>
     }
   </svg>
-}
-
-// A camp's ground is a very wide stroke under its members and their alliances. Where three are all
-// allies, the space between them is filled too.
-view Ground(members: Set<Id>, spots: Spots, ...g) {
-  <g class="ground" ...>
-    for id in members key id {
-      allies = desk.here.web.partners(id, :allies).filter(ally => ally > id)
-      <path d={through(spots, [id, id])}/>
-      for ally in allies key ally {
-        shared =
-          allies.first_where(third => third > ally and desk.here.web.bond(ally, third) == :allies)
-        <path d="{through(spots, [id, ally, shared else ally])} Z"/>
-      }
-    }
-  </g>
 }
 
 view Tie(pair: Pair, bond: Bond, spots: Spots) {
