@@ -33,6 +33,7 @@ pub live story = if @imagined is some(reversal) {
 pub live readings = if @imagined is none { @written_readings } else { reading.read_story(@story) }
 pub live here = @readings[@at]
 pub live slack = reading.slack_stretches(@readings)
+pub live stalled = reading.stalled_stretches(@readings)
 
 // An undo or another tab may have deleted a character who was selected.
 pub live selection: Selection? = match @picked {

@@ -10,9 +10,14 @@ import ./wording { Names, listed }
 pub fn handout(of: Novel) -> Text {
   readings = reading.read_story(of.story)
   slack = reading.slack_stretches(readings)
+  stalled = reading.stalled_stretches(readings)
   var parts: List<Text> = [of.label()]
   if not slack.is_empty() {
     parts.push("The story goes slack in {wording.chapters(slack)}.")
+  }
+
+  if not stalled.is_empty() {
+    parts.push("The story is stalled in {wording.chapters(stalled)}.")
   }
 
   for at in 0..readings.size { parts.push(chapter_lines(of.story, readings, at).join("\n")) }

@@ -1,6 +1,6 @@
 // "A change never affects earlier chapters", as a writer sees it. Each change in story.stet claims
 // `keeps_the_past`, and this shows that all that's found in an earlier chapter then stays as it
-// was. Slack is the exception, since it describes a run of chapters.
+// was. Slack and stalled stretches are exceptions, since they describe a run of chapters.
 import ./factions { factions }
 import ./linchpin { linchpin }
 import ./prompts { scenes }

@@ -8,6 +8,9 @@ import ./web { Bond, Id, Pair, Ties, Web }
 // It takes this many quiet chapters in a row to be called slack.
 pub const slack_length = 3
 
+// And this many tangled ones with no turn to be called stalled.
+pub const stalled_length = 5
+
 // A tie that begins, ends or flips. One that `wakes` stood already, and only shows now because
 // both of its people are on stage.
 pub data Turn { pair: Pair, before: Bond?, after: Bond?, wakes: Bool = false }
@@ -114,7 +117,7 @@ spec fn is_whole_run(marks: [Bool], stretch: Stretch) -> Bool {
     and (stretch.last + 1 == marks.size or not marks[stretch.last + 1])
 }
 
-// Slack is the one finding that a later chapter has a say in, since it's about a run of them.
+// A later chapter has a say in what's slack or stalled, since those are about a run of them.
 pub fn slack_stretches(readings: [Reading]) -> List<Stretch> {
   claim every stretch: Stretch {
     is_quiet =
@@ -124,6 +127,16 @@ pub fn slack_stretches(readings: [Reading]) -> List<Stretch> {
 
   quiet = runs(readings.map(reading => reading.is_quiet()))
   quiet.filter(stretch => stretch.last - stretch.first + 1 >= slack_length)
+}
+
+pub fn stalled_stretches(readings: [Reading]) -> List<Stretch> {
+  claim every stretch: Stretch {
+    is_stuck = readings.map(it => it.verdict is :tangled and it.turns.size == 0)
+    result.has(stretch) == (is_whole_run(is_stuck, stretch) and stretch.last >= stretch.first + 4)
+  }
+
+  stuck = runs(readings.map(reading => reading.verdict == :tangled and reading.turns.is_empty()))
+  stuck.filter(stretch => stretch.last - stretch.first + 1 >= stalled_length)
 }
 
 pub fn appearances(readings: [Reading], id: Id) -> List<Stretch> {

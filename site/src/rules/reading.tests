@@ -1,4 +1,5 @@
 import ./sample
+import ./sketches { novel_of }
 
 fn sample_readings() -> List<Reading> { read_story(sample.salt_ledger().story) }
 
@@ -31,4 +32,21 @@ test "a triangle's age starts over after a break" {
   old_friends = Triangle { a: 0, b: 1, c: 2 }
   expect uneasy_since(readings, 3, old_friends) == 2
   expect uneasy_since(readings, 10, old_friends) == 10
+}
+
+test "five tangled chapters with no turn are stalled, with or without an uneasy triangle" {
+  sketch = each("0+1 0+2 1-2", "0+1 1+2 2+3 0-3")
+  stalled = stalled_stretches(read_story(novel_of(6, 4, sketch).story))
+  expect stalled == [Stretch { first: 1, last: 5 }]
+  expect stalled_stretches(read_story(novel_of(5, 4, sketch).story)).is_empty()
+}
+
+test "a turn splits a stalled stretch, and chapters that aren't tangled are never stalled" {
+  var story = novel_of(17, 4, "0+1 0+2 1-2").story
+  story.set_tie(6, Pair.of(0, 3), :allies)
+  story.set_on_stage(11, 3, false)
+  expect stalled_stretches(read_story(story))
+    == [Stretch { first: 1, last: 5 }, Stretch { first: 12, last: 16 }]
+  expect stalled_stretches(read_story(novel_of(9, 3, each("", "0+1", "0-1 0-2")).story)).is_empty()
+  expect stalled_stretches(sample_readings()).is_empty()
 }

@@ -1,5 +1,6 @@
 // Short ways for tests to write a web or a saved shelf.
 import json
+import ./chapter { Stance }
 import ./library { Library }
 import ./novel { Novel }
 import ./web { Bond, Pair, Ties, Web }
@@ -13,6 +14,14 @@ pub fn ties_of(sketch: Str) -> Ties {
   }
 
   ties
+}
+
+// Ada, Bram, Cleo and Dov are 0 to 3. The first `cast` of them enter in chapter 1, with these ties.
+pub fn novel_of(length: Size, cast: Size, sketch: Str) -> Novel {
+  var made = Novel.blank("Sketch", length)
+  for name in ["Ada", "Bram", "Cleo", "Dov"][..cast] { _ = made.story.introduce(0, name) }
+  for pair, bond in ties_of(sketch) { made.story.set_tie(0, pair, Stance.of(bond)) }
+  made
 }
 
 pub fn web_of(ties: Ties) -> Web {

@@ -42,4 +42,24 @@ h2 { font-size: 1.05rem }
   text-align: center;
 }
 
-.slack strong { font: italic 600 1rem var(--font-heading) }
+.slack strong, .stalled strong { font: italic 600 1rem var(--font-heading) }
+
+.plot:has(.stalled) { padding-top: 1.3rem }
+
+.stalled {
+  display: flex;
+  align-items: start;
+  justify-content: center;
+  grid-row: 1;
+  margin: -1.3rem 1px 2.3rem;
+  border: 1px solid color-mix(in srgb, var(--enemies) 45%, transparent);
+  border-bottom: 0;
+  border-radius: 0.4rem 0.4rem 0 0;
+  background: color-mix(in srgb, var(--enemies) 6%, transparent);
+  font-size: 0.78rem;
+  contain: inline-size;
+}
+
+/* The label stays in sight while a long stretch scrolls past, and a short one has only its name. */
+.stalled p { position: sticky; inset-inline: 0; display: flex; flex-wrap: wrap; align-items: baseline; justify-content: center; column-gap: 0.4rem; height: 1.3rem; padding-inline: 0.2rem; overflow: hidden; line-height: 1.3rem }
+.stalled strong { color: var(--enemies); line-height: inherit }

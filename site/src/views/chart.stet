@@ -40,6 +40,7 @@ pub view Chart() {
   <div class="scroller" id="chart-scroller">
     <div class="plot">
       for stretch in desk.slack key stretch.first { <SlackBand stretch={stretch}/> }
+      for stretch in desk.stalled key stretch.first { <StalledBand stretch={stretch}/> }
       for at, chapter in desk.readings key at { <Column at={at} chapter={chapter}/> }
     </div>
     <button
@@ -61,6 +62,17 @@ view SlackBand(stretch: Stretch) {
   >
     <strong>"Slack"</strong>
     <span>{wording.chapters([stretch])}</span>
+  </div>
+}
+
+// A stalled stretch may have bars, so its label goes above them.
+view StalledBand(stretch: Stretch) {
+  <div
+    class="stalled"
+    style.grid-column-start={stretch.first + 1}
+    style.grid-column-end={stretch.last + 2}
+  >
+    <p><strong>"Stalled"</strong><span>{wording.chapters([stretch])}</span></p>
   </div>
 }
 

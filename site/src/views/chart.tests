@@ -1,4 +1,6 @@
 import test_tabs { css, open_tab }
+import ../rules/sketches { novel_of }
+import ./helpers { downloaded_notes, open_novel, turn_to }
 
 with test_tabs
 
@@ -23,4 +25,19 @@ test "a column opens its chapter" {
   tab.click("Chapter 11: 5 uneasy triangles")
   expect tab.texts(css("#chapter-number")) == ["Chapter 11 of 12"]
   expect tab.attribute(css("#chapter-11"), "aria-current") == "true"
+}
+
+test "a stalled stretch is marked on the chart, in its findings and in the notes, and isn't slack" {
+  tab = open_novel(novel_of(6, 3, "0+1 0+2 1-2"), 1)
+  expect tab.texts(css(".stalled span")) == ["chapters 2–6"]
+  expect tab.attribute(css(".stalled"), "style") == "grid-column: 2 / 7;"
+  expect tab.count(css("#stalled-note")) == 0
+  turn_to(tab, 2)
+  expect tab.has_text(css("#stalled-note"), "Chapters 2 to 6 are stalled")
+  expect tab.count(css(".slack, #slack-note")) == 0
+  expect downloaded_notes(tab).starts_with("Sketch\n\nThe story is stalled in chapters 2–6.\n")
+  tab.click("Add or remove chapters")
+  tab.click("Remove this chapter")
+  expect tab.count(css(".stalled, #stalled-note")) == 0
+  expect not downloaded_notes(tab).contains("stalled")
 }

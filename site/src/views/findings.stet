@@ -15,6 +15,13 @@ pub view Findings() {
       </p>
     </section>
   }
+  if desk.stalled.first_where(stretch => stretch.has(desk.at)) is some(stretch) {
+    <section aria-label="Stalled">
+      <p class="alert danger" id="stalled-note">
+        "Chapters {stretch.first + 1} to {stretch.last + 1} are stalled: the cast stays tangled, and no tie turns."
+      </p>
+    </section>
+  }
   <Sides/>
   if not desk.here.web.ties.is_empty() {
     <section aria-label="Linchpin">

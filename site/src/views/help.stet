@@ -1,7 +1,7 @@
 import widgets/dialog
 import widgets/shortcuts
 import ../commands
-import ../rules/reading { slack_length }
+import ../rules/reading { slack_length, stalled_length }
 
 pub view Help(on.close) {
   <dialog.Dialog class="help" aria-label="How it works" on.close={on.close()}>
@@ -27,6 +27,9 @@ pub view Help(on.close) {
         </Term>
         <Term name="Slack">
           "At least {slack_length} chapters in a row in which nothing is tangled and no tie turns."
+        </Term>
+        <Term name="Stalled">
+          "At least {stalled_length} chapters in a row in which the cast is tangled, but no tie turns."
         </Term>
         <p class="muted">
           "Your novels stay in this browser. To take one home, open the menu on its title and save it to a file."

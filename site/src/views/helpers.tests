@@ -1,4 +1,19 @@
-import test_tabs { BrowserTab, css, wait }
+import json
+import test_tabs { BrowserTab, css, open_tab, wait }
+import ../rules/library { Library }
+import ../rules/novel { Novel }
+
+pub fn open_novel(only: Novel, chapter: Int) -> BrowserTab {
+  tab = open_tab("/")
+  tab.store(:unsent, "novels", json.encode(Library(only)))
+  turn_to(tab, chapter)
+  tab
+}
+
+pub fn downloaded_notes(tab: BrowserTab) -> Text {
+  choose_for_novel(tab, "Download the notes")
+  tab.downloads().last()?.text() else panic("nothing was downloaded")
+}
 
 // The chart's figures, for the chapters that have any tension.
 pub fn tension(tab: BrowserTab) -> List<Text> {
