@@ -333,6 +333,16 @@ pub fn Story.notes_on(self, pair: Pair) -> List<(Size, Stance)> {
   notes
 }
 
+pub fn Story.next_tie_note(self, at: Size, pair: Pair) -> Size? {
+  require at < @chapters.size
+  claim if result is some(next) { at < next < @chapters.size and @chapters[next].ties.has(pair) }
+  claim every between in at + 1..(result else @chapters.size) {
+    not @chapters[between].ties.has(pair)
+  }
+
+  at + 1 + try @chapters[at + 1..].find_where(chapter => chapter.ties.has(pair))
+}
+
 // Each entrance and exit that's noted for someone, in order, whether or not it changes anything.
 pub fn Story.stage_notes_on(self, id: Id) -> List<(Size, Bool)> {
   claim every note in result { @chapters.get(note.0)?.stage.get(id) == note.1 }

@@ -117,7 +117,7 @@ test "a damaged novel that the first release let in is mended, and the shelf isn
 
 test "the notes have each chapter's findings, with the prompts that the page shows" {
   tab = open_tab("/")
-  prompts = tab.texts(css(".prompt"))
+  prompts = tab.texts(css(".scene .prompt"))
   choose_for_novel(tab, "Download the notes")
   notes = tab.downloads()[0].text()
   expect notes.starts_with("The Salt Ledger\n\nThe story goes slack in chapters 7–9.\n")
@@ -143,7 +143,7 @@ test "in every chapter, the page and the notes give the same turns, verdict, lin
   for chapter in 1..=12 {
     turn_to(tab, chapter)
     shown = tab.texts(
-      css(".turns li, #verdict, .linchpin h3, .linchpin p:not(.muted), .scene h3, .prompt")
+      css(".turns li, #verdict, .linchpin h3, .linchpin p:not(.muted), .scene h3, .scene .prompt")
     )
     expect tab.count(css(".linchpin h3")) == 1
     expect shown.filter(line => not chapters[chapter].contains(line)) == []

@@ -6,19 +6,22 @@ import ../rules/wording
 import ./scenes { Scenes }
 import ./sides { Sides }
 import ./spotlit { Spotlit }
+import ./twists { LinkToTwists, Twists }
 
 pub view Findings() {
   if desk.slack.first_where(stretch => stretch.has(desk.at)) is some(stretch) {
     <section aria-label="Slack">
       <p class="alert warning" id="slack-note">
-        "Chapters {stretch.first + 1} to {stretch.last + 1} go slack: nobody is torn, and no tie turns. Try reversing the linchpin."
+        "Chapters {stretch.first + 1} to {stretch.last + 1} go slack: nobody is torn, and no tie turns. "
+        <LinkToTwists/>
       </p>
     </section>
   }
   if desk.stalled.first_where(stretch => stretch.has(desk.at)) is some(stretch) {
     <section aria-label="Stalled">
       <p class="alert danger" id="stalled-note">
-        "Chapters {stretch.first + 1} to {stretch.last + 1} are stalled: the cast stays tangled, and no tie turns."
+        "Chapters {stretch.first + 1} to {stretch.last + 1} are stalled: the cast stays tangled, and no tie turns. "
+        <LinkToTwists/>
       </p>
     </section>
   }
@@ -34,6 +37,7 @@ pub view Findings() {
     </section>
     <Scenes key={desk.at}/>
   }
+  <Twists/>
   <Turns/>
 }
 

@@ -122,7 +122,7 @@ test "Tab picks out all that pointing at a finding does" {
   picked_out = css(".portrait:not(.dimmed) .name")
   var reached = List<List<Text>>()
   tab.focus("Findings")
-  for _ in 0..20 {
+  for _ in 0..30 {
     tab.press("tab")
     reached.push(tab.texts(picked_out))
   }

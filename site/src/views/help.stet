@@ -31,6 +31,9 @@ pub view Help(on.close) {
         <Term name="Stalled">
           "At least {stalled_length} chapters in a row in which the cast is tangled, but no tie turns."
         </Term>
+        <Term name="Twist">
+          "One change between two people on stage that would raise this chapter’s tension: a reversal, or a new alliance or feud. The greatest rise comes first."
+        </Term>
         <p class="muted">
           "Your novels stay in this browser. To take one home, open the menu on its title and save it to a file."
         </p>

@@ -2,8 +2,3 @@
 .scene:hover, .scene:focus-within { background: color-mix(in srgb, var(--uneasy) 11%, transparent) }
 
 h3 { font: 600 0.88rem/1.35 var(--font-sans) }
-.prompt { font: 1.02rem/1.42 var(--font-heading) }
-
-footer { display: flex; align-items: center; margin-right: -0.45rem }
-footer button { flex: none }
-.age { flex: 1 }

@@ -1,9 +1,8 @@
 // A card for each uneasy triangle, with a prompt for a scene.
-import icons { Icon }
-import widgets/toasts
 import ../desk
 import ../rules/prompts { Scene }
 import ../rules/reading
+import ./prompt { Prompt }
 import ./spotlit { Spotlit }
 
 // A large cast can have hundreds of triangles, so they're dealt out a handful at a time.
@@ -34,24 +33,9 @@ view SceneCard(scene: Scene) {
 
   <Spotlit ids={scene.people} class="scene">
     <h3>{scene.heading}</h3>
-    <p class="prompt">{@prompt}</p>
-    <footer>
+    <Prompt text={@prompt} about={scene.heading} on.another={@times_passed += 1}>
       <small class="muted age">{age(scene)}</small>
-      <button
-        class="ghost small"
-        aria-label="Another prompt: {scene.heading}"
-        on.click={@times_passed += 1}
-      >
-        <Icon name={icons.shuffle}/>"Another"
-      </button>
-      <button
-        class="ghost small"
-        aria-label="Copy the prompt: {scene.heading}"
-        on.click={copy_prompt(@prompt)}
-      >
-        <Icon name={icons.clipboard}/>"Copy"
-      </button>
-    </footer>
+    </Prompt>
   </Spotlit>
 }
 
@@ -62,15 +46,5 @@ fn age(scene: Scene) -> Text {
       if since == desk.at { "New in this chapter" } else { "Simmering since chapter {since + 1}" }
     }
     :knot => "This loop has an odd number of feuds"
-  }
-}
-
-action copy_prompt(prompt: Text) {
-  skip if running
-
-  if await Clipboard.write(prompt) {
-    toasts.show("The prompt is copied.")
-  } else {
-    toasts.show("This browser wouldn’t copy it.", kind: :error)
   }
 }

@@ -9,7 +9,7 @@ import ./stance_picker { StancePicker, stance_label }
 
 pub view TieSheet(pair: Pair) {
   live notes = desk.story.notes_on(pair)
-  live next_note = @notes.first_where(((at, _)) => at > desk.at).map(((at, _)) => at)
+  live next_note = desk.story.next_tie_note(desk.at, pair)
   live away = [pair.low, pair.high].filter(id => not desk.here.web.people.has(id))
 
   // A note that only repeats what came before is the same as none, so that's how one is removed.

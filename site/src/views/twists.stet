@@ -1,0 +1,57 @@
+// A card for each change that would raise the open chapter's tension, with the best first.
+import ../desk
+import ../rules/pitch { best, no_twist, pitch }
+import ../rules/twists { Twist, twists }
+import ./prompt { Prompt }
+import ./spotlit { Spotlit }
+
+// A large cast has hundreds of twists, so those after the best come a handful at a time.
+const handful = 8
+
+// The section outlasts its cards, so the focus stays here while the chapters are turned.
+pub view Twists() {
+  <section aria-label="Twists" id="twists" tabindex="-1"><TwistCards key={desk.at}/></section>
+}
+
+view TwistCards() {
+  var shown = best
+  live found = twists(desk.here.web)
+  live hidden = @found.size - @shown
+
+  <h2 class="eyebrow" id="twists-heading">
+    "To raise the tension · {@found.size.with_noun("twist", "twists")}"
+  </h2>
+  if @found.is_empty() { <p class="muted">{no_twist}</p> }
+  for rank, twist in @found.first_items(@shown) key (twist.pair, twist.bond) {
+    <TwistCard twist={twist} rank={rank}/>
+  }
+  if @hidden > 0 {
+    <button on.click={@shown += handful}>"More twists ({@hidden} left)"</button>
+  }
+}
+
+pub view LinkToTwists() {
+  fn go() {
+    Window.focus("twists")
+    Window.scroll_to("twists")
+  }
+
+  <button class="link" on.click={go()}>"See the twists"</button>
+}
+
+view TwistCard(twist: Twist, rank: Size) {
+  var times_passed: Size = 0
+  live said = pitch(desk.story, desk.at, desk.here.web, twist)
+
+  <Spotlit ids={@said.people} class="twist" data-bond={twist.bond}>
+    <h3>{@said.change}</h3>
+    <p class="effect">{@said.effect}</p>
+    <Prompt
+      text={@said.prompt(desk.at, rank, @times_passed)}
+      about={@said.change}
+      on.another={@times_passed += 1}
+    >
+      ""
+    </Prompt>
+  </Spotlit>
+}

@@ -1,0 +1,88 @@
+import test_tabs { BrowserTab, css, open_tab }
+import ../rules/sketches { novel_of }
+import ./helpers { open_novel, turn_to }
+
+with test_tabs
+
+fn listed_twists(tab: BrowserTab) -> List<Text> { tab.texts(css(".twist h3, .twist .effect")) }
+
+fn open_chapter_7() -> BrowserTab {
+  tab = open_tab("/")
+  turn_to(tab, 7)
+  tab
+}
+
+test "the findings show the best three twists and the total, and the rest on request" {
+  tab = open_chapter_7()
+  expect tab.texts(css("#twists-heading")) == ["To raise the tension · 26 twists"]
+  expect listed_twists(tab) == [
+    "Tobias and Lord Voss become allies.",
+    "Tension 0 to 3. Tobias and Lord Voss are caught between. It would hold until the note in chapter 10.",
+    "Ines and Corin become allies.",
+    "Tension 0 to 3. Ines and Corin are caught between. It would hold to the end.",
+    "Lord Voss and Wren become allies.",
+    "Tension 0 to 3. Lord Voss and Wren are caught between. It would hold to the end.",
+  ]
+  tab.click("More twists (23 left)")
+  expect listed_twists(tab)[6..10] == [
+    "Mara and Lord Voss make peace and join forces.",
+    "Tension 0 to 2. Mara and Lord Voss are caught between. It would hold to the end.",
+    "Lord Voss and Corin turn on each other.",
+    "Tension 0 to 2. Sable is caught between. It would hold to the end.",
+  ]
+  tab.click("More twists (15 left)")
+  tab.click("More twists (7 left)")
+  expect tab.count(css(".twist")) == 26 and tab.count(css("#twists > button")) == 0
+}
+
+test "pointing at a twist picks out those whom it names" {
+  tab = open_chapter_7()
+  picked_out = css(".portrait:not(.dimmed) .name")
+  tab.hover(css(".twist h3", text: "Tobias and Lord Voss become allies."))
+  expect tab.texts(picked_out) == ["Mara", "Tobias", "Lord Voss"]
+  tab.click("More twists (23 left)")
+  tab.hover(css(".twist h3", text: "Lord Voss and Corin turn on each other."))
+  expect tab.texts(picked_out) == ["Lord Voss", "Corin", "Sable"]
+}
+
+test "a twist's prompt can be swapped for another, and it's that one which is copied" {
+  tab = open_chapter_7()
+  before = tab.texts(css(".twist .prompt"))
+  tab.click("Another prompt: Tobias and Lord Voss become allies.")
+  after = tab.texts(css(".twist .prompt"))
+  expect after[0] != before[0] and after[1..] == before[1..]
+  tab.click("Copy the prompt: Tobias and Lord Voss become allies.")
+  expect tab.copied() == after[0]
+}
+
+test "the slack notice and the stalled one both lead to the twists" {
+  tab = open_novel(novel_of(6, 4, each("0-1 0-2", "0+1 1+2 2+3 0-3")), 3)
+  tab.press_in("See the twists", "enter")
+  expect tab.is_focused(css("#twists"))
+  tab.press("right")
+  expect tab.is_focused(css("#twists")) and tab.texts(css("#chapter-number")) == ["Chapter 4 of 6"]
+}
+
+test "a stalled loop with no uneasy triangle has twists" {
+  tab = open_novel(novel_of(6, 4, "0+1 1+2 2+3 0-3"), 3)
+  expect tab.texts(css(".stalled span")) == ["chapters 2–6"]
+  tab.click("More twists (1 left)")
+  expect listed_twists(tab) == [
+    "Ada and Cleo become allies.",
+    "Tension 0 to 1. Cleo is caught between. It would hold to the end.",
+    "Ada and Cleo become enemies.",
+    "Tension 0 to 1. Bram is caught between. It would hold to the end.",
+    "Bram and Dov become allies.",
+    "Tension 0 to 1. Bram is caught between. It would hold to the end.",
+    "Bram and Dov become enemies.",
+    "Tension 0 to 1. Cleo is caught between. It would hold to the end.",
+  ]
+}
+
+test "a chapter that has no twist says so" {
+  tab = open_novel(novel_of(6, 3, "0+1 0+2 1-2"), 1)
+  for chapter in 1..=6 {
+    turn_to(tab, chapter)
+    expect tab.count(css(".twist")) == 0 and tab.has_text(css("#twists"), "No twist: ")
+  }
+}
