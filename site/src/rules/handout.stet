@@ -2,9 +2,12 @@
 import ./linchpin { linchpin }
 import ./line_up { line_up }
 import ./novel { Novel }
+import ./pitch { best, no_twist, pitch }
 import ./prompts
 import ./reading { Reading }
 import ./story { Story }
+import ./twists { twists }
+import ./web { Web }
 import ./wording { Names, listed }
 
 pub fn handout(of: Novel) -> Text {
@@ -20,7 +23,13 @@ pub fn handout(of: Novel) -> Text {
     parts.push("The story is stalled in {wording.chapters(stalled)}.")
   }
 
-  for at in 0..readings.size { parts.push(chapter_lines(of.story, readings, at).join("\n")) }
+  firsts = (slack + stalled).map(stretch => stretch.first)
+  for at, here in readings {
+    var lines = chapter_lines(of.story, readings, at)
+    if firsts.has(at) { lines.append(twist_lines(of.story, at, here.web)) }
+    parts.push(lines.join("\n"))
+  }
+
   "{parts.join("\n\n")}\n"
 }
 
@@ -48,4 +57,17 @@ fn linchpin_lines(names: Names, here: Reading) -> List<Text> {
   found = linchpin(here.web) else return [wording.no_linchpin]
   line = "{wording.what_if(names, found.reversal)} {wording.consequences(names, found.reversal)}"
   if found.equals > 0 { ["{line} {wording.equals(found)}"] } else { [line] }
+}
+
+fn twist_lines(story: Story, at: Size, web: Web) -> List<Text> {
+  found = twists(web)
+  if found.is_empty() { return [no_twist] }
+  var lines = List<Text>()
+  for rank, twist in found.first_items(best) {
+    said = pitch(story, at, web, twist)
+    lines.push("Twist {rank + 1} of {found.size}: {said.change} {said.effect}")
+    lines.push("  {said.prompt(at, rank, 0)}")
+  }
+
+  lines
 }

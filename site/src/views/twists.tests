@@ -1,6 +1,7 @@
 import test_tabs { BrowserTab, css, open_tab }
 import ../rules/sketches { novel_of }
-import ./helpers { open_novel, turn_to }
+import ../rules/web { Pair }
+import ./helpers { downloaded_notes, open_novel, turn_to }
 
 with test_tabs
 
@@ -85,4 +86,37 @@ test "a chapter that has no twist says so" {
     turn_to(tab, chapter)
     expect tab.count(css(".twist")) == 0 and tab.has_text(css("#twists"), "No twist: ")
   }
+
+  expect chapters_with(downloaded_notes(tab), "No twist: ") == [2]
+}
+
+fn chapters_with(notes: Str, words: Str) -> List<Int> {
+  parts = notes.split_text("\n\nChapter ").list()
+  List.filled_by(parts.size, chapter => chapter).filter(chapter => parts[chapter].contains(words))
+}
+
+test "the notes give the page's best three twists and prompts under a slack stretch's first chapter" {
+  tab = open_chapter_7()
+  shown = tab.texts(css(".twist :is(h3, p)"))
+  notes = downloaded_notes(tab)
+  for rank in 0..3 {
+    [change, effect, prompt] = shown[3 * rank..3 * rank + 3] else {
+      panic("a card has three parts")
+    }
+
+    expect chapters_with(notes, "Twist {rank + 1} of 26: {change} {effect}\n  {prompt}") == [7]
+  }
+
+  expect notes.lines().count(line => line.starts_with("Twist ")) == 3
+}
+
+test "each slack or stalled stretch has its own twists in the notes" {
+  var long = novel_of(16, 4, "0+1 1+2 2+3 0-3")
+  long.story.set_tie(6, Pair.of(0, 3), :allies)
+  long.story.set_tie(10, Pair.of(0, 3), :enemies)
+  notes = downloaded_notes(open_novel(long, 1))
+  expect notes.contains("slack in chapters 8–10.\n\nThe story is stalled in chapters 2–6, 12–16.\n")
+  expect chapters_with(notes, "\nTwist ") == [2, 8, 12]
+  expect chapters_with(notes, "\nTwist 3 of 4: ") == [2, 12]
+  expect chapters_with(notes, "\nTwist 2 of 2: Bram and Dov become enemies.") == [8]
 }
