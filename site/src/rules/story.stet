@@ -116,6 +116,17 @@ pub fn Story.set_tie(edit self, at: Size, pair: Pair, stance: Stance) {
   }
 }
 
+// Unlike `set_tie`, this leaves a note even if it only repeats what came before.
+pub fn Story.note_tie(edit self, at: Size, pair: Pair, stance: Stance) {
+  require at < @chapters.size and @names.has(pair.low) and @names.has(pair.high)
+  claim keeps_the_past(old self, self, at)
+  claim keeps_other_chapters(old self, self, at) and keeps_the_cast(old self, self)
+  claim @chapters[at].ties.get(pair) == stance
+  claim @chapters[at].is_same_but_for_tie((old @chapters)[at], pair)
+
+  @chapters[at].ties[pair] = stance
+}
+
 // A change to someone's presence reaches just as far as their sheet says: up to their next note.
 spec fn holds_until_next_note(
   before: Story,

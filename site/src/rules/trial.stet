@@ -1,0 +1,82 @@
+// Changes to ties that are tried out together, and laid over the story without being part of it.
+import ./chapter { Stance }
+import ./story { Story, keeps_the_past }
+import ./web { Pair }
+
+// Where a step is. A pair has at most one in a chapter.
+pub data Place { at: Size, pair: Pair }
+
+// With no steps, there's no trial.
+pub type Trial { pub readonly steps: Map<Place, Stance> = Map() }
+
+pub fn Trial.new() -> Trial { Trial {} }
+
+pub fn Trial.add(edit self, place: Place, stance: Stance) {
+  claim every other: Place {
+    @steps.get(other) == if other == place { some(stance) } else { (old @steps).get(other) }
+  }
+
+  @steps[place] = stance
+}
+
+pub fn Trial.drop(edit self, place: Place) {
+  claim every other: Place {
+    @steps.get(other) == if other == place { none } else { (old @steps).get(other) }
+  }
+
+  @steps.swap_remove(place)
+}
+
+pub fn Trial.by_chapter(self) -> List<Place> {
+  claim is_permutation(result, @steps.keys())
+  claim every later in 1..result.size { result[later - 1].at <= result[later].at }
+
+  @steps.keys().sorted_by(place => (place.at, place.pair.low, place.pair.high))
+}
+
+// The chapter of the earliest step.
+pub fn Trial.start(self) -> Size? {
+  claim (result is none) == @steps.is_empty()
+  claim if result is some(first) {
+    (every place, _ in @steps { first <= place.at })
+      and any place, _ in @steps { first == place.at }
+  }
+
+  @steps.keys().map(place => place.at).min()
+}
+
+pub fn Trial.fits(self, written: Story) -> Bool {
+  @steps.all((place, _) => {
+    place.at < written.chapters.size
+      and written.names.has(place.pair.low)
+      and written.names.has(place.pair.high)
+  })
+}
+
+// Every step is a note, and every other note, entrance, exit, title and name is as it was written.
+spec fn Trial.makes(self, written: Story, tried: Story) -> Bool {
+  identical(tried.names, written.names)
+    and tried.next_id == written.next_id
+    and tried.chapters.size == written.chapters.size
+    and every at, chapter in written.chapters {
+      tried.chapters[at].title == chapter.title
+        and identical(tried.chapters[at].stage, chapter.stage)
+        and every pair: Pair {
+          step = @steps.get(Place { at, pair })
+          tried.chapters[at].ties.get(pair)
+            == if step is none { chapter.ties.get(pair) } else { step }
+        }
+    }
+}
+
+// The story as tried, which is what the page shows and what Keep saves. A step is noted even where
+// it changes nothing, so that an earlier one stops there whatever order they were made in.
+pub fn Trial.laid_over(self, written: Story) -> Story {
+  require @fits(written)
+  claim @makes(written, result)
+  claim keeps_the_past(written, result, @start() else written.chapters.size)
+
+  var tried = copy written
+  for place, stance in @steps { tried.note_tie(place.at, place.pair, stance) }
+  tried
+}
