@@ -28,7 +28,7 @@ view Page() {
         <ChapterBar/>
         <Board/>
       </section>
-      <section class="chart" aria-label="Tension"><Chart/></section>
+      <section class="chart" id="chart" aria-label="Tension"><Chart/></section>
       <section class="margin" aria-label="Notes" tabindex="-1"><Margin/></section>
     </main>
     if commands.shows_help { <Help on.close={commands.show_help(false)}/> }

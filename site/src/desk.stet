@@ -1,37 +1,42 @@
 // What the writer has in front of her: a novel, open at a chapter, and what it comes to.
-import ./rules/linchpin { Reversal, linchpin, with_reversal }
+import ./rules/chapter { Stance }
+import ./rules/linchpin { linchpin }
+import ./rules/novel { Novel }
 import ./rules/reading
 import ./rules/story { Story }
+import ./rules/trial { Place, Trial }
 import ./rules/web { Id, Pair }
 import ./rules/wording
 import ./shelf
 
 pub type Selection = person(Id) | tie(Pair)
 
+// A trial, with the novel that it's laid over and that novel's number.
+data Begun { trial: Trial, number: Int, novel: Novel }
+
 var wanted_chapter: Size = shelf.bookmark.chapter
 var picked: Selection? = none
 var spotlight = List<Id>()
-var is_imagining = false
+var begun: Begun? = none
 
 // The story as it's saved.
 pub live written = shelf.current.story
 pub live written_readings = reading.read_story(@written)
 pub live length = @written.chapters.size
 pub live at: Size = min(@wanted_chapter, @length - 1)
-pub live pivot = linchpin(@written_readings[@at].web)
 
-// The reversal that's being tried out, which shows everywhere but isn't saved.
-pub live imagined: Reversal? = if @is_imagining { @pivot?.reversal } else { none }
+// A trial counts for nothing from the moment that its novel is changed under it, or closed.
+live is_stale = @begun is some(it) and (it.number != shelf.number or it.novel != shelf.current)
+
+// The steps that are being tried out, which show everywhere but aren't saved.
+pub live trial = if @begun is some(it) and not @is_stale { it.trial } else { Trial() }
+pub live is_trying = not @trial.steps.is_empty()
 
 // The story as it's shown.
-pub live story = if @imagined is some(reversal) {
-  with_reversal(@written, @at, reversal.pair)
-} else {
-  @written
-}
-
-pub live readings = if @imagined is none { @written_readings } else { reading.read_story(@story) }
+pub live story = @trial.laid_over(@written)
+pub live readings = if @is_trying { reading.read_story(@story) } else { @written_readings }
 pub live here = @readings[@at]
+pub live pivot = linchpin(@here.web)
 pub live slack = reading.slack_stretches(@readings)
 pub live stalled = reading.stalled_stretches(@readings)
 
@@ -53,6 +58,13 @@ task drop_stale_selection {
   restart on shelf.number
 
   select(none)
+}
+
+// Otherwise it would come back when the novel did.
+task drop_stale_trial {
+  run while @is_stale
+
+  @begun = none
 }
 
 pub fn name(id: Id) -> Text { @written.names[id] }
@@ -94,7 +106,33 @@ pub fn is_dimmed(ids: [Id]) -> Bool {
   @selection is some(:person(id)) and ids.size > 1 and not ids.has(id)
 }
 
-pub fn imagine() { (@is_imagining, @spotlight) = (true, []) }
+// Leaves nobody picked out.
+pub fn settle() { @spotlight = [] }
 
-// Goes back to the story as it's written, with nobody picked out.
-pub fn settle() { (@is_imagining, @spotlight) = (false, []) }
+pub fn has_step(pair: Pair) -> Bool { @trial.steps.has(Place { at: @at, pair }) }
+
+// Starts a trial in the open chapter, or adds to the one that's begun.
+pub fn add_step(pair: Pair, stance: Stance) {
+  var longer = copy @trial
+  longer.add(Place { at: @at, pair }, stance)
+  try_out(longer)
+}
+
+pub fn drop_step(place: Place) {
+  var shorter = copy @trial
+  shorter.drop(place)
+  try_out(shorter)
+}
+
+pub fn end_trial() { try_out(Trial()) }
+
+// Lays these steps over the open novel as it now is.
+pub fn try_out(take wanted: Trial) {
+  @begun = if wanted.steps.is_empty() {
+    none
+  } else {
+    Begun { trial: wanted, number: shelf.number, novel: shelf.current }
+  }
+
+  settle()
+}

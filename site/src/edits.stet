@@ -14,7 +14,10 @@ fn change<E>(make_change: fn(edit Novel) fails E) fails E {
   desk.settle()
 }
 
-pub fn set_tie(pair: Pair, stance: Stance) { change(it => it.story.set_tie(desk.at, pair, stance)) }
+pub fn set_tie(pair: Pair, stance: Stance) {
+  if desk.is_trying { return desk.add_step(pair, stance) }
+  change(it => it.story.set_tie(desk.at, pair, stance))
+}
 
 pub fn undo() {
   before = copy desk.written
@@ -56,10 +59,20 @@ pub fn insert_chapter(at: Size) {
 
 pub fn remove_chapter() { change(it => it.story.remove_chapter(desk.at)) }
 
-pub fn move(id: Id, spot: Spot) { change(it => it.spots[id] = spot) }
+// A place on the board is no part of the story, so it's saved at once and any trial goes on.
+pub fn move(id: Id, spot: Spot) {
+  trial = copy desk.trial
+  var moved = copy shelf.current
+  moved.spots[id] = spot
+  shelf.save(moved, desk.at)
+  desk.try_out(trial)
+}
 
-pub fn keep_what_is_imagined() {
-  if desk.imagined is not none { change(it => it.story = desk.story) }
+pub fn keep_trial() {
+  start = desk.trial.start() else return
+  kept = Novel { ..shelf.current, story: desk.story }
+  desk.end_trial()
+  shelf.save(kept, start)
 }
 
 pub fn retitle_novel(title: Str) { change(it => it.title = unicode.trim(title)) }

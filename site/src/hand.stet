@@ -53,7 +53,7 @@ pub live spots: Spots = {
 // A gesture doesn't carry over to another chapter, or outlast a change to the web that it began on.
 // It does outlast a new title or name, which is saved by the very press that begins it.
 task drop_stale_gesture {
-  restart on shelf.number, desk.at, desk.length, desk.written_readings[desk.at].web
+  restart on shelf.number, desk.at, desk.length, desk.here.web
 
   let_go()
 }

@@ -1,7 +1,5 @@
 // Finds the one tie whose reversal would do most to rearrange the cast.
 import ./camps { Seating, seating, verdict }
-import ./chapter { Chapter, Stance, is_on_stage, latest_stance }
-import ./story { Story, keeps_the_past }
 import ./triangles { Triangle, is_uneasy, uneasy }
 import ./web { Bond, Id, Pair, Ties, Web }
 
@@ -302,23 +300,4 @@ fn end_of(before: Seating, after: Seating, pair: Pair, crosses: Bool) -> List<Id
 
   linked = before.keys().filter(id => before[id].anchor == before[pair.low].anchor)
   linked.filter(id => (before[id].is_opposed != after[id].is_opposed) == crosses).sorted()
-}
-
-// The story that a writer tries out, and may keep. The chapter gets the very web that the reversal
-// was judged by.
-pub fn with_reversal(written: Story, at: Size, pair: Pair) -> Story {
-  require at < written.chapters.size and written.web_at(at).ties.has(pair)
-  claim keeps_the_past(written, result, at) and result.chapters.size == written.chapters.size
-  claim identical(result.chapters[at + 1..], written.chapters[at + 1..])
-  claim result.chapters[at].is_same_but_for_tie(written.chapters[at], pair)
-  claim identical(result.names, written.names)
-  claim if result.web_at(at) returns tried {
-    tried.people == written.web_at(at).people
-      and differ_only_at(written.web_at(at).ties, tried.ties, pair)
-  }
-
-  var changed = copy written
-  changed.set_tie(at, pair, Stance.of(written.web_at(at).ties[pair].opposite()))
-  proof only_that_tie_differs(written.chapters[..at + 1], changed.chapters[..at + 1], pair)
-  changed
 }

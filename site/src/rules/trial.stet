@@ -1,6 +1,7 @@
 // Changes to ties that are tried out together, and laid over the story without being part of it.
 import ./chapter { Stance }
 import ./story { Story, keeps_the_past }
+import ./twists { is_one_change }
 import ./web { Pair }
 
 // Where a step is. A pair has at most one in a chapter.
@@ -11,18 +12,20 @@ pub type Trial { pub readonly steps: Map<Place, Stance> = Map() }
 
 pub fn Trial.new() -> Trial { Trial {} }
 
-pub fn Trial.add(edit self, place: Place, stance: Stance) {
-  claim every other: Place {
-    @steps.get(other) == if other == place { some(stance) } else { (old @steps).get(other) }
+spec fn Trial.is_same_but_for(self, before: Trial, place: Place, step: Stance?) -> Bool {
+  every other: Place {
+    @steps.get(other) == if other == place { step } else { before.steps.get(other) }
   }
+}
+
+pub fn Trial.add(edit self, place: Place, stance: Stance) {
+  claim @is_same_but_for(old self, place, stance)
 
   @steps[place] = stance
 }
 
 pub fn Trial.drop(edit self, place: Place) {
-  claim every other: Place {
-    @steps.get(other) == if other == place { none } else { (old @steps).get(other) }
-  }
+  claim @is_same_but_for(old self, place, none)
 
   @steps.swap_remove(place)
 }
@@ -79,4 +82,29 @@ pub fn Trial.laid_over(self, written: Story) -> Story {
   var tried = copy written
   for place, stance in @steps { tried.note_tie(place.at, place.pair, stance) }
   tried
+}
+
+// `before` and `after` are what the page shows on either side of a new step. In every chapter, the
+// step changes that one tie and nothing else, and only from its own chapter to the pair's next note.
+pub proof fn a_step_holds_until_the_next(
+  written: Story,
+  shorter: Trial,
+  longer: Trial,
+  before: Story,
+  after: Story,
+  place: Place,
+  stance: Stance,
+  at: Size,
+) {
+  require shorter.makes(written, before) and longer.makes(written, after)
+  require longer.is_same_but_for(shorter, place, stance)
+  require place.at < written.chapters.size and at < written.chapters.size
+  claim if before.web_at(at) returns was {
+    if after.web_at(at) returns now {
+      end = before.next_tie_note(place.at, place.pair) else written.chapters.size
+      is_awake = was.people.has(place.pair.low) and was.people.has(place.pair.high)
+      bond = if place.at <= at < end and is_awake { stance.bond } else { was.ties.get(place.pair) }
+      now.people == was.people and is_one_change(was.ties, now.ties, place.pair, bond)
+    }
+  }
 }

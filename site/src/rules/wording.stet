@@ -1,5 +1,6 @@
 // Puts the findings into sentences, for the page and for the notes that can be downloaded.
 import ./camps { Verdict }
+import ./chapter { Stance }
 import ./linchpin { Linchpin, Reversal }
 import ./reading { Stretch, Turn }
 import ./story { NameProblem, Story }
@@ -76,6 +77,17 @@ pub fn turn(names: Names, web: Web, what: Turn) -> Text {
   }
 
   "{couple(names, what.pair)} {verb}."
+}
+
+// A step says how the two stand, since what they were before may change with the other steps.
+pub fn step(names: Names, pair: Pair, stance: Stance) -> Text {
+  standing = match stance {
+    :allies => "as allies"
+    :enemies => "as enemies"
+    :untied => "with no tie"
+  }
+
+  "{couple(names, pair)} {standing}"
 }
 
 pub fn what_if(names: Names, reversal: Reversal) -> Text {

@@ -8,7 +8,6 @@ import ../rules/novel { Spot }
 import ../rules/web { Id }
 import ./threads { Threads }
 import ./tools { Hint }
-import ./what_if { WhatIf }
 
 // A larger cast than this gets smaller portraits and finer lines.
 const roomy_cast = 14
@@ -20,7 +19,7 @@ live camps: List<Group> = if desk.here.verdict is :divided(_) {
 }
 
 pub view Board() {
-  if desk.imagined is some(reversal) { <WhatIf reversal={reversal}/> } else { <Hint/> }
+  <Hint/>
   <div
     id="board"
     class="board"

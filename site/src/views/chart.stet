@@ -30,7 +30,7 @@ pub view Chart() {
   <header>
     <h2>"Tension by chapter"</h2>
     <ul class="key" aria-label="Key to the chart">
-      if desk.imagined is not none { <li><span class="dash"></span>"As written"</li> }
+      if desk.is_trying { <li><span class="dash"></span>"As written"</li> }
       <li><span class="chip torn"></span>"Torn loyalty"</li>
       <li><span class="chip three-way"></span>"Three-way feud"</li>
       <li><span class="mark divided"></span>"Two camps"</li>

@@ -1,11 +1,11 @@
 // What the page makes of the open chapter.
-import icons { Icon }
 import ../desk
 import ../rules/linchpin { Linchpin }
 import ../rules/wording
 import ./scenes { Scenes }
 import ./sides { Sides }
 import ./spotlit { Spotlit }
+import ./steps { TryIt }
 import ./twists { LinkToTwists, Twists }
 
 pub view Findings() {
@@ -44,20 +44,13 @@ pub view Findings() {
 view LinchpinCard(found: Linchpin) {
   live pair = found.reversal.pair
 
-  fn try_it() {
-    desk.imagine()
-    Window.scroll_into_view("board")
-  }
-
   <Spotlit ids={[@pair.low, @pair.high]} class="linchpin">
     <h3>{wording.what_if(desk.story.names, found.reversal)}</h3>
     <p>{wording.consequences(desk.story.names, found.reversal)}</p>
     if found.equals > 0 {
       <p class="muted">{wording.equals(found)}</p>
     }
-    <button class="small outlined" disabled={desk.imagined is not none} on.click={try_it()}>
-      <Icon name={icons.arrow_left_right}/>"Try it"
-    </button>
+    <TryIt pair={@pair} bond={found.reversal.bond.opposite()}/>
   </Spotlit>
 }
 

@@ -128,3 +128,18 @@ pub fn go_on_with_brine(tab: BrowserTab) {
 pub fn camps_on_board(tab: BrowserTab) -> List<List<Text>> {
   ["first", "second"].map(camp => tab.texts(css(".portrait.{camp} .name")))
 }
+
+// Every chapter's figure on the chart.
+pub fn chart(tab: BrowserTab) -> List<Int> {
+  tab.texts(css(".count")).map(count => count.to_int() else 0)
+}
+
+pub fn steps(tab: BrowserTab) -> List<Text> { tab.texts(css(".step .link")) }
+
+// The two steps of the ticket's second case, which leave chapter 9 open.
+pub fn try_two_twists(tab: BrowserTab) {
+  turn_to(tab, 7)
+  tab.click("Try it: Ines and Corin become allies.")
+  turn_to(tab, 9)
+  tab.click("Try it: Tobias and Lord Voss become allies.")
+}

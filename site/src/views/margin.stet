@@ -5,6 +5,7 @@ import ../desk { Selection }
 import ./cast { Cast }
 import ./findings { Findings }
 import ./person_sheet { PersonSheet }
+import ./steps { Steps }
 import ./tie_sheet { TieSheet }
 
 table Leaf | label: Str {
@@ -15,6 +16,7 @@ table Leaf | label: Str {
 pub view Margin() {
   var leaf = Leaf.findings
 
+  if desk.is_trying { <Steps/> }
   if desk.selection is some(selection) {
     <Sheet key={selection} selection={selection}/>
   } else {

@@ -33,7 +33,7 @@ view Tie(pair: Pair, bond: Bond, spots: Spots) {
   <g
     class="tie {bond.name}"
     class.dimmed={desk.is_dimmed([pair.low, pair.high])}
-    class.selected={desk.selection == :tie(pair) or desk.imagined?.pair == pair}
+    class.selected={desk.selection == :tie(pair) or desk.has_step(pair)}
     role="button"
     tabindex="-1"
     on.click={desk.select(:tie(pair))}

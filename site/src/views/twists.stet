@@ -4,6 +4,7 @@ import ../rules/pitch { best, no_twist, pitch }
 import ../rules/twists { Twist, twists }
 import ./prompt { Prompt }
 import ./spotlit { Spotlit }
+import ./steps { TryIt }
 
 // A large cast has hundreds of twists, so those after the best come a handful at a time.
 const handful = 8
@@ -51,7 +52,7 @@ view TwistCard(twist: Twist, rank: Size) {
       about={@said.change}
       on.another={@times_passed += 1}
     >
-      ""
+      <TryIt pair={twist.pair} bond={twist.bond} aria-label="Try it: {@said.change}"/>
     </Prompt>
   </Spotlit>
 }

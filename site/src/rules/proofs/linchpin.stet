@@ -127,13 +127,3 @@ proof fn one_end_has_to_move(
     pigeonhole(staying, id => id, others)
   }
 }
-
-proof fn only_that_tie_differs(before: [Chapter], after: [Chapter], pair: Pair) {
-  require before.size == after.size and before.size > 0
-  require identical(after[..after.size - 1], before[..before.size - 1])
-  require after[after.size - 1].is_same_but_for_tie(before[before.size - 1], pair)
-  claim every id: Id { is_on_stage(after, id) == is_on_stage(before, id) }
-  claim every other: Pair {
-    other == pair or latest_stance(after, other) == latest_stance(before, other)
-  }
-}

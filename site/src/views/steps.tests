@@ -1,0 +1,185 @@
+import test_tabs { BrowserTab, css, open_tab, wait }
+import ../rules/sketches { novel_of }
+import ./helpers {
+  chart, choose_for_novel, downloaded_notes, draw, findings, open_novel, portrait, steps, tension,
+  tie, try_two_twists, turn_to,
+}
+
+with test_tabs
+
+const as_written: List<Text> = ["2", "3", "6", "2", "3", "5"]
+
+// With Mara and Lord Voss allied from chapter 8, each is torn between the other and a friend.
+const as_reversed: List<Text> = ["2", "3", "6", "2", "2", "2", "4", "6"]
+
+fn try_the_linchpin() -> BrowserTab {
+  tab = open_tab("/")
+  turn_to(tab, 8)
+  expect tab.texts(css(".linchpin h3")) == ["What if Mara and Lord Voss joined forces?"]
+  tab.click("Try it")
+  tab
+}
+
+test "a reversal that's tried shows on the board, the chart and the scenes, but isn't saved" {
+  tab = try_the_linchpin()
+  expect tab.count(tie("Mara and Lord Voss: allies")) == 1 and tension(tab) == as_reversed
+  expect tab.texts(css(".scene h3"))
+    == ["Mara is caught between Ines and Lord Voss", "Lord Voss is caught between Mara and Corin"]
+  expect tab.attribute(css("#chapter-10 .as-written"), "style") == "bottom: 50%;"
+  tab.reload()
+  expect tension(tab) == as_written
+}
+
+test "a reversal that's kept is one step" {
+  tab = try_the_linchpin()
+  tab.click("Keep it from chapter 8")
+  expect tension(tab) == as_reversed and tab.count(css("#trial")) == 0
+  tab.click("Undo")
+  expect tension(tab) == as_written and tab.is_disabled("Undo")
+}
+
+test "“Never mind” drops every step, and saves none" {
+  tab = open_tab("/")
+  try_two_twists(tab)
+  tab.click("Never mind")
+  expect tension(tab) == as_written and tab.count(css("#trial")) == 0 and tab.is_disabled("Undo")
+}
+
+test "slack is about a run of chapters, so a later change can end it, but nothing else earlier" {
+  tab = open_tab("/")
+  turn_to(tab, 7)
+  before = findings(tab)
+  expect before.size == 4 and tab.count(css("#slack-note")) == 1
+  turn_to(tab, 9)
+  tab.click("Try it")
+  tab.click("Keep it from chapter 9")
+  turn_to(tab, 7)
+  expect findings(tab) == before and tab.count(css("#slack-note")) == 0
+}
+
+const sample_chart: List<Int> = [0, 2, 3, 6, 2, 0, 0, 0, 0, 3, 5, 0]
+const with_two_steps: List<Int> = [0, 2, 3, 6, 2, 0, 3, 3, 6, 6, 7, 0]
+
+const two_steps: List<Text> = [
+  "Chapter 7: Ines and Corin as allies",
+  "Chapter 9: Tobias and Lord Voss as allies",
+]
+
+fn saved_file(tab: BrowserTab) -> Text {
+  choose_for_novel(tab, "Save to a file")
+  tab.downloads().last()?.text() else panic("nothing was downloaded")
+}
+
+test "twists add up on the page, while files and notes have the novel as written" {
+  tab = open_tab("/")
+  (file, notes) = (saved_file(tab), downloaded_notes(tab))
+  turn_to(tab, 7)
+  tab.click("Try it: Ines and Corin become allies.")
+  expect chart(tab) == [0, 2, 3, 6, 2, 0, 3, 3, 3, 6, 7, 0] and tab.count(css(".slack")) == 0
+  expect tab.texts(css(".linchpin h3")) == ["What if Ines and Corin turned on each other?"]
+  turn_to(tab, 9)
+  expect tab.has_text(css("#twists-heading"), "· 24 twists")
+  expect tab.texts(css(".twist h3"))[0] == "Tobias and Lord Voss become allies."
+  expect tab.texts(css(".twist .effect"))[0].starts_with("Tension 3 to 6.")
+  tab.click("Try it: Tobias and Lord Voss become allies.")
+  expect steps(tab) == two_steps and chart(tab) == with_two_steps and tab.is_visible("As written")
+  expect saved_file(tab) == file and downloaded_notes(tab) == notes
+  tab.press_in(portrait("Mara"), "shift+down")
+  expect steps(tab) == two_steps and downloaded_notes(tab).contains("slack in chapters 7–9.")
+  tab.reload()
+  expect chart(tab) == sample_chart and steps(tab).is_empty()
+  expect saved_file(tab) == file.replace(`{"x":34,"y":14}`, `{"x":34,"y":18}`)
+}
+
+test "a trial lasts through other chapters, sheets, tools and Escape" {
+  set_time_limit(2m)
+  tab = open_tab("/")
+  try_two_twists(tab)
+  for target in ["Next chapter", portrait("Wren"), "Back", "Cast", "Group by loyalty", "Feud"] {
+    tab.click(target)
+  }
+
+  tab.press("escape")
+  expect steps(tab) == two_steps and chart(tab) == with_two_steps
+}
+
+test "a step turns to its chapter and can be dropped alone, and the last one ends the trial" {
+  tab = open_tab("/")
+  try_two_twists(tab)
+  tab.click(two_steps[0])
+  expect tab.texts(css("#chapter-number")) == ["Chapter 7 of 12"]
+  tab.click("Drop the step in chapter 7: Ines and Corin as allies")
+  expect chart(tab) == [0, 2, 3, 6, 2, 0, 0, 0, 3, 3, 5, 0] and tab.count(css(".slack")) == 0
+  tab.click("Drop the step in chapter 9: Tobias and Lord Voss as allies")
+  expect tab.count(css("#trial")) == 0 and tab.texts(css(".slack span")) == ["chapters 7–9"]
+}
+
+test "a tie that's changed on its sheet is a step, and Keep saves them all as one" {
+  set_time_limit(2m)
+  tab = open_tab("/")
+  file = saved_file(tab)
+  try_two_twists(tab)
+  turn_to(tab, 11)
+  tab.click(tie("Ines and Corin: allies"))
+  tab.click("Ines and Corin: No tie")
+  kept: List<Int> = [0, 2, 3, 6, 2, 0, 3, 3, 6, 6, 5, 0]
+  expect steps(tab) == two_steps + ["Chapter 11: Ines and Corin with no tie"] and chart(tab) == kept
+  tab.click("Keep all 3 steps")
+  tab.click(tie("Tobias and Lord Voss: allies"))
+  expect tab.texts(css(".note .link")) == ["from chapter 9", "from chapter 10"]
+  tab.click("Undo")
+  expect saved_file(tab) == file and tab.is_disabled("Undo")
+  tab.click("Redo")
+  tab.reload()
+  expect chart(tab) == kept and steps(tab).is_empty()
+}
+
+test "a tie that's drawn is a step, which replaces the pair's step in that chapter" {
+  tab = open_tab("/")
+  try_two_twists(tab)
+  draw(tab, "Feud", "Tobias", "Lord Voss")
+  turn_to(tab, 2)
+  draw(tab, "Ally", "Mara", "Sable")
+  expect steps(tab) == [
+    "Chapter 2: Mara and Sable as allies",
+    two_steps[0],
+    "Chapter 9: Tobias and Lord Voss as enemies",
+  ]
+  expect tab.stored(:unsent, "novels") is none
+}
+
+test "a twist that's tried stops at the pair's next note" {
+  tab = open_tab("/")
+  turn_to(tab, 9)
+  draw(tab, "Feud", "Ines", "Corin")
+  turn_to(tab, 7)
+  expect tab.has_text(css("#twists-heading"), "· 26 twists")
+  expect tab.texts(css(".twist .effect"))[1].ends_with("until the note in chapter 9.")
+  tab.click("Try it: Ines and Corin become allies.")
+  expect chart(tab) == [0, 2, 3, 6, 2, 0, 3, 3, 0, 3, 6, 2]
+}
+
+test "a twist that holds to the end still sleeps when someone leaves" {
+  var short = novel_of(4, 3, "0-1 0-2")
+  short.story.set_on_stage(2, 2, false)
+  tab = open_novel(short, 2)
+  expect tab.texts(css(".twist h3, .twist .effect")) == [
+    "Bram and Cleo become enemies.",
+    "Tension 0 to 1. Nobody is caught between. It would hold to the end.",
+  ]
+  expect ["Ada", "Bram", "Cleo"].all(name => tab.has_text(css(".twist .prompt"), name))
+  tab.click("Try it: Bram and Cleo become enemies.")
+  expect chart(tab) == [0, 1, 0, 0]
+  turn_to(tab, 3)
+  expect tab.count(css(".twist")) == 0
+}
+
+test "on a phone, trying a twist brings the chart and the steps into view" {
+  tab = open_tab("/")
+  tab.resize(360, 700)
+  try_two_twists(tab)
+  wait(1s)
+  (top, bottom) = (tab.bounding_box(css("#chart")), tab.bounding_box("Never mind"))
+  expect top.y >= -1.0 and bottom.y + bottom.height <= 700.0
+  expect not tab.overflows_horizontally(css("html"))
+}
