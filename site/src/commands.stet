@@ -29,7 +29,7 @@ pub fn press(key: KeyEvent) {
   match (@listener.press(key, @all) else return) {
     :previous => desk.go_to(desk.at - 1)
     :next => desk.go_to(desk.at + 1)
-    :add => menus.open_menu("add-character")
+    :add => if not edits.must_wait() { menus.open_menu("add-character") }
     :move => hand.pick_up(:move)
     :ally => hand.pick_up(:ally)
     :feud => hand.pick_up(:feud)

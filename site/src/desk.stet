@@ -1,4 +1,5 @@
 // What the writer has in front of her: a novel, open at a chapter, and what it comes to.
+import widgets/toasts
 import ./rules/chapter { Stance }
 import ./rules/linchpin { linchpin }
 import ./rules/novel { Novel }
@@ -63,6 +64,11 @@ task drop_stale_selection {
 // Otherwise it would come back when the novel did.
 task drop_stale_trial {
   run while @is_stale
+
+  // The writer is in the other tab just now, so this stays until she has seen it.
+  if @begun?.number == shelf.number {
+    toasts.show("The trial was dropped, since another tab changed this novel.", duration: 0s)
+  }
 
   @begun = none
 }

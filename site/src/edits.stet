@@ -1,13 +1,23 @@
 // The changes that a writer can make. Each is made in the open chapter.
 import unicode
+import widgets/toasts
 import ./desk
 import ./rules/chapter { Stance }
 import ./rules/layout
 import ./rules/novel { Novel, Spot }
 import ./rules/web { Id, Pair }
+import ./rules/wording
 import ./shelf
 
+// A trial is laid over the novel as it stands. The controls that would change that are disabled,
+// and this answers the keys and anything else that gets past them.
+pub fn must_wait() -> Bool {
+  if desk.is_trying { toasts.show(wording.waiting_for_trial) }
+  desk.is_trying
+}
+
 fn change<E>(make_change: fn(edit Novel) fails E) fails E {
+  if must_wait() { return }
   var changed = copy shelf.current
   make_change(edit changed)
   shelf.save(changed, desk.at)
@@ -20,12 +30,14 @@ pub fn set_tie(pair: Pair, stance: Stance) {
 }
 
 pub fn undo() {
+  if must_wait() { return }
   before = copy desk.written
   shelf.undo()
   desk.show_change_from(before)
 }
 
 pub fn redo() {
+  if must_wait() { return }
   before = copy desk.written
   shelf.redo()
   desk.show_change_from(before)

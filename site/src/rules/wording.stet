@@ -140,3 +140,6 @@ pub fn unread_notice(count: Size?) -> Text {
     some(lost) => "{novels(lost)} {trouble}."
   }
 }
+
+pub const waiting_for_trial =
+  "Other changes, Undo and Redo are unavailable until you keep this trial or drop it."

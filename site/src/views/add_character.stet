@@ -10,6 +10,7 @@ pub view AddCharacter() {
     class="primary"
     aria-label="Add character"
     popup_label="New character"
+    disabled={desk.is_trying}
   >
     view label() {
       <Icon name={icons.user_plus}/>"Add" <span class="wide-only">"character"</span>

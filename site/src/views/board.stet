@@ -6,6 +6,7 @@ import ../hand
 import ../rules/line_up { Group, line_up }
 import ../rules/novel { Spot }
 import ../rules/web { Id }
+import ./steps { TrialBanner }
 import ./threads { Threads }
 import ./tools { Hint }
 
@@ -19,6 +20,7 @@ live camps: List<Group> = if desk.here.verdict is :divided(_) {
 }
 
 pub view Board() {
+  if desk.is_trying { <TrialBanner/> }
   <Hint/>
   <div
     id="board"
@@ -35,7 +37,7 @@ pub view Board() {
       <div class="vacant">
         <h2>"The stage is empty"</h2>
         <p class="muted">"Start with your hero, a friend, and someone who stands in the way."</p>
-        <button on.click={menus.open_menu("add-character")}>"Bring someone on"</button>
+        <button disabled={desk.is_trying} on.click={menus.open_menu("add-character")}>"Bring someone on"</button>
       </div>
     }
   </div>

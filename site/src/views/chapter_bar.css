@@ -6,4 +6,5 @@
 
 /* The title reads as a heading until it's pointed at. */
 .title { width: 100%; height: auto; min-height: 0; padding: 0 0.3rem; border-color: transparent; background: none; box-shadow: none; font: 600 1.3rem/1.3 var(--font-heading); text-overflow: ellipsis }
-.title:hover, .title:focus { border-color: var(--input) }
+.title:enabled:hover, .title:focus { border-color: var(--input) }
+.title:disabled { color: inherit; opacity: 1 }

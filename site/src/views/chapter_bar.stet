@@ -49,6 +49,7 @@ view TitleField(at: Size) {
     class="title"
     aria-label="Chapter title"
     placeholder="Untitled chapter"
+    disabled={desk.is_trying}
     saved={desk.story.chapters.get(at)?.title else ""}
     on.save={edits.retitle_chapter(at, value)}
   />
@@ -71,6 +72,7 @@ view ChapterMenu() {
     class="icon ghost"
     aria-label="Add or remove chapters"
     data-tip="Add or remove chapters"
+    disabled={desk.is_trying}
   >
     view label() { <Icon name={icons.ellipsis}/> }
     <menus.MenuItem on.click={edits.insert_chapter(desk.at)}>

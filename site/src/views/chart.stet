@@ -47,6 +47,7 @@ pub view Chart() {
       class="icon ghost more"
       aria-label="Add a chapter at the end"
       data-tip="Add a chapter at the end"
+      disabled={desk.is_trying}
       on.click={edits.insert_chapter(desk.length)}
     >
       <Icon name={icons.plus}/>

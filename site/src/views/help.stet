@@ -35,7 +35,7 @@ pub view Help(on.close) {
           "One change between two people on stage that would raise this chapter’s tension: a reversal, or a new alliance or feud. The greatest rise comes first."
         </Term>
         <Term name="Trial">
-          "“Try it” shows the story with a twist or the linchpin’s reversal, as a step that isn’t saved. Add more steps in any chapter, that way or by changing a tie. Each holds until that pair’s next note or step, and can be dropped alone. Keep saves them all."
+          "“Try it” shows the story with a twist or the linchpin’s reversal, as a step that isn’t saved. Add more steps in any chapter, that way or by changing a tie. Each holds until that pair’s next note or step, and can be dropped alone. Keep saves them all, and other changes wait until the trial ends."
         </Term>
         <p class="muted">
           "Your novels stay in this browser. To take one home, open the menu on its title and save it to a file."

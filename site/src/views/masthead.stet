@@ -1,5 +1,6 @@
 import icons { Icon }
 import ../commands
+import ../desk
 import ../edits
 import ../shelf
 import ./novel_menu { NovelMenu }
@@ -15,7 +16,7 @@ pub view Masthead() {
         class="icon ghost"
         aria-label="Undo"
         data-tip="Undo"
-        disabled={not shelf.can_undo}
+        disabled={desk.is_trying or not shelf.can_undo}
         on.click={edits.undo()}
       >
         <Icon name={icons.undo_2}/>
@@ -24,7 +25,7 @@ pub view Masthead() {
         class="icon ghost"
         aria-label="Redo"
         data-tip="Redo"
-        disabled={not shelf.can_redo}
+        disabled={desk.is_trying or not shelf.can_redo}
         on.click={edits.redo()}
       >
         <Icon name={icons.redo_2}/>

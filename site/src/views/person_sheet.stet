@@ -23,12 +23,12 @@ pub view PersonSheet(id: Id) {
   if @is_present { <Relations id={id}/> }
   <section aria-label="On stage">
     if @is_present {
-      <button on.click={edits.set_on_stage(id, false)}>
+      <button disabled={desk.is_trying} on.click={edits.set_on_stage(id, false)}>
         <Icon name={icons.log_out}/>"Write out from chapter {desk.at + 1}"
       </button>
     } else {
       <p>"{desk.name(id)} is off stage in this chapter, so their ties sleep."</p>
-      <button on.click={edits.set_on_stage(id, true)}>
+      <button disabled={desk.is_trying} on.click={edits.set_on_stage(id, true)}>
         <Icon name={icons.log_in}/>"Bring in from chapter {desk.at + 1}"
       </button>
     }
@@ -56,7 +56,7 @@ view NameField(id: Id) {
   }
 
   <label>
-    "Name" <SavedField class="name-field" saved={desk.name(id)} on.save={rename(value)}/>
+    "Name" <SavedField class="name-field" saved={desk.name(id)} disabled={desk.is_trying} on.save={rename(value)}/>
   </label>
   if @problem is some(message) { <p class="danger" role="alert">{message}</p> }
 }
@@ -90,7 +90,7 @@ view StageNotes(id: Id) {
     <h2 class="eyebrow">"Entrances and exits"</h2>
     if @notes.is_empty() { <p class="muted">"No entrance or exit is noted."</p> }
     for (at, enters) in @notes key at {
-      <Note at={at} link="in chapter {at + 1}" on.remove={edits.remove_stage_note(id)}>
+      <Note at={at} link="in chapter {at + 1}" is_fixed={desk.is_trying} on.remove={edits.remove_stage_note(id)}>
         if enters { "Enters" } else { "Exits" }
       </Note>
     }
@@ -110,7 +110,7 @@ view Deletion(id: Id) {
       "."
     </p>
   } else {
-    <button class="ghost danger" on.click={delete()}>
+    <button class="ghost danger" disabled={desk.is_trying} on.click={delete()}>
       <Icon name={icons.trash_2}/>"Delete from the novel"
     </button>
   }

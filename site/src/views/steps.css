@@ -9,3 +9,5 @@ ol { max-height: max(6rem, 20dvh); margin: 0 -0.45rem; padding: 0.2rem 0.2rem 0.
 .ghost { flex: none }
 
 footer { display: flex; flex-wrap: wrap; gap: 0.5rem }
+
+.banner { padding: 0.35rem 1rem; background: color-mix(in srgb, var(--primary) 13%, transparent); font-size: 0.82rem; text-align: center }

@@ -19,6 +19,19 @@ fn try_it(pair: Pair, bond: Bond) {
   Window.scroll_into_view("chart")
 }
 
+// Sits over the board, which on a phone is out of sight of the steps.
+pub view TrialBanner() {
+  fn go() {
+    Window.focus("trial")
+    Window.scroll_into_view("trial")
+  }
+
+  <p class="banner" id="trial-banner" role="status">
+    "You’re trying out changes to ties. {wording.waiting_for_trial} "
+    <button class="link" on.click={go()}>"See the steps"</button>
+  </p>
+}
+
 pub view Steps() {
   live count = desk.trial.steps.size
 
@@ -29,12 +42,13 @@ pub view Steps() {
         if desk.trial.steps.get(place) is some(stance) { <Step place={place} stance={stance}/> }
       }
     </ol>
+    <small class="muted">"No step is saved yet. {wording.waiting_for_trial}"</small>
     <footer>
       <button class="primary small" autofocus on.click={edits.keep_trial()}>
         if @count == 1 and desk.trial.start() is some(start) {
           "Keep it from chapter {start + 1}"
         } else {
-          "Keep all {@count} steps"
+          "Keep these {@count} steps"
         }
       </button>
       <button class="small outlined" on.click={desk.end_trial()}>"Never mind"</button>

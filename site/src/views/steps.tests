@@ -1,8 +1,8 @@
 import test_tabs { BrowserTab, css, open_tab, wait }
 import ../rules/sketches { novel_of }
 import ./helpers {
-  chart, choose_for_novel, downloaded_notes, draw, findings, open_novel, portrait, steps, tension,
-  tie, try_two_twists, turn_to,
+  add_characters, start_novel, chart, choose_for_novel, downloaded_notes, draw, findings,
+  open_novel, portrait, steps, tension, tie, try_two_twists, turn_to,
 }
 
 with test_tabs
@@ -124,7 +124,7 @@ test "a tie that's changed on its sheet is a step, and Keep saves them all as on
   tab.click("Ines and Corin: No tie")
   kept: List<Int> = [0, 2, 3, 6, 2, 0, 3, 3, 6, 6, 5, 0]
   expect steps(tab) == two_steps + ["Chapter 11: Ines and Corin with no tie"] and chart(tab) == kept
-  tab.click("Keep all 3 steps")
+  tab.click("Keep these 3 steps")
   tab.click(tie("Tobias and Lord Voss: allies"))
   expect tab.texts(css(".note .link")) == ["from chapter 9", "from chapter 10"]
   tab.click("Undo")
@@ -182,4 +182,111 @@ test "on a phone, trying a twist brings the chart and the steps into view" {
   (top, bottom) = (tab.bounding_box(css("#chart")), tab.bounding_box("Never mind"))
   expect top.y >= -1.0 and bottom.y + bottom.height <= 700.0
   expect not tab.overflows_horizontally(css("html"))
+}
+
+test "a tie's sheet marks its steps, and removing a note there is a step that can be dropped" {
+  tab = open_tab("/")
+  try_two_twists(tab)
+  turn_to(tab, 11)
+  tab.click(tie("Tobias and Ines: enemies"))
+  expect tab.count(css(".on-trial")) == 0
+  tab.click("Remove this note")
+  expect steps(tab) == two_steps + ["Chapter 11: Tobias and Ines as allies"]
+  expect tab.texts(css(".note:has(.on-trial) .link")) == ["from chapter 11"]
+  tab.click("Drop this step")
+  expect steps(tab) == two_steps and chart(tab) == with_two_steps
+  expect tab.count(tie("Tobias and Ines: enemies")) == 1 and tab.stored(:unsent, "novels") is none
+}
+
+test "other changes, Undo and Redo wait for the trial to end, and the page says why" {
+  set_time_limit(2m)
+  tab = open_tab("/")
+  turn_to(tab, 7)
+  add_characters(tab, ["Pike", "Quill"])
+  tab.click("Undo")
+  tab.click("Try it")
+  tab.click(portrait("Pike"))
+  controls = [
+    "Undo", "Redo", "Add character", "Chapter title", "Add or remove chapters",
+    "Add a chapter at the end", "Name", "Write out from chapter 7", "Remove this note",
+    "Delete from the novel",
+  ]
+  expect controls.filter(control => not tab.is_disabled(control)) == []
+  expect tab.has_text(css("#trial-banner"), wording.waiting_for_trial)
+  tab.click(css("#novel-menu"))
+  expect tab.is_disabled("Rename…") and tab.is_disabled("Delete this novel…")
+  tab.press("escape")
+  tab.click("Never mind")
+  expect controls.filter(control => tab.is_disabled(control)) == []
+}
+
+test "the keys for other changes only say why they have to wait" {
+  set_time_limit(2m)
+  tab = open_tab("/")
+  add_characters(tab, ["Pike", "Quill"])
+  tab.click("Undo")
+  saved = tab.stored(:unsent, "novels")
+  try_two_twists(tab)
+  tab.press(each("ctrl+z", "ctrl+shift+z", "n"))
+  expect tab.has_text(css(".toast"), wording.waiting_for_trial) and tab.count(css("form")) == 0
+  expect steps(tab) == two_steps and tab.stored(:unsent, "novels") == saved
+}
+
+test "switching novels drops the trial, even for a novel that's just like it" {
+  tab = open_tab("/")
+  try_two_twists(tab)
+  choose_for_novel(tab, "Add a fresh sample")
+  expect steps(tab).is_empty() and chart(tab) == sample_chart
+  choose_for_novel(tab, css("[role=menuitemradio]:first-of-type"))
+  expect steps(tab).is_empty() and chart(tab) == sample_chart and tab.count(css(".toast")) == 0
+}
+
+type Elsewhere = move_portrait | delete_character | keep_trial | start_trial | other_novel
+
+test "another tab's change to this novel drops the trial for good, and nothing else there does" {
+  set_time_limit(3m)
+  work = each(Elsewhere.all)
+  (first, second) = (open_tab("/"), open_tab("/"))
+  try_two_twists(first)
+  first.press_in(portrait("Mara"), "shift+down")
+  turn_to(second, 1)
+  match work {
+    :move_portrait => second.press_in(portrait("Ines"), "shift+up")
+    :delete_character => {
+      second.click(portrait("Ines"))
+      second.click("Delete from the novel")
+    }
+    :keep_trial => {
+      try_two_twists(second)
+      second.click("Keep these 2 steps")
+    }
+    :start_trial => second.click("Try it")
+    :other_novel => start_novel(second, "Thaw", 3)
+  }
+
+  is_changed = work is not :start_trial | :other_novel
+  expect first.has_text(css("body"), "The trial was dropped") == is_changed
+  if is_changed {
+    expect steps(first).is_empty() and chart(first) == chart(second)
+    second.click("Undo")
+    expect steps(first).is_empty() and chart(first) == sample_chart
+  } else {
+    expect steps(first) == two_steps and chart(first) == with_two_steps
+  }
+}
+
+test "a trial can be begun, added to, cut down and kept with the keys alone" {
+  tab = open_tab("/")
+  for _ in 0..3 { tab.press("right") }
+  tab.press_in("See the twists", "enter")
+  for key in ["tab", "enter"] { tab.press(key) }
+  expect tab.is_focused("Keep it from chapter 7")
+  for _ in 0..2 { tab.press("right") }
+  tab.press_in("Try it: Ines and Corin become allies.", "enter")
+  expect tab.is_focused(css("#twists"))
+  tab.press_in("See the steps", "enter")
+  for key in ["tab", "tab", "enter"] { tab.press(key) }
+  expect steps(tab) == ["Chapter 9: Ines and Corin as allies"] and tab.is_focused(css("#trial"))
+  for key in ["tab", "tab", "tab", "enter"] { tab.press(key) }
+  expect steps(tab).is_empty() and chart(tab) == [0, 2, 3, 6, 2, 0, 0, 0, 3, 6, 7, 0]
 }

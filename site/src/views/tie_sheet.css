@@ -8,3 +8,4 @@ h2 { font-size: 1.3rem }
 .course .open { height: 1.5rem }
 
 .noted { color: var(--tone, var(--muted-foreground)) }
+.on-trial { display: block; font-weight: 400; line-height: 1 }

@@ -2,6 +2,7 @@
 import ../desk
 import ../edits
 import ../rules/chapter { Stance, ties_after }
+import ../rules/trial { Place }
 import ../rules/web { Pair }
 import ../rules/wording
 import ./note { Note }
@@ -14,6 +15,7 @@ pub view TieSheet(pair: Pair) {
 
   // A note that only repeats what came before is the same as none, so that's how one is removed.
   fn remove_note() {
+    if desk.has_step(pair) { return desk.drop_step(Place { at: desk.at, pair }) }
     edits.set_tie(pair, Stance.of(ties_after(desk.story.chapters[..desk.at]).get(pair)))
   }
 
@@ -37,8 +39,15 @@ pub view TieSheet(pair: Pair) {
       <p class="muted">"Nothing is noted between these two yet."</p>
     }
     for (at, stance) in @notes key at {
-      <Note at={at} link="from chapter {at + 1}" on.remove={remove_note()}>
+      is_step = desk.trial.steps.has(Place { at, pair })
+      <Note
+        at={at}
+        link="from chapter {at + 1}"
+        removal={if is_step { "Drop this step" } else { "Remove this note" }}
+        on.remove={remove_note()}
+      >
         <span class="noted" data-bond={stance.bond}>{stance_label(stance)}</span>
+        if is_step { <small class="muted on-trial">"on trial"</small> }
       </Note>
     }
   </section>
