@@ -1,5 +1,5 @@
 .linchpin { display: grid; gap: 0.35rem; padding: 0.75rem 0.85rem; border-radius: 0.6rem; background: color-mix(in srgb, var(--primary) 9%, transparent) }
-.linchpin button { justify-self: start; margin-top: 0.2rem }
+.try { justify-self: start; margin-top: 0.2rem }
 .linchpin h3 { font-size: 1.08rem; line-height: 1.3 }
 
 .turns { margin: 0; padding: 0; list-style: none }

@@ -50,7 +50,7 @@ view LinchpinCard(found: Linchpin) {
     if found.equals > 0 {
       <p class="muted">{wording.equals(found)}</p>
     }
-    <TryIt pair={@pair} bond={found.reversal.bond.opposite()}/>
+    <TryIt class="try" pair={@pair} bond={found.reversal.bond.opposite()}/>
   </Spotlit>
 }
 

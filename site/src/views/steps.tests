@@ -290,3 +290,14 @@ test "a trial can be begun, added to, cut down and kept with the keys alone" {
   for key in ["tab", "tab", "tab", "enter"] { tab.press(key) }
   expect steps(tab).is_empty() and chart(tab) == [0, 2, 3, 6, 2, 0, 0, 0, 3, 6, 7, 0]
 }
+
+test "in a small window, a trial doesn't push the board's key out of its frame" {
+  tab = open_tab("/")
+  tab.resize(1000, 640)
+  try_two_twists(tab)
+  turn_to(tab, 6)
+  (frame, key) = (tab.bounding_box(css(".page")), tab.bounding_box(css(".page > footer")))
+  expect key.y + key.height <= frame.y + frame.height
+  tab.resize(1400, 900)
+  expect tab.bounding_box(css(".app")).height == 900.0
+}
