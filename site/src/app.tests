@@ -4,7 +4,7 @@ import ./rules/layout
 import ./rules/library { Library }
 import ./rules/novel { Novel }
 import ./rules/web { Pair }
-import ./views/helpers { add_characters, camps_on_board, draw, portrait, tension, turn_to }
+import ./views/helpers { add_characters, camps_on_board, draw, portrait, tension, tie, turn_to }
 
 with test_tabs
 
@@ -105,6 +105,11 @@ test "a long novel with a large cast is read correctly, and its scenes come a ha
   expect tab.count(css(".scene")) == 16
   tab.click("Try it")
   expect tension(tab).is_empty() and camps_on_board(tab).map(camp => camp.size) == [15, 15]
+  expect tab.has_text(css("#twists-heading"), "· 435 twists")
+  expect tab.texts(css(".twist h3"))[0] == "Person 0 and Person 1 make peace and join forces."
+  tab.click("Try it: Person 0 and Person 1 make peace and join forces.")
+  tab.click("Keep these 2 steps")
+  expect tension(tab) == ["28"] and tab.count(tie("Person 0 and Person 1: allies")) == 1
 }
 
 test "clicking and typing at random never breaks the page" {

@@ -43,6 +43,7 @@ test "the help opens and closes" {
   tab = open_tab("/")
   tab.press("?")
   expect tab.is_visible("Draw feuds")
+  expect ["Stalled", "Twist", "Trial"].all(term => tab.texts(css("dialog h3")).has(term))
   tab.click("Close")
   expect not tab.is_visible("Draw feuds")
 }

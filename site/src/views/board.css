@@ -86,7 +86,7 @@
 footer { display: flex; flex-wrap: wrap; align-items: center; justify-content: space-between; gap: 0.4rem 1rem; padding: 0.5rem 1rem }
 footer label { font-size: 0.85rem }
 
-.legend { display: flex; flex-wrap: wrap; gap: 0.2rem 1.1rem; margin: 0; padding: 0; color: var(--muted-foreground); font-size: 0.8rem; list-style: none }
+.legend { display: flex; flex: 1 1 18rem; flex-wrap: wrap; gap: 0.2rem 1.1rem; margin: 0; padding: 0; color: var(--muted-foreground); font-size: 0.8rem; list-style: none }
 .legend li { display: flex; align-items: center; gap: 0.4rem; margin: 0; overflow-wrap: anywhere }
 .swatch { width: 1.5rem; border-top: 3px solid var(--allies) }
 .swatch.enemies { border-top: 3px dashed var(--enemies) }

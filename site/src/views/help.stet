@@ -19,7 +19,7 @@ pub view Help(on.close) {
           "Three people who are all tied, with one feud or three. With one, somebody is torn between two friends. The chart counts them."
         </Term>
         <Term name="Two camps">
-          "Every alliance lies within a camp, and every feud runs between them. A portrait has its camp’s color and shape. If there’s no such split, the cast is tangled."
+          "Every alliance lies within a camp, and every feud runs between them. If there’s no such split, the cast is tangled. A portrait has the color and shape of its camp."
         </Term>
         <Term name="Faction">"A group that alliances hold together, with no feud inside it."</Term>
         <Term name="Linchpin">
