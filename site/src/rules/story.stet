@@ -346,7 +346,10 @@ pub fn Story.notes_on(self, pair: Pair) -> List<(Size, Stance)> {
 
 pub fn Story.next_tie_note(self, at: Size, pair: Pair) -> Size? {
   require at < @chapters.size
-  claim if result is some(next) { at < next < @chapters.size and @chapters[next].ties.has(pair) }
+  claim if result is some(next) {
+    at < next < @chapters.size and @chapters[next].ties.has(pair)
+  }
+
   claim every between in at + 1..(result else @chapters.size) {
     not @chapters[between].ties.has(pair)
   }

@@ -37,7 +37,9 @@ pub view Board() {
       <div class="vacant">
         <h2>"The stage is empty"</h2>
         <p class="muted">"Start with your hero, a friend, and someone who stands in the way."</p>
-        <button disabled={desk.is_trying} on.click={menus.open_menu("add-character")}>"Bring someone on"</button>
+        <button disabled={desk.is_trying} on.click={menus.open_menu("add-character")}>
+          "Bring someone on"
+        </button>
       </div>
     }
   </div>

@@ -1,7 +1,14 @@
 // One of the notes that a sheet lists. It turns to its chapter, and only there can it be removed.
 import ../desk
 
-pub view Note(at: Size, link: Str, removal: Str = "Remove this note", is_fixed: Bool = false, children: view(), on.remove) {
+pub view Note(
+  at: Size,
+  link: Str,
+  removal: Str = "Remove this note",
+  is_fixed: Bool = false,
+  children: view(),
+  on.remove,
+) {
   <div class="note">
     <strong>children()</strong>
     <button class="link" on.click={desk.go_to(at)}>{link}</button>

@@ -34,11 +34,15 @@ pub view NovelMenu() {
     <menus.MenuItem on.click={files.download_novel()}>"Save to a file"</menus.MenuItem>
     <menus.MenuItem on.click={@form = :opening}>"Open a file…"</menus.MenuItem>
     <hr/>
-    <menus.MenuItem disabled={desk.is_trying} on.click={@form = :renaming}>"Rename…"</menus.MenuItem>
+    <menus.MenuItem disabled={desk.is_trying} on.click={@form = :renaming}>
+      "Rename…"
+    </menus.MenuItem>
     <menus.MenuItem on.click={edits.start_novel(sample.salt_ledger())}>
       "Add a fresh sample"
     </menus.MenuItem>
-    <menus.MenuItem class="danger" disabled={desk.is_trying} on.click={delete_novel()}>"Delete this novel…"</menus.MenuItem>
+    <menus.MenuItem class="danger" disabled={desk.is_trying} on.click={delete_novel()}>
+      "Delete this novel…"
+    </menus.MenuItem>
   </menus.Menu>
   <button class="outlined" aria-label="New novel" on.click={@form = :starting}>
     <Icon name={icons.feather}/><span class="wide-only">"New novel"</span>

@@ -56,7 +56,13 @@ view NameField(id: Id) {
   }
 
   <label>
-    "Name" <SavedField class="name-field" saved={desk.name(id)} disabled={desk.is_trying} on.save={rename(value)}/>
+    "Name"
+    <SavedField
+      class="name-field"
+      saved={desk.name(id)}
+      disabled={desk.is_trying}
+      on.save={rename(value)}
+    />
   </label>
   if @problem is some(message) { <p class="danger" role="alert">{message}</p> }
 }
@@ -90,7 +96,12 @@ view StageNotes(id: Id) {
     <h2 class="eyebrow">"Entrances and exits"</h2>
     if @notes.is_empty() { <p class="muted">"No entrance or exit is noted."</p> }
     for (at, enters) in @notes key at {
-      <Note at={at} link="in chapter {at + 1}" is_fixed={desk.is_trying} on.remove={edits.remove_stage_note(id)}>
+      <Note
+        at={at}
+        link="in chapter {at + 1}"
+        is_fixed={desk.is_trying}
+        on.remove={edits.remove_stage_note(id)}
+      >
         if enters { "Enters" } else { "Exits" }
       </Note>
     }

@@ -1,4 +1,5 @@
-// A scene prompt, with the ways to get another and to copy it. `children` begins the row of buttons.
+// A scene prompt, with the ways to get another and to copy it. `children` begins the row of
+// buttons.
 import icons { Icon }
 import widgets/toasts
 
