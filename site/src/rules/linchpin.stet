@@ -1,6 +1,6 @@
 // Finds the one tie whose reversal would do most to rearrange the cast.
 import ./camps { Seating, seating, verdict }
-import ./triangles { Triangle, is_uneasy, uneasy }
+import ./triangles { Triangle, is_uneasy, third_corner, triangle_on, uneasy }
 import ./web { Bond, Id, Pair, Ties, Web }
 
 part proofs/linchpin

@@ -7,6 +7,7 @@ import ./prompts { scenes }
 import ./reading { Reading, read_chapter, read_story, uneasy_since }
 import ./story { Story, keeps_the_past }
 import ./triangles { Triangle }
+import ./twists { twists }
 
 // `was` and `now` are what the page draws before and after the change.
 pub proof fn earlier_findings_stand(
@@ -24,6 +25,7 @@ pub proof fn earlier_findings_stand(
   claim identical(now[earlier], was[earlier])
   claim identical(factions(now[earlier].web), factions(was[earlier].web))
   claim identical(linchpin(now[earlier].web), linchpin(was[earlier].web))
+  claim identical(twists(now[earlier].web), twists(was[earlier].web))
   claim every id in was[earlier].web.people { after.names.get(id) == before.names.get(id) }
   claim if scenes(before.names, was, earlier) returns written {
     identical(scenes(after.names, now, earlier), written)

@@ -1,8 +1,10 @@
 // Changes to ties that are tried out together, and laid over the story without being part of it.
-import ./chapter { Stance }
+import ./chapter { Stance, is_on_stage, latest_stance }
 import ./story { Story, keeps_the_past }
 import ./twists { is_one_change }
-import ./web { Pair }
+import ./web { Id, Pair }
+
+part proofs/trial
 
 // Where a step is. A pair has at most one in a chapter.
 pub data Place { at: Size, pair: Pair }
@@ -80,12 +82,25 @@ pub fn Trial.laid_over(self, written: Story) -> Story {
   claim keeps_the_past(written, result, @start() else written.chapters.size)
 
   var tried = copy written
-  for place, stance in @steps { tried.note_tie(place.at, place.pair, stance) }
+  for place, stance in @steps {
+    invariant tried.chapters.size == written.chapters.size
+      and every at, chapter in written.chapters {
+        every pair: Pair {
+          is_done = @steps.has(Place { at, pair }) and not _rest.has(Place { at, pair })
+          tried.chapters[at].ties.get(pair)
+            == if is_done { @steps.get(Place { at, pair }) } else { chapter.ties.get(pair) }
+        }
+      }
+
+    tried.note_tie(place.at, place.pair, stance)
+  }
+
   tried
 }
 
 // `before` and `after` are what the page shows on either side of a new step. In every chapter, the
-// step changes that one tie and nothing else, and only from its own chapter to the pair's next note.
+// step changes that one tie and nothing else, and only from its own chapter to the pair's next
+// note.
 pub proof fn a_step_holds_until_the_next(
   written: Story,
   shorter: Trial,
@@ -107,4 +122,8 @@ pub proof fn a_step_holds_until_the_next(
       now.people == was.people and is_one_change(was.ties, now.ties, place.pair, bond)
     }
   }
+
+  prove differ_by_one_note(before, after, place, stance)
+
+  one_note_carries_on(before, after, place, stance, at + 1)
 }

@@ -89,3 +89,21 @@ pub fn Triangle.caught_between(self, ties: Ties) -> Id? {
     else => none
   }
 }
+
+// The triangle of a pair and a third person. It means nothing if that's one of the pair.
+pub spec fn triangle_on(pair: Pair, third: Id) -> Triangle {
+  if third < pair.low { return Triangle { a: third, b: pair.low, c: pair.high } }
+  if pair.low < third < pair.high { return Triangle { a: pair.low, b: third, c: pair.high } }
+  if pair.high < third { return Triangle { a: pair.low, b: pair.high, c: third } }
+  Triangle { a: 0, b: 1, c: 2 }
+}
+
+pub spec fn third_corner(triangle: Triangle, pair: Pair) -> Id {
+  if not pair.has(triangle.a) {
+    triangle.a
+  } else if not pair.has(triangle.b) {
+    triangle.b
+  } else {
+    triangle.c
+  }
+}

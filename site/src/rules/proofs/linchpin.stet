@@ -12,23 +12,6 @@ spec fn is_uneasy_with(ties: Ties, pair: Pair, third: Id) -> Bool? {
   }
 }
 
-spec fn triangle_on(pair: Pair, third: Id) -> Triangle {
-  if third < pair.low { return Triangle { a: third, b: pair.low, c: pair.high } }
-  if pair.low < third < pair.high { return Triangle { a: pair.low, b: third, c: pair.high } }
-  if pair.high < third { return Triangle { a: pair.low, b: pair.high, c: third } }
-  Triangle { a: 0, b: 1, c: 2 }
-}
-
-spec fn third_corner(triangle: Triangle, pair: Pair) -> Id {
-  if not pair.has(triangle.a) {
-    triangle.a
-  } else if not pair.has(triangle.b) {
-    triangle.b
-  } else {
-    triangle.c
-  }
-}
-
 proof fn one_triangle_for_each_third(these: Ties, those: Ties, pair: Pair, people: [Id]) {
   require people.all_distinct(id => id) and differ_only_at(these, those, pair)
   require every other, _ in these { people.has(other.low) and people.has(other.high) }
