@@ -1,8 +1,12 @@
+import json
+import random
 import test_tabs { BrowserTab, css, open_tab, wait }
+import ../rules/library { Library }
+import ../rules/sample
 import ../rules/sketches { novel_of }
 import ./helpers {
   add_characters, start_novel, chart, choose_for_novel, downloaded_notes, draw, findings,
-  open_novel, portrait, steps, tension, tie, try_two_twists, turn_to,
+  open_novel, portrait, saved_text, steps, tension, tie, try_two_twists, turn_to,
 }
 
 with test_tabs
@@ -300,4 +304,69 @@ test "in a small window, a trial doesn't push the board's key out of its frame" 
   expect key.y + key.height <= frame.y + frame.height
   tab.resize(1400, 900)
   expect tab.bounding_box(css(".app")).height == 900.0
+}
+
+type Doing = turn | twist | linchpin | draw | drop | move | undo
+
+fn carry_out(tab: BrowserTab, doing: Doing, roll: Int) {
+  match doing {
+    :turn => turn_to(tab, 2 + roll % 10)
+    :twist => tab.click(css(".twist:nth-of-type({1 + roll % 3}) .outlined"))
+    :linchpin => tab.click("Try it")
+    :draw =>
+      draw(tab, ["Ally", "Feud"][roll % 2], "Tobias", ["Ines", "Lord Voss", "Corin"][roll % 3])
+    :drop => if steps(tab).size > 1 {
+      tab.click(css(".step:nth-child({1 + roll % steps(tab).size}) .ghost"))
+    }
+    :move => tab.press_in(portrait("Mara"), "shift+down")
+    :undo => tab.press("ctrl+z")
+  }
+}
+
+fn whole_book(tab: BrowserTab) -> List<List<Text>> {
+  List.filled_by(12, at => at + 1).map(chapter => {
+    turn_to(tab, chapter)
+    findings(tab) + tab.texts(css(".twist h3, .twist .effect, .count"))
+  })
+}
+
+test "whatever is done in a trial, no step is saved until Keep, which saves just what was shown" {
+  set_time_limit(4m)
+  var dice = random.new(each(1, 2, 3))
+  written = sample.salt_ledger().story
+  tab = open_tab("/")
+  tab.resize(1400, 900)
+  tab.press_in(portrait("Mara"), "shift+down")
+  tab.click("Try it")
+  for _ in 0..30 {
+    carry_out(tab, Doing.all[dice.below(Doing.all.size)], dice.below(60))
+    expect json.decode_saved<Library>(saved_text(tab)).novels[0].story == written
+  }
+
+  // However many were dropped, there are several steps to keep.
+  for chapter in [5, 10] {
+    turn_to(tab, chapter)
+    carry_out(tab, :twist, 0)
+  }
+
+  (shown, listed) = (whole_book(tab), steps(tab))
+  tab.click(css("#trial .primary"))
+  tab.reload()
+  expect whole_book(tab) == shown
+
+  // Each note is one of the steps that were listed, or else is just as it was written.
+  kept = json.decode_saved<Library>(saved_text(tab)).novels[0].story
+  var found = 0
+  for at, chapter in kept.chapters {
+    expect written.chapters[at].ties.all((pair, _) => chapter.ties.has(pair))
+    for pair, stance in chapter.ties {
+      if listed.has("Chapter {at + 1}: {wording.step(kept.names, pair, stance)}") {
+        found += 1
+      } else {
+        expect written.chapters[at].ties.get(pair) == stance
+      }
+    }
+  }
+
+  expect found == listed.size and found > 1
 }
