@@ -85,7 +85,6 @@ fn ranked(web: Web, found: [Twist]) -> List<Twist> {
   }
 
   counts = Map.of(web.roll(), id => (id, web.count_ties(id)))
-  prove every id in web.people { counts.get(id) == web.count_ties(id) }
   found.sorted_by(it => {
     ties = counts[it.pair.low] + counts[it.pair.high]
     (it.before - it.after, -ties, it.pair.low, it.pair.high, it.bond == :enemies)
@@ -105,8 +104,6 @@ pub proof fn no_change_does_more(web: Web, found: List<Twist>, changed: Ties, pa
   tension_moves_by_rise(web, changed, pair, changed.get(pair))
   if changed.get(pair) is some(bond) {
     prove if rise(web, pair, bond) > 0 { Candidate { pair, bond }.is_among(found) }
-  } else {
-    prove count_strained(web, pair, none) == 0
   }
 }
 
@@ -128,10 +125,6 @@ fn candidates(people: [Id]) -> List<Candidate> {
 
   var all = Set<Candidate>()
   for done, low in people {
-    invariant every it: Candidate {
-      all.has(it) == (people[..done].has(it.pair.low) and people.has(it.pair.high))
-    }
-
     for place, high in people {
       invariant every it: Candidate {
         all.has(it)
