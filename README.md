@@ -1,6 +1,6 @@
 # Character Loyalty Web
 
-A page for a novelist whose middle has gone slack. Draw your characters, join them as allies or enemies, and note the chapters where ties begin, end or flip. For each chapter it finds the uneasy triangles, the two camps or else the factions, and the one tie whose reversal would rearrange the cast. It charts the tension through the book, and writes scene prompts that name the people caught between.
+A page for a novelist whose middle has gone slack. Draw your characters, join them as allies or enemies, and note the chapters where ties begin, end or flip. For each chapter it finds the uneasy triangles, the two camps or else the factions, and the one tie whose reversal would rearrange the cast. It charts the tension through the book, writes scene prompts that name the people caught between, and suggests twists that would raise the tension, to try alone or together.
 
 It's written in Stet, and runs in the browser with no server. Stet's pages are experimental, and this one has been tried only in Chromium.
 
@@ -16,7 +16,7 @@ It opens on a sample. **New novel** starts your own, and **?** explains the term
 1. Turn to a chapter with the arrows or the chart, and **add** whoever enters there.
 2. Take up the **Ally** or **Feud** pen and drag between two people, or choose one and then the other. With **Move**, choose a person or a tie to change it or end it. To move a portrait, drag it, or press Shift and an arrow on it.
 3. Read the findings beside the web. Point at one, or Tab to it, to pick out its people.
-4. **Try** the linchpin to see the web, the chart and the scenes as they would be, and then keep it or not.
+4. **Try** a twist or the linchpin to see the whole page as it would be. Add more steps in any chapter, that way or by changing a tie. They're listed above the findings, where you can drop one, keep them all, or say "Never mind".
 
 Novels are saved in the browser as you go, and a title or a name once you press Enter or leave its field or the page. The menu on the title switches between them, saves one to a file, opens such a file, and downloads every chapter's findings as notes for the group. Undo lasts until you reload or switch novels, or another tab changes the open one.
 
@@ -100,13 +100,20 @@ These hold for every story, whenever the code returns an answer. They don't rule
 
 - Its counts of triangles that would settle or turn uneasy, and whether the cast would tangle or untangle, are what the web with that tie reversed comes to. Those said to change sides are the fewest whose move would suit the reversal and upset no other tie.
 - No other tie outranks it, and the count of its equals is right. If any reversal would untangle the cast, the linchpin's does. There's none only if no reversal would do anything. The ranking takes a reversal that turns triangles over to touch the tie's two people and one more for each triangle. That this is the real headcount, and the count of ties that settles who is best connected, are only tested.
-- The story that's tried out has that tie reversed in that chapter, and every other note, title and name as it was.
+
+**Twists and trials**
+
+- A twist is between two people on stage, and raises the tension. Its tension before and after, the triangles that it makes uneasy and whoever is caught in them are what the web with that one tie changed comes to.
+- Every change to one tie that would raise the tension is a twist, and none would raise it more than the first. So there's none only if none exists. Each is listed once, in the order given above. The count of a person's ties, which that order uses, is only tested.
+- The story as tried has each step as a note, and every other note, entrance, exit, title and name as it was written. The chapters before its earliest step are untouched.
+- Adding a step changes that one tie and no other, from its chapter up to the pair's next note or step, wherever both are on stage. Adding or dropping a step leaves the other steps as they are, and they're all listed, by chapter.
+- That the page saves no step before Keep, and then saves the story that it showed, is only tested.
 
 **Chapters and changes**
 
 - A chapter's web has just the people on stage there, with the latest note about each pair of them.
-- Each of a story's readings is that of its own chapter, and its turns are just the ties that differ from the chapter before. A turn is marked as only waking just when the earlier notes already had that tie. The slack stretches, and the chapters given for someone's time on stage, are just those that the rules above describe.
-- Each change to a story's ties, cast or chapters leaves the chapters before it with the same notes, web, names, triangles, camps, turns, factions, linchpin and scenes. Slack and renaming are the exceptions. Each kind of change has this claim for itself, and a new kind that has none is only checked as it runs.
+- Each of a story's readings is that of its own chapter, and its turns are just the ties that differ from the chapter before. A turn is marked as only waking just when the earlier notes already had that tie. The slack and stalled stretches, and the chapters given for someone's time on stage, are just those that the rules above describe.
+- Each change to a story's ties, cast or chapters leaves the chapters before it with the same notes, web, names, triangles, camps, turns, factions, linchpin, twists and scenes. Slack, stalled stretches, a twist's reach and renaming are the exceptions, and a twist's wording is only tested. Each kind of change has this claim for itself, and a new kind that has none is only checked as it runs.
 - Changing a tie, and adding, writing out, bringing in or deleting someone, loses no note about any other tie or person. Removing an entrance or an exit loses only that note. Inserting or removing a chapter keeps the later notes and webs, and a removed chapter's notes go to the next, unless that has its own on the same subject.
 - The entrances and exits found for someone are just those that are noted, in order. Writing them out, bringing them in or removing a note holds up to their next note, or to the end if there's none, and from that note on they're on stage as they were.
 
@@ -127,12 +134,14 @@ These are in site/src/app.stet and aside.stet, and rest on Stet's experimental m
 ## What's checked as it runs
 
 - An opened file, and what's read from the browser's storage, are tested against the rules on names and notes above, and a novel that breaks one isn't opened. What the first release saved in the browser is mended first.
-- A change has to name a chapter and people that exist, and a reversal a tie that stands. It has to leave the notes and titles before the open chapter as they were. Otherwise it panics, and nothing is saved.
+- A change or a step has to name a chapter and people that exist. A change has to leave the notes and titles before the open chapter as they were, and a trial that's kept those before its earliest step. Otherwise it panics, and nothing is saved.
 
 ## What's only tested
 
 - That the page makes a change in the chapter that's open, and draws what the rules found. Page tests read back the board, the chart, the findings and the downloaded notes, against answers worked out by hand. Another makes each kind of change, and reads the earlier chapters back.
 - The linchpin's whole ranking, against a slow model that tries every split of six people.
+- The twists' whole ranking, against a slow model that makes every change among six people.
+- Trials on the page: that "Try it" adds the step that it offers, what a trial outlasts, what waits for it, and what drops it. Drawn sessions check the saved story after every action, and the whole book before and after Keep.
 - That the loop behind a tangle is found, is a true one and is the shortest, on examples and on generated webs.
 - The wording, which people a prompt names, the count of a web's pieces, and the layouts. What's said of a tie is held against generated stories, and the notes against the page.
 - That mending an old story comes to an end, and that a hand-written story's findings can be worked out without a panic, on generated stories with extreme numbers.
@@ -144,7 +153,7 @@ The largest novel tested has 30 characters, 435 ties and 87 chapters.
 ## The code
 
 - site/src/rules has the rules and the wording, with no vars or views. The longer lemmas are in its proofs folder, and `past` proves that earlier findings stand.
-- site/src has the state: `shelf` (what's saved), `aside` (what couldn't be read), `desk` (what's shown), `edits`, `hand` (gestures) and `commands` (keys).
+- site/src has the state: `shelf` (what's saved), `aside` (what couldn't be read), `desk` (what's shown, and any trial), `edits`, `hand` (gestures) and `commands` (keys).
 - site/src/views has the markup, each file with its styles and page tests.
 
 It uses Stet's look, icons, avatar, dialog, menus, tabs, toasts, tooltips, shortcuts, uploads, data_table, undo and sortable's dragging. These parts were left:
