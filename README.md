@@ -39,6 +39,7 @@ From the owner:
 - No step is saved until the trial is kept, and then the writer gets exactly the story that she was shown.
 - A trial never affects chapters before its earliest step, and loses no note but those that its steps override.
 - Nobody on the board appears to stand in a camp that isn't theirs.
+- Moving a tie's note changes only the chapter of that one note. No note is lost or added, and one Undo gives back exactly the story that the writer had.
 
 Where the brief is silent, these were decided:
 
@@ -71,6 +72,17 @@ And as was decided about them:
 - **Renaming or deleting the novel** waits for the trial to end. Starting another or opening a file switches novels, and so drops it. Escape doesn't.
 - **A twist's people,** whom pointing at it picks out, are those that it names: the two, whoever is caught between, and the third in its prompt.
 - **A camp shows in its members' portraits,** by color and shape. There's no ground under them, even when they're grouped by loyalty, since a large camp's could reach an outsider there too.
+
+Moving a tie's note, as the owner asked:
+
+- **The note says the same in its new chapter,** and stays a note even if it only repeats what came before, or if one of the two is off stage there. The open chapter and the sheet stay open.
+- **A pair's notes keep their order.** A move onto or past another of theirs is refused, naming the nearest in the way. So is anything but the number of one of the novel's chapters. The note's own chapter does nothing.
+- **A move is saved at once,** as one step of Undo, and is unavailable during a trial. If it's refused, the page says why beside the note, and nothing is saved.
+
+And as was decided about it:
+
+- **A move can't reach back before the open chapter,** since a change never affects earlier chapters. So with chapter 10 open, a note can't go from 10 to 8, nor from 6 to 7. The refusal offers to turn to the earlier of the two chapters, and keeps what was typed. A move that would be refused there too gets that reason first.
+- **A chapter's number** is typed in the digits 0 to 9, with any spaces round it ignored.
 
 When the saved text is damaged:
 
