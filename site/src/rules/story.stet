@@ -43,6 +43,10 @@ pub Story is Json {
 
 pub type NameProblem = blank | taken | no_room
 
+// Why a note can't be moved: the chapter of the nearest note in its way, or the first chapter that
+// the move would change.
+pub type MoveProblem = no_such_chapter | in_the_way(Size) | reaches_back(Size)
+
 pub fn Story.new(length: Size) -> Story {
   require length >= 1
 
@@ -125,6 +129,32 @@ pub fn Story.note_tie(edit self, at: Size, pair: Pair, stance: Stance) {
   claim @chapters[at].is_same_but_for_tie((old @chapters)[at], pair)
 
   @chapters[at].ties[pair] = stance
+}
+
+// Moves a pair's note between chapters, as a change that's made in chapter `at`. It stays a note
+// even if it only repeats what came before.
+pub fn Story.move_tie_note(edit self, at: Size, pair: Pair, from: Size, to: Int) {
+  require at < @chapters.size and from < @chapters.size and @chapters[from].ties.has(pair)
+
+  if not (0 <= to < @chapters.size) { fail MoveProblem.no_such_chapter }
+  if to == from { return }
+  if @note_in_the_way(pair, from, to) is some(nearest) { fail MoveProblem.in_the_way(nearest) }
+  if min(from, to) < at { fail MoveProblem.reaches_back(min(from, to)) }
+
+  stance = @chapters[from].ties[pair]
+  @chapters[from].ties.swap_remove(pair)
+  @chapters[to].ties[pair] = stance
+}
+
+// The first of the pair's other notes that one would meet, going from one chapter to the other.
+fn Story.note_in_the_way(self, pair: Pair, from: Size, to: Size) -> Size? {
+  require from < @chapters.size and to < @chapters.size
+
+  if to < from {
+    to + try @chapters[to..from].find_last_where(chapter => chapter.ties.has(pair))
+  } else {
+    from + 1 + try @chapters[from + 1..to + 1].find_where(chapter => chapter.ties.has(pair))
+  }
 }
 
 // A change to someone's presence reaches just as far as their sheet says: up to their next note.

@@ -40,6 +40,59 @@ test "a tie sleeps while one of the two is away" {
   expect bonds(story) == [:enemies, none, none, :enemies]
 }
 
+// Allies from 1, enemies from 4, and still enemies from 7.
+fn three_notes() -> Story {
+  var story = two_hander(9)
+  story.note_tie(1, couple, :allies)
+  story.note_tie(4, couple, :enemies)
+  story.note_tie(7, couple, :enemies)
+  story
+}
+
+test "a note that's moved says the same, even if it only repeats what came before" {
+  var story = three_notes()
+  story.move_tie_note(0, couple, 7, 5)
+  story.move_tie_note(0, couple, 5, 8)
+  story.move_tie_note(0, couple, 1, 0)
+  expect story.notes_on(couple) == [(0, :allies), (4, :enemies), (8, :enemies)]
+}
+
+test "a note can't move onto or past another, and the nearest is named" {
+  var story = three_notes()
+  (from, to) = each((1, 4), (1, 8), (7, 4), (7, 0))
+  expect story.move_tie_note(0, couple, from, to) fails MoveProblem.in_the_way(4)
+  expect story == three_notes()
+}
+
+test "a note can't move out of the book" {
+  var story = three_notes()
+  expect story.move_tie_note(
+    0,
+    couple,
+    4,
+    each(-1, 9, Int.max_value()),
+  ) fails MoveProblem.no_such_chapter
+}
+
+test "a note can't leave or land in a chapter before the open one" {
+  var story = three_notes()
+  expect story.move_tie_note(4, couple, 4, 3) fails MoveProblem.reaches_back(3)
+  expect story.move_tie_note(5, couple, 4, 6) fails MoveProblem.reaches_back(4)
+  expect story.move_tie_note(8, couple, 4, 0) fails MoveProblem.in_the_way(1)
+  expect story.move_tie_note(8, couple, 4, 4) succeeds
+  expect story == three_notes()
+}
+
+test "a note that's moved to before an entrance sleeps, and can outlive that character" {
+  var story = Story(3)
+  (_, _) = (story.introduce(0, "Ada"), story.introduce(2, "Bram"))
+  story.set_tie(2, couple, :enemies)
+  story.move_tie_note(0, couple, 2, 0)
+  expect bonds(story) == [none, none, :enemies]
+  expect story.delete(2, 1) and bonds(story) == [none, none, none]
+  expect json.try_decode<Story>(json.encode(story)) == story
+}
+
 test "a name can't be blank or someone else's" {
   var story = two_hander(1)
   expect story.introduce(0, " \u{a0}") fails NameProblem.blank
@@ -102,6 +155,7 @@ type Step =
   | tie(Few, Few, Stance)
   | move(Few, Bool)
   | unnote(Few)
+  | move_note(Few, Few)
   | introduce
   | delete(Few)
   | insert
@@ -116,6 +170,9 @@ fn take_step(edit story: Story, at: Size, step: Step) {
     }
     :move(id, is_present) => if story.names.has(id) { story.set_on_stage(at, id, is_present) }
     :unnote(id) => story.remove_stage_note(at, id)
+    :move_note(from, to) => if story.chapters.get(from)?.ties.keys().first() is some(pair) {
+      story.move_tie_note(at, pair, from, to) catch MoveProblem(_) {}
+    }
     :introduce => _ = story.introduce(at, "Extra {story.next_id}")
     :delete(id) => story.delete(at, id)
     :insert => story.insert_chapter(at)
