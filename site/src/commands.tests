@@ -44,6 +44,7 @@ test "the help opens and closes" {
   tab.press("?")
   expect tab.is_visible("Draw feuds")
   expect ["Stalled", "Twist", "Trial"].all(term => tab.texts(css("dialog h3")).has(term))
+  expect tab.has_text(css("dialog"), "type another chapter’s number under that note")
   tab.click("Close")
   expect not tab.is_visible("Draw feuds")
 }

@@ -29,6 +29,10 @@ pub fn set_tie(pair: Pair, stance: Stance) {
   change(it => it.story.set_tie(desk.at, pair, stance))
 }
 
+pub fn move_tie_note(pair: Pair, from: Size, to: Int) {
+  change(it => it.story.move_tie_note(desk.at, pair, from, to))
+}
+
 pub fn undo() {
   if must_wait() { return }
   before = copy desk.written

@@ -3,7 +3,7 @@ import ./camps { Verdict }
 import ./chapter { Stance }
 import ./linchpin { Linchpin, Reversal }
 import ./reading { Stretch, Turn }
-import ./story { NameProblem, Story }
+import ./story { MoveProblem, NameProblem, Story }
 import ./web { Id, Pair, Web }
 
 pub type Names = Map<Id, Text>
@@ -127,6 +127,14 @@ pub table name_problem(problem: NameProblem) -> Str {
   :blank   => "Give the character a name."
   :taken   => "Someone in this novel already has that name."
   :no_room => "This novel has run out of numbers for new characters."
+}
+
+pub fn move_problem(problem: MoveProblem, length: Size) -> Text {
+  match problem {
+    :no_such_chapter => "Type the number of a chapter, from 1 to {length}."
+    :in_the_way(at) => "Their note in chapter {at + 1} is in the way. Notes keep their order."
+    :reaches_back(at) => "That would change chapter {at + 1}, and a change never reaches back."
+  }
 }
 
 pub fn novels(count: Size) -> Text { count.with_noun("novel", "novels") }

@@ -14,6 +14,9 @@ pub view Help(on.close) {
         <p>
           "Turn to a chapter, and draw what changes in it. A tie holds from there until the next note about the same two people, and never reaches back."
         </p>
+        <p>
+          "If a tie turns too soon or too late, choose it, and type another chapter’s number under that note. A note can’t move onto or past another about the same two, and neither its old chapter nor its new one can be before the open one."
+        </p>
         <p>"To move a portrait, drag it, or Tab to it and press Shift with an arrow."</p>
         <Term name="Uneasy triangle">
           "Three people who are all tied, with one feud or three. With one, somebody is torn between two friends. The chart counts them."

@@ -11,7 +11,7 @@ pub view Note(
 ) {
   <div class="note">
     <strong>children()</strong>
-    <button class="link" on.click={desk.go_to(at)}>{link}</button>
+    <button class="link" id="note-{at + 1}" on.click={desk.go_to(at)}>{link}</button>
     if at == desk.at {
       <button class="ghost small end" disabled={is_fixed} on.click={on.remove()}>{removal}</button>
     }

@@ -5,6 +5,7 @@ import ../rules/chapter { Stance, ties_after }
 import ../rules/trial { Place }
 import ../rules/web { Pair }
 import ../rules/wording
+import ./move_note { MoveNote }
 import ./note { Note }
 import ./stance_picker { StancePicker, stance_label }
 
@@ -49,6 +50,7 @@ pub view TieSheet(pair: Pair) {
         <span class="noted" data-bond={stance.bond}>{stance_label(stance)}</span>
         if is_step { <small class="muted on-trial">"on trial"</small> }
       </Note>
+      <MoveNote pair={pair} from={at}/>
     }
   </section>
 }
