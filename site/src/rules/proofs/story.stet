@@ -1,9 +1,37 @@
-// The lemmas behind the claims about entrances, and about inserting and removing chapters.
+// The lemmas behind the claims about entrances, moving a note, and inserting and removing chapters.
 part of story
 
 proof fn presence_carries_on(before: Story, after: Story, at: Size, id: Id) {
   require at < before.chapters.size and keeps_other_chapters(before, after, at)
   claim holds_until_next_note(before, after, at, id, is_on_stage(after.chapters[..at + 1], id))
+}
+
+// Over the first `count` chapters, one story is ahead by the moved note only between its two
+// places.
+proof fn course_catches_up(
+  before: Story,
+  after: Story,
+  pair: Pair,
+  from: Size,
+  to: Int,
+  count: Size,
+) {
+  require moves_one_note(before, after, pair, from, to) and count <= before.chapters.size
+  require before.chapters[from].ties.has(pair)
+  require every other in 0..before.chapters.size { not before.is_in_the_way(pair, from, to, other) }
+
+  spec stance = before.chapters[from].ties[pair]
+  spec was = course(before.chapters[..count], pair)
+  spec now = course(after.chapters[..count], pair)
+  claim if from < count <= to {
+    was == now + [stance]
+  } else if to < count <= from {
+    now == was + [stance]
+  } else {
+    now == was
+  }
+
+  if count > 0 { course_catches_up(before, after, pair, from, to, count - 1) }
 }
 
 proof fn merged_chapters_add_up_alike(before: Story, after: Story, at: Size) {
