@@ -4,7 +4,9 @@ import ./rules/layout
 import ./rules/library { Library }
 import ./rules/novel { Novel }
 import ./rules/web { Pair }
-import ./views/helpers { add_characters, camps_on_board, draw, portrait, tension, tie, turn_to }
+import ./views/helpers {
+  add_characters, camps_on_board, draw, open_novel, portrait, tension, tie, turn_to,
+}
 
 with test_tabs
 
@@ -110,6 +112,18 @@ test "a long novel with a large cast is read correctly, and its scenes come a ha
   tab.click("Try it: Person 0 and Person 1 make peace and join forces.")
   tab.click("Keep these 2 steps")
   expect tension(tab) == ["28"] and tab.count(tie("Person 0 and Person 1: allies")) == 1
+}
+
+test "in a long novel with a large cast, a note moves among one in nearly every chapter" {
+  set_time_limit(120s)
+  var long = saga()
+  for at in 1..84 { long.story.note_tie(at, Pair.of(0, 2), :allies) }
+  tab = open_novel(long, 80)
+  tab.press_in(portrait("Person 0"), "enter")
+  tab.click("The story of Person 0 and Person 2")
+  tab.type(css("#move-87"), "85")
+  tab.press("enter")
+  expect tension(tab) == ["28", "28", "28"] and tab.count(css(".note")) == 85
 }
 
 test "clicking and typing at random never breaks the page" {

@@ -1,7 +1,10 @@
 import json
+import random
 import test_tabs { BrowserTab, css, open_blank_tab, open_tab, wait }
+import ../rules/chapter { Chapter }
 import ../rules/library { Library }
 import ../rules/sample
+import ../rules/story { Story }
 import ./helpers { chart, portrait, saved_text, tie, turn_to }
 
 with test_tabs
@@ -173,4 +176,54 @@ test "on a phone, a note is moved by touch, and it and a refusal fit the screen"
   wait(1s)
   reason = tab.bounding_box(css("#refusal-8"))
   expect reason.y + reason.height <= 700.0 and not tab.overflows_horizontally(css("html"))
+}
+
+// What a move does to a pair's chapters, in the ticket's words. It's none for a refusal.
+fn after_move(chapters: [Int], open: Int, from: Int, to: Int) -> List<Int>? {
+  moved = chapters.map(chapter => if chapter == from { to } else { chapter })
+  is_in_order = moved == Set.of(moved).keys().sorted()
+  is_allowed = to == from or (1 <= to <= 12 and is_in_order and from >= open and to >= open)
+  if is_allowed { moved } else { none }
+}
+
+test "drawn moves save just that note's new chapter, and each Undo gives back the very text" {
+  set_time_limit(4m)
+  var dice = random.new(each(1, 2))
+  written = sample.salt_ledger()
+  var chapters: List<Int> = [1, 3, 5, 11, 12], texts: List<Text> = [json.encode(Library(written))]
+  tab = open_sheet(3, "Tobias and Ines: enemies")
+  tab.store(:unsent, "novels", texts[0])
+  for _ in 0..25 {
+    (open, from) = (1 + dice.below(4), chapters[dice.below(5)])
+    to = from - 3 + dice.below(7)
+    turn_to(tab, open)
+    move_note(tab, from, "{to}")
+    moved = after_move(chapters, open, from, to)
+    expect refusals(tab, from).is_empty() == (moved is not none) and is_open_at(tab, open)
+    if moved is some(now) and now != chapters {
+      chapters = now
+      texts.push(saved_text(tab))
+    }
+
+    expect saved_text(tab) == texts.last()
+    saved = json.decode_saved<Library>(saved_text(tab)).novels[0]
+    expect saved.story.chapters == with_notes_in(written.story, chapters)
+  }
+
+  expect texts.size > 4
+  for earlier in reverse texts[..texts.size - 1] {
+    tab.click("Undo")
+    expect saved_text(tab) == earlier
+  }
+
+  expect tab.is_disabled("Undo")
+}
+
+// The story's chapters, with the notes of Tobias and Ines laid out afresh.
+fn with_notes_in(story: Story, numbers: [Int]) -> List<Chapter> {
+  pair = Pair.of(1, 2)
+  var chapters = copy story.chapters
+  for edit chapter in chapters { chapter.ties.swap_remove(pair) }
+  for place, note in story.notes_on(pair) { chapters[numbers[place] - 1].ties[pair] = note.1 }
+  chapters
 }
