@@ -14,7 +14,7 @@ It's written in Stet, and runs in the browser with no server. Stet's pages are e
 It opens on a sample. **New novel** starts your own, and **?** explains the terms and lists the keys.
 
 1. Turn to a chapter with the arrows or the chart, and **add** whoever enters there.
-2. Take up the **Ally** or **Feud** pen and drag between two people, or choose one and then the other. With **Move**, choose a person or a tie to change it or end it. To move a portrait, drag it, or press Shift and an arrow on it.
+2. Take up the **Ally** or **Feud** pen and drag between two people, or choose one and then the other. With **Move**, choose a person or a tie to change it or end it. To move a portrait, drag it, or press Shift and an arrow on it. If a tie turns too soon or too late, type another chapter's number under that note on its sheet.
 3. Read the findings beside the web. Point at one, or Tab to it, to pick out its people.
 4. **Try** a twist or the linchpin to see the whole page as it would be. Add more steps in any chapter, that way or by changing a tie. They're listed above the findings, where you can drop one, keep them all, or say "Never mind".
 
@@ -127,6 +127,7 @@ These hold for every story, whenever the code returns an answer. They don't rule
 - Each of a story's readings is that of its own chapter, and its turns are just the ties that differ from the chapter before. A turn is marked as only waking just when the earlier notes already had that tie. The slack and stalled stretches, and the chapters given for someone's time on stage, are just those that the rules above describe.
 - Each change to a story's ties, cast or chapters leaves the chapters before it with the same notes, web, names, triangles, camps, turns, factions, linchpin, twists and scenes. Slack, stalled stretches, a twist's reach and renaming are the exceptions, and a twist's wording is only tested. Each kind of change has this claim for itself, and a new kind that has none is only checked as it runs.
 - Changing a tie, and adding, writing out, bringing in or deleting someone, loses no note about any other tie or person. Removing an entrance or an exit loses only that note. Inserting or removing a chapter keeps the later notes and webs, and a removed chapter's notes go to the next, unless that has its own on the same subject.
+- Moving a tie's note changes just its chapter. It says the same there, the pair's notes keep their order, and every other note, entrance, exit, title and name stays. A move is refused just when it would leave the book, land on or pass another of the pair's notes, or reach back before the open chapter. The note that's named is the nearest in the way. A refusal, or the note's own chapter, changes nothing. Reading the number that's typed, and Undo, are only tested.
 - The entrances and exits found for someone are just those that are noted, in order. Writing them out, bringing them in or removing a note holds up to their next note, or to the end if there's none, and from that note on they're on stage as they were.
 
 **Names and novels**
@@ -146,7 +147,7 @@ These are in site/src/app.stet and aside.stet, and rest on Stet's experimental m
 ## What's checked as it runs
 
 - An opened file, and what's read from the browser's storage, are tested against the rules on names and notes above, and a novel that breaks one isn't opened. What the first release saved in the browser is mended first.
-- A change or a step has to name a chapter and people that exist. A change has to leave the notes and titles before the open chapter as they were, and a trial that's kept those before its earliest step. Otherwise it panics, and nothing is saved.
+- A change or a step has to name a chapter and people that exist, and a move a note that does. A change has to leave the notes and titles before the open chapter as they were, and a trial that's kept those before its earliest step. Otherwise it panics, and nothing is saved.
 
 ## What's only tested
 
@@ -154,6 +155,7 @@ These are in site/src/app.stet and aside.stet, and rest on Stet's experimental m
 - The linchpin's whole ranking, against a slow model that tries every split of six people.
 - The twists' whole ranking, against a slow model that makes every change among six people.
 - Trials on the page: that "Try it" adds the step that it offers, what a trial outlasts, what waits for it, and what drops it. Drawn sessions check the saved story after every action, and the whole book before and after Keep.
+- Moving a note on the page: what's typed, the refusals beside it, that it waits for a trial, and the keys. Drawn moves are held against a plain model, and each Undo against the text that was saved before.
 - That the loop behind a tangle is found, is a true one and is the shortest, on examples and on generated webs.
 - The wording, which people a prompt names, the count of a web's pieces, and the layouts. What's said of a tie is held against generated stories, and the notes against the page.
 - That mending an old story comes to an end, and that a hand-written story's findings can be worked out without a panic, on generated stories with extreme numbers.
