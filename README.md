@@ -100,49 +100,58 @@ When the saved text is damaged:
 
 ## What's proved
 
-These hold for every story, whenever the code returns an answer. They don't rule out a panic, except in `Story.introduce`, which adds a character. The claims are in site/src/rules, but for those on what the page does.
+These hold for every story, whenever the code returns an answer. They don't rule out a panic, except in adding a character. The claims are in site/src/rules, but for those under "What the page does".
+
+The proofs are about a story and what's found in it. **That the page shows those findings, words them rightly, saves a change and can undo it is only tested.** So is the count of a person's ties, which decides between equal linchpins and between equal twists.
 
 **Triangles, camps and factions**
 
 - The triangles found in a chapter are all the uneasy ones, and no others. Whoever is found to be caught between is an ally of the other two, who are enemies.
-- Declared camps share nobody, contain every alliance, have every feud between them, and leave out anyone with no tie. A cast that has a feud and could be divided so always is. No chapter has both camps and an uneasy triangle.
+- When camps are declared, every alliance lies within one and every feud runs between them. Nobody is in both, and someone with no tie is in neither.
+- Camps are declared whenever the cast has a feud and could be divided that way. No chapter has both camps and an uneasy triangle.
 - Everyone on stage is in just one faction, perhaps alone. A faction has no feud inside, and is held together by alliances. Two allies are in different factions only if there's a feud between those factions. Which alliances go first is only tested.
 
 **The linchpin**
 
-- Its counts of triangles that would settle or turn uneasy, and whether the cast would tangle or untangle, are what the web with that tie reversed comes to. Those said to change sides are the fewest whose move would suit the reversal and upset no other tie.
-- No other tie outranks it, and the count of its equals is right. If any reversal would untangle the cast, the linchpin's does. There's none only if no reversal would do anything. The ranking takes a reversal that turns triangles over to touch the tie's two people and one more for each triangle. That this is the real headcount, and the count of ties that settles who is best connected, are only tested.
+- Reversing it would do what's claimed: that many triangles would settle or turn uneasy, and the cast would tangle or untangle. If people would change sides, no smaller group would do.
+- If any reversal would untangle the cast, the linchpin's does. There's no linchpin only if no reversal would do anything.
+- No other tie ranks above it, and the count of its equals is right. The ranking counts the people in the triangles that would turn over as the tie's two, plus one for each triangle. That this is the real headcount is only tested.
 
 **Twists and trials**
 
-- A twist is between two people on stage, and raises the tension. Its tension before and after, the triangles that it makes uneasy and whoever is caught in them are what the web with that one tie changed comes to.
-- Every change to one tie that would raise the tension is a twist, and none would raise it more than the first. So there's none only if none exists. Each is listed once, in the order given above. The count of a person's ties, which that order uses, is only tested.
-- The story as tried has each step as a note, and every other note, entrance, exit, title and name as it was written. The chapters before its earliest step are untouched.
-- Adding a step changes that one tie and no other, from its chapter up to the pair's next note or step, wherever both are on stage. Adding or dropping a step leaves the other steps as they are, and they're all listed, by chapter.
-- That the page saves no step before Keep, and then saves the story that it showed, is only tested.
+- A twist is between two people on stage, and raises the tension. Making it would give just the tension, the newly uneasy triangles and the people caught between that were found for it.
+- Every change to one tie that would raise the tension is a twist, and none would raise it more than the first. Each is listed once, in the order given above.
+- In a trial each step is a note. Every other note, entrance, exit, title and name is as written, and the chapters before the earliest step are untouched.
+- A new step changes that one tie and no other. It holds from its chapter until the pair's next note or step, wherever both are on stage.
+- Adding or dropping a step leaves the others as they are, and they're all listed by chapter. That no step is saved before Keep, and that Keep saves what was shown, are only tested.
 
 **Chapters and changes**
 
 - A chapter's web has just the people on stage there, with the latest note about each pair of them.
-- Each of a story's readings is that of its own chapter, and its turns are just the ties that differ from the chapter before. A turn is marked as only waking just when the earlier notes already had that tie. The slack and stalled stretches, and the chapters given for someone's time on stage, are just those that the rules above describe.
-- Each change to a story's ties, cast or chapters leaves the chapters before it with the same notes, web, names, triangles, camps, turns, factions, linchpin, twists and scenes. Slack, stalled stretches, a twist's reach and renaming are the exceptions, and a twist's wording is only tested. Each kind of change has this claim for itself, and a new kind that has none is only checked as it runs.
-- Changing a tie, and adding, writing out, bringing in or deleting someone, loses no note about any other tie or person. Removing an entrance or an exit loses only that note. Inserting or removing a chapter keeps the later notes and webs, and a removed chapter's notes go to the next, unless that has its own on the same subject.
-- Moving a tie's note changes just its chapter. It says the same there, the pair's notes keep their order, and every other note, entrance, exit, title and name stays. A move is refused just when it would leave the book, land on or pass another of the pair's notes, or reach back before the open chapter. The note that's named is the nearest in the way. A refusal, or the note's own chapter, changes nothing. Reading the number that's typed, and Undo, are only tested.
-- The entrances and exits found for someone are just those that are noted, in order. Writing them out, bringing them in or removing a note holds up to their next note, or to the end if there's none, and from that note on they're on stage as they were.
+- A chapter's findings come from its own web, and its turns are just the ties that differ from the chapter before. A tie is marked as waking, and not as beginning, just when the earlier notes already had it.
+- The slack and stalled stretches, and the chapters given for someone's time on stage, are just those that the rules above describe.
+- A change to ties, cast or chapters leaves the earlier chapters as they were: their notes, webs, names, triangles, camps, turns, factions, linchpins, twists and scenes. The exceptions are a new name, and whatever speaks of the whole book, such as slack. This is proved for each kind of change that there is today.
+- Changing a tie loses no note about another. Adding, writing out, bringing in or deleting someone loses none that isn't about them. Removing an entrance or an exit loses only that note.
+- Inserting or removing a chapter keeps the later notes and webs. A removed chapter's notes go to the next, unless that has its own about the same tie or person. Its title is lost, and so are the notes of a last chapter.
+- Moving a tie's note changes only its chapter. The pair's notes keep their order, and every other note, entrance, exit, title and name stays.
+- A move is refused just when it would leave the book, land on or pass another of the pair's notes, or reach back before the open chapter. The note that's named is the nearest in the way. A refusal, or the note's own chapter, changes nothing. Reading the number that's typed is only tested.
+- The entrances and exits found for someone are just those that are noted, in order. Writing them out, bringing them in or removing one of those notes holds until their next, and changes nothing from there on.
 
 **Names and novels**
 
-- No story has a blank name, two people of one name, or a note about someone who is yet to be created. So a new character starts with no ties. Adding one is refused only for a name that looks blank or taken, or when the numbers have run out. Which names look alike is only tested.
+- No story has a blank name, two people of one name, or a note about someone who is yet to be created. So a new character starts with no ties.
+- Adding a character is refused only for a name that looks blank or taken, or when the novel has run out of numbers for them. Which names look alike is only tested.
 - A story from the first release is mended to meet those rules. It loses only the notes about people yet to be created, and if its names were all sound it keeps them.
-- Adding, changing or deleting a novel leaves the others on the shelf as they were.
-- Once a damaged text has been told apart into novels, each is read from its own part alone. Every one that's read goes on the shelf as it is, and the others are counted. Telling them apart, and that just the sound ones are read, are only tested.
+- Adding, changing or deleting a novel leaves the others on the shelf as they were. That's the shelf as one tab holds it. Nothing is proved about its reaching the browser's storage, or another tab.
+- Once a damaged text has been told apart into novels, each is read from its own part alone. Every one that's read goes on the shelf, and the others are counted. Telling them apart, and which of them can be read, are only tested. A novel that's read may not be whole, since a spoiled label can cost it its chapters or ties.
 
 **What the page does**
 
 These are in site/src/app.stet and aside.stet, and rest on Stet's experimental model of a page.
 
-- It deletes a novel, or runs the code that discards an unread text, only after the writer has said yes.
-- Setting a text aside writes nothing but that text, and only under a key that was just found empty. Discarding removes only keys that hold that text. That the text does get set aside, and that no other save reaches it, are only tested.
+- It deletes a novel, or discards an unread text, only after the writer has said yes to a question. That the question was about that novel or text is only tested.
+- Setting a damaged text aside copies it exactly, and never over another copy. Discarding it removes no other text's copy.
+- The rest of keeping a damaged text is only tested: that it does get set aside, that no other save writes over it, and that discarding it keeps the novels.
 
 ## What's checked as it runs
 
