@@ -1,9 +1,9 @@
 import json
-import test_tabs { css, open_tab }
+import test_tabs { BrowserTab, css, open_tab }
 import ../rules/library { Library }
 import ../rules/novel { Novel }
 import ../rules/web { Pair }
-import ./helpers { camps_on_board, portrait, turn_to }
+import ./helpers { camps_on_board, chart, downloaded_notes, portrait, turn_to }
 
 with test_tabs
 
@@ -105,6 +105,68 @@ test "an old feud isn't said to begin just because someone has come back" {
     "Lord Voss and Corin become enemies.",
     "Lord Voss and Sable are on stage together, and are already allies.",
     "Lord Voss and Abbot Hale are on stage together, and are already allies.",
+  ]
+}
+
+// Wren is off stage in chapters 6 and 7. Chapter 8 is left open, with Wren's sheet.
+fn open_at_wrens_return() -> BrowserTab {
+  tab = open_tab("/")
+  turn_to(tab, 6)
+  tab.click(portrait("Wren"))
+  tab.click("Write out from chapter 6")
+  turn_to(tab, 8)
+  tab.click("Bring in from chapter 8")
+  tab
+}
+
+const wrens_ties = ["Ines and Wren", "Sable and Wren", "Wren and Abbot Hale"]
+
+test "ties that end as someone returns are turns, on the page and in the notes, and aren't slack" {
+  tab = open_at_wrens_return()
+  for couple in wrens_ties { tab.click("{couple}: No tie") }
+  tab.click("Back")
+  turns: List<Text> = [
+    "Ines and Wren are no longer allies.",
+    "Sable and Wren are no longer enemies.",
+    "Wren and Abbot Hale are no longer enemies.",
+  ]
+
+  expect tab.texts(css(".turns li")) == turns
+  expect chart(tab) == [0, 2, 3, 6, 2, 0, 0, 0, 0, 3, 5, 0]
+  expect tab.count(css(".slack, #slack-note")) == 0
+  notes = downloaded_notes(tab)
+  expect notes.contains("Mending Nets\n{"-".repeat(23)}\n{turns.join("\n")}\nThe cast divides")
+  expect not notes.contains("goes slack")
+}
+
+test "ties that end while they're asleep aren't turns, then or at the return" {
+  tab = open_at_wrens_return()
+  for couple in wrens_ties { tab.click("{couple}: No tie") }
+  for couple in wrens_ties {
+    tab.click("The story of {couple}")
+    turn_to(tab, 7)
+    tab.type(css("#move-8"), "7")
+    tab.press("enter")
+    turn_to(tab, 8)
+    tab.click(portrait("Wren"))
+  }
+
+  tab.click("Back")
+  for chapter in [7, 8] {
+    turn_to(tab, chapter)
+    expect tab.is_visible("No tie begins, ends or flips here.")
+    expect tab.has_text(css("#slack-note"), "Chapters 7 to 9 go slack")
+  }
+}
+
+test "a tie that flips as someone returns is worded like any other flip" {
+  tab = open_at_wrens_return()
+  tab.click("Ines and Wren: Enemies")
+  tab.click("Back")
+  expect tab.texts(css(".turns li")) == [
+    "Ines and Wren turn on each other.",
+    "Sable and Wren are on stage together, and are already enemies.",
+    "Wren and Abbot Hale are on stage together, and are already enemies.",
   ]
 }
 
