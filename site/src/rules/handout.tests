@@ -76,8 +76,8 @@ fn two_hander(beats: [Beat]) -> Novel {
 fn Beat.bears_out(self, before: Beat, said: Str) -> Bool {
   change = (before.stance, @stance)
   match said {
-    "become allies." => before.stance != :allies and @stance == :allies
-    "become enemies." => before.stance != :enemies and @stance == :enemies
+    "become allies." => change == (:untied, :allies)
+    "become enemies." => change == (:untied, :enemies)
     "make peace and join forces." => change == (:enemies, :allies)
     "turn on each other." => change == (:allies, :enemies)
     "are no longer allies." => change == (:allies, :untied)
@@ -101,8 +101,9 @@ test "whatever a chapter says of a tie is what the writer noted, however people 
   for at, beat in beats {
     turns = chapters[at + 1].lines().filter_map(line => line.strip_prefix("Ada and Bram "))
     expect turns.filter(said => not beat.bears_out(before, said)) == []
-    if before.is_shared() and beat.is_shared() {
-      expect turns.size == if before.stance == beat.stance { 0 } else { 1 }
+    if beat.is_shared() {
+      wakes = not before.is_shared() and beat.stance != :untied
+      expect turns.size == if before.stance != beat.stance or wakes { 1 } else { 0 }
     }
 
     before = beat

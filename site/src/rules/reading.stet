@@ -1,6 +1,6 @@
 // What each chapter comes to: its tension, its camps, and the ties that turn in it.
 import ./camps { Verdict, verdict }
-import ./chapter { latest_stance, ties_after }
+import ./chapter { is_on_stage, latest_stance, ties_after }
 import ./story { Story }
 import ./triangles { Triangle, uneasy }
 import ./web { Bond, Id, Pair, Ties, Web }
@@ -34,6 +34,14 @@ fn Reading.is_quiet(self) -> Bool {
   not @web.ties.is_empty() and @turns.is_empty() and @verdict != :tangled
 }
 
+// The writer's notes begin, end or flip the tie in this chapter, with both of its people on stage.
+spec fn changes_on_stage(story: Story, at: Size, pair: Pair) -> Bool {
+  at < story.chapters.size
+    and is_on_stage(story.chapters[..at + 1], pair.low)
+    and is_on_stage(story.chapters[..at + 1], pair.high)
+    and latest_stance(story.chapters[..at + 1], pair) != latest_stance(story.chapters[..at], pair)
+}
+
 pub fn read_chapter(story: Story, at: Size) -> Reading {
   require at < story.chapters.size
   claim every triangle: Triangle {
@@ -46,6 +54,17 @@ pub fn read_chapter(story: Story, at: Size) -> Reading {
   claim every turn: Turn {
     stood = latest_stance(story.chapters[..at], turn.pair).bond
     result.turns.has(turn) == turn.is_between(story.web_before(at), result.web, stood)
+  }
+
+  // No change between two people on stage is missed, wherever they were in the chapter before.
+  claim every pair: Pair {
+    if changes_on_stage(story, at, pair) {
+      result.turns.has(Turn {
+        pair,
+        before: latest_stance(story.chapters[..at], pair).bond,
+        after: latest_stance(story.chapters[..at + 1], pair).bond,
+      })
+    }
   }
 
   // A writer is never told that someone is torn and also that the sides are settled.
@@ -137,6 +156,13 @@ pub fn stalled_stretches(readings: [Reading]) -> List<Stretch> {
 
   stuck = runs(readings.map(reading => reading.verdict == :tangled and reading.turns.is_empty()))
   stuck.filter(stretch => stretch.last - stretch.first + 1 >= stalled_length)
+}
+
+// A writer is never told that nothing happens in a chapter where she has changed a tie on stage.
+pub proof fn a_change_breaks_a_stretch(story: Story, readings: List<Reading>, at: Size, pair: Pair) {
+  require identical(readings, read_story(story)) and changes_on_stage(story, at, pair)
+  claim every stretch in slack_stretches(readings) { not stretch.has(at) }
+  claim every stretch in stalled_stretches(readings) { not stretch.has(at) }
 }
 
 pub fn appearances(readings: [Reading], id: Id) -> List<Stretch> {
