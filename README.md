@@ -40,6 +40,7 @@ From the owner:
 - A trial never affects chapters before its earliest step, and loses no note but those that its steps override.
 - Nobody on the board appears to stand in a camp that isn't theirs.
 - Moving a tie's note changes only the chapter of that one note. No note is lost or added, and one Undo gives back exactly the story that the writer had.
+- A tie that ends or flips with both its people on stage is a turn in that chapter, which is then neither slack nor stalled. It's worded like any other, even if the tie slept until then. A note on a tie that stays asleep is no turn.
 
 Where the brief is silent, these were decided:
 
@@ -128,7 +129,8 @@ The proofs are about a story and what's found in it. **That the page shows those
 **Chapters and changes**
 
 - A chapter's web has just the people on stage there, with the latest note about each pair of them.
-- A chapter's findings come from its own web, and its turns are just the ties that differ from the chapter before. A tie is marked as waking, and not as beginning, just when the earlier notes already had it.
+- A chapter's findings come from its own web, and its turns are just the ties that begin, end or flip on stage, fall asleep or wake. A tie is marked as waking, and not as beginning, just when the earlier notes already had it.
+- Wherever the notes change a tie with both its people on stage, that's a turn from what the earlier notes made of it, and the chapter is neither slack nor stalled.
 - The slack and stalled stretches, and the chapters given for someone's time on stage, are just those that the rules above describe.
 - A change to ties, cast or chapters leaves the earlier chapters as they were: their notes, webs, names, triangles, camps, turns, factions, linchpins, twists and scenes. The exceptions are a new name, and whatever speaks of the whole book, such as slack. This is proved for each kind of change that there is today.
 - Changing a tie loses no note about another. Adding, writing out, bringing in or deleting someone loses none that isn't about them. Removing an entrance or an exit loses only that note.

@@ -94,20 +94,23 @@ pub fn read_story(story: Story) -> List<Reading> {
   List.filled_by(story.chapters.size, at => read_chapter(story, at))
 }
 
-// `stood` is what the earlier chapters made of the tie, whether or not it was asleep.
+// `stood` is what the earlier chapters made of the tie, whether or not it was asleep. A change on
+// stage starts from that. Otherwise a tie can only fall asleep or wake.
 spec fn Turn.is_between(self, before: Web, after: Web, stood: Bond?) -> Bool {
-  @before == before.ties.get(@pair)
+  is_changed = after.people.has(@pair.low) and after.people.has(@pair.high) and @after != stood
+  @before == (if is_changed { stood } else { before.ties.get(@pair) })
     and @after == after.ties.get(@pair)
     and @before != @after
     and @wakes == (@after is not none and @after == stood)
 }
 
 fn turns_between(before: Web, after: Web, standing: Ties) -> List<Turn> {
+  proved require every pair, _ in before.ties { standing.has(pair) }
   claim every turn: Turn {
     result.has(turn) == turn.is_between(before, after, standing.get(turn.pair))
   }
 
-  pairs = Set.of(before.ties.keys() + after.ties.keys()).keys()
+  pairs = Set.of(standing.keys() + after.ties.keys()).keys()
   var turns = List<Turn>()
   for at, pair in pairs {
     invariant every turn: Turn {
@@ -115,8 +118,10 @@ fn turns_between(before: Web, after: Web, standing: Ties) -> List<Turn> {
         == (pairs[..at].has(turn.pair) and turn.is_between(before, after, standing.get(turn.pair)))
     }
 
-    (was, now) = (before.ties.get(pair), after.ties.get(pair))
-    wakes = now is not none and now == standing.get(pair)
+    (stood, now) = (standing.get(pair), after.ties.get(pair))
+    is_on_stage_together = after.people.has(pair.low) and after.people.has(pair.high)
+    was = if is_on_stage_together and now != stood { stood } else { before.ties.get(pair) }
+    wakes = now is not none and now == stood
     if was != now { turns.push(Turn { pair, before: was, after: now, wakes }) }
   }
 
@@ -159,10 +164,21 @@ pub fn stalled_stretches(readings: [Reading]) -> List<Stretch> {
 }
 
 // A writer is never told that nothing happens in a chapter where she has changed a tie on stage.
-pub proof fn a_change_breaks_a_stretch(story: Story, readings: List<Reading>, at: Size, pair: Pair) {
+pub proof fn a_change_breaks_a_stretch(
+  story: Story,
+  readings: List<Reading>,
+  at: Size,
+  pair: Pair,
+) {
   require identical(readings, read_story(story)) and changes_on_stage(story, at, pair)
   claim every stretch in slack_stretches(readings) { not stretch.has(at) }
   claim every stretch in stalled_stretches(readings) { not stretch.has(at) }
+
+  prove readings[at].turns.has(Turn {
+    pair,
+    before: latest_stance(story.chapters[..at], pair).bond,
+    after: latest_stance(story.chapters[..at + 1], pair).bond,
+  })
 }
 
 pub fn appearances(readings: [Reading], id: Id) -> List<Stretch> {

@@ -102,7 +102,7 @@ test "an old feud isn't said to begin just because someone has come back" {
   expect tab.texts(css(".turns li")) == [
     "Mara and Lord Voss are on stage together, and are already enemies.",
     "Ines and Lord Voss are on stage together, and are already enemies.",
-    "Lord Voss and Corin become enemies.",
+    "Lord Voss and Corin turn on each other.",
     "Lord Voss and Sable are on stage together, and are already allies.",
     "Lord Voss and Abbot Hale are on stage together, and are already allies.",
   ]
