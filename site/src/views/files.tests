@@ -6,8 +6,8 @@ import ../rules/library { Library }
 import ../rules/novel { Novel }
 import ../rules/web { Pair }
 import ./helpers {
-  add_characters, choose_for_novel, damage_cinder, go_on_with_brine, notices, offered, on_stage,
-  tension, tie, titles, turn_to, write_brine_and_cinder,
+  add_characters, chart, choose_for_novel, damage_cinder, go_on_with_brine, notices, offered,
+  on_stage, saved_text, start_novel, tension, tie, titles, turn_to, write_brine_and_cinder,
 }
 
 with test_tabs
@@ -76,6 +76,41 @@ test "a file that isn't a whole novel is refused" {
   )
   expect tab.is_visible("That file isn’t a novel from this page, or it’s damaged.")
   expect tab.texts(css("#novel-menu")) == ["The Salt Ledger"]
+}
+
+fn with_first_replaced(text: Str, was: Str, now: Str) -> Text {
+  (before, some(after)) = text.cut_text(was) else panic("the text has no {was}")
+  "{before}{now}{after}"
+}
+
+test "a file with a spoiled label is refused" {
+  (was, now) = each((`"ties"`, `"tie"`), (`"chapters"`, `"Chapters"`))
+  tab = open_tab("/")
+  choose_for_novel(tab, "Save to a file")
+  open_file(tab, with_first_replaced(tab.downloads()[0].text(), was, now))
+  expect tab.is_visible("That file isn’t a novel from this page, or it’s damaged.")
+  tab.click("Cancel")
+  expect titles(tab) == ["The Salt Ledger"]
+}
+
+test "a saved novel with a spoiled label is unread, in storage and in the download, until it's mended" {
+  set_time_limit(2m)
+  tab = open_tab("/")
+  start_novel(tab, "Brine", 3)
+  tab.store(:unsent, "novels", with_first_replaced(saved_text(tab), `"ties"`, `"tie"`))
+  tab.reload()
+  expect titles(tab) == ["Brine"]
+  expect notices(tab) == ["1 novel couldn’t be read from this browser’s storage."]
+
+  download = offered(tab)[0]
+  open_file(tab, download)
+  expect tab.is_visible("Added 1 novel. 1 novel couldn’t be read.")
+  expect titles(tab) == ["Brine", "Brine"]
+
+  open_file(tab, download.replace(`"tie"`, `"ties"`))
+  expect titles(tab) == ["Brine", "Brine", "The Salt Ledger", "Brine"]
+  choose_for_novel(tab, "The Salt Ledger")
+  expect chart(tab) == [0, 2, 3, 6, 2, 0, 0, 0, 0, 3, 5, 0]
 }
 
 test "a file with the least and the greatest numbers is read, and a newcomer is refused politely" {
