@@ -1,5 +1,5 @@
 import ./sample
-import ./sketches { as_saved, book, shelf_of }
+import ./sketches { as_saved, book, shelf_of, with_each_label_spoiled }
 
 // What may befall a novel's text, and still leave it apart from the others.
 table Fate  | was: Str           | now: Str {
@@ -40,6 +40,16 @@ test "just the sound novels are read, whatever befalls the others and the number
   var shelf = found.library() else return
   _ = shelf.add(book("Thaw"))
   expect json.try_decode<Library>(json.encode(shelf)) == shelf
+}
+
+test "whichever label is spoiled in a novel of any release, just that novel is unread" {
+  whole = as_saved(sample.salt_ledger()).replace(`"stet_version":2,`, each(`"stet_version":2,`, ""))
+  read = Salvage.of(shelf_of(["[0,{whole}]"], "1"))
+  expect read.sound().map(it => it.novel) == [sample.salt_ledger()]
+  for spoiled in with_each_label_spoiled(whole) {
+    found = Salvage.of(shelf_of(["[0,{spoiled}]", "[1,{as_saved(book("Brine"))}]"], "2"))
+    expect found.sound().map(it => it.novel.title) == ["Brine"] and found.unread() == 1
+  }
 }
 
 test "a sound novel keeps its number, and a damaged one's isn't given out again" {

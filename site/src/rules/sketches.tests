@@ -67,6 +67,16 @@ pub fn as_saved(written: Novel) -> Text {
   text[`{"novels":[[0,`.size..text.size - `]],"next_number":1}`.size]
 }
 
+// The text with one label spoiled, for each place where it has a label.
+pub fn with_each_label_spoiled(text: Str) -> List<Text> {
+  var spoiled = List<Text>()
+  for at in 0..text.size {
+    if text.bytes[at..].starts_with(`":`) { spoiled.push("{text[..at]}?{text[at..]}") }
+  }
+
+  spoiled
+}
+
 pub fn shelf_of(entries: [Text], next_number: Str) -> Text {
   `{"novels":[` + entries.join(",") + `],"next_number":` + next_number + `}`
 }

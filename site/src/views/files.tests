@@ -4,6 +4,7 @@ import test_tabs { BrowserTab, css, open_tab }
 import ../rules/chapter { Stance }
 import ../rules/library { Library }
 import ../rules/novel { Novel }
+import ../rules/sketches { with_each_label_spoiled }
 import ../rules/web { Pair }
 import ./helpers {
   add_characters, chart, choose_for_novel, damage_cinder, go_on_with_brine, notices, offered,
@@ -91,6 +92,25 @@ test "a file with a spoiled label is refused" {
   expect tab.is_visible("That file isn’t a novel from this page, or it’s damaged.")
   tab.click("Cancel")
   expect titles(tab) == ["The Salt Ledger"]
+}
+
+// Every release has written its files like this one.
+const feud_file = `{"title":"Feud","story":{"names":[[0,"Ada"],[1,"Bram"]],"chapters":[{"title":"",`
+  + `"ties":[[{"low":0,"high":1},"enemies"]],"stage":[[0,true],[1,true]]}],"next_id":2},`
+  + `"spots":[[0,{"x":20.0,"y":30.5}],[1,{"x":80.0,"y":30.5}]]}`
+
+test "a file opens whole, and is refused whichever of its labels is spoiled" {
+  set_time_limit(2m)
+  tab = open_tab("/")
+  open_file(tab, feud_file)
+  expect tab.count(tie("Ada and Bram: enemies")) == 1
+  for spoiled in with_each_label_spoiled(feud_file) {
+    open_file(tab, spoiled)
+    expect tab.is_visible("That file isn’t a novel from this page, or it’s damaged.")
+    tab.click("Cancel")
+  }
+
+  expect titles(tab) == ["The Salt Ledger", "Feud"]
 }
 
 test "a saved novel with a spoiled label is unread, in storage and in the download, until it's mended" {
