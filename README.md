@@ -41,6 +41,7 @@ From the owner:
 - Nobody on the board appears to stand in a camp that isn't theirs.
 - Moving a tie's note changes only the chapter of that one note. No note is lost or added, and one Undo gives back exactly the story that the writer had.
 - A tie that ends or flips with both its people on stage is a turn in that chapter, which is then neither slack nor stalled. It's worded like any other, even if the tie slept until then. A note on a tie that stays asleep is no turn.
+- A spoiled label never gives a wrong chart.
 
 Where the brief is silent, these were decided:
 
@@ -89,7 +90,8 @@ When the saved text is damaged:
 
 - **Every sound novel opens,** and the notice counts the rest. The sample stands in only if none is sound. Nothing is repaired, but for the mending of the first release's novels. A tab that was already open goes on with its own copy of a damaged novel, and saves that at its next change.
 - **Each damaged text has its own notice** and download, in every tab, until it's discarded. That includes any that an earlier release set aside. The same text is offered only once, and discarding it touches no novel on the shelf.
-- **Damage that leaves every novel readable** gets a notice too, with no count. That's damage to the shelf's numbering, or a field that this release doesn't know. The novel opens without that field, so with a spoiled label it may lack its chapters or ties, which are still in the download.
+- **A novel with a label that the page doesn't know is damaged,** wherever it's read. Its file is refused, and in storage or a notice's download it's counted as unread. So is one with a value that the page would never write, such as `null` for a list.
+- **Damage that leaves every novel readable** gets a notice too, with no count. That's damage to the shelf's numbering, or an unknown label outside the novels.
 - **Opening such a download** adds its sound novels beside the others, turns to the last, and says how many couldn't be read. It's refused if none is sound.
 
 ## Limits
@@ -145,7 +147,7 @@ The proofs are about a story and what's found in it. **That the page shows those
 - Adding a character is refused only for a name that looks blank or taken, or when the novel has run out of numbers for them. Which names look alike is only tested.
 - A story from the first release is mended to meet those rules. It loses only the notes about people yet to be created, and if its names were all sound it keeps them.
 - Adding, changing or deleting a novel leaves the others on the shelf as they were. That's the shelf as one tab holds it. Nothing is proved about its reaching the browser's storage, or another tab.
-- Once a damaged text has been told apart into novels, each is read from its own part alone. Every one that's read goes on the shelf, and the others are counted. Telling them apart, and which of them can be read, are only tested. A novel that's read may not be whole, since a spoiled label can cost it its chapters or ties.
+- Once a damaged text has been told apart into novels, each is read from its own part alone. Every one that's read goes on the shelf, and the others are counted. Telling them apart, and which of them can be read, are only tested.
 
 **What the page does**
 
@@ -170,7 +172,7 @@ These are in site/src/app.stet and aside.stet, and rest on Stet's experimental m
 - That the loop behind a tangle is found, is a true one and is the shortest, on examples and on generated webs.
 - The wording, which people a prompt names, the count of a web's pieces, and the layouts. What's said of a tie is held against generated stories, and the notes against the page.
 - That mending an old story comes to an end, and that a hand-written story's findings can be worked out without a panic, on generated stories with extreme numbers.
-- Damaged storage: generated shelves with damaged novels and numbers, a text cut short at every place, storage that's full, and two tabs that take drawn turns at damage, changes, reloads and discarding.
+- Damaged storage: generated shelves with damaged novels and numbers, a text cut short at every place, every label spoiled in turn (in a file too), storage that's full, and two tabs that take drawn turns at damage, changes, reloads and discarding.
 - Dragging, touch, keys, undo, saving, files and two tabs at once.
 
 The largest novel tested has 30 characters, 435 ties and 87 chapters.

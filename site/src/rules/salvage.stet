@@ -13,9 +13,14 @@ pub data Salvage { entries: List<Entry> = [], next_number: Size? = none }
 data Outline { novels: List<RawJson>, next_number: RawJson? }
 Outline is Json
 
-// A field that this release doesn't know counts as unread, since saving again would lose it.
+// A label that this release doesn't know is damage, since skipping it would give another story.
 pub fn read_whole(text: Str) -> Library? {
   json.decode_strict<Library>(text) catch _ { return none }
+}
+
+// The same goes for a file of one novel.
+pub fn read_file(text: Str) -> Novel? {
+  json.decode_strict<Novel>(text) catch _ { return none }
 }
 
 pub fn Salvage.of(text: Str) -> Salvage {
@@ -42,7 +47,7 @@ fn read_entry(raw: RawJson) -> Entry {
 // A story from the first release is mended only as part of a Library, which is the type that's
 // saved.
 fn read_novel(raw: RawJson) -> Novel? {
-  alone = try json.try_decode<Library>(`{"next_number":1,"novels":[[0,` + raw.text() + `]]}`)
+  alone = try read_whole(`{"next_number":1,"novels":[[0,` + raw.text() + `]]}`)
   alone.novels.get(0)
 }
 

@@ -6,7 +6,6 @@ import widgets/dialog
 import widgets/toasts
 import ../edits
 import ../rules/handout { handout }
-import ../rules/novel { Novel }
 import ../rules/salvage { Salvage }
 import ../rules/wording
 import ../shelf
@@ -21,7 +20,7 @@ pub fn download_handout() {
 
 // A file is one novel, or the download of a saved text. Gives false if it has no sound novel.
 fn add_novels_from(text: Str) -> Bool {
-  if json.try_decode<Novel>(text) is some(only) {
+  if salvage.read_file(text) is some(only) {
     edits.start_novel(only)
     return true
   }

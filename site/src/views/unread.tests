@@ -90,8 +90,16 @@ test "with no room for a copy, the text is still offered, and isn't saved over u
   expect on_stage(tab) == ["Eve", "Pike", "Quill"] and offered(tab) == [damaged_shelf()]
 }
 
-test "a novel whose chapters are under a damaged label isn't emptied without a word" {
+test "a novel whose chapters are under a damaged label is unread, and isn't emptied" {
   damaged = shelf_of(["[0,{as_saved(book("Brine"))}]"], "1").replace("chapters", "chaptXrs")
+  tab = open_with([("novels", damaged)])
+  add_characters(tab, ["Pike"])
+  expect offered(tab) == [damaged] and titles(tab) == ["The Salt Ledger"]
+  expect notices(tab) == ["1 novel couldn’t be read from this browser’s storage."]
+}
+
+test "a damaged label outside the novels costs none of them" {
+  damaged = json.encode(Library(book("Brine"))).replace("next_number", "nXxt_number")
   tab = open_with([("novels", damaged)])
   add_characters(tab, ["Pike"])
   expect offered(tab) == [damaged] and titles(tab) == ["Brine"]
