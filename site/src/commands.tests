@@ -1,5 +1,5 @@
-import test_tabs { css, open_tab }
-import ./views/helpers { portrait, tie }
+import test_tabs { BrowserTab, css, open_tab }
+import ./views/helpers { on_stage, portrait, tie }
 
 with test_tabs
 
@@ -26,6 +26,34 @@ test "keys that belong to a field, the tabs or a menu are left to them" {
   tab.press("right")
   expect tab.texts(css("#chapter-number")) == ["Chapter 4 of 12"]
   expect tab.attribute("Move", "aria-pressed") == "true"
+}
+
+fn open_retitled() -> BrowserTab {
+  tab = open_tab("/")
+  tab.type("Chapter title", "The Night Market")
+  tab.press("enter")
+  tab
+}
+
+fn open_mara_and_corin(tab: BrowserTab) {
+  tab.click(portrait("Mara"))
+  tab.click("The story of Mara and Corin")
+}
+
+test "Ctrl+Z in another field doesn't take back a title that's saved" {
+  tab = open_retitled()
+  open_mara_and_corin(tab)
+  tab.click(css("#move-2"))
+  tab.press("ctrl+z")
+  expect tab.is_focused(css("#move-2"))
+
+  tab.click("Add character")
+  tab.type("Who enters in chapter 4?", "Pike")
+  tab.press("enter")
+  for _ in 0..2 { tab.press("ctrl+z") }
+  expect tab.is_focused("Who enters in chapter 4?")
+  tab.reload()
+  expect tab.value("Chapter title") == "The Night Market" and on_stage(tab).has("Pike")
 }
 
 test "Escape drops a half-drawn tie first, and then closes a sheet" {
