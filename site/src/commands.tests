@@ -1,5 +1,5 @@
 import test_tabs { BrowserTab, css, open_tab }
-import ./views/helpers { on_stage, portrait, tie }
+import ./views/helpers { choose_for_novel, on_stage, portrait, saved_text, tie }
 
 with test_tabs
 
@@ -54,6 +54,82 @@ test "Ctrl+Z in another field doesn't take back a title that's saved" {
   expect tab.is_focused("Who enters in chapter 4?")
   tab.reload()
   expect tab.value("Chapter title") == "The Night Market" and on_stage(tab).has("Pike")
+}
+
+table Field   | label: Str {
+  title       | "Chapter title"
+  name        | "Name"
+  move        | "Move to chapter, from chapter 2"
+  newcomer    | "Who enters in chapter 4?"
+  novel_title | "Title"
+  length      | "Chapters"
+  renaming    | "Title"
+}
+
+fn go_to_field(tab: BrowserTab, field: Field) {
+  match field {
+    :title => {}
+    :name => tab.click(portrait("Mara"))
+    :move => open_mara_and_corin(tab)
+    :newcomer => tab.click("Add character")
+    :novel_title | :length => tab.click("New novel")
+    :renaming => choose_for_novel(tab, "Rename…")
+  }
+
+  tab.click(field.label)
+}
+
+test "in any field, the keys for undo and redo work on its own text, and touch nothing else" {
+  set_time_limit(4m)
+  (field, is_undone) = (each(Field.all), each(false, true))
+  other = if field == :title { Field.name } else { Field.title }
+  tab = open_tab("/")
+  tab.click(portrait("Wren"))
+  tab.click("Ines and Wren: Enemies")
+
+  // The other field is left with something to undo, or something to redo.
+  go_to_field(tab, other)
+  tab.type(other.label, "Pike")
+  if is_undone { tab.press("ctrl+z") }
+  tab.press("enter")
+  go_to_field(tab, field)
+  (saved, theirs, own) = (saved_text(tab), tab.value(other.label), tab.value(field.label))
+  for key in ["ctrl+shift+z", "ctrl+y", "ctrl+z", "ctrl+z"] {
+    tab.press(key)
+    expect tab.is_focused(field.label) and tab.value(other.label) == theirs
+  }
+
+  tab.press("end")
+  tab.press("7")
+  for (key, added) in [("ctrl+z", ""), ("ctrl+shift+z", "7"), ("ctrl+z", ""), ("ctrl+z", "")] {
+    tab.press(key)
+    expect tab.is_focused(field.label) and tab.value(field.label) == "{own}{added}"
+  }
+
+  tab.reload()
+  expect saved_text(tab) == saved
+}
+
+test "nor do they reach a field that has since gone, or is disabled" {
+  set_time_limit(2m)
+  tab = open_retitled()
+  tab.click(portrait("Wren"))
+  is_on_trial = each(false, true)
+  if not is_on_trial { tab.type("Name", "Pike") }
+  tab.click("Back")
+  if is_on_trial { tab.click("Try it") }
+  field = if is_on_trial { Field.novel_title } else { Field.move }
+  go_to_field(tab, field)
+  saved = saved_text(tab)
+  for key in ["ctrl+z", "ctrl+z", "ctrl+z", "ctrl+shift+z"] {
+    tab.press(key)
+    expect tab.is_focused(field.label) and tab.value("Chapter title") == "The Night Market"
+  }
+
+  tab.press("7")
+  expect tab.value(field.label) == "7"
+  tab.reload()
+  expect saved_text(tab) == saved
 }
 
 test "Escape drops a half-drawn tie first, and then closes a sheet" {
