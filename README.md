@@ -18,7 +18,7 @@ It opens on a sample. **New novel** starts your own, and **?** explains the term
 3. Read the findings beside the web. Point at one, or Tab to it, to pick out its people.
 4. **Try** a twist or the linchpin to see the whole page as it would be. Add more steps in any chapter, that way or by changing a tie. They're listed above the findings, where you can drop one, keep them all, or say "Never mind".
 
-Novels are saved in the browser as you go, and a title or a name once you press Enter or leave its field or the page. The menu on the title switches between them, saves one to a file, opens such a file, and downloads every chapter's findings as notes for the group. Undo lasts until you reload or switch novels, or another tab changes the open one.
+Novels are saved in the browser as you go, and a title or a name once you press Enter or leave its field or the page. The menu on the title switches between them, saves one to a file, opens such a file, and downloads every chapter's findings as notes for the group. Undo lasts until you reload or switch novels, or another tab changes the open one. In a text field, the keys for undo and redo touch at most that field's text, and leave the focus there.
 
 If some of what's saved can't be read, the sound novels open, and a notice offers the whole saved text as a download. **Open a file…** takes that download too, as it is or after you've mended it by hand.
 

@@ -21,7 +21,7 @@ claim before shelf.discard(_) { dialog.confirm returned true }
 claim before aside.discard(_) { dialog.confirm returned true }
 
 view Page() {
-  <div class="app" on.keydown={commands.press(event)}>
+  <div class="app" on.keydown={commands.press(event)} on.beforeinput={commands.confine_undo(event.handle)}>
     <Masthead/>
     <main class="desk">
       <section class="page" aria-label="The web">

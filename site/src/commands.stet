@@ -1,4 +1,5 @@
 // The keyboard shortcuts. The help lists the same table that the keys run.
+import browser
 import widgets/menus
 import widgets/shortcuts { Keys }
 import ./desk
@@ -39,4 +40,12 @@ pub fn press(key: KeyEvent) {
     :cancel => if hand.is_busy { hand.let_go() } else { desk.select(none) }
     :help => show_help(true)
   }
+}
+
+// A browser may keep one history for all the page's fields, so its own undo and redo can be aimed
+// at a field that has been left and saved. Those are stopped.
+pub fn confine_undo(handle: EventHandle) {
+  input = browser.event_of(handle)?.as<InputEvent>() else return
+  if input.input_type is not ("historyUndo" | "historyRedo") { return }
+  if input.target?.as<Element>()?.matches(":focus") != true { input.prevent_default() }
 }
