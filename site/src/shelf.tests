@@ -2,7 +2,7 @@ import random
 import test_tabs { BrowserTab, css, open_tab }
 import ./rules/sketches { as_saved, book, shelf_of }
 import ./views/helpers {
-  add_characters, choose_for_novel, click_in_notice, damage_cinder, delete_open_novel,
+  add_characters, choose_for_novel, click_in_notice, damage_cinder, delete_open_novel, draw,
   go_on_with_brine, notices, offered, on_stage, portrait, saved_text, start_novel, titles, turn_to,
   write_brine_and_cinder,
 }
@@ -217,4 +217,43 @@ test "a damaged shelf opens where the writer left off, if that novel is sound" {
     tab.reload()
     expect titles(tab) == ["Brine"] and tab.texts(css("#chapter-number")) == ["Chapter 15 of 20"]
   }
+}
+
+const warning = "Your changes couldn't be saved on this device."
+
+// Ada can't be saved, and the warning is dismissed. The storage is left full.
+fn open_with_ada_waiting() -> BrowserTab {
+  tab = open_tab("/")
+  start_novel(tab, "Brine", 3)
+  tab.set_storage_full(true)
+  add_characters(tab, ["Ada"])
+  expect tab.screen().contains(warning)
+  tab.click("Dismiss")
+  expect not tab.screen().contains(warning)
+  tab
+}
+
+test "once there's room, a change saves what was waiting, and keeps what another tab did" {
+  first = open_with_ada_waiting()
+  first.set_storage_full(false)
+  second = open_tab("/")
+  choose_for_novel(second, "The Salt Ledger")
+  delete_open_novel(second)
+  add_characters(first, ["Bram", "Cleo"])
+  draw(first, "Feud", "Bram", "Cleo")
+  expect not first.screen().contains(warning) and titles(first) == ["Brine"]
+  first.reload()
+  expect titles(first) == ["Brine"] and on_stage(first) == ["Ada", "Bram", "Cleo"]
+  expect first.count(helpers.tie("Bram and Cleo: enemies")) == 1
+}
+
+test "each change that can't be saved brings the warning back, and it goes once they're saved" {
+  tab = open_with_ada_waiting()
+  add_characters(tab, ["Bram"])
+  expect tab.screen().contains(warning)
+  tab.set_storage_full(false)
+  add_characters(tab, ["Cleo"])
+  expect not tab.screen().contains(warning)
+  tab.reload()
+  expect on_stage(tab) == ["Ada", "Bram", "Cleo"]
 }
