@@ -20,6 +20,8 @@ It opens on a sample. **New novel** starts your own, and **?** explains the term
 
 Novels are saved in the browser as you go, and a title or a name once you press Enter or leave its field or the page. The menu on the title switches between them, saves one to a file, opens such a file, and downloads every chapter's findings as notes for the group. Undo lasts until you reload or switch novels, or another tab changes the open one. In a text field, the keys for undo and redo touch at most that field's text, and leave the focus there.
 
+If a change can't be saved, as when the browser's storage is full, a warning says so. The change waits, and your next one saves it too if there's room by then.
+
 If some of what's saved can't be read, the sound novels open, and a notice offers the whole saved text as a download. **Open a file…** takes that download too, as it is or after you've mended it by hand.
 
 ## The rules
@@ -42,6 +44,7 @@ From the owner:
 - Moving a tie's note changes only the chapter of that one note. No note is lost or added, and one Undo gives back exactly the story that the writer had.
 - A tie that ends or flips with both its people on stage is a turn in that chapter, which is then neither slack nor stalled. It's worded like any other, even if the tie slept until then. A note on a tie that stays asleep is no turn.
 - A spoiled label never gives a wrong chart.
+- Every change outside a trial is saved, or the writer is told that it isn't, unless two tabs save within milliseconds.
 
 Where the brief is silent, these were decided:
 
@@ -85,6 +88,13 @@ And as was decided about it:
 
 - **A move can't reach back before the open chapter,** since a change never affects earlier chapters. So with chapter 10 open, a note can't go from 10 to 8, nor from 6 to 7. The refusal offers to turn to the earlier of the two chapters, and keeps what was typed. A move that would be refused there too gets that reason first.
 - **A chapter's number** is typed in the digits 0 to 9, with any spaces round it ignored.
+
+When a change can't be saved:
+
+- **Each one brings the warning back,** even after Dismiss. It goes once nothing is waiting.
+- **The next change that finds room saves all that's waiting,** in any novel, and keeps what other tabs did to other novels. What's waiting is lost at a reload.
+- **If another tab has changed or deleted that same novel, its version wins,** and a notice names the novel until it's dismissed. The same goes for a change in a tab that had missed the other's save.
+- **If the storage is cleared while changes wait,** the tab keeps all its novels, and saves them at its next change.
 
 When the saved text is damaged:
 
@@ -146,7 +156,8 @@ The proofs are about a story and what's found in it. **That the page shows those
 - No story has a blank name, two people of one name, or a note about someone who is yet to be created. So a new character starts with no ties.
 - Adding a character is refused only for a name that looks blank or taken, or when the novel has run out of numbers for them. Which names look alike is only tested.
 - A story from the first release is mended to meet those rules. It loses only the notes about people yet to be created, and if its names were all sound it keeps them.
-- Adding, changing or deleting a novel leaves the others on the shelf as they were. That's the shelf as one tab holds it. Nothing is proved about its reaching the browser's storage, or another tab.
+- Adding, changing or deleting a novel leaves the others on the shelf as they were. That's the shelf as one tab holds it.
+- When a tab takes in what others have saved, each novel that they changed is as they left it, and every other is as this tab has it. The novels that are reported as overruled are just those that both changed, in different ways. Reading and writing the storage, and telling the writer, are only tested.
 - Once a damaged text has been told apart into novels, each is read from its own part alone. Every one that's read goes on the shelf, and the others are counted. Telling them apart, and which of them can be read, are only tested.
 
 **What the page does**
@@ -173,6 +184,7 @@ These are in site/src/app.stet and aside.stet, and rest on Stet's experimental m
 - The wording, which people a prompt names, the count of a web's pieces, and the layouts. What's said of a tie is held against generated stories, and the notes against the page.
 - That mending an old story comes to an end, and that a hand-written story's findings can be worked out without a panic, on generated stories with extreme numbers.
 - Damaged storage: generated shelves with damaged novels and numbers, a text cut short at every place, every label spoiled in turn (in a file too), storage that's full, and two tabs that take drawn turns at damage, changes, reloads and discarding.
+- Full storage: two tabs take drawn turns at changing, starting and deleting novels as it fills and empties, against a plain model of what's saved, what's waiting and what's said.
 - Dragging, touch, keys, undo, saving, files and two tabs at once.
 
 The largest novel tested has 30 characters, 435 ties and 87 chapters.
@@ -180,7 +192,7 @@ The largest novel tested has 30 characters, 435 ties and 87 chapters.
 ## The code
 
 - site/src/rules has the rules and the wording, with no vars or views. The longer lemmas are in its proofs folder, and `past` proves that earlier findings stand.
-- site/src has the state: `shelf` (what's saved), `aside` (what couldn't be read), `desk` (what's shown, and any trial), `edits`, `hand` (gestures) and `commands` (keys).
+- site/src has the state: `shelf` (what's saved, or waiting to be), `aside` (what couldn't be read), `desk` (what's shown, and any trial), `edits`, `hand` (gestures) and `commands` (keys).
 - site/src/views has the markup, each file with its styles and page tests.
 
 It uses Stet's look, icons, avatar, dialog, menus, tabs, toasts, tooltips, shortcuts, uploads, data_table, undo and sortable's dragging. These parts were left:
@@ -188,4 +200,6 @@ It uses Stet's look, icons, avatar, dialog, menus, tabs, toasts, tooltips, short
 - extra/zoomable, because dragging and the arrow keys already mean other things on the board, which always fits its frame.
 - extra/panes, because the margin has to drop below the board on a phone.
 - extra/sortable's lists, because reordering chapters would change earlier ones.
+- widgets/toasts for the warning of a failed save, because it has to go by itself once the save works, and only a toast with a second button can.
+- storage's slot for the novels, because once a save has failed it can't take in another tab's.
 - widgets/combobox, because people are picked on the board or from a list that shows them all.

@@ -12,6 +12,7 @@ import ./views/chart { Chart }
 import ./views/help { Help }
 import ./views/margin { Margin }
 import ./views/masthead { Masthead }
+import ./views/unsaved { UnsavedWarning }
 
 // Undo can't bring a novel back, so none is taken off the shelf unless the writer has said yes.
 claim before library.Library.remove(_, _) { dialog.confirm returned true }
@@ -21,7 +22,11 @@ claim before shelf.discard(_) { dialog.confirm returned true }
 claim before aside.discard(_) { dialog.confirm returned true }
 
 view Page() {
-  <div class="app" on.keydown={commands.press(event)} on.beforeinput={commands.confine_undo(event.handle)}>
+  <div
+    class="app"
+    on.keydown={commands.press(event)}
+    on.beforeinput={commands.confine_undo(event.handle)}
+  >
     <Masthead/>
     <main class="desk">
       <section class="page" aria-label="The web">
@@ -32,6 +37,7 @@ view Page() {
       <section class="margin" aria-label="Notes" tabindex="-1"><Margin/></section>
     </main>
     if commands.shows_help { <Help on.close={commands.show_help(false)}/> }
+    <UnsavedWarning/>
     <tooltips.Tooltips/>
     <toasts.ToastList/>
     <dialog.ConfirmDialog/>

@@ -1,12 +1,12 @@
 // Copies of the saved texts that couldn't be read. Each has a key of its own, so more damage
-// can't reach it. They're the keys that the shelf's slot uses before it saves over such a text.
+// can't reach it. Earlier releases used the same keys.
 import storage
 import ./rules/salvage
 
 const prefix = "novels.unread"
 
-// Here the last release put a text whose unknown fields it had skipped. One that has only been
-// mended goes here too, and that isn't offered.
+// Here an earlier release put a text whose unknown fields it had skipped. One that had only been
+// mended went here too, and that isn't offered.
 const replaced = "novels.replaced"
 
 pub var texts = read_all()
@@ -27,7 +27,7 @@ fn keys() -> List<Text> {
 
 fn read_all() -> Set<Text> { Set.of(keys().filter_map(key => Storage.get(:unsent, key))) }
 
-// If there's no room for a copy, the slot won't save over the text, so it's safe where it is.
+// If there's no room for a copy, the shelf won't save over the text, so it's safe where it is.
 pub fn keep(text: Str) {
   // It writes the text as it is, and never over another.
   claim before Storage.set(area, key, value) {

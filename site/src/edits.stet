@@ -81,7 +81,9 @@ pub fn move(id: Id, spot: Spot) {
   var moved = copy shelf.current
   moved.spots[id] = spot
   shelf.save(moved, desk.at)
-  desk.try_out(trial)
+
+  // Another tab's version may have won, and then the trial is dropped.
+  if shelf.current == moved { desk.try_out(trial) }
 }
 
 pub fn keep_trial() {

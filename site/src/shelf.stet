@@ -2,26 +2,22 @@
 import json { Json }
 import storage
 import extra/undo
+import widgets/toasts
 import ./aside
 import ./rules/library { Library }
 import ./rules/novel { Novel }
 import ./rules/salvage { Salvage }
 import ./rules/sample
+import ./rules/wording
 
+// It's kept in `:unsent`, so that a writer's notes aren't lost if the browser is killed.
 const key = "novels"
+
+const far_ahead = 1_000_000
 
 // Where the next visit starts. Each open tab keeps its own place.
 pub data Bookmark { novel: Int, chapter: Size }
 Bookmark is Json
-
-// A writer's notes shouldn't be lost if the browser is killed, which is what `:unsent` is for.
-live store = storage.slot(
-  key,
-  Library(sample.salt_ledger()),
-  from_text: salvage.read_whole,
-  area: :unsent,
-  on.outside_change: drop_stale_history(),
-)
 
 live saved_bookmark = storage.slot(
   "bookmark",
@@ -37,17 +33,25 @@ var history = undo.History<Novel>.new(max_steps: 200)
 // The novel that the history leads up to, with its number.
 var last_written: (Int, Novel)? = none
 
-// The saved text, if the store can't read it.
-var damaged_text: Text? = none
+// A saved text, and the sound novels in it.
+data Stored { text: Text? = none, found: Library? = none, is_damaged: Bool = false }
 
-// The sound novels in that text, which stand in for the store's own until the next change.
-var salvaged: Library? = none
+// What this tab last read or wrote.
+var stored = read(Storage.get(:unsent, key), none)
 
-live other_tabs = storage.watch(key, on.outside_change: hear_other_tab())
+// The same novels, with any changes that are still waiting to be saved.
+var held = @stored.shelf()
 
-task look_on_opening { look_for_damage() }
+// Whether a save has failed since the writer last dismissed the warning.
+var has_failed = false
 
-live held = @salvaged else @store.value
+live other_tabs = storage.watch(key, on.outside_change: catch_up())
+
+task look_on_opening { catch_up() }
+
+live is_waiting = @held.novels != @stored.shelf().novels
+live damaged_text = if @stored.is_damaged { @stored.text } else { none }
+pub live shows_warning = @has_failed and @is_waiting
 pub live novels = @held.novels
 pub live number = if @novels.has(@wanted_number) { @wanted_number } else { @novels.key_at(0) }
 pub live current = @novels[@number]
@@ -68,23 +72,31 @@ pub fn open(wanted: Int) {
   @history.clear()
 }
 
+pub fn dismiss_warning() { @has_failed = false }
+
 pub fn add(added: Novel) -> Int {
-  prepare_to_change()
-  @store.change(it => it.add(added))
+  catch_up()
+  var longer = copy @held
+  place = longer.add(added)
+  if store(longer) { return place }
+
+  // Other tabs can't know of a novel that's waiting, so it takes a number that they won't reach.
+  @held.skip_numbers(far_ahead + Random.below(far_ahead))
+  @held.add(added)
 }
 
 pub fn remove(unwanted: Int) {
-  prepare_to_change()
-  @store.change(it => it.remove(unwanted))
+  catch_up()
+  @held.remove(unwanted)
+  store(@held)
 }
 
 // If the text is still the saved one, the novels on the shelf take its place first. Gives false,
 // and discards nothing, if there's no room for that.
 pub fn discard(text: Str) -> Bool {
-  look_for_damage()
-  if @damaged_text == text and not Storage.set(:unsent, key, json.encode(@held)) { return false }
+  catch_up()
+  if @damaged_text == text and not overwrite(@held) { return false }
   aside.discard(text)
-  look_for_damage()
   true
 }
 
@@ -110,33 +122,62 @@ pub fn redo() {
   if @history.redo(edit restored) { write(restored) }
 }
 
+// The change was made to the novel as this tab had it, so it comes before any news of other tabs.
 fn write(changed: Novel) {
-  place = @number
-  @last_written = (place, changed)
-  prepare_to_change()
-  @store.change(it => it.update(place, changed))
+  @last_written = (@number, changed)
+  @held.update(@number, changed)
+  catch_up()
+  store(@held)
 }
 
-// A change has to start from the sound novels, even in a tab that hasn't yet heard of the damage.
-fn prepare_to_change() {
-  look_for_damage()
-  if @salvaged.take() is some(sound) { @store.set(sound) }
+// A damaged text is saved over only once it has been set aside.
+fn store(wanted: Library) -> ignorable Bool {
+  is_only_copy = @damaged_text is some(text) and not aside.texts.has(text)
+  @has_failed = is_only_copy or not overwrite(wanted)
+  not @has_failed
 }
 
-fn hear_other_tab() {
-  look_for_damage()
+fn overwrite(wanted: Library) -> Bool {
+  text = json.encode(wanted)
+  if not Storage.set(:unsent, key, text) { return false }
+  @stored = Stored { text, found: wanted }
+  @held = wanted
+  true
+}
+
+// Takes in what other tabs have saved. Every save begins with this, since a tab may miss the news.
+fn catch_up() {
+  text = Storage.get(:unsent, key)
+  if text != @stored.text {
+    // No tab removes the text, so the storage has been cleared, perhaps to make room.
+    is_cleared = text is none and @is_waiting
+    take_in(if is_cleared { Stored { found: @stored.found } } else { read(text, @stored.found) })
+  }
+
+  if @damaged_text is some(damaged) { aside.keep(damaged) }
+}
+
+fn take_in(latest: Stored) {
+  (base, theirs) = (@stored.shelf(), latest.shelf())
+  for place in @held.overruled(base, theirs) {
+    title = (@held.novels.get(place) else base.novels[place]).label()
+    toasts.show(wording.overruled(title, theirs.novels.has(place)), kind: :warning, duration: 0s)
+  }
+
+  @held = @held.merged_into(base, theirs)
+  @stored = latest
   drop_stale_history()
 }
 
-fn look_for_damage() {
-  @store.read_again()
-  found = if @store.is_unreadable { Storage.get(:unsent, key) } else { none }
-  if found is some(text) { aside.keep(text) }
-  if found == @damaged_text { return }
-  known = if @salvaged is none { @store.found } else { @salvaged }
-  @salvaged = if found is some(text) { Salvage.of(text).filled_from(known).library() } else { none }
-  @damaged_text = found
+// A tab goes on with the novels that it `knew`, where they can no longer be read.
+fn read(saved: Text?, knew: Library?) -> Stored {
+  text = saved else return Stored {}
+  if salvage.read_whole(text) is some(whole) { return Stored { text, found: whole } }
+  sound = Salvage.of(text).filled_from(knew).library()
+  Stored { text, found: if sound is none { knew } else { sound }, is_damaged: true }
 }
+
+fn Stored.shelf(self) -> Library { @found else Library(sample.salt_ledger()) }
 
 // Once another tab has changed the open novel, an undo would erase that tab's work.
 fn drop_stale_history() {

@@ -359,7 +359,7 @@ test "a change is either saved or told of, even in a tab that missed another's s
   tab.store(:unsent, "novels", json.encode(theirs), is_heard: false)
   add_characters(tab, ["Bram"])
   deed = if is_deleted { "deleted" } else { "changed" }
-  expect tab.texts(css(".toast")) == ["Another tab {deed} “Brine”, {dropped}"]
+  expect tab.texts(css(".toast")) == ["Another tab {deed} “Brine”, {dropped} ×"]
   expect saved_text(tab) == json.encode(theirs) and not on_stage(tab).has("Bram")
 }
 

@@ -95,3 +95,62 @@ pub fn Library.remove(edit self, number: Int) {
   if @novels.size == 1 { _ = @add(Novel.blank("", 1)) }
   @novels.swap_remove(number)
 }
+
+// The next novel's number will be this much higher.
+pub fn Library.skip_numbers(edit self, count: Size) {
+  claim identical(@novels, old @novels) and @next_number == old @next_number + count
+
+  @next_number += count
+}
+
+fn Library.differs_at(self, other: Library, number: Int) -> Bool {
+  @novels.get(number) != other.novels.get(number)
+}
+
+// This shelf was `base` before some changes that haven't been saved, and meanwhile other tabs have
+// made `theirs` of it. These are the novels that both have changed, in different ways.
+pub fn Library.overruled(self, base: Library, theirs: Library) -> List<Int> {
+  claim every number: Int {
+    (mine, was, now) = (@novels.get(number), base.novels.get(number), theirs.novels.get(number))
+    result.has(number) == (mine != was and now != was and mine != now)
+  }
+
+  Set.of(base.novels.keys() + @novels.keys())
+    .keys()
+    .filter(it => @differs_at(base, it) and theirs.differs_at(base, it) and @differs_at(theirs, it))
+}
+
+// Makes those changes to `theirs`, in each novel that the other tabs have left alone.
+pub fn Library.merged_into(self, base: Library, theirs: Library) -> Library {
+  // Nothing that another tab did is lost. Nor is a change of this one's, unless it's overruled.
+  // The numbers from `fresh` on are left out, since a blank novel may have to stand in there.
+  spec fresh = max(@next_number, max(base.next_number, theirs.next_number))
+  claim every number: Int {
+    (mine, was, now) = (@novels.get(number), base.novels.get(number), theirs.novels.get(number))
+    number >= fresh or identical(result.novels.get(number), if now == was { mine } else { now })
+  }
+
+  claim result.novels.size == 1 or every number, _ in result.novels { number < fresh }
+
+  var merged = copy theirs.novels
+  for number, mine in @novels {
+    invariant every other: Int {
+      is_taken = @novels.has(other) and not _rest.has(other) and not theirs.differs_at(base, other)
+      identical(
+        merged.get(other),
+        if is_taken { @novels.get(other) } else { theirs.novels.get(other) },
+      )
+    }
+
+    if not theirs.differs_at(base, number) { merged[number] = mine }
+  }
+
+  merged.retain((number, _) => @novels.has(number) or theirs.differs_at(base, number))
+  var next_number = max(@next_number, max(base.next_number, theirs.next_number))
+  if merged.is_empty() {
+    merged[next_number] = Novel.blank("", 1)
+    next_number += 1
+  }
+
+  Library { novels: merged, next_number }
+}

@@ -151,3 +151,8 @@ pub fn unread_notice(count: Size?) -> Text {
 
 pub const waiting_for_trial =
   "Other changes, Undo and Redo are unavailable until you keep this trial or drop it."
+
+pub fn overruled(title: Str, is_still_there: Bool) -> Text {
+  deed = if is_still_there { "changed" } else { "deleted" }
+  "Another tab {deed} “{title}”, so your unsaved changes to it were dropped."
+}
