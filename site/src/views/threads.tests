@@ -1,0 +1,107 @@
+import test_tabs { BoundingBox, BrowserTab, css, open_tab }
+import ./helpers { add_characters, draw, on_stage, start_novel }
+
+with test_tabs
+
+const cast: List<Str> = [
+  "Ada", "Bram", "Cleo", "Dov", "Eve", "Finn", "Greta", "Hugo", "Ida", "Jonas", "Kit", "Lord Voss",
+  "Mara", "Nell", "Abbot Hale",
+]
+
+// In pixels, from the window's top left corner.
+data Pixel { x: F64, y: F64 }
+
+fn Pixel.distance_to(self, other: Pixel) -> F64 { (@x - other.x).hypot(@y - other.y) }
+
+fn Pixel.is_in(self, box: BoundingBox) -> Bool {
+  box.overlaps(BoundingBox { x: @x - 2.0, y: @y - 2.0, width: 4.0, height: 4.0 })
+}
+
+fn middle(box: BoundingBox) -> Pixel {
+  Pixel { x: box.x + box.width / 2.0, y: box.y + box.height / 2.0 }
+}
+
+// The points that a path's `d` names.
+fn points_of(tab: BrowserTab, path: Str, board: BoundingBox) -> List<Pixel> {
+  drawn = tab.attribute(css(path), "d") else panic("a path has a shape")
+  numbers = drawn.words().list().filter_map(word => word.to_float())
+  List.filled_by(numbers.size / 2, at => Pixel {
+    x: board.x + numbers[2 * at] * board.width / 100.0,
+    y: board.y + numbers[2 * at + 1] * board.height / 100.0,
+  })
+}
+
+// A point that's some way along a Bézier curve of any degree, which includes a straight line.
+fn along(points: [Pixel], share: F64) -> Pixel {
+  if points.size == 1 { return points[0] }
+  (from, to) = (along(points[..points.size - 1], share), along(points[1..], share))
+  Pixel { x: from.x + (to.x - from.x) * share, y: from.y + (to.y - from.y) * share }
+}
+
+// Each tie has to stay on the board and well clear of other people's portraits, and open its own
+// sheet when it's clicked where it shows best.
+fn expect_clear_ties(tab: BrowserTab, ties: [(Str, Str)]) {
+  board = tab.bounding_box(css("#board"))
+  (names, faces) = (on_stage(tab), tab.bounding_boxes(css(".portrait")))
+  covers = faces + tab.bounding_boxes(css(".portrait .name, .portrait .caught"))
+  lines = ties.map(((one, other)) => {
+    points = points_of(tab, ".tie[aria-label^='{one} and {other}:'] .thread", board)
+    List.filled_by(61, step => along(points, F64(step) / 60.0))
+  })
+
+  for at, (one, other) in ties {
+    for place, name in names {
+      if name == one or name == other { continue }
+      reach = faces[place].width / 2.0 + 6.0
+      grazes = lines[at].any(point => point.distance_to(middle(faces[place])) < reach)
+      expect (one, other, if grazes { name[..] } else { "nobody" }) == (one, other, "nobody")
+    }
+
+    expect lines[at].all(point => point.is_in(board))
+    showing = lines[at].filter(point => not covers.any(box => point.is_in(box)))
+    expect (one, other, showing.size >= 5) == (one, other, true)
+    others = lines[..at] + lines[at + 1..]
+    best = showing.max_by(point => room_round(point, others)) else panic("some of it shows")
+    tab.point_at(css("#board"), best.x - board.x, best.y - board.y)
+    tab.pointer_down()
+    tab.pointer_up()
+    expect tab.texts(css("#sheet h2")) == ["{one} and {other}"]
+  }
+}
+
+// The square of the distance to the nearest of these lines, in whole pixels.
+fn room_round(point: Pixel, lines: [List<Pixel>]) -> Int {
+  var least = 400.0
+  for line in lines {
+    for at in 1..line.size {
+      (from, to) = (line[at - 1], line[at])
+      (x, y, dx, dy) = (point.x - from.x, point.y - from.y, to.x - from.x, to.y - from.y)
+      share = ((x * dx + y * dy) / (dx * dx + dy * dy)).clamp(0.0, 1.0)
+      least = min(least, (x - share * dx) * (x - share * dx) + (y - share * dy) * (y - share * dy))
+    }
+  }
+
+  least.to_int_clamped(0, 400)
+}
+
+fn open_window() -> BrowserTab {
+  tab = open_tab("/")
+  tab.set_reduced_motion(true)
+  tab.resize(1360, 860)
+  tab
+}
+
+test "the eleventh character hides no tie or triangle, and seems to have no ties but his own" {
+  set_time_limit(2m)
+  tab = open_window()
+  start_novel(tab, "Brine", 3)
+  add_characters(tab, cast[..11])
+  draw(tab, "Feud", "Ada", "Dov")
+  allies: List<(Str, Str)> = [("Bram", "Ida"), ("Ada", "Kit"), ("Dov", "Kit")]
+  for (one, other) in allies { draw(tab, "Ally", one, other) }
+  tab.click("Move")
+  expect_clear_ties(tab, allies + [("Ada", "Dov")])
+
+  [a, b, c] = points_of(tab, ".triangle", tab.bounding_box(css("#board"))) else panic("it's bent")
+  expect ((b.x - a.x) * (c.y - a.y) - (b.y - a.y) * (c.x - a.x)).abs() / 2.0 > 5000.0
+}
