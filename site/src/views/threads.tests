@@ -1,4 +1,10 @@
+import json
 import test_tabs { BoundingBox, BrowserTab, css, open_tab }
+import ../rules/layout
+import ../rules/library { Library }
+import ../rules/novel { Novel, Spot }
+import ../rules/sample
+import ../rules/web { Pair }
 import ./helpers { add_characters, draw, on_stage, start_novel }
 
 with test_tabs
@@ -104,4 +110,52 @@ test "the eleventh character hides no tie or triangle, and seems to have no ties
 
   [a, b, c] = points_of(tab, ".triangle", tab.bounding_box(css("#board"))) else panic("it's bent")
   expect ((b.x - a.x) * (c.y - a.y) - (b.y - a.y) * (c.x - a.x)).abs() / 2.0 > 5000.0
+}
+
+// The last release put the eleventh character dead center, where he stays.
+type Seating = one_by_one | round_the_sample | from_the_last_release | by_loyalty
+
+// Every pair is tied, and those of unlike parity feud.
+fn fully_tied(size: Size, seating: Seating) -> Novel {
+  var made = Novel.blank("Crowd", 1)
+  for high, name in cast[..size] {
+    id = made.story.introduce(0, name)
+    made.spots[id] = match seating {
+      :round_the_sample if id < 8 => sample.salt_ledger().spots[id]
+      :from_the_last_release if id == 10 => Spot { x: 50.0, y: 48.5 }
+      else => layout.free_spot(made.spots.values())
+    }
+
+    for low in 0..high {
+      made.story.set_tie(
+        0,
+        Pair.of(low, high),
+        if (high - low) % 2 == 0 { :allies } else { :enemies },
+      )
+    }
+  }
+
+  made
+}
+
+// Fourteen is the most that have large portraits.
+test "every tie among up to fifteen can be seen and clicked, wherever the page has put them" {
+  set_time_limit(5m)
+  (size, seating) = each(
+    (14, Seating.one_by_one),
+    (15, Seating.one_by_one),
+    (15, Seating.round_the_sample),
+    (11, Seating.from_the_last_release),
+    (14, Seating.by_loyalty),
+  )
+
+  tab = open_window()
+  tab.store(:unsent, "novels", json.encode(Library(fully_tied(size, seating))))
+  if seating == :by_loyalty { tab.click("Group by loyalty") }
+  var ties = List<(Str, Str)>()
+  for high in 0..size {
+    for low in 0..high { ties.push((cast[low], cast[high])) }
+  }
+
+  expect_clear_ties(tab, ties)
 }
