@@ -78,6 +78,14 @@ And as was decided about them:
 - **A twist's people,** whom pointing at it picks out, are those that it names: the two, whoever is caught between, and the third in its prompt.
 - **A camp shows in its members' portraits,** by color and shape. There's no ground under them, even when they're grouped by loyalty, since a large camp's could reach an outsider there too.
 
+The board, as the owner asked:
+
+- **Every tie can be seen and clicked, and none seems to end at someone whom it only passes.** That's for up to 15 characters where the page puts them, in a window of 1,360 by 860. Nobody who has a place is moved.
+
+And as was decided about it:
+
+- **A tie bends round anyone who's in its way,** and round their name where it can. A triangle's shading follows its ties. That goes for portraits that were moved by hand too, and when they're grouped by loyalty.
+
 Moving a tie's note, as the owner asked:
 
 - **The note says the same in its new chapter,** and stays a note even if it only repeats what came before, or if one of the two is off stage there. The open chapter and the sheet stay open.
@@ -109,6 +117,7 @@ When the saved text is damaged:
 - **A saved text that isn't whole JSON can't be told apart into novels,** as when it's cut short or has lost a quotation mark. Nor can one with no list of novels. All of it counts as unread, and the notice gives no count.
 - **A damaged text takes up room** in the browser's 5 MB or so until it's discarded. If there's no room for a copy, it stays where it is and is still offered, but changes can't be saved until there's room or it's discarded.
 - **Two tabs that save within a few milliseconds** may lose one of the changes.
+- **The board keeps its ties clear for up to 15 characters.** With more on stage every tie is straight, and may run under a portrait or another tie. So may one in a smaller window, or between portraits that were dragged close together.
 - **There's no limit on size.** Past about 25 characters on stage, names on the board start to overlap. A hand-made file of 10,000 chapters takes about three seconds to open, each time, and the work grows with the square of its length.
 
 ## What's proved
@@ -182,6 +191,7 @@ These are in site/src/app.stet and aside.stet, and rest on Stet's experimental m
 - Moving a note on the page: what's typed, the refusals beside it, that it waits for a trial, and the keys. Drawn moves are held against a plain model, and each Undo against the text that was saved before.
 - That the loop behind a tangle is found, is a true one and is the shortest, on examples and on generated webs.
 - The wording, which people a prompt names, the count of a web's pieces, and the layouts. What's said of a tie is held against generated stories, and the notes against the page.
+- That ties keep clear of portraits: every pair of up to 15 is measured and clicked in Chromium, and measured for drawn casts with deletions, long names and groups.
 - That mending an old story comes to an end, and that a hand-written story's findings can be worked out without a panic, on generated stories with extreme numbers.
 - Damaged storage: generated shelves with damaged novels and numbers, a text cut short at every place, every label spoiled in turn (in a file too), storage that's full, and two tabs that take drawn turns at damage, changes, reloads and discarding.
 - Full storage: two tabs take drawn turns at changing, starting and deleting novels as it fills and empties, against a plain model of what's saved, what's waiting and what's said.

@@ -46,7 +46,7 @@ test "a camp shows in its own members' portraits and nowhere else, grouped or no
   maras: List<Text> = ["Mara", "Tobias", "Ines", "Wren"]
   vosses: List<Text> = ["Lord Voss", "Corin", "Sable", "Abbot Hale"]
   expect camps_on_board(tab) == [maras, vosses]
-  expect tab.count(css("#board path")) == tab.count(css(".tie path"))
+  expect tab.count(css("#board path")) == tab.count(css(".tie path, .verge"))
   expect tab.texts(css(".legend .first, .legend .second")) == ["Mara’s camp", "Lord Voss’s camp"]
   label = tab.attribute(portrait("Corin"), "aria-describedby") else panic("Corin has a camp")
   expect tab.texts(css("#{label}")) == ["Lord Voss’s camp"]

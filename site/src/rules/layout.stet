@@ -11,11 +11,14 @@ pub fn free_spot(taken: [Spot]) -> Spot {
   ring.first_where(spot => room_at(spot, taken) >= 20.0) else roomiest_spot(taken)
 }
 
+// Nobody stands on the spiral's first steps, where the ties that run across the ring all meet.
+const middle_steps = 16
+
 fn roomiest_spot(taken: [Spot]) -> Spot {
   // Turning by the golden angle at each step covers the board evenly.
   spiral = List.filled_by(240, step => on_ring(F64(step) * 137.508, 3.6 * F64(step).sqrt()))
-  var best = spiral[0]
-  for spot in spiral {
+  var best = spiral[middle_steps]
+  for spot in spiral[middle_steps..] {
     if room_at(spot, taken) > room_at(best, taken) { best = spot }
   }
 

@@ -15,8 +15,9 @@ path {
 .triangle.dimmed { fill-opacity: 0 }
 
 .tie { outline: none }
-.grip { stroke: transparent; stroke-width: 16px; pointer-events: stroke; cursor: pointer }
-.tie:hover .grip, .selected .grip { stroke: color-mix(in srgb, var(--foreground) 13%, transparent) }
+.grip, .verge { stroke: transparent; stroke-width: 16px; pointer-events: stroke; cursor: pointer }
+.tie:not(:hover) .grip { stroke-width: 4px }
+.tie:hover:not(.selected) .grip, .verge:is(:hover, .selected) { stroke: color-mix(in srgb, var(--foreground) 13%, transparent) }
 
 .thread { stroke-width: var(--thread) }
 .dimmed .thread { opacity: 0.2 }
