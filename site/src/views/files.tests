@@ -8,7 +8,8 @@ import ../rules/sketches { with_each_label_spoiled }
 import ../rules/web { Pair }
 import ./helpers {
   add_characters, chart, choose_for_novel, damage_cinder, go_on_with_brine, notices, offered,
-  on_stage, saved_text, start_novel, tension, tie, titles, turn_to, write_brine_and_cinder,
+  on_stage, portrait, saved_text, start_novel, tension, tie, titles, turn_to,
+  write_brine_and_cinder,
 }
 
 with test_tabs
@@ -131,6 +132,23 @@ test "a saved novel with a spoiled label is unread, in storage and in the downlo
   expect titles(tab) == ["Brine", "Brine", "The Salt Ledger", "Brine"]
   choose_for_novel(tab, "The Salt Ledger")
   expect chart(tab) == [0, 2, 3, 6, 2, 0, 0, 0, 0, 3, 5, 0]
+}
+
+fn places(tab: BrowserTab) -> List<Text?> {
+  on_stage(tab).map(name => tab.attribute(portrait(name), "style"))
+}
+
+test "those in a file with no places stand apart, as if they'd been added, and stay there" {
+  tab = open_tab("/")
+  start_novel(tab, "Brine", 3)
+  add_characters(tab, ["Ada", "Bram", "Cleo"])
+  as_added = places(tab)
+  choose_for_novel(tab, "Save to a file")
+  open_file(tab, tab.downloads()[0].text().cut_text(`"spots":`).0 + `"spots":[]}`)
+  expect titles(tab) == ["The Salt Ledger", "Brine", "Brine"]
+  expect places(tab) == as_added and Set.of(as_added).size == 3
+  tab.reload()
+  expect places(tab) == as_added
 }
 
 test "a file with the least and the greatest numbers is read, and a newcomer is refused politely" {
