@@ -3,8 +3,8 @@ import random
 import test_tabs { BrowserTab, css, open_tab }
 import ../rules/chapter { Stance }
 import ../rules/library { Library }
-import ../rules/novel { Novel }
-import ../rules/sketches { with_each_label_spoiled }
+import ../rules/novel { Novel, Spot }
+import ../rules/sketches { novel_of, with_each_label_spoiled }
 import ../rules/web { Pair }
 import ./helpers {
   add_characters, chart, choose_for_novel, damage_cinder, go_on_with_brine, notices, offered,
@@ -149,6 +149,29 @@ test "those in a file with no places stand apart, as if they'd been added, and s
   expect places(tab) == as_added and Set.of(as_added).size == 3
   tab.reload()
   expect places(tab) == as_added
+}
+
+type Source = file | download | storage
+
+test "whoever has no place gets their own, however the novel came, and nobody is ever moved for it" {
+  set_time_limit(3m)
+  var novel = novel_of(1, 4, "0+1")
+  for id in each([], [1], [3, 0]) { novel.spots[id] = Spot { x: 40.0 + 10.0 * F64(id), y: 15.0 } }
+  tab = open_tab("/")
+  match each(Source.all) {
+    :file => open_file(tab, json.encode(novel))
+    :download => open_file(tab, json.encode(Library(novel)))
+    :storage => tab.store(:unsent, "novels", json.encode(Library(novel)))
+  }
+
+  opened = places(tab)
+  expect Set.of(opened).size == 4
+  for id, spot in novel.spots { expect opened[id] == "left: {spot.x}%; top: 15%;" }
+  tab.press_in(portrait("Ada"), "shift+down")
+  tab.press("shift+down")
+  add_characters(tab, ["Eve"])
+  tab.reload()
+  expect places(tab)[1..4] == opened[1..] and Set.of(places(tab)).size == 5
 }
 
 test "a file with the least and the greatest numbers is read, and a newcomer is refused politely" {
