@@ -85,6 +85,7 @@ The board, as the owner asked:
 And as was decided about it:
 
 - **A tie bends round anyone who's in its way,** and round their name where it can. A triangle's shading follows its ties. That goes for portraits that were moved by hand too, and when they're grouped by loyalty.
+- **Anyone who has no place gets one as if they'd been added,** whether the novel comes from a file or was saved that way.
 
 Moving a tie's note, as the owner asked:
 
@@ -164,6 +165,7 @@ The proofs are about a story and what's found in it. **That the page shows those
 
 - No story has a blank name, two people of one name, or a note about someone who is yet to be created. So a new character starts with no ties.
 - Adding a character is refused only for a name that looks blank or taken, or when the novel has run out of numbers for them. Which names look alike is only tested.
+- Giving out missing places leaves nobody without one, moves nobody who has one, and changes nothing else. That the places are apart is only tested.
 - A story from the first release is mended to meet those rules. It loses only the notes about people yet to be created, and if its names were all sound it keeps them.
 - Adding, changing or deleting a novel leaves the others on the shelf as they were. That's the shelf as one tab holds it.
 - When a tab takes in what others have saved, each novel that they changed is as they left it, and every other is as this tab has it. The novels that are reported as overruled are just those that both changed, in different ways. Reading and writing the storage, and telling the writer, are only tested.

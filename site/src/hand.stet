@@ -41,7 +41,7 @@ live seats = if @is_grouped { layout.by_loyalty(desk.here.web, desk.here.verdict
 
 // These are always in the same order, so that portraits glide and Tab goes through them alike.
 live resting_spots =
-  Map.of(desk.here.web.roll(), id => (id, @seats.get(id) else shelf.current.spot_of(id)))
+  Map.of(desk.here.web.roll(), id => (id, @seats.get(id) else shelf.current.spots[id]))
 
 // Where everyone on stage is drawn.
 pub live spots: Spots = {
@@ -91,7 +91,7 @@ pub fn nudge(id: Id, key: KeyEvent) {
 
   key.prevent_default()
   if @is_grouped { return }
-  from = shelf.current.spot_of(id)
+  from = shelf.current.spots[id]
   edits.move(id, Spot.near(from.x + across, from.y + down))
 }
 

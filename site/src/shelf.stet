@@ -4,6 +4,7 @@ import storage
 import extra/undo
 import widgets/toasts
 import ./aside
+import ./rules/layout
 import ./rules/library { Library }
 import ./rules/novel { Novel }
 import ./rules/salvage { Salvage }
@@ -54,7 +55,9 @@ live damaged_text = if @stored.is_damaged { @stored.text } else { none }
 pub live shows_warning = @has_failed and @is_waiting
 pub live novels = @held.novels
 pub live number = if @novels.has(@wanted_number) { @wanted_number } else { @novels.key_at(0) }
-pub live current = @novels[@number]
+
+// A file that was edited by hand may lack some places. They're saved with the novel's next change.
+pub live current = layout.with_everyone_placed(@novels[@number])
 pub live can_undo = @history.can_undo()
 pub live can_redo = @history.can_redo()
 

@@ -1,8 +1,22 @@
 // Decides where portraits go on the board.
 import ./camps { Verdict }
 import ./factions { factions }
-import ./novel { Spot, Spots }
+import ./novel { Novel, Spot, Spots }
 import ./web { Id, Web }
+
+// Gives a place to each character who has none, in the order that they were added.
+pub fn with_everyone_placed(take novel: Novel) -> Novel {
+  claim identical(result, Novel { ..novel, spots: result.spots })
+  claim every id, _ in novel.story.names { result.spots.has(id) }
+  claim every id, spot in novel.spots { identical(result.spots.get(id), some(spot)) }
+
+  var spots = copy novel.spots
+  for id in novel.story.names.keys().sorted() {
+    if not spots.has(id) { spots[id] = free_spot(spots.values()) }
+  }
+
+  Novel { ..novel, spots }
+}
 
 // Where a new character goes. The first ten stand round a ring, spread out as they come, so that no
 // three are in a line.

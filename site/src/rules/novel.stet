@@ -19,8 +19,6 @@ pub fn Spot.distance_to(self, other: Spot) -> F64 { (@x - other.x).hypot(@y - ot
 pub data Novel { title: Text, story: Story, spots: Spots = Map() }
 pub Novel is Json
 
-pub fn Novel.spot_of(self, id: Id) -> Spot { @spots.get(id) else Spot { x: 50.0, y: 50.0 } }
-
 pub fn Novel.blank(title: Str, length: Size) -> Novel {
   require length >= 1
 
