@@ -1,5 +1,5 @@
 import test_tabs { BrowserTab, css, open_tab }
-import ./helpers { tension, tie, turn_to }
+import ./helpers { portrait, tension, tie, turn_to }
 
 with test_tabs
 
@@ -56,4 +56,20 @@ test "a change outlasts a reload, and another tab's can't be undone over" {
   expect tab.is_disabled("Undo")
   tab.reload()
   expect tension(tab) == ["1", "1", "4", "1", "2", "4", "4", "2"]
+}
+
+fn open_narrow(chapter: Int) -> BrowserTab {
+  tab = open_tab("/")
+  tab.resize(320, 700)
+  turn_to(tab, chapter)
+  tab.click(portrait("Tobias"))
+  tab
+}
+
+test "at 320 pixels wide, all of “Remove this note” shows inside the sheet" {
+  tab = open_narrow(3)
+  tab.click("The story of Tobias and Ines")
+  (sheet, button) = (tab.bounding_box(css("#sheet")), tab.bounding_box("Remove this note"))
+  expect sheet.x <= button.x and button.x + button.width <= sheet.x + sheet.width
+  expect not tab.overflows_horizontally("Remove this note")
 }
