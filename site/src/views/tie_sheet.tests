@@ -73,3 +73,26 @@ test "at 320 pixels wide, all of “Remove this note” shows inside the sheet" 
   expect sheet.x <= button.x and button.x + button.width <= sheet.x + sheet.width
   expect not tab.overflows_horizontally("Remove this note")
 }
+
+type Shown = person | tie | step | refusal
+
+test "at 320 pixels wide, nothing on any sheet is cut off" {
+  set_time_limit(3m)
+  tab = open_narrow(each(1, 11))
+  shown = each(Shown.all)
+  if shown == :step {
+    tab.click("Back")
+    tab.click("Try it")
+    tab.click(portrait("Tobias"))
+    tab.click("Tobias and Ines: No tie")
+  }
+
+  if shown != :person { tab.click("The story of Tobias and Ines") }
+  if shown == :refusal {
+    tab.type(css("#move-3"), "12")
+    tab.press("enter")
+  }
+
+  expect tab.count(css("#sheet .note .end")) == 1 or shown == :person
+  expect not tab.overflows_horizontally(css("html, #sheet, #sheet :is(.notes, section, button)"))
+}
