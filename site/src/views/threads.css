@@ -16,8 +16,9 @@ path {
 
 .tie { outline: none }
 .grip, .verge { stroke: transparent; stroke-width: 16px; pointer-events: stroke; cursor: pointer }
-.tie:not(:hover) .grip { stroke-width: 4px }
-.tie:hover:not(.selected) .grip, .verge:is(:hover, .selected) { stroke: color-mix(in srgb, var(--foreground) 13%, transparent) }
+.tie:hover .grip, .selected .grip, .verge:is(:hover, .selected) { stroke: color-mix(in srgb, var(--foreground) 13%, transparent) }
+.verged .tie:not(:hover) .grip { stroke-width: 4px }
+.verged .tie.selected .grip { stroke: transparent }
 
 .thread { stroke-width: var(--thread) }
 .dimmed .thread { opacity: 0.2 }

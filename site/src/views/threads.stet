@@ -1,7 +1,7 @@
 // What's drawn behind the portraits: the uneasy triangles and the ties.
 import ../desk
 import ../hand
-import ../rules/bends { Bend, bends }
+import ../rules/bends { Bend, bends, largest_cast }
 import ../rules/novel { Spots }
 import ../rules/web { Bond, Id, Pair }
 
@@ -9,7 +9,16 @@ import ../rules/web { Bond, Id, Pair }
 pub view Threads(spots: Spots) {
   live bent = bends(desk.here.web.ties.keys(), spots, desk.story.names)
 
-  <svg viewBox="0 0 100 100" preserveAspectRatio="none" role="group" aria-label="Ties">
+  // In a larger cast, drawing each tie twice would slow a drag.
+  live has_verges = spots.size <= largest_cast
+
+  <svg
+    class.verged={@has_verges}
+    viewBox="0 0 100 100"
+    preserveAspectRatio="none"
+    role="group"
+    aria-label="Ties"
+  >
     <g class="strain">
       for triangle in desk.here.uneasy key triangle {
         <path
@@ -20,7 +29,7 @@ pub view Threads(spots: Spots) {
       }
     </g>
     // A click that's only near a tie counts too, but never in place of one that's right on another.
-    for pair, _ in desk.here.web.ties key pair {
+    for pair in if @has_verges { desk.here.web.ties.keys() } else { [] } key pair {
       <path
         class="verge"
         class.selected={desk.selection == :tie(pair) or desk.has_step(pair)}

@@ -4,6 +4,7 @@ import ../rules/layout
 import ../rules/library { Library }
 import ../rules/novel { Novel, Spot }
 import ../rules/sample
+import ../rules/sketches { novel_of }
 import ../rules/web { Pair }
 import ./helpers { add_characters, draw, on_stage, start_novel }
 
@@ -110,6 +111,24 @@ test "the eleventh character hides no tie or triangle, and seems to have no ties
 
   [a, b, c] = points_of(tab, ".triangle", tab.bounding_box(css("#board"))) else panic("it's bent")
   expect ((b.x - a.x) * (c.y - a.y) - (b.y - a.y) * (c.x - a.x)).abs() / 2.0 > 5000.0
+}
+
+test "three in a row have a triangle that follows its bent tie, and a click near a tie counts" {
+  var row = novel_of(1, 3, "0+1 1+2 0-2")
+  for id in 0..3 {
+    row.spots[id] = Spot { x: 20.0 + [0.0, 20.0, 60.0][id], y: 50.0 }
+  }
+
+  tab = open_window()
+  tab.store(:unsent, "novels", json.encode(Library(row)))
+  board = tab.bounding_box(css("#board"))
+  [ada, first, second, cleo] = points_of(tab, ".enemies .thread", board) else panic("it's straight")
+  bram = points_of(tab, ".tie[aria-label^='Ada and Bram'] .thread", board)[1]
+  expect points_of(tab, ".triangle", board) == [ada, bram, cleo, second, first, ada]
+  tab.point_at(css("#board"), board.width * 0.6, board.height * 0.5 + 6.0)
+  tab.pointer_down()
+  tab.pointer_up()
+  expect tab.texts(css("#sheet h2")) == ["Bram and Cleo"]
 }
 
 // The last release put the eleventh character dead center, where he stays.
