@@ -117,6 +117,7 @@ When the saved text is damaged:
 
 - **A saved text that isn't whole JSON can't be told apart into novels,** as when it's cut short or has lost a quotation mark. Nor can one with no list of novels. All of it counts as unread, and the notice gives no count.
 - **A damaged text takes up room** in the browser's 5 MB or so until it's discarded. If there's no room for a copy, it stays where it is and is still offered, but changes can't be saved until there's room or it's discarded.
+- **A title or a name that's still being typed when the page is closed** is saved on the way out. If the storage is full just then, no page is left to give the warning.
 - **Two tabs that save within a few milliseconds** may lose one of the changes.
 - **The board keeps its ties clear for up to 15 characters.** With more on stage every tie is straight, and may run under a portrait or another tie. So may one in a smaller window, or between portraits that were dragged close together.
 - **There's no limit on size.** Past about 25 characters on stage, names on the board start to overlap. A hand-made file of 10,000 chapters takes about three seconds to open, each time, and the work grows with the square of its length.
@@ -197,7 +198,7 @@ These are in site/src/app.stet and aside.stet, and rest on Stet's experimental m
 - That mending an old story comes to an end, and that a hand-written story's findings can be worked out without a panic, on generated stories with extreme numbers.
 - Damaged storage: generated shelves with damaged novels and numbers, a text cut short at every place, every label spoiled in turn (in a file too), storage that's full, and two tabs that take drawn turns at damage, changes, reloads and discarding.
 - Full storage: two tabs take drawn turns at changing, starting and deleting novels as it fills and empties, against a plain model of what's saved, what's waiting and what's said.
-- Dragging, touch, keys, undo, saving, files and two tabs at once.
+- Dragging, touch, keys (in every field too), undo, saving, files and two tabs at once.
 
 The largest novel tested has 30 characters, 435 ties and 87 chapters.
 

@@ -14,8 +14,6 @@ import ./rules/wording
 // It's kept in `:unsent`, so that a writer's notes aren't lost if the browser is killed.
 const key = "novels"
 
-const far_ahead = 1_000_000
-
 // Where the next visit starts. Each open tab keeps its own place.
 pub data Bookmark { novel: Int, chapter: Size }
 Bookmark is Json
@@ -84,6 +82,7 @@ pub fn add(added: Novel) -> Int {
   if store(longer) { return place }
 
   // Other tabs can't know of a novel that's waiting, so it takes a number that they won't reach.
+  far_ahead = 1_000_000
   @held.skip_numbers(far_ahead + Random.below(far_ahead))
   @held.add(added)
 }
