@@ -115,12 +115,32 @@ When the saved text is damaged:
 
 ## Limits
 
+Saving and Undo:
+
+- **A file is the only backup.** Clearing the browser's site data loses every novel.
+- **Undo keeps the last 200 steps.** Undoing a chapter that was inserted among empty ones turns to the last chapter.
+- **Escape drops a name that's being typed on a sheet.** One that's still being typed when the page is closed is saved on the way out, as a title is. If the storage is full just then, no page is left to give the warning.
+- **With two tabs, a reload may open the other tab's novel.** If the other tab deletes the open novel, a different one takes its place with no notice. Two tabs that save within a few milliseconds may lose one of the changes.
+- **A very long title can stop "Save to a file",** with no word from the page. That was seen with 245 letters, and with 84 Chinese characters.
+
+Damage:
+
 - **A saved text that isn't whole JSON can't be told apart into novels,** as when it's cut short or has lost a quotation mark. Nor can one with no list of novels. All of it counts as unread, and the notice gives no count.
+- **One novel that's copied out of the saved text is refused as a file.** It opens once `"stet_version":2,` is taken out.
 - **A damaged text takes up room** in the browser's 5 MB or so until it's discarded. If there's no room for a copy, it stays where it is and is still offered, but changes can't be saved until there's room or it's discarded.
-- **A title or a name that's still being typed when the page is closed** is saved on the way out. If the storage is full just then, no page is left to give the warning.
-- **Two tabs that save within a few milliseconds** may lose one of the changes.
+
+What the page says:
+
+- **A twist "would hold to the end" even if one of its two people is about to leave,** since the tie only sleeps then.
+- **"Simmering since" dates the uneasy triangle,** even if someone else was caught in it at first.
+- **A double click on "Try it" can add two different steps,** since the card changes after the first click.
+
+The screen, and large novels:
+
+- **In high contrast, the chart loses its marks, its key and all but the open chapter's bars.** The name of a character who is chosen can't be read.
 - **The board keeps its ties clear for up to 15 characters.** With more on stage every tie is straight, and may run under a portrait or another tie. So may one in a smaller window, or between portraits that were dragged close together.
-- **There's no limit on size.** Past about 25 characters on stage, names on the board start to overlap. A hand-made file of 10,000 chapters takes about three seconds to open, each time, and the work grows with the square of its length.
+- **Names on the board overlap** past about 25 characters on stage. In a window as small as 1,366 by 650, that starts at 14 if they're grouped by loyalty.
+- **There's no limit on size.** A hand-made file of 10,000 chapters takes about three seconds to open, each time, and the work grows with the square of its length.
 
 ## What's proved
 
