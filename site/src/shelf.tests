@@ -2,9 +2,9 @@ import random
 import test_tabs { BrowserTab, css, open_tab }
 import ./rules/sketches { as_saved, book, shelf_of }
 import ./views/helpers {
-  add_characters, choose_for_novel, click_in_notice, damage_cinder, delete_open_novel, draw,
-  go_on_with_brine, notices, offered, on_stage, portrait, saved_text, start_novel, titles, turn_to,
-  write_brine_and_cinder,
+  add_characters, chart, choose_for_novel, click_in_notice, damage_cinder, delete_open_novel, draw,
+  go_on_with_brine, notices, offered, on_stage, open_file, portrait, saved_file, saved_text,
+  start_novel, titles, turn_to, write_brine_and_cinder,
 }
 
 with test_tabs
@@ -257,6 +257,38 @@ test "each change that can't be saved brings the warning back, and it goes once 
   expect not tab.screen().contains(warning)
   tab.reload()
   expect on_stage(tab) == ["Ada", "Bram", "Cleo"]
+}
+
+test "Undo takes the warning away with the only change that's waiting, and Redo brings both back" {
+  tab = open_tab("/")
+  start_novel(tab, "Brine", 3)
+  add_characters(tab, ["Ada"])
+  tab.set_storage_full(true)
+  add_characters(tab, ["Bram"])
+  expect tab.screen().contains(warning)
+  tab.click("Undo")
+  expect on_stage(tab) == ["Ada"] and not tab.screen().contains(warning)
+  tab.click("Redo")
+  expect on_stage(tab) == ["Ada", "Bram"] and tab.screen().contains(warning)
+}
+
+test "a trial that's kept with no room brings the warning, and can be rescued in a file" {
+  set_time_limit(2m)
+  tab = open_tab("/")
+  start_novel(tab, "Brine", 3)
+  add_characters(tab, ["Ada", "Bram", "Cleo"])
+  for friend in ["Bram", "Cleo"] { draw(tab, "Ally", "Ada", friend) }
+  tab.set_storage_full(true)
+  tab.click("Try it: Bram and Cleo become enemies.")
+  expect not tab.screen().contains(warning)
+  tab.click("Keep it from chapter 1")
+  expect tab.screen().contains(warning) and chart(tab) == [1, 1, 1]
+  file = saved_file(tab)
+  tab.reload()
+  expect chart(tab) == [0, 0, 0]
+  tab.set_storage_full(false)
+  open_file(tab, file)
+  expect titles(tab) == ["The Salt Ledger", "Brine", "Brine"] and chart(tab) == [1, 1, 1]
 }
 
 // Each novel's cast, by its title. One that's waiting to be deleted has none.

@@ -1,5 +1,5 @@
 import test_tabs { BrowserTab, css, open_tab }
-import ./helpers { on_stage, tension, turn_to }
+import ./helpers { chart, on_stage, tension, turn_to }
 
 with test_tabs
 
@@ -38,6 +38,19 @@ test "a removed chapter hands its notes to the next" {
   choose(tab, "Remove this chapter")
   expect tab.value("Chapter title") == "The Lantern Feast"
   expect tension(tab) == ["2", "6", "2", "3", "5"]
+}
+
+test "the page says what became of a removed chapter's notes" {
+  tab = open_tab("/")
+  choose(tab, "Remove this chapter")
+  expect tab.is_visible("Chapter 4 is removed. Its notes have moved to the next one.")
+  expect chart(tab) == [0, 2, 3, 2, 0, 0, 0, 0, 3, 5, 0] and tab.value("Chapter title") == "Terms"
+  expect tab.texts(css(".turns li"))
+    == ["Tobias and Ines make peace and join forces.", "Sable and Abbot Hale become allies."]
+  turn_to(tab, 11)
+  choose(tab, "Remove this chapter")
+  expect tab.is_visible("Chapter 11 is removed, and its notes with it.")
+  expect tab.texts(css("#chapter-number")) == ["Chapter 10 of 10"]
 }
 
 test "the only chapter can't be removed" {

@@ -7,18 +7,12 @@ import ../rules/novel { Novel, Spot }
 import ../rules/sketches { novel_of, with_each_label_spoiled }
 import ../rules/web { Pair }
 import ./helpers {
-  add_characters, chart, choose_for_novel, damage_cinder, go_on_with_brine, notices, offered,
-  on_stage, portrait, saved_text, start_novel, tension, tie, titles, turn_to,
-  write_brine_and_cinder,
+  add_characters, chart, choose_for_novel, damage_cinder, downloaded_notes, go_on_with_brine,
+  notices, offered, on_stage, open_file, portrait, saved_text, start_novel, tension, tie, titles,
+  turn_to, write_brine_and_cinder,
 }
 
 with test_tabs
-
-fn open_file(tab: BrowserTab, contents: [u8]) {
-  choose_for_novel(tab, "Open a file…")
-  tab.add_file("novel.json", "application/json", contents)
-  tab.drop_files(css(".drop-zone"), ["novel.json"])
-}
 
 test "a novel that's saved to a file opens in another browser, beside what's there" {
   library = open_tab("/")
@@ -244,6 +238,21 @@ test "in every chapter, the page and the notes give the same turns, verdict, lin
     expect tab.count(css(".linchpin h3")) == 1
     expect shown.filter(line => not chapters[chapter].contains(line)) == []
   }
+}
+
+test "a novel with no title and no ties still has a file and notes" {
+  tab = open_tab("/")
+  start_novel(tab, "   ", 2)
+  tab.click("Bring someone on")
+  tab.type("Who enters in chapter 1?", "Ada")
+  tab.click("Add to the cast")
+  tab.press("escape")
+  expect tab.texts(css("#hint")) == ["Add someone else, and then join the two."]
+  choose_for_novel(tab, "Save to a file")
+  expect downloaded_notes(tab)
+    == "Untitled novel\n\nChapter 1\n---------\nNo ties yet.\n\nChapter 2\n---------\nNo ties yet.\n"
+  expect tab.downloads().map(file => file.name)
+    == ["Untitled novel.json", "Untitled novel notes.txt"]
 }
 
 test "the notes name a tangled chapter's factions" {

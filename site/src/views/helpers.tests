@@ -15,6 +15,17 @@ pub fn downloaded_notes(tab: BrowserTab) -> Text {
   tab.downloads().last()?.text() else panic("nothing was downloaded")
 }
 
+pub fn saved_file(tab: BrowserTab) -> Text {
+  choose_for_novel(tab, "Save to a file")
+  tab.downloads().last()?.text() else panic("nothing was downloaded")
+}
+
+pub fn open_file(tab: BrowserTab, contents: [u8]) {
+  choose_for_novel(tab, "Open a file…")
+  tab.add_file("novel.json", "application/json", contents)
+  tab.drop_files(css(".drop-zone"), ["novel.json"])
+}
+
 // The chart's figures, for the chapters that have any tension.
 pub fn tension(tab: BrowserTab) -> List<Text> {
   tab.texts(css(".count")).filter(count => count != "")

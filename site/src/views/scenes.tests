@@ -1,4 +1,5 @@
 import test_tabs { css, open_tab }
+import ./helpers { add_characters, downloaded_notes, draw, start_novel }
 
 with test_tabs
 
@@ -30,4 +31,22 @@ test "a tangle with no uneasy triangle is explained by its loop" {
   tab.click(css("#chapter-12"))
   expect tab.texts(css(".scene h3"))
     == ["Mara, Ines, Wren, Sable and Corin are caught in a loop of loyalties"]
+}
+
+test "two separate loops have no linchpin, and one scene" {
+  set_time_limit(2m)
+  tab = open_tab("/")
+  start_novel(tab, "Brine", 1)
+  for ring in [["Ada", "Bram", "Cleo", "Dov"], ["Eve", "Finn", "Greta", "Hugo"]] {
+    add_characters(tab, ring)
+    for at in 0..3 { draw(tab, "Ally", ring[at], ring[at + 1]) }
+    draw(tab, "Feud", ring[0], ring[3])
+  }
+
+  verdict = "No single reversal would rearrange this cast."
+  expect tab.is_visible(verdict) and downloaded_notes(tab).contains(verdict)
+  expect tab.texts(css(".scene h3, .scene .age")) == [
+    "Ada, Bram, Cleo and Dov are caught in a loop of loyalties",
+    "This loop has an odd number of feuds",
+  ]
 }

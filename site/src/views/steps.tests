@@ -5,8 +5,8 @@ import ../rules/library { Library }
 import ../rules/sample
 import ../rules/sketches { novel_of }
 import ./helpers {
-  add_characters, start_novel, chart, choose_for_novel, downloaded_notes, draw, findings,
-  open_novel, portrait, saved_text, steps, tension, tie, try_two_twists, turn_to,
+  add_characters, chart, choose_for_novel, downloaded_notes, draw, findings, open_novel, portrait,
+  saved_file, saved_text, start_novel, steps, tension, tie, try_two_twists, turn_to,
 }
 
 with test_tabs
@@ -68,11 +68,6 @@ const two_steps: List<Text> = [
   "Chapter 7: Ines and Corin as allies",
   "Chapter 9: Tobias and Lord Voss as allies",
 ]
-
-fn saved_file(tab: BrowserTab) -> Text {
-  choose_for_novel(tab, "Save to a file")
-  tab.downloads().last()?.text() else panic("nothing was downloaded")
-}
 
 test "twists add up on the page, while files and notes have the novel as written" {
   tab = open_tab("/")

@@ -6,7 +6,7 @@ import ../rules/novel { Novel, Spot }
 import ../rules/sample
 import ../rules/sketches { novel_of }
 import ../rules/web { Pair }
-import ./helpers { add_characters, draw, on_stage, start_novel }
+import ./helpers { add_characters, draw, on_stage, start_novel, turn_to }
 
 with test_tabs
 
@@ -129,6 +129,29 @@ test "three in a row have a triangle that follows its bent tie, and a click near
   tab.pointer_down()
   tab.pointer_up()
   expect tab.texts(css("#sheet h2")) == ["Bram and Cleo"]
+}
+
+test "with sixteen on stage a tie is straight, and a click near it still counts" {
+  var row = novel_of(2, 3, "0-2")
+  for id in 0..3 { row.spots[id] = Spot { x: 20.0 + 30.0 * F64(id), y: 50.0 } }
+  for extra in 0..13 {
+    id = row.story.introduce(if extra < 12 { 0 } else { 1 }, "Extra {extra}")
+    row.spots[id] = Spot { x: 8.0 + 14.0 * F64(extra / 2), y: [9.0, 88.0][extra % 2] }
+  }
+
+  tab = open_window()
+  tab.store(:unsent, "novels", json.encode(Library(row)))
+  turn_to(tab, 1)
+  board = tab.bounding_box(css("#board"))
+  expect points_of(tab, ".enemies .thread", board).size == 4
+  expect_clear_ties(tab, [("Ada", "Cleo")])
+  tab.click("Back")
+  turn_to(tab, 2)
+  expect tab.attribute(css(".enemies .thread"), "d") == "M 20.0 50.0 L 80.0 50.0"
+  tab.point_at(css("#board"), board.width * 0.28, board.height * 0.5 + 6.0)
+  tab.pointer_down()
+  tab.pointer_up()
+  expect tab.texts(css("#sheet h2")) == ["Ada and Cleo"]
 }
 
 // The last release put the eleventh character dead center, where he stays.

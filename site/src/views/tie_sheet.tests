@@ -58,6 +58,21 @@ test "a change outlasts a reload, and another tab's can't be undone over" {
   expect tension(tab) == ["1", "1", "4", "1", "2", "4", "4", "2"]
 }
 
+test "a sheet says when nothing is noted, and a tie that sleeps keeps its notes but has no choices" {
+  tab = open_tab("/")
+  tab.click(portrait("Mara"))
+  tab.click("The story of Mara and Wren")
+  expect tab.is_visible("Nothing is noted between these two yet.")
+  tab.click(portrait("Mara"))
+  tab.click("The story of Mara and Lord Voss")
+  choices = css("#sheet [aria-pressed]")
+  expect tab.texts(choices) == ["Allies", "Enemies", "No tie"]
+  turn_to(tab, 12)
+  expect tab.is_visible("This tie sleeps here, with Lord Voss off stage.")
+  expect tab.count(choices) == 0
+  expect tab.texts(css(".note strong, .note .link")) == ["Enemies", "from chapter 1"]
+}
+
 fn open_narrow(chapter: Int) -> BrowserTab {
   tab = open_tab("/")
   tab.resize(320, 700)
