@@ -5,7 +5,7 @@ import ./rules/library { Library }
 import ./rules/novel { Novel }
 import ./rules/web { Pair }
 import ./views/helpers {
-  add_characters, camps_on_board, draw, open_novel, portrait, tension, tie, turn_to,
+  add_characters, camps_on_board, chart, draw, open_novel, portrait, tie, turn_to,
 }
 
 with test_tabs
@@ -95,23 +95,26 @@ fn saga() -> Novel {
   long
 }
 
+// The saga has no tension before its last few chapters.
+fn saga_chart(ending: List<Int>) -> List<Int> { List.filled(87 - ending.size, 0) + ending }
+
 test "a long novel with a large cast is read correctly, and its scenes come a handful at a time" {
   set_time_limit(120s)
   tab = open_tab("/")
   tab.store(:unsent, "novels", json.encode(Library(saga())))
   turn_to(tab, 87)
-  expect tension(tab) == ["28"] and tab.count(css(".tie")) == 435
+  expect chart(tab) == saga_chart([28]) and tab.count(css(".tie")) == 435
   expect tab.texts(css(".linchpin h3")) == ["What if Person 0 and Person 2 joined forces?"]
   expect tab.count(css(".scene")) == 8
   tab.click("Show more (20 left)")
   expect tab.count(css(".scene")) == 16
   tab.click("Try it")
-  expect tension(tab).is_empty() and camps_on_board(tab).map(camp => camp.size) == [15, 15]
+  expect chart(tab) == saga_chart([]) and camps_on_board(tab).map(camp => camp.size) == [15, 15]
   expect tab.has_text(css("#twists-heading"), "· 435 twists")
   expect tab.texts(css(".twist h3"))[0] == "Person 0 and Person 1 make peace and join forces."
   tab.click("Try it: Person 0 and Person 1 make peace and join forces.")
   tab.click("Keep these 2 steps")
-  expect tension(tab) == ["28"] and tab.count(tie("Person 0 and Person 1: allies")) == 1
+  expect chart(tab) == saga_chart([28]) and tab.count(tie("Person 0 and Person 1: allies")) == 1
 }
 
 test "in a long novel with a large cast, a note moves among one in nearly every chapter" {
@@ -123,7 +126,7 @@ test "in a long novel with a large cast, a note moves among one in nearly every 
   tab.click("The story of Person 0 and Person 2")
   tab.type(css("#move-87"), "85")
   tab.press("enter")
-  expect tension(tab) == ["28", "28", "28"] and tab.count(css(".note")) == 85
+  expect chart(tab) == saga_chart([28, 28, 28]) and tab.count(css(".note")) == 85
 }
 
 test "clicking and typing at random never breaks the page" {

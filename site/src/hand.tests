@@ -1,5 +1,5 @@
 import test_tabs { BrowserTab, css, open_blank_tab, open_tab }
-import ./views/helpers { portrait, tension, tie, turn_to }
+import ./views/helpers { chart, portrait, tie, turn_to }
 
 with test_tabs
 
@@ -35,7 +35,7 @@ test "two clicks with a pen draw a tie, from the open chapter on" {
   expect tab.is_visible("Now choose who Mara becomes allies with.")
   tab.click(portrait("Sable"))
   expect tab.count(tie("Mara and Sable: allies")) == 1
-  expect tension(tab) == ["2", "3", "6", "2", "2", "2", "5", "6"]
+  expect chart(tab) == [0, 2, 3, 6, 2, 0, 0, 2, 2, 5, 6, 0]
 }
 
 test "a half-drawn tie is dropped by a second click, another tool or another chapter" {

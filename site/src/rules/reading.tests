@@ -1,11 +1,11 @@
 import ./sample
-import ./sketches { novel_of }
+import ./sketches { novel_of, sample_chart }
 
 fn sample_readings() -> List<Reading> { read_story(sample.salt_ledger().story) }
 
 test "the sample's tension is as counted by hand" {
   readings = sample_readings()
-  expect readings.map(reading => reading.tension()) == [0, 2, 3, 6, 2, 0, 0, 0, 0, 3, 5, 0]
+  expect readings.map(reading => reading.tension()) == sample_chart
   expect readings.map(reading => reading.three_way_feuds()) == [0, 0, 0, 1, 0, 0, 0, 0, 0, 0, 0, 0]
   expect readings[3].times_caught(0) == 2 and readings[3].times_caught(1) == 0
 }

@@ -5,6 +5,9 @@ import ./library { Library }
 import ./novel { Novel }
 import ./web { Bond, Pair, Ties, Web }
 
+// The sample's tension in each chapter, as counted by hand.
+pub const sample_chart: List<Int> = [0, 2, 3, 6, 2, 0, 0, 0, 0, 3, 5, 0]
+
 // In "1+2 2-3", 1 and 2 are allies, and 2 and 3 are enemies.
 pub fn ties_of(sketch: Str) -> Ties {
   var ties = Map<Pair, Bond>()

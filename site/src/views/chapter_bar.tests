@@ -1,5 +1,5 @@
 import test_tabs { BrowserTab, css, open_tab }
-import ./helpers { chart, on_stage, tension, turn_to }
+import ./helpers { chart, on_stage, turn_to }
 
 with test_tabs
 
@@ -24,7 +24,7 @@ test "a new chapter carries on from the one before it" {
   choose(tab, "Insert a chapter after")
   expect tab.texts(css("#chapter-number")) == ["Chapter 5 of 13"]
     and tab.value("Chapter title") == ""
-  expect tension(tab) == ["2", "3", "6", "6", "2", "3", "5"]
+  expect chart(tab) == [0, 2, 3, 6, 6, 2, 0, 0, 0, 0, 3, 5, 0]
   turn_to(tab, 1)
   choose(tab, "Insert a chapter before")
   expect on_stage(tab).is_empty()
@@ -37,7 +37,7 @@ test "a removed chapter hands its notes to the next" {
   turn_to(tab, 3)
   choose(tab, "Remove this chapter")
   expect tab.value("Chapter title") == "The Lantern Feast"
-  expect tension(tab) == ["2", "6", "2", "3", "5"]
+  expect chart(tab) == [0, 2, 6, 2, 0, 0, 0, 0, 3, 5, 0]
 }
 
 test "the page says what became of a removed chapter's notes" {

@@ -1,12 +1,12 @@
 import test_tabs { css, open_tab }
-import ../rules/sketches { novel_of }
-import ./helpers { downloaded_notes, open_novel, turn_to }
+import ../rules/sketches { novel_of, sample_chart }
+import ./helpers { chart, downloaded_notes, open_novel, turn_to }
 
 with test_tabs
 
 test "the chart counts each chapter's uneasy triangles, and its bars are to scale" {
   tab = open_tab("/")
-  expect tab.texts(css(".count")).filter(count => count != "") == ["2", "3", "6", "2", "3", "5"]
+  expect chart(tab) == sample_chart
   expect tab.attribute(css("#chapter-3 .bar.torn"), "style") == "height: 50%;"
   expect tab.attribute(css("#chapter-4 .bar.torn"), "style") == "height: 83.3%;"
   expect tab.attribute(css("#chapter-4 .bar.three-way"), "style") == "height: 16.7%;"

@@ -4,12 +4,12 @@ import test_tabs { BrowserTab, css, open_tab }
 import ../rules/chapter { Stance }
 import ../rules/library { Library }
 import ../rules/novel { Novel, Spot }
-import ../rules/sketches { novel_of, with_each_label_spoiled }
+import ../rules/sketches { novel_of, sample_chart, with_each_label_spoiled }
 import ../rules/web { Pair }
 import ./helpers {
   add_characters, chart, choose_for_novel, damage_cinder, downloaded_notes, go_on_with_brine,
-  notices, offered, on_stage, open_file, portrait, saved_text, start_novel, tension, tie, titles,
-  turn_to, write_brine_and_cinder,
+  notices, offered, on_stage, open_file, portrait, saved_text, start_novel, tie, titles, turn_to,
+  write_brine_and_cinder,
 }
 
 with test_tabs
@@ -23,7 +23,7 @@ test "a novel that's saved to a file opens in another browser, beside what's the
   home = open_tab("/", browser: "home")
   open_file(home, library.downloads()[0].body)
   turn_to(home, 4)
-  expect on_stage(home).has("Pike") and tension(home) == ["2", "3", "6", "2", "3", "5"]
+  expect on_stage(home).has("Pike") and chart(home) == sample_chart
   home.click(css("#novel-menu"))
   expect home.count(css("[role=menuitemradio]")) == 2
 }
@@ -125,7 +125,7 @@ test "a saved novel with a spoiled label is unread, in storage and in the downlo
   open_file(tab, download.replace(`"tie"`, `"ties"`))
   expect titles(tab) == ["Brine", "Brine", "The Salt Ledger", "Brine"]
   choose_for_novel(tab, "The Salt Ledger")
-  expect chart(tab) == [0, 2, 3, 6, 2, 0, 0, 0, 0, 3, 5, 0]
+  expect chart(tab) == sample_chart
 }
 
 fn places(tab: BrowserTab) -> List<Text?> {

@@ -3,6 +3,7 @@ import test_tabs { BrowserTab, css, open_tab }
 import ../rules/library { Library }
 import ../rules/novel { Novel }
 import ../rules/web { Pair }
+import ../rules/sketches { Person, sample_chart }
 import ./helpers { camps_on_board, chart, downloaded_notes, portrait, turn_to }
 
 with test_tabs
@@ -132,7 +133,7 @@ test "ties that end as someone returns are turns, on the page and in the notes, 
   ]
 
   expect tab.texts(css(".turns li")) == turns
-  expect chart(tab) == [0, 2, 3, 6, 2, 0, 0, 0, 0, 3, 5, 0]
+  expect chart(tab) == sample_chart
   expect tab.count(css(".slack, #slack-note")) == 0
   notes = downloaded_notes(tab)
   expect notes.contains("Mending Nets\n{"-".repeat(23)}\n{turns.join("\n")}\nThe cast divides")

@@ -26,11 +26,6 @@ pub fn open_file(tab: BrowserTab, contents: [u8]) {
   tab.drop_files(css(".drop-zone"), ["novel.json"])
 }
 
-// The chart's figures, for the chapters that have any tension.
-pub fn tension(tab: BrowserTab) -> List<Text> {
-  tab.texts(css(".count")).filter(count => count != "")
-}
-
 pub fn on_stage(tab: BrowserTab) -> List<Text> { tab.texts(css(".portrait .name")) }
 
 // What the margin says of the open chapter's camps, linchpin, scenes and turns.
@@ -140,9 +135,11 @@ pub fn camps_on_board(tab: BrowserTab) -> List<List<Text>> {
   ["first", "second"].map(camp => tab.texts(css(".portrait.{camp} .name")))
 }
 
-// Every chapter's figure on the chart.
+// Every chapter's tension, as the chart shows it. A chapter with none has no figure.
 pub fn chart(tab: BrowserTab) -> List<Int> {
-  tab.texts(css(".count")).map(count => count.to_int() else 0)
+  figures = tab.texts(css(".count"))
+  expect not figures.has("0")
+  figures.map(it => if it == "" { 0 } else { it.to_int() else panic("{it} isn't a number") })
 }
 
 pub fn steps(tab: BrowserTab) -> List<Text> { tab.texts(css(".step .link")) }

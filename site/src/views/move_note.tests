@@ -5,11 +5,10 @@ import ../rules/chapter { Chapter }
 import ../rules/library { Library }
 import ../rules/sample
 import ../rules/story { Story }
+import ../rules/sketches { sample_chart }
 import ./helpers { chart, portrait, saved_text, tie, turn_to }
 
 with test_tabs
-
-const sample_chart: List<Int> = [0, 2, 3, 6, 2, 0, 0, 0, 0, 3, 5, 0]
 
 fn open_sheet(chapter: Int, label: Str) -> BrowserTab {
   tab = open_tab("/")

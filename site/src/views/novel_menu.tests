@@ -1,6 +1,7 @@
 import test_tabs { css, open_blank_tab, open_tab, role }
+import ../rules/sketches { sample_chart }
 import ./helpers {
-  add_characters, choose_for_novel, draw, on_stage, portrait, start_novel, tension, turn_to,
+  add_characters, chart, choose_for_novel, draw, on_stage, portrait, start_novel, turn_to,
 }
 
 with test_tabs
@@ -19,7 +20,7 @@ test "a writer starts a novel, and finds that two friends of the hero hate each 
   turn_to(tab, 3)
   draw(tab, "Feud", "Ada", "Cleo")
   expect tab.texts(css(".group p")) == ["Ada and Bram", "Cleo"]
-  expect tab.is_visible("In neither camp: Dov.") and tension(tab) == ["1"]
+  expect tab.is_visible("In neither camp: Dov.") and chart(tab) == [0, 1, 0]
   expect tab.is_visible("2 other ties would do as much.")
   tab.reload()
   expect tab.texts(css("#chapter-number")) == ["Chapter 3 of 3"] and on_stage(tab).size == 4
@@ -50,7 +51,7 @@ test "undo and the selection don't carry over to another novel" {
   tab.click(portrait("Ada"))
   choose_for_novel(tab, "The Salt Ledger")
   expect tab.is_disabled("Undo") and tab.count(css("#verdict")) == 1
-  expect tension(tab) == ["2", "3", "6", "2", "3", "5"]
+  expect chart(tab) == sample_chart
 }
 
 test "two tabs work on two novels without losing either's changes" {
@@ -76,7 +77,7 @@ test "a novel is renamed, and is deleted only once that's confirmed" {
   tab.click("Delete")
   expect tab.texts(css("#novel-menu")) == ["Untitled novel"] and tab.is_disabled("Undo")
   choose_for_novel(tab, "Add a fresh sample")
-  expect tension(tab) == ["2", "3", "6", "2", "3", "5"]
+  expect chart(tab) == sample_chart
 }
 
 test "the writer is told if what was saved can't be read" {

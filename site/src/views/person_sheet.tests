@@ -1,7 +1,8 @@
 import json
 import test_tabs { BrowserTab, css, open_tab, role }
 import ../rules/chapter { Chapter }
-import ./helpers { add_characters, on_stage, portrait, start_novel, tension, tie, turn_to }
+import ../rules/sketches { sample_chart }
+import ./helpers { add_characters, chart, on_stage, portrait, start_novel, tie, turn_to }
 
 with test_tabs
 
@@ -13,7 +14,7 @@ test "a new character enters in the open chapter, and can be tied from their she
   tab.click("Mara and Pike: Allies")
   tab.click("Lord Voss and Pike: Allies")
   expect tab.count(tie("Mara and Pike: allies")) == 1
-  expect tension(tab) == ["2", "3", "6", "2", "1", "1", "4", "6"]
+  expect chart(tab) == [0, 2, 3, 6, 2, 0, 0, 1, 1, 4, 6, 0]
   tab.click("Previous chapter")
   expect not on_stage(tab).has("Pike")
   expect tab.is_visible("Pike is off stage in this chapter, so their ties sleep.")
@@ -52,7 +53,7 @@ test "writing someone out leaves their earlier chapters as they were" {
   expect not tab.is_visible("Delete from the novel")
   tab.click("Write out from chapter 4")
   expect not on_stage(tab).has("Corin")
-  expect tension(tab) == ["2", "3", "3", "2", "3"]
+  expect chart(tab) == [0, 2, 3, 3, 0, 0, 0, 0, 0, 2, 3, 0]
 }
 
 test "someone can be deleted from where they first enter, and undo brings back their ties" {
@@ -61,9 +62,9 @@ test "someone can be deleted from where they first enter, and undo brings back t
   tab.click("turn to chapter 3")
   tab.click("Delete from the novel")
   expect not on_stage(tab).has("Wren") and tab.count(css("#verdict")) == 1
-  expect tension(tab) == ["2", "3", "5", "2", "3", "5"]
+  expect chart(tab) == [0, 2, 3, 5, 2, 0, 0, 0, 0, 3, 5, 0]
   tab.click("Undo")
-  expect tension(tab) == ["2", "3", "6", "2", "3", "5"]
+  expect chart(tab) == sample_chart
 }
 
 test "undoing an entrance closes that character's sheet" {
@@ -186,7 +187,7 @@ test "someone whose only entrance is removed stays in the novel, with their ties
   tab.click("Remove this note")
   expect tab.is_visible("On stage in no chapter.")
     and tab.is_visible("No entrance or exit is noted.")
-  expect tension(tab) == ["2", "3", "5", "2", "3", "5"]
+  expect chart(tab) == [0, 2, 3, 5, 2, 0, 0, 0, 0, 3, 5, 0]
   tab.click("Bring in from chapter 3")
-  expect tension(tab) == ["2", "3", "6", "2", "3", "5"]
+  expect chart(tab) == sample_chart
 }

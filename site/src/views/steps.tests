@@ -3,18 +3,16 @@ import random
 import test_tabs { BrowserTab, css, open_tab, wait }
 import ../rules/library { Library }
 import ../rules/sample
-import ../rules/sketches { novel_of }
+import ../rules/sketches { novel_of, sample_chart }
 import ./helpers {
   add_characters, chart, choose_for_novel, downloaded_notes, draw, findings, open_novel, portrait,
-  saved_file, saved_text, start_novel, steps, tension, tie, try_two_twists, turn_to,
+  saved_file, saved_text, start_novel, steps, tie, try_two_twists, turn_to,
 }
 
 with test_tabs
 
-const as_written: List<Text> = ["2", "3", "6", "2", "3", "5"]
-
 // With Mara and Lord Voss allied from chapter 8, each is torn between the other and a friend.
-const as_reversed: List<Text> = ["2", "3", "6", "2", "2", "2", "4", "6"]
+const as_reversed: List<Int> = [0, 2, 3, 6, 2, 0, 0, 2, 2, 4, 6, 0]
 
 fn try_the_linchpin() -> BrowserTab {
   tab = open_tab("/")
@@ -26,27 +24,27 @@ fn try_the_linchpin() -> BrowserTab {
 
 test "a reversal that's tried shows on the board, the chart and the scenes, but isn't saved" {
   tab = try_the_linchpin()
-  expect tab.count(tie("Mara and Lord Voss: allies")) == 1 and tension(tab) == as_reversed
+  expect tab.count(tie("Mara and Lord Voss: allies")) == 1 and chart(tab) == as_reversed
   expect tab.texts(css(".scene h3"))
     == ["Mara is caught between Ines and Lord Voss", "Lord Voss is caught between Mara and Corin"]
   expect tab.attribute(css("#chapter-10 .as-written"), "style") == "bottom: 50%;"
   tab.reload()
-  expect tension(tab) == as_written
+  expect chart(tab) == sample_chart
 }
 
 test "a reversal that's kept is one step" {
   tab = try_the_linchpin()
   tab.click("Keep it from chapter 8")
-  expect tension(tab) == as_reversed and tab.count(css("#trial")) == 0
+  expect chart(tab) == as_reversed and tab.count(css("#trial")) == 0
   tab.click("Undo")
-  expect tension(tab) == as_written and tab.is_disabled("Undo")
+  expect chart(tab) == sample_chart and tab.is_disabled("Undo")
 }
 
 test "“Never mind” drops every step, and saves none" {
   tab = open_tab("/")
   try_two_twists(tab)
   tab.click("Never mind")
-  expect tension(tab) == as_written and tab.count(css("#trial")) == 0 and tab.is_disabled("Undo")
+  expect chart(tab) == sample_chart and tab.count(css("#trial")) == 0 and tab.is_disabled("Undo")
 }
 
 test "slack is about a run of chapters, so a later change can end it, but nothing else earlier" {
@@ -61,7 +59,6 @@ test "slack is about a run of chapters, so a later change can end it, but nothin
   expect findings(tab) == before and tab.count(css("#slack-note")) == 0
 }
 
-const sample_chart: List<Int> = [0, 2, 3, 6, 2, 0, 0, 0, 0, 3, 5, 0]
 const with_two_steps: List<Int> = [0, 2, 3, 6, 2, 0, 3, 3, 6, 6, 7, 0]
 
 const two_steps: List<Text> = [

@@ -1,5 +1,6 @@
 import test_tabs { BrowserTab, css, open_tab }
-import ./helpers { portrait, tension, tie, turn_to }
+import ../rules/sketches { sample_chart }
+import ./helpers { chart, portrait, tie, turn_to }
 
 with test_tabs
 
@@ -17,7 +18,7 @@ test "a flip changes its chapter and the later ones, and leaves the earlier ones
   expect tab.texts(css("#sheet [aria-pressed=true]")) == ["Allies"]
   tab.click("Mara and Tobias: Enemies")
   expect tab.texts(css("#sheet [aria-pressed=true]")) == ["Enemies"]
-  expect tension(tab) == ["2", "3", "6", "2", "2", "4", "4", "2"]
+  expect chart(tab) == [0, 2, 3, 6, 2, 0, 0, 0, 2, 4, 4, 2]
   expect tab.texts(css(".note strong")) == ["Allies", "Enemies"]
   expect tab.count(css(`.course [data-bond="allies"]`)) == 8
   expect tab.count(css(".slack")) == 0
@@ -43,7 +44,7 @@ test "undo and redo turn to the chapter that they change" {
   turn_to(tab, 2)
   tab.click("Undo")
   expect tab.texts(css("#chapter-number")) == ["Chapter 9 of 12"] and tab.is_disabled("Undo")
-  expect tension(tab) == ["2", "3", "6", "2", "3", "5"]
+  expect chart(tab) == sample_chart
   tab.click("Redo")
   expect tab.texts(css(".note strong")) == ["Allies", "Enemies"]
 }
@@ -55,7 +56,7 @@ test "a change outlasts a reload, and another tab's can't be undone over" {
   other.click("Mara and Tobias: No tie")
   expect tab.is_disabled("Undo")
   tab.reload()
-  expect tension(tab) == ["1", "1", "4", "1", "2", "4", "4", "2"]
+  expect chart(tab) == [0, 1, 1, 4, 1, 0, 0, 0, 2, 4, 4, 2]
 }
 
 test "a sheet says when nothing is noted, and a tie that sleeps keeps its notes but has no choices" {
