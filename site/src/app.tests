@@ -1,11 +1,9 @@
-import json
 import test_tabs { becomes_true, css, open_tab }
 import ./rules/layout
-import ./rules/library { Library }
 import ./rules/novel { Novel }
 import ./rules/web { Pair }
 import ./views/helpers {
-  add_characters, camps_on_board, chart, draw, open_novel, portrait, tie, turn_to,
+  add_characters, camps_on_board, chart, draw, open_novel, open_sample, portrait, tie,
 }
 
 with test_tabs
@@ -30,8 +28,7 @@ test "each chapter draws its own web, and a tie runs between its two portraits" 
 }
 
 test "a triangle is shaded between its own three corners" {
-  tab = open_tab("/")
-  turn_to(tab, 5)
+  tab = open_sample(5)
   (mara, tobias, voss, corin) = ("34.0 14.0", "11.0 40.0", "68.0 14.0", "50.0 60.0")
   expect tab.count(css(".triangle")) == 2
   expect tab.count(css(".triangle[d='M {mara} L {tobias} L {corin} Z']")) == 1
@@ -39,8 +36,7 @@ test "a triangle is shaded between its own three corners" {
 }
 
 test "a camp shows in its own members' portraits and nowhere else, grouped or not" {
-  tab = open_tab("/")
-  turn_to(tab, 6)
+  tab = open_sample(6)
   add_characters(tab, ["Pike"])
   if each(false, true) { tab.click("Group by loyalty") }
   maras: List<Text> = ["Mara", "Tobias", "Ines", "Wren"]
@@ -100,9 +96,7 @@ fn saga_chart(ending: List<Int>) -> List<Int> { List.filled(87 - ending.size, 0)
 
 test "a long novel with a large cast is read correctly, and its scenes come a handful at a time" {
   set_time_limit(120s)
-  tab = open_tab("/")
-  tab.store(:unsent, "novels", json.encode(Library(saga())))
-  turn_to(tab, 87)
+  tab = open_novel(saga(), 87)
   expect chart(tab) == saga_chart([28]) and tab.count(css(".tie")) == 435
   expect tab.texts(css(".linchpin h3")) == ["What if Person 0 and Person 2 joined forces?"]
   expect tab.count(css(".scene")) == 8

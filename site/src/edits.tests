@@ -1,5 +1,7 @@
 import test_tabs { BrowserTab, css, open_tab }
-import ./views/helpers { add_characters, draw, findings, on_stage, portrait, turn_to }
+import ./views/helpers {
+  add_characters, choose_for_chapter, draw, findings, on_stage, portrait, turn_to,
+}
 
 with test_tabs
 
@@ -26,9 +28,9 @@ fn make(tab: BrowserTab, change: Edit) {
       tab.type("Chapter title", "Embers")
       tab.press("enter")
     }
-    :insert_before => on_menu(tab, "Insert a chapter before")
-    :insert_after => on_menu(tab, "Insert a chapter after")
-    :remove => on_menu(tab, "Remove this chapter")
+    :insert_before => choose_for_chapter(tab, "Insert a chapter before")
+    :insert_after => choose_for_chapter(tab, "Insert a chapter after")
+    :remove => choose_for_chapter(tab, "Remove this chapter")
     :keep => {
       tab.click("Try it")
       tab.click("Keep it from chapter 4")
@@ -40,11 +42,6 @@ fn on_sheet(tab: BrowserTab, button: Str, name: Str = "Mara") {
   tab.click(portrait(name))
   tab.click(button)
   tab.click("Back")
-}
-
-fn on_menu(tab: BrowserTab, item: Str) {
-  tab.click("Add or remove chapters")
-  tab.click(item)
 }
 
 fn as_read(tab: BrowserTab, chapter: Int) -> List<Text> {

@@ -1,14 +1,7 @@
 import test_tabs { BrowserTab, css, open_blank_tab, open_tab }
-import ./views/helpers { chart, portrait, tie, turn_to }
+import ./views/helpers { chart, choose_for_chapter, in_window, open_sample, portrait, tie, turn_to }
 
 with test_tabs
-
-fn open_wide() -> BrowserTab {
-  tab = open_tab("/")
-  tab.set_reduced_motion(true)
-  tab.resize(1400, 900)
-  tab
-}
 
 fn point_at_share(tab: BrowserTab, x: F64, y: F64) {
   board = tab.bounding_box(css("#board"))
@@ -28,8 +21,7 @@ fn line_from_mara_to_voss(tab: BrowserTab) -> Text? {
 }
 
 test "two clicks with a pen draw a tie, from the open chapter on" {
-  tab = open_tab("/")
-  turn_to(tab, 8)
+  tab = open_sample(8)
   tab.click("Ally")
   tab.click(portrait("Mara"))
   expect tab.is_visible("Now choose who Mara becomes allies with.")
@@ -48,7 +40,7 @@ test "a half-drawn tie is dropped by a second click, another tool or another cha
 }
 
 test "a drag with a pen draws a tie, unless it lands on nobody" {
-  tab = open_wide()
+  tab = in_window(open_tab("/"), 1400, 900)
   tab.click("Feud")
   hold_mara(tab)
   expect tab.count(css(".sketch")) == 1
@@ -60,7 +52,7 @@ test "a drag with a pen draws a tie, unless it lands on nobody" {
 }
 
 test "a portrait is moved as one step, and its ties follow" {
-  tab = open_wide()
+  tab = in_window(open_tab("/"), 1400, 900)
   hold_mara(tab)
   expect line_from_mara_to_voss(tab) == "M 50.0 25.0 L 68.0 14.0"
   tab.pointer_up()
@@ -71,7 +63,7 @@ test "a portrait is moved as one step, and its ties follow" {
 }
 
 test "Escape puts back a portrait that's being moved" {
-  tab = open_wide()
+  tab = in_window(open_tab("/"), 1400, 900)
   hold_mara(tab)
   tab.press("escape")
   tab.pointer_up()
@@ -98,7 +90,7 @@ test "a finger can tap and draw, and a touch that's interrupted draws nothing" {
 }
 
 test "grouping by loyalty rearranges the board, and leaves the writer's own layout as it was" {
-  tab = open_wide()
+  tab = in_window(open_tab("/"), 1400, 900)
   turn_to(tab, 8)
   tab.click("Group by loyalty")
   expect tab.bounding_box(portrait("Wren")).x < tab.bounding_box(portrait("Corin")).x
@@ -109,7 +101,7 @@ test "grouping by loyalty rearranges the board, and leaves the writer's own layo
 }
 
 test "a tie can be dragged straight after a title has been typed" {
-  tab = open_wide()
+  tab = in_window(open_tab("/"), 1400, 900)
   tab.click("Feud")
   tab.type("Chapter title", "Masks")
   tab.drag(portrait("Mara"), portrait("Tobias"))
@@ -121,7 +113,7 @@ type Gesture = move | drag_tie | click_tie
 test "every gesture does its work when it's also what leaves a field" {
   set_time_limit(3m)
   (field, gesture) = (each("Chapter title", "Name"), each(Gesture.all))
-  tab = open_wide()
+  tab = in_window(open_tab("/"), 1400, 900)
   tab.click(portrait("Wren"))
   if gesture != :move { tab.click("Feud") }
   if gesture == :click_tie { tab.click(portrait("Mara")) }
@@ -142,8 +134,7 @@ test "every gesture does its work when it's also what leaves a field" {
 }
 
 test "a half-drawn tie is dropped when its chapter's web changes, or another takes its place" {
-  tab = open_tab("/")
-  turn_to(tab, 8)
+  tab = open_sample(8)
   tab.click(portrait("Mara"))
   tab.click("Feud")
   tab.click(portrait("Mara"))
@@ -151,8 +142,7 @@ test "a half-drawn tie is dropped when its chapter's web changes, or another tak
   if each(true, false) {
     tab.click("Mara and Wren: Allies")
   } else {
-    tab.click("Add or remove chapters")
-    tab.click("Insert a chapter before")
+    choose_for_chapter(tab, "Insert a chapter before")
   }
 
   expect tab.has_text(css("#hint"), "Drag between")
@@ -179,7 +169,7 @@ test "the keys take a portrait to any corner that a drag can, and move nothing e
   set_time_limit(3m)
   (across, x) = each(("left", 0.01), ("right", 0.99))
   (along, y) = each(("up", 0.01), ("down", 0.99))
-  tab = open_wide()
+  tab = in_window(open_tab("/"), 1400, 900)
   hold_mara(tab)
   point_at_share(tab, x, y)
   tab.pointer_up()

@@ -1,10 +1,10 @@
 import random
 import test_tabs { BrowserTab, css, open_tab }
-import ./rules/sketches { as_saved, book, shelf_of }
+import ./rules/sketches { Fate, book, numbered_book, shelf_of }
 import ./views/helpers {
   add_characters, chart, choose_for_novel, click_in_notice, damage_cinder, delete_open_novel, draw,
   go_on_with_brine, notices, offered, on_stage, open_file, portrait, saved_file, saved_text,
-  start_novel, titles, turn_to, write_brine_and_cinder,
+  start_novel, tie, titles, turn_to, write_brine_and_cinder,
 }
 
 with test_tabs
@@ -24,7 +24,7 @@ type Unfinished = person | tie | trial | pen | title | name | renaming | undo
 fn begin(tab: BrowserTab, work: Unfinished) {
   match work {
     :person => tab.click(portrait("Mara"))
-    :tie => tab.click(helpers.tie("Mara and Tobias: allies"))
+    :tie => tab.click(tie("Mara and Tobias: allies"))
     :trial => tab.click("Try it")
     :pen => {
       tab.click("Feud")
@@ -100,26 +100,15 @@ test "one damaged novel doesn't take the others with it" {
   expect titles(tab) == ["The Salt Ledger", "Brine"]
   expect notices(tab) == ["1 novel couldn’t be read from this browser’s storage."]
   choose_for_novel(tab, "Brine")
-  expect tab.count(helpers.tie("Ada and Bram: allies")) == 1
-}
-
-// What may befall one novel's entry in the saved text.
-table Fate  | was: Str      | now: Str      | is_sound: Bool {
-  untouched | `"Eve"`       | `"Eve"`       | true
-  mistyped  | `"Eve"`       | "7"           | false
-  unlawful  | `"next_id":1` | `"next_id":0` | false
-}
-
-fn saved_entry(number: Int, fate: Fate) -> Text {
-  written = as_saved(book("Book {number}"))
-  "[{number},{written.replace(fate.was, fate.now)}]"
+  expect tab.count(tie("Ada and Bram: allies")) == 1
 }
 
 test "whichever novels are damaged, just the others open, and they outlast the next save" {
   set_time_limit(4m)
-  fates = [each(Fate.all), each(Fate.all), each(Fate.all)]
-  entries = [0, 1, 2].map(number => saved_entry(number, fates[number]))
-  sound = [0, 1, 2].filter(number => fates[number].is_sound).map(number => "Book {number}")
+  kinds: List<Fate> = [:untouched, :mistyped, :unlawful]
+  fates = [each(kinds), each(kinds), each(kinds)]
+  entries = [0, 1, 2].map(number => numbered_book(number, fates[number]))
+  sound = [0, 1, 2].filter(number => fates[number] == :untouched).map(number => "Book {number}")
   expected: List<Text> = if sound.is_empty() { ["The Salt Ledger"] } else { sound }
   tab = open_tab("/")
   tab.store(:unsent, "novels", shelf_of(entries, "3"))
@@ -135,7 +124,7 @@ test "whichever novels are damaged, just the others open, and they outlast the n
 test "a tab that slept through a new novel and the damage doesn't save over the sound ones" {
   tab = open_tab("/")
   add_characters(tab, ["Pike"])
-  newer = ",{saved_entry(1, :untouched)},{saved_entry(2, :mistyped)}],\"next_number\":3"
+  newer = ",{numbered_book(1, :untouched)},{numbered_book(2, :mistyped)}],\"next_number\":3"
   tab.store(
     :unsent,
     "novels",
@@ -187,7 +176,7 @@ test "in any tab, just the damaged texts that haven't been discarded are offered
     happening = if step == 0 { Happening.spoil_a_novel } else { Happening.all[dice.below(6)] }
     match happening {
       :spoil_a_novel | :cut_short => {
-        whole = shelf_of([saved_entry(step, :untouched), saved_entry(20, :mistyped)], "21")
+        whole = shelf_of([numbered_book(step, :untouched), numbered_book(20, :mistyped)], "21")
         damaged: Text = if happening == :cut_short { whole[..60] } else { whole }
         tab.store(:unsent, "novels", damaged)
         owed.push(damaged)
@@ -245,7 +234,7 @@ test "once there's room, a change saves what was waiting, and keeps what another
   expect not first.screen().contains(warning) and titles(first) == ["Brine"]
   first.reload()
   expect titles(first) == ["Brine"] and on_stage(first) == ["Ada", "Bram", "Cleo"]
-  expect first.count(helpers.tie("Bram and Cleo: enemies")) == 1
+  expect first.count(tie("Bram and Cleo: enemies")) == 1
 }
 
 test "each change that can't be saved brings the warning back, and it goes once they're saved" {
@@ -317,7 +306,7 @@ const deeds: List<Deed> =
 test "whatever two tabs do as the storage fills and empties, each change is saved or told of" {
   set_time_limit(4m)
   tabs = [open_tab("/"), open_tab("/")]
-  entries = [0, 1, 2].map(number => saved_entry(number, :untouched))
+  entries = [0, 1, 2].map(number => numbered_book(number, :untouched))
   tabs[0].store(:unsent, "novels", shelf_of(entries, "3"))
   var dice = random.new(each(1, 2, 3, 4)), is_full = false
   var saved = saved_casts(tabs[0]), waiting = [Waiting(), Waiting()]
@@ -413,7 +402,7 @@ test "a novel that's started with no room outlasts one that another tab starts, 
 
 test "what's waiting outlasts making room by discarding a damaged text, or clearing the storage" {
   set_time_limit(2m)
-  damaged = shelf_of([saved_entry(0, :untouched), saved_entry(1, :mistyped)], "2")
+  damaged = shelf_of([numbered_book(0, :untouched), numbered_book(1, :mistyped)], "2")
   tabs = [open_tab("/"), open_tab("/")]
   tabs[0].set_storage_full(true)
   tabs[0].store(:unsent, "novels", damaged)

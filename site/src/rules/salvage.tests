@@ -1,18 +1,5 @@
 import ./sample
-import ./sketches { as_saved, book, shelf_of, with_each_label_spoiled }
-
-// What may befall a novel's text, and still leave it apart from the others.
-table Fate  | was: Str           | now: Str {
-  untouched | `"Eve"`            | `"Eve"`
-  mistyped  | `"Eve"`            | "7"
-  nulled    | `"Eve"`            | "null"
-  vast      | `"Eve"`            | "1e999"
-  blanked   | `"Eve"`            | `" "`
-  unlawful  | `"next_id":1`      | `"next_id":0`
-  repeated  | `"next_id":1`      | `"next_id":1,"next_id":1`
-  storyless | `"story"`          | `"stoxy"`
-  too_new   | `"stet_version":2` | `"stet_version":99`
-}
+import ./sketches { Fate, as_saved, book, entry_of, shelf_of, with_each_label_spoiled }
 
 table Number | text: Str {
   zero       | "0"
@@ -28,10 +15,10 @@ test "just the sound novels are read, whatever befalls the others and the number
   next: Number,
 ) {
   var entries = List<Text>(), sound = List<Novel>()
-  for place, (number, fate) in saved {
-    written = book("]],[\"{place}")
-    entries.push("[{number.text},{as_saved(written).replace(fate.was, fate.now)}]")
-    if fate == :untouched { sound.push(written) }
+  for index, (number, fate) in saved {
+    title = "]],[\"{index}"
+    entries.push(entry_of(number.text, title, fate))
+    if fate == :untouched { sound.push(book(title)) }
   }
 
   found = Salvage.of(shelf_of(entries, next.text))

@@ -70,6 +70,28 @@ pub fn as_saved(written: Novel) -> Text {
   text[`{"novels":[[0,`.size..text.size - `]],"next_number":1}`.size]
 }
 
+// What may befall a `book`'s text, and still leave it apart from the others.
+pub table Fate | was: Str           | now: Str {
+  untouched    | `"Eve"`            | `"Eve"`
+  mistyped     | `"Eve"`            | "7"
+  nulled       | `"Eve"`            | "null"
+  vast         | `"Eve"`            | "1e999"
+  blanked      | `"Eve"`            | `" "`
+  unlawful     | `"next_id":1`      | `"next_id":0`
+  repeated     | `"next_id":1`      | `"next_id":1,"next_id":1`
+  storyless    | `"story"`          | `"stoxy"`
+  too_new      | `"stet_version":2` | `"stet_version":99`
+}
+
+// A book's entry in the saved text, once this has befallen it.
+pub fn entry_of(number: Str, title: Str, fate: Fate) -> Text {
+  "[{number},{as_saved(book(title)).replace(fate.was, fate.now)}]"
+}
+
+pub fn numbered_book(number: Int, fate: Fate) -> Text {
+  entry_of("{number}", "Book {number}", fate)
+}
+
 // The text with one label spoiled, for each place where it has a label.
 pub fn with_each_label_spoiled(text: Str) -> List<Text> {
   var spoiled = List<Text>()

@@ -1,5 +1,5 @@
 import test_tabs { css, open_tab }
-import ./helpers { turn_to }
+import ./helpers { open_sample, turn_to }
 
 with test_tabs
 
@@ -12,8 +12,7 @@ test "the cast list has each character's figures for the open chapter" {
 }
 
 test "someone who is off stage is reached from the list, and their sheet says when they appear" {
-  tab = open_tab("/")
-  turn_to(tab, 12)
+  tab = open_sample(12)
   tab.click("Cast")
   tab.click("Open Lord Voss")
   expect tab.texts(css("#appearances")) == ["On stage in chapters 1–11."]

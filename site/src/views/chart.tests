@@ -1,6 +1,6 @@
 import test_tabs { css, open_tab }
 import ../rules/sketches { novel_of, sample_chart }
-import ./helpers { chart, downloaded_notes, open_novel, turn_to }
+import ./helpers { chart, choose_for_chapter, downloaded_notes, open_novel, turn_to }
 
 with test_tabs
 
@@ -36,8 +36,7 @@ test "a stalled stretch is marked on the chart, in its findings and in the notes
   expect tab.has_text(css("#stalled-note"), "Chapters 2 to 6 are stalled")
   expect tab.count(css(".slack, #slack-note")) == 0
   expect downloaded_notes(tab).starts_with("Sketch\n\nThe story is stalled in chapters 2–6.\n")
-  tab.click("Add or remove chapters")
-  tab.click("Remove this chapter")
+  choose_for_chapter(tab, "Remove this chapter")
   expect tab.count(css(".stalled, #stalled-note")) == 0
   expect not downloaded_notes(tab).contains("stalled")
 }

@@ -7,9 +7,9 @@ import ../rules/novel { Novel, Spot }
 import ../rules/sketches { novel_of, sample_chart, with_each_label_spoiled }
 import ../rules/web { Pair }
 import ./helpers {
-  add_characters, chart, choose_for_novel, damage_cinder, downloaded_notes, go_on_with_brine,
-  notices, offered, on_stage, open_file, portrait, saved_text, start_novel, tie, titles, turn_to,
-  write_brine_and_cinder,
+  add_characters, by_chapter, chart, choose_for_novel, damage_cinder, downloaded_notes,
+  go_on_with_brine, notices, offered, on_stage, open_file, open_novel, portrait, saved_file,
+  saved_text, start_novel, tie, titles, turn_to, write_brine_and_cinder,
 }
 
 with test_tabs
@@ -82,8 +82,7 @@ fn with_first_replaced(text: Str, was: Str, now: Str) -> Text {
 test "a file with a spoiled label is refused" {
   (was, now) = each((`"ties"`, `"tie"`), (`"chapters"`, `"Chapters"`))
   tab = open_tab("/")
-  choose_for_novel(tab, "Save to a file")
-  open_file(tab, with_first_replaced(tab.downloads()[0].text(), was, now))
+  open_file(tab, with_first_replaced(saved_file(tab), was, now))
   expect tab.is_visible("That file isn’t a novel from this page, or it’s damaged.")
   tab.click("Cancel")
   expect titles(tab) == ["The Salt Ledger"]
@@ -137,8 +136,7 @@ test "those in a file with no places stand apart, as if they'd been added, and s
   start_novel(tab, "Brine", 3)
   add_characters(tab, ["Ada", "Bram", "Cleo"])
   as_added = places(tab)
-  choose_for_novel(tab, "Save to a file")
-  open_file(tab, tab.downloads()[0].text().cut_text(`"spots":`).0 + `"spots":[]}`)
+  open_file(tab, saved_file(tab).cut_text(`"spots":`).0 + `"spots":[]}`)
   expect titles(tab) == ["The Salt Ledger", "Brine", "Brine"]
   expect places(tab) == as_added and Set.of(as_added).size == 3
   tab.reload()
@@ -208,8 +206,7 @@ test "a damaged novel that the first release let in is mended, and the shelf isn
 test "the notes have each chapter's findings, with the prompts that the page shows" {
   tab = open_tab("/")
   prompts = tab.texts(css(".scene .prompt"))
-  choose_for_novel(tab, "Download the notes")
-  notes = tab.downloads()[0].text()
+  notes = downloaded_notes(tab)
   expect notes.starts_with("The Salt Ledger\n\nThe story goes slack in chapters 7–9.\n")
   expect prompts.size == 6 and prompts.all(prompt => notes.contains(prompt))
   expect notes.lines().count(line => line.starts_with("* ")) == 2 + 3 + 6 + 2 + 3 + 5 + 1
@@ -227,9 +224,7 @@ test "the notes have each chapter's findings, with the prompts that the page sho
 test "in every chapter, the page and the notes give the same turns, verdict, linchpin and scenes" {
   set_time_limit(120s)
   tab = open_tab("/")
-  choose_for_novel(tab, "Download the notes")
-  notes = tab.downloads()[0].text()
-  chapters = notes.split_text("\n\nChapter ").list()
+  chapters = by_chapter(downloaded_notes(tab))
   for chapter in 1..=12 {
     turn_to(tab, chapter)
     shown = tab.texts(
@@ -257,8 +252,7 @@ test "a novel with no title and no ties still has a file and notes" {
 
 test "the notes name a tangled chapter's factions" {
   tab = open_tab("/")
-  choose_for_novel(tab, "Download the notes")
-  expect tab.downloads()[0].text().contains("""
+  expect downloaded_notes(tab).contains("""
     The cast won’t divide into two camps.
     Mara’s faction: Mara, Tobias, Ines and Wren.
     Lord Voss’s faction: Lord Voss, Corin, Sable and Abbot Hale.
@@ -285,11 +279,9 @@ fn drawn_novel(length: Size) -> Novel {
 
 test "whatever the page says of a web's sides and linchpin is in the notes too" {
   set_time_limit(3m)
-  tab = open_tab("/")
-  tab.store(:unsent, "novels", json.encode(Library(drawn_novel(48))))
-  choose_for_novel(tab, "Download the notes")
-  notes = tab.downloads()[0].text()
-  chapters = notes.split_text("\n\nChapter ").list()
+  tab = open_novel(drawn_novel(48), 1)
+  notes = downloaded_notes(tab)
+  chapters = by_chapter(notes)
   for chapter in 1..=48 {
     turn_to(tab, chapter)
     shown = tab.texts(css("[aria-label=Camps] :is(h2, h3, p), [aria-label=Linchpin] :is(h3, p)"))

@@ -1,16 +1,15 @@
-import json
 import test_tabs { BrowserTab, css, open_tab }
-import ../rules/library { Library }
 import ../rules/novel { Novel }
 import ../rules/web { Pair }
 import ../rules/sketches { Person, sample_chart }
-import ./helpers { camps_on_board, chart, downloaded_notes, portrait, turn_to }
+import ./helpers {
+  camps_on_board, chart, downloaded_notes, open_novel, open_sample, picked_out, portrait, turn_to,
+}
 
 with test_tabs
 
 test "a tangled chapter has factions, and no camps are declared or drawn" {
-  tab = open_tab("/")
-  tab.click(css("#chapter-5"))
+  tab = open_sample(5)
   expect tab.texts(css("#verdict")) == ["The cast won’t divide into two camps"]
   expect tab.texts(css(".group h3")) == ["Mara’s faction", "Lord Voss’s faction"]
   expect tab.texts(css(".group p"))[0] == "Mara, Tobias, Ines and Wren"
@@ -32,14 +31,12 @@ test "a long list of alliances across the lines is only counted" {
     for rival in 0..2 { courted.story.set_tie(0, Pair.of(rival, id), :allies) }
   }
 
-  tab = open_tab("/")
-  tab.store(:unsent, "novels", json.encode(Library(courted)))
+  tab = open_novel(courted, 1)
   expect tab.is_visible("7 alliances run across the lines.")
 }
 
 test "a divided chapter names both camps" {
-  tab = open_tab("/")
-  tab.click(css("#chapter-6"))
+  tab = open_sample(6)
   expect tab.texts(css("#verdict")) == ["The cast divides into two camps"]
   expect tab.texts(css(".group h3")) == ["Mara’s camp", "Lord Voss’s camp"]
   expect tab.texts(css(".group p"))
@@ -49,8 +46,7 @@ test "a divided chapter names both camps" {
 }
 
 test "the linchpin is named, with what its reversal would do" {
-  tab = open_tab("/")
-  tab.click(css("#chapter-5"))
+  tab = open_sample(5)
   expect tab.texts(css(".linchpin h3")) == ["What if Mara and Corin turned on each other?"]
   expect tab.texts(css(".linchpin p"))
     == ["The whole web would come untangled. 2 uneasy triangles would settle."]
@@ -69,31 +65,27 @@ test "a chapter lists the ties that turn in it" {
 }
 
 test "pointing at a finding picks out its characters on the board" {
-  tab = open_tab("/")
-  tab.click(css("#chapter-5"))
+  tab = open_sample(5)
   tab.hover(css(".linchpin"))
-  expect tab.texts(css(".portrait:not(.dimmed) .name")) == ["Mara", "Corin"]
+  expect picked_out(tab) == ["Mara", "Corin"]
   tab.hover(css("#verdict"))
   expect tab.count(css(".dimmed")) == 0
 }
 
 test "only a slack chapter says that it's slack" {
-  tab = open_tab("/")
-  tab.click(css("#chapter-6"))
+  tab = open_sample(6)
   expect tab.count(css("#slack-note")) == 0
   tab.click("Next chapter")
   expect tab.has_text(css("#slack-note"), "Chapters 7 to 9 go slack")
 }
 
 test "a feud isn't said to be over just because someone has left" {
-  tab = open_tab("/")
-  tab.click(css("#chapter-12"))
+  tab = open_sample(12)
   expect tab.texts(css(".turns li"))[0] == "Mara and Lord Voss are no longer on stage together."
 }
 
 test "an old feud isn't said to begin just because someone has come back" {
-  tab = open_tab("/")
-  turn_to(tab, 7)
+  tab = open_sample(7)
   tab.click(portrait("Lord Voss"))
   tab.click("Write out from chapter 7")
   turn_to(tab, 9)
@@ -111,8 +103,7 @@ test "an old feud isn't said to begin just because someone has come back" {
 
 // Wren is off stage in chapters 6 and 7. Chapter 8 is left open, with Wren's sheet.
 fn open_at_wrens_return() -> BrowserTab {
-  tab = open_tab("/")
-  turn_to(tab, 6)
+  tab = open_sample(6)
   tab.click(portrait("Wren"))
   tab.click("Write out from chapter 6")
   turn_to(tab, 8)
@@ -175,25 +166,23 @@ test "a faction can be picked out on the board with the keys alone" {
   tab = open_tab("/")
   tab.focus("Findings")
   for _ in 0..2 { tab.press("tab") }
-  expect tab.texts(css(".portrait:not(.dimmed) .name")) == ["Mara", "Ines", "Corin", "Sable"]
+  expect picked_out(tab) == ["Mara", "Ines", "Corin", "Sable"]
 }
 
 test "Tab picks out all that pointing at a finding does" {
   set_time_limit(2m)
-  tab = open_tab("/")
-  turn_to(tab, each(4, 6, 12))
-  picked_out = css(".portrait:not(.dimmed) .name")
+  tab = open_sample(each(4, 6, 12))
   var reached = List<List<Text>>()
   tab.focus("Findings")
   for _ in 0..30 {
     tab.press("tab")
-    reached.push(tab.texts(picked_out))
+    reached.push(picked_out(tab))
   }
 
   headings = tab.texts(css(".margin h3"))
   expect headings.size >= 3
   for heading in headings {
     tab.hover(css(".margin h3", text: heading))
-    expect reached.has(tab.texts(picked_out))
+    expect reached.has(picked_out(tab))
   }
 }

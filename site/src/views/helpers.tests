@@ -3,6 +3,12 @@ import test_tabs { BrowserTab, css, open_tab, wait }
 import ../rules/library { Library }
 import ../rules/novel { Novel }
 
+pub fn open_sample(chapter: Int) -> BrowserTab {
+  tab = open_tab("/")
+  turn_to(tab, chapter)
+  tab
+}
+
 pub fn open_novel(only: Novel, chapter: Int) -> BrowserTab {
   tab = open_tab("/")
   tab.store(:unsent, "novels", json.encode(Library(only)))
@@ -10,14 +16,32 @@ pub fn open_novel(only: Novel, chapter: Int) -> BrowserTab {
   tab
 }
 
-pub fn downloaded_notes(tab: BrowserTab) -> Text {
-  choose_for_novel(tab, "Download the notes")
+// In the sample. The label is as for `tie`.
+pub fn open_tie_sheet(chapter: Int, label: Str) -> BrowserTab {
+  tab = open_sample(chapter)
+  tab.click(tie(label))
+  tab
+}
+
+// Gives a tab a window of this size in which nothing glides, so that it can be measured.
+pub fn in_window(tab: BrowserTab, width: Int, height: Int) -> BrowserTab {
+  tab.set_reduced_motion(true)
+  tab.resize(width, height)
+  tab
+}
+
+fn download(tab: BrowserTab, item: Str) -> Text {
+  choose_for_novel(tab, item)
   tab.downloads().last()?.text() else panic("nothing was downloaded")
 }
 
-pub fn saved_file(tab: BrowserTab) -> Text {
-  choose_for_novel(tab, "Save to a file")
-  tab.downloads().last()?.text() else panic("nothing was downloaded")
+pub fn downloaded_notes(tab: BrowserTab) -> Text { download(tab, "Download the notes") }
+
+pub fn saved_file(tab: BrowserTab) -> Text { download(tab, "Save to a file") }
+
+// The notes' heading comes first, so each chapter is at its own number.
+pub fn by_chapter(notes: Str) -> List<Text> {
+  notes.split_text("\n\nChapter ").list().map(part => Text(part))
 }
 
 pub fn open_file(tab: BrowserTab, contents: [u8]) {
@@ -27,6 +51,15 @@ pub fn open_file(tab: BrowserTab, contents: [u8]) {
 }
 
 pub fn on_stage(tab: BrowserTab) -> List<Text> { tab.texts(css(".portrait .name")) }
+
+// Those whose portraits haven't faded back.
+pub fn picked_out(tab: BrowserTab) -> List<Text> { tab.texts(css(".portrait:not(.dimmed) .name")) }
+
+// The notes that a sheet lists, as in "Allies from chapter 2" or "Exits in chapter 5".
+pub fn sheet_notes(tab: BrowserTab) -> List<Text> {
+  (kinds, links) = (tab.texts(css(".note strong")), tab.texts(css(".note .link")))
+  List.filled_by(kinds.size, index => "{kinds[index]} {links[index]}")
+}
 
 // What the margin says of the open chapter's camps, linchpin, scenes and turns.
 pub fn findings(tab: BrowserTab) -> List<Text> {
@@ -67,6 +100,11 @@ pub fn start_novel(tab: BrowserTab, title: Str, chapters: Int) {
 
 pub fn choose_for_novel(tab: BrowserTab, item: Str) {
   tab.click(css("#novel-menu"))
+  tab.click(item)
+}
+
+pub fn choose_for_chapter(tab: BrowserTab, item: Str) {
+  tab.click("Add or remove chapters")
   tab.click(item)
 }
 

@@ -6,16 +6,11 @@ import ../rules/library { Library }
 import ../rules/sample
 import ../rules/story { Story }
 import ../rules/sketches { sample_chart }
-import ./helpers { chart, portrait, saved_text, tie, turn_to }
+import ./helpers {
+  chart, open_sample, open_tie_sheet, portrait, saved_text, sheet_notes, tie, turn_to,
+}
 
 with test_tabs
-
-fn open_sheet(chapter: Int, label: Str) -> BrowserTab {
-  tab = open_tab("/")
-  turn_to(tab, chapter)
-  tab.click(tie(label))
-  tab
-}
 
 fn field(from: Int) -> Text { "Move to chapter, from chapter {from}" }
 
@@ -27,10 +22,7 @@ fn move_note(tab: BrowserTab, from: Int, typed: Str) {
 }
 
 // As in "Allies 2, Enemies 6".
-fn notes(tab: BrowserTab) -> Text {
-  (kinds, links) = (tab.texts(css(".note strong")), tab.texts(css(".note .link")))
-  List.filled_by(kinds.size, at => kinds[at] + links[at].replace("from chapter", "")).join(", ")
-}
+fn notes(tab: BrowserTab) -> Text { sheet_notes(tab).join(", ").replace(" from chapter", "") }
 
 fn is_open_at(tab: BrowserTab, chapter: Int) -> Bool {
   tab.texts(css("#chapter-number")) == ["Chapter {chapter} of 12"]
@@ -46,7 +38,7 @@ fn is_untouched(tab: BrowserTab) -> Bool {
 }
 
 test "a betrayal is put off, as one step of Undo that lasts through a reload" {
-  tab = open_sheet(6, "Mara and Corin: enemies")
+  tab = open_tie_sheet(6, "Mara and Corin: enemies")
   move_note(tab, 6, "8")
   moved: List<Int> = [0, 2, 3, 6, 2, 2, 2, 0, 0, 3, 5, 0]
   expect notes(tab) == "Allies 2, Enemies 8, Allies 12" and is_open_at(tab, 6)
@@ -61,8 +53,7 @@ test "a betrayal is put off, as one step of Undo that lasts through a reload" {
 }
 
 test "a later note is brought forward, from a sheet that's reached through a person's" {
-  tab = open_tab("/")
-  turn_to(tab, 7)
+  tab = open_sample(7)
   tab.click(portrait("Tobias"))
   expect tab.count(css(".note")) == 1 and tab.count(css("#sheet form")) == 0
   tab.click("The story of Tobias and Lord Voss")
@@ -72,7 +63,7 @@ test "a later note is brought forward, from a sheet that's reached through a per
 }
 
 test "the end of a tie is put off" {
-  tab = open_sheet(4, "Ines and Corin: allies")
+  tab = open_tie_sheet(4, "Ines and Corin: allies")
   move_note(tab, 5, "9")
   expect notes(tab) == "Allies 4, No tie 9"
   expect tab.count(css(`.course [data-bond="allies"]`)) == 5
@@ -81,7 +72,7 @@ test "the end of a tie is put off" {
 
 test "a refusal says why beside its note and saves nothing, and nor does the note's own chapter" {
   set_time_limit(2m)
-  tab = open_sheet(3, "Tobias and Ines: enemies")
+  tab = open_tie_sheet(3, "Tobias and Ines: enemies")
   for (from, to) in [(3, 5), (3, 12), (11, 4)] {
     move_note(tab, from, "{to}")
     expect refusals(tab, from) == ["Their note in chapter 5 is in the way. Notes keep their order."]
@@ -98,7 +89,7 @@ test "a refusal says why beside its note and saves nothing, and nor does the not
 }
 
 test "a note sleeps in a chapter where one of the two is off stage" {
-  tab = open_sheet(11, "Lord Voss and Sable: enemies")
+  tab = open_tie_sheet(11, "Lord Voss and Sable: enemies")
   move_note(tab, 11, " 12 ")
   expect notes(tab) == "Allies 2, Enemies 12" and tab.count(tie("Lord Voss and Sable: allies")) == 1
   expect chart(tab) == [0, 2, 3, 6, 2, 0, 0, 0, 0, 3, 3, 0]
@@ -107,8 +98,7 @@ test "a note sleeps in a chapter where one of the two is off stage" {
 }
 
 test "neither a step nor a note can be moved until the trial is kept" {
-  tab = open_tab("/")
-  turn_to(tab, 7)
+  tab = open_sample(7)
   tab.click("Try it: Tobias and Lord Voss become allies.")
   tab.click(tie("Tobias and Lord Voss: allies"))
   expect [7, 10].all(from => tab.is_disabled(field(from)) and tab.is_disabled(button(from)))
@@ -122,7 +112,7 @@ test "neither a step nor a note can be moved until the trial is kept" {
 test "a move that would reach back is refused, and offers the chapter where it can be made" {
   (from, to, first, after) =
     each((6, 4, 4, "Allies 2, Enemies 4, Allies 12"), (2, 5, 2, "Allies 5, Enemies 6, Allies 12"))
-  tab = open_sheet(6, "Mara and Corin: enemies")
+  tab = open_tie_sheet(6, "Mara and Corin: enemies")
   move_note(tab, from, "{to}")
   expect refusals(tab, from) == [
     "That would change chapter {first}, and a change never reaches back. To move it, first turn to chapter {first}.",
@@ -136,7 +126,7 @@ test "a move that would reach back is refused, and offers the chapter where it c
 
 test "a refusal goes once the number is retyped, or another tab has cleared the way" {
   (tab, other) =
-    (open_sheet(3, "Tobias and Ines: enemies"), open_sheet(5, "Tobias and Ines: allies"))
+    (open_tie_sheet(3, "Tobias and Ines: enemies"), open_tie_sheet(5, "Tobias and Ines: allies"))
   move_note(tab, 3, "5")
   tab.type(field(3), "6")
   expect refusals(tab, 3) == []
@@ -149,7 +139,7 @@ test "a refusal goes once the number is retyped, or another tab has cleared the 
 }
 
 test "a note is moved, moved again and put back with the keys alone" {
-  tab = open_sheet(6, "Mara and Corin: enemies")
+  tab = open_tie_sheet(6, "Mara and Corin: enemies")
   tab.press_in("from chapter 6", "tab")
   for key in ["tab", "8", "left", "enter"] { tab.press(key) }
   expect tab.is_focused("from chapter 8") and is_open_at(tab, 6)
@@ -190,7 +180,7 @@ test "drawn moves save just that note's new chapter, and each Undo gives back th
   var dice = random.new(each(1, 2))
   written = sample.salt_ledger()
   var chapters: List<Int> = [1, 3, 5, 11, 12], texts: List<Text> = [json.encode(Library(written))]
-  tab = open_sheet(3, "Tobias and Ines: enemies")
+  tab = open_tie_sheet(3, "Tobias and Ines: enemies")
   tab.store(:unsent, "novels", texts[0])
   for _ in 0..25 {
     (open, from) = (1 + dice.below(4), chapters[dice.below(5)])

@@ -2,13 +2,14 @@ import json
 import test_tabs { BrowserTab, css, open_tab, role }
 import ../rules/chapter { Chapter }
 import ../rules/sketches { sample_chart }
-import ./helpers { add_characters, chart, on_stage, portrait, start_novel, tie, turn_to }
+import ./helpers {
+  add_characters, chart, on_stage, open_sample, portrait, sheet_notes, start_novel, tie, turn_to,
+}
 
 with test_tabs
 
 test "a new character enters in the open chapter, and can be tied from their sheet" {
-  tab = open_tab("/")
-  turn_to(tab, 8)
+  tab = open_sample(8)
   add_characters(tab, [" Pike "])
   tab.click(portrait("Pike"))
   tab.click("Mara and Pike: Allies")
@@ -90,11 +91,6 @@ test "Enter leaves the cursor in the name, and an undo replaces one that was ref
   expect tab.value("Name") == "Corin" and tab.count(css("#sheet [role=alert]")) == 0
 }
 
-fn stage_notes(tab: BrowserTab) -> List<Text> {
-  (kinds, links) = (tab.texts(css(".note strong")), tab.texts(css(".note .link")))
-  List.filled_by(kinds.size, place => "{kinds[place]} {links[place]}")
-}
-
 // Pike is added in chapter 8 of ten, and then brought in from 2. His sheet is left open in 5.
 fn bring_pike_in_early() -> BrowserTab {
   tab = open_tab("/")
@@ -110,11 +106,11 @@ fn bring_pike_in_early() -> BrowserTab {
 
 test "a sheet warns of a later entrance, even one that changes nothing at present" {
   tab = bring_pike_in_early()
-  expect stage_notes(tab) == ["Enters in chapter 2", "Enters in chapter 8"]
+  expect sheet_notes(tab) == ["Enters in chapter 2", "Enters in chapter 8"]
   expect tab.is_visible("A change here holds from chapter 5 until the next note, in chapter 8.")
   tab.click("Write out from chapter 5")
   expect tab.is_visible("On stage in chapters 2–4, 8–10.")
-  expect stage_notes(tab) == ["Enters in chapter 2", "Exits in chapter 5", "Enters in chapter 8"]
+  expect sheet_notes(tab) == ["Enters in chapter 2", "Exits in chapter 5", "Enters in chapter 8"]
 }
 
 // One novel has a character for each way to note three chapters, whose name spells that out.
@@ -147,7 +143,7 @@ test "whatever is noted of someone, their sheet lists it all, and says where a c
   for course in every_course() {
     tab.click("Open {course}")
     noted = [1, 2, 3].filter(at => course[at - 1] != '.')
-    expect stage_notes(tab)
+    expect sheet_notes(tab)
       == noted.map(at => "{if course[at - 1] == '+' { "Enters" } else { "Exits" }} in chapter {at}")
     stop = noted.first_where(at => at > open).map(at => "until the next note, in chapter {at}")
     expect tab.texts(css("#reach"))
@@ -164,7 +160,7 @@ test "a note turns to its chapter, and is removed there as one step of Undo" {
   expect tab.texts(css("#chapter-number")) == ["Chapter 8 of 10"]
   tab.click("Remove this note")
   expect tab.is_visible("On stage in chapters 2–4.")
-  expect stage_notes(tab) == ["Enters in chapter 2", "Exits in chapter 5"]
+  expect sheet_notes(tab) == ["Enters in chapter 2", "Exits in chapter 5"]
   tab.press("ctrl+z")
   expect tab.is_visible("On stage in chapters 2–4, 8–10.")
 }

@@ -1,11 +1,10 @@
 import test_tabs { css, open_tab }
-import ./helpers { add_characters, downloaded_notes, draw, start_novel }
+import ./helpers { add_characters, downloaded_notes, draw, open_sample, start_novel }
 
 with test_tabs
 
 test "the scenes say who is caught between, and since when" {
-  tab = open_tab("/")
-  tab.click(css("#chapter-3"))
+  tab = open_sample(3)
   expect tab.has_text(css("#scenes-heading"), "· 3 uneasy triangles")
   expect tab.texts(css(".scene h3")) == [
     "Mara is caught between Tobias and Ines",
@@ -27,8 +26,7 @@ test "a prompt can be swapped for another, and it's that one which is copied" {
 }
 
 test "a tangle with no uneasy triangle is explained by its loop" {
-  tab = open_tab("/")
-  tab.click(css("#chapter-12"))
+  tab = open_sample(12)
   expect tab.texts(css(".scene h3"))
     == ["Mara, Ines, Wren, Sable and Corin are caught in a loop of loyalties"]
 }

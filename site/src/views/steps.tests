@@ -5,8 +5,8 @@ import ../rules/library { Library }
 import ../rules/sample
 import ../rules/sketches { novel_of, sample_chart }
 import ./helpers {
-  add_characters, chart, choose_for_novel, downloaded_notes, draw, findings, open_novel, portrait,
-  saved_file, saved_text, start_novel, steps, tie, try_two_twists, turn_to,
+  add_characters, chart, choose_for_novel, downloaded_notes, draw, findings, open_novel,
+  open_sample, portrait, saved_file, saved_text, start_novel, steps, tie, try_two_twists, turn_to,
 }
 
 with test_tabs
@@ -15,8 +15,7 @@ with test_tabs
 const as_reversed: List<Int> = [0, 2, 3, 6, 2, 0, 0, 2, 2, 4, 6, 0]
 
 fn try_the_linchpin() -> BrowserTab {
-  tab = open_tab("/")
-  turn_to(tab, 8)
+  tab = open_sample(8)
   expect tab.texts(css(".linchpin h3")) == ["What if Mara and Lord Voss joined forces?"]
   tab.click("Try it")
   tab
@@ -48,8 +47,7 @@ test "“Never mind” drops every step, and saves none" {
 }
 
 test "slack is about a run of chapters, so a later change can end it, but nothing else earlier" {
-  tab = open_tab("/")
-  turn_to(tab, 7)
+  tab = open_sample(7)
   before = findings(tab)
   expect before.size == 4 and tab.count(css("#slack-note")) == 1
   turn_to(tab, 9)
@@ -145,8 +143,7 @@ test "a tie that's drawn is a step, which replaces the pair's step in that chapt
 }
 
 test "a twist that's tried stops at the pair's next note" {
-  tab = open_tab("/")
-  turn_to(tab, 9)
+  tab = open_sample(9)
   draw(tab, "Feud", "Ines", "Corin")
   turn_to(tab, 7)
   expect tab.has_text(css("#twists-heading"), "· 26 twists")
@@ -196,8 +193,7 @@ test "a tie's sheet marks its steps, and removing a note there is a step that ca
 
 test "other changes, Undo and Redo wait for the trial to end, and the page says why" {
   set_time_limit(2m)
-  tab = open_tab("/")
-  turn_to(tab, 7)
+  tab = open_sample(7)
   add_characters(tab, ["Pike", "Quill"])
   tab.click("Undo")
   tab.click("Try it")

@@ -1,12 +1,10 @@
-import json
 import test_tabs { BoundingBox, BrowserTab, css, open_tab }
 import ../rules/layout
-import ../rules/library { Library }
 import ../rules/novel { Novel, Spot }
 import ../rules/sample
 import ../rules/sketches { novel_of }
 import ../rules/web { Pair }
-import ./helpers { add_characters, draw, on_stage, start_novel, turn_to }
+import ./helpers { add_characters, draw, in_window, on_stage, open_novel, start_novel, turn_to }
 
 with test_tabs
 
@@ -69,11 +67,15 @@ fn expect_clear_ties(tab: BrowserTab, ties: [(Str, Str)]) {
     expect (one, other, showing.size >= 5) == (one, other, true)
     others = lines[..at] + lines[at + 1..]
     best = showing.max_by(point => room_round(point, others)) else panic("some of it shows")
-    tab.point_at(css("#board"), best.x - board.x, best.y - board.y)
-    tab.pointer_down()
-    tab.pointer_up()
+    click_at(tab, best.x - board.x, best.y - board.y)
     expect tab.texts(css("#sheet h2")) == ["{one} and {other}"]
   }
+}
+
+fn click_at(tab: BrowserTab, x: F64, y: F64) {
+  tab.point_at(css("#board"), x, y)
+  tab.pointer_down()
+  tab.pointer_up()
 }
 
 // The square of the distance to the nearest of these lines, in whole pixels.
@@ -91,16 +93,9 @@ fn room_round(point: Pixel, lines: [List<Pixel>]) -> Int {
   least.to_int_clamped(0, 400)
 }
 
-fn open_window() -> BrowserTab {
-  tab = open_tab("/")
-  tab.set_reduced_motion(true)
-  tab.resize(1360, 860)
-  tab
-}
-
 test "the eleventh character hides no tie or triangle, and seems to have no ties but his own" {
   set_time_limit(2m)
-  tab = open_window()
+  tab = in_window(open_tab("/"), 1360, 860)
   start_novel(tab, "Brine", 3)
   add_characters(tab, cast[..11])
   draw(tab, "Feud", "Ada", "Dov")
@@ -119,15 +114,12 @@ test "three in a row have a triangle that follows its bent tie, and a click near
     row.spots[id] = Spot { x: 20.0 + [0.0, 20.0, 60.0][id], y: 50.0 }
   }
 
-  tab = open_window()
-  tab.store(:unsent, "novels", json.encode(Library(row)))
+  tab = in_window(open_novel(row, 1), 1360, 860)
   board = tab.bounding_box(css("#board"))
   [ada, first, second, cleo] = points_of(tab, ".enemies .thread", board) else panic("it's straight")
   bram = points_of(tab, ".tie[aria-label^='Ada and Bram'] .thread", board)[1]
   expect points_of(tab, ".triangle", board) == [ada, bram, cleo, second, first, ada]
-  tab.point_at(css("#board"), board.width * 0.6, board.height * 0.5 + 6.0)
-  tab.pointer_down()
-  tab.pointer_up()
+  click_at(tab, board.width * 0.6, board.height * 0.5 + 6.0)
   expect tab.texts(css("#sheet h2")) == ["Bram and Cleo"]
 }
 
@@ -139,18 +131,14 @@ test "with sixteen on stage a tie is straight, and a click near it still counts"
     row.spots[id] = Spot { x: 8.0 + 14.0 * F64(extra / 2), y: [9.0, 88.0][extra % 2] }
   }
 
-  tab = open_window()
-  tab.store(:unsent, "novels", json.encode(Library(row)))
-  turn_to(tab, 1)
+  tab = in_window(open_novel(row, 1), 1360, 860)
   board = tab.bounding_box(css("#board"))
   expect points_of(tab, ".enemies .thread", board).size == 4
   expect_clear_ties(tab, [("Ada", "Cleo")])
   tab.click("Back")
   turn_to(tab, 2)
   expect tab.attribute(css(".enemies .thread"), "d") == "M 20.0 50.0 L 80.0 50.0"
-  tab.point_at(css("#board"), board.width * 0.28, board.height * 0.5 + 6.0)
-  tab.pointer_down()
-  tab.pointer_up()
+  click_at(tab, board.width * 0.28, board.height * 0.5 + 6.0)
   expect tab.texts(css("#sheet h2")) == ["Ada and Cleo"]
 }
 
@@ -191,8 +179,7 @@ test "every tie among up to fifteen can be seen and clicked, wherever the page h
     (14, Seating.by_loyalty),
   )
 
-  tab = open_window()
-  tab.store(:unsent, "novels", json.encode(Library(fully_tied(size, seating))))
+  tab = in_window(open_novel(fully_tied(size, seating), 1), 1360, 860)
   if seating == :by_loyalty { tab.click("Group by loyalty") }
   var ties = List<(Str, Str)>()
   for high in 0..size {

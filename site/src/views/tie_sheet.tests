@@ -1,19 +1,14 @@
 import test_tabs { BrowserTab, css, open_tab }
 import ../rules/sketches { sample_chart }
-import ./helpers { chart, portrait, tie, turn_to }
+import ./helpers { chart, open_tie_sheet, portrait, sheet_notes, turn_to }
 
 with test_tabs
 
 // Mara and Tobias are allies all through the sample.
-fn open_old_friends(chapter: Int) -> BrowserTab {
-  tab = open_tab("/")
-  turn_to(tab, chapter)
-  tab.click(tie("Mara and Tobias: allies"))
-  tab
-}
+const old_friends = "Mara and Tobias: allies"
 
 test "a flip changes its chapter and the later ones, and leaves the earlier ones alone" {
-  tab = open_old_friends(9)
+  tab = open_tie_sheet(9, old_friends)
   expect tab.texts(css("#reach")) == ["A change here holds from chapter 9 to the end."]
   expect tab.texts(css("#sheet [aria-pressed=true]")) == ["Allies"]
   tab.click("Mara and Tobias: Enemies")
@@ -25,7 +20,7 @@ test "a flip changes its chapter and the later ones, and leaves the earlier ones
 }
 
 test "a change stops at the next note, which can be removed in its own chapter" {
-  tab = open_old_friends(9)
+  tab = open_tie_sheet(9, old_friends)
   tab.click("Mara and Tobias: No tie")
   turn_to(tab, 7)
   expect tab.has_text(css("#reach"), "from chapter 7 until the next note, in chapter 9.")
@@ -37,7 +32,7 @@ test "a change stops at the next note, which can be removed in its own chapter" 
 }
 
 test "undo and redo turn to the chapter that they change" {
-  tab = open_old_friends(9)
+  tab = open_tie_sheet(9, old_friends)
   expect tab.is_disabled("Undo")
   tab.click("Mara and Tobias: Enemies")
   tab.click("Mara and Tobias: Enemies")
@@ -50,9 +45,9 @@ test "undo and redo turn to the chapter that they change" {
 }
 
 test "a change outlasts a reload, and another tab's can't be undone over" {
-  tab = open_old_friends(9)
+  tab = open_tie_sheet(9, old_friends)
   tab.click("Mara and Tobias: Enemies")
-  other = open_old_friends(1)
+  other = open_tie_sheet(1, old_friends)
   other.click("Mara and Tobias: No tie")
   expect tab.is_disabled("Undo")
   tab.reload()
@@ -71,7 +66,7 @@ test "a sheet says when nothing is noted, and a tie that sleeps keeps its notes 
   turn_to(tab, 12)
   expect tab.is_visible("This tie sleeps here, with Lord Voss off stage.")
   expect tab.count(choices) == 0
-  expect tab.texts(css(".note strong, .note .link")) == ["Enemies", "from chapter 1"]
+  expect sheet_notes(tab) == ["Enemies from chapter 1"]
 }
 
 fn open_narrow(chapter: Int) -> BrowserTab {

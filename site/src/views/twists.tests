@@ -1,20 +1,14 @@
 import test_tabs { BrowserTab, css, open_tab }
 import ../rules/sketches { novel_of }
 import ../rules/web { Pair }
-import ./helpers { downloaded_notes, open_novel, turn_to }
+import ./helpers { by_chapter, downloaded_notes, open_novel, open_sample, picked_out, turn_to }
 
 with test_tabs
 
 fn listed_twists(tab: BrowserTab) -> List<Text> { tab.texts(css(".twist h3, .twist .effect")) }
 
-fn open_chapter_7() -> BrowserTab {
-  tab = open_tab("/")
-  turn_to(tab, 7)
-  tab
-}
-
 test "the findings show the best three twists and the total, and the rest on request" {
-  tab = open_chapter_7()
+  tab = open_sample(7)
   expect tab.texts(css("#twists-heading")) == ["To raise the tension · 26 twists"]
   expect listed_twists(tab) == [
     "Tobias and Lord Voss become allies.",
@@ -37,17 +31,16 @@ test "the findings show the best three twists and the total, and the rest on req
 }
 
 test "pointing at a twist picks out those whom it names" {
-  tab = open_chapter_7()
-  picked_out = css(".portrait:not(.dimmed) .name")
+  tab = open_sample(7)
   tab.hover(css(".twist h3", text: "Tobias and Lord Voss become allies."))
-  expect tab.texts(picked_out) == ["Mara", "Tobias", "Lord Voss"]
+  expect picked_out(tab) == ["Mara", "Tobias", "Lord Voss"]
   tab.click("More twists (23 left)")
   tab.hover(css(".twist h3", text: "Lord Voss and Corin turn on each other."))
-  expect tab.texts(picked_out) == ["Lord Voss", "Corin", "Sable"]
+  expect picked_out(tab) == ["Lord Voss", "Corin", "Sable"]
 }
 
 test "a twist's prompt can be swapped for another, and it's that one which is copied" {
-  tab = open_chapter_7()
+  tab = open_sample(7)
   before = tab.texts(css(".twist .prompt"))
   tab.click("Another prompt: Tobias and Lord Voss become allies.")
   after = tab.texts(css(".twist .prompt"))
@@ -91,12 +84,12 @@ test "a chapter that has no twist says so" {
 }
 
 fn chapters_with(notes: Str, words: Str) -> List<Int> {
-  parts = notes.split_text("\n\nChapter ").list()
+  parts = by_chapter(notes)
   List.filled_by(parts.size, chapter => chapter).filter(chapter => parts[chapter].contains(words))
 }
 
 test "the notes give the page's best three twists and prompts under a slack stretch's first chapter" {
-  tab = open_chapter_7()
+  tab = open_sample(7)
   shown = tab.texts(css(".twist :is(h3, p)"))
   notes = downloaded_notes(tab)
   for rank in 0..3 {
