@@ -32,7 +32,7 @@ spec fn Twist.is_true_of(self, web: Web, changed: Ties) -> Bool {
     }
 }
 
-// The order as the ticket words it. It's kept apart from the sort's key, which it checks.
+// The order as the README words it. It's kept apart from the sort's key, which it checks.
 spec fn Twist.goes_before(self, other: Twist, web: Web) -> Bool {
   (rise, other_rise) = (@after - @before, other.after - other.before)
   if rise != other_rise { return rise > other_rise }

@@ -10,7 +10,7 @@ fn told(web: Web) -> List<Text> {
   })
 }
 
-test "the sample's chapter 7 has the twists that the ticket gives" {
+test "the sample's chapter 7 has 26 twists, and the best five are as worked out by hand" {
   found = told(sample.salt_ledger().story.web_at(6))
   expect found.size == 26
   expect found[..5]
@@ -30,7 +30,7 @@ test "there's no twist if no change would raise the tension" {
   expect twists(web_of(ties_of(each("", "0+1", "0+1 2-3", "0+1 0+2 1-2")))).is_empty()
 }
 
-// A slow model, written from the ticket. It makes every change and looks at every three people, and
+// A slow model, written from the README. It makes every change and looks at every three people, and
 // uses none of the rules' code. Each uneasy trio comes with whoever has no feud in it.
 fn uneasy_trios(ties: Ties) -> Map<List<Id>, List<Id>> {
   var found = Map<List<Id>, List<Id>>()

@@ -182,7 +182,7 @@ pub fn chart(tab: BrowserTab) -> List<Int> {
 
 pub fn steps(tab: BrowserTab) -> List<Text> { tab.texts(css(".step .link")) }
 
-// The two steps of the ticket's second case, which leave chapter 9 open.
+// Tries a twist in the sample's chapter 7 and another in chapter 9, which is left open.
 pub fn try_two_twists(tab: BrowserTab) {
   turn_to(tab, 7)
   tab.click("Try it: Ines and Corin become allies.")

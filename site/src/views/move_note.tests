@@ -167,7 +167,7 @@ test "on a phone, a note is moved by touch, and it and a refusal fit the screen"
   expect reason.y + reason.height <= 700.0 and not tab.overflows_horizontally(css("html"))
 }
 
-// What a move does to a pair's chapters, in the ticket's words. It's none for a refusal.
+// What a move does to a pair's chapters, as the README words it. It's none for a refusal.
 fn after_move(chapters: [Int], open: Int, from: Int, to: Int) -> List<Int>? {
   moved = chapters.map(chapter => if chapter == from { to } else { chapter })
   is_in_order = moved == Set.of(moved).keys().sorted()

@@ -142,8 +142,8 @@ test "with sixteen on stage a tie is straight, and a click near it still counts"
   expect tab.texts(css("#sheet h2")) == ["Ada and Cleo"]
 }
 
-// The last release put the eleventh character dead center, where he stays.
-type Seating = one_by_one | round_the_sample | from_the_last_release | by_loyalty
+// The page once put the eleventh character dead center, and he stays there in a novel from then.
+type Seating = one_by_one | round_the_sample | with_one_dead_center | by_loyalty
 
 // Every pair is tied, and those of unlike parity feud.
 fn fully_tied(size: Size, seating: Seating) -> Novel {
@@ -152,7 +152,7 @@ fn fully_tied(size: Size, seating: Seating) -> Novel {
     id = made.story.introduce(0, name)
     made.spots[id] = match seating {
       :round_the_sample if id < 8 => sample.salt_ledger().spots[id]
-      :from_the_last_release if id == 10 => Spot { x: 50.0, y: 48.5 }
+      :with_one_dead_center if id == 10 => Spot { x: 50.0, y: 48.5 }
       else => layout.free_spot(made.spots.values())
     }
 
@@ -175,7 +175,7 @@ test "every tie among up to fifteen can be seen and clicked, wherever the page h
     (14, Seating.one_by_one),
     (15, Seating.one_by_one),
     (15, Seating.round_the_sample),
-    (11, Seating.from_the_last_release),
+    (11, Seating.with_one_dead_center),
     (14, Seating.by_loyalty),
   )
 

@@ -48,7 +48,7 @@ test "discarding before any change keeps the sound novels, which were only in th
   expect tab.stored_keys(:unsent) == ["novels"]
 }
 
-test "whatever the last release set aside is offered, once each, beside new damage" {
+test "whatever was set aside on earlier visits is offered, once each, beside new damage" {
   whole = shelf_of(["[0,{as_saved(book("Thaw"))}]"], "1")
   tab = open_with([
     ("novels", "oops"),
@@ -117,7 +117,7 @@ test "whichever label in the saved text is damaged, that text is offered" {
   expect offered(open_with([("novels", damaged)])) == [damaged]
 }
 
-test "a text that the last release read only in part is offered too, and can be discarded" {
+test "a text that an earlier release left under “novels.replaced” is offered, and can be discarded" {
   damaged = json.encode(Library(book("Brine"))).replace("chapters", "chaptXrs")
   tab = open_with([("novels.replaced", damaged)])
   expect offered(tab) == [damaged]
