@@ -1,5 +1,6 @@
 // What the writer has in front of her: a novel, open at a chapter, and what it comes to.
 import widgets/toasts
+import ./bookmark
 import ./rules/chapter { Stance }
 import ./rules/linchpin { linchpin }
 import ./rules/novel { Novel }
@@ -15,7 +16,7 @@ pub type Selection = person(Id) | tie(Pair)
 // A trial, with the novel that it's laid over and that novel's number.
 data Begun { trial: Trial, number: Int, novel: Novel }
 
-var wanted_chapter: Size = shelf.bookmark.chapter
+var wanted_chapter: Size = bookmark.left_off.chapter
 var picked: Selection? = none
 var spotlight = List<Id>()
 var begun: Begun? = none
@@ -51,7 +52,7 @@ pub live selection: Selection? = match @picked {
 task keep_bookmark {
   restart on shelf.number, @at
 
-  shelf.mark(@at)
+  bookmark.mark(shelf.number, @at)
 }
 
 // Another tab may delete the open novel, and then a different one takes its place.

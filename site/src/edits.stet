@@ -2,6 +2,7 @@
 import unicode
 import widgets/toasts
 import ./desk
+import ./history
 import ./rules/chapter { Stance }
 import ./rules/layout
 import ./rules/novel { Novel, Spot }
@@ -20,7 +21,7 @@ fn change<E>(make_change: fn(edit Novel) fails E) fails E {
   if must_wait() { return }
   var changed = copy shelf.current
   make_change(edit changed)
-  shelf.save(changed, desk.at)
+  history.commit(changed, desk.at)
   desk.settle()
 }
 
@@ -36,14 +37,14 @@ pub fn move_tie_note(pair: Pair, from: Size, to: Int) {
 pub fn undo() {
   if must_wait() { return }
   before = copy desk.written
-  shelf.undo()
+  history.undo()
   desk.show_change_from(before)
 }
 
 pub fn redo() {
   if must_wait() { return }
   before = copy desk.written
-  shelf.redo()
+  history.redo()
   desk.show_change_from(before)
 }
 
@@ -80,7 +81,7 @@ pub fn move(id: Id, spot: Spot) {
   trial = copy desk.trial
   var moved = copy shelf.current
   moved.spots[id] = spot
-  shelf.save(moved, desk.at)
+  history.commit(moved, desk.at)
 
   // Another tab's version may have won, and then the trial is dropped.
   if shelf.current == moved { desk.try_out(trial) }
@@ -90,7 +91,7 @@ pub fn keep_trial() {
   start = desk.trial.start() else return
   kept = Novel { ..shelf.current, story: desk.story }
   desk.end_trial()
-  shelf.save(kept, start)
+  history.commit(kept, start)
 }
 
 pub fn retitle_novel(title: Str) { change(it => it.title = unicode.trim(title)) }

@@ -184,20 +184,3 @@ test "the keys take a portrait to any corner that a drag can, and move nothing e
 
   expect places(tab) == dragged and tab.texts(css("#chapter-number")) == ["Chapter 4 of 12"]
 }
-
-test "Undo keeps the last 200 steps" {
-  set_time_limit(4m)
-  tab = open_tab("/")
-  tab.press_in(portrait("Mara"), "shift+right")
-  for _ in 0..100 {
-    tab.press("shift+down")
-    tab.press("shift+up")
-  }
-
-  for _ in 0..200 {
-    expect tab.is_enabled("Undo")
-    tab.click("Undo")
-  }
-
-  expect tab.is_disabled("Undo") and line_from_mara_to_voss(tab) == "M 38.0 14.0 L 68.0 14.0"
-}

@@ -1,9 +1,10 @@
 // The novels that are saved in this browser, and which of them is open in this tab.
-import json { Json }
+import json
 import storage
-import extra/undo
 import widgets/toasts
 import ./aside
+import ./bookmark
+import ./history
 import ./rules/layout
 import ./rules/library { Library }
 import ./rules/novel { Novel }
@@ -14,23 +15,7 @@ import ./rules/wording
 // It's kept in `:unsent`, so that a writer's notes aren't lost if the browser is killed.
 const key = "novels"
 
-// Where the next visit starts. Each open tab keeps its own place.
-pub data Bookmark { novel: Int, chapter: Size }
-Bookmark is Json
-
-live saved_bookmark = storage.slot(
-  "bookmark",
-  Bookmark { novel: 0, chapter: sample.opening_chapter },
-  shows_notice: false,
-)
-
-pub live bookmark = @saved_bookmark.value
-
-var wanted_number = @bookmark.novel
-var history = undo.History<Novel>.new(max_steps: 200)
-
-// The novel that the history leads up to, with its number.
-var last_written: (Int, Novel)? = none
+var wanted_number = bookmark.left_off.novel
 
 // A saved text, and the sound novels in it.
 data Stored { text: Text? = none, found: Library? = none, is_damaged: Bool = false }
@@ -56,8 +41,6 @@ pub live number = if @novels.has(@wanted_number) { @wanted_number } else { @nove
 
 // A file that was edited by hand may lack some places. They're saved with the novel's next change.
 pub live current = layout.with_everyone_placed(@novels[@number])
-pub live can_undo = @history.can_undo()
-pub live can_redo = @history.can_redo()
 
 // A damaged text is offered even if there was no room to set it aside.
 pub live unread_texts = if @damaged_text is some(text) and not aside.texts.has(text) {
@@ -66,11 +49,9 @@ pub live unread_texts = if @damaged_text is some(text) and not aside.texts.has(t
   aside.texts.keys()
 }
 
-pub fn mark(chapter: Size) { @saved_bookmark.set(Bookmark { novel: @number, chapter }) }
-
 pub fn open(wanted: Int) {
   @wanted_number = wanted
-  @history.clear()
+  history.clear()
 }
 
 pub fn dismiss_warning() { @has_failed = false }
@@ -102,31 +83,9 @@ pub fn discard(text: Str) -> Bool {
   true
 }
 
-// Saves a changed copy of the open novel, as one step that can be undone. Every change comes
-// through here, so one that has no claim of its own still can't reach back before chapter `at`.
-pub fn save(changed: Novel, at: Size) {
-  if changed.story.chapters[..at] != @current.story.chapters[..at] {
-    panic("a change never affects earlier chapters")
-  }
-
-  if changed == @current { return }
-  @history.record(@current)
-  write(changed)
-}
-
-pub fn undo() {
-  var restored = copy @current
-  if @history.undo(edit restored) { write(restored) }
-}
-
-pub fn redo() {
-  var restored = copy @current
-  if @history.redo(edit restored) { write(restored) }
-}
-
-// The change was made to the novel as this tab had it, so it comes before any news of other tabs.
-fn write(changed: Novel) {
-  @last_written = (@number, changed)
+// This is for `history` alone. To change the open novel, call `history.commit`.
+pub fn replace_current(changed: Novel) {
+  // The change was made to the novel as this tab had it, so it comes before any news of other tabs.
   @held.update(@number, changed)
   catch_up()
   store(@held)
@@ -168,7 +127,7 @@ fn take_in(latest: Stored) {
 
   @held = @held.merged_into(base, theirs)
   @stored = latest
-  drop_stale_history()
+  history.clear_if_stale()
 }
 
 // A tab goes on with the novels that it `knew`, where they can no longer be read.
@@ -180,8 +139,3 @@ fn read(saved: Text?, knew: Library?) -> Stored {
 }
 
 fn Stored.shelf(self) -> Library { @found else Library(sample.salt_ledger()) }
-
-// Once another tab has changed the open novel, an undo would erase that tab's work.
-fn drop_stale_history() {
-  if @last_written != (@number, @current) { @history.clear() }
-}

@@ -2,7 +2,7 @@ import icons { Icon }
 import ../commands
 import ../desk
 import ../edits
-import ../shelf
+import ../history
 import ./novel_menu { NovelMenu }
 import ./unread { UnreadNotices }
 
@@ -16,7 +16,7 @@ pub view Masthead() {
         class="icon ghost"
         aria-label="Undo"
         data-tip="Undo"
-        disabled={desk.is_trying or not shelf.can_undo}
+        disabled={desk.is_trying or not history.can_undo}
         on.click={edits.undo()}
       >
         <Icon name={icons.undo_2}/>
@@ -25,7 +25,7 @@ pub view Masthead() {
         class="icon ghost"
         aria-label="Redo"
         data-tip="Redo"
-        disabled={desk.is_trying or not shelf.can_redo}
+        disabled={desk.is_trying or not history.can_redo}
         on.click={edits.redo()}
       >
         <Icon name={icons.redo_2}/>
