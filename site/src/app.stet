@@ -4,6 +4,7 @@ import widgets/toasts
 import widgets/tooltips
 import ./aside
 import ./commands
+import ./damage
 import ./history
 import ./rules/library
 import ./shelf
@@ -19,7 +20,7 @@ import ./views/unsaved { UnsavedWarning }
 claim before library.Library.remove(_, _) { dialog.confirm returned true }
 
 // Nor is a text that couldn't be read discarded without a yes.
-claim before shelf.discard(_) { dialog.confirm returned true }
+claim before damage.discard(_, _) { dialog.confirm returned true }
 claim before aside.discard(_) { dialog.confirm returned true }
 
 // No change to the open novel gets past Undo, or past the check that it doesn't reach back.

@@ -1,6 +1,7 @@
-// The changes that a writer can make. Each is made in the open chapter.
+// The changes that a writer can make. One to the story is made in the open chapter.
 import unicode
 import widgets/toasts
+import ./damage
 import ./desk
 import ./history
 import ./rules/chapter { Stance }
@@ -101,4 +102,10 @@ pub fn start_novel(added: Novel) { desk.open(shelf.add(added)) }
 pub fn delete_novel(number: Int) {
   shelf.remove(number)
   desk.open(shelf.number)
+}
+
+// Gives false, and discards nothing, if the storage is too full.
+pub fn discard_unread(text: Str) -> Bool {
+  shelf.catch_up()
+  damage.discard(text, shelf.held)
 }

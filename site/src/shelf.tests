@@ -1,3 +1,4 @@
+import json
 import random
 import test_tabs { BrowserTab, css, open_tab }
 import ./rules/sketches { Fate, book, numbered_book, shelf_of }
@@ -173,7 +174,7 @@ test "a damaged shelf opens where the writer left off, if that novel is sound" {
 }
 
 const dropped = "so your unsaved changes to it were dropped."
-const warning = "Your changes couldn't be saved on this device."
+const unsaved = "Your changes couldn't be saved on this device."
 
 // Ada can't be saved, and the warning is dismissed. The storage is left full.
 fn open_with_ada_waiting() -> BrowserTab {
@@ -181,9 +182,9 @@ fn open_with_ada_waiting() -> BrowserTab {
   start_novel(tab, "Brine", 3)
   tab.set_storage_full(true)
   add_characters(tab, ["Ada"])
-  expect tab.screen().contains(warning)
+  expect tab.screen().contains(unsaved)
   tab.click("Dismiss")
-  expect not tab.screen().contains(warning)
+  expect not tab.screen().contains(unsaved)
   tab
 }
 
@@ -195,7 +196,7 @@ test "once there's room, a change saves what was waiting, and keeps what another
   delete_open_novel(second)
   add_characters(first, ["Bram", "Cleo"])
   draw(first, "Feud", "Bram", "Cleo")
-  expect not first.screen().contains(warning) and titles(first) == ["Brine"]
+  expect not first.screen().contains(unsaved) and titles(first) == ["Brine"]
   first.reload()
   expect titles(first) == ["Brine"] and on_stage(first) == ["Ada", "Bram", "Cleo"]
   expect first.count(tie("Bram and Cleo: enemies")) == 1
@@ -204,10 +205,10 @@ test "once there's room, a change saves what was waiting, and keeps what another
 test "each change that can't be saved brings the warning back, and it goes once they're saved" {
   tab = open_with_ada_waiting()
   add_characters(tab, ["Bram"])
-  expect tab.screen().contains(warning)
+  expect tab.screen().contains(unsaved)
   tab.set_storage_full(false)
   add_characters(tab, ["Cleo"])
-  expect not tab.screen().contains(warning)
+  expect not tab.screen().contains(unsaved)
   tab.reload()
   expect on_stage(tab) == ["Ada", "Bram", "Cleo"]
 }
@@ -218,14 +219,14 @@ test "Undo takes the warning away with the only change that's waiting, and Redo 
   add_characters(tab, ["Ada"])
   tab.set_storage_full(true)
   add_characters(tab, ["Bram"])
-  expect tab.screen().contains(warning)
+  expect tab.screen().contains(unsaved)
   tab.click("Undo")
-  expect on_stage(tab) == ["Ada"] and not tab.screen().contains(warning)
+  expect on_stage(tab) == ["Ada"] and not tab.screen().contains(unsaved)
   tab.click("Redo")
-  expect on_stage(tab) == ["Ada", "Bram"] and tab.screen().contains(warning)
+  expect on_stage(tab) == ["Ada", "Bram"] and tab.screen().contains(unsaved)
 }
 
-test "a trial that's kept with no room brings the warning, and can be rescued in a file" {
+test "a trial that's kept with no room brings the unsaved, and can be rescued in a file" {
   set_time_limit(2m)
   tab = open_tab("/")
   start_novel(tab, "Brine", 3)
@@ -233,9 +234,9 @@ test "a trial that's kept with no room brings the warning, and can be rescued in
   for friend in ["Bram", "Cleo"] { draw(tab, "Ally", "Ada", friend) }
   tab.set_storage_full(true)
   tab.click("Try it: Bram and Cleo become enemies.")
-  expect not tab.screen().contains(warning)
+  expect not tab.screen().contains(unsaved)
   tab.click("Keep it from chapter 1")
-  expect tab.screen().contains(warning) and chart(tab) == [1, 1, 1]
+  expect tab.screen().contains(unsaved) and chart(tab) == [1, 1, 1]
   file = saved_file(tab)
   tab.reload()
   expect chart(tab) == [0, 0, 0]
@@ -311,7 +312,7 @@ test "whatever two tabs do as the storage fills and empties, each change is save
     }
 
     // Even full storage may take a text that's shorter.
-    if tab.screen().contains(warning) {
+    if tab.screen().contains(unsaved) {
       expect is_full
       tab.click("Dismiss")
     } else {

@@ -3,14 +3,15 @@ import browser
 import icons { Icon }
 import widgets/dialog
 import widgets/toasts
+import ../damage
+import ../edits
 import ../rules/salvage { Salvage }
 import ../rules/wording
-import ../shelf
 
 pub view UnreadNotices() {
-  if not shelf.unread_texts.is_empty() {
+  if not damage.unread_texts.is_empty() {
     <div class="notices" id="unreadable">
-      for text in shelf.unread_texts { <Notice text={text}/> }
+      for text in damage.unread_texts { <Notice text={text}/> }
     </div>
   }
 }
@@ -35,7 +36,7 @@ action discard(text: Text) {
     is_destructive: true,
   )
 
-  if is_sure and not shelf.discard(text) {
+  if is_sure and not edits.discard_unread(text) {
     toasts.show("The text wasn’t discarded, since this browser’s storage is full.", kind: :error)
   }
 }

@@ -1,11 +1,11 @@
 // Says that changes are waiting to be saved. Each one that fails brings it back.
-import ../shelf
+import ../warning
 
 pub view UnsavedWarning() {
-  if shelf.shows_warning {
+  if warning.shows {
     <div class="alert danger" role="alert">
       "Your changes couldn't be saved on this device."
-      <button class="small outlined" on.click={shelf.dismiss_warning()}>"Dismiss"</button>
+      <button class="small outlined" on.click={warning.dismiss()}>"Dismiss"</button>
     </div>
   }
 }
