@@ -1,6 +1,8 @@
-import test_tabs { open_tab }
+import test_tabs { css, open_tab }
+import ./rules/sketches { sample_chart }
 import ./views/helpers {
-  add_characters, choose_for_novel, delete_open_novel, on_stage, portrait, start_novel, turn_to,
+  add_characters, chart, choose_for_novel, delete_open_novel, on_stage, portrait, start_novel,
+  turn_to,
 }
 
 with test_tabs
@@ -21,6 +23,16 @@ test "Undo keeps the last 200 steps" {
 
   expect tab.is_disabled("Undo")
   expect tab.attribute(portrait("Mara"), "style") == "left: 38%; top: 14%;"
+}
+
+test "undo and the selection don't carry over to another novel" {
+  tab = open_tab("/")
+  start_novel(tab, "Thaw", 3)
+  add_characters(tab, ["Ada"])
+  tab.click(portrait("Ada"))
+  choose_for_novel(tab, "The Salt Ledger")
+  expect tab.is_disabled("Undo") and tab.count(css("#verdict")) == 1
+  expect chart(tab) == sample_chart
 }
 
 test "a deleted character can be brought back after another tab has worked on another novel" {

@@ -92,6 +92,11 @@ pub fn numbered_book(number: Int, fate: Fate) -> Text {
   entry_of("{number}", "Book {number}", fate)
 }
 
+pub fn with_first_replaced(text: Str, was: Str, now: Str) -> Text {
+  (before, some(after)) = text.cut_text(was) else panic("the text has no {was}")
+  "{before}{now}{after}"
+}
+
 // The text with one label spoiled, for each place where it has a label.
 pub fn with_each_label_spoiled(text: Str) -> List<Text> {
   var spoiled = List<Text>()

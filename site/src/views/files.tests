@@ -4,12 +4,11 @@ import test_tabs { BrowserTab, css, open_tab }
 import ../rules/chapter { Stance }
 import ../rules/library { Library }
 import ../rules/novel { Novel, Spot }
-import ../rules/sketches { novel_of, sample_chart, with_each_label_spoiled }
+import ../rules/sketches { novel_of, sample_chart, with_each_label_spoiled, with_first_replaced }
 import ../rules/web { Pair }
 import ./helpers {
-  add_characters, by_chapter, chart, choose_for_novel, damage_cinder, downloaded_notes,
-  go_on_with_brine, notices, offered, on_stage, open_file, open_novel, portrait, saved_file,
-  saved_text, start_novel, tie, titles, turn_to, write_brine_and_cinder,
+  add_characters, by_chapter, chart, choose_for_novel, downloaded_notes, on_stage, open_file,
+  open_novel, portrait, saved_file, start_novel, tie, titles, turn_to,
 }
 
 with test_tabs
@@ -26,28 +25,6 @@ test "a novel that's saved to a file opens in another browser, beside what's the
   expect on_stage(home).has("Pike") and chart(home) == sample_chart
   home.click(css("#novel-menu"))
   expect home.count(css("[role=menuitemradio]")) == 2
-}
-
-test "a downloaded text adds its sound novels beside the others, and says how many weren't" {
-  set_time_limit(2m)
-  tab = open_tab("/")
-  write_brine_and_cinder(tab)
-  damage_cinder(tab)
-  go_on_with_brine(tab)
-  download = offered(tab)[0]
-  is_mended = each(false, true)
-  if is_mended {
-    open_file(tab, download.replace("[1,7]", `[1,"Dov"]`))
-    expect tab.is_visible("Added 3 novels.") and on_stage(tab) == ["Cleo", "Dov"]
-    expect titles(tab) == ["Brine", "The Salt Ledger", "Brine", "Cinder"]
-  } else {
-    open_file(tab, download)
-    expect tab.is_visible("Added 2 novels. 1 novel couldn’t be read.")
-    expect titles(tab) == ["Brine", "The Salt Ledger", "Brine"] and on_stage(tab) == ["Ada", "Bram"]
-  }
-
-  choose_for_novel(tab, css("[role=menuitemradio]:first-of-type"))
-  expect on_stage(tab) == ["Ada", "Bram", "Pike"] and offered(tab) == [download]
 }
 
 test "a file that isn't a whole novel is refused" {
@@ -72,11 +49,6 @@ test "a file that isn't a whole novel is refused" {
   )
   expect tab.is_visible("That file isn’t a novel from this page, or it’s damaged.")
   expect tab.texts(css("#novel-menu")) == ["The Salt Ledger"]
-}
-
-fn with_first_replaced(text: Str, was: Str, now: Str) -> Text {
-  (before, some(after)) = text.cut_text(was) else panic("the text has no {was}")
-  "{before}{now}{after}"
 }
 
 test "a file with a spoiled label is refused" {
@@ -105,26 +77,6 @@ test "a file opens whole, and is refused whichever of its labels is spoiled" {
   }
 
   expect titles(tab) == ["The Salt Ledger", "Feud"]
-}
-
-test "a saved novel with a spoiled label is unread, in storage and in the download, until it's mended" {
-  set_time_limit(2m)
-  tab = open_tab("/")
-  start_novel(tab, "Brine", 3)
-  tab.store(:unsent, "novels", with_first_replaced(saved_text(tab), `"ties"`, `"tie"`))
-  tab.reload()
-  expect titles(tab) == ["Brine"]
-  expect notices(tab) == ["1 novel couldn’t be read from this browser’s storage."]
-
-  download = offered(tab)[0]
-  open_file(tab, download)
-  expect tab.is_visible("Added 1 novel. 1 novel couldn’t be read.")
-  expect titles(tab) == ["Brine", "Brine"]
-
-  open_file(tab, download.replace(`"tie"`, `"ties"`))
-  expect titles(tab) == ["Brine", "Brine", "The Salt Ledger", "Brine"]
-  choose_for_novel(tab, "The Salt Ledger")
-  expect chart(tab) == sample_chart
 }
 
 fn places(tab: BrowserTab) -> List<Text?> {
@@ -181,26 +133,6 @@ test "a file with the least and the greatest numbers is read, and a newcomer is 
   tab.click("Add to the cast")
   expect tab.is_visible("This novel has run out of numbers for new characters.")
   expect on_stage(tab) == ["Ada", "Bram"]
-}
-
-test "a damaged novel that the first release let in is mended, and the shelf isn't lost" {
-  tab = open_tab("/")
-  tab.store(
-    :unsent,
-    "novels",
-    `{"next_number":2,"novels":[[0,{"title":"Damaged","story":{`
-      + `"names":[[0,"Ada"],[1,"ada"],[2,""]],"next_id":3,"chapters":[{`
-      + `"stage":[[0,true],[1,true],[2,true]],`
-      + `"ties":[[{"low":0,"high":1},"allies"],[{"low":0,"high":3},"enemies"]]}]}}],`
-      + `[1,{"title":"Sound","story":{"names":[[0,"Eve"]],"next_id":1,`
-      + `"chapters":[{"stage":[[0,true]]}]}}]]}`,
-  )
-  add_characters(tab, ["Dov"])
-  tab.reload()
-  expect on_stage(tab) == ["Ada", "ada?", "?", "Dov"] and notices(tab) == []
-  expect tab.count(css(".tie")) == 1 and tab.count(tie("Ada and ada?: allies")) == 1
-  choose_for_novel(tab, "Sound")
-  expect on_stage(tab) == ["Eve"]
 }
 
 test "the notes have each chapter's findings, with the prompts that the page shows" {

@@ -127,45 +127,28 @@ pub fn saved_text(tab: BrowserTab) -> Text {
   tab.stored(:unsent, "novels") else panic("nothing has been saved")
 }
 
-pub fn write_brine_and_cinder(tab: BrowserTab) {
-  start_novel(tab, "Brine", 3)
-  add_characters(tab, ["Ada", "Bram"])
-  draw(tab, "Ally", "Ada", "Bram")
-  start_novel(tab, "Cinder", 3)
-  add_characters(tab, ["Cleo", "Dov"])
-}
-
-// Spoils one name in Cinder, reloads, and gives the text that's then saved.
-pub fn damage_cinder(tab: BrowserTab) -> ignorable Text {
-  damaged = saved_text(tab).replace(`"Dov"`, "7")
-  tab.store(:unsent, "novels", damaged)
-  tab.reload()
-  damaged
-}
-
 // Notices are counted from 0.
 pub fn click_in_notice(tab: BrowserTab, place: Int, button: Str) {
   tab.click(css("#unreadable > :nth-child({place + 1}) button", text: button))
 }
 
-// What each notice's download holds.
-pub fn offered(tab: BrowserTab) -> List<Text> {
-  earlier = tab.downloads().size
-  for place in 0..tab.count(css("#unreadable button", text: "Download the saved text")) {
-    click_in_notice(tab, place, "Download the saved text")
-  }
-
-  wait(2s)  // A browser takes only so many downloads at once.
-  tab.downloads()[earlier..].map(file => file.text())
+pub fn is_warned(tab: BrowserTab) -> Bool {
+  tab.screen().contains("Your changes couldn't be saved on this device.")
 }
 
-// Adds Pike to Brine, deletes the sample, and reloads.
-pub fn go_on_with_brine(tab: BrowserTab) {
-  choose_for_novel(tab, "Brine")
-  add_characters(tab, ["Pike"])
-  choose_for_novel(tab, "The Salt Ledger")
-  delete_open_novel(tab)
-  tab.reload()
+// How the notice ends when another tab's version of a novel has won.
+pub const overruled = "so your unsaved changes to it were dropped."
+
+// Ada can't be saved, and the warning is dismissed. The storage is left full.
+pub fn open_with_ada_waiting() -> BrowserTab {
+  tab = open_tab("/")
+  start_novel(tab, "Brine", 3)
+  tab.set_storage_full(true)
+  add_characters(tab, ["Ada"])
+  expect is_warned(tab)
+  tab.click("Dismiss")
+  expect not is_warned(tab)
+  tab
 }
 
 // Those whose portraits show the first camp, and the second.

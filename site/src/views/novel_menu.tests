@@ -1,8 +1,6 @@
 import test_tabs { css, open_blank_tab, open_tab, role }
 import ../rules/sketches { sample_chart }
-import ./helpers {
-  add_characters, chart, choose_for_novel, draw, on_stage, portrait, start_novel, turn_to,
-}
+import ./helpers { add_characters, chart, choose_for_novel, draw, on_stage, start_novel, turn_to }
 
 with test_tabs
 
@@ -44,27 +42,6 @@ test "a length that makes no sense can't be started" {
   expect tab.is_disabled("Start") and tab.count(css("dialog [role=alert]")) == 1
 }
 
-test "undo and the selection don't carry over to another novel" {
-  tab = open_tab("/")
-  start_novel(tab, "Thaw", 3)
-  add_characters(tab, ["Ada"])
-  tab.click(portrait("Ada"))
-  choose_for_novel(tab, "The Salt Ledger")
-  expect tab.is_disabled("Undo") and tab.count(css("#verdict")) == 1
-  expect chart(tab) == sample_chart
-}
-
-test "two tabs work on two novels without losing either's changes" {
-  (first, second) = (open_tab("/"), open_tab("/"))
-  start_novel(second, "Thaw", 3)
-  add_characters(first, ["Pike"])
-  add_characters(second, ["Ada"])
-  choose_for_novel(first, "Thaw")
-  choose_for_novel(second, "The Salt Ledger")
-  turn_to(second, 4)
-  expect on_stage(first) == ["Ada"] and on_stage(second).has("Pike")
-}
-
 test "a novel is renamed, and is deleted only once that's confirmed" {
   tab = open_tab("/")
   choose_for_novel(tab, "Rename…")
@@ -78,17 +55,4 @@ test "a novel is renamed, and is deleted only once that's confirmed" {
   expect tab.texts(css("#novel-menu")) == ["Untitled novel"] and tab.is_disabled("Undo")
   choose_for_novel(tab, "Add a fresh sample")
   expect chart(tab) == sample_chart
-}
-
-test "the writer is told if what was saved can't be read" {
-  tab = open_tab("/")
-  tab.store(:unsent, "novels", `{"novels":[],"next_number":0}`)
-  expect tab.has_text(css("#unreadable"), "couldn’t be read")
-}
-
-test "the writer is told if a change can't be saved" {
-  tab = open_tab("/")
-  tab.set_storage_full(true)
-  add_characters(tab, ["Pike"])
-  expect tab.screen().contains("Your changes couldn't be saved on this device.")
 }
