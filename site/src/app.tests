@@ -78,7 +78,7 @@ fn saga() -> Novel {
     id = long.story.introduce(0, "Person {high}")
     long.spots[id] = layout.free_spot(long.spots.values())
     for low in 0..high {
-      long.story.set_tie(
+      long.story.note_tie_unless_repeated(
         count / 5,
         Pair.of(low, high),
         if (high - low) % 2 == 0 { :allies } else { :enemies },
@@ -87,7 +87,7 @@ fn saga() -> Novel {
     }
   }
 
-  long.story.set_tie(86, Pair.of(0, 2), :enemies)
+  long.story.note_tie_unless_repeated(86, Pair.of(0, 2), :enemies)
   long
 }
 
@@ -114,7 +114,10 @@ test "a long novel with a large cast is read correctly, and its scenes come a ha
 test "in a long novel with a large cast, a note moves among one in nearly every chapter" {
   set_time_limit(120s)
   var long = saga()
-  for at in 1..84 { long.story.note_tie(at, Pair.of(0, 2), :allies) }
+  for at in 1..84 {
+    long.story.note_tie_even_if_repeated(at, Pair.of(0, 2), :allies)
+  }
+
   tab = open_novel(long, 80)
   tab.press_in(portrait("Person 0"), "enter")
   tab.click("The story of Person 0 and Person 2")

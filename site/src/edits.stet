@@ -4,7 +4,7 @@ import widgets/toasts
 import ./damage
 import ./desk
 import ./history
-import ./rules/chapter { Stance }
+import ./rules/chapter { Stance, ties_after }
 import ./rules/layout
 import ./rules/novel { Novel, Spot }
 import ./rules/web { Id, Pair }
@@ -28,7 +28,17 @@ fn change<E>(make_change: fn(edit Novel) fails E) fails E {
 
 pub fn set_tie(pair: Pair, stance: Stance) {
   if desk.is_trying { return desk.add_step(pair, stance) }
-  change(it => it.story.set_tie(desk.at, pair, stance))
+  change(it => it.story.note_tie_unless_repeated(desk.at, pair, stance))
+}
+
+// A trial can't take a note away, so there a step carries on the tie from the chapter before.
+pub fn remove_tie_note(pair: Pair) {
+  if desk.is_trying {
+    before = ties_after(desk.story.chapters[..desk.at]).get(pair)
+    return desk.add_step(pair, Stance.of(before))
+  }
+
+  change(it => it.story.remove_tie_note(desk.at, pair))
 }
 
 pub fn move_tie_note(pair: Pair, from: Size, to: Int) {

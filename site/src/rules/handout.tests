@@ -65,7 +65,7 @@ fn two_hander(beats: [Beat]) -> Novel {
   var made = Novel.blank("", beats.size)
   (ada, bram) = (made.story.introduce(0, "Ada"), made.story.introduce(0, "Bram"))
   for at, beat in beats {
-    made.story.set_tie(at, Pair.of(ada, bram), beat.stance)
+    made.story.note_tie_unless_repeated(at, Pair.of(ada, bram), beat.stance)
     made.story.set_on_stage(at, ada, beat.has_ada)
     made.story.set_on_stage(at, bram, beat.has_bram)
   }

@@ -44,7 +44,11 @@ test "every prompt names the two and one third, from a triangle that the twist m
   web = story.web_at(at)
   for twist in twists(web) {
     var tried = copy story
-    tried.set_tie(at, twist.pair, if twist.bond == :allies { :allies } else { :enemies })
+    tried.note_tie_unless_repeated(
+      at,
+      twist.pair,
+      if twist.bond == :allies { :allies } else { :enemies },
+    )
     stirred =
       reading.read_chapter(tried, at).uneasy.difference(reading.read_chapter(story, at).uneasy)
     found = pitch(story, at, web, twist)
@@ -61,6 +65,6 @@ test "a later note changes how far a twist would hold, and nothing else about it
   var expected = pitches(story, 6)
   expected[1].effect =
     "Tension 0 to 3. Ines and Corin are caught between. It would hold until the note in chapter 9."
-  story.set_tie(8, Pair.of(2, 4), :enemies)
+  story.note_tie_unless_repeated(8, Pair.of(2, 4), :enemies)
   expect pitches(story, 6) == expected
 }

@@ -43,7 +43,7 @@ test "five tangled chapters with no turn are stalled, with or without an uneasy 
 
 test "a turn splits a stalled stretch, and chapters that aren't tangled are never stalled" {
   var story = novel_of(17, 4, "0+1 0+2 1-2").story
-  story.set_tie(6, Pair.of(0, 3), :allies)
+  story.note_tie_unless_repeated(6, Pair.of(0, 3), :allies)
   story.set_on_stage(11, 3, false)
   expect stalled_stretches(read_story(story))
     == [Stretch { first: 1, last: 5 }, Stretch { first: 12, last: 16 }]

@@ -75,7 +75,7 @@ pub fn salt_ledger() -> Novel {
   for at, outline in outlines {
     story.retitle(at, outline.title)
     for (one, stance, other) in outline.ties {
-      story.set_tie(at, Pair.of(one.id(), other.id()), stance)
+      story.note_tie_unless_repeated(at, Pair.of(one.id(), other.id()), stance)
     }
 
     if outline.leaves is some(role) { story.set_on_stage(at, role.id(), false) }

@@ -23,7 +23,10 @@ pub fn ties_of(sketch: Str) -> Ties {
 pub fn novel_of(length: Size, cast: Size, sketch: Str) -> Novel {
   var made = Novel.blank("Sketch", length)
   for name in ["Ada", "Bram", "Cleo", "Dov"][..cast] { _ = made.story.introduce(0, name) }
-  for pair, bond in ties_of(sketch) { made.story.set_tie(0, pair, Stance.of(bond)) }
+  for pair, bond in ties_of(sketch) {
+    made.story.note_tie_unless_repeated(0, pair, Stance.of(bond))
+  }
+
   made
 }
 

@@ -105,8 +105,9 @@ spec fn keeps_other_names(before: Story, after: Story, id: Id) -> Bool {
   }
 }
 
-// The stance holds from this chapter until the next note about the same pair.
-pub fn Story.set_tie(edit self, at: Size, pair: Pair, stance: Stance) {
+// The stance holds from this chapter until the next note about the same pair. If it only repeats
+// what came before, the chapter is left with no note about them. This is for a change by hand.
+pub fn Story.note_tie_unless_repeated(edit self, at: Size, pair: Pair, stance: Stance) {
   require at < @chapters.size and @names.has(pair.low) and @names.has(pair.high)
   claim keeps_the_past(old self, self, at)
   claim keeps_other_chapters(old self, self, at) and keeps_the_cast(old self, self)
@@ -120,8 +121,8 @@ pub fn Story.set_tie(edit self, at: Size, pair: Pair, stance: Stance) {
   }
 }
 
-// Unlike `set_tie`, this leaves a note even if it only repeats what came before.
-pub fn Story.note_tie(edit self, at: Size, pair: Pair, stance: Stance) {
+// This is for a trial's step. A note that repeats what came before still stops an earlier change.
+pub fn Story.note_tie_even_if_repeated(edit self, at: Size, pair: Pair, stance: Stance) {
   require at < @chapters.size and @names.has(pair.low) and @names.has(pair.high)
   claim keeps_the_past(old self, self, at)
   claim keeps_other_chapters(old self, self, at) and keeps_the_cast(old self, self)
@@ -129,6 +130,17 @@ pub fn Story.note_tie(edit self, at: Size, pair: Pair, stance: Stance) {
   claim @chapters[at].is_same_but_for_tie((old @chapters)[at], pair)
 
   @chapters[at].ties[pair] = stance
+}
+
+pub fn Story.remove_tie_note(edit self, at: Size, pair: Pair) {
+  require at < @chapters.size
+  claim keeps_the_past(old self, self, at)
+  claim keeps_other_chapters(old self, self, at) and keeps_the_cast(old self, self)
+  claim not @chapters[at].ties.has(pair)
+  claim latest_stance(@chapters[..at + 1], pair) == latest_stance(@chapters[..at], pair)
+  claim @chapters[at].is_same_but_for_tie((old @chapters)[at], pair)
+
+  @chapters[at].ties.swap_remove(pair)
 }
 
 // Chapter `other` has a note about the pair that one going between these chapters would pass or

@@ -16,25 +16,25 @@ fn bonds(story: Story) -> List<Bond?> {
 
 test "a tie begins, flips and ends where it's noted, in whatever order that's done" {
   var story = two_hander(5)
-  story.set_tie(1, couple, :allies)
-  story.set_tie(4, couple, :untied)
-  story.set_tie(3, couple, :enemies)
+  story.note_tie_unless_repeated(1, couple, :allies)
+  story.note_tie_unless_repeated(4, couple, :untied)
+  story.note_tie_unless_repeated(3, couple, :enemies)
   expect bonds(story) == [none, :allies, :allies, :enemies, none]
 }
 
 test "a later note outlives an earlier change that makes it needless for a while" {
   var story = two_hander(4)
-  story.set_tie(0, couple, :allies)
-  story.set_tie(3, couple, :enemies)
-  story.set_tie(1, couple, :enemies)
-  story.set_tie(1, couple, :allies)
+  story.note_tie_unless_repeated(0, couple, :allies)
+  story.note_tie_unless_repeated(3, couple, :enemies)
+  story.note_tie_unless_repeated(1, couple, :enemies)
+  story.note_tie_unless_repeated(1, couple, :allies)
   expect bonds(story) == [:allies, :allies, :allies, :enemies]
   expect story.chapters[1].ties.is_empty()
 }
 
 test "a tie sleeps while one of the two is away" {
   var story = two_hander(4)
-  story.set_tie(0, couple, :enemies)
+  story.note_tie_unless_repeated(0, couple, :enemies)
   story.set_on_stage(1, 1, false)
   story.set_on_stage(3, 1, true)
   expect bonds(story) == [:enemies, none, none, :enemies]
@@ -43,10 +43,18 @@ test "a tie sleeps while one of the two is away" {
 // Allies from 1, enemies from 4, and still enemies from 7.
 fn three_notes() -> Story {
   var story = two_hander(9)
-  story.note_tie(1, couple, :allies)
-  story.note_tie(4, couple, :enemies)
-  story.note_tie(7, couple, :enemies)
+  story.note_tie_even_if_repeated(1, couple, :allies)
+  story.note_tie_even_if_repeated(4, couple, :enemies)
+  story.note_tie_even_if_repeated(7, couple, :enemies)
   story
+}
+
+test "a note is removed whether or not it repeats what came before, and the others stay" {
+  var story = three_notes()
+  story.remove_tie_note(7, couple)
+  expect story.notes_on(couple) == [(1, :allies), (4, :enemies)]
+  story.remove_tie_note(1, couple)
+  expect story.notes_on(couple) == [(4, :enemies)]
 }
 
 test "a note that's moved says the same, even if it only repeats what came before" {
@@ -86,7 +94,7 @@ test "a note can't leave or land in a chapter before the open one" {
 test "a note that's moved to before an entrance sleeps, and can outlive that character" {
   var story = Story(3)
   (_, _) = (story.introduce(0, "Ada"), story.introduce(2, "Bram"))
-  story.set_tie(2, couple, :enemies)
+  story.note_tie_unless_repeated(2, couple, :enemies)
   story.move_tie_note(0, couple, 2, 0)
   expect bonds(story) == [none, none, :enemies]
   expect story.delete(2, 1) and bonds(story) == [none, none, none]
@@ -104,7 +112,7 @@ test "a name can't be blank or someone else's" {
 
 test "a character can be deleted only from a chapter with no appearance before it" {
   var story = two_hander(3)
-  story.set_tie(1, couple, :allies)
+  story.note_tie_unless_repeated(1, couple, :allies)
   expect not story.delete(1, 0)
   expect story.delete(0, 0)
   expect story.web_at(2).roll() == [1] and story.chapters[1].ties.is_empty()
@@ -112,7 +120,7 @@ test "a character can be deleted only from a chapter with no appearance before i
 
 test "a saved story reads back, unless someone on stage has no name" {
   var story = two_hander(2)
-  story.set_tie(1, couple, :enemies)
+  story.note_tie_unless_repeated(1, couple, :enemies)
   saved = json.encode(story)
   expect json.try_decode<Story>(saved) == story
   expect json.try_decode<Story>(saved.replace(`[0,"Ada"],`, "")) is none
@@ -134,7 +142,7 @@ test "a story isn't read if a note lies in wait for the next character" {
 
 test "a note that outlives a deleted character is read back, and goes to nobody else" {
   var story = two_hander(2)
-  story.set_tie(0, couple, :enemies)
+  story.note_tie_unless_repeated(0, couple, :enemies)
   story.set_on_stage(0, 1, false)
   expect story.delete(1, 1) and story.chapters[0].ties.has(couple)
   expect json.try_decode<Story>(json.encode(story)) == story
@@ -166,7 +174,7 @@ fn take_step(edit story: Story, at: Size, step: Step) {
     :tie(one, other, stance) => if one != other
         and story.names.has(one)
         and story.names.has(other) {
-      story.set_tie(at, Pair.of(one, other), stance)
+      story.note_tie_unless_repeated(at, Pair.of(one, other), stance)
     }
     :move(id, is_present) => if story.names.has(id) { story.set_on_stage(at, id, is_present) }
     :unnote(id) => story.remove_stage_note(at, id)

@@ -92,7 +92,7 @@ pub fn Trial.laid_over(self, written: Story) -> Story {
         }
       }
 
-    tried.note_tie(place.at, place.pair, stance)
+    tried.note_tie_even_if_repeated(place.at, place.pair, stance)
   }
 
   tried

@@ -201,7 +201,7 @@ fn drawn_novel(length: Size) -> Novel {
       for low in 0..high {
         is_tied = (low, high) == (0, 1) or dice.below(8) < at % 8
         stance = if is_tied { [Stance.allies, Stance.enemies][dice.below(2)] } else { :untied }
-        drawn.story.set_tie(at, Pair.of(low, high), stance)
+        drawn.story.note_tie_unless_repeated(at, Pair.of(low, high), stance)
       }
     }
   }

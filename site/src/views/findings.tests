@@ -26,9 +26,11 @@ test "someone whose every ally is with an enemy is in no faction" {
 test "a long list of alliances across the lines is only counted" {
   var courted = Novel.blank("Courted", 1)
   for id in 0..9 { _ = courted.story.introduce(0, "Person {id}") }
-  courted.story.set_tie(0, Pair.of(0, 1), :enemies)
+  courted.story.note_tie_unless_repeated(0, Pair.of(0, 1), :enemies)
   for id in 2..9 {
-    for rival in 0..2 { courted.story.set_tie(0, Pair.of(rival, id), :allies) }
+    for rival in 0..2 {
+      courted.story.note_tie_unless_repeated(0, Pair.of(rival, id), :allies)
+    }
   }
 
   tab = open_novel(courted, 1)

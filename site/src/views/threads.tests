@@ -157,7 +157,7 @@ fn fully_tied(size: Size, seating: Seating) -> Novel {
     }
 
     for low in 0..high {
-      made.story.set_tie(
+      made.story.note_tie_unless_repeated(
         0,
         Pair.of(low, high),
         if (high - low) % 2 == 0 { :allies } else { :enemies },

@@ -1,7 +1,6 @@
 // One relationship: how it stands now, and its whole course through the book.
 import ../desk
 import ../edits
-import ../rules/chapter { Stance, ties_after }
 import ../rules/trial { Place }
 import ../rules/web { Pair }
 import ../rules/wording
@@ -14,10 +13,9 @@ pub view TieSheet(pair: Pair) {
   live next_note = desk.story.next_tie_note(desk.at, pair)
   live away = [pair.low, pair.high].filter(id => not desk.here.web.people.has(id))
 
-  // A note that only repeats what came before is the same as none, so that's how one is removed.
   fn remove_note() {
     if desk.has_step(pair) { return desk.drop_step(Place { at: desk.at, pair }) }
-    edits.set_tie(pair, Stance.of(ties_after(desk.story.chapters[..desk.at]).get(pair)))
+    edits.remove_tie_note(pair)
   }
 
   <section aria-label="In this chapter">

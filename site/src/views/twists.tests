@@ -105,8 +105,8 @@ test "the notes give the page's best three twists and prompts under a slack stre
 
 test "each slack or stalled stretch has its own twists in the notes" {
   var long = novel_of(16, 4, "0+1 1+2 2+3 0-3")
-  long.story.set_tie(6, Pair.of(0, 3), :allies)
-  long.story.set_tie(10, Pair.of(0, 3), :enemies)
+  long.story.note_tie_unless_repeated(6, Pair.of(0, 3), :allies)
+  long.story.note_tie_unless_repeated(10, Pair.of(0, 3), :enemies)
   notes = downloaded_notes(open_novel(long, 1))
   expect notes.contains("slack in chapters 8–10.\n\nThe story is stalled in chapters 2–6, 12–16.\n")
   expect chapters_with(notes, "\nTwist ") == [2, 8, 12]
