@@ -1,8 +1,8 @@
 // Bends a tie round the people whom it would otherwise run under. No seating would do without this,
 // since even round a ring, fifteen portraits touch the lines between their neighbors.
+import ./naming { Names }
 import ./novel { Spot, Spots }
 import ./web { Pair }
-import ./wording { Names }
 
 // A larger cast has no room to bend in, so its ties are all straight.
 pub const largest_cast = 15

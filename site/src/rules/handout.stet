@@ -1,6 +1,7 @@
 // The findings for a whole novel as plain text, to print or to bring to the group.
 import ./linchpin { linchpin }
 import ./line_up { line_up }
+import ./naming { Names }
 import ./novel { Novel }
 import ./pitch { best, no_twist, pitch }
 import ./prompts
@@ -8,7 +9,7 @@ import ./reading { Reading }
 import ./story { Story }
 import ./twists { twists }
 import ./web { Web }
-import ./wording { Names, listed }
+import ./wording { listed }
 
 pub fn handout(of: Novel) -> Text {
   readings = reading.read_story(of.story)

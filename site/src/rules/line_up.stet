@@ -1,8 +1,9 @@
 // What's said of a chapter's camps or factions, on the page and in the notes alike.
 import ./camps { Camps, Verdict }
 import ./factions
+import ./naming { Names }
 import ./web { Id, Web }
-import ./wording { Names, listed }
+import ./wording { listed }
 
 // A longer list of alliances than this is only counted.
 const most_named = 6

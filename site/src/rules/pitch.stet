@@ -1,10 +1,11 @@
 // What's said of a twist, on the page and in the notes alike. Like the other prompts, these use no
 // pronouns for one person.
+import ./naming { Names }
 import ./reading { Turn }
 import ./story { Story }
 import ./twists { Twist }
 import ./web { Id, Web }
-import ./wording { Names, listed }
+import ./wording { listed }
 
 // This many twists are offered without being asked for.
 pub const best = 3

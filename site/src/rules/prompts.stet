@@ -1,9 +1,10 @@
 // Writes scene prompts. They use no pronouns for one person, since the page doesn't know any.
 import ./knot { shortest_knot }
+import ./naming { Names }
 import ./reading { Reading }
 import ./triangles { Triangle }
 import ./web { Id, Ties, Web }
-import ./wording { Names, listed }
+import ./wording { listed }
 
 pub type Cause = torn(Triangle) | three_way(Triangle) | knot
 

@@ -1,14 +1,16 @@
-// A cast and its chapters. Other files can change a story only through the methods here, and each
-// of those is proved to leave the earlier chapters alone. Chapters are counted from 0.
+// A cast and its chapters. Other files can change a story only through the methods here and in
+// moving.stet, each of which is proved to leave the earlier chapters alone. Chapters are counted
+// from 0.
 import json { Json }
 import unicode
 import ./chapter {
   Chapter, Stance, add_up_alike, is_on_stage, latest_stance, people_after, ties_after, web_after,
 }
+import ./naming { NameProblem, free_name, is_free }
 import ./story_v1 { StoryV1 }
 import ./web { Id, Pair, Web }
 
-part proofs/story
+part moving, proofs/story
 
 pub type Story {
   pub readonly names: Map<Id, Text> = Map(),
@@ -40,12 +42,6 @@ pub Story is Json {
     Story { names: old.mended_names(), chapters: old.mended_chapters(), next_id: old.next_id }
   }
 }
-
-pub type NameProblem = blank | taken | no_room
-
-// Why a note can't be moved: the chapter of the nearest note in its way, or the first chapter that
-// the move would change.
-pub type MoveProblem = no_such_chapter | in_the_way(Size) | reaches_back(Size)
 
 pub fn Story.new(length: Size) -> Story {
   require length >= 1
@@ -143,89 +139,6 @@ pub fn Story.remove_tie_note(edit self, at: Size, pair: Pair) {
   @chapters[at].ties.swap_remove(pair)
 }
 
-// Chapter `other` has a note about the pair that one going between these chapters would pass or
-// land on.
-spec fn Story.is_in_the_way(self, pair: Pair, from: Size, to: Int, other: Int) -> Bool {
-  (from < other <= to or to <= other < from) and @chapters.get(other)?.ties.has(pair) == true
-}
-
-// The one note has left its chapter and says the same in the other, which had none about the pair.
-// Every other note, entrance, exit and title is where it was.
-spec fn moves_one_note(before: Story, after: Story, pair: Pair, from: Size, to: Int) -> Bool {
-  from < before.chapters.size
-    and 0 <= to < before.chapters.size
-    and not before.chapters[to].ties.has(pair)
-    and after.chapters.size == before.chapters.size
-    and every at, chapter in before.chapters {
-      after.chapters[at].is_same_but_for_tie(chapter, pair)
-        and after.chapters[at].ties.get(pair)
-          == if at == to {
-            before.chapters[from].ties.get(pair)
-          } else if at == from {
-            none
-          } else {
-            chapter.ties.get(pair)
-          }
-    }
-}
-
-// What the notes about a pair say, in order.
-spec fn course(chapters: [Chapter], pair: Pair) -> [Stance] {
-  last = chapters.last() else return []
-  earlier = course(chapters[..chapters.size - 1], pair)
-  if last.ties.get(pair) is some(stance) { earlier + [stance] } else { earlier }
-}
-
-// Moves a pair's note between chapters, as a change that's made in chapter `at`. It stays a note
-// even if it only repeats what came before.
-pub fn Story.move_tie_note(edit self, at: Size, pair: Pair, from: Size, to: Int) {
-  require at < @chapters.size and from < @chapters.size and @chapters[from].ties.has(pair)
-  claim keeps_the_past(old self, self, at) and keeps_the_cast(old self, self)
-  claim if fails or to == from {
-    identical(self, old self)
-  } else {
-    moves_one_note(old self, self, pair, from, to)
-  }
-
-  spec is_a_chapter = 0 <= to < old @chapters.size
-  spec is_clear = every other in 0..old @chapters.size {
-    not (old self).is_in_the_way(pair, from, to, other)
-  }
-
-  claim succeeds == (to == from or (is_a_chapter and is_clear and at <= from and at <= to))
-  claim (fails :no_such_chapter) == not is_a_chapter
-  claim if fails :reaches_back(first) { is_clear and first == min(from, to) }
-  claim if fails :in_the_way(nearest) {
-    (old self).is_in_the_way(pair, from, to, nearest) and every other in 0..old @chapters.size {
-      other == nearest or not (old self).is_in_the_way(pair, from, nearest, other)
-    }
-  }
-
-  // Whatever is asked, the two go through the same turns in the same order.
-  claim course(@chapters, pair) == course(old @chapters, pair)
-
-  if not (0 <= to < @chapters.size) { fail MoveProblem.no_such_chapter }
-  if to == from { return }
-  if @note_in_the_way(pair, from, to) is some(nearest) { fail MoveProblem.in_the_way(nearest) }
-  if min(from, to) < at { fail MoveProblem.reaches_back(min(from, to)) }
-
-  stance = @chapters[from].ties[pair]
-  @chapters[from].ties.swap_remove(pair)
-  @chapters[to].ties[pair] = stance
-  proof course_catches_up(old self, self, pair, from, to, @chapters.size)
-}
-
-// The first of the pair's other notes that one would meet, going from one chapter to the other.
-fn Story.note_in_the_way(self, pair: Pair, from: Size, to: Size) -> Size? {
-  require from < @chapters.size and to < @chapters.size
-
-  if to < from {
-    to + try @chapters[to..from].find_last_where(chapter => chapter.ties.has(pair))
-  } else {
-    from + 1 + try @chapters[from + 1..to + 1].find_where(chapter => chapter.ties.has(pair))
-  }
-}
-
 // A change to someone's presence reaches just as far as their sheet says: up to their next note.
 spec fn holds_until_next_note(
   before: Story,
@@ -298,11 +211,11 @@ pub fn Story.introduce(edit self, at: Size, name: Str) -> Id {
     }
   }
 
-  claim succeeds == ((old self).is_free(name, old @next_id) and old @next_id < Int.max_value())
+  claim succeeds == (is_free(old @names, name, old @next_id) and old @next_id < Int.max_value())
   claim never panics
 
   id = @next_id
-  tidy = @free_name(name, id)
+  tidy = free_name(@names, name, id)
   @next_id = id.checked_add(1) else fail NameProblem.no_room
   @names[id] = tidy
   @chapters[at].stage[id] = true
@@ -314,39 +227,9 @@ pub fn Story.rename(edit self, id: Id, name: Str) {
   require @names.has(id)
   claim identical(@chapters, old @chapters) and keeps_other_names(old self, self, id)
   claim if fails { identical(self, old self) } else { @names.get(id) == unicode.trim(name) }
-  claim succeeds == (old self).is_free(name, id)
+  claim succeeds == is_free(old @names, name, id)
 
-  @names[id] = @free_name(name, id)
-}
-
-spec fn Story.is_free(self, name: Str, owner: Id) -> Bool {
-  wanted = look_of(unicode.trim(name))
-  not wanted.is_empty() and every id, other in @names { id == owner or look_of(other) != wanted }
-}
-
-// Names that a page would draw alike have the same look. Only a name that's typed is held to this,
-// since a stricter claim on Story would shut out novels that are already saved.
-fn look_of(name: Str) -> Text { as_drawn(unicode.name_key(name)) }
-
-fn as_drawn(text: Str) -> Text {
-  claim if text.is_empty() { result.is_empty() }
-
-  if text.is_empty() { return "" }
-  var visible = ""
-  for char in text.chars {
-    if not unicode.is_default_ignorable(char) { visible.push_char(char) }
-  }
-
-  unicode.words(visible).join(" ")
-}
-
-fn Story.free_name(self, name: Str, owner: Id) -> Text {
-  tidy = unicode.trim(name)
-  wanted = look_of(tidy)
-  if wanted.is_empty() { fail NameProblem.blank }
-  if @names.any((id, other) => id != owner and look_of(other) == wanted) { fail NameProblem.taken }
-
-  tidy
+  @names[id] = free_name(@names, name, id)
 }
 
 pub fn Story.appears_before(self, at: Size, id: Id) -> Bool {

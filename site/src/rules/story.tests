@@ -1,14 +1,10 @@
 import json
+import ./sketches { novel_of }
 import ./web { Bond }
 
 const couple = Pair { low: 0, high: 1 }
 
-fn two_hander(length: Size) -> Story {
-  var story = Story(length)
-  _ = story.introduce(0, "Ada")
-  _ = story.introduce(0, "Bram")
-  story
-}
+fn two_hander(length: Size) -> Story { novel_of(length, 2, "").story }
 
 fn bonds(story: Story) -> List<Bond?> {
   List.filled_by(story.chapters.size, at => story.web_at(at).ties.get(couple))
@@ -99,15 +95,6 @@ test "a note that's moved to before an entrance sleeps, and can outlive that cha
   expect bonds(story) == [none, none, :enemies]
   expect story.delete(2, 1) and bonds(story) == [none, none, none]
   expect json.try_decode<Story>(json.encode(story)) == story
-}
-
-test "a name can't be blank or someone else's" {
-  var story = two_hander(1)
-  expect story.introduce(0, " \u{a0}") fails NameProblem.blank
-  expect story.introduce(0, " ADA ") fails NameProblem.taken
-  expect story.rename(1, "ada") fails NameProblem.taken
-  story.rename(0, " ADA ")
-  expect story.names.values() == ["ADA", "Bram"]
 }
 
 test "a character can be deleted only from a chapter with no appearance before it" {
@@ -202,45 +189,5 @@ test "no step changes an earlier web, and removing a chapter changes no other" (
     expect after[..at] == before[..at]
     if after.size < before.size { expect after[at..] == before[at + 1..] }
     if after.size > before.size { expect after[at + 1..] == before[at..] }
-  }
-}
-
-test "a stray space doesn't make a new name, and nor is an invisible character a name" {
-  var story = two_hander(1)
-  _ = story.introduce(0, "Lord Voss")
-  expect story.introduce(0, "Lord  Voss") fails NameProblem.taken
-  expect story.introduce(0, "\u{200b}") fails NameProblem.blank
-}
-
-// What a name can be typed or pasted from, and how each piece shows on a page.
-table Piece | typed: Str | shown: Str {
-  letter    | "a"        | "a"
-  capital   | "A"        | "a"
-  other     | "b"        | "b"
-  space     | " "        | " "
-  hard      | "\u{a0}"   | " "
-  tab       | "\t"       | " "
-  no_width  | "\u{200b}" | ""
-  hyphen    | "\u{ad}"   | ""
-}
-
-fn spelling(pieces: [Piece]) -> Text { pieces.map(it => it.typed).join("") }
-
-fn sight(pieces: [Piece]) -> Text { pieces.map(it => it.shown).join("").words().list().join(" ") }
-
-test "a name is refused just when it would look blank, or like someone else's" (
-  names: List<[Piece; 4]>,
-) {
-  var story = two_hander(1), taken = Set<Text>()
-  for pieces in names {
-    var renamed = copy story
-    if sight(pieces).is_empty() or taken.has(sight(pieces)) {
-      expect story.introduce(0, spelling(pieces)) fails _
-      expect renamed.rename(0, spelling(pieces)) fails _
-    } else {
-      expect story.introduce(0, spelling(pieces)) succeeds
-      expect renamed.rename(0, spelling(pieces)) succeeds
-      taken.add(sight(pieces))
-    }
   }
 }

@@ -2,11 +2,10 @@
 import ./camps { Verdict }
 import ./chapter { Stance }
 import ./linchpin { Linchpin, Reversal }
+import ./naming { NameProblem, Names }
 import ./reading { Stretch, Turn }
-import ./story { MoveProblem, NameProblem, Story }
+import ./story { MoveProblem, Story }
 import ./web { Id, Pair, Web }
-
-pub type Names = Map<Id, Text>
 
 // As in "Ada, Bram and Cleo".
 pub fn listed(names: Names, ids: [Id]) -> Text {
