@@ -1,7 +1,7 @@
 // Finds the one tie whose reversal would do most to rearrange the cast.
 import ./camps { Seating, seating, verdict }
-import ./triangles { Triangle, is_uneasy, third_corner, triangle_on, uneasy }
-import ./web { Bond, Id, Pair, Ties, Web }
+import ./triangles { is_strained, is_uneasy, one_triangle_for_each_third, uneasy, uneasy_bond_with }
+import ./web { Bond, Id, Pair, Ties, Web, is_one_change }
 
 part proofs/linchpin
 
@@ -215,8 +215,8 @@ fn reversal(web: Web, seats: Seating?, pair: Pair) -> Reversal {
 
   after = reversed(web.ties, pair)
   (calmed, stirred) = count_turned(web, pair)
-  proof one_triangle_for_each_third(web.ties, after, pair, web.people.keys())
-  proof one_triangle_for_each_third(after, web.ties, pair, web.people.keys())
+  proof a_reversal_turns_its_triangles(web, web.ties, after, pair)
+  proof a_reversal_turns_its_triangles(web, after, web.ties, pair)
   Reversal {
     pair,
     bond: web.ties[pair],
@@ -229,25 +229,23 @@ fn reversal(web: Web, seats: Seating?, pair: Pair) -> Reversal {
 // Reversing a tie turns over just the triangles that it's a side of.
 fn count_turned(web: Web, pair: Pair) -> (Int, Int) {
   proved require web.ties.has(pair)
-  claim result.0
-    == web.people.keys().filter(third => is_uneasy_with(web.ties, pair, third) == true).size
+  spec was = web.ties[pair]
+  claim result.0 == web.people.keys().count(third => is_strained(web.ties, pair, was, third))
   claim result.1
-    == web.people.keys().filter(third => is_uneasy_with(web.ties, pair, third) == false).size
+    == web.people.keys().count(third => is_strained(web.ties, pair, was.opposite(), third))
 
   bond = web.ties[pair]
   var calmed = 0, stirred = 0
   for third in web.people.keys() {
-    with_low = web.bond(third, pair.low) else continue
-    with_high = web.bond(third, pair.high) else continue
-    is_easy = (with_low == with_high) == (bond == :allies)
-    if is_easy { stirred += 1 } else { calmed += 1 }
+    straining = uneasy_bond_with(web.ties, pair, third) else continue
+    if straining == bond { calmed += 1 } else { stirred += 1 }
   }
 
   (calmed, stirred)
 }
 
 fn effect(ties: Ties, turned: Ties, seats: Seating?, pair: Pair) -> Effect {
-  proved require differ_only_at(ties, turned, pair) and is_seating_of(ties, seats)
+  proved require is_reversal(ties, turned, pair) and is_seating_of(ties, seats)
   claim result.is_true_of(ties, turned, pair)
 
   match (seats, seating(turned)) {
@@ -258,16 +256,13 @@ fn effect(ties: Ties, turned: Ties, seats: Seating?, pair: Pair) -> Effect {
   }
 }
 
-spec fn differ_only_at(these: Ties, those: Ties, pair: Pair) -> Bool {
-  these.has(pair)
-    and those.has(pair)
-    and these.get(pair) != those.get(pair)
-    and every other: Pair { other == pair or these.get(other) == those.get(other) }
+spec fn is_reversal(before: Ties, after: Ties, pair: Pair) -> Bool {
+  before.has(pair) and is_one_change(before, after, pair, before[pair].opposite())
 }
 
 fn reversed(take ties: Ties, pair: Pair) -> Ties {
   require ties.has(pair)
-  claim differ_only_at(old ties, result, pair)
+  claim is_reversal(old ties, result, pair)
 
   ties[pair] = ties[pair].opposite()
   ties
@@ -275,7 +270,7 @@ fn reversed(take ties: Ties, pair: Pair) -> Ties {
 
 // The tie is the only link between two groups, and it's the smaller that is said to cross over.
 fn movers(before: Seating, after: Seating, pair: Pair, ties: Ties, turned: Ties) -> List<Id> {
-  proved require differ_only_at(ties, turned, pair) and camps.anchors_are_linked(before, ties)
+  proved require is_reversal(ties, turned, pair) and camps.anchors_are_linked(before, ties)
   proved require is_honored(before, ties) and is_honored(after, turned)
   claim are_the_fewest_to_move(ties, pair, result)
 

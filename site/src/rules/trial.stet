@@ -1,8 +1,7 @@
 // Changes to ties that are tried out together, and laid over the story without being part of it.
 import ./chapter { Stance, is_on_stage, latest_stance }
 import ./story { Story, keeps_the_past }
-import ./twists { is_one_change }
-import ./web { Id, Pair }
+import ./web { Id, Pair, is_one_change }
 
 part proofs/trial
 

@@ -1,5 +1,7 @@
 // Finds the uneasy triangles: three characters, all tied, with one or three feuds among them.
-import ./web { Bond, Id, Pair, Ties }
+import ./web { Bond, Id, Pair, Ties, Web, is_one_change }
+
+part proofs/triangles
 
 pub data Triangle { a: Id, b: Id, c: Id } where a < b < c
 
@@ -9,7 +11,7 @@ pub fn Triangle.sides(self) -> List<Pair> {
   [Pair { low: @a, high: @b }, Pair { low: @b, high: @c }, Pair { low: @a, high: @c }]
 }
 
-// The rule as the brief words it.
+// The rule as the brief words it. It's kept apart from `uneasy_bond`, which it checks.
 pub spec fn is_uneasy(ties: Ties, triangle: Triangle) -> Bool {
   first = ties.get(Pair { low: triangle.a, high: triangle.b }) else return false
   second = ties.get(Pair { low: triangle.b, high: triangle.c }) else return false
@@ -22,9 +24,22 @@ spec fn hostility(bond: Bond) -> Int {
   if bond == :enemies { 1 } else { 0 }
 }
 
-// A friend's friend and an enemy's enemy ought to be friends, and anyone else an enemy.
-fn easy_bond(first: Bond, second: Bond) -> Bond {
-  if first == second { :allies } else { :enemies }
+// The bond that would make a triangle uneasy, given its other two sides. A friend's friend and an
+// enemy's enemy ought to be friends, and anyone else an enemy. All the running code goes by this.
+fn uneasy_bond(first: Bond, second: Bond) -> Bond {
+  if first == second { :enemies } else { :allies }
+}
+
+// The pair's bond that would make their triangle with `third` uneasy. It's none unless that's
+// someone else, who is tied to both.
+pub fn uneasy_bond_with(ties: Ties, pair: Pair, third: Id) -> Bond? {
+  if pair.has(third) { return none }
+  uneasy_bond(try ties.get(Pair.of(third, pair.low)), try ties.get(Pair.of(third, pair.high)))
+}
+
+// Whether these three would be an uneasy triangle, if the pair had this bond.
+pub fn is_strained(ties: Ties, pair: Pair, bond: Bond?, third: Id) -> Bool {
+  bond is not none and uneasy_bond_with(ties, pair, third) == bond
 }
 
 pub fn uneasy(ties: Ties) -> Set<Triangle> {
@@ -61,7 +76,7 @@ fn starting_with(ties: Ties, first: Pair) -> Set<Triangle> {
 
     if second.low != first.high { continue }
     third_bond = ties.get(Pair { low: first.low, high: second.high }) else continue
-    if third_bond != easy_bond(ties[first], second_bond) {
+    if third_bond == uneasy_bond(ties[first], second_bond) {
       found.add(Triangle { a: first.low, b: first.high, c: second.high })
     }
   }
@@ -106,4 +121,9 @@ pub spec fn third_corner(triangle: Triangle, pair: Pair) -> Id {
   } else {
     triangle.c
   }
+}
+
+pub spec fn is_side_of(pair: Pair, triangle: Triangle) -> Bool {
+  (pair.low == triangle.a or pair.low == triangle.b)
+    and (pair.high == triangle.b or pair.high == triangle.c)
 }

@@ -1,18 +1,15 @@
 // Finds the single changes to a tie that would raise a chapter's tension, and ranks them.
-import ./triangles { Triangle, is_uneasy, third_corner, triangle_on, uneasy }
-import ./web { Bond, Id, Pair, Ties, Web }
+import ./triangles {
+  Triangle, is_side_of, is_strained, is_uneasy, one_triangle_for_each_third, third_corner,
+  triangle_on, uneasy,
+}
+import ./web { Bond, Id, Pair, Ties, Web, is_one_change }
 
 part proofs/twists
 
 // The pair's tie goes from `was` to `bond`, and the tension from `before` to `after`. `thirds` are
 // the other corners of the triangles that this makes uneasy.
 pub data Twist { pair: Pair, was: Bond?, bond: Bond, before: Int, after: Int, thirds: List<Id> }
-
-// `after` has this bond between the pair, or none, and every other tie as it was.
-pub spec fn is_one_change(before: Ties, after: Ties, pair: Pair, bond: Bond?) -> Bool {
-  after.get(pair) == bond
-    and every other: Pair { other == pair or after.get(other) == before.get(other) }
-}
 
 // What's said of a twist is what the page would find in the web once it had been made.
 spec fn Twist.is_true_of(self, web: Web, changed: Ties) -> Bool {
@@ -156,14 +153,6 @@ fn twist(web: Web, people: [Id], before: Size, pair: Pair, bond: Bond) -> Twist?
   calmed = people.count(third => is_strained(web.ties, pair, was, third))
   if thirds.size <= calmed { return none }
   Twist { pair, was, bond, before, after: before + thirds.size - calmed, thirds }
-}
-
-// Whether these three would be an uneasy triangle, if the pair had this bond.
-fn is_strained(ties: Ties, pair: Pair, bond: Bond?, third: Id) -> Bool {
-  if bond is none or pair.has(third) { return false }
-  with_low = ties.get(Pair.of(third, pair.low)) else return false
-  with_high = ties.get(Pair.of(third, pair.high)) else return false
-  (with_low == with_high) != (bond == :allies)
 }
 
 // Who would be the ally of two enemies, in the triangle with this third. Nobody is when all three

@@ -28,6 +28,12 @@ pub fn Pair.has(self, id: Id) -> Bool { @low == id or @high == id }
 
 pub type Ties = Map<Pair, Bond>
 
+// `after` has this bond between the pair, or none, and every other tie as it was.
+pub spec fn is_one_change(before: Ties, after: Ties, pair: Pair, bond: Bond?) -> Bool {
+  after.get(pair) == bond
+    and every other: Pair { other == pair or after.get(other) == before.get(other) }
+}
+
 pub type Web { pub readonly people: Set<Id>, pub readonly ties: Ties }
   claim every pair, _ in @ties { @people.has(pair.low) and @people.has(pair.high) }
 

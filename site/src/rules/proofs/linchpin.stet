@@ -1,51 +1,15 @@
 // The lemmas behind the linchpin's claims.
 part of linchpin
 
-// This is none if the three aren't a triangle.
-spec fn is_uneasy_with(ties: Ties, pair: Pair, third: Id) -> Bool? {
-  if pair.has(third) { return none }
-  triangle = triangle_on(pair, third)
-  if ties.has(Pair.of(third, pair.low)) and ties.has(Pair.of(third, pair.high)) {
-    is_uneasy(ties, triangle)
-  } else {
-    none
-  }
-}
-
-proof fn one_triangle_for_each_third(these: Ties, those: Ties, pair: Pair, people: [Id]) {
-  require people.all_distinct(id => id) and differ_only_at(these, those, pair)
-  require every other, _ in these { people.has(other.low) and people.has(other.high) }
+// The triangles that are uneasy only in `these` are just the ones that the reversed tie is a side
+// of. Either of the two may be the web's own ties.
+proof fn a_reversal_turns_its_triangles(web: Web, these: Ties, those: Ties, pair: Pair) {
+  require is_one_change(web.ties, these, pair, these.get(pair)) and is_reversal(these, those, pair)
   claim count_uneasy_only_in(these, those)
-    == people.filter(third => is_uneasy_with(these, pair, third) == true).size
-  claim count_uneasy_only_in(these, those)
-    == people.filter(third => is_uneasy_with(those, pair, third) == false).size
+    == web.people.keys().count(third => is_strained(web.ties, pair, these.get(pair), third))
 
-  thirds = people.filter(third => is_uneasy_with(these, pair, third) == true)
   turned = uneasy(these).keys().filter(triangle => not is_uneasy(those, triangle))
-  prove every triangle in turned {
-    third = third_corner(triangle, pair)
-    not pair.has(third)
-      and triangle_on(pair, third) == triangle
-      and is_uneasy_with(these, pair, third) == true
-      and people.has(third)
-  }
-
-  prove every triangle in turned { thirds.has(third_corner(triangle, pair)) }
-  prove turned.all_distinct(it => it)
-  pigeonhole(turned, triangle => third_corner(triangle, pair), thirds)
-  prove every third in thirds {
-    triangle = triangle_on(pair, third)
-    third_corner(triangle, pair) == third
-      and is_uneasy(these, triangle)
-      and not is_uneasy(those, triangle)
-  }
-
-  prove every third in thirds { turned.has(triangle_on(pair, third)) }
-  prove thirds.all_distinct(it => it)
-  pigeonhole(thirds, third => triangle_on(pair, third), turned)
-  prove every third in people {
-    (is_uneasy_with(these, pair, third) == true) == (is_uneasy_with(those, pair, third) == false)
-  }
+  one_triangle_for_each_third(web, web.people.keys(), these, pair, these.get(pair), turned)
 }
 
 spec fn is_seating_of(ties: Ties, seats: Seating?) -> Bool {
@@ -80,9 +44,7 @@ proof fn either_end_suits(
   people: [Id],
   crosses: Bool,
 ) {
-  require differ_only_at(ties, turned, link)
-    and is_honored(before, ties)
-    and is_honored(after, turned)
+  require is_reversal(ties, turned, link) and is_honored(before, ties) and is_honored(after, turned)
   require is_one_end(before, after, link, people, crosses)
   claim is_only_link(ties, link, people)
 }

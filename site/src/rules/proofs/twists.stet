@@ -31,18 +31,15 @@ spec fn Candidate.is_among(self, found: [Twist]) -> Bool {
   any it in found { it.pair == @pair and it.bond == @bond }
 }
 
-spec fn is_side_of(pair: Pair, triangle: Triangle) -> Bool {
-  (pair.low == triangle.a or pair.low == triangle.b)
-    and (pair.high == triangle.b or pair.high == triangle.c)
-}
-
 proof fn tension_moves_by_rise(web: Web, changed: Ties, pair: Pair, bond: Bond?) {
   require is_one_change(web.ties, changed, pair, bond)
   claim uneasy(changed).size == uneasy(web.ties).size + rise(web, pair, bond)
 
   (before, after) = (uneasy(web.ties).keys(), uneasy(changed).keys())
-  one_for_each_third(web, web.ties, before, pair, web.ties.get(pair))
-  one_for_each_third(web, changed, after, pair, bond)
+  was_sided = before.filter(it => is_side_of(pair, it))
+  now_sided = after.filter(it => is_side_of(pair, it))
+  one_triangle_for_each_third(web, web.roll(), web.ties, pair, web.ties.get(pair), was_sided)
+  one_triangle_for_each_third(web, web.roll(), changed, pair, bond, now_sided)
   others_stand(before, after, pair)
   others_stand(after, before, pair)
   on_or_off(before, pair)
@@ -64,33 +61,4 @@ proof fn others_stand(these: [Triangle], those: [Triangle], pair: Pair) {
     it => it,
     those.filter(it => not is_side_of(pair, it)),
   )
-}
-
-proof fn one_for_each_third(web: Web, ties: Ties, all: [Triangle], pair: Pair, bond: Bond?) {
-  require is_one_change(web.ties, ties, pair, bond) and all.all_distinct(it => it)
-  require every triangle: Triangle { all.has(triangle) == is_uneasy(ties, triangle) }
-  claim all.count(it => is_side_of(pair, it)) == count_strained(web, pair, bond)
-
-  thirds = web.roll().filter(third => is_strained(web.ties, pair, bond, third))
-  sided = all.filter(it => is_side_of(pair, it))
-  prove every triangle in sided {
-    third = third_corner(triangle, pair)
-    triangle_on(pair, third) == triangle
-      and is_strained(web.ties, pair, bond, third)
-      and web.people.has(third)
-  }
-
-  prove every triangle in sided { thirds.has(third_corner(triangle, pair)) }
-  prove sided.all_distinct(it => it)
-  pigeonhole(sided, triangle => third_corner(triangle, pair), thirds)
-  prove every third in thirds {
-    triangle = triangle_on(pair, third)
-    third_corner(triangle, pair) == third
-      and is_uneasy(ties, triangle)
-      and is_side_of(pair, triangle)
-  }
-
-  prove every third in thirds { sided.has(triangle_on(pair, third)) }
-  prove thirds.all_distinct(it => it)
-  pigeonhole(thirds, third => triangle_on(pair, third), sided)
 }
