@@ -9,43 +9,56 @@ pub const largest_cast = 15
 
 // Sizes are in pixels, on the board as board.css draws it in a window of 1,360 by 860, under a
 // trial's banner. Other windows get the same curves, stretched with the board.
-const board = Point { x: 890.0, y: 420.0 }
+const board = Pixel { x: 890.0, y: 420.0 }
 
-// A tie keeps this far from the middle of someone else's portrait.
+// A tie keeps this far from the middle of someone else's portrait, to clear board.css's `--face`.
 const clearance = 38.0
 
 // This much of a short tie has to show between its own two people and their names.
 const least_showing = 14.0
 
-pub data Point { x: F64, y: F64 }
+// In pixels, from the board's top left corner.
+data Pixel { x: F64, y: F64 }
 
 // This is the inner loop of a drag, where `hypot` would be slow.
-fn Point.distance_to(self, other: Point) -> F64 {
+fn Pixel.distance_to(self, other: Pixel) -> F64 {
   (across, down) = (@x - other.x, @y - other.y)
   (across * across + down * down).sqrt()
 }
 
-// The two control points of a cubic curve, in percent, starting at the pair's `low` end.
-pub data Bend { first: Point, second: Point }
+// A curve's control point, in percent of the board. Unlike a Spot, it may lie beyond the edge.
+pub data Control { x: F64, y: F64 }
+
+// A cubic curve, starting at the pair's `low` end.
+pub data Bend { first: Control, second: Control }
+
+// These follow `.name` in board.css. A name is as wide as its padding and its letters, up to its
+// `max-width`. Its top and bottom are measured from the portrait's middle, and take in both sizes
+// of portrait.
+const name_padding = 14.0
+const letter_width = 8.5
+const widest_name = 144.0
+const name_top = 20.0
+const name_bottom = 52.0
 
 // A portrait, with the name under it.
-data Figure { middle: Point, name_width: F64 }
+data Figure { middle: Pixel, name_width: F64 }
 
 fn Figure.of(spot: Spot, name: Str) -> Figure {
   Figure {
-    middle: Point { x: spot.x * board.x / 100.0, y: spot.y * board.y / 100.0 },
-    name_width: min(14.0 + 8.5 * F64(name.size), 144.0),
+    middle: Pixel { x: spot.x * board.x / 100.0, y: spot.y * board.y / 100.0 },
+    name_width: min(name_padding + letter_width * F64(name.size), widest_name),
   }
 }
 
 // How far inside the clearance a point is.
-fn Figure.intrusion(self, point: Point) -> F64 { max(0.0, clearance - point.distance_to(@middle)) }
+fn Figure.intrusion(self, point: Pixel) -> F64 { max(0.0, clearance - point.distance_to(@middle)) }
 
-fn Figure.has_name_over(self, point: Point) -> Bool {
-  (point.x - @middle.x).abs() < @name_width / 2.0 and 20.0 < point.y - @middle.y < 52.0
+fn Figure.has_name_over(self, point: Pixel) -> Bool {
+  (point.x - @middle.x).abs() < @name_width / 2.0 and name_top < point.y - @middle.y < name_bottom
 }
 
-fn Figure.hides(self, point: Point) -> Bool { @intrusion(point) > 0.0 or @has_name_over(point) }
+fn Figure.hides(self, point: Pixel) -> Bool { @intrusion(point) > 0.0 or @has_name_over(point) }
 
 // How far a curve's control points are pushed to one side of the straight line.
 data Push { first: Int, second: Int }
@@ -61,10 +74,10 @@ const pushes = sideways
   .sorted_by(push => push.strain())
 
 // The point that's some share of the way along a line, and some distance to one side of it.
-fn beside(from: Point, to: Point, share: F64, distance: F64) -> Point {
+fn beside(from: Pixel, to: Pixel, share: F64, distance: F64) -> Pixel {
   (across, down) = (to.x - from.x, to.y - from.y)
   aside = distance / max(1.0, from.distance_to(to))
-  Point { x: from.x + across * share - down * aside, y: from.y + down * share + across * aside }
+  Pixel { x: from.x + across * share - down * aside, y: from.y + down * share + across * aside }
 }
 
 // A curve is judged at the ends of this many equal steps.
@@ -118,6 +131,6 @@ fn bend(from: Figure, to: Figure, others: [Figure]) -> Bend? {
   }
 }
 
-fn in_percent(point: Point) -> Point {
-  Point { x: point.x * 100.0 / board.x, y: point.y * 100.0 / board.y }
+fn in_percent(point: Pixel) -> Control {
+  Control { x: point.x * 100.0 / board.x, y: point.y * 100.0 / board.y }
 }

@@ -9,10 +9,10 @@ fn every_pair(ids: [Id]) -> List<Pair> {
 }
 
 // In pixels, on a board of this height that's as wide as in a window of 1,360.
-fn drawn_at(x: F64, y: F64, height: F64) -> Point { Point { x: x * 8.95, y: y * height / 100.0 } }
+fn drawn_at(x: F64, y: F64, height: F64) -> Pixel { Pixel { x: x * 8.95, y: y * height / 100.0 } }
 
 // Points along a tie, as a browser would draw it.
-fn course(from: Spot, to: Spot, curve: Bend?, height: F64) -> List<Point> {
+fn course(from: Spot, to: Spot, curve: Bend?, height: F64) -> List<Pixel> {
   List.filled_by(201, step => {
     (t, s) = (F64(step) / 200.0, 1.0 - F64(step) / 200.0)
     bend = curve else return drawn_at(s * from.x + t * to.x, s * from.y + t * to.y, height)
@@ -30,7 +30,7 @@ fn course(from: Spot, to: Spot, curve: Bend?, height: F64) -> List<Point> {
 fn unclear_ties(spots: Spots, names: Names, height: F64) -> List<Pair> {
   ties = every_pair(spots.keys())
   bent = bends(ties, spots, names)
-  (radius, name_top) = if spots.size > 14 { (20.0, 19.0) } else { (28.0, 30.0) }
+  (radius, top) = if spots.size > 14 { (20.0, 19.0) } else { (28.0, 30.0) }
   ties.filter(pair => {
     var touches = false, showing = 0.0
     points = course(spots[pair.low], spots[pair.high], bent.get(pair), height)
@@ -42,9 +42,7 @@ fn unclear_ties(spots: Spots, names: Names, height: F64) -> List<Pair> {
         is_under_face = across.hypot(down) < radius + 1.0
         if is_under_face and not pair.has(id) { touches = true }
         half = min(6.5 + 4.0 * F64(names[id].size), 72.0)
-        if is_under_face or (across.abs() < half and name_top < down < name_top + 21.0) {
-          is_covered = true
-        }
+        if is_under_face or (across.abs() < half and top < down < top + 21.0) { is_covered = true }
       }
 
       if not is_covered { showing += points[at].distance_to(points[at - 1]) }

@@ -54,8 +54,8 @@ fn on_ring(degrees: F64, radius: F64) -> Spot {
 // If seats would be closer than this, every second one steps in from the ring.
 const least_degrees_apart = 18.0
 
-// Seats the cast round a ring, with each camp or faction together and a gap between them. A ring
-// keeps the ties clear of other people's portraits.
+// Seats the cast round a ring, with each camp or faction together and a gap between them. A tie
+// that would still touch someone else's portrait is left to bends.stet.
 pub fn by_loyalty(web: Web, verdict: Verdict) -> Spots {
   groups = loyal_groups(web, verdict)
   first = groups.first() else return Map()

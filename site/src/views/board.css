@@ -1,3 +1,5 @@
+/* rules/bends.stet has its own figures for the sizes of the board, a portrait and a name. If one
+   changes here, change it there too. */
 .board {
   --face: 3.1rem;
   --thread: 2.5px;
