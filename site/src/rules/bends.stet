@@ -5,7 +5,7 @@ import ./novel { Spot, Spots }
 import ./web { Pair }
 
 // A larger cast has no room to bend in, so its ties are all straight.
-pub const largest_cast = 15
+const largest_cast = 15
 
 // Sizes are in pixels, on the board as board.css draws it in a window of 1,360 by 860, under a
 // trial's banner. Other windows get the same curves, stretched with the board.

@@ -15,10 +15,12 @@ path {
 .triangle.dimmed { fill-opacity: 0 }
 
 .tie { outline: none }
-.grip, .verge { stroke: transparent; stroke-width: 16px; pointer-events: stroke; cursor: pointer }
-.tie:hover .grip, .selected .grip, .verge:is(:hover, .selected) { stroke: color-mix(in srgb, var(--foreground) 13%, transparent) }
-.verged .tie:not(:hover) .grip { stroke-width: 4px }
-.verged .tie.selected .grip { stroke: transparent }
+.verge, .core { stroke: transparent; pointer-events: stroke; cursor: pointer }
+.core { stroke-width: 4px }
+
+/* A core that's pointed at keeps the pointer from its verge, so it lights up in that one's stead. */
+.verge, .core:hover { stroke-width: 16px }
+.verge:is(:hover, .selected), .core:hover:not(.selected) { stroke: color-mix(in srgb, var(--foreground) 13%, transparent) }
 
 .thread { stroke-width: var(--thread) }
 .dimmed .thread { opacity: 0.2 }

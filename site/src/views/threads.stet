@@ -1,24 +1,23 @@
 // What's drawn behind the portraits: the uneasy triangles and the ties.
 import ../desk
 import ../hand
-import ../rules/bends { Bend, bends, largest_cast }
+import ../rules/bends { Bend, bends }
 import ../rules/novel { Spots }
 import ../rules/web { Bond, Id, Pair }
+
+// With more on stage than this, a third path for every tie would slow a drag.
+const most_with_cores = 15
+
+data Line { key pair: Pair, bond: Bond, path: Text }
 
 // The drawing stretches with the board, and its style sheet keeps the strokes from stretching.
 pub view Threads(spots: Spots) {
   live bent = bends(desk.here.web.ties.keys(), spots, desk.story.names)
+  live lines = desk.here.web.ties.map((pair, bond) => {
+    Line { pair, bond, path: through(spots, @bent, [pair.low, pair.high]) }
+  })
 
-  // In a larger cast, drawing each tie twice would slow a drag.
-  live has_verges = spots.size <= largest_cast
-
-  <svg
-    class.verged={@has_verges}
-    viewBox="0 0 100 100"
-    preserveAspectRatio="none"
-    role="group"
-    aria-label="Ties"
-  >
+  <svg viewBox="0 0 100 100" preserveAspectRatio="none" role="group" aria-label="Ties">
     <g class="strain">
       for triangle in desk.here.uneasy key triangle {
         <path
@@ -28,18 +27,23 @@ pub view Threads(spots: Spots) {
         />
       }
     </g>
-    // A click that's only near a tie counts too, but never in place of one that's right on another.
-    for pair in if @has_verges { desk.here.web.ties.keys() } else { [] } key pair {
+    // A verge is a tie's margin for clicks. They all lie under the ties.
+    for line in @lines {
       <path
         class="verge"
-        class.selected={desk.selection == :tie(pair) or desk.has_step(pair)}
+        class.selected={is_selected(line.pair)}
         role="presentation"
-        d={through(spots, @bent, [pair.low, pair.high])}
-        on.click={desk.select(:tie(pair))}
+        d={line.path}
+        on.click={desk.select(:tie(line.pair))}
       />
     }
-    for pair, bond in desk.here.web.ties key pair {
-      <Tie pair={pair} bond={bond} line={through(spots, @bent, [pair.low, pair.high])}/>
+    for line in @lines {
+      <Tie
+        pair={line.pair}
+        bond={line.bond}
+        line={line.path}
+        has_core={spots.size <= most_with_cores}
+      />
     }
     if hand.tool.draws is some(stance)
         and hand.grip is some(held)
@@ -51,35 +55,40 @@ pub view Threads(spots: Spots) {
   </svg>
 }
 
-view Tie(pair: Pair, bond: Bond, line: Str) {
+fn is_selected(pair: Pair) -> Bool { desk.selection == :tie(pair) or desk.has_step(pair) }
+
+// A core takes the clicks that are right on the line, so that no other tie's verge gets them. The
+// thread can't, since a feud's has gaps.
+view Tie(pair: Pair, bond: Bond, line: Str, has_core: Bool) {
   <g
     class="tie {bond.name}"
     class.dimmed={desk.is_dimmed([pair.low, pair.high])}
-    class.selected={desk.selection == :tie(pair) or desk.has_step(pair)}
     role="button"
     tabindex="-1"
     on.click={desk.select(:tie(pair))}
     on.keydown.enter={desk.select(:tie(pair))}
     aria-label="{desk.names(pair)}: {bond.name}"
   >
-    <path class="grip" d={line}/>
+    if has_core {
+      <path class="core" class.selected={is_selected(pair)} d={line}/>
+    }
     <path class="thread" d={line}/>
   </g>
 }
 
 // The path along the ties from each of these people to the next.
 fn through(spots: Spots, bent: Map<Pair, Bend>, ids: [Id]) -> Text {
-  var path = "M {place(spots[ids[0]].x, spots[ids[0]].y)}"
+  var path = "M {coordinates(spots[ids[0]].x, spots[ids[0]].y)}"
   for at in 1..ids.size {
     (from, to) = (ids[at - 1], ids[at])
     if bent.get(Pair.of(from, to)) is some(bend) {
       (near, far) = if from < to { (bend.first, bend.second) } else { (bend.second, bend.first) }
-      path.add(" C {place(near.x, near.y)} {place(far.x, far.y)}")
+      path.add(" C {coordinates(near.x, near.y)} {coordinates(far.x, far.y)}")
     } else {
       path.add(" L")
     }
 
-    path.add(" {place(spots[to].x, spots[to].y)}")
+    path.add(" {coordinates(spots[to].x, spots[to].y)}")
   }
 
   path
@@ -91,4 +100,4 @@ fn outline(spots: Spots, bent: Map<Pair, Bend>, corners: List<Id>) -> Text {
   "{through(spots, bent, if is_bent { corners + [corners[0]] } else { corners })} Z"
 }
 
-fn place(x: F64, y: F64) -> Text { "{x.to_fixed(1)} {y.to_fixed(1)}" }
+fn coordinates(x: F64, y: F64) -> Text { "{x.to_fixed(1)} {y.to_fixed(1)}" }
