@@ -42,8 +42,10 @@ h2 { font-size: 1.05rem }
   text-align: center;
 }
 
+.slack p { display: contents }
 .slack strong, .stalled strong { font: italic 600 1rem var(--font-heading) }
 
+/* A stalled stretch may have bars, so its label goes above them. */
 .plot:has(.stalled) { padding-top: 1.3rem }
 
 .stalled {

@@ -39,8 +39,12 @@ pub view Chart() {
   </header>
   <div class="scroller" id="chart-scroller">
     <div class="plot">
-      for stretch in desk.slack key stretch.first { <SlackBand stretch={stretch}/> }
-      for stretch in desk.stalled key stretch.first { <StalledBand stretch={stretch}/> }
+      for stretch in desk.slack key stretch.first {
+        <Band class="slack" label="Slack" stretch={stretch}/>
+      }
+      for stretch in desk.stalled key stretch.first {
+        <Band class="stalled" label="Stalled" stretch={stretch}/>
+      }
       for at, chapter in desk.readings key at { <Column at={at} chapter={chapter}/> }
     </div>
     <button
@@ -55,25 +59,9 @@ pub view Chart() {
   </div>
 }
 
-view SlackBand(stretch: Stretch) {
-  <div
-    class="slack"
-    style.grid-column-start={stretch.first + 1}
-    style.grid-column-end={stretch.last + 2}
-  >
-    <strong>"Slack"</strong>
-    <span>{wording.chapters([stretch])}</span>
-  </div>
-}
-
-// A stalled stretch may have bars, so its label goes above them.
-view StalledBand(stretch: Stretch) {
-  <div
-    class="stalled"
-    style.grid-column-start={stretch.first + 1}
-    style.grid-column-end={stretch.last + 2}
-  >
-    <p><strong>"Stalled"</strong><span>{wording.chapters([stretch])}</span></p>
+view Band(label: Str, stretch: Stretch, ...div) {
+  <div style.grid-column-start={stretch.first + 1} style.grid-column-end={stretch.last + 2} ...>
+    <p><strong>{label}</strong><span>{wording.chapters([stretch])}</span></p>
   </div>
 }
 

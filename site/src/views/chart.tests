@@ -33,7 +33,8 @@ test "a stalled stretch is marked on the chart, in its findings and in the notes
   expect tab.attribute(css(".stalled"), "style") == "grid-column: 2 / 7;"
   expect tab.count(css("#stalled-note")) == 0
   turn_to(tab, 2)
-  expect tab.has_text(css("#stalled-note"), "Chapters 2 to 6 are stalled")
+  expect tab.texts(css("#stalled-note.alert.danger"))
+    == ["Chapters 2 to 6 are stalled: the cast stays tangled, and no tie turns. See the twists"]
   expect tab.count(css(".slack, #slack-note")) == 0
   expect downloaded_notes(tab).starts_with("Sketch\n\nThe story is stalled in chapters 2–6.\n")
   choose_for_chapter(tab, "Remove this chapter")

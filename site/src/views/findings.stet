@@ -1,6 +1,7 @@
 // What the page makes of the open chapter.
 import ../desk
 import ../rules/linchpin { Linchpin }
+import ../rules/reading { Stretch }
 import ../rules/wording
 import ./scenes { Scenes }
 import ./sides { Sides }
@@ -9,22 +10,12 @@ import ./steps { TryIt }
 import ./twists { LinkToTwists, Twists }
 
 pub view Findings() {
-  if desk.slack.first_where(stretch => stretch.has(desk.at)) is some(stretch) {
-    <section aria-label="Slack">
-      <p class="alert warning" id="slack-note">
-        "Chapters {stretch.first + 1} to {stretch.last + 1} go slack: nobody is torn, and no tie turns. "
-        <LinkToTwists/>
-      </p>
-    </section>
-  }
-  if desk.stalled.first_where(stretch => stretch.has(desk.at)) is some(stretch) {
-    <section aria-label="Stalled">
-      <p class="alert danger" id="stalled-note">
-        "Chapters {stretch.first + 1} to {stretch.last + 1} are stalled: the cast stays tangled, and no tie turns. "
-        <LinkToTwists/>
-      </p>
-    </section>
-  }
+  <StretchNotice label="Slack" stretches={desk.slack} class="warning" id="slack-note">
+    "go slack: nobody is torn"
+  </StretchNotice>
+  <StretchNotice label="Stalled" stretches={desk.stalled} class="danger" id="stalled-note">
+    "are stalled: the cast stays tangled"
+  </StretchNotice>
   <Sides/>
   if not desk.here.web.ties.is_empty() {
     <section aria-label="Linchpin">
@@ -39,6 +30,20 @@ pub view Findings() {
   }
   <Twists/>
   <Turns/>
+}
+
+// Shows only if the open chapter is in one of the stretches. `children` says what's wrong there.
+view StretchNotice(label: Str, stretches: [Stretch], children: view(), ...p) {
+  if stretches.first_where(stretch => stretch.has(desk.at)) is some(stretch) {
+    <section aria-label={label}>
+      <p class="alert" ...>
+        "Chapters {stretch.first + 1} to {stretch.last + 1} "
+        children()
+        ", and no tie turns. "
+        <LinkToTwists/>
+      </p>
+    </section>
+  }
 }
 
 view LinchpinCard(found: Linchpin) {

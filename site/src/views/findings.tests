@@ -78,7 +78,8 @@ test "only a slack chapter says that it's slack" {
   tab = open_sample(6)
   expect tab.count(css("#slack-note")) == 0
   tab.click("Next chapter")
-  expect tab.has_text(css("#slack-note"), "Chapters 7 to 9 go slack")
+  expect tab.texts(css("#slack-note.alert.warning"))
+    == ["Chapters 7 to 9 go slack: nobody is torn, and no tie turns. See the twists"]
 }
 
 test "a feud isn't said to be over just because someone has left" {

@@ -2,16 +2,12 @@
 import ../desk
 import ../rules/prompts { Scene }
 import ../rules/reading
+import ./handfuls { Handfuls, handful }
 import ./prompt { Prompt }
 import ./spotlit { Spotlit }
 
-// A large cast can have hundreds of triangles, so they're dealt out a handful at a time.
-const handful = 8
-
 pub view Scenes() {
-  var shown = handful
   live scenes = prompts.scenes(desk.story.names, desk.readings, desk.at)
-  live hidden = @scenes.size - @shown
 
   <section aria-label="Scenes">
     <h2 class="eyebrow" id="scenes-heading">
@@ -20,10 +16,11 @@ pub view Scenes() {
     if @scenes.is_empty() {
       <p class="muted">"Nobody is caught between. Give someone two allies who hate each other."</p>
     }
-    for scene in @scenes.first_items(@shown) key scene.people { <SceneCard scene={scene}/> }
-    if @hidden > 0 {
-      <button on.click={@shown += handful}>"Show more ({@hidden} left)"</button>
-    }
+    <Handfuls total={@scenes.size} at_first={handful} more="Show more">
+      view cards(count) {
+        for scene in @scenes.first_items(count) key scene.people { <SceneCard scene={scene}/> }
+      }
+    </Handfuls>
   </section>
 }
 

@@ -2,12 +2,10 @@
 import ../desk
 import ../rules/pitch { best, no_twist, pitch }
 import ../rules/twists { Twist, twists }
+import ./handfuls { Handfuls }
 import ./prompt { Prompt }
 import ./spotlit { Spotlit }
 import ./steps { TryIt }
-
-// A large cast has hundreds of twists, so those after the best come a handful at a time.
-const handful = 8
 
 // The section outlasts its cards, so the focus stays here while the chapters are turned.
 pub view Twists() {
@@ -15,20 +13,19 @@ pub view Twists() {
 }
 
 view TwistCards() {
-  var shown = best
   live found = twists(desk.here.web)
-  live hidden = @found.size - @shown
 
   <h2 class="eyebrow" id="twists-heading">
     "To raise the tension · {@found.size.with_noun("twist", "twists")}"
   </h2>
   if @found.is_empty() { <p class="muted">{no_twist}</p> }
-  for rank, twist in @found.first_items(@shown) key (twist.pair, twist.bond) {
-    <TwistCard twist={twist} rank={rank}/>
-  }
-  if @hidden > 0 {
-    <button on.click={@shown += handful}>"More twists ({@hidden} left)"</button>
-  }
+  <Handfuls total={@found.size} at_first={best} more="More twists">
+    view cards(count) {
+      for rank, twist in @found.first_items(count) key (twist.pair, twist.bond) {
+        <TwistCard twist={twist} rank={rank}/>
+      }
+    }
+  </Handfuls>
 }
 
 pub view LinkToTwists() {
