@@ -41,8 +41,8 @@ fn go_on_with_brine(tab: BrowserTab) {
 // What each notice's download holds.
 fn offered(tab: BrowserTab) -> List<Text> {
   earlier = tab.downloads().size
-  for place in 0..tab.count(css("#unreadable button", text: "Download the saved text")) {
-    click_in_notice(tab, place, "Download the saved text")
+  for index in 0..tab.count(css("#unreadable button", text: "Download the saved text")) {
+    click_in_notice(tab, index, "Download the saved text")
   }
 
   wait(2s)  // A browser takes only so many downloads at once.
@@ -340,9 +340,9 @@ test "in any tab, just the damaged texts that haven't been discarded are offered
       :change => add_characters(tab, ["Extra {step}"])
       :reload => tab.reload()
       :keep_text | :discard_text => if not owed.is_empty() {
-        (place, shown) = (dice.below(owed.size), titles(tab) + on_stage(tab))
-        chosen = offered(tab)[place]
-        click_in_notice(tab, place, "Discard…")
+        (index, shown) = (dice.below(owed.size), titles(tab) + on_stage(tab))
+        chosen = offered(tab)[index]
+        click_in_notice(tab, index, "Discard…")
         tab.click(if happening == :keep_text { "Cancel" } else { "Discard" })
         if happening == :discard_text { owed.retain(text => text != chosen) }
         expect titles(tab) + on_stage(tab) == shown

@@ -2,11 +2,11 @@
 import widgets/toasts
 import ./bookmark
 import ./rules/chapter { Stance }
-import ./rules/linchpin { linchpin }
+import ./rules/linchpin as linchpins
 import ./rules/novel { Novel }
 import ./rules/reading
 import ./rules/story { Story }
-import ./rules/trial { Place, Trial }
+import ./rules/trial { Position, Trial }
 import ./rules/web { Id, Pair }
 import ./rules/wording
 import ./shelf
@@ -38,7 +38,7 @@ pub live is_trying = not @trial.steps.is_empty()
 pub live story = @trial.laid_over(@written)
 pub live readings = if @is_trying { reading.read_story(@story) } else { @written_readings }
 pub live here = @readings[@at]
-pub live pivot = linchpin(@here.web)
+pub live linchpin = linchpins.linchpin(@here.web)
 pub live slack = reading.slack_stretches(@readings)
 pub live stalled = reading.stalled_stretches(@readings)
 
@@ -88,7 +88,7 @@ pub fn open(novel_number: Int) {
 
 pub fn go_to(chapter: Int) {
   @wanted_chapter = chapter.clamp(0, @length - 1)
-  settle()
+  end_spotlight()
 }
 
 // Turns to the first chapter that's no longer as it was, so that an undo is never made unseen.
@@ -100,10 +100,10 @@ pub fn show_change_from(before: Story) {
 
 pub fn select(chosen: Selection?) {
   @picked = chosen
-  settle()
+  end_spotlight()
 }
 
-// Picks out some characters on the board, or nobody if the list is empty.
+// Picks out some characters on the board.
 pub fn light(ids: [Id]) { @spotlight = ids.list() }
 
 // Whether the portrait, tie or triangle of these characters fades back. Selecting someone fades
@@ -113,21 +113,20 @@ pub fn is_dimmed(ids: [Id]) -> Bool {
   @selection is some(:person(id)) and ids.size > 1 and not ids.has(id)
 }
 
-// Leaves nobody picked out.
-pub fn settle() { @spotlight = [] }
+pub fn end_spotlight() { @spotlight = [] }
 
-pub fn has_step(pair: Pair) -> Bool { @trial.steps.has(Place { at: @at, pair }) }
+pub fn has_step(pair: Pair) -> Bool { @trial.steps.has(Position { at: @at, pair }) }
 
 // Starts a trial in the open chapter, or adds to the one that's begun.
 pub fn add_step(pair: Pair, stance: Stance) {
   var longer = copy @trial
-  longer.add(Place { at: @at, pair }, stance)
+  longer.add(Position { at: @at, pair }, stance)
   try_out(longer)
 }
 
-pub fn drop_step(place: Place) {
+pub fn drop_step(position: Position) {
   var shorter = copy @trial
-  shorter.drop(place)
+  shorter.drop(position)
   try_out(shorter)
 }
 
@@ -141,5 +140,5 @@ pub fn try_out(take wanted: Trial) {
     Begun { trial: wanted, number: shelf.number, novel: shelf.current }
   }
 
-  settle()
+  end_spotlight()
 }

@@ -23,7 +23,7 @@ fn change<E>(make_change: fn(edit Novel) fails E) fails E {
   var changed = copy shelf.current
   make_change(edit changed)
   history.commit(changed, desk.at)
-  desk.settle()
+  desk.end_spotlight()
 }
 
 pub fn set_tie(pair: Pair, stance: Stance) {
@@ -87,7 +87,7 @@ pub fn insert_chapter(at: Size) {
 
 pub fn remove_chapter() { change(it => it.story.remove_chapter(desk.at)) }
 
-// A place on the board is no part of the story, so it's saved at once and any trial goes on.
+// A spot on the board is no part of the story, so it's saved at once and any trial goes on.
 pub fn move(id: Id, spot: Spot) {
   trial = copy desk.trial
   var moved = copy shelf.current

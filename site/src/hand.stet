@@ -60,7 +60,7 @@ task drop_stale_gesture {
 
 pub fn pick_up(chosen: Tool) {
   let_go()
-  desk.settle()
+  desk.end_spotlight()
   @tool = chosen
 }
 
@@ -97,7 +97,7 @@ pub fn nudge(id: Id, key: KeyEvent) {
 
 pub fn click(id: Id) {
   if @tool == :move { return desk.select(:person(id)) }
-  desk.settle()
+  desk.end_spotlight()
   first = copy @first_end else {
     @first_end = id
     return
@@ -108,7 +108,7 @@ pub fn click(id: Id) {
 }
 
 fn lift(id: Id) {
-  desk.settle()
+  desk.end_spotlight()
   (@grip, @first_end) = (Grip { id, spot: @resting_spots[id] }, none)
   follow()
 }

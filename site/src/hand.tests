@@ -8,7 +8,7 @@ fn point_at_share(tab: BrowserTab, x: F64, y: F64) {
   tab.point_at(css("#board"), board.width * x, board.height * y)
 }
 
-// Picks Mara up from her place in the sample, and holds her over the middle of the top.
+// Picks Mara up from her spot in the sample, and holds her over the middle of the top.
 fn hold_mara(tab: BrowserTab) {
   point_at_share(tab, 0.34, 0.14)
   tab.pointer_down()
@@ -155,7 +155,7 @@ test "a portrait can be moved with the keys alone" {
 }
 
 // Where each portrait is, in percent of the board.
-fn places(tab: BrowserTab) -> List<(F64, F64)> {
+fn drawn_spots(tab: BrowserTab) -> List<(F64, F64)> {
   board = tab.bounding_box(css("#board"))
   tab.bounding_boxes(css(".portrait")).map(
     box => (
@@ -173,14 +173,14 @@ test "the keys take a portrait to any corner that a drag can, and move nothing e
   hold_mara(tab)
   point_at_share(tab, x, y)
   tab.pointer_up()
-  dragged = places(tab)
+  dragged = drawn_spots(tab)
   tab.click("Undo")
-  expect places(tab) != dragged
+  expect drawn_spots(tab) != dragged
   tab.focus(portrait("Mara"))
   for _ in 0..20 {
     tab.press("shift+{across}")
     tab.press("shift+{along}")
   }
 
-  expect places(tab) == dragged and tab.texts(css("#chapter-number")) == ["Chapter 4 of 12"]
+  expect drawn_spots(tab) == dragged and tab.texts(css("#chapter-number")) == ["Chapter 4 of 12"]
 }

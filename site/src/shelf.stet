@@ -26,7 +26,7 @@ pub live has_changes_waiting = @novels != stored.novels().novels
 pub live number = if @novels.has(@wanted_number) { @wanted_number } else { @novels.key_at(0) }
 
 // A file that was edited by hand may lack some spots. They're saved with the novel's next change.
-pub live current = layout.with_everyone_placed(@novels[@number])
+pub live current = layout.with_spots_for_everyone(@novels[@number])
 
 pub fn open(wanted: Int) {
   @wanted_number = wanted

@@ -94,9 +94,9 @@ test "a tie with nobody in its way is straight, as all of the sample's are" {
 }
 
 test "people on one spot, or at the very edge, still get a curve that can be drawn" (
-  places: List<Spot>,
+  anywhere: List<Spot>,
 ) {
-  cast = places.first_items(3)
+  cast = anywhere.first_items(3)
   ids = List.filled_by(2 * cast.size, id => Id(id))
   spots = Map.of(ids, id => (id, cast[id / 2]))
   for _, bend in bends(every_pair(ids), spots, Map.of(ids, id => (id, Text("Ada")))) {

@@ -4,6 +4,9 @@ import ./web { Bond, Id, Pair, Ties, Web }
 // Everyone who has a tie is in one of these, and nobody else is.
 pub data Camps { first: Set<Id>, second: Set<Id> }
 
+// The first camp and the second, each in the order that its members were added.
+pub fn Camps.sides(self) -> List<List<Id>> { [@first.keys().sorted(), @second.keys().sorted()] }
+
 pub fn Camps.unaligned(self, web: Web) -> List<Id> {
   web.roll().filter(id => not @first.has(id) and not @second.has(id))
 }

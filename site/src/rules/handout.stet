@@ -3,7 +3,7 @@ import ./linchpin { linchpin }
 import ./line_up { line_up }
 import ./naming { Names }
 import ./novel { Novel }
-import ./pitch { best, no_twist, pitch }
+import ./pitch { no_twist, pitch, twists_at_first }
 import ./prompts
 import ./reading { Reading }
 import ./story { Story }
@@ -64,7 +64,7 @@ fn twist_lines(story: Story, at: Size, web: Web) -> List<Text> {
   found = twists(web)
   if found.is_empty() { return [no_twist] }
   var lines = List<Text>()
-  for rank, twist in found.first_items(best) {
+  for rank, twist in found.first_items(twists_at_first) {
     said = pitch(story, at, web, twist)
     lines.push("Twist {rank + 1} of {found.size}: {said.change} {said.effect}")
     lines.push("  {said.prompt(at, rank, 0)}")

@@ -4,8 +4,8 @@ import ./factions { factions }
 import ./novel { Novel, Spot, Spots }
 import ./web { Id, Web }
 
-// Gives a place to each character who has none, in the order that they were added.
-pub fn with_everyone_placed(take novel: Novel) -> Novel {
+// Gives a spot to each character who has none, in the order that they were added.
+pub fn with_spots_for_everyone(take novel: Novel) -> Novel {
   claim identical(result, Novel { ..novel, spots: result.spots })
   claim every id, _ in novel.story.names { result.spots.has(id) }
   claim every id, spot in novel.spots { identical(result.spots.get(id), some(spot)) }
@@ -64,9 +64,9 @@ pub fn by_loyalty(web: Web, verdict: Verdict) -> Spots {
 
   // The first group is centered on the left, and the rest follow clockwise.
   var degrees = 180.0 - step * F64(first.size - 1) / 2.0, spots = Map<Id, Spot>()
-  for place, members in groups {
+  for index, members in groups {
     // That runs up the left side and down the right, so this puts both camps' earliest at the top.
-    for id in if place == 0 { members.reversed() } else { members } {
+    for id in if index == 0 { members.reversed() } else { members } {
       radius = if step < least_degrees_apart and spots.size % 2 == 1 { 26.0 } else { 39.0 }
       spots[id] = on_ring(degrees, radius)
       degrees += step
@@ -80,7 +80,6 @@ pub fn by_loyalty(web: Web, verdict: Verdict) -> Spots {
 
 fn loyal_groups(web: Web, verdict: Verdict) -> List<List<Id>> {
   :divided(found) = verdict else return factions(web)
-  unaligned = found.unaligned(web)
-  groups = [found.first.keys().sorted(), found.second.keys().sorted(), unaligned]
+  groups = found.sides() + [found.unaligned(web)]
   groups.filter(members => not members.is_empty())
 }

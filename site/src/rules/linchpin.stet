@@ -99,8 +99,8 @@ pub fn linchpin(web: Web) -> Linchpin? {
     }
   }
 
-  place = try weightiest(all)
-  best = all[place]
+  lead = try weightiest(all)
+  best = all[lead]
   prove best.is_true_of(web.ties)
   prove not best.is_idle()
   prove every other in all { not other.outranks(best) }
@@ -109,7 +109,7 @@ pub fn linchpin(web: Web) -> Linchpin? {
   }
 
   prove every at, other in all {
-    if other.is_level_with(best) { at >= place and comes_first(web, best.pair, other.pair) }
+    if other.is_level_with(best) { at >= lead and comes_first(web, best.pair, other.pair) }
   }
 
   Linchpin { reversal: best, equals: count_level_with(all, best) - 1 }
@@ -123,7 +123,7 @@ fn count_level_with(all: [Reversal], best: Reversal) -> Int {
   all.count(it => it.does_anything() and it.weight() == best.weight())
 }
 
-// The place of the first that does most, if any does anything.
+// The index of the first that does most, if any does anything.
 fn weightiest(all: [Reversal]) -> Size? {
   proved require every it in all { it.calmed >= 0 and it.stirred >= 0 }
   claim (result is none) == every it in all { it.is_idle() }
@@ -134,10 +134,10 @@ fn weightiest(all: [Reversal]) -> Size? {
     invariant (best is none) == every done in 0..at { all[done].is_idle() }
 
     // A later tie takes the lead only by doing more, so the first of equals keeps it.
-    invariant if best is some(place) { is_first_of_the_best(all[..at], place) }
+    invariant if best is some(lead) { is_first_of_the_best(all[..at], lead) }
 
     if not it.does_anything() { continue }
-    if best is some(place) and it.weight() <= all[place].weight() { continue }
+    if best is some(lead) and it.weight() <= all[lead].weight() { continue }
     best = at
   }
 

@@ -3,7 +3,7 @@ import ./camps { Camps, Verdict }
 import ./factions
 import ./naming { Names }
 import ./web { Id, Web }
-import ./wording { listed }
+import ./wording { camp_name, faction_name, listed }
 
 // A longer list of alliances than this is only counted.
 const most_named = 6
@@ -30,8 +30,8 @@ fn of_camps(names: Names, web: Web, found: Camps) -> LineUp {
     )
   }
 
-  sides = [found.first.keys().sorted(), found.second.keys().sorted()]
-  LineUp { groups: sides.map(members => group(names, web, members, "camp")), remarks }
+  groups = found.sides().map(members => Group { heading: camp_name(names, web, members), members })
+  LineUp { groups, remarks }
 }
 
 fn of_factions(names: Names, web: Web) -> LineUp {
@@ -47,9 +47,6 @@ fn of_factions(names: Names, web: Web) -> LineUp {
   }
 
   joined = found.filter(members => members.size > 1)
-  LineUp { groups: joined.map(members => group(names, web, members, "faction")), remarks }
-}
-
-fn group(names: Names, web: Web, members: [Id], kind: Str) -> Group {
-  Group { heading: "{wording.figurehead(names, web, members)}’s {kind}", members: members.list() }
+  groups = joined.map(members => Group { heading: faction_name(names, web, members), members })
+  LineUp { groups, remarks }
 }

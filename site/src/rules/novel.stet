@@ -4,7 +4,7 @@ import unicode
 import ./story { Story }
 import ./web { Id }
 
-// Places on the board are in percent of its width and height, so they suit any screen.
+// Spots on the board are in percent of its width and height, so they suit any screen.
 pub type Percent = F64 where 0.0 <= it <= 100.0
 pub data Spot { x: Percent, y: Percent }
 pub Spot is Json

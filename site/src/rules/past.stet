@@ -1,4 +1,4 @@
-// "A change never affects earlier chapters", as a writer sees it. Each change in story.stet claims
+// "A change never affects earlier chapters", as a writer sees it. Each change to a Story claims
 // `keeps_the_past`, and this shows that all that's found in an earlier chapter then stays as it
 // was. Slack and stalled stretches are exceptions, since they describe a run of chapters.
 import ./factions { factions }

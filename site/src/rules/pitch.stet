@@ -8,7 +8,7 @@ import ./web { Id, Web }
 import ./wording { listed }
 
 // This many twists are offered without being asked for.
-pub const best = 3
+pub const twists_at_first = 3
 
 pub const no_twist = "No twist: no single change to a tie would raise this chapter’s tension."
 

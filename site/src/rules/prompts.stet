@@ -39,8 +39,8 @@ pub proof fn scenes_stand(
   prove identical(now[at].web, was[at].web)
 
   (cast, old_cast) = (cast_of(names, now[at].web), cast_of(old_names, was[at].web))
-  prove every place in 0..cast.size {
-    cast[place].0 == old_cast[place].0 and was[at].web.people.has(cast[place].0)
+  prove every index in 0..cast.size {
+    cast[index].0 == old_cast[index].0 and was[at].web.people.has(cast[index].0)
   }
 }
 

@@ -199,8 +199,8 @@ fn runs(marks: [Bool]) -> List<Stretch> {
       not marks[done] or any stretch in stretches { stretch.has(done) }
     }
 
-    invariant every place in 0..stretches.size - 1 {
-      stretches[place].last < stretches[stretches.size - 1].first
+    invariant every index in 0..stretches.size - 1 {
+      stretches[index].last < stretches[stretches.size - 1].first
     }
 
     if not is_marked { continue }

@@ -3,7 +3,7 @@ import json { Json, RawJson }
 import ./library { Library, Numbered }
 import ./novel { Novel }
 
-// One novel's place in the text. A part that's damaged is none.
+// One novel's part of the text. Whatever is damaged in it is none.
 pub data Entry { number: Size?, novel: Novel? }
 
 // There are no entries if the text can't be told apart into novels.

@@ -63,7 +63,7 @@ const outlines = [
   },
 ]
 
-// The roles are introduced in order, so each one's place in the table is its id.
+// The roles are introduced in order, so each one's index in the table is its id.
 fn Role.id(self) -> Id { Int(self) }
 
 pub fn salt_ledger() -> Novel {

@@ -100,7 +100,7 @@ pub fn with_first_replaced(text: Str, was: Str, now: Str) -> Text {
   "{before}{now}{after}"
 }
 
-// The text with one label spoiled, for each place where it has a label.
+// The text with one label spoiled, for each of its labels.
 pub fn with_each_label_spoiled(text: Str) -> List<Text> {
   var spoiled = List<Text>()
   for at in 0..text.size {

@@ -278,7 +278,7 @@ pub fn Story.retitle(edit self, at: Size, title: Str) {
   @chapters[at].title = unicode.trim(title)
 }
 
-// The new chapter takes this place, and nothing changes in it.
+// The new chapter becomes chapter `at`, and nothing changes in it.
 pub fn Story.insert_chapter(edit self, at: Size) {
   require at <= @chapters.size
   claim keeps_the_past(old self, self, at) and keeps_the_cast(old self, self)
@@ -346,7 +346,7 @@ pub fn Story.stage_notes_on(self, id: Id) -> List<(Size, Bool)> {
     if chapter.stage.get(id) is some(enters) { result.has((at, enters)) }
   }
 
-  claim every place in 1..result.size { result[place - 1].0 < result[place].0 }
+  claim every index in 1..result.size { result[index - 1].0 < result[index].0 }
 
   var notes = List<(Size, Bool)>()
   for at, chapter in @chapters {

@@ -181,8 +181,8 @@ test "no step changes an earlier web, and removing a chapter changes no other" (
   steps: List<(Few, Step)>,
 ) {
   var story = two_hander(4)
-  for (place, step) in steps {
-    at = place % story.chapters.size
+  for (pick, step) in steps {
+    at = pick % story.chapters.size
     before = webs(story)
     take_step(edit story, at, step)
     after = webs(story)

@@ -6,54 +6,54 @@ import ./web { Id, Pair, is_one_change }
 part proofs/trial
 
 // Where a step is. A pair has at most one in a chapter.
-pub data Place { at: Size, pair: Pair }
+pub data Position { at: Size, pair: Pair }
 
 // With no steps, there's no trial.
-pub type Trial { pub readonly steps: Map<Place, Stance> = Map() }
+pub type Trial { pub readonly steps: Map<Position, Stance> = Map() }
 
 pub fn Trial.new() -> Trial { Trial {} }
 
-spec fn Trial.is_same_but_for(self, before: Trial, place: Place, step: Stance?) -> Bool {
-  every other: Place {
-    @steps.get(other) == if other == place { step } else { before.steps.get(other) }
+spec fn Trial.is_same_but_for(self, before: Trial, position: Position, step: Stance?) -> Bool {
+  every other: Position {
+    @steps.get(other) == if other == position { step } else { before.steps.get(other) }
   }
 }
 
-pub fn Trial.add(edit self, place: Place, stance: Stance) {
-  claim @is_same_but_for(old self, place, stance)
+pub fn Trial.add(edit self, position: Position, stance: Stance) {
+  claim @is_same_but_for(old self, position, stance)
 
-  @steps[place] = stance
+  @steps[position] = stance
 }
 
-pub fn Trial.drop(edit self, place: Place) {
-  claim @is_same_but_for(old self, place, none)
+pub fn Trial.drop(edit self, position: Position) {
+  claim @is_same_but_for(old self, position, none)
 
-  @steps.swap_remove(place)
+  @steps.swap_remove(position)
 }
 
-pub fn Trial.by_chapter(self) -> List<Place> {
+pub fn Trial.by_chapter(self) -> List<Position> {
   claim is_permutation(result, @steps.keys())
   claim every later in 1..result.size { result[later - 1].at <= result[later].at }
 
-  @steps.keys().sorted_by(place => (place.at, place.pair.low, place.pair.high))
+  @steps.keys().sorted_by(position => (position.at, position.pair.low, position.pair.high))
 }
 
 // The chapter of the earliest step.
 pub fn Trial.start(self) -> Size? {
   claim (result is none) == @steps.is_empty()
   claim if result is some(first) {
-    (every place, _ in @steps { first <= place.at })
-      and any place, _ in @steps { first == place.at }
+    (every position, _ in @steps { first <= position.at })
+      and any position, _ in @steps { first == position.at }
   }
 
-  @steps.keys().map(place => place.at).min()
+  @steps.keys().map(position => position.at).min()
 }
 
 pub fn Trial.fits(self, written: Story) -> Bool {
-  @steps.all((place, _) => {
-    place.at < written.chapters.size
-      and written.names.has(place.pair.low)
-      and written.names.has(place.pair.high)
+  @steps.all((position, _) => {
+    position.at < written.chapters.size
+      and written.names.has(position.pair.low)
+      and written.names.has(position.pair.high)
   })
 }
 
@@ -66,7 +66,7 @@ spec fn Trial.makes(self, written: Story, tried: Story) -> Bool {
       tried.chapters[at].title == chapter.title
         and identical(tried.chapters[at].stage, chapter.stage)
         and every pair: Pair {
-          step = @steps.get(Place { at, pair })
+          step = @steps.get(Position { at, pair })
           tried.chapters[at].ties.get(pair)
             == if step is none { chapter.ties.get(pair) } else { step }
         }
@@ -81,17 +81,17 @@ pub fn Trial.laid_over(self, written: Story) -> Story {
   claim keeps_the_past(written, result, @start() else written.chapters.size)
 
   var tried = copy written
-  for place, stance in @steps {
+  for position, stance in @steps {
     invariant tried.chapters.size == written.chapters.size
       and every at, chapter in written.chapters {
         every pair: Pair {
-          is_done = @steps.has(Place { at, pair }) and not _rest.has(Place { at, pair })
+          is_done = @steps.has(Position { at, pair }) and not _rest.has(Position { at, pair })
           tried.chapters[at].ties.get(pair)
-            == if is_done { @steps.get(Place { at, pair }) } else { chapter.ties.get(pair) }
+            == if is_done { @steps.get(Position { at, pair }) } else { chapter.ties.get(pair) }
         }
       }
 
-    tried.note_tie_even_if_repeated(place.at, place.pair, stance)
+    tried.note_tie_even_if_repeated(position.at, position.pair, stance)
   }
 
   tried
@@ -106,23 +106,28 @@ pub proof fn a_step_holds_until_the_next(
   longer: Trial,
   before: Story,
   after: Story,
-  place: Place,
+  position: Position,
   stance: Stance,
   at: Size,
 ) {
   require shorter.makes(written, before) and longer.makes(written, after)
-  require longer.is_same_but_for(shorter, place, stance)
-  require place.at < written.chapters.size and at < written.chapters.size
+  require longer.is_same_but_for(shorter, position, stance)
+  require position.at < written.chapters.size and at < written.chapters.size
   claim if before.web_at(at) returns was {
     if after.web_at(at) returns now {
-      end = before.next_tie_note(place.at, place.pair) else written.chapters.size
-      is_awake = was.people.has(place.pair.low) and was.people.has(place.pair.high)
-      bond = if place.at <= at < end and is_awake { stance.bond } else { was.ties.get(place.pair) }
-      now.people == was.people and is_one_change(was.ties, now.ties, place.pair, bond)
+      end = before.next_tie_note(position.at, position.pair) else written.chapters.size
+      is_awake = was.people.has(position.pair.low) and was.people.has(position.pair.high)
+      bond = if position.at <= at < end and is_awake {
+        stance.bond
+      } else {
+        was.ties.get(position.pair)
+      }
+
+      now.people == was.people and is_one_change(was.ties, now.ties, position.pair, bond)
     }
   }
 
-  prove differ_by_one_note(before, after, place, stance)
+  prove differ_by_one_note(before, after, position, stance)
 
-  one_note_carries_on(before, after, place, stance, at + 1)
+  one_note_carries_on(before, after, position, stance, at + 1)
 }

@@ -10,20 +10,20 @@ const tobias_and_voss = Pair.of(1, 3)
 test "steps add up, and one that's dropped leaves the others as they are" {
   written = sample.salt_ledger().story
   var trial = Trial()
-  trial.add(Place { at: 8, pair: tobias_and_voss }, :allies)
-  trial.add(Place { at: 6, pair: ines_and_corin }, :allies)
+  trial.add(Position { at: 8, pair: tobias_and_voss }, :allies)
+  trial.add(Position { at: 6, pair: ines_and_corin }, :allies)
   expect tension(trial.laid_over(written)) == [0, 2, 3, 6, 2, 0, 3, 3, 6, 6, 7, 0]
-  expect trial.by_chapter().map(place => place.at) == [6, 8] and trial.start() == 6
-  trial.drop(Place { at: 6, pair: ines_and_corin })
+  expect trial.by_chapter().map(position => position.at) == [6, 8] and trial.start() == 6
+  trial.drop(Position { at: 6, pair: ines_and_corin })
   expect tension(trial.laid_over(written)) == [0, 2, 3, 6, 2, 0, 0, 0, 3, 3, 5, 0]
 }
 
 test "a step that changes nothing still stops an earlier one" {
   written = sample.salt_ledger().story
   var trial = Trial()
-  trial.add(Place { at: 8, pair: ines_and_corin }, :untied)
+  trial.add(Position { at: 8, pair: ines_and_corin }, :untied)
   expect trial.laid_over(written).next_tie_note(6, ines_and_corin) == 8
-  trial.add(Place { at: 6, pair: ines_and_corin }, :allies)
+  trial.add(Position { at: 6, pair: ines_and_corin }, :allies)
   expect tension(trial.laid_over(written)) == [0, 2, 3, 6, 2, 0, 3, 3, 0, 3, 5, 0]
 }
 
@@ -41,8 +41,8 @@ data Move { at: InSample, couple: Couple, stance: Stance? }
 fn trial_of(moves: [Move]) -> Trial {
   var trial = Trial()
   for move in moves {
-    place = Place { at: move.at, pair: move.couple.pair }
-    if move.stance is some(stance) { trial.add(place, stance) } else { trial.drop(place) }
+    position = Position { at: move.at, pair: move.couple.pair }
+    if move.stance is some(stance) { trial.add(position, stance) } else { trial.drop(position) }
   }
 
   trial
@@ -75,7 +75,7 @@ test "a twist that's added to any trial gives the tension that it says, as far a
   before = trial.laid_over(written)
   found = twists(before.web_at(at))
   twist = found[Int(pick) % found.size]
-  trial.add(Place { at, pair: twist.pair }, Stance.of(twist.bond))
+  trial.add(Position { at, pair: twist.pair }, Stance.of(twist.bond))
   after = trial.laid_over(written)
   expect read_chapter(after, at).tension() == twist.after
   end = before.next_tie_note(at, twist.pair) else 12

@@ -122,11 +122,11 @@ fn candidates(people: [Id]) -> List<Candidate> {
 
   var all = Set<Candidate>()
   for done, low in people {
-    for place, high in people {
+    for index, high in people {
       invariant every it: Candidate {
         all.has(it)
           == ((people[..done].has(it.pair.low) and people.has(it.pair.high))
-            or (it.pair.low == low and people[..place].has(it.pair.high)))
+            or (it.pair.low == low and people[..index].has(it.pair.high)))
       }
 
       if low >= high { continue }

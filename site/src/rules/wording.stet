@@ -52,8 +52,16 @@ pub fn headline(web: Web, verdict: Verdict) -> Str {
   }
 }
 
+pub fn camp_name(names: Names, web: Web, members: [Id]) -> Text {
+  "{figurehead(names, web, members)}’s camp"
+}
+
+pub fn faction_name(names: Names, web: Web, members: [Id]) -> Text {
+  "{figurehead(names, web, members)}’s faction"
+}
+
 // A camp or a faction goes by the name of its member who has the most ties.
-pub fn figurehead(names: Names, web: Web, members: [Id]) -> Text {
+fn figurehead(names: Names, web: Web, members: [Id]) -> Text {
   leader = members.min_by(id => (-web.count_ties(id), id))
   names[leader else panic("a group has members")]
 }

@@ -3,9 +3,9 @@ import avatar { Avatar }
 import widgets/menus
 import ../desk
 import ../hand
-import ../rules/line_up { Group, line_up }
 import ../rules/novel { Spot }
 import ../rules/web { Id }
+import ../rules/wording
 import ./steps { TrialBanner }
 import ./threads { Threads }
 import ./tools { Hint }
@@ -13,11 +13,7 @@ import ./tools { Hint }
 // A larger cast than this gets smaller portraits and finer lines.
 const roomy_cast = 14
 
-live camps: List<Group> = if desk.here.verdict is :divided(_) {
-  line_up(desk.story.names, desk.here.web, desk.here.verdict).groups
-} else {
-  []
-}
+live camps: List<List<Id>> = if desk.here.verdict is :divided(found) { found.sides() } else { [] }
 
 pub view Board() {
   if desk.is_trying { <TrialBanner/> }
@@ -59,7 +55,7 @@ pub view Board() {
 
 view Portrait(id: Id, spot: Spot) {
   live times_caught = desk.here.times_caught(id)
-  live camp = @camps.find_where(group => group.members.has(id))
+  live camp = @camps.find_where(members => members.has(id))
   live is_chosen = desk.selection == :person(id) or hand.first_end == id or hand.grip?.target == id
 
   <button
@@ -69,7 +65,7 @@ view Portrait(id: Id, spot: Spot) {
     class.dimmed={desk.is_dimmed([id])}
     class.held={hand.grip?.id == id}
     aria-label={desk.name(id)}
-    aria-describedby={@camp.map(place => key_to_camp(place))}
+    aria-describedby={@camp.map(side => key_to_camp(side))}
     aria-pressed={@is_chosen}
     style.left="{spot.x.round_to(1)}%"
     style.top="{spot.y.round_to(1)}%"
@@ -83,7 +79,7 @@ view Portrait(id: Id, spot: Spot) {
   </button>
 }
 
-fn key_to_camp(place: Int) -> HtmlName { "camp-{place}" }
+fn key_to_camp(side: Int) -> HtmlName { "camp-{side}" }
 
 view Legend() {
   <ul class="legend" aria-label="Key">
@@ -91,9 +87,9 @@ view Legend() {
     <li><span class="swatch enemies"></span>"Enemies"</li>
     <li><span class="wedge"></span>"Uneasy triangle"</li>
     <li><span class="caught" aria-hidden="true">"1"</span>"Times caught between"</li>
-    for place, camp in @camps key place {
-      <li id={key_to_camp(place)} class.first={place == 0} class.second={place == 1}>
-        <span class="token"></span>{camp.heading}
+    for side, members in @camps key side {
+      <li id={key_to_camp(side)} class.first={side == 0} class.second={side == 1}>
+        <span class="token"></span>{wording.camp_name(desk.story.names, desk.here.web, members)}
       </li>
     }
   </ul>

@@ -79,25 +79,25 @@ test "a file opens whole, and is refused whichever of its labels is spoiled" {
   expect titles(tab) == ["The Salt Ledger", "Feud"]
 }
 
-fn places(tab: BrowserTab) -> List<Text?> {
+fn spots(tab: BrowserTab) -> List<Text?> {
   on_stage(tab).map(name => tab.attribute(portrait(name), "style"))
 }
 
-test "those in a file with no places stand apart, as if they'd been added, and stay there" {
+test "those in a file with no spots stand apart, as if they'd been added, and stay there" {
   tab = open_tab("/")
   start_novel(tab, "Brine", 3)
   add_characters(tab, ["Ada", "Bram", "Cleo"])
-  as_added = places(tab)
+  as_added = spots(tab)
   open_file(tab, saved_file(tab).cut_text(`"spots":`).0 + `"spots":[]}`)
   expect titles(tab) == ["The Salt Ledger", "Brine", "Brine"]
-  expect places(tab) == as_added and Set.of(as_added).size == 3
+  expect spots(tab) == as_added and Set.of(as_added).size == 3
   tab.reload()
-  expect places(tab) == as_added
+  expect spots(tab) == as_added
 }
 
 type Source = file | download | storage
 
-test "whoever has no place gets their own, however the novel came, and nobody is ever moved for it" {
+test "whoever has no spot gets their own, however the novel came, and nobody is ever moved for it" {
   set_time_limit(3m)
   var novel = novel_of(1, 4, "0+1")
   for id in each([], [1], [3, 0]) { novel.spots[id] = Spot { x: 40.0 + 10.0 * F64(id), y: 15.0 } }
@@ -108,14 +108,14 @@ test "whoever has no place gets their own, however the novel came, and nobody is
     :storage => tab.store(:unsent, "novels", json.encode(Library(novel)))
   }
 
-  opened = places(tab)
+  opened = spots(tab)
   expect Set.of(opened).size == 4
   for id, spot in novel.spots { expect opened[id] == "left: {spot.x}%; top: 15%;" }
   tab.press_in(portrait("Ada"), "shift+down")
   tab.press("shift+down")
   add_characters(tab, ["Eve"])
   tab.reload()
-  expect places(tab)[1..4] == opened[1..] and Set.of(places(tab)).size == 5
+  expect spots(tab)[1..4] == opened[1..] and Set.of(spots(tab)).size == 5
 }
 
 test "a file with the least and the greatest numbers is read, and a newcomer is refused politely" {

@@ -20,7 +20,7 @@ pub view Findings() {
   if not desk.here.web.ties.is_empty() {
     <section aria-label="Linchpin">
       <h2 class="eyebrow">"The linchpin"</h2>
-      if desk.pivot is some(found) {
+      if desk.linchpin is some(found) {
         <LinchpinCard found={found}/>
       } else {
         <p class="muted">{wording.no_linchpin}</p>

@@ -128,8 +128,8 @@ pub fn saved_text(tab: BrowserTab) -> Text {
 }
 
 // Notices are counted from 0.
-pub fn click_in_notice(tab: BrowserTab, place: Int, button: Str) {
-  tab.click(css("#unreadable > :nth-child({place + 1}) button", text: button))
+pub fn click_in_notice(tab: BrowserTab, index: Int, button: Str) {
+  tab.click(css("#unreadable > :nth-child({index + 1}) button", text: button))
 }
 
 pub fn is_warned(tab: BrowserTab) -> Bool {

@@ -213,6 +213,6 @@ fn with_notes_in(story: Story, numbers: [Int]) -> List<Chapter> {
   pair = Pair.of(1, 2)
   var chapters = copy story.chapters
   for edit chapter in chapters { chapter.ties.swap_remove(pair) }
-  for place, note in story.notes_on(pair) { chapters[numbers[place] - 1].ties[pair] = note.1 }
+  for index, note in story.notes_on(pair) { chapters[numbers[index] - 1].ties[pair] = note.1 }
   chapters
 }

@@ -14,15 +14,15 @@ pub view Sides() {
       <p class="muted">"Join two characters as allies or enemies, and the findings appear here."</p>
     }
     <div class="groups">
-      for place, group in @found.groups key group.members[0] {
+      for side, group in @found.groups key group.members[0] {
         <Spotlit
           ids={group.members}
           tabindex="0"
           role="group"
           aria-label={group.heading}
           class="group"
-          class.first={@are_camps and place == 0}
-          class.second={@are_camps and place == 1}
+          class.first={@are_camps and side == 0}
+          class.second={@are_camps and side == 1}
         >
           <h3>{group.heading}</h3>
           <p>{desk.listed(group.members)}</p>

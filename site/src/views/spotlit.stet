@@ -5,9 +5,9 @@ import ../rules/web { Id }
 pub view Spotlit(ids: List<Id>, children: view(), ...div) {
   <div
     on.pointerenter={desk.light(ids)}
-    on.pointerleave={desk.light([])}
+    on.pointerleave={desk.end_spotlight()}
     on.focusin={desk.light(ids)}
-    on.focusout={desk.light([])}
+    on.focusout={desk.end_spotlight()}
     ...
   >
     children()

@@ -3,7 +3,7 @@ import icons { Icon }
 import ../desk
 import ../edits
 import ../rules/chapter { Stance }
-import ../rules/trial { Place }
+import ../rules/trial { Position }
 import ../rules/web { Bond, Pair }
 import ../rules/wording
 
@@ -38,8 +38,10 @@ pub view Steps() {
   <section class="trial" id="trial" aria-label="Trial" tabindex="-1">
     <h2 class="eyebrow" aria-live="polite">"On trial · {@count.with_noun("step", "steps")}"</h2>
     <ol>
-      for place in desk.trial.by_chapter() key place {
-        if desk.trial.steps.get(place) is some(stance) { <Step place={place} stance={stance}/> }
+      for position in desk.trial.by_chapter() key position {
+        if desk.trial.steps.get(position) is some(stance) {
+          <Step position={position} stance={stance}/>
+        }
       }
     </ol>
     <small class="muted">"No step is saved yet. {wording.waiting_for_trial}"</small>
@@ -56,17 +58,17 @@ pub view Steps() {
   </section>
 }
 
-view Step(place: Place, stance: Stance) {
-  live change = wording.step(desk.story.names, place.pair, stance)
+view Step(position: Position, stance: Stance) {
+  live change = wording.step(desk.story.names, position.pair, stance)
 
   <li class="step">
-    <button class="link" aria-current={place.at == desk.at} on.click={desk.go_to(place.at)}>
-      "Chapter {place.at + 1}: {@change}"
+    <button class="link" aria-current={position.at == desk.at} on.click={desk.go_to(position.at)}>
+      "Chapter {position.at + 1}: {@change}"
     </button>
     <button
       class="ghost small"
-      aria-label="Drop the step in chapter {place.at + 1}: {@change}"
-      on.click={desk.drop_step(place)}
+      aria-label="Drop the step in chapter {position.at + 1}: {@change}"
+      on.click={desk.drop_step(position)}
     >
       "Drop"
     </button>

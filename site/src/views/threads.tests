@@ -55,10 +55,10 @@ fn expect_clear_ties(tab: BrowserTab, ties: [(Str, Str)]) {
   })
 
   for at, (one, other) in ties {
-    for place, name in names {
+    for index, name in names {
       if name == one or name == other { continue }
-      reach = faces[place].width / 2.0 + 6.0
-      grazes = lines[at].any(point => point.distance_to(middle(faces[place])) < reach)
+      reach = faces[index].width / 2.0 + 6.0
+      grazes = lines[at].any(point => point.distance_to(middle(faces[index])) < reach)
       expect (one, other, if grazes { name[..] } else { "nobody" }) == (one, other, "nobody")
     }
 

@@ -1,7 +1,7 @@
 // One relationship: how it stands now, and its whole course through the book.
 import ../desk
 import ../edits
-import ../rules/trial { Place }
+import ../rules/trial { Position }
 import ../rules/web { Pair }
 import ../rules/wording
 import ./move_note { MoveNote }
@@ -14,7 +14,7 @@ pub view TieSheet(pair: Pair) {
   live away = [pair.low, pair.high].filter(id => not desk.here.web.people.has(id))
 
   fn remove_note() {
-    if desk.has_step(pair) { return desk.drop_step(Place { at: desk.at, pair }) }
+    if desk.has_step(pair) { return desk.drop_step(Position { at: desk.at, pair }) }
     edits.remove_tie_note(pair)
   }
 
@@ -38,7 +38,7 @@ pub view TieSheet(pair: Pair) {
       <p class="muted">"Nothing is noted between these two yet."</p>
     }
     for (at, stance) in @notes key at {
-      is_step = desk.trial.steps.has(Place { at, pair })
+      is_step = desk.trial.steps.has(Position { at, pair })
       <Note
         at={at}
         link="from chapter {at + 1}"

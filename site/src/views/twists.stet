@@ -1,6 +1,6 @@
 // A card for each change that would raise the open chapter's tension, with the best first.
 import ../desk
-import ../rules/pitch { best, no_twist, pitch }
+import ../rules/pitch { no_twist, pitch, twists_at_first }
 import ../rules/twists { Twist, twists }
 import ./handfuls { Handfuls }
 import ./prompt { Prompt }
@@ -19,7 +19,7 @@ view TwistCards() {
     "To raise the tension · {@found.size.with_noun("twist", "twists")}"
   </h2>
   if @found.is_empty() { <p class="muted">{no_twist}</p> }
-  <Handfuls total={@found.size} at_first={best} more="More twists">
+  <Handfuls total={@found.size} at_first={twists_at_first} more="More twists">
     view cards(count) {
       for rank, twist in @found.first_items(count) key (twist.pair, twist.bond) {
         <TwistCard twist={twist} rank={rank}/>

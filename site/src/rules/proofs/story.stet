@@ -7,7 +7,7 @@ proof fn presence_carries_on(before: Story, after: Story, at: Size, id: Id) {
 }
 
 // Over the first `count` chapters, one story is ahead by the moved note only between its two
-// places.
+// chapters.
 proof fn course_catches_up(
   before: Story,
   after: Story,

@@ -1,13 +1,18 @@
 // The lemma behind the claim about how far a step reaches.
 part of trial
 
-spec fn differ_by_one_note(before: Story, after: Story, place: Place, stance: Stance) -> Bool {
-  place.at < before.chapters.size
+spec fn differ_by_one_note(
+  before: Story,
+  after: Story,
+  position: Position,
+  stance: Stance,
+) -> Bool {
+  position.at < before.chapters.size
     and after.chapters.size == before.chapters.size
     and every at, chapter in before.chapters {
       identical(after.chapters[at].stage, chapter.stage) and every pair: Pair {
         after.chapters[at].ties.get(pair)
-          == if at == place.at and pair == place.pair {
+          == if at == position.at and pair == position.pair {
             some(stance)
           } else {
             chapter.ties.get(pair)
@@ -20,21 +25,23 @@ spec fn differ_by_one_note(before: Story, after: Story, place: Place, stance: St
 proof fn one_note_carries_on(
   before: Story,
   after: Story,
-  place: Place,
+  position: Position,
   stance: Stance,
   count: Size,
 ) {
-  require differ_by_one_note(before, after, place, stance) and count <= before.chapters.size
+  require differ_by_one_note(before, after, position, stance) and count <= before.chapters.size
   claim every id: Id {
     is_on_stage(after.chapters[..count], id) == is_on_stage(before.chapters[..count], id)
   }
 
   claim every pair: Pair {
-    end = before.next_tie_note(place.at, place.pair) else before.chapters.size
-    is_reached = pair == place.pair and place.at < count <= end
+    end = before.next_tie_note(position.at, position.pair) else before.chapters.size
+    is_reached = pair == position.pair and position.at < count <= end
     latest_stance(after.chapters[..count], pair)
       == if is_reached { stance } else { latest_stance(before.chapters[..count], pair) }
   }
 
-  if count > 0 { one_note_carries_on(before, after, place, stance, count - 1) }
+  if count > 0 {
+    one_note_carries_on(before, after, position, stance, count - 1)
+  }
 }
