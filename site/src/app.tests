@@ -3,7 +3,8 @@ import ./rules/layout
 import ./rules/novel { Novel }
 import ./rules/web { Pair }
 import ./views/helpers {
-  add_characters, camps_on_board, chart, draw, open_novel, open_sample, portrait, tie,
+  add_characters, camps_on_board, chart, draw, open_novel, open_sample, portrait, start_novel, tie,
+  turn_to,
 }
 
 with test_tabs
@@ -14,6 +15,24 @@ test "the first visit opens the sample at its tensest chapter" {
   expect tab.count(css(".portrait")) == 8 and tab.count(css(".triangle")) == 6
   expect tab.count(css(".tie.allies")) == 9 and tab.count(css(".tie.enemies")) == 7
   expect tab.texts(css(`.portrait[aria-label="Mara"] .caught`)) == ["2"]
+}
+
+test "the README's example runs as shown" {
+  tab = open_tab("/")
+  start_novel(tab, "Thaw", 3)
+  add_characters(tab, ["Ada", "Bram", "Cleo"])
+  draw(tab, "Ally", "Ada", "Bram")
+  for name in ["Ada", "Cleo"] { tab.click(portrait(name)) }
+  expect tab.texts(css("#verdict")) == ["No feuds, so no camps"]
+  turn_to(tab, 2)
+  draw(tab, "Feud", "Bram", "Cleo")
+  expect tab.texts(css("#verdict, .scene h3"))
+    == ["The cast won’t divide into two camps", "Ada is caught between Bram and Cleo"]
+  turn_to(tab, 3)
+  for name in ["Ada", "Cleo"] { tab.click(portrait(name)) }
+  expect tab.texts(css("#verdict, .group p"))
+    == ["The cast divides into two camps", "Ada and Bram", "Cleo"]
+  expect chart(tab) == [0, 1, 0]
 }
 
 test "each chapter draws its own web, and a tie runs between its two portraits" {
