@@ -19,6 +19,8 @@ pub proof fn one_triangle_for_each_third(
   claim sided.size == people.count(third => is_strained(web.ties, pair, bond, third))
 
   thirds = people.filter(third => is_strained(web.ties, pair, bond, third))
+
+  // Each triangle has its own third, so there are at least as many thirds.
   prove every triangle in sided {
     third = third_corner(triangle, pair)
     triangle_on(pair, third) == triangle
@@ -26,8 +28,9 @@ pub proof fn one_triangle_for_each_third(
       and web.people.has(third)
   }
 
-  prove every triangle in sided { thirds.has(third_corner(triangle, pair)) }
   pigeonhole(sided, triangle => third_corner(triangle, pair), thirds)
+
+  // And each third has its own triangle.
   prove every third in thirds {
     triangle = triangle_on(pair, third)
     third_corner(triangle, pair) == third
@@ -35,7 +38,5 @@ pub proof fn one_triangle_for_each_third(
       and is_side_of(pair, triangle)
   }
 
-  prove every third in thirds { sided.has(triangle_on(pair, third)) }
-  prove thirds.all_distinct(it => it)
   pigeonhole(thirds, third => triangle_on(pair, third), sided)
 }
