@@ -1,6 +1,8 @@
 // Finds the one tie whose reversal would do most to rearrange the cast.
 import ./camps { Seating, seating, verdict }
-import ./triangles { is_strained, is_uneasy, one_triangle_for_each_third, uneasy, uneasy_bond_with }
+import ./triangles {
+  is_strained, is_uneasy, one_triangle_for_each_third, triangle_on, uneasy, uneasy_bond_with,
+}
 import ./web { Bond, Id, Pair, Ties, Web, is_one_change }
 
 part proofs/linchpin
@@ -229,10 +231,10 @@ fn reversal(web: Web, seats: Seating?, pair: Pair) -> Reversal {
 // Reversing a tie turns over just the triangles that it's a side of.
 fn count_turned(web: Web, pair: Pair) -> (Int, Int) {
   proved require web.ties.has(pair)
-  spec was = web.ties[pair]
-  claim result.0 == web.people.keys().count(third => is_strained(web.ties, pair, was, third))
+  claim result.0
+    == web.people.keys().filter(third => is_uneasy_with(web.ties, pair, third) == true).size
   claim result.1
-    == web.people.keys().count(third => is_strained(web.ties, pair, was.opposite(), third))
+    == web.people.keys().filter(third => is_uneasy_with(web.ties, pair, third) == false).size
 
   bond = web.ties[pair]
   var calmed = 0, stirred = 0

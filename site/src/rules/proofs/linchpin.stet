@@ -1,15 +1,46 @@
 // The lemmas behind the linchpin's claims.
 part of linchpin
 
+// This is none if the three aren't a triangle.
+spec fn is_uneasy_with(ties: Ties, pair: Pair, third: Id) -> Bool? {
+  if pair.has(third) { return none }
+  triangle = triangle_on(pair, third)
+  if ties.has(Pair.of(third, pair.low)) and ties.has(Pair.of(third, pair.high)) {
+    is_uneasy(ties, triangle)
+  } else {
+    none
+  }
+}
+
 // The triangles that are uneasy only in `these` are just the ones that the reversed tie is a side
 // of. Either of the two may be the web's own ties.
 proof fn a_reversal_turns_its_triangles(web: Web, these: Ties, those: Ties, pair: Pair) {
   require is_one_change(web.ties, these, pair, these.get(pair)) and is_reversal(these, those, pair)
   claim count_uneasy_only_in(these, those)
-    == web.people.keys().count(third => is_strained(web.ties, pair, these.get(pair), third))
+    == web.people.keys().filter(third => is_uneasy_with(these, pair, third) == true).size
+  claim count_uneasy_only_in(these, those)
+    == web.people.keys().filter(third => is_uneasy_with(those, pair, third) == false).size
 
   turned = uneasy(these).keys().filter(triangle => not is_uneasy(those, triangle))
   one_triangle_for_each_third(web, web.people.keys(), these, pair, these.get(pair), turned)
+  strained_thirds_are_uneasy(web, web.people.keys(), these, those, pair)
+}
+
+proof fn strained_thirds_are_uneasy(web: Web, people: [Id], these: Ties, those: Ties, pair: Pair) {
+  require is_one_change(web.ties, these, pair, these.get(pair)) and is_reversal(these, those, pair)
+
+  spec strained = people.count(third => is_strained(web.ties, pair, these.get(pair), third))
+  claim strained == people.filter(third => is_uneasy_with(these, pair, third) == true).size
+  claim strained == people.filter(third => is_uneasy_with(those, pair, third) == false).size
+
+  prove every third in people {
+    is_strained(web.ties, pair, these.get(pair), third)
+      == (is_uneasy_with(these, pair, third) == true)
+  }
+
+  prove every third in people {
+    (is_uneasy_with(these, pair, third) == true) == (is_uneasy_with(those, pair, third) == false)
+  }
 }
 
 spec fn is_seating_of(ties: Ties, seats: Seating?) -> Bool {
