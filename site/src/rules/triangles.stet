@@ -37,8 +37,9 @@ pub fn uneasy_bond_with(ties: Ties, pair: Pair, third: Id) -> Bond? {
   uneasy_bond(try ties.get(Pair.of(third, pair.low)), try ties.get(Pair.of(third, pair.high)))
 }
 
-// Whether these three would be an uneasy triangle, if the pair had this bond.
-pub fn is_strained(ties: Ties, pair: Pair, bond: Bond?, third: Id) -> Bool {
+// Whether these three would be found uneasy, if the pair had this bond. Proofs count with this, and
+// `one_triangle_for_each_third` holds it to `is_uneasy`.
+pub spec fn is_strained(ties: Ties, pair: Pair, bond: Bond?, third: Id) -> Bool {
   bond is not none and uneasy_bond_with(ties, pair, third) == bond
 }
 

@@ -1,7 +1,7 @@
 // Finds the single changes to a tie that would raise a chapter's tension, and ranks them.
 import ./triangles {
   Triangle, is_side_of, is_strained, is_uneasy, one_triangle_for_each_third, third_corner,
-  triangle_on, uneasy,
+  triangle_on, uneasy, uneasy_bond_with,
 }
 import ./web { Bond, Id, Pair, Ties, Web, is_one_change }
 
@@ -149,8 +149,15 @@ fn twist(web: Web, people: [Id], before: Size, pair: Pair, bond: Bond) -> Twist?
 
   was = web.ties.get(pair)
   if was == bond { return none }
-  thirds = people.filter(third => is_strained(web.ties, pair, bond, third))
-  calmed = people.count(third => is_strained(web.ties, pair, was, third))
+  var thirds = List<Id>(), calmed = 0
+  for at, third in people {
+    invariant thirds == people[..at].filter(id => is_strained(web.ties, pair, bond, id))
+    invariant calmed == people[..at].count(id => is_strained(web.ties, pair, was, id))
+
+    straining = uneasy_bond_with(web.ties, pair, third) else continue
+    if straining == bond { thirds.push(third) } else if straining == was { calmed += 1 }
+  }
+
   if thirds.size <= calmed { return none }
   Twist { pair, was, bond, before, after: before + thirds.size - calmed, thirds }
 }

@@ -13,8 +13,9 @@ data Line { key pair: Pair, bond: Bond, path: Text }
 // The drawing stretches with the board, and its style sheet keeps the strokes from stretching.
 pub view Threads(spots: Spots) {
   live bent = bends(desk.here.web.ties.keys(), spots, desk.story.names)
+  live ends = Map.of(spots.keys(), id => (id, coordinates(spots[id].x, spots[id].y)))
   live lines = desk.here.web.ties.map((pair, bond) => {
-    Line { pair, bond, path: through(spots, @bent, [pair.low, pair.high]) }
+    Line { pair, bond, path: through(@ends, @bent, [pair.low, pair.high]) }
   })
 
   <svg viewBox="0 0 100 100" preserveAspectRatio="none" role="group" aria-label="Ties">
@@ -23,7 +24,7 @@ pub view Threads(spots: Spots) {
         <path
           class="triangle"
           class.dimmed={desk.is_dimmed(triangle.corners())}
-          d={outline(spots, @bent, triangle.corners())}
+          d={outline(@ends, @bent, triangle.corners())}
         />
       }
     </g>
@@ -76,9 +77,9 @@ view Tie(pair: Pair, bond: Bond, line: Str, has_core: Bool) {
   </g>
 }
 
-// The path along the ties from each of these people to the next.
-fn through(spots: Spots, bent: Map<Pair, Bend>, ids: [Id]) -> Text {
-  var path = "M {coordinates(spots[ids[0]].x, spots[ids[0]].y)}"
+// The path along the ties from each of these people to the next. `ends` has their coordinates.
+fn through(ends: Map<Id, Text>, bent: Map<Pair, Bend>, ids: [Id]) -> Text {
+  var path = "M {ends[ids[0]]}"
   for at in 1..ids.size {
     (from, to) = (ids[at - 1], ids[at])
     if bent.get(Pair.of(from, to)) is some(bend) {
@@ -88,16 +89,16 @@ fn through(spots: Spots, bent: Map<Pair, Bend>, ids: [Id]) -> Text {
       path.add(" L")
     }
 
-    path.add(" {coordinates(spots[to].x, spots[to].y)}")
+    path.add(" {ends[to]}")
   }
 
   path
 }
 
 // Z draws the last side, unless that's bent.
-fn outline(spots: Spots, bent: Map<Pair, Bend>, corners: List<Id>) -> Text {
+fn outline(ends: Map<Id, Text>, bent: Map<Pair, Bend>, corners: List<Id>) -> Text {
   is_bent = bent.has(Pair.of(corners[0], corners[2]))
-  "{through(spots, bent, if is_bent { corners + [corners[0]] } else { corners })} Z"
+  "{through(ends, bent, if is_bent { corners + [corners[0]] } else { corners })} Z"
 }
 
 fn coordinates(x: F64, y: F64) -> Text { "{x.to_fixed(1)} {y.to_fixed(1)}" }
