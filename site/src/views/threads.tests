@@ -1,4 +1,4 @@
-import test_tabs { BoundingBox, BrowserTab, css, open_tab }
+import test_tabs { BoundingBox, BrowserTab, css, open_tab, role }
 import ../rules/layout
 import ../rules/novel { Novel, Spot }
 import ../rules/sample
@@ -140,6 +140,75 @@ test "with sixteen on stage a tie is straight, and a click near it still counts"
   expect tab.attribute(css(".enemies .thread"), "d") == "M 20.0 50.0 L 80.0 50.0"
   click_at(tab, board.width * 0.28, board.height * 0.5 + 6.0)
   expect tab.texts(css("#sheet h2")) == ["Ada and Cleo"]
+}
+
+// The button that the pointer has reached, by the name that a screen reader gives it.
+fn named_under_pointer(tab: BrowserTab) -> Text? {
+  reached = css("#board :is(button, [role=button]):hover")
+  if tab.count(reached) == 0 { none } else { tab.name_of(reached) }
+}
+
+// Ada and Cleo feud, with fifteen on stage in chapter 1 and sixteen in chapter 2.
+fn open_growing_cast(chapter: Int) -> BrowserTab {
+  tab = in_window(open_tab("/"), 1360, 860)
+  start_novel(tab, "Brine", 2)
+  add_characters(tab, "Ada Bram Cleo D E F G H I J K L M N O".words().list())
+  draw(tab, "Feud", "Ada", "Cleo")
+  turn_to(tab, 2)
+  add_characters(tab, ["P"])
+  tab.click("Move")
+  turn_to(tab, chapter)
+  tab
+}
+
+// Points at a place that's some way along the only tie, or some pixels to the right of there.
+fn point_along(tab: BrowserTab, share: F64, right: F64 = 0.0) {
+  board = tab.bounding_box(css("#board"))
+  place = along(points_of(tab, ".thread", board), share)
+  tab.point_at(css("#board"), place.x - board.x + right, place.y - board.y)
+}
+
+// Clicks where the pointer is, and gives the heading of the sheet that's then open.
+fn sheet_on_click(tab: BrowserTab) -> Text? {
+  tab.pointer_down()
+  tab.pointer_up()
+  tab.texts(css("#sheet h2")).first()
+}
+
+test "with fifteen on stage or sixteen, a feud is named under the pointer, and offered once" {
+  set_time_limit(2m)
+  tab = open_growing_cast(each(1, 2))
+  expect tab.count(role(:button, "Ada and Cleo: enemies")) == 1
+  expect tab.count(css("[aria-label='Ada and Cleo: enemies']")) == 1
+  point_along(tab, 0.5)
+  expect named_under_pointer(tab) == "Ada and Cleo: enemies"
+  expect sheet_on_click(tab) == "Ada and Cleo"
+}
+
+test "with sixteen on stage, a feud is named in the gaps between its dashes too" {
+  set_time_limit(2m)
+  tab = open_growing_cast(2)
+  for step in 0..20 {
+    point_along(tab, 0.45 + 0.005 * F64(step))
+    expect (step, named_under_pointer(tab)) == (step, "Ada and Cleo: enemies")
+  }
+}
+
+test "with sixteen on stage, a feud that turns into an alliance is named as one" {
+  set_time_limit(2m)
+  tab = open_growing_cast(2)
+  draw(tab, "Ally", "Ada", "Cleo")
+  tab.click("Move")
+  point_along(tab, 0.5)
+  expect named_under_pointer(tab) == "Ada and Cleo: allies"
+  expect sheet_on_click(tab) == "Ada and Cleo"
+}
+
+test "with sixteen on stage, a click just to the right of a feud opens its sheet" {
+  set_time_limit(2m)
+  tab = open_growing_cast(2)
+  point_along(tab, 0.5, right: 6.0)
+  expect sheet_on_click(tab) == "Ada and Cleo"
 }
 
 // The page once put the eleventh character dead center, and he stays there in a novel from then.
