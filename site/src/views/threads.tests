@@ -1,4 +1,6 @@
+import random
 import test_tabs { BoundingBox, BrowserTab, css, open_tab, role }
+import ../rules/chapter { Stance }
 import ../rules/layout
 import ../rules/novel { Novel, Spot }
 import ../rules/sample
@@ -43,6 +45,11 @@ fn along(points: [Pixel], share: F64) -> Pixel {
   Pixel { x: from.x + (to.x - from.x) * share, y: from.y + (to.y - from.y) * share }
 }
 
+// Points all along such a curve, from end to end.
+fn traced(points: [Pixel]) -> List<Pixel> {
+  List.filled_by(61, step => along(points, F64(step) / 60.0))
+}
+
 // Each tie has to stay on the board and well clear of other people's portraits, and open its own
 // sheet when it's clicked where it shows best.
 fn expect_clear_ties(tab: BrowserTab, ties: [(Str, Str)]) {
@@ -50,8 +57,7 @@ fn expect_clear_ties(tab: BrowserTab, ties: [(Str, Str)]) {
   (names, faces) = (on_stage(tab), tab.bounding_boxes(css(".portrait")))
   covers = faces + tab.bounding_boxes(css(".portrait .name, .portrait .caught"))
   lines = ties.map(((one, other)) => {
-    points = points_of(tab, ".tie[aria-label^='{one} and {other}:'] .thread", board)
-    List.filled_by(61, step => along(points, F64(step) / 60.0))
+    traced(points_of(tab, ".tie[aria-label^='{one} and {other}:'] .thread", board))
   })
 
   for at, (one, other) in ties {
@@ -123,15 +129,22 @@ test "three in a row have a triangle that follows its bent tie, and a click near
   expect tab.texts(css("#sheet h2")) == ["Bram and Cleo"]
 }
 
+// Lines the top and bottom of the board, so that chapter 1 has fifteen on stage and chapter 2
+// sixteen.
+fn with_extras(take novel: Novel) -> Novel {
+  wanted = 16 - novel.spots.size
+  for extra in 0..wanted {
+    id = novel.story.introduce(if extra < wanted - 1 { 0 } else { 1 }, "Extra {extra}")
+    novel.spots[id] = Spot { x: 8.0 + 14.0 * F64(extra / 2), y: [9.0, 88.0][extra % 2] }
+  }
+
+  novel
+}
+
 test "with sixteen on stage a tie is straight, and a click near it still counts" {
   var row = novel_of(2, 3, "0-2")
   for id in 0..3 { row.spots[id] = Spot { x: 20.0 + 30.0 * F64(id), y: 50.0 } }
-  for extra in 0..13 {
-    id = row.story.introduce(if extra < 12 { 0 } else { 1 }, "Extra {extra}")
-    row.spots[id] = Spot { x: 8.0 + 14.0 * F64(extra / 2), y: [9.0, 88.0][extra % 2] }
-  }
-
-  tab = in_window(open_novel(row, 1), 1360, 860)
+  tab = in_window(open_novel(with_extras(row), 1), 1360, 860)
   board = tab.bounding_box(css("#board"))
   expect points_of(tab, ".enemies .thread", board).size == 4
   expect_clear_ties(tab, [("Ada", "Cleo")])
@@ -256,4 +269,69 @@ test "every tie among up to fifteen can be seen and clicked, wherever the page h
   }
 
   expect_clear_ties(tab, ties)
+}
+
+// Each person is tied to about three of those before them.
+fn drawn_cast(size: Size, edit dice: random.Rng) -> Novel {
+  var made = Novel.blank("Crowd", 1)
+  for high in 0..size {
+    id = made.story.introduce(0, "P{high}")
+    made.spots[id] = layout.free_spot(made.spots.values())
+    for _ in 0..min(high, 3) {
+      stance = [Stance.allies, Stance.enemies][dice.below(2)]
+      made.story.note_tie_even_if_repeated(0, Pair.of(dice.below(high), high), stance)
+    }
+  }
+
+  made
+}
+
+test "in a cast of any size, a pointer on a tie reaches the name of the one that a click opens" {
+  set_time_limit(3m)
+  (size, is_grouped) = each((5, false), (15, false), (16, false), (17, true), (30, false))
+  var dice = random.new(size)
+  novel = drawn_cast(size, edit dice)
+  tab = in_window(open_novel(novel, 1), 1360, 860)
+  if is_grouped { tab.click("Group by loyalty") }
+  names =
+    novel.story.web_at(0).ties.map((pair, bond) => { "P{pair.low} and P{pair.high}: {bond.name}" })
+
+  expect tab.count(css("#board [role=button]")) == names.size
+  for name in names { expect (name, tab.count(role(:button, name))) == (name, 1) }
+
+  board = tab.bounding_box(css("#board"))
+  covers = tab.bounding_boxes(css(".portrait, .portrait .name, .portrait .caught"))
+  lines = List.filled_by(names.size, at => {
+    traced(points_of(tab, ":nth-child({at + 1} of .tie) .thread", board))
+  })
+
+  showing = lines.flat_map(line => line.filter(point => not covers.any(box => point.is_in(box))))
+  expect showing.size >= 20
+  for place in dice.sample(showing, 20) {
+    tab.point_at(css("#board"), place.x - board.x, place.y - board.y)
+    named = named_under_pointer(tab) else "nothing"
+    expect names.has(named)
+
+    // A verge reaches 8 pixels to each side, and the pointer may be put on a whole pixel.
+    expect names.find(named) is some(at) and room_round(place, [lines[at]]) <= 9 * 9
+    expect sheet_on_click(tab) == named.cut(':').0
+    tab.click("Back")
+  }
+}
+
+test "beside a crossing, the name and the click go to one tie, and portraits lie over both" {
+  var cross = novel_of(2, 4, "0-1 2+3")
+  for id, (x, y) in [(20.0, 50.0), (80.0, 50.0), (50.0, 28.0), (50.0, 70.0)] {
+    cross.spots[id] = Spot { x, y }
+  }
+
+  // Up to fifteen that's the tie right under the pointer, and with more it's the one on top.
+  (chapter, couple, bond) = each((1, "Ada and Bram", "enemies"), (2, "Cleo and Dov", "allies"))
+  tab = in_window(open_novel(with_extras(cross), chapter), 1360, 860)
+  board = tab.bounding_box(css("#board"))
+  tab.point_at(css("#board"), board.width * 0.5 + 5.0, board.height * 0.5)
+  expect named_under_pointer(tab) == "{couple}: {bond}"
+  expect sheet_on_click(tab) == couple
+  tab.point_at(css("#board"), board.width * 0.2 + 5.0, board.height * 0.5)
+  expect named_under_pointer(tab) == "Ada"
 }
