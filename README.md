@@ -34,6 +34,7 @@ The chart now shows a tension of 1 in chapter 2, and none in the chapters on eit
 
 - A triangle is uneasy exactly when it has one or three hostile ties.
 - Camps are declared only if every alliance lies within one and every feud runs between them. Nobody on the board appears to stand in a camp that isn't theirs.
+- The tie that's named under the pointer is the one that a click there opens, in a cast of any size.
 - A change never affects earlier chapters, and a trial never affects those before its earliest step. The exceptions are names, portraits' spots, and whatever speaks of the whole book, as "Chapters" explains below.
 - A tie that ends or flips with both its people on stage is a turn in that chapter, which is then neither slack nor stalled.
 - Removing an entrance or an exit loses no other note.
@@ -89,6 +90,8 @@ The chart now shows a tension of 1 in chapter 2, and none in the chapters on eit
 ### The board
 
 - **Every tie can be seen and clicked, and none seems to end at someone whom it only passes.** That's for up to 15 characters where the page puts them, in a window of 1,360 by 860.
+- **A pointer that's right on a tie reaches a button with a tie's name,** such as "Ada and Cleo: enemies", in the gaps between a feud's dashes too. That's so however many are on stage. Portraits lie over ties, and a screen reader is offered each tie once.
+- **A click within 8 pixels of a tie counts.** With up to 15 on stage, one that's right on a tie beats a neighbor's margin, and the margins have no name. With more, the whole margin is the tie's button, and where margins overlap the uppermost gets both the name and the click.
 - **A tie bends round anyone who's in its way,** and round their name where it can. A triangle's shading follows its ties. That goes for portraits that were moved by hand too, and when they're grouped by loyalty.
 - **A camp shows only in its members' portraits,** by color and shape, since a ground under a large camp could reach an outsider.
 - **Anyone who has no spot gets one as if they'd been added,** whether the novel comes from a file or was saved that way. Nobody who has a spot is moved.
@@ -213,6 +216,7 @@ Tests cover these things, and no proof does:
 - That the loop behind a tangle is found, is a true one and is the shortest, on examples and on generated webs.
 - The wording, which people a prompt names, the count of a web's pieces, and the layouts. What's said of a tie is held against generated stories, and the notes against the page.
 - That ties keep clear of portraits: every pair of up to 15 is measured and clicked in Chromium, and measured for drawn casts with deletions, long names and groups.
+- That the tie under the pointer is named, and is the one that a click opens: at drawn places in casts of 5 to 30, and beside a crossing. The tests read what the pointer reaches in Chromium, and no screen reader has been tried.
 - That mending an old story comes to an end, and that a hand-written story's findings can be worked out without a panic, on generated stories with extreme numbers.
 - Damaged storage: generated shelves with damaged novels and numbers, a text cut short at every place, every label spoiled in turn (in a file too), storage that's full, and two tabs that take drawn turns at damage, changes, reloads and discarding.
 - Full storage: two tabs take drawn turns at changing, starting and deleting novels as it fills and empties, against a plain model of what's saved, what's waiting and what's said.

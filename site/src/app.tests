@@ -13,7 +13,7 @@ test "the first visit opens the sample at its tensest chapter" {
   tab = open_tab("/")
   expect tab.texts(css("#chapter-number")) == ["Chapter 4 of 12"]
   expect tab.count(css(".portrait")) == 8 and tab.count(css(".triangle")) == 6
-  expect tab.count(css(".tie.allies")) == 9 and tab.count(css(".tie.enemies")) == 7
+  expect tab.count(css(".thread.allies")) == 9 and tab.count(css(".thread.enemies")) == 7
   expect tab.texts(css(`.portrait[aria-label="Mara"] .caught`)) == ["2"]
 }
 
@@ -42,7 +42,7 @@ test "each chapter draws its own web, and a tie runs between its two portraits" 
   expect tab.texts(css(".portrait .name")) == ["Mara", "Tobias", "Ines", "Lord Voss", "Corin"]
   expect tab.count(css(".triangle")) == 0
   expect camps_on_board(tab) == [["Mara", "Tobias", "Ines"], ["Lord Voss", "Corin"]]
-  feud = css(`.tie[aria-label="Mara and Lord Voss: enemies"] .thread`)
+  feud = css(`.tie[aria-label="Mara and Lord Voss: enemies"] + .thread`)
   expect tab.attribute(feud, "d") == "M 34.0 14.0 L 68.0 14.0"
 }
 
@@ -61,7 +61,7 @@ test "a camp shows in its own members' portraits and nowhere else, grouped or no
   maras: List<Text> = ["Mara", "Tobias", "Ines", "Wren"]
   vosses: List<Text> = ["Lord Voss", "Corin", "Sable", "Abbot Hale"]
   expect camps_on_board(tab) == [maras, vosses]
-  expect tab.count(css("#board path")) == tab.count(css(".tie path, .verge"))
+  expect tab.count(css("#board path")) == tab.count(css(".verge, .core, .thread"))
   expect tab.texts(css(".legend .first, .legend .second")) == ["Mara’s camp", "Lord Voss’s camp"]
   label = tab.attribute(portrait("Corin"), "aria-describedby") else panic("Corin has a camp")
   expect tab.texts(css("#{label}")) == ["Lord Voss’s camp"]
@@ -73,7 +73,8 @@ test "a camp shows in its own members' portraits and nowhere else, grouped or no
 test "selecting someone fades the ties and triangles that aren't theirs" {
   tab = open_tab("/")
   tab.click(portrait("Wren"))
-  expect tab.count(css(".tie:not(.dimmed)")) == 3 and tab.count(css(".triangle:not(.dimmed)")) == 1
+  expect tab.count(css(".thread:not(.dimmed)")) == 3
+    and tab.count(css(".triangle:not(.dimmed)")) == 1
 }
 
 test "the page fits a phone, and a sheet that's opened comes into view" {

@@ -17,7 +17,7 @@ fn hold_mara(tab: BrowserTab) {
 }
 
 fn line_from_mara_to_voss(tab: BrowserTab) -> Text? {
-  tab.attribute(css(`.tie[aria-label="Mara and Lord Voss: enemies"] .thread`), "d")
+  tab.attribute(css(`.tie[aria-label="Mara and Lord Voss: enemies"] + .thread`), "d")
 }
 
 test "two clicks with a pen draw a tie, from the open chapter on" {

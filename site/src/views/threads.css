@@ -23,6 +23,6 @@ path {
 .verge:is(:hover, .selected), .core:hover:not(.selected) { stroke: color-mix(in srgb, var(--foreground) 13%, transparent) }
 
 .thread { stroke-width: var(--thread) }
-.dimmed .thread { opacity: 0.2 }
-.allies .thread { stroke: var(--allies) }
-.enemies .thread { stroke: var(--enemies); stroke-dasharray: 7 7 }
+.thread.dimmed { opacity: 0.2 }
+.thread.allies { stroke: var(--allies) }
+.thread.enemies { stroke: var(--enemies); stroke-dasharray: 7 7 }

@@ -18,6 +18,8 @@ pub view Threads(spots: Spots) {
     Line { pair, bond, path: through(@ends, @bent, [pair.low, pair.high]) }
   })
 
+  live has_cores = spots.size <= most_with_cores
+
   <svg viewBox="0 0 100 100" preserveAspectRatio="none" role="group" aria-label="Ties">
     <g class="strain">
       for triangle in desk.here.uneasy key triangle {
@@ -28,53 +30,47 @@ pub view Threads(spots: Spots) {
         />
       }
     </g>
-    // A verge is a tie's margin for clicks. They all lie under the ties.
+    // A verge is a tie's margin for clicks. They all lie under the threads.
     for line in @lines {
-      <path
-        class="verge"
-        class.selected={is_selected(line.pair)}
-        role="presentation"
-        d={line.path}
-        on.click={desk.select(:tie(line.pair))}
-      />
+      <Target class="verge" line={line} is_button={not @has_cores}/>
     }
     for line in @lines {
-      <Tie
-        pair={line.pair}
-        bond={line.bond}
-        line={line.path}
-        has_core={spots.size <= most_with_cores}
+      // A core takes the clicks that are right on the line, so that no other tie's verge gets them.
+      // The thread can't, since a feud's has gaps.
+      if @has_cores { <Target class="core" line={line} is_button/> }
+      <path
+        class="thread {line.bond.name}"
+        class.dimmed={desk.is_dimmed([line.pair.low, line.pair.high])}
+        d={line.path}
       />
     }
     if hand.tool.draws is some(stance)
         and hand.grip is some(held)
         and spots.get(held.id) is some(start) {
-      <g class="sketch {stance.name}">
-        <path class="thread" d="M {start.x} {start.y} L {held.spot.x} {held.spot.y}"/>
-      </g>
+      <path
+        class="sketch thread {stance.name}"
+        d="M {start.x} {start.y} L {held.spot.x} {held.spot.y}"
+      />
     }
   </svg>
 }
 
 fn is_selected(pair: Pair) -> Bool { desk.selection == :tie(pair) or desk.has_step(pair) }
 
-// A core takes the clicks that are right on the line, so that no other tie's verge gets them. The
-// thread can't, since a feud's has gaps.
-view Tie(pair: Pair, bond: Bond, line: Str, has_core: Bool) {
-  <g
-    class="tie {bond.name}"
-    class.dimmed={desk.is_dimmed([pair.low, pair.high])}
-    role="button"
-    tabindex="-1"
-    on.click={desk.select(:tie(pair))}
-    on.keydown.enter={desk.select(:tie(pair))}
-    aria-label="{desk.names(pair)}: {bond.name}"
-  >
-    if has_core {
-      <path class="core" class.selected={is_selected(pair)} d={line}/>
-    }
-    <path class="thread" d={line}/>
-  </g>
+// A part of a tie that takes the pointer. Only the uppermost is the tie's button, so that a screen
+// reader is offered the tie once, and names it wherever the pointer is right on it.
+view Target(line: Line, is_button: Bool, ...path) {
+  <path
+    ...
+    class.tie={is_button}
+    class.selected={is_selected(line.pair)}
+    role={if is_button { "button" } else { "presentation" }}
+    tabindex={if is_button { -1 } else { none }}
+    aria-label={if is_button { "{desk.names(line.pair)}: {line.bond.name}" } else { none }}
+    d={line.path}
+    on.click={desk.select(:tie(line.pair))}
+    on.keydown.enter={desk.select(:tie(line.pair))}
+  />
 }
 
 // The path along the ties from each of these people to the next. `ends` has their coordinates.

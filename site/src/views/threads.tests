@@ -57,7 +57,7 @@ fn expect_clear_ties(tab: BrowserTab, ties: [(Str, Str)]) {
   (names, faces) = (on_stage(tab), tab.bounding_boxes(css(".portrait")))
   covers = faces + tab.bounding_boxes(css(".portrait .name, .portrait .caught"))
   lines = ties.map(((one, other)) => {
-    traced(points_of(tab, ".tie[aria-label^='{one} and {other}:'] .thread", board))
+    traced(points_of(tab, ".tie[aria-label^='{one} and {other}:'] + .thread", board))
   })
 
   for at, (one, other) in ties {
@@ -122,8 +122,8 @@ test "three in a row have a triangle that follows its bent tie, and a click near
 
   tab = in_window(open_novel(row, 1), 1360, 860)
   board = tab.bounding_box(css("#board"))
-  [ada, first, second, cleo] = points_of(tab, ".enemies .thread", board) else panic("it's straight")
-  bram = points_of(tab, ".tie[aria-label^='Ada and Bram'] .thread", board)[1]
+  [ada, first, second, cleo] = points_of(tab, ".thread.enemies", board) else panic("it's straight")
+  bram = points_of(tab, ".tie[aria-label^='Ada and Bram'] + .thread", board)[1]
   expect points_of(tab, ".triangle", board) == [ada, bram, cleo, second, first, ada]
   click_at(tab, board.width * 0.6, board.height * 0.5 + 6.0)
   expect tab.texts(css("#sheet h2")) == ["Bram and Cleo"]
@@ -146,11 +146,11 @@ test "with sixteen on stage a tie is straight, and a click near it still counts"
   for id in 0..3 { row.spots[id] = Spot { x: 20.0 + 30.0 * F64(id), y: 50.0 } }
   tab = in_window(open_novel(with_extras(row), 1), 1360, 860)
   board = tab.bounding_box(css("#board"))
-  expect points_of(tab, ".enemies .thread", board).size == 4
+  expect points_of(tab, ".thread.enemies", board).size == 4
   expect_clear_ties(tab, [("Ada", "Cleo")])
   tab.click("Back")
   turn_to(tab, 2)
-  expect tab.attribute(css(".enemies .thread"), "d") == "M 20.0 50.0 L 80.0 50.0"
+  expect tab.attribute(css(".thread.enemies"), "d") == "M 20.0 50.0 L 80.0 50.0"
   click_at(tab, board.width * 0.28, board.height * 0.5 + 6.0)
   expect tab.texts(css("#sheet h2")) == ["Ada and Cleo"]
 }
@@ -302,7 +302,7 @@ test "in a cast of any size, a pointer on a tie reaches the name of the one that
   board = tab.bounding_box(css("#board"))
   covers = tab.bounding_boxes(css(".portrait, .portrait .name, .portrait .caught"))
   lines = List.filled_by(names.size, at => {
-    traced(points_of(tab, ":nth-child({at + 1} of .tie) .thread", board))
+    traced(points_of(tab, ":nth-child({at + 1} of .thread)", board))
   })
 
   showing = lines.flat_map(line => line.filter(point => not covers.any(box => point.is_in(box))))
